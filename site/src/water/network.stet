@@ -3,6 +3,9 @@
 // All of the water comes from the joint with this number.
 pub const hydrant = 0
 
+// The height that the hydrant's water would climb to, if none of it were moving.
+pub const hydrant_head = 1600.0
+
 // `height` is in the same unit as pressure, since a pressure is the height that water could climb.
 // A hole lets out `hole` times the square root of the pressure, so 0 means that there's none.
 pub data Joint { height: F64 = 0.0, hole: F64 = 0.0 }
