@@ -1,0 +1,92 @@
+// A stroke that ends on a pipe joins it, and nothing else makes a join. It doesn't matter which of
+// the two was drawn first.
+import ./drawing { Drawing, Place, Spot }
+
+// An end is on a pipe if it's closer than this to the pipe's middle line.
+pub const touch = 15.0
+
+// An end always touches the pipe just behind it, so this much of its own stroke doesn't count.
+pub const neck = 40
+
+pub data Join { end: Place, onto: Spot }
+
+// The hydrant's outlet is an end too, so it feeds any pipe that touches it.
+pub spec fn is_end(drawing: Drawing, place: Place) -> Bool {
+  match place {
+    :main => false
+    :outlet => true
+    :pipe(spot) => drawing.strokes.get(spot.stroke) is some(stroke)
+      and (spot.along == 0 or spot.along == stroke.line.length())
+  }
+}
+
+// Where an end touches the stroke with this number, if it does.
+pub fn landing(drawing: Drawing, end: Place, number: Size) -> Int? {
+  line = drawing.strokes[number].line
+  point = drawing.point_of(end)
+  match end {
+    :pipe(spot) if spot.stroke == number and spot.along == 0 =>
+      line.nearest(point, touch, low: neck)
+    :pipe(spot) if spot.stroke == number => line.nearest(point, touch, high: spot.along - neck)
+    else => line.nearest(point, touch)
+  }
+}
+
+pub spec fn ends_on(drawing: Drawing, end: Place, onto: Spot) -> Bool {
+  is_end(drawing, end)
+    and onto.stroke < drawing.strokes.size
+    and landing(drawing, end, onto.stroke) == onto.along
+}
+
+pub fn find(drawing: Drawing) -> List<Join> {
+  claim every join: Join { result.has(join) == ends_on(drawing, join.end, join.onto) }
+
+  var joins = List<Join>()
+  all_ends = ends(drawing)
+  for at, end in all_ends {
+    invariant every join: Join {
+      joins.has(join) == (all_ends[..at].has(join.end) and ends_on(drawing, join.end, join.onto))
+    }
+
+    joins.append(joins_of(drawing, end))
+  }
+
+  joins
+}
+
+fn joins_of(drawing: Drawing, end: Place) -> List<Join> {
+  proved require is_end(drawing, end)
+  claim every join: Join {
+    result.has(join) == (join.end == end and ends_on(drawing, end, join.onto))
+  }
+
+  var joins = List<Join>()
+  for stroke in 0..drawing.strokes.size {
+    invariant every join: Join {
+      joins.has(join)
+        == (join.end == end and join.onto.stroke < stroke and ends_on(drawing, end, join.onto))
+    }
+
+    along = landing(drawing, end, stroke) else continue
+    joins.push(Join { end, onto: Spot { stroke, along } })
+  }
+
+  joins
+}
+
+pub fn ends(drawing: Drawing) -> List<Place> {
+  claim every place: Place { result.has(place) == is_end(drawing, place) }
+
+  var found: List<Place> = [:outlet]
+  for number, stroke in drawing.strokes {
+    invariant every place: Place {
+      found.has(place)
+        == (is_end(drawing, place) and (place is not :pipe(spot) or spot.stroke < number))
+    }
+
+    found.push(:pipe(Spot { stroke: number, along: 0 }))
+    found.push(:pipe(Spot { stroke: number, along: stroke.line.length() }))
+  }
+
+  found
+}

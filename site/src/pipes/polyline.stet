@@ -1,0 +1,62 @@
+// The middle line of a stroke. A position on one is `along`, a whole distance from its start.
+import json { Json }
+import ./point { Point }
+import ./wall
+
+pub data Polyline { corners: List<Point> } where corners.size >= 2 and corners.all(wall.is_inside)
+pub Polyline is Json
+
+// One straight part, which begins `start` from the start of its line.
+pub data Segment { from: Point, to: Point, start: F64 = 0.0 }
+
+pub fn Segment.length(self) -> F64 { @from.distance_to(@to) }
+pub fn Segment.direction(self) -> Point { (@to - @from).unit() }
+
+pub fn Segment.point_at(self, along: F64) -> Point {
+  if along >= @start + @length() { @to } else { @from + @direction() * max(along - @start, 0.0) }
+}
+
+// How far along its line the segment comes closest to a point.
+pub fn Segment.project(self, point: Point) -> F64 {
+  @start + (point - @from).dot(@direction()).clamp(0.0, @length())
+}
+
+pub fn Polyline.segments(self) -> List<Segment> {
+  var segments = List<Segment>(), start = 0.0
+  for index in 1..@corners.size {
+    segment = Segment { from: @corners[index - 1], to: @corners[index], start }
+    segments.push(segment)
+    start += segment.length()
+  }
+
+  segments
+}
+
+// It's rounded up, so that the point this far along is the last corner.
+pub fn Polyline.length(self) -> Int {
+  @segments().sum(segment => segment.length()).ceil().to_int_clamped()
+}
+
+pub fn Polyline.segment_at(self, along: Int) -> Segment {
+  segments = @segments()
+  segments.last_where(segment => segment.start <= F64(along)) else segments[0]
+}
+
+pub fn Polyline.point_at(self, along: Int) -> Point { @segment_at(along).point_at(F64(along)) }
+
+// Where the line comes closest to a point, between `low` and `high` along it. It's none if that's
+// further off than `reach`.
+pub fn Polyline.nearest(self, point: Point, reach: F64, low: Int = 0, high: Int? = none) -> Int? {
+  last = high else @length()
+  if last < low { return none }
+
+  var best: Int? = none, best_distance = reach
+  for segment in @segments() {
+    along = segment.project(point).clamp(F64(low), F64(last))
+    if not segment.start <= along <= segment.start + segment.length() { continue }
+    distance = segment.point_at(along).distance_to(point)
+    if distance < best_distance { (best, best_distance) = (along.round().to_int(), distance) }
+  }
+
+  best
+}
