@@ -1,0 +1,65 @@
+import ./drawing { Bore, Stroke, Valve }
+import ./shapes { Doodle, doodled, drawing_of, stroke }
+
+fn pricked(take bare: Stroke, positions: [Int]) -> Stroke {
+  Stroke { ..bare, pricks: positions.map(along => Prick { along, aim: -90 }) }
+}
+
+fn rates(strokes: [Stroke]) -> List<Int> {
+  Fountain(drawing_of(strokes)).jets().map(jet => jet.rate)
+}
+
+const feeder = stroke([(132, 612), (1132, 612)])
+
+test "a jet's pressure is what's left after the hydrant, the pipe and the climb" {
+  // At 35 mL a second, the hydrant takes 28, the 700 of pipe take 30, and the climb takes 300.
+  riser = pricked(stroke([(132, 612), (532, 612), (532, 312)]), [700])
+  [jet] = Fountain(drawing_of([riser])).jets() else panic("there's one jet")
+  expect jet.rate == 35 and jet.pressure.is_near(1242.0, 1.0) and percent(jet.pressure) == 78
+}
+
+test "water takes a tee, and not a crossing" {
+  expect rates([feeder, pricked(stroke([(500, 612), (500, 412)]), [200])]) == [37]
+  expect rates([feeder, pricked(stroke([(500, 650), (500, 412)]), [200])]) == [0]
+}
+
+test "a shut valve dries all that's past it, and gives its pressure to the rest" {
+  pricks = [Prick { along: 400, aim: -90 }, Prick { along: 600, aim: -90, hole: :gusher }]
+  open = Stroke { ..feeder, pricks, valves: [Valve { along: 500 }] }
+  shut = Stroke { ..open, valves: [Valve { along: 500, is_open: false }] }
+  expect rates([open]) == [34, 325] and rates([shut]) == [39, 0]
+  expect Fountain(drawing_of([shut])).runs().map(run => (run.to, run.is_wet))
+    == [(400, true), (500, true), (501, false), (600, false), (1000, false)]
+}
+
+test "with the hydrant off, everything is dry" {
+  fountain = Fountain(Drawing { strokes: [pricked(feeder, [400])], is_hydrant_on: false })
+  expect fountain.supplied() == 0 and fountain.outlet_pressure() == 0.0
+  expect fountain.runs().all(run => not run.is_wet)
+}
+
+fn far_pressure(bore: Bore, more: [Stroke]) -> F64 {
+  row = Stroke { ..pricked(feeder, [200, 350, 500, 650, 800, 950]), bore }
+  Fountain(drawing_of([row] + more)).jets()[5].pressure
+}
+
+test "a thin pipe starves a distant jet, and a loop revives it" {
+  starved = far_pressure(:thin, [])
+  expect starved < far_pressure(:medium, []) / 2.0
+  expect far_pressure(:thin, [stroke([(132, 612), (132, 500), (1132, 500), (1132, 612)])])
+    > 2.0 * starved
+}
+
+test "a stroke's runs cover it from end to end" (doodles: [Doodle]) {
+  drawing = doodled(doodles)
+  runs = Fountain(drawing).runs()
+  for number, whole in drawing.strokes {
+    var reached = 0
+    for run in runs.filter(run => run.stroke == number) {
+      expect run.from == reached and run.to > reached
+      reached = run.to
+    }
+
+    expect reached == whole.line.length()
+  }
+}
