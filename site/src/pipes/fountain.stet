@@ -1,8 +1,11 @@
 // A drawing with its water worked out, and the readings that can be taken from it.
 import ../water/flow { Flow }
 import ../water/network { hydrant_head }
+import ./bridges { Bridge }
 import ./drawing { Drawing, Place, Prick, Spot }
+import ./joins { Join }
 import ./plumbing { Piece }
+import ./point { Point }
 
 // `rate` is in mL a second, here and below.
 pub data Jet { spot: Spot, prick: Prick, rate: Int, pressure: F64, is_wet: Bool }
@@ -12,7 +15,9 @@ pub data Run { stroke: Size, from: Int, to: Int, rate: Int, is_wet: Bool }
 
 pub type Fountain {
   pub readonly drawing: Drawing,
-  pub readonly pieces: List<Piece>,
+  pub readonly joins: List<Join>,
+  pub readonly bridges: List<Bridge>,
+  pieces: List<Piece>,
   joint_numbers: Map<Place, Size>,
   flow: Flow,
 }
@@ -21,7 +26,20 @@ pub fn Fountain.new(take drawing: Drawing) -> Fountain {
   plumbed = plumbing.plumb(drawing)
   var joint_numbers = Map<Place, Size>()
   for number, place in plumbed.places { joint_numbers[place] = number }
-  Fountain { drawing, pieces: plumbed.pieces, joint_numbers, flow: Flow(plumbed.network) }
+  made = plumbed.pieces.filter_map(piece => if piece is :coupling(join) { join } else { none })
+  Fountain {
+    joins: made,
+    bridges: bridges.find(drawing, made),
+    drawing,
+    pieces: plumbed.pieces,
+    joint_numbers,
+    flow: Flow(plumbed.network),
+  }
+}
+
+// Where a spot appears, which is off its stroke's middle line if it's on a bridge.
+pub fn Fountain.point_of(self, spot: Spot) -> Point {
+  @drawing.point_of(:pipe(spot)) + bridges.lift(@bridges, spot)
 }
 
 fn Fountain.joint(self, place: Place) -> Size {
