@@ -54,8 +54,8 @@ fn sleeve_length(kind: Kind, stroke: Stroke) -> Int {
   radius = stroke.bore.radius.to_int_clamped()
   match kind {
     :cap => 5
-    :elbow => 3 + radius * 3 / 4
-    :tee => 11 + radius / 2
+    :elbow => 2 + radius / 2
+    :tee => 8 + radius * 2 / 3
   }
 }
 

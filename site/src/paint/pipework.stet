@@ -1,0 +1,114 @@
+// The pipes and their fittings, which only change when the drawing does.
+import browser
+import ../pipes/bridges { Bridge, half_span }
+import ../pipes/drawing { Spot }
+import ../pipes/fountain { Fountain }
+import ../pipes/hardware { Sleeve }
+import ../pipes/point { Point, at }
+import ./brush { Pen, disc, line }
+
+pub const water = "#35b8f0"
+pub const emptiness = "#1c1a1f"
+
+data Metal { edge: Str, body: Str, shine: Str }
+
+const copper = Metal { edge: "#3b1a0c", body: "#cd7540", shine: "#f6b583" }
+const tarnish = Metal { edge: "#24222a", body: "#7b7178", shine: "#a49ba0" }
+const brass = Metal { edge: "#4a3008", body: "#dfa838", shine: "#ffe28e" }
+const verdigris = Metal { edge: "#0c3029", body: "#3fae8f", shine: "#a4ecd3" }
+
+// Points along part of a stroke, this far apart, and one more at its end.
+pub const bead_gap = 3
+
+pub fn beads(fountain: Fountain, stroke: Size, from: Int, to: Int) -> List<Point> {
+  List.filled_by((to - from).ceil_div(bead_gap) + 1, index => {
+    fountain.point_of(Spot { stroke, along: min(from + index * bead_gap, to) })
+  })
+}
+
+// A pipe has a window all along it, which shows whether there's water inside.
+pub fn paint_pipes(pen: Pen, fountain: Fountain) {
+  runs = fountain.runs()
+  for number, stroke in fountain.drawing.strokes {
+    radius = stroke.bore.radius
+    whole = beads(fountain, number, 0, stroke.line.length())
+    shadow(pen, whole, radius, 1.0)
+    line(pen, whole, 2.0 * radius + 3.0, copper.edge)
+    pen.line_cap = :butt
+    for run in runs.filter(run => run.stroke == number) {
+      points = beads(fountain, number, run.from, run.to)
+      metal = if run.is_wet { copper } else { tarnish }
+      tube(pen, points, radius, metal)
+      line(pen, points, 0.8 * radius + 2.0, metal.edge)
+      line(pen, points, 0.8 * radius, if run.is_wet { water } else { emptiness })
+    }
+
+    pen.line_cap = :round
+  }
+}
+
+fn shadow(pen: Pen, points: [Point], radius: F64, depth: F64) {
+  line(
+    pen,
+    points.map(point => point + at(3.0, 6.0) * depth),
+    2.0 * radius + 4.0,
+    "rgb(4 8 18 / 0.4)",
+  )
+}
+
+fn tube(pen: Pen, points: [Point], radius: F64, metal: Metal) {
+  line(pen, points, 2.0 * radius, metal.body)
+  line(pen, points.map(point => point - at(0.6, 0.66) * radius), 0.28 * radius, metal.shine)
+}
+
+pub fn paint_fittings(pen: Pen, fountain: Fountain) {
+  for bridge in fountain.bridges { paint_bridge(pen, fountain, bridge) }
+  paint_sleeves(pen, hardware.fittings(fountain).flat_map(fitting => copy fitting.sleeves))
+}
+
+fn paint_bridge(pen: Pen, fountain: Fountain, bridge: Bridge) {
+  stroke = fountain.drawing.strokes[bridge.over.stroke]
+  from = max(bridge.over.along - half_span, 0)
+  to = min(bridge.over.along + half_span, stroke.line.length())
+  points = beads(fountain, bridge.over.stroke, from, to)
+  radius = stroke.bore.radius + 0.5
+  pen.line_cap = :butt
+  shadow(pen, points, radius, 1.0)
+  line(pen, points, 2.0 * radius + 3.0, verdigris.edge)
+  tube(pen, points, radius, verdigris)
+  pen.line_cap = :round
+  if points.size < 2 { return }
+  flange(pen, Sleeve { from: points[1], to: points[0], radius }, verdigris)
+  flange(
+    pen,
+    Sleeve { from: points[points.size - 2], to: points[points.size - 1], radius },
+    verdigris,
+  )
+}
+
+// Each coat goes on every sleeve before the next one does, so that those that meet look cast as
+// one.
+fn paint_sleeves(pen: Pen, sleeves: [Sleeve]) {
+  pen.line_cap = :butt
+  for (extra, color) in [(3.2, brass.edge), (1.7, brass.body)] {
+    for sleeve in sleeves {
+      disc(pen, sleeve.from, sleeve.radius + extra, color)
+      line(pen, [sleeve.from, sleeve.to], 2.0 * (sleeve.radius + extra), color)
+    }
+  }
+
+  pen.line_cap = :round
+  for sleeve in sleeves {
+    disc(pen, sleeve.from - at(0.35, 0.4) * sleeve.radius, 0.3 * sleeve.radius, brass.shine)
+  }
+
+  for sleeve in sleeves {
+    if sleeve.has_flange { flange(pen, sleeve, brass) }
+  }
+}
+
+fn flange(pen: Pen, sleeve: Sleeve, metal: Metal) {
+  across = (sleeve.to - sleeve.from).upward_normal() * (sleeve.radius + 2.0)
+  line(pen, [sleeve.to - across, sleeve.to + across], 5.4, metal.edge)
+  line(pen, [sleeve.to - across, sleeve.to + across], 3.0, metal.body)
+}
