@@ -1,6 +1,7 @@
 // The parts that can be tapped: the hydrant, the valves and the nozzles.
 import browser
 import math { pi, tau }
+import ../motion/spray { nozzle_length }
 import ../pipes/drawing { Hole }
 import ../pipes/point { Point, at, heading }
 import ../pipes/wall { ground, outlet }
@@ -73,13 +74,11 @@ pub fn paint_valve(pen: Pen, middle: Point, is_open: Bool, size: F64 = 13.0) {
   disc(pen, middle, 3.6, "#ffe28e")
 }
 
-pub table nozzle_width(hole: Hole) -> F64 {
+table nozzle_width(hole: Hole) -> F64 {
   :pinprick => 5.0
   :spout    => 9.0
   :gusher   => 15.0
 }
-
-pub const nozzle_length = 19.0
 
 pub fn paint_nozzle(pen: Pen, middle: Point, way: Point, hole: Hole) {
   tip = middle + way * nozzle_length

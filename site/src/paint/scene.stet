@@ -1,16 +1,26 @@
-// Puts the picture together. What only changes with the drawing is painted once, on two layers.
+// Puts the picture together. What only changes with the drawing is painted once, on two layers that
+// the bubbles pass between.
 import browser
+import ../motion/spray { Spray }
 import ../pipes/drawing { Spot }
 import ../pipes/fountain { Fountain }
-import ../pipes/point { heading }
 import ../pipes/wall
 import ../water/network { hydrant_head }
 import ./backdrop
 import ./brush { Pen }
 import ./controls
 import ./pipework
+import ./waterworks { Current }
 
-pub data Layers { behind: HTMLCanvasElement, in_front: HTMLCanvasElement }
+pub type Scene {
+  behind: HTMLCanvasElement,
+  in_front: HTMLCanvasElement,
+  currents: List<Current> = [],
+}
+
+pub fn Scene.new() -> Scene {
+  Scene { behind: document.create_element("canvas"), in_front: document.create_element("canvas") }
+}
 
 // Sizes a canvas, which wipes it, and returns a pen that draws in the wall's units.
 pub fn prepare(canvas: HTMLCanvasElement, pixels_wide: Int) -> Pen {
@@ -24,43 +34,36 @@ pub fn prepare(canvas: HTMLCanvasElement, pixels_wide: Int) -> Pen {
   pen
 }
 
-pub fn Layers.new() -> Layers {
-  Layers { behind: document.create_element("canvas"), in_front: document.create_element("canvas") }
-}
+pub fn Scene.rebuild(edit self, fountain: Fountain, pixels_wide: Int) {
+  @currents = waterworks.currents(fountain)
 
-pub fn Layers.repaint(self, fountain: Fountain, pixels_wide: Int) {
   back = prepare(@behind, pixels_wide)
   backdrop.paint(back)
-  pipework.paint_pipes(back, fountain)
   controls.paint_hydrant(
     back,
     fountain.drawing.is_hydrant_on,
     fountain.outlet_pressure() / hydrant_head,
   )
+  pipework.paint_pipes(back, fountain)
 
   front = prepare(@in_front, pixels_wide)
   pipework.paint_fittings(front, fountain)
   for number, stroke in fountain.drawing.strokes {
     for valve in stroke.valves {
-      controls.paint_valve(
-        front,
-        fountain.point_of(Spot { stroke: number, along: valve.along }),
-        valve.is_open,
-      )
+      middle = fountain.point_of(Spot { stroke: number, along: valve.along })
+      controls.paint_valve(front, middle, valve.is_open)
     }
-  }
-
-  for jet in fountain.jets() {
-    controls.paint_nozzle(
-      front,
-      fountain.point_of(jet.spot),
-      heading(F64(jet.prick.aim).to_radians()),
-      jet.prick.hole,
-    )
   }
 }
 
-pub fn paint(pen: Pen, layers: Layers) {
-  pen.draw_image(layers.behind, 0, 0, wall.width, wall.height)
-  pen.draw_image(layers.in_front, 0, 0, wall.width, wall.height)
+// `seconds` is the time since the page opened, and is none if nothing should move.
+pub fn Scene.paint(self, pen: Pen, spray: Spray, seconds: F64?) {
+  pen.draw_image(@behind, 0, 0, wall.width, wall.height)
+  waterworks.paint_bubbles(pen, @currents, seconds else 0.0)
+  pen.draw_image(@in_front, 0, 0, wall.width, wall.height)
+  for stream in spray.streams { waterworks.paint_stream(pen, stream, seconds is not none) }
+  waterworks.paint_drops(pen, spray)
+  for stream in spray.streams {
+    controls.paint_nozzle(pen, stream.base, stream.way(), stream.hole)
+  }
 }
