@@ -1,0 +1,119 @@
+// Turns a wobbly line into straight lengths of pipe, and pulls its ends onto whatever they're near.
+import ./drawing { Drawing }
+import ./joins
+import ./point { Point }
+import ./polyline { Polyline, Segment }
+import ./wall
+
+// A line may stray this far from a straight pipe before it needs an elbow.
+const wobble = 8.0
+
+// Two elbows need this much room between them.
+const shortest_segment = 24.0
+
+// A pipe that's off level or upright by no more than this, and isn't steep, is squared up.
+const slant = 14.0
+
+// The result is none if there's too little to make a pipe from. An end within `reach` of a pipe or
+// the hydrant is moved onto it.
+pub fn straighten(trail: [Point], drawing: Drawing, reach: F64) -> Polyline? {
+  var corners = spaced(simplified(outside_hydrant(trail.map(wall.keep_inside))))
+  if corners.size < 2 { return none }
+
+  last = corners.size - 1
+  (start, finish) = (corners[0], corners[last])
+  corners[0] = snap(drawing, start, reach) else start
+  square_up(edit corners)
+  corners[last] = snap(drawing, corners[last], reach)
+    else snap(drawing, finish, reach)
+    else snap_to_itself(corners, reach)
+    else corners[last]
+  if snap(drawing, start, reach) is none {
+    corners[0] = snap_to_itself(corners.reversed(), reach) else corners[0]
+  }
+
+  line = Polyline { corners: corners.map(corner => corner.rounded()) }
+  if F64(line.length()) < shortest_segment { none } else { line }
+}
+
+// The nearest place to a point where an end would join something. A loose end is preferred to the
+// side of a pipe, since someone who comes near one means to carry on from it.
+pub fn snap(drawing: Drawing, point: Point, reach: F64) -> Point? {
+  if wall.is_on_hydrant(point) { return wall.outlet }
+  ends = joins.ends(drawing).map(end => drawing.point_of(end))
+  sides = drawing.strokes.filter_map(
+    stroke => stroke.line.point_at(try stroke.line.nearest(point, reach))
+  )
+  closest(ends, point, reach) else closest(sides, point, reach)
+}
+
+fn closest(points: [Point], to: Point, reach: F64) -> Point? {
+  points.filter(point => point.distance_to(to) < reach).min_by(point => point.distance_to(to))
+}
+
+// Where the last corner should go to close a loop, as in an O or a P.
+fn snap_to_itself(corners: [Point], reach: F64) -> Point? {
+  line = Polyline { corners }
+  end = corners[corners.size - 1]
+  along = try line.nearest(end, reach, high: line.length() - (3.0 * reach).to_int_clamped())
+  if F64(along) < reach { corners[0] } else { line.point_at(along) }
+}
+
+// A line that starts or finishes on the hydrant is cut back to its outlet.
+fn outside_hydrant(trail: [Point]) -> List<Point> {
+  is_outside = trail.map(point => not wall.is_on_hydrant(point))
+  first = is_outside.find(true) else return []
+  last = is_outside.find_last_where(it => it) else return []
+  var kept = List<Point>()
+  if first > 0 { kept.push(wall.outlet) }
+  kept.extend(trail[first..last + 1])
+  if last < trail.size - 1 { kept.push(wall.outlet) }
+  kept
+}
+
+// Ramer, Douglas and Peucker's method: keep the point that strays most, and do the same each side.
+fn simplified(trail: [Point]) -> List<Point> {
+  var corners: List<Point> = [trail.first() else return []]
+  var from: Size = 0, pending: List<Size> = [trail.size - 1]
+  while pending.last() is some(to) {
+    if worst_stray(trail, from, to) is some(middle) {
+      pending.push(middle)
+    } else {
+      corners.push(trail[to])
+      from = to
+      _ = pending.pop()
+    }
+  }
+
+  corners
+}
+
+fn worst_stray(trail: [Point], from: Size, to: Size) -> Size? {
+  chord = Segment { from: trail[from], to: trail[to] }
+  var worst: Size? = none, furthest = wobble
+  for index in from + 1..to {
+    stray = chord.point_at(chord.project(trail[index])).distance_to(trail[index])
+    if stray > furthest { (worst, furthest) = (index, stray) }
+  }
+
+  worst
+}
+
+// Drops the corners that crowd the one before, but keeps both ends where they are.
+fn spaced(corners: [Point]) -> List<Point> {
+  var kept: List<Point> = [corners.first() else return []]
+  for corner in corners[1..] {
+    if corner.distance_to(kept[kept.size - 1]) >= shortest_segment { kept.push(corner) }
+  }
+
+  if kept.size > 1 { kept[kept.size - 1] = corners[corners.size - 1] }
+  kept
+}
+
+fn square_up(edit corners: List<Point>) {
+  for index in 1..corners.size {
+    step = corners[index] - corners[index - 1]
+    if step.y.abs() <= min(slant, 0.16 * step.x.abs()) { corners[index].y = corners[index - 1].y }
+    if step.x.abs() <= min(slant, 0.16 * step.y.abs()) { corners[index].x = corners[index - 1].x }
+  }
+}

@@ -1,0 +1,62 @@
+import math { tau }
+import ./drawing { Spot, Stroke }
+import ./point { at, heading }
+import ./shapes { Doodle, doodled, drawing_of, line, points, stroke }
+
+const bar = drawing_of([stroke([(300, 200), (600, 200)])])
+
+fn pipe_from(trail: [(Int, Int)], drawing: Drawing = Drawing {}) -> Polyline? {
+  straighten(points(trail), drawing, 24.0)
+}
+
+test "wobbles are ironed out, corners are kept, and pipes are squared up" {
+  trail = [(300, 300), (350, 305), (400, 298), (500, 306), (503, 380), (506, 450)]
+  expect pipe_from(trail) == line([(300, 300), (500, 300), (500, 450)])
+}
+
+test "a slope that's meant is left alone" {
+  expect pipe_from([(300, 300), (500, 340)]) == line([(300, 300), (500, 340)])
+}
+
+test "a dot, or a scribble on the hydrant, makes no pipe" {
+  expect pipe_from([]) is none and pipe_from([(300, 300)]) is none
+  expect pipe_from([(300, 300), (310, 310)]) is none
+  expect pipe_from([(40, 520), (90, 650)]) is none
+}
+
+test "an end that's a little short of a pipe, or a little past it, is put on it" {
+  expect pipe_from([(400, 400), (400, 220)], drawing: bar) == line([(400, 400), (400, 200)])
+  expect pipe_from([(400, 180), (400, 400)], drawing: bar) == line([(400, 200), (400, 400)])
+  expect pipe_from([(400, 400), (400, 170)], drawing: bar) == line([(400, 400), (400, 170)])
+}
+
+test "a line from near a loose end carries on from that end" {
+  expect pipe_from([(590, 205), (700, 400)], drawing: bar) == line([(600, 200), (700, 400)])
+}
+
+test "a line from anywhere on the hydrant starts at its outlet" {
+  expect pipe_from([(60, 600), (100, 605), (140, 610), (400, 610)])
+    == line([(132, 612), (400, 612)])
+}
+
+test "a circle that nearly meets itself is closed" {
+  trail = List.filled_by(98, step => at(500.0, 300.0) + heading(tau * F64(step) / 100.0) * 100.0)
+  circle = straighten(trail, Drawing {}, 24.0) else panic("a circle makes a pipe")
+  expect circle.corners.size >= 8 and circle.corners.first() == circle.corners.last()
+}
+
+test "a line that leaves the wall stays on it" {
+  expect pipe_from([(600, 300), (5000, 300)]) == line([(600, 300), (1186, 300)])
+}
+
+test "a line that ends within reach of a pipe is joined" (doodles: [Doodle], x: u8, y: u8) {
+  var drawing = doodled(doodles)
+  end = at(130.0 + 1.5 * F64(x), 620.0 - F64(y))
+  is_near = drawing.strokes.any(stroke => stroke.line.nearest(end, 24.0) is not none)
+  laid = straighten([at(900.0, 100.0), end], drawing, 24.0) else panic("the line is long")
+  last = Spot { stroke: drawing.strokes.size, along: laid.length() }
+  drawing.strokes.push(Stroke { line: laid })
+  if is_near {
+    expect joins.find(drawing).any(join => join.end == :pipe(last) or join.onto == last)
+  }
+}
