@@ -29,6 +29,8 @@ pub data Stroke {
   pricks: List<Prick> = [],
   valves: List<Valve> = [],
 }
+  where pricks.all(prick => line.has(prick.along))
+    and valves.all(valve => line.has(valve.along + 1) and valve.along >= 0)
 
 pub data Drawing { strokes: List<Stroke> = [], is_hydrant_on: Bool = true }
 pub Drawing is Json

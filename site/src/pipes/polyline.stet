@@ -21,6 +21,10 @@ pub fn Segment.project(self, point: Point) -> F64 {
   @start + (point - @from).dot(@direction()).clamp(0.0, @length())
 }
 
+pub fn Segment.distance_to(self, point: Point) -> F64 {
+  @point_at(@project(point)).distance_to(point)
+}
+
 pub fn Polyline.segments(self) -> List<Segment> {
   var segments = List<Segment>(), start = 0.0
   for index in 1..@corners.size {
@@ -36,6 +40,8 @@ pub fn Polyline.segments(self) -> List<Segment> {
 pub fn Polyline.length(self) -> Int {
   @segments().sum(segment => segment.length()).ceil().to_int_clamped()
 }
+
+pub fn Polyline.has(self, along: Int) -> Bool { 0 <= along <= @length() }
 
 pub fn Polyline.segment_at(self, along: Int) -> Segment {
   segments = @segments()

@@ -92,7 +92,7 @@ fn worst_stray(trail: [Point], from: Size, to: Size) -> Size? {
   chord = Segment { from: trail[from], to: trail[to] }
   var worst: Size? = none, furthest = wobble
   for index in from + 1..to {
-    stray = chord.point_at(chord.project(trail[index])).distance_to(trail[index])
+    stray = chord.distance_to(trail[index])
     if stray > furthest { (worst, furthest) = (index, stray) }
   }
 

@@ -1,0 +1,110 @@
+// What a press, a drag and a release on the wall mean.
+import ./pipes/drawing { Bore, Drawing, Spot }
+import ./pipes/edits { Edit }
+import ./pipes/fountain { Fountain }
+import ./pipes/point { Point }
+import ./pipes/sketch
+import ./pipes/wall
+
+pub table Tool | label: Str {
+  draw         | "Draw"
+  valve        | "Valve"
+  resize       | "Resize"
+  erase        | "Rub out"
+}
+
+pub type Target = hydrant | jet(Spot) | valve(Spot) | pipe(Spot)
+
+// The trail has a point at least this often, however fast the pointer moves.
+const trail_gap = 6.0
+const longest_trail = 4000
+
+// `reach` is how far a finger may miss by. A gesture is a tap until it has gone further than that.
+pub type Gesture {
+  pub readonly target: Target?,
+  pub readonly trail: List<Point>,
+  pub readonly reach: F64,
+  pub readonly is_tap: Bool = true,
+} where trail.size > 0
+
+pub fn Gesture.new(fountain: Fountain, point: Point, reach: F64) -> Gesture {
+  Gesture { target: target_at(fountain, point, reach), trail: [point], reach }
+}
+
+pub fn Gesture.tip(self) -> Point { @trail[@trail.size - 1] }
+
+pub fn Gesture.move_to(edit self, point: Point) {
+  from = @tip()
+  if from.distance_to(point) < 1.0 or @trail.size >= longest_trail { return }
+  if @trail[0].distance_to(point) > @reach { @is_tap = false }
+  steps = (from.distance_to(point) / trail_gap).ceil().to_int_clamped(1, longest_trail)
+  for step in 1..=steps {
+    @trail.push(from + (point - from) * (F64(step) / F64(steps)))
+  }
+}
+
+// The change that letting go now would make.
+pub fn Gesture.outcome(self, fountain: Fountain, tool: Tool, bore: Bore) -> Edit? {
+  drawing = fountain.drawing
+  if @is_tap { return tapped(drawing, tool, try @target) }
+  if tool == :erase { return :remove(strokes_under(drawing, @trail)) }
+  if @target is some(:jet(spot)) {
+    return :aim(spot, edits.aim_along(@tip() - fountain.point_of(spot)))
+  }
+
+  :lay(try sketch.straighten(@trail, drawing, @reach), bore)
+}
+
+fn tapped(drawing: Drawing, tool: Tool, target: Target) -> Edit {
+  match (tool, target) {
+    (_, :hydrant) => :turn_hydrant
+    (:erase, :jet(spot)) => :plug(spot)
+    (:erase, :valve(spot)) => :remove_valve(spot)
+    (:erase, :pipe(spot)) => :remove([spot.stroke])
+    (_, :jet(spot)) => :widen(spot)
+    (_, :valve(spot)) => :turn_valve(spot)
+    (:draw, :pipe(spot)) => :prick(spot, edits.first_aim(drawing, spot))
+    (:valve, :pipe(spot)) => :fit_valve(spot)
+    (:resize, :pipe(spot)) => :resize(spot.stroke)
+  }
+}
+
+fn strokes_under(drawing: Drawing, trail: [Point]) -> List<Size> {
+  var numbers = List<Size>()
+  for number, stroke in drawing.strokes {
+    is_under = stroke.line.segments().any(segment => {
+      trail.any(point => segment.distance_to(point) <= stroke.bore.radius + 2.0)
+    })
+
+    if is_under { numbers.push(number) }
+  }
+
+  numbers
+}
+
+// Jets and valves sit on pipes, so they're looked for first.
+pub fn target_at(fountain: Fountain, point: Point, reach: F64) -> Target? {
+  var fittings = List<(F64, Target)>(), pipes = List<(F64, Target)>()
+  for number, stroke in fountain.drawing.strokes {
+    for prick in stroke.pricks {
+      spot = Spot { stroke: number, along: prick.along }
+      fittings.push((fountain.point_of(spot).distance_to(point), :jet(spot)))
+    }
+
+    for valve in stroke.valves {
+      spot = Spot { stroke: number, along: valve.along }
+      fittings.push((fountain.point_of(spot).distance_to(point), :valve(spot)))
+    }
+
+    spot = Spot { stroke: number, along: stroke.line.nearest(point, reach + 8.0) else continue }
+    pipes.push((fountain.point_of(spot).distance_to(point), :pipe(spot)))
+  }
+
+  if closest(fittings, reach) is some(fitting) { return fitting }
+  if wall.is_on_hydrant(point) { :hydrant } else { closest(pipes, reach) }
+}
+
+fn closest(targets: [(F64, Target)], reach: F64) -> Target? {
+  (distance, target) = try targets.min_by(((distance, _)) => distance)
+  if distance <= reach { target } else { none }
+}

@@ -1,0 +1,49 @@
+import ./pipes/drawing { Prick, Stroke, Valve }
+import ./pipes/shapes { drawing_of, line, points, stroke }
+
+const jet = Spot { stroke: 0, along: 100 }
+const valve = Spot { stroke: 0, along: 200 }
+
+// A pipe with a jet at x = 400 and a valve at 500, and a bare pipe below it.
+fn outcome(tool: Tool, path: [(Int, Int)]) -> Edit? {
+  top = Stroke {
+    ..stroke([(300, 200), (700, 200)]),
+    pricks: [Prick { along: 100, aim: -90 }],
+    valves: [Valve { along: 200 }],
+  }
+
+  fountain = Fountain(drawing_of([top, stroke([(300, 300), (700, 300)])]))
+  var gesture = Gesture(fountain, points(path)[0], 22.0)
+  for point in points(path) { gesture.move_to(point) }
+  gesture.outcome(fountain, tool, :fat)
+}
+
+test "a tap on a pipe does what the tool says" {
+  spot = Spot { stroke: 1, along: 50 }
+  expect outcome(:draw, [(350, 310)]) == :prick(spot, -76)
+  expect outcome(:valve, [(350, 310)]) == :fit_valve(spot)
+  expect outcome(:resize, [(350, 310)]) == :resize(1)
+  expect outcome(:erase, [(350, 310)]) == :remove([1])
+  expect outcome(:draw, [(350, 330)]) is none
+}
+
+test "a tap near a jet or a valve goes to that, and not to its pipe" {
+  expect outcome(:draw, [(415, 200)]) == :widen(jet) and outcome(:erase, [(415, 200)]) == :plug(jet)
+  expect outcome(:draw, [(490, 200)]) == :turn_valve(valve)
+  expect outcome(:erase, [(490, 200)]) == :remove_valve(valve)
+}
+
+test "a shaky tap is still a tap, but a loop back to the start isn't" {
+  expect outcome(:draw, [(400, 200), (410, 210)]) == :widen(jet)
+  expect outcome(:draw, [(800, 400), (900, 400), (900, 500), (800, 400)]) is some(:lay(_, _))
+}
+
+test "a drag aims a jet, and from anywhere else it draws" {
+  expect outcome(:draw, [(400, 200), (300, 100)]) == :aim(jet, -135)
+  expect outcome(:draw, [(600, 200), (600, 500)]) == :lay(line([(600, 200), (600, 500)]), :fat)
+}
+
+test "one quick swipe rubs out every pipe that it crosses" {
+  expect outcome(:erase, [(600, 100), (600, 400)]) == :remove([0, 1])
+  expect outcome(:erase, [(600, 250), (600, 400)]) == :remove([1])
+}

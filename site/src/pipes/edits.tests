@@ -1,0 +1,60 @@
+import ./shapes { drawing_of, line, stroke }
+
+const bar = drawing_of([stroke([(300, 200), (600, 200)])])
+const middle = Spot { stroke: 0, along: 150 }
+
+fn after(take drawing: Drawing, changes: [Edit]) -> Drawing {
+  for change in changes { apply(edit drawing, change) }
+  drawing
+}
+
+fn valves_on(corners: [(Int, Int)]) -> List<Int> {
+  after(bar, [:lay(line(corners), :thin)]).strokes[1].valves.map(valve => valve.along)
+}
+
+test "a long branch gets a valve near the end that's joined" {
+  expect valves_on([(400, 200), (400, 500)]) == [46]
+  expect valves_on([(400, 500), (400, 200)]) == [254]
+  expect valves_on([(132, 612), (500, 612)]) == [46]
+}
+
+test "a short branch gets no valve, and nor does a pipe that joins nothing" {
+  expect valves_on([(400, 200), (400, 340)]).is_empty()
+  expect valves_on([(400, 100), (400, 500)]).is_empty()
+}
+
+test "a hole widens twice, and is then plugged" {
+  var drawing = after(bar, [:prick(middle, -90), :prick(Spot { stroke: 0, along: 20 }, 0)])
+  expected: List<List<Hole>> = [[:spout, :pinprick], [:gusher, :pinprick], [:pinprick]]
+  for holes in expected {
+    apply(edit drawing, :widen(middle))
+    expect drawing.strokes[0].pricks.map(prick => prick.hole) == holes
+  }
+}
+
+test "a valve can go at the very end of a pipe" {
+  expect after(bar, [:fit_valve(Spot { stroke: 0, along: 300 })]).strokes[0].valves[0].along == 299
+}
+
+test "removing strokes leaves the others in order" {
+  strokes = List.filled_by(4, row => stroke([(300, 100 * (row + 1)), (600, 100 * (row + 1))]))
+  expect after(drawing_of(strokes), [:remove([2, 0])]) == drawing_of([strokes[1], strokes[3]])
+}
+
+test "the pipe, the jets and the valves run out" {
+  short: Edit = :lay(line([(300, 400), (340, 400)]), :thin)
+  long: Edit = :lay(line([(100, 400), (1100, 400)]), :thin)
+  expect after(after(Drawing {}, List.filled(90, short)), [short]) fails Refusal.out_of_pipe
+  expect after(after(Drawing {}, List.filled(24, long)), [short]) fails Refusal.out_of_pipe
+
+  jets = List.filled_by(60, along => Edit.prick(Spot { stroke: 0, along }, -90))
+  expect after(after(bar, jets), [:prick(middle, -90)]) fails Refusal.out_of_jets
+  valves = List.filled_by(90, along => Edit.fit_valve(Spot { stroke: 0, along }))
+  expect after(after(bar, valves), [:fit_valve(middle)]) fails Refusal.out_of_valves
+}
+
+test "a new jet points upward, and leans toward the middle of the wall" {
+  drawing = drawing_of([stroke([(300, 200), (900, 200), (900, 500)])])
+  expect [100, 500, 700].map(along => first_aim(drawing, Spot { stroke: 0, along }))
+    == [-76, -104, -128]
+}
