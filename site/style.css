@@ -3,29 +3,83 @@
 @palette { color: #35b8f0 }
 
 :root {
-  --radius: 14px;
+  --radius: 12px;
   --font-sans: ui-rounded, "Nunito", "Trebuchet MS", system-ui, sans-serif;
   --font-heading: var(--font-sans);
+  --night: #0b1320;
+  --slate: #18263a;
+  --slate-light: #24374f;
+  --water: #6fd0fb;
+  --copper: #f0a067;
 }
 
-body { background: #0b1320 }
+html, body { background: var(--night) }
 
 main {
   display: grid;
-  grid-template-rows: auto minmax(0, 1fr);
-  gap: 10px;
+  grid-template:
+    "header header" auto
+    "tools stage" minmax(0, 1fr)
+    / auto minmax(0, 1fr);
+  gap: 10px 14px;
   height: 100dvh;
-  padding: 10px 14px;
+  padding: 10px 16px 14px;
+  background: var(--night);
 }
 
-h1 { margin: 0; font-size: 1.3rem }
+main > header {
+  grid-area: header;
+  display: flex;
+  flex-wrap: wrap;
+  align-items: center;
+  justify-content: space-between;
+  gap: 8px 16px;
+}
+
+h1 { margin: 0; color: var(--copper); font-size: 1.45rem; font-weight: 800 }
+h1 span { color: var(--water) }
+
+.actions { display: flex; gap: 6px }
+
+.actions > button, .toolbox button {
+  border: 0;
+  background: var(--slate);
+  font-weight: 600;
+}
+
+.actions > button { min-width: 42px; height: 42px }
+:is(.actions, .toolbox) button:enabled:hover { background: var(--slate-light) }
+
+.toolbox { grid-area: tools; display: flex; flex-direction: column; justify-content: center; gap: 18px }
+.toolbox > div { display: flex; flex-direction: inherit; gap: 6px }
+
+.toolbox button {
+  flex-direction: column;
+  gap: 4px;
+  width: 76px;
+  height: 62px;
+  padding: 0;
+  font-size: 0.8rem;
+}
+
+.toolbox button svg { width: 24px; height: 24px }
+.toolbox button[aria-pressed="true"] { box-shadow: inset 0 0 0 3px var(--water); background: var(--slate-light) }
+
+.sample {
+  width: 40px;
+  margin-block: 2px;
+  border-radius: 3px;
+  background: linear-gradient(#f6b583 10%, #cd7540 10% 30%, #35b8f0 30% 70%, #cd7540 70%);
+}
 
 /* The canvas is as large as fits, and always has the wall's shape. */
-.stage { container-type: size; display: grid; place-items: center }
+.stage { grid-area: stage; container-type: size; display: grid; place-items: center }
 
 canvas {
   width: min(100cqw, 100cqh * 5 / 3);
   aspect-ratio: 5 / 3;
   border-radius: 18px;
+  cursor: crosshair;
   touch-action: none;
+  user-select: none;
 }

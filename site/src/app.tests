@@ -1,11 +1,138 @@
 import test_tabs { css, open_tab, wait }
+import ./hands {
+  begin_drag, color, drag, is_water, on_screen, open_empty_wall, open_wall, point, saved, tap,
+}
 
 with test_tabs
 
-test "the first screen has water in the pipe from the hydrant" {
-  tab = open_tab("/")
+test "the first screen has running water, and New wall clears it" {
+  tab = open_wall()
+  expect is_water(tab, 180, 612)
+  tab.click("New wall")
+  expect not is_water(tab, 180, 612)
+}
+
+test "a pipe is dry until a stroke joins it to the hydrant" {
+  tab = open_empty_wall()
+  drag(tab, [(400, 300), (900, 300)])
+  expect not is_water(tab, 800, 300)
+  drag(tab, [(70, 600), (500, 612), (500, 315)])
+  expect is_water(tab, 800, 300)
+}
+
+test "a stroke that passes across a pipe hops over it, and gets no water" {
+  tab = open_empty_wall()
+  drag(tab, [(70, 600), (500, 612), (500, 200)])
+  drag(tab, [(300, 400), (800, 400)])
+  expect is_water(tab, 500, 300) and not is_water(tab, 700, 400)
+  hop = color(tab, 500, 384)
+  expect hop.g > hop.r + 80 and hop.g > hop.b
+}
+
+test "a jet can be aimed, and rises as high as its pressure sends it" {
+  tab = open_empty_wall()
+  drag(tab, [(70, 600), (1132, 612)])
+  tap(tab, 532, 612)
+  drag(tab, [(532, 612), (532, 400)])
+
+  // A pinprick here has 1550 of pressure, so it rises 294 from its tip at 593.
+  expect is_water(tab, 532, 305) and not is_water(tab, 532, 290)
+
+  // With a gusher beside it, it's left with 1138, and rises 216.
+  for _ in 0..3 { tap(tab, 732, 612) }
+  expect is_water(tab, 532, 383) and not is_water(tab, 532, 368)
+}
+
+test "the valve that comes with a branch shuts it off, and so does the hydrant" {
+  tab = open_empty_wall()
+  drag(tab, [(70, 600), (900, 612)])
+  for (x, y) in [(178, 612), (66, 560)] {
+    tap(tab, x, y)
+    expect not is_water(tab, 500, 612)
+    tap(tab, x, y)
+    expect is_water(tab, 500, 612)
+  }
+}
+
+test "each tool changes the pipe that's tapped" {
+  tab = open_empty_wall()
+  tab.click("Rub out")
+  tab.click("Thin")
+  drag(tab, [(400, 300), (900, 300)])
+  expect saved(tab).strokes.map(stroke => stroke.bore) == [:thin]
+  tab.click("Resize")
+  tap(tab, 500, 300)
+  expect saved(tab).strokes[0].bore == :medium
+  tab.click("Valve")
+  tap(tab, 500, 300)
+  expect saved(tab).strokes[0].valves.size == 1
+  tab.click("Rub out")
+  tap(tab, 800, 300)
+  expect saved(tab).strokes.is_empty()
+}
+
+test "Undo and Redo go a step at a time, and a tap on nothing isn't one" {
+  tab = open_wall()
+  expect tab.is_disabled("Undo")
+  tab.click("New wall")
+  tab.click("New wall")
+  drag(tab, [(400, 300), (900, 300)])
+  tap(tab, 600, 100)
+  tab.click("Undo")
+  expect saved(tab).strokes.is_empty()
+  tab.click("Undo")
+  expect is_water(tab, 180, 612) and tab.is_disabled("Undo")
+  tab.click("Redo")
+  tab.click("Redo")
+  expect saved(tab).strokes.size == 1 and tab.is_disabled("Redo")
+}
+
+test "the drawing is there after a reload" {
+  tab = open_empty_wall()
+  drag(tab, [(70, 600), (300, 612), (300, 150)])
+  tab.reload()
+  expect is_water(tab, 300, 200)
+}
+
+test "a saved drawing that makes no sense is set aside" {
+  tab = open_empty_wall()
+  tab.store(:local, "drawing", `{"strokes":[{"line":{"corners":[{"x":1,"y":1}]}}]}`)
+  tab.reload()
+  expect is_water(tab, 180, 612)
+}
+
+test "drawing still works when nothing can be saved" {
+  tab = open_empty_wall()
+  tab.set_storage_full(true)
+  drag(tab, [(70, 600), (300, 612), (300, 150)])
+  expect is_water(tab, 300, 200)
+}
+
+test "a change from another tab ends this one's gesture and its history" {
+  tab = open_wall()
+  tap(tab, 66, 560)
+  begin_drag(tab, [(300, 150), (900, 150)])
+  tab.store(:local, "drawing", `{"strokes":[]}`)
   wait(100ms)
-  scale = tab.bounding_box(css("canvas")).width / 1200.0
-  color = tab.color_at(css("canvas"), 180.0 * scale, 612.0 * scale)
-  expect color.b > 200 and color.r < 100
+  tab.pointer_up()
+  expect saved(tab).strokes.is_empty() and tab.is_disabled("Undo")
+}
+
+test "a second finger doesn't spoil a stroke, and an interrupted one makes no pipe" {
+  tab = open_empty_wall()
+  wall = css("canvas")
+  tab.finger_down(wall, 300.0, 100.0)
+  tab.finger_down(wall, 600.0, 400.0, finger: 2)
+  tab.finger_move(wall, 600.0, 300.0, finger: 2)
+  tab.finger_up(finger: 2)
+  tab.finger_move(wall, 500.0, 100.0)
+  tab.finger_up()
+  expect saved(tab).strokes.map(stroke => stroke.line.corners.size) == [2]
+
+  tab.finger_down(wall, 300.0, 300.0)
+  tab.finger_move(wall, 500.0, 300.0)
+  tab.cancel_touch()
+  expect saved(tab).strokes.size == 1
+  drag(tab, [(400, 500), (900, 500)])
+  expect saved(tab).strokes.size == 2
 }

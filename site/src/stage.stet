@@ -1,24 +1,34 @@
-// The canvas, and the loop that paints it.
+// The canvas: the loop that paints it, and the pointer that works on it.
 import browser
+import ./gesture
 import ./motion/spray { Spray }
+import ./paint/brush { Pen }
+import ./paint/chalk
 import ./paint/scene { Scene }
-import ./workshop
+import ./pipes/point { at }
+import ./pipes/wall
+import ./workshop { Hand }
 
 const most_pixels = 2400
 
 fn animate(canvas: HTMLCanvasElement) {
   var picture = Scene(), spray = Spray()
-  var pen = scene.prepare(canvas, 1), painted = copy workshop.drawing
-  var last_frame = await Window.next_frame()
+  var pen = scene.prepare(canvas, 1), painted = copy workshop.fountain.drawing
+  var last_frame = await Window.next_frame(), was_aiming = false
   loop {
     now = await Window.next_frame()
     pixels = pixels_across(canvas)
-    if pixels != canvas.width or painted != workshop.drawing {
+    is_stale = pixels != canvas.width or painted != workshop.fountain.drawing
+    if is_stale {
       pen = scene.prepare(canvas, pixels)
-      painted = workshop.drawing
+      painted = workshop.fountain.drawing
       picture.rebuild(workshop.fountain, pixels)
-      spray.follow(workshop.fountain)
     }
+
+    is_aiming = workshop.plan is some(:aim(_, _))
+    if is_stale or (was_aiming and not is_aiming) { spray.follow(workshop.fountain) }
+    if workshop.plan is some(:aim(spot, aim)) { spray.turn(spot, aim) }
+    was_aiming = is_aiming
 
     // A hidden tab gets no frames, so a long gap counts as a short one.
     seconds = min(now - last_frame, 50.0) / 1000.0
@@ -26,6 +36,7 @@ fn animate(canvas: HTMLCanvasElement) {
     is_still = Window.matches_media("(prefers-reduced-motion: reduce)")
     if is_still { spray.hold_still() } else { spray.advance(seconds) }
     picture.paint(pen, spray, if is_still { none } else { now / 1000.0 })
+    paint_hand(pen)
   }
 }
 
@@ -33,8 +44,40 @@ fn pixels_across(canvas: HTMLCanvasElement) -> Int {
   (F64(canvas.client_width) * window.device_pixel_ratio).round().to_int_clamped(100, most_pixels)
 }
 
+fn paint_hand(pen: Pen) {
+  if workshop.gesture is some(held) and not held.is_tap {
+    chalk.paint_gesture(pen, workshop.fountain, held, workshop.plan)
+  } else if workshop.hand is some(hand) {
+    target = gesture.target_at(workshop.fountain, hand.point, hand.reach) else return
+    chalk.paint_target(pen, workshop.fountain, workshop.tool, target)
+  }
+}
+
+// On a small screen, a fingertip covers more of the wall.
+fn hand_of(event: PointerEvent) -> Hand {
+  scale = wall.width / max(event.width, 1.0)
+  Hand { point: at(event.x, event.y) * scale, reach: (13.0 * scale).clamp(22.0, 38.0) }
+}
+
+// A button that's let go in another window is never reported.
+task drop_on_blur {
+  loop {
+    await Window.wait_for(["blur"])
+    workshop.drop_gesture()
+  }
+}
+
 pub view Stage() {
   <div class="stage">
-    <canvas role="img" aria-label="The wall" on.mount={await animate(element)}></canvas>
+    <canvas
+      role="img"
+      aria-label="The wall"
+      on.mount={await animate(element)}
+      on.pointerdown={if event.button == 0 { workshop.press(event.id, hand_of(event)) }}
+      on.pointermove={workshop.move(event.id, hand_of(event))}
+      on.pointerup={workshop.release(event.id)}
+      on.pointercancel={workshop.cancel(event.id)}
+      on.pointerleave={if not event.touch { workshop.withdraw_hand() }}
+    ></canvas>
   </div>
 }

@@ -56,6 +56,13 @@ pub fn Spray.follow(edit self, fountain: Fountain) {
   })
 }
 
+// Turns a jet while it's being dragged. Its aim has no effect on the flow.
+pub fn Spray.turn(edit self, spot: Spot, aim: Aim) {
+  for edit stream in @streams {
+    if stream.spot == spot { stream.aim = aim }
+  }
+}
+
 // Skips to the end of every change, for someone who has asked for less motion.
 pub fn Spray.hold_still(edit self) {
   @drops.clear()

@@ -1,5 +1,5 @@
 // Turns a wobbly line into straight lengths of pipe, and pulls its ends onto whatever they're near.
-import ./drawing { Drawing }
+import ./drawing { Drawing, Spot, Stroke }
 import ./joins
 import ./point { Point }
 import ./polyline { Polyline, Segment }
@@ -36,9 +36,26 @@ pub fn straighten(trail: [Point], drawing: Drawing, reach: F64) -> Polyline? {
   if F64(line.length()) < shortest_segment { none } else { line }
 }
 
+// The ends of a new line that would join something if it were added to the drawing.
+pub fn joined_ends(take drawing: Drawing, line: Polyline) -> List<Point> {
+  number = drawing.strokes.size
+  drawing.strokes.push(Stroke { line })
+  [0, line.length()].filter_map(along => {
+    point = line.point_at(along)
+    var is_joined = point.distance_to(wall.outlet) < joins.touch
+    for other in 0..=number {
+      if joins.landing(drawing, :pipe(Spot { stroke: number, along }), other) is not none {
+        is_joined = true
+      }
+    }
+
+    if is_joined { point } else { none }
+  })
+}
+
 // The nearest place to a point where an end would join something. A loose end is preferred to the
 // side of a pipe, since someone who comes near one means to carry on from it.
-pub fn snap(drawing: Drawing, point: Point, reach: F64) -> Point? {
+fn snap(drawing: Drawing, point: Point, reach: F64) -> Point? {
   if wall.is_on_hydrant(point) { return wall.outlet }
   ends = joins.ends(drawing).map(end => drawing.point_of(end))
   sides = drawing.strokes.filter_map(

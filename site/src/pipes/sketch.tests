@@ -1,5 +1,4 @@
 import math { tau }
-import ./drawing { Spot, Stroke }
 import ./point { at, heading }
 import ./shapes { Doodle, doodled, drawing_of, line, points, stroke }
 
@@ -59,4 +58,10 @@ test "a line that ends within reach of a pipe is joined" (doodles: [Doodle], x: 
   if is_near {
     expect joins.find(drawing).any(join => join.end == :pipe(last) or join.onto == last)
   }
+}
+
+test "only the ends that would join are marked" {
+  expect joined_ends(bar, line([(132, 612), (400, 200)])) == points([(132, 612), (400, 200)])
+  expect joined_ends(bar, line([(400, 400), (400, 200)])) == points([(400, 200)])
+  expect joined_ends(bar, line([(400, 400), (400, 100)])).is_empty()
 }

@@ -1,0 +1,60 @@
+// Helpers for page tests, which work in the wall's units.
+import json
+import test_tabs { BrowserTab, TestColor, css, open_blank_tab, wait }
+import ./pipes/drawing { Drawing }
+
+// The water is held still, so that a test can read where a jet goes.
+pub fn open_wall() -> BrowserTab {
+  tab = open_blank_tab()
+  tab.set_reduced_motion(true)
+  tab.set_frame_rate(10)
+  tab.resize(1366, 768)
+  tab.visit("/")
+  tab
+}
+
+pub fn open_empty_wall() -> BrowserTab {
+  tab = open_wall()
+  tab.click("New wall")
+  tab
+}
+
+pub fn on_screen(tab: BrowserTab, x: Int, y: Int) -> (F64, F64) {
+  scale = tab.bounding_box(css("canvas")).width / 1200.0
+  (F64(x) * scale, F64(y) * scale)
+}
+
+pub fn point(tab: BrowserTab, x: Int, y: Int) {
+  (left, top) = on_screen(tab, x, y)
+  tab.point_at(css("canvas"), left, top)
+}
+
+// Presses at the first point and moves through the rest, without letting go.
+pub fn begin_drag(tab: BrowserTab, path: [(Int, Int)]) {
+  for index, (x, y) in path {
+    point(tab, x, y)
+    if index == 0 { tab.pointer_down() }
+  }
+}
+
+pub fn drag(tab: BrowserTab, path: [(Int, Int)]) {
+  begin_drag(tab, path)
+  tab.pointer_up()
+}
+
+pub fn tap(tab: BrowserTab, x: Int, y: Int) { drag(tab, [(x, y)]) }
+
+pub fn color(tab: BrowserTab, x: Int, y: Int) -> TestColor {
+  wait(300ms)
+  (left, top) = on_screen(tab, x, y)
+  tab.color_at(css("canvas"), left, top)
+}
+
+pub fn is_water(tab: BrowserTab, x: Int, y: Int) -> Bool {
+  found = color(tab, x, y)
+  found.b > 190 and found.g > 150
+}
+
+pub fn saved(tab: BrowserTab) -> Drawing {
+  json.try_decode<Drawing>(tab.stored(:local, "drawing") else "") else panic("no drawing is saved")
+}
