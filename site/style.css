@@ -20,6 +20,7 @@ main {
   grid-template:
     "header header" auto
     "tools stage" minmax(0, 1fr)
+    "tools caption" auto
     / auto minmax(0, 1fr);
   gap: 10px 14px;
   height: 100dvh;
@@ -83,3 +84,9 @@ canvas {
   touch-action: none;
   user-select: none;
 }
+
+/* It keeps its height, so that the wall doesn't move when the words change. */
+main > footer { grid-area: caption; height: 2.9rem; line-height: 1.35; text-align: center }
+main > footer p { margin: 0 }
+.reading { color: var(--water); font-weight: 700 }
+.advice { color: #c5d2e3; font-size: 0.92rem }

@@ -1,6 +1,7 @@
 import icons { Icon }
 import widgets/toasts
 import widgets/tooltips
+import ./caption { Caption }
 import ./pipes/drawing { Drawing }
 import ./stage { Stage }
 import ./toolbox { Toolbox }
@@ -36,6 +37,7 @@ view Page() {
     </header>
     <Toolbox/>
     <Stage/>
+    <Caption/>
     <toasts.ToastList/>
     <tooltips.Tooltips/>
   </main>

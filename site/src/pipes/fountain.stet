@@ -77,3 +77,8 @@ pub fn Fountain.runs(self) -> List<Run> {
 
   runs
 }
+
+pub fn Fountain.run_at(self, spot: Spot) -> Run {
+  @runs().last_where(run => run.stroke == spot.stroke and run.from <= spot.along)
+    else panic("a stroke's runs cover it")
+}

@@ -63,3 +63,7 @@ test "a stroke's runs cover it from end to end" (doodles: [Doodle]) {
     expect reached == whole.line.length()
   }
 }
+
+test "a stroke that's only a dot can have a jet" {
+  expect rates([pricked(stroke([(132, 612), (132, 612)]), [0])]) == [40]
+}

@@ -36,9 +36,10 @@ pub fn Polyline.segments(self) -> List<Segment> {
   segments
 }
 
-// It's rounded up, so that the point this far along is the last corner.
+// It's rounded up, so that the point this far along is the last corner. Even a dot has a length of
+// 1, since water needs some pipe to be in.
 pub fn Polyline.length(self) -> Int {
-  @segments().sum(segment => segment.length()).ceil().to_int_clamped()
+  @segments().sum(segment => segment.length()).ceil().to_int_clamped(low: 1)
 }
 
 pub fn Polyline.has(self, along: Int) -> Bool { 0 <= along <= @length() }

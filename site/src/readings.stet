@@ -1,0 +1,82 @@
+// Says what the water is doing at the place that's pointed to.
+import ./gesture
+import ./pipes/drawing { Spot }
+import ./pipes/fountain { Fountain, Jet, percent }
+import ./pipes/junction { Balance }
+import ./pipes/point { Point }
+
+// A junction or a bridge is described if the pointer's spot is this close to it.
+const near = 16.0
+
+pub fn at(fountain: Fountain, point: Point, reach: F64) -> Text? {
+  match try gesture.target_at(fountain, point, reach) {
+    :hydrant => hydrant(fountain)
+    :jet(spot) => jet(try fountain.jets().first_where(jet => jet.spot == spot))
+    :valve(spot) => valve(fountain, spot)
+    :pipe(spot) => crossing(fountain, spot) else pipe(fountain, spot)
+  }
+}
+
+fn hydrant(fountain: Fountain) -> Text {
+  if not fountain.drawing.is_hydrant_on { return "The hydrant is off. Tap it to turn it on." }
+  "Hydrant: {fountain.supplied()} mL a second, at {percent(fountain.outlet_pressure())}% pressure."
+}
+
+fn jet(found: Jet) -> Text {
+  name = found.prick.hole.label
+  if not found.is_wet {
+    return "{name}: nothing, as it has no open route to the hydrant."
+  }
+
+  if found.rate == 0 {
+    return "{name}: nothing, as there’s too little pressure left to reach it."
+  }
+
+  "{name}: {found.rate} mL a second, at {percent(found.pressure)}% pressure."
+}
+
+fn valve(fountain: Fountain, spot: Spot) -> Text {
+  valves = fountain.drawing.strokes[spot.stroke].valves
+  if valves.any(valve => valve.along == spot.along and not valve.is_open) {
+    return "Shut valve: nothing gets through. Tap it to open it."
+  }
+
+  "Open valve: {fountain.run_at(spot).rate.abs()} mL a second. Tap it to shut it."
+}
+
+fn crossing(fountain: Fountain, spot: Spot) -> Text? {
+  point = fountain.point_of(spot)
+  if fountain.joins.first_where(join => fountain.point_of(join.onto).distance_to(point) < near)
+      is some(join) {
+    return sums(junction.balance(fountain, join))
+  }
+
+  if fountain.bridges.any(
+    bridge => fountain.point_of(bridge.over).distance_to(point) < 1.5 * near
+  ) {
+    return "Bridge: these pipes cross without sharing any water."
+  }
+
+  none
+}
+
+fn sums(balance: Balance) -> Text {
+  if balance.entering.is_empty() { return "Junction: nothing in, and nothing out." }
+  entering = balance.entering.map(rate => "{rate}").join(" + ")
+  leaving = balance.leaving.map(rate => "{rate}").join(" + ")
+  "Junction: {entering} in, and {leaving} out."
+}
+
+fn pipe(fountain: Fountain, spot: Spot) -> Text {
+  name = "{fountain.drawing.strokes[spot.stroke].bore.label} pipe"
+  run = fountain.run_at(spot)
+  if not run.is_wet {
+    return "{name}: dry, as it has no open route to the hydrant."
+  }
+
+  if run.rate == 0 {
+    "{name}: full, but the water is still."
+  } else {
+    "{name}: {run.rate.abs()} mL a second."
+  }
+}
