@@ -18,10 +18,10 @@ html, body { background: var(--night) }
 main {
   display: grid;
   grid-template:
-    "header header" auto
-    "tools stage" minmax(0, 1fr)
-    "tools caption" auto
-    / auto minmax(0, 1fr);
+    "header header header" auto
+    "tools stage side" minmax(0, 1fr)
+    "tools caption side" auto
+    / auto minmax(0, 1fr) 220px;
   gap: 10px 14px;
   height: 100dvh;
   padding: 10px 16px 14px;
@@ -90,3 +90,36 @@ main > footer { grid-area: caption; height: 2.9rem; line-height: 1.35; text-alig
 main > footer p { margin: 0 }
 .reading { color: var(--water); font-weight: 700 }
 .advice { color: #c5d2e3; font-size: 0.92rem }
+
+aside {
+  grid-area: side;
+  display: flex;
+  flex-direction: column;
+  justify-content: safe center;
+  gap: 12px;
+  overflow-y: auto;
+}
+
+aside > section { padding: 12px 14px; border-radius: 16px; background: var(--slate) }
+
+.total { margin: 0; color: #c5d2e3; font-size: 0.9rem }
+.total strong { color: var(--water); font-size: 2rem; font-weight: 800; line-height: 1.1 }
+
+.shares {
+  display: flex;
+  gap: 1px;
+  height: 14px;
+  margin-block: 6px 10px;
+  overflow: hidden;
+  border-radius: 7px;
+  background: var(--night);
+}
+
+.share-pinprick { background: #b5e8ff }
+.share-spout { background: var(--water) }
+.share-gusher { background: #2494e0 }
+
+.meters dl { display: block; margin: 0; font-size: 0.9rem }
+.meters dl > div { display: flex; justify-content: space-between; gap: 8px }
+.meters dt { color: #c5d2e3; font-weight: 400 }
+.meters dd { margin: 0; font-weight: 700 }

@@ -2,6 +2,7 @@ import icons { Icon }
 import widgets/toasts
 import widgets/tooltips
 import ./caption { Caption }
+import ./meters { Meters }
 import ./pipes/drawing { Drawing }
 import ./stage { Stage }
 import ./toolbox { Toolbox }
@@ -38,6 +39,7 @@ view Page() {
     <Toolbox/>
     <Stage/>
     <Caption/>
+    <aside><Meters/></aside>
     <toasts.ToastList/>
     <tooltips.Tooltips/>
   </main>

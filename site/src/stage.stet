@@ -1,6 +1,7 @@
 // The canvas: the loop that paints it, and the pointer that works on it.
 import browser
 import ./gesture
+import ./motion/garden { Garden }
 import ./motion/spray { Spray }
 import ./paint/brush { Pen }
 import ./paint/chalk
@@ -12,31 +13,33 @@ import ./workshop { Hand }
 const most_pixels = 2400
 
 fn animate(canvas: HTMLCanvasElement) {
-  var picture = Scene(), spray = Spray()
+  var picture = Scene(), spray = Spray(), bed = Garden {}
   var pen = scene.prepare(canvas, 1), painted = copy workshop.fountain.drawing
-  var last_frame = await Window.next_frame(), was_aiming = false
+  var last_frame = await Window.next_frame()
   loop {
     now = await Window.next_frame()
     pixels = pixels_across(canvas)
-    is_stale = pixels != canvas.width or painted != workshop.fountain.drawing
-    if is_stale {
+    if pixels != canvas.width or painted != workshop.fountain.drawing {
       pen = scene.prepare(canvas, pixels)
       painted = workshop.fountain.drawing
       picture.rebuild(workshop.fountain, pixels)
     }
 
-    is_aiming = workshop.plan is some(:aim(_, _))
-    if is_stale or (was_aiming and not is_aiming) { spray.follow(workshop.fountain) }
-    if workshop.plan is some(:aim(spot, aim)) { spray.turn(spot, aim) }
-    was_aiming = is_aiming
+    spray.follow(workshop.streams)
+    if Window.matches_media("(prefers-reduced-motion: reduce)") {
+      spray.hold_still()
+      bed.hold_still(workshop.watered)
+      picture.paint(pen, spray, bed, none)
+    } else {
+      // A hidden tab gets no frames, so a long gap counts as a short one.
+      seconds = min(now - last_frame, 50.0) / 1000.0
+      spray.advance(seconds)
+      bed.advance(workshop.watered, seconds)
+      picture.paint(pen, spray, bed, now / 1000.0)
+    }
 
-    // A hidden tab gets no frames, so a long gap counts as a short one.
-    seconds = min(now - last_frame, 50.0) / 1000.0
-    last_frame = now
-    is_still = Window.matches_media("(prefers-reduced-motion: reduce)")
-    if is_still { spray.hold_still() } else { spray.advance(seconds) }
-    picture.paint(pen, spray, if is_still { none } else { now / 1000.0 })
     paint_hand(pen)
+    last_frame = now
   }
 }
 

@@ -3,6 +3,8 @@ import storage
 import extra/undo
 import widgets/toasts
 import ./gesture { Gesture, Tool }
+import ./motion/garden
+import ./motion/spray { Stream }
 import ./pipes/drawing { Bore, Drawing }
 import ./pipes/edits { Edit, Refusal }
 import ./pipes/fountain { Fountain }
@@ -31,6 +33,17 @@ pub live gesture = @hold.map(hold => copy hold.gesture)
 
 // What letting go now would do.
 pub live plan = @hold?.gesture.outcome(@fountain, @tool, @bore)
+
+// A jet turns while it's being dragged. Its aim has no effect on the flow, so nothing is solved
+// again.
+live resting_streams = spray.streams_of(@fountain)
+
+pub live streams = @resting_streams.map(stream => match @plan {
+  some(:aim(spot, aim)) if spot == stream.spot => Stream { ..stream, aim }
+  else => stream
+})
+
+pub live watered = garden.watered(@streams)
 
 fn first_drawing() -> Drawing {
   lettering.write("Splash") catch _ { panic("these letters all exist") }

@@ -46,21 +46,22 @@ pub type Spray {
 
 pub fn Spray.new() -> Spray { Spray {} }
 
-// A jet that was there before keeps its speed, so that it can be seen to rise or fall.
-pub fn Spray.follow(edit self, fountain: Fountain) {
-  @streams = fountain.jets().map(jet => {
-    base = fountain.point_of(jet.spot)
-    goal = if jet.rate > 0 { arc.speed_for(jet.pressure) } else { 0.0 }
-    speed = @streams.first_where(stream => stream.base == base)?.speed else 0.0
-    Stream { spot: jet.spot, base, aim: jet.prick.aim, hole: jet.prick.hole, goal, speed }
+pub fn streams_of(fountain: Fountain) -> List<Stream> {
+  fountain.jets().map(jet => Stream {
+    spot: jet.spot,
+    base: fountain.point_of(jet.spot),
+    aim: jet.prick.aim,
+    hole: jet.prick.hole,
+    goal: if jet.rate > 0 { arc.speed_for(jet.pressure) } else { 0.0 },
   })
 }
 
-// Turns a jet while it's being dragged. Its aim has no effect on the flow.
-pub fn Spray.turn(edit self, spot: Spot, aim: Aim) {
-  for edit stream in @streams {
-    if stream.spot == spot { stream.aim = aim }
-  }
+// A jet that was there before keeps its motion, so that it can be seen to rise or fall.
+pub fn Spray.follow(edit self, goals: [Stream]) {
+  @streams = goals.map(stream => match @streams.first_where(was => was.base == stream.base) {
+    some(was) => Stream { ..stream, speed: was.speed, surge: was.surge }
+    none => stream
+  })
 }
 
 // Skips to the end of every change, for someone who has asked for less motion.

@@ -1,9 +1,9 @@
 import ../pipes/drawing { Drawing, Prick, Stroke }
 import ../pipes/shapes { stroke }
 
-fn one_jet(is_hydrant_on: Bool) -> Fountain {
+fn one_jet(is_hydrant_on: Bool) -> List<Stream> {
   pipe = Stroke { ..stroke([(132, 612), (732, 612)]), pricks: [Prick { along: 400, aim: -90 }] }
-  Fountain(Drawing { strokes: [pipe], is_hydrant_on })
+  streams_of(Fountain(Drawing { strokes: [pipe], is_hydrant_on }))
 }
 
 fn play(edit spray: Spray, seconds: Int) {

@@ -1,6 +1,7 @@
 // Puts the picture together. What only changes with the drawing is painted once, on two layers that
 // the bubbles pass between.
 import browser
+import ../motion/garden { Garden }
 import ../motion/spray { Spray }
 import ../pipes/drawing { Spot }
 import ../pipes/fountain { Fountain }
@@ -9,6 +10,7 @@ import ../water/network { hydrant_head }
 import ./backdrop
 import ./brush { Pen }
 import ./controls
+import ./flowers
 import ./pipework
 import ./waterworks { Current }
 
@@ -57,12 +59,13 @@ pub fn Scene.rebuild(edit self, fountain: Fountain, pixels_wide: Int) {
 }
 
 // `seconds` is the time since the page opened, and is none if nothing should move.
-pub fn Scene.paint(self, pen: Pen, spray: Spray, seconds: F64?) {
+pub fn Scene.paint(self, pen: Pen, spray: Spray, bed: Garden, seconds: F64?) {
   pen.draw_image(@behind, 0, 0, wall.width, wall.height)
   waterworks.paint_bubbles(pen, @currents, seconds else 0.0)
   pen.draw_image(@in_front, 0, 0, wall.width, wall.height)
   for stream in spray.streams { waterworks.paint_stream(pen, stream, seconds is not none) }
   waterworks.paint_drops(pen, spray)
+  flowers.paint(pen, bed, seconds else 0.0)
   for stream in spray.streams {
     controls.paint_nozzle(pen, stream.base, stream.way(), stream.hole)
   }

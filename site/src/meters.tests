@@ -1,0 +1,27 @@
+import test_tabs { BrowserTab, css }
+import ./hands { color, drag, open_empty_wall, tap }
+
+with test_tabs
+
+fn figures(tab: BrowserTab) -> List<Text> {
+  tab.texts(css(".total")) + tab.texts(css(".meters dd"))
+}
+
+test "the meters count only the jets that run, and share out the water among them" {
+  tab = open_empty_wall()
+  expect figures(tab) == ["0 mL a second", "0 of 0", "0 of 10"]
+
+  drag(tab, [(70, 600), (1132, 612)])
+  drag(tab, [(300, 200), (600, 200)])
+  tap(tab, 400, 200)
+  for _ in 0..3 { tap(tab, 732, 612) }
+  drag(tab, [(732, 612), (732, 400)])
+  tap(tab, 532, 612)
+  drag(tab, [(532, 612), (532, 400)])
+
+  // The gusher wets the flowers at 627, 730 and 833, and the pinprick the one at 524.
+  expect figures(tab) == ["359 mL a second", "2 of 3", "4 of 10"]
+  [small, large] = tab.bounding_boxes(css(".shares i")) else panic("two jets are running")
+  expect (large.width / small.width).is_near(325.0 / 34.0, 0.3)
+  expect color(tab, 638, 651).r > 240 and color(tab, 946, 651).r < 100
+}
