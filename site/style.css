@@ -123,3 +123,7 @@ aside > section { padding: 12px 14px; border-radius: 16px; background: var(--sla
 .meters dl > div { display: flex; justify-content: space-between; gap: 8px }
 .meters dt { color: #c5d2e3; font-weight: 400 }
 .meters dd { margin: 0; font-weight: 700 }
+
+input.name { height: 3.2rem; font-size: 1.6rem; font-weight: 800; letter-spacing: 0.08em; text-transform: uppercase }
+dialog [role="alert"] { min-height: 1.5em; margin: 0 }
+dialog, .floating-panel { background: var(--slate) }

@@ -1,0 +1,48 @@
+// The buttons along the top.
+import icons { Icon }
+import widgets/menus
+import ./name_dialog { NameDialog }
+import ./pipes/drawing { Drawing }
+import ./pipes/samples { Sample }
+import ./workshop
+
+pub view Actions() {
+  var is_naming = false
+
+  <div class="actions">
+    <button aria-label="New wall" on.click={workshop.show(Drawing {})}>
+      <Icon name={icons.sparkles}/>
+      <span>"New wall"</span>
+    </button>
+    <button aria-label="Write a name" on.click={@is_naming = true}>
+      <Icon name={icons.case_upper}/>
+      <span>"Write a name"</span>
+    </button>
+    <menus.Menu aria-label="Pictures">
+      view label() {
+        <Icon name={icons.snail}/>
+        <span>"Pictures"</span>
+      }
+      for sample in Sample.all {
+        <menus.MenuItem on.click={workshop.show(sample.drawing())}>{sample.label}</menus.MenuItem>
+      }
+    </menus.Menu>
+    <IconButton
+      label="Undo"
+      icon={icons.undo_2}
+      disabled={not workshop.can_undo}
+      on.click={workshop.step_back()}
+    />
+    <IconButton
+      label="Redo"
+      icon={icons.redo_2}
+      disabled={not workshop.can_redo}
+      on.click={workshop.step_forward()}
+    />
+  </div>
+  if @is_naming { <NameDialog on.close={@is_naming = false}/> }
+}
+
+view IconButton(label: Str, icon: icons.Drawing, ...button) {
+  <button class="icon" aria-label={label} data-tip={label} ...><Icon name={icon}/></button>
+}

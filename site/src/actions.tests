@@ -1,0 +1,39 @@
+import test_tabs { css, role }
+import ./hands { open_wall }
+
+with test_tabs
+
+const field = "What shall we write in pipe?"
+
+test "a name is plumbed with a jet for each letter, and Undo brings back what was there" {
+  tab = open_wall()
+  tab.click("Write a name")
+  tab.type(field, "Zoë")
+  tab.press("enter")
+  expect tab.count(role(:dialog)) == 0 and tab.is_visible("3 of 3")
+  tab.click("Undo")
+  expect tab.is_visible("6 of 6")
+}
+
+test "a name that can't be plumbed is explained, and changes nothing" {
+  tab = open_wall()
+  tab.click("Write a name")
+  tab.click("Plumb it")
+  expect tab.is_visible("Type a name first.")
+  tab.type(field, "R2")
+  expect not tab.is_visible("Type a name first.")
+  tab.click("Plumb it")
+  expect tab.is_visible("There’s no pipe for “2”. Use A to Z, or draw it yourself!")
+  tab.type(field, "Rumpelstiltskin")
+  tab.click("Plumb it")
+  expect tab.is_visible("Only 12 letters fit on the wall.")
+  tab.click("Cancel")
+  expect tab.is_visible("6 of 6") and tab.is_disabled("Undo")
+}
+
+test "a picture can be chosen" {
+  tab = open_wall()
+  tab.click("Pictures")
+  tab.click("Whale")
+  expect tab.is_visible("7 of 7")
+}
