@@ -127,3 +127,16 @@ aside > section { padding: 12px 14px; border-radius: 16px; background: var(--sla
 input.name { height: 3.2rem; font-size: 1.6rem; font-weight: 800; letter-spacing: 0.08em; text-transform: uppercase }
 dialog [role="alert"] { min-height: 1.5em; margin: 0 }
 dialog, .floating-panel { background: var(--slate) }
+
+.quests h2 { margin: 0 0 8px; color: var(--copper); font-size: 1.05rem }
+.quests ul { display: grid; gap: 8px; margin: 0; padding: 0; font-size: 0.88rem; line-height: 1.25; list-style: none }
+.quests li { position: relative; display: flex; gap: 8px; margin: 0 }
+.quests svg { flex: none; width: 18px; height: 18px; color: #7389a6 }
+.quests .done, .quests .done svg { color: #7fe58a }
+.quests .done svg { animation: tick 0.5s }
+
+@keyframes tick { 40% { scale: 1.7 } }
+
+@media (prefers-reduced-motion: reduce) {
+  .quests .done svg { animation: none }
+}

@@ -2,6 +2,7 @@ import widgets/toasts
 import widgets/tooltips
 import ./actions { Actions }
 import ./caption { Caption }
+import ./checklist { Checklist }
 import ./meters { Meters }
 import ./stage { Stage }
 import ./toolbox { Toolbox }
@@ -15,7 +16,7 @@ view Page() {
     <Toolbox/>
     <Stage/>
     <Caption/>
-    <aside><Meters/></aside>
+    <aside><Meters/><Checklist/></aside>
     <toasts.ToastList/>
     <tooltips.Tooltips/>
   </main>

@@ -2,6 +2,7 @@
 import storage
 import extra/undo
 import widgets/toasts
+import ./checklist
 import ./gesture { Gesture, Tool }
 import ./motion/garden
 import ./motion/spray { Stream }
@@ -107,7 +108,9 @@ fn make(change: Edit) {
     return
   }
 
+  before = copy @fountain
   show(changed)
+  checklist.tick_off(change, before, @fountain)
 }
 
 // Puts a drawing on the wall, as one step that can be undone.

@@ -1,8 +1,8 @@
 import browser
-import math { tau }
+import math { pi, tau }
 import ../motion/garden { Garden, flower_x }
 import ../pipes/point { Point, at, heading }
-import ../pipes/wall { ground }
+import ../pipes/wall { ground, width }
 import ./brush { Pen, disc, stroke_path }
 
 const petal_colors: List<Text> = ["#ff7eb0", "#ffd84d", "#b995ff", "#ff9557", "#fff3f0"]
@@ -41,4 +41,17 @@ fn blossom(pen: Pen, head: Point, growth: F64, color: Str) {
   }
 
   disc(pen, head, 5.2 * opening, "#8a4a12")
+}
+
+// A rainbow comes out when every flower is in bloom.
+pub fn paint_rainbow(pen: Pen, bed: Garden) {
+  strength = 2.0 * (bed.growth.min() else 0.0) - 1.0
+  if strength <= 0.0 { return }
+  for band in 0..7 {
+    pen.begin_path()
+    pen.arc(width / 2.0 + 60.0, ground, 560.0 - 15.0 * F64(band), pi, tau)
+    pen.line_cap = :butt
+    stroke_path(pen, 15.0, "hsl({46 * band} 95% 62% / {0.36 * strength})")
+    pen.line_cap = :round
+  }
 }

@@ -61,6 +61,7 @@ pub fn Scene.rebuild(edit self, fountain: Fountain, pixels_wide: Int) {
 // `seconds` is the time since the page opened, and is none if nothing should move.
 pub fn Scene.paint(self, pen: Pen, spray: Spray, bed: Garden, seconds: F64?) {
   pen.draw_image(@behind, 0, 0, wall.width, wall.height)
+  flowers.paint_rainbow(pen, bed)
   waterworks.paint_bubbles(pen, @currents, seconds else 0.0)
   pen.draw_image(@in_front, 0, 0, wall.width, wall.height)
   for stream in spray.streams { waterworks.paint_stream(pen, stream, seconds is not none) }
