@@ -140,3 +140,7 @@ dialog, .floating-panel { background: var(--slate) }
 @media (prefers-reduced-motion: reduce) {
   .quests .done svg { animation: none }
 }
+
+.help h2 { color: var(--copper); outline: 0 }
+.help ul { display: grid; gap: 8px; padding-left: 1.2em }
+.help b { color: var(--water) }

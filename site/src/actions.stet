@@ -1,6 +1,7 @@
 // The buttons along the top.
 import icons { Icon }
 import widgets/menus
+import ./commands
 import ./name_dialog { NameDialog }
 import ./pipes/drawing { Drawing }
 import ./pipes/samples { Sample }
@@ -39,6 +40,7 @@ pub view Actions() {
       disabled={not workshop.can_redo}
       on.click={workshop.step_forward()}
     />
+    <IconButton label="Help" icon={icons.circle_question_mark} on.click={commands.open_help()}/>
   </div>
   if @is_naming { <NameDialog on.close={@is_naming = false}/> }
 }

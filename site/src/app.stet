@@ -3,12 +3,13 @@ import widgets/tooltips
 import ./actions { Actions }
 import ./caption { Caption }
 import ./checklist { Checklist }
+import ./commands { Help }
 import ./meters { Meters }
 import ./stage { Stage }
 import ./toolbox { Toolbox }
 
 view Page() {
-  <main class="dark">
+  <main class="dark" on.keydown={commands.press(event)}>
     <header>
       <h1>"Leaky Pipe " <span>"Lettering"</span></h1>
       <Actions/>
@@ -17,6 +18,7 @@ view Page() {
     <Stage/>
     <Caption/>
     <aside><Meters/><Checklist/></aside>
+    <Help/>
     <toasts.ToastList/>
     <tooltips.Tooltips/>
   </main>

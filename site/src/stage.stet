@@ -1,6 +1,7 @@
 // The canvas: the loop that paints it, and the pointer that works on it.
 import browser
 import ./gesture
+import ./keyboard
 import ./motion/garden { Garden }
 import ./motion/spray { Spray }
 import ./paint/brush { Pen }
@@ -48,6 +49,7 @@ fn pixels_across(canvas: HTMLCanvasElement) -> Int {
 }
 
 fn paint_hand(pen: Pen) {
+  if keyboard.is_in_use { chalk.paint_cursor(pen, keyboard.cursor) }
   if workshop.gesture is some(held) and not held.is_tap {
     chalk.paint_gesture(pen, workshop.fountain, held, workshop.plan)
   } else if workshop.hand is some(hand) {
@@ -62,6 +64,12 @@ fn hand_of(event: PointerEvent) -> Hand {
   Hand { point: at(event.x, event.y) * scale, reach: (13.0 * scale).clamp(22.0, 38.0) }
 }
 
+fn press(event: PointerEvent) {
+  if event.button != 0 { return }
+  keyboard.stop()
+  workshop.press(event.id, hand_of(event))
+}
+
 // A button that's let go in another window is never reported.
 task drop_on_blur {
   loop {
@@ -73,14 +81,17 @@ task drop_on_blur {
 pub view Stage() {
   <div class="stage">
     <canvas
-      role="img"
-      aria-label="The wall"
+      role="application"
+      aria-label="The wall. Arrows move, Space starts and ends a line, and Enter taps."
+      tabindex="0"
       on.mount={await animate(element)}
-      on.pointerdown={if event.button == 0 { workshop.press(event.id, hand_of(event)) }}
+      on.pointerdown={press(event)}
       on.pointermove={workshop.move(event.id, hand_of(event))}
       on.pointerup={workshop.release(event.id)}
       on.pointercancel={workshop.cancel(event.id)}
       on.pointerleave={if not event.touch { workshop.withdraw_hand() }}
+      on.keydown={keyboard.press(event)}
+      on.blur={keyboard.stop()}
     ></canvas>
   </div>
 }

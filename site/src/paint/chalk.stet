@@ -53,3 +53,10 @@ fn outline(pen: Pen, fountain: Fountain, number: Size, color: Str) {
   stroke = fountain.drawing.strokes[number]
   line(pen, stroke.line.corners, 2.0 * stroke.bore.radius + 8.0, color)
 }
+
+pub fn paint_cursor(pen: Pen, middle: Point) {
+  for (width, color) in [(6.0, "#0b1320"), (3.0, "white")] {
+    line(pen, [middle - at(11.0, 0.0), middle + at(11.0, 0.0)], width, color)
+    line(pen, [middle - at(0.0, 11.0), middle + at(0.0, 11.0)], width, color)
+  }
+}
