@@ -90,6 +90,7 @@ main > footer { grid-area: caption; height: 2.9rem; line-height: 1.35; text-alig
 main > footer p { margin: 0 }
 .reading { color: var(--water); font-weight: 700 }
 .advice { color: #c5d2e3; font-size: 0.92rem }
+.turn-hint { display: none; margin: 0; color: var(--copper); font-size: 0.85rem; text-align: center }
 
 aside {
   grid-area: side;
@@ -144,3 +145,71 @@ dialog, .floating-panel { background: var(--slate) }
 .help h2 { color: var(--copper); outline: 0 }
 .help ul { display: grid; gap: 8px; padding-left: 1.2em }
 .help b { color: var(--water) }
+
+/* On a narrower screen the meters go underneath, so that the wall stays large. */
+@media (max-width: 1099px) {
+  main {
+    grid-template:
+      "header header" auto
+      "tools stage" calc(100dvh - 142px)
+      "tools caption" auto
+      "side side" auto
+      / auto minmax(0, 1fr);
+    height: auto;
+  }
+
+  aside { flex-flow: row wrap; align-items: start; overflow: visible }
+  aside > section { flex: 1 1 260px }
+}
+
+@media (max-width: 860px) {
+  .actions > button > span { display: none }
+}
+
+/* Upright, the tools go under the wall. */
+@media (max-width: 1099px) and (orientation: portrait) {
+  main {
+    grid-template: "header" "stage" "caption" "tools" "side" / minmax(0, 1fr);
+    align-content: start;
+    min-height: 100dvh;
+    padding-inline: 8px;
+  }
+
+  .stage { aspect-ratio: 5 / 3 }
+  .toolbox { flex-flow: row wrap; gap: 6px 18px }
+  canvas { border-radius: 10px }
+}
+
+@media (max-width: 560px) and (orientation: portrait) {
+  main > header { justify-content: center }
+  main > footer { height: 5.4rem; font-size: 0.92rem }
+  .actions { gap: 3px }
+  .actions > button { width: 42px; min-width: 0; padding: 0 }
+  .turn-hint { display: block; width: 100% }
+}
+
+/* A phone on its side gives nearly all of its height to the wall. */
+@media (max-height: 600px) and (orientation: landscape) {
+  main {
+    grid-template:
+      "tools stage header" calc(100dvh - 52px)
+      "caption caption caption" auto
+      "side side side" auto
+      / auto minmax(0, 1fr) auto;
+    gap: 4px 8px;
+    height: auto;
+    padding: 6px 8px;
+  }
+
+  h1 { position: absolute; left: 0; clip-path: inset(50%) }
+  main > footer { height: 2.4rem; font-size: 0.8rem }
+  .advice { font-size: inherit }
+  .actions { display: grid; grid-template-columns: 44px 44px }
+  .actions > button { padding: 0 }
+  .actions > button > span { display: none }
+  .toolbox { flex-direction: row; align-items: center; gap: 6px }
+  .toolbox > div { flex-direction: column }
+  .toolbox button { width: 56px; height: 56px; font-size: 0.68rem }
+  aside { flex-flow: row wrap; align-items: start; overflow: visible }
+  aside > section { flex: 1 1 260px }
+}

@@ -1,11 +1,25 @@
 // The buttons along the top.
+import browser
 import icons { Icon }
 import widgets/menus
+import widgets/toasts
 import ./commands
 import ./name_dialog { NameDialog }
 import ./pipes/drawing { Drawing }
 import ./pipes/samples { Sample }
+import ./sound
 import ./workshop
+
+action take_photo() {
+  skip if running
+
+  canvas = document.element("canvas")
+  if await canvas.blob("image/png") is some(picture) {
+    Files.download(File([picture], "fountain.png", type: "image/png"))
+  } else {
+    toasts.show("This browser wouldn’t take the photo.", kind: :error)
+  }
+}
 
 pub view Actions() {
   var is_naming = false
@@ -39,6 +53,13 @@ pub view Actions() {
       icon={icons.redo_2}
       disabled={not workshop.can_redo}
       on.click={workshop.step_forward()}
+    />
+    <IconButton label="Save a photo" icon={icons.camera} on.click={take_photo()}/>
+    <IconButton
+      label="Sound"
+      icon={if sound.is_on { icons.volume_2 } else { icons.volume_x }}
+      aria-pressed={sound.is_on}
+      on.click={sound.toggle()}
     />
     <IconButton label="Help" icon={icons.circle_question_mark} on.click={commands.open_help()}/>
   </div>

@@ -1,4 +1,4 @@
-import test_tabs { css, role }
+import test_tabs { becomes_true, role, wait }
 import ./hands { open_wall }
 
 with test_tabs
@@ -36,4 +36,21 @@ test "a picture can be chosen" {
   tab.click("Pictures")
   tab.click("Whale")
   expect tab.is_visible("7 of 7")
+}
+
+test "a photo of the wall can be saved" {
+  tab = open_wall()
+  wait(300ms)
+  tab.click("Save a photo")
+  expect becomes_true(5s, () => tab.downloads().size == 1)
+  photo = tab.downloads()[0]
+  expect photo.name == "fountain.png" and photo.body[1..4] == "PNG".bytes
+}
+
+test "the sound starts off, and can be turned on and off" {
+  tab = open_wall()
+  for state in ["false", "true", "false"] {
+    expect tab.attribute("Sound", "aria-pressed") == state
+    tab.click("Sound")
+  }
 }

@@ -17,7 +17,9 @@ view Page() {
     <Toolbox/>
     <Stage/>
     <Caption/>
-    <aside><Meters/><Checklist/></aside>
+    <aside>
+      <p class="turn-hint">"Turn your phone on its side for a bigger wall."</p><Meters/><Checklist/>
+    </aside>
     <Help/>
     <toasts.ToastList/>
     <tooltips.Tooltips/>

@@ -136,3 +136,14 @@ test "a second finger doesn't spoil a stroke, and an interrupted one makes no pi
   drag(tab, [(400, 500), (900, 500)])
   expect saved(tab).strokes.size == 2
 }
+
+test "the wall and every button fit on a phone, either way up, and on a tablet" {
+  tab = open_wall()
+  for (width, height) in [(375, 667), (667, 375), (820, 1180), (1024, 700), (1366, 650)] {
+    tab.resize(width, height)
+    expect not tab.overflows_horizontally(css("html"))
+    for box in tab.bounding_boxes(css("canvas, button")) {
+      expect box.y + box.height <= F64(height) and box.x + box.width <= F64(width)
+    }
+  }
+}

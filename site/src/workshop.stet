@@ -96,9 +96,9 @@ pub fn drop_gesture() { @hold = none }
 pub fn withdraw_hand() { @hand = none }
 
 table excuse(refusal: Refusal) -> Str {
-  :out_of_pipe   => "There isn't enough pipe left for that. Rub some out first."
-  :out_of_jets   => "That's all the jets there are. Rub one out first."
-  :out_of_valves => "That's all the valves there are. Rub one out first."
+  :out_of_pipe   => "There isn’t enough pipe left for that. Rub some out first."
+  :out_of_jets   => "That’s all the jets there are. Rub one out first."
+  :out_of_valves => "That’s all the valves there are. Rub one out first."
 }
 
 fn make(change: Edit) {
