@@ -17,6 +17,7 @@ pub type Fountain {
   pub readonly drawing: Drawing,
   pub readonly joins: List<Join>,
   pub readonly bridges: List<Bridge>,
+  bridges_by_stroke: List<List<Bridge>>,
   pieces: List<Piece>,
   joint_numbers: Map<Place, Size>,
   flow: Flow,
@@ -27,9 +28,14 @@ pub fn Fountain.new(take drawing: Drawing) -> Fountain {
   var joint_numbers = Map<Place, Size>()
   for number, place in plumbed.places { joint_numbers[place] = number }
   made = plumbed.pieces.filter_map(piece => if piece is :coupling(join) { join } else { none })
+  hops = bridges.find(drawing, made)
   Fountain {
     joins: made,
-    bridges: bridges.find(drawing, made),
+    bridges_by_stroke: List.filled_by(
+      drawing.strokes.size,
+      number => hops.filter(hop => hop.over.stroke == number),
+    ),
+    bridges: hops,
     drawing,
     pieces: plumbed.pieces,
     joint_numbers,
@@ -39,7 +45,7 @@ pub fn Fountain.new(take drawing: Drawing) -> Fountain {
 
 // Where a spot appears, which is off its stroke's middle line if it's on a bridge.
 pub fn Fountain.point_of(self, spot: Spot) -> Point {
-  @drawing.point_of(:pipe(spot)) + bridges.lift(@bridges, spot)
+  @drawing.point_of(:pipe(spot)) + bridges.lift(@bridges_by_stroke[spot.stroke], spot)
 }
 
 fn Fountain.joint(self, place: Place) -> Size {

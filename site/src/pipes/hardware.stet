@@ -1,74 +1,85 @@
 // The brass that the page adds to a drawing: elbows at its corners, tees at its joins, and caps on
 // its loose ends.
-import ./drawing { Spot, Stroke }
+import ./drawing { Spot }
 import ./fountain { Fountain }
 import ./joins { Join }
 import ./point { Point }
+import ./polyline { Segment }
 import ./wall
 
 // A short length of brass round a pipe of this radius. A flange marks where the pipe comes out.
 pub data Sleeve { from: Point, to: Point, radius: F64, has_flange: Bool = true }
 
-pub type Kind = elbow | tee | cap
+// A tee is made of a piece on each pipe that meets there, and a spacer if there's a gap between.
+pub type Kind = elbow | cap | tee | spacer
 pub data Fitting { kind: Kind, middle: Point, sleeves: List<Sleeve> }
 
 pub fn fittings(fountain: Fountain) -> List<Fitting> {
+  joined = joined_spots(fountain.joins)
   var found = List<Fitting>()
   for number, stroke in fountain.drawing.strokes {
-    for segment in stroke.line.segments()[1..] {
-      found.push(fitting(fountain, :elbow, Spot {
-        stroke: number,
-        along: segment.start.round().to_int_clamped(),
-      }))
+    segments = stroke.line.segments()
+    for index in 1..segments.size {
+      found.push(elbow(fountain, number, segments[index - 1], segments[index]))
     }
 
     for along in [0, stroke.line.length()] {
       end = Spot { stroke: number, along }
-      if not fountain.joins.any(join => join.end == :pipe(end) or join.onto == end) {
-        found.push(fitting(fountain, :cap, end))
-      }
+      if not joined.has(end) { found.push(sleeved(fountain, :cap, end, 5.0)) }
     }
   }
 
-  for join in fountain.joins { found.push(tee(fountain, join)) }
+  for spot in joined {
+    found.push(sleeved(fountain, :tee, spot, 8.0 + 0.7 * radius_at(fountain, spot)))
+  }
+
+  found.extend(fountain.joins.filter_map(join => spacer(fountain, join)))
   found
 }
 
-// A sleeve each way from the spot, where there's pipe that way.
-fn fitting(fountain: Fountain, kind: Kind, spot: Spot) -> Fitting {
-  stroke = fountain.drawing.strokes[spot.stroke]
-  middle = fountain.point_of(spot)
-  radius = stroke.bore.radius
-  reach = sleeve_length(kind, stroke)
-  var sleeves = List<Sleeve>()
-  for along in [spot.along - reach, spot.along + reach] {
-    if 0 <= along <= stroke.line.length() {
-      sleeves.push(Sleeve { from: middle, to: fountain.point_of(Spot { ..spot, along }), radius })
-    }
+fn joined_spots(all_joins: [Join]) -> Set<Spot> {
+  var spots = Set<Spot>()
+  for join in all_joins {
+    spots.add(join.onto)
+    if join.end is :pipe(end) { spots.add(end) }
   }
+
+  spots
+}
+
+fn radius_at(fountain: Fountain, spot: Spot) -> F64 {
+  fountain.drawing.strokes[spot.stroke].bore.radius
+}
+
+// A sharper bend needs longer sleeves, or its two flanges would run into each other.
+fn elbow(fountain: Fountain, stroke: Size, before: Segment, after: Segment) -> Fitting {
+  spot = Spot { stroke, along: after.start.round().to_int_clamped() }
+  sharpness = min((after.direction() - before.direction()).length(), 1.5)
+  sleeved(fountain, :elbow, spot, 2.5 + 0.75 * sharpness * radius_at(fountain, spot))
+}
+
+// A sleeve each way from the spot, where there's pipe that way.
+fn sleeved(fountain: Fountain, kind: Kind, spot: Spot, length: F64) -> Fitting {
+  middle = fountain.point_of(spot)
+  reach = length.round().to_int_clamped()
+  sleeves = [spot.along - reach, spot.along + reach]
+    .filter(along => fountain.drawing.strokes[spot.stroke].line.has(along))
+    .map(along => Sleeve {
+      from: middle,
+      to: fountain.point_of(Spot { ..spot, along }),
+      radius: radius_at(fountain, spot),
+    })
 
   Fitting { kind, middle, sleeves }
 }
 
-fn sleeve_length(kind: Kind, stroke: Stroke) -> Int {
-  radius = stroke.bore.radius.to_int_clamped()
-  match kind {
-    :cap => 5
-    :elbow => 2 + radius / 2
-    :tee => 8 + radius * 2 / 3
-  }
-}
-
-fn tee(fountain: Fountain, join: Join) -> Fitting {
-  var body = fitting(fountain, :tee, join.onto)
-  var from = wall.outlet, radius = fountain.drawing.strokes[join.onto.stroke].bore.radius
-  if join.end is :pipe(end) {
-    branch = fitting(fountain, :tee, end)
-    body.sleeves.extend(branch.sleeves)
-    from = branch.middle
-    radius = min(radius, fountain.drawing.strokes[end.stroke].bore.radius)
+fn spacer(fountain: Fountain, join: Join) -> Fitting? {
+  to = fountain.point_of(join.onto)
+  (from, radius) = match join.end {
+    :pipe(end) => (fountain.point_of(end), radius_at(fountain, end))
+    else => (wall.outlet, radius_at(fountain, join.onto))
   }
 
-  body.sleeves.push(Sleeve { from, to: body.middle, radius, has_flange: false })
-  body
+  if from.distance_to(to) < 2.0 { return none }
+  Fitting { kind: :spacer, middle: from, sleeves: [Sleeve { from, to, radius, has_flange: false }] }
 }

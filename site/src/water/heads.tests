@@ -1,4 +1,4 @@
-import ./network { Joint, Link }
+import ./network { Link, hydrant }
 import ./networks { JointPlan, LinkPlan, network_of }
 import ./supply
 
