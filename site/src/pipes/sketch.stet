@@ -6,7 +6,7 @@ import ./polyline { Polyline, Segment }
 import ./wall
 
 // A line may stray this far from a straight pipe before it needs an elbow.
-const wobble = 8.0
+const wobble = 6.5
 
 // Two elbows need this much room between them.
 const shortest_segment = 24.0
@@ -17,7 +17,7 @@ const slant = 14.0
 // The result is none if there's too little to make a pipe from. An end within `reach` of a pipe or
 // the hydrant is moved onto it.
 pub fn straighten(trail: [Point], drawing: Drawing, reach: F64) -> Polyline? {
-  var corners = spaced(simplified(outside_hydrant(trail.map(wall.keep_inside))))
+  var corners = spaced(outside_hydrant(simplified(trail.map(wall.keep_inside))))
   if corners.size < 2 { return none }
 
   last = corners.size - 1
@@ -76,16 +76,18 @@ fn snap_to_itself(corners: [Point], reach: F64) -> Point? {
   if F64(along) < reach { corners[0] } else { line.point_at(along) }
 }
 
-// A line that starts or finishes on the hydrant is cut back to its outlet.
+// A line that starts or finishes on the hydrant goes straight to its outlet.
 fn outside_hydrant(trail: [Point]) -> List<Point> {
-  is_outside = trail.map(point => not wall.is_on_hydrant(point))
-  first = is_outside.find(true) else return []
-  last = is_outside.find_last_where(it => it) else return []
-  var kept = List<Point>()
-  if first > 0 { kept.push(wall.outlet) }
-  kept.extend(trail[first..last + 1])
-  if last < trail.size - 1 { kept.push(wall.outlet) }
-  kept
+  from_outlet(from_outlet(trail).reversed()).reversed()
+}
+
+// Corners near the outlet are left out too, or the pipe would double back to meet the line.
+fn from_outlet(trail: [Point]) -> List<Point> {
+  if not wall.is_on_hydrant(trail.first() else return []) { return trail }
+  clear = trail.find_where(
+    point => not wall.is_on_hydrant(point) and point.distance_to(wall.outlet) > 50.0
+  ) else return []
+  [wall.outlet] + trail[clear..]
 }
 
 // Ramer, Douglas and Peucker's method: keep the point that strays most, and do the same each side.

@@ -38,6 +38,12 @@ test "a line from anywhere on the hydrant starts at its outlet" {
     == line([(132, 612), (400, 612)])
 }
 
+test "a line that leaves the hydrant above its outlet doesn't double back" {
+  trail = [(70, 590), (115, 590), (150, 590), (250, 590)]
+  expect pipe_from(trail) == line([(132, 612), (250, 590)])
+  expect pipe_from(trail.reversed()) == line([(250, 590), (132, 612)])
+}
+
 test "a circle that nearly meets itself is closed" {
   trail = List.filled_by(98, step => at(500.0, 300.0) + heading(tau * F64(step) / 100.0) * 100.0)
   circle = straighten(trail, Drawing {}, 24.0) else panic("a circle makes a pipe")
