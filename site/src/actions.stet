@@ -13,6 +13,9 @@ import ./workshop
 action take_photo() {
   skip if running
 
+  // The ring that marks the last touch shouldn't be in the photo, so it waits for a clean frame.
+  workshop.withdraw_hand()
+  for _ in 0..2 { _ = await Window.next_frame() }
   canvas = document.element("canvas")
   if await canvas.blob("image/png") is some(picture) {
     Files.download(File([picture], "fountain.png", type: "image/png"))

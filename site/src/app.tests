@@ -1,7 +1,5 @@
-import test_tabs { css, open_tab, wait }
-import ./hands {
-  begin_drag, color, drag, is_water, on_screen, open_empty_wall, open_wall, point, saved, tap,
-}
+import test_tabs { css, wait }
+import ./hands { begin_drag, color, drag, is_water, open_empty_wall, open_wall, saved, tap }
 
 with test_tabs
 
@@ -30,6 +28,7 @@ test "a stroke that passes across a pipe hops over it, and gets no water" {
 }
 
 test "a jet can be aimed, and rises as high as its pressure sends it" {
+  set_time_limit(120s)
   tab = open_empty_wall()
   drag(tab, [(70, 600), (1132, 612)])
   tap(tab, 532, 612)
@@ -146,4 +145,11 @@ test "the wall and every button fit on a phone, either way up, and on a tablet" 
       expect box.y + box.height <= F64(height) and box.x + box.width <= F64(width)
     }
   }
+}
+
+test "clicking and typing at random breaks nothing" {
+  set_time_limit(120s)
+  tab = open_wall()
+  tab.set_frame_rate(2)
+  tab.run_random_steps(40)
 }

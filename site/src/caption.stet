@@ -18,11 +18,17 @@ fn advice(fountain: Fountain, tool: Tool) -> Str {
 
   if not fountain.drawing.is_hydrant_on { return "The hydrant is off. Tap it to turn it on." }
   if tool != :draw { return use_of(tool) }
-  if not fountain.joins.any(join => join.end == :outlet) {
-    return "Gray pipes are dry. Draw a line from the hydrant that ends on one."
+  if has_stray_pipe(fountain) {
+    return "Gray pipes are dry. Join them to the hydrant, or to a pipe that has water in it."
   }
 
   if fountain.jets().is_empty() { "Now tap a pipe to prick it." } else { use_of(tool) }
+}
+
+// While a valve is shut, pipes may be dry on purpose.
+fn has_stray_pipe(fountain: Fountain) -> Bool {
+  fountain.runs().any(run => not run.is_wet)
+    and fountain.drawing.strokes.all(stroke => stroke.valves.all(valve => valve.is_open))
 }
 
 fn reading() -> Text? {

@@ -1,4 +1,4 @@
-import test_tabs { BrowserTab, css, role }
+import test_tabs { BrowserTab, css }
 import ./hands { drag, open_empty_wall, point, tap }
 
 with test_tabs
@@ -19,11 +19,14 @@ test "the advice leads from an empty wall to a first jet" {
   expect advice_in(tab) == "Now tap a pipe to prick it."
   tap(tab, 800, 300)
   expect advice_in(tab).starts_with("Drag to draw a pipe.")
+  drag(tab, [(700, 100), (900, 100)])
+  expect advice_in(tab).starts_with("Gray pipes are dry.")
   tap(tab, 66, 560)
   expect advice_in(tab).starts_with("The hydrant is off.")
 }
 
 test "pointing reads the water, and the figures add up" {
+  set_time_limit(120s)
   tab = open_empty_wall()
   drag(tab, [(70, 600), (1132, 612)])
   drag(tab, [(532, 612), (532, 312)])

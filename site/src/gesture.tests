@@ -1,3 +1,4 @@
+import json
 import ./pipes/drawing { Prick, Stroke, Valve }
 import ./pipes/shapes { drawing_of, line, points, stroke }
 
@@ -46,4 +47,22 @@ test "a drag aims a jet, and from anywhere else it draws" {
 test "one quick swipe rubs out every pipe that it crosses" {
   expect outcome(:erase, [(600, 100), (600, 400)]) == :remove([0, 1])
   expect outcome(:erase, [(600, 250), (600, 400)]) == :remove([1])
+}
+
+type Reach = Int where 0 <= it < 30
+data Move { tool: Tool, bore: Bore, path: List<(Reach, Reach)> }
+
+test "no run of gestures breaks the drawing, even off the wall's edge" (moves: [Move]) {
+  var drawing = Drawing {}
+  for move in moves[..min(moves.size, 12)] {
+    path = points(move.path[..min(move.path.size, 4)].map(((x, y)) => (13 * x - 30, 740 - 13 * y)))
+    fountain = Fountain(drawing)
+    var gesture = Gesture(fountain, path.first() else continue, 22.0)
+    for point in path { gesture.move_to(point) }
+    edits.apply(edit drawing, gesture.outcome(fountain, move.tool, move.bore) else continue)
+    expect json.try_decode<Drawing>(json.encode(drawing)) == drawing
+  }
+
+  fountain = Fountain(drawing)
+  expect fountain.jets().sum(found => found.rate) == fountain.supplied()
 }

@@ -19,7 +19,7 @@ pub fn open_empty_wall() -> BrowserTab {
   tab
 }
 
-pub fn on_screen(tab: BrowserTab, x: Int, y: Int) -> (F64, F64) {
+fn on_screen(tab: BrowserTab, x: Int, y: Int) -> (F64, F64) {
   scale = tab.bounding_box(css("canvas")).width / 1200.0
   (F64(x) * scale, F64(y) * scale)
 }

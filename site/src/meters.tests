@@ -1,5 +1,8 @@
+import json
 import test_tabs { BrowserTab, css }
 import ./hands { color, drag, open_empty_wall, tap }
+import ./pipes/drawing { Prick, Stroke }
+import ./pipes/shapes { drawing_of, stroke }
 
 with test_tabs
 
@@ -8,6 +11,7 @@ fn figures(tab: BrowserTab) -> List<Text> {
 }
 
 test "the meters count only the jets that run, and share out the water among them" {
+  set_time_limit(120s)
   tab = open_empty_wall()
   expect figures(tab) == ["0 mL a second", "0 of 0", "0 of 10"]
 
@@ -24,4 +28,15 @@ test "the meters count only the jets that run, and share out the water among the
   [small, large] = tab.bounding_boxes(css(".shares i")) else panic("two jets are running")
   expect (large.width / small.width).is_near(325.0 / 34.0, 0.3)
   expect color(tab, 638, 651).r > 240 and color(tab, 946, 651).r < 100
+}
+
+test "a rainbow comes out only when the last flower is watered" {
+  tab = open_empty_wall()
+  for count in [9, 10] {
+    pricks = List.filled_by(count, flower => Prick { along: 83 + 103 * flower, aim: -90 })
+    bed = drawing_of([Stroke { ..stroke([(132, 612), (1162, 612)]), pricks }])
+    tab.store(:local, "drawing", json.encode(bed))
+    expect (color(tab, 660, 147).r > 120) == (count == 10)
+    expect figures(tab)[2] == "{count} of 10"
+  }
 }

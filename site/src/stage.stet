@@ -90,6 +90,7 @@ pub view Stage() {
       on.pointerup={workshop.release(event.id)}
       on.pointercancel={workshop.cancel(event.id)}
       on.pointerleave={if not event.touch { workshop.withdraw_hand() }}
+      on.contextmenu.prevent={workshop.drop_gesture()}
       on.keydown={keyboard.press(event)}
       on.blur={keyboard.stop()}
     ></canvas>

@@ -47,11 +47,14 @@ fn blossom(pen: Pen, head: Point, growth: F64, color: Str) {
 pub fn paint_rainbow(pen: Pen, bed: Garden) {
   strength = 2.0 * (bed.growth.min() else 0.0) - 1.0
   if strength <= 0.0 { return }
-  for band in 0..7 {
+  pen.save()
+  pen.global_composite_operation = :screen
+  pen.line_cap = :butt
+  for band, hue in [0, 28, 54, 125, 200, 235, 285] {
     pen.begin_path()
-    pen.arc(width / 2.0 + 60.0, ground, 560.0 - 15.0 * F64(band), pi, tau)
-    pen.line_cap = :butt
-    stroke_path(pen, 15.0, "hsl({46 * band} 95% 62% / {0.36 * strength})")
-    pen.line_cap = :round
+    pen.arc(width / 2.0 + 60.0, ground, 525.0 - 12.0 * F64(band), pi, tau)
+    stroke_path(pen, 12.0, "hsl({hue} 100% 62% / {0.6 * strength})")
   }
+
+  pen.restore()
 }
