@@ -1,6 +1,6 @@
 import json
 import test_tabs { wait }
-import ./hands { drag, open_wall, point, saved, tap }
+import ./hands { begin_drag, color, drag, is_water, open_empty_wall, open_wall, point, saved, tap }
 import ./pipes/drawing { Drawing, Prick, Stroke }
 import ./pipes/shapes { drawing_of, stroke }
 
@@ -38,4 +38,35 @@ test "the fullest wall still works, and says that the pipe has run out" {
   expect tab.is_visible("There isn’t enough pipe left for that. Rub some out first.")
   tap(tab, 66, 560)
   expect tab.is_visible("0 of 60") and saved(tab).strokes.size == 90
+}
+
+test "a valve is green while it's open, and red once it's shut" {
+  tab = open_empty_wall()
+  drag(tab, [(70, 600), (900, 612)])
+  point(tab, 600, 200)
+  expect color(tab, 178, 600).g > 180
+  tap(tab, 178, 612)
+  point(tab, 600, 200)
+  shut = color(tab, 178, 600)
+  expect shut.r > 200 and shut.g < 100
+}
+
+test "a line's end gets a green ring only while it would join" {
+  tab = open_empty_wall()
+  drag(tab, [(300, 300), (900, 300)])
+  begin_drag(tab, [(600, 500), (600, 310)])
+  expect color(tab, 600, 279).g > 240
+  point(tab, 600, 200)
+  expect color(tab, 600, 179).g < 100 and color(tab, 615, 285).g < 100
+}
+
+test "a jet turns while it's dragged, and turns back if that's given up" {
+  tab = open_empty_wall()
+  drag(tab, [(70, 600), (1132, 612)])
+  tap(tab, 532, 612)
+  begin_drag(tab, [(532, 612), (532, 550)])
+  expect is_water(tab, 532, 350)
+  tab.press("escape")
+  tab.pointer_up()
+  expect not is_water(tab, 532, 350) and saved(tab).strokes[0].pricks[0].aim == -76
 }
