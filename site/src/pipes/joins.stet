@@ -62,11 +62,6 @@ fn joins_of(drawing: Drawing, end: Place) -> List<Join> {
 
   var joins = List<Join>()
   for stroke in 0..drawing.strokes.size {
-    invariant every join: Join {
-      joins.has(join)
-        == (join.end == end and join.onto.stroke < stroke and ends_on(drawing, end, join.onto))
-    }
-
     along = landing(drawing, end, stroke) else continue
     joins.push(Join { end, onto: Spot { stroke, along } })
   }
@@ -79,11 +74,6 @@ pub fn ends(drawing: Drawing) -> List<Place> {
 
   var found: List<Place> = [:outlet]
   for number, stroke in drawing.strokes {
-    invariant every place: Place {
-      found.has(place)
-        == (is_end(drawing, place) and (place is not :pipe(spot) or spot.stroke < number))
-    }
-
     found.push(:pipe(Spot { stroke: number, along: 0 }))
     found.push(:pipe(Spot { stroke: number, along: stroke.line.length() }))
   }

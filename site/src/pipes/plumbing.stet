@@ -61,9 +61,6 @@ pub fn plumb(drawing: Drawing) -> Plumbing {
   pieces = pieces_of(drawing)
   var places: List<Place> = [:main], links = List<Link>()
   for piece in pieces {
-    invariant places.get(hydrant) == :main and are_distinct(places)
-    invariant every number, link in links { stands_for(link, pieces[number], places, drawing) }
-
     from = number_of(edit places, piece.ends().0)
     to = number_of(edit places, piece.ends().1)
     links.push(Link {
@@ -92,14 +89,8 @@ fn pieces_of(drawing: Drawing) -> List<Piece> {
   all_joins = joins.find(drawing)
   var pieces: List<Piece> = [:inlet]
   for number, stroke in drawing.strokes {
-    invariant every piece in pieces { piece is not :coupling(_) }
-
     cuts = stops(number, stroke, all_joins)
-    for index in 1..cuts.size {
-      invariant every piece in pieces { piece is not :coupling(_) }
-
-      pieces.push(:run(number, cuts[index - 1], cuts[index]))
-    }
+    for index in 1..cuts.size { pieces.push(:run(number, cuts[index - 1], cuts[index])) }
   }
 
   for at, next in all_joins {

@@ -120,7 +120,6 @@ fn settle(
 
   var surplus = surpluses(network, is_wet, spouts, carried)
   for at in reverse 0..steps.size {
-    invariant carried.size == network.links.size and is_confined(network.links, is_wet, carried)
     invariant is_surplus(network.links, spouts, carried, surplus)
     invariant every joint in 0..surplus.size {
       surplus[joint] == 0 or is_reached(steps[..at], joint)

@@ -37,6 +37,8 @@ pub fn find(network: Network) -> Supply {
   is_wet[hydrant] = true
   loop {
     invariant is_tree(network, is_wet, steps)
+
+    // No joint is wetted without a route, and the loop only ends once the wet ones are sealed in.
     invariant every joint in 0..is_wet.size {
       if is_wet[joint] { has_open_route(network, joint) }
     }
