@@ -15,7 +15,7 @@ Write your name or draw a creature in pipe, prick it, and watch the fountains co
 - **Point at anything** to read its water. A junction shows its sum, as in "355 in, and 326 + 29 out".
 - **Write a name** plumbs up to 12 letters for you, from A to Z, and **Pictures** has three to start from. Water all ten flowers for a rainbow.
 
-It works with a mouse, a finger or the keys, which Help lists. The drawing is saved in the browser, and every change can be undone until the page is reloaded or another tab changes it.
+It works with a mouse, a finger or the keys, which Help lists. The drawing is saved in the browser, and the last 200 changes can be undone until the page is reloaded or another tab changes it.
 
 ## The rules
 
