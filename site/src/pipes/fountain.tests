@@ -1,5 +1,6 @@
 import ./drawing { Bore, Stroke, Valve }
-import ./shapes { Doodle, doodled, drawing_of, stroke }
+import ./scribbles { scribbled }
+import ./shapes { Doodle, doodled, drawing_of, on, stroke }
 
 fn pricked(take bare: Stroke, positions: [Int]) -> Stroke {
   Stroke { ..bare, pricks: positions.map(along => Prick { along, aim: -90 }) }
@@ -30,6 +31,23 @@ test "a shut valve dries all that's past it, and gives its pressure to the rest"
   expect rates([open]) == [34, 325] and rates([shut]) == [39, 0]
   expect Fountain(drawing_of([shut])).runs().map(run => (run.to, run.is_wet))
     == [(400, true), (500, true), (501, false), (600, false), (1000, false)]
+}
+
+test "any one of a stroke's valves stops the water, in whatever order they were fitted" {
+  for shut in [300, 500, 700] {
+    valves = [500, 700, 300].map(along => Valve { along, is_open: along != shut })
+    row = Stroke { ..pricked(feeder, [200, 400, 600, 800]), valves }
+    expect rates([row]).map(rate => rate > 0) == [true, shut > 400, shut > 600, false]
+  }
+}
+
+test "a stroke that ends on itself passes water at that join" {
+  // The bowl of this P is shut near its top, so its jet can only be fed from where it ends.
+  letter_p: List<(Int, Int)> = [(132, 612), (132, 312), (232, 312), (232, 462), (132, 462)]
+  for (corners, valve, prick) in [(letter_p, 350, 600), (letter_p.reversed(), 300, 50)] {
+    valves = [Valve { along: valve, is_open: false }]
+    expect rates([Stroke { ..pricked(stroke(corners), [prick]), valves }]) == [38]
+  }
 }
 
 test "with the hydrant off, everything is dry" {
@@ -66,4 +84,51 @@ test "a stroke's runs cover it from end to end" (doodles: [Doodle]) {
 
 test "a stroke that's only a dot can have a jet" {
   expect rates([pricked(stroke([(132, 612), (132, 612)]), [0])]) == [40]
+}
+
+// A plain model, which knows nothing of runs or networks. Water creeps along a stroke one unit at a
+// time, and both ways through each join.
+fn soaked(drawing: Drawing) -> Set<Place> {
+  all_joins = joins.find(drawing)
+  var wet = Set<Place>(), pending = List<Place>()
+  if drawing.is_hydrant_on { pending.push(:outlet) }
+  while pending.pop() is some(place) {
+    if not wet.add(place) { continue }
+    for join in all_joins {
+      if join.end == place { pending.push(:pipe(join.onto)) }
+      if :pipe(join.onto) == place { pending.push(join.end) }
+    }
+
+    :pipe(spot) = place else continue
+    for next in [spot.along - 1, spot.along + 1] {
+      if is_passable(drawing.strokes[spot.stroke], min(spot.along, next)) {
+        pending.push(on(spot.stroke, next))
+      }
+    }
+  }
+
+  wet
+}
+
+fn is_passable(pipe: Stroke, unit: Int) -> Bool {
+  0 <= unit < pipe.line.length() and not pipe.valves.has(Valve { along: unit, is_open: false })
+}
+
+test "jets and runs are wet just where water could creep to, and dry ones give nothing" (
+  seed: u32,
+) {
+  drawing = scribbled(seed)
+  (fountain, wet) = (Fountain(drawing), soaked(drawing))
+  for jet in fountain.jets() {
+    expect jet.is_wet == wet.has(:pipe(jet.spot))
+    expect jet.is_wet or (jet.rate == 0 and jet.pressure == 0.0)
+  }
+
+  for run in fountain.runs() {
+    expect run.is_wet or run.rate == 0
+    for unit in run.from..run.to {
+      is_open = is_passable(drawing.strokes[run.stroke], unit)
+      expect run.is_wet == (is_open and wet.has(on(run.stroke, unit)))
+    }
+  }
 }
