@@ -29,7 +29,7 @@ pub fn find(drawing: Drawing, all_joins: [Join]) -> List<Bridge> {
 }
 
 fn between(lines: [List<Segment>], upper: Size, lower: Size) -> List<Bridge> {
-  var found = List<Bridge>()
+  var found = List<Bridge>(), seen = Set<(Spot, Spot)>()
   for index, top in lines[upper] {
     // Within one stroke, a segment can only cross those before the one that it follows.
     count = if lower == upper { max(index - 1, 0) } else { lines[lower].size }
@@ -38,8 +38,11 @@ fn between(lines: [List<Segment>], upper: Size, lower: Size) -> List<Bridge> {
       over = Spot { stroke: upper, along: top.project(point).round().to_int_clamped() }
       under = Spot { stroke: lower, along: bottom.project(point).round().to_int_clamped() }
 
+      // The segments on each side of a repeated corner touch, though they only follow each other.
+      if over == under { continue }
+
       // A crossing at a corner is found for the segments on both sides of it.
-      if found.last() is some(last) and last.over == over and last.under == under { continue }
+      if not seen.add((over, under)) { continue }
       found.push(Bridge { over, under, side: top.direction().upward_normal() })
     }
   }

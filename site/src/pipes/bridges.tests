@@ -1,5 +1,6 @@
 import ./drawing { Stroke }
 import ./point { at }
+import ./scribbles { scribbled }
 import ./shapes { Doodle, doodled, drawing_of, stroke }
 
 const bar = stroke([(300, 200), (500, 200)])
@@ -27,6 +28,12 @@ test "a stroke can cross a pipe in one place and join it in another" {
   expect hops([bar, stroke([(350, 400), (350, 100), (450, 100), (450, 200)])]) == [(1, 200, 0, 50)]
 }
 
+test "a stroke that weaves across a pipe gets a bridge each time" {
+  weave = stroke([(350, 400), (350, 100), (400, 100), (400, 300), (450, 300), (450, 100)])
+  expect hops([bar, weave]) == [(1, 200, 0, 50), (1, 450, 0, 100), (1, 700, 0, 150)]
+  expect hops([weave, bar]) == [(1, 50, 0, 200), (1, 100, 0, 450), (1, 150, 0, 700)]
+}
+
 test "a stroke hops over itself, but not at its own corners" {
   expect hops([stroke([(300, 200), (500, 200), (500, 100), (400, 100), (400, 300)])])
     == [(0, 500, 0, 100)]
@@ -34,6 +41,16 @@ test "a stroke hops over itself, but not at its own corners" {
 
 test "a crossing at a corner gets one bridge" {
   expect hops([bar, stroke([(350, 400), (350, 200), (450, 100)])]) == [(1, 200, 0, 50)]
+}
+
+test "a crossing at a corner gets one bridge, even if there's another just before it" {
+  hairpin = stroke([(300, 200), (500, 200), (500, 300), (300, 300)])
+  expect hops([hairpin, stroke([(350, 400), (350, 200), (450, 100)])])
+    == [(1, 200, 0, 50), (1, 100, 0, 450)]
+}
+
+test "a repeated corner isn't a crossing" {
+  expect hops([stroke([(300, 200), (500, 200), (500, 200), (500, 400)])]).is_empty()
 }
 
 test "a hop moves only its own part of the upper pipe" {
@@ -49,4 +66,76 @@ test "a bridge is on both of its pipes" (doodles: [Doodle]) {
     top = drawing.point_of(:pipe(bridge.over))
     expect top.distance_to(drawing.point_of(:pipe(bridge.under))) <= 1.0
   }
+}
+
+// A plain model, in whole numbers. Two straight parts meet if neither is wholly on one side of the
+// other.
+data Leg { stroke: Size, from: (Int, Int), to: (Int, Int), start: F64, length: F64 }
+
+fn legs_of(drawing: Drawing) -> List<Leg> {
+  var legs = List<Leg>()
+  for number, pipe in drawing.strokes {
+    corners =
+      pipe.line.corners.map(corner => (corner.x.to_int_clamped(), corner.y.to_int_clamped()))
+    var start = 0.0
+    for index in 1..corners.size {
+      (from, to) = (corners[index - 1], corners[index])
+      length = F64((to.0 - from.0).pow(2) + (to.1 - from.1).pow(2)).sqrt()
+      if length > 0.0 { legs.push(Leg { stroke: number, from, to, start, length }) }
+      start += length
+    }
+  }
+
+  legs
+}
+
+fn Leg.side_of(self, point: (Int, Int)) -> Int {
+  (@to.0 - @from.0) * (point.1 - @from.1) - (@to.1 - @from.1) * (point.0 - @from.0)
+}
+
+// Where a leg reaches the endless line through another.
+fn Leg.reaches(self, other: Leg) -> Spot? {
+  (first, last) = (other.side_of(@from), other.side_of(@to))
+  if first == last or first * last > 0 { return none }
+  along = @start + @length * F64(first) / F64(first - last)
+  Spot { stroke: @stroke, along: along.round().to_int_clamped() }
+}
+
+// Each meeting as the later spot and then the earlier one.
+fn meetings(drawing: Drawing) -> Set<(Spot, Spot)> {
+  legs = legs_of(drawing)
+  var found = Set<(Spot, Spot)>()
+  for index, later in legs {
+    for earlier in legs[..index] {
+      (over, under) = (later.reaches(earlier) else continue, earlier.reaches(later) else continue)
+      if over != under { found.add((over, under)) }
+    }
+  }
+
+  found
+}
+
+fn is_within(a: Spot, b: Spot, gap: Int) -> Bool {
+  a.stroke == b.stroke and (a.along - b.along).abs() <= gap
+}
+
+test "pipes that meet get one bridge unless an end joins them there, and nothing else gets one" (
+  seed: u32,
+) {
+  drawing = scribbled(seed)
+  (all_joins, bridges, expected) = (joins.find(drawing), bridges_of(drawing), meetings(drawing))
+  for (over, under) in expected {
+    is_joined = all_joins.any(
+      join => join.end is :pipe(end)
+        and [(over, under), (under, over)].any(
+          ((near_end, near_landing)) => is_within(end, near_end, 22)
+            and is_within(join.onto, near_landing, 22)
+        )
+    )
+
+    count = bridges.count(bridge => bridge.over == over and bridge.under == under)
+    expect count == if is_joined { 0 } else { 1 }
+  }
+
+  expect bridges.all(bridge => expected.has((bridge.over, bridge.under)))
 }
