@@ -93,49 +93,61 @@ fn Leg.side_of(self, point: (Int, Int)) -> Int {
   (@to.0 - @from.0) * (point.1 - @from.1) - (@to.1 - @from.1) * (point.0 - @from.0)
 }
 
-// Where a leg reaches the endless line through another.
-fn Leg.reaches(self, other: Leg) -> Spot? {
+// Where a leg reaches the endless line through another. Halfway between two positions, either will
+// do.
+fn Leg.reaches(self, other: Leg) -> List<Spot> {
   (first, last) = (other.side_of(@from), other.side_of(@to))
-  if first == last or first * last > 0 { return none }
+  if first == last or first * last > 0 { return [] }
   along = @start + @length * F64(first) / F64(first - last)
-  Spot { stroke: @stroke, along: along.round().to_int_clamped() }
+  [-1e-9, 1e-9].map(nudge => Spot {
+    stroke: @stroke,
+    along: (along + nudge).round().to_int_clamped(),
+  })
 }
 
-// Each meeting as the later spot and then the earlier one.
-fn meetings(drawing: Drawing) -> Set<(Spot, Spot)> {
+// For each meeting, the ways to write it as the later spot and then the earlier one.
+fn meetings(drawing: Drawing) -> List<List<(Spot, Spot)>> {
   legs = legs_of(drawing)
-  var found = Set<(Spot, Spot)>()
+  var found = List<List<(Spot, Spot)>>()
   for index, later in legs {
     for earlier in legs[..index] {
-      (over, under) = (later.reaches(earlier) else continue, earlier.reaches(later) else continue)
-      if over != under { found.add((over, under)) }
+      ways =
+        later.reaches(earlier).flat_map(over => earlier.reaches(later).map(under => (over, under)))
+      if ways.any(((over, under)) => over != under) { found.push(ways) }
     }
   }
 
   found
 }
 
-fn is_within(a: Spot, b: Spot, gap: Int) -> Bool {
-  a.stroke == b.stroke and (a.along - b.along).abs() <= gap
+fn is_by_join(all_joins: [Join], end: Spot, onto: Spot) -> Bool {
+  all_joins.any(join => join.end is :pipe(spot) and is_by(spot, end) and is_by(join.onto, onto))
 }
 
-test "pipes that meet get one bridge unless an end joins them there, and nothing else gets one" (
-  seed: u32,
-) {
-  drawing = scribbled(seed)
-  (all_joins, bridges, expected) = (joins.find(drawing), bridges_of(drawing), meetings(drawing))
-  for (over, under) in expected {
-    is_joined = all_joins.any(
-      join => join.end is :pipe(end)
-        and [(over, under), (under, over)].any(
-          ((near_end, near_landing)) => is_within(end, near_end, 22)
-            and is_within(join.onto, near_landing, 22)
-        )
-    )
+fn is_by(a: Spot, b: Spot) -> Bool { a.stroke == b.stroke and (a.along - b.along).abs() <= 22 }
 
-    count = bridges.count(bridge => bridge.over == over and bridge.under == under)
-    expect count == if is_joined { 0 } else { 1 }
+fn expect_bridges_at_meetings(drawing: Drawing) {
+  (all_joins, bridges, expected) = (joins.find(drawing), bridges_of(drawing), meetings(drawing))
+  for ways in expected {
+    expect ways.any(((over, under)) => {
+      is_joined = is_by_join(all_joins, over, under) or is_by_join(all_joins, under, over)
+      count = bridges.count(bridge => bridge.over == over and bridge.under == under)
+      count == if is_joined { 0 } else { 1 }
+    })
   }
 
-  expect bridges.all(bridge => expected.has((bridge.over, bridge.under)))
+  expect bridges.all(bridge => expected.any(ways => ways.has((bridge.over, bridge.under))))
+}
+
+test "pipes that meet get one bridge unless they join there, and nothing else gets one" (
+  seed: u32,
+) {
+  expect_bridges_at_meetings(scribbled(seed))
+}
+
+test "a crossing that's halfway between two positions gets one bridge" {
+  expect_bridges_at_meetings(drawing_of([
+    stroke([(162, 441), (288, 561)]),
+    stroke([(132, 452), (332, 532)]),
+  ]))
 }
