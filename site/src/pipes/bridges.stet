@@ -14,14 +14,60 @@ const rise = 17.0
 // `side` is the direction that the upper pipe bulges in.
 pub data Bridge { over: Spot, under: Spot, side: Point }
 
+pub data Crossing { over: Spot, under: Spot }
+
+pub spec fn has_bridge(bridges: [Bridge], crossing: Crossing) -> Bool {
+  any bridge in bridges {
+    bridge.over == crossing.over and bridge.under == crossing.under
+  }
+}
+
+// Two strokes meet, and it isn't because one of them has joined the other there.
+pub spec fn passes_across(drawing: Drawing, all_joins: [Join], crossing: Crossing) -> Bool {
+  Crossing { over, under } = crossing
+  under.stroke <= over.stroke < drawing.strokes.size
+    and meet_at(
+      drawing.strokes[over.stroke].line.segments(),
+      drawing.strokes[under.stroke].line.segments(),
+      crossing,
+    )
+    and not all_joins.any(join => is_at(join, over, under))
+}
+
+// Within one stroke, a segment can only cross those before the one that it follows.
+spec fn meet_at(tops: [Segment], bottoms: [Segment], crossing: Crossing) -> Bool {
+  Crossing { over, under } = crossing
+  over != under and any index, top in tops {
+    any other, bottom in bottoms {
+      (over.stroke != under.stroke or other + 1 < index)
+        and meeting(top, bottom) == (over.along, under.along)
+    }
+  }
+}
+
 pub fn find(drawing: Drawing, all_joins: [Join]) -> List<Bridge> {
+  claim every crossing: Crossing {
+    has_bridge(result, crossing) == passes_across(drawing, all_joins, crossing)
+  }
+
   lines = drawing.strokes.map(stroke => stroke.line.segments())
   var bridges = List<Bridge>()
   for upper in 0..lines.size {
-    for lower in 0..=upper {
-      for bridge in between(lines, upper, lower) {
-        if not all_joins.any(join => is_at(join, bridge)) { bridges.push(bridge) }
+    invariant every crossing: Crossing {
+      has_bridge(bridges, crossing)
+        == (crossing.over.stroke < upper and passes_across(drawing, all_joins, crossing))
+    }
+
+    for lower in 0..upper + 1 {
+      invariant every crossing: Crossing {
+        is_done = crossing.over.stroke < upper
+          or (crossing.over.stroke == upper and crossing.under.stroke < lower)
+        has_bridge(bridges, crossing) == (is_done and passes_across(drawing, all_joins, crossing))
       }
+
+      bridges.append(between(lines, upper, lower).filter(bridge => {
+        not all_joins.any(join => is_at(join, bridge.over, bridge.under))
+      }))
     }
   }
 
@@ -29,20 +75,46 @@ pub fn find(drawing: Drawing, all_joins: [Join]) -> List<Bridge> {
 }
 
 fn between(lines: [List<Segment>], upper: Size, lower: Size) -> List<Bridge> {
-  var found = List<Bridge>(), seen = Set<(Spot, Spot)>()
+  require lower <= upper < lines.size
+  claim every crossing: Crossing {
+    has_bridge(result, crossing)
+      == (crossing.over.stroke == upper
+        and crossing.under.stroke == lower
+        and meet_at(lines[upper], lines[lower], crossing))
+  }
+
+  var found = List<Bridge>(), seen = Set<Crossing>()
   for index, top in lines[upper] {
-    // Within one stroke, a segment can only cross those before the one that it follows.
+    invariant every crossing: Crossing { seen.has(crossing) == has_bridge(found, crossing) }
+    invariant every crossing: Crossing {
+      seen.has(crossing)
+        == (crossing.over.stroke == upper
+          and crossing.under.stroke == lower
+          and meet_at(lines[upper][..index], lines[lower], crossing))
+    }
+
     count = if lower == upper { max(index - 1, 0) } else { lines[lower].size }
-    for bottom in lines[lower][..count] {
-      point = crossing(top, bottom) else continue
-      over = Spot { stroke: upper, along: top.project(point).round().to_int_clamped() }
-      under = Spot { stroke: lower, along: bottom.project(point).round().to_int_clamped() }
+    for other, bottom in lines[lower][..count] {
+      invariant every crossing: Crossing { seen.has(crossing) == has_bridge(found, crossing) }
+      invariant every crossing: Crossing {
+        seen.has(crossing)
+          == (crossing.over.stroke == upper
+            and crossing.under.stroke == lower
+            and (meet_at(lines[upper][..index], lines[lower], crossing)
+              or (crossing.over != crossing.under and any done in 0..other {
+                meeting(top, lines[lower][done]) == (crossing.over.along, crossing.under.along)
+              })))
+      }
+
+      (top_along, bottom_along) = meeting(top, bottom) else continue
+      over = Spot { stroke: upper, along: top_along }
+      under = Spot { stroke: lower, along: bottom_along }
 
       // The segments on each side of a repeated corner touch, though they only follow each other.
       if over == under { continue }
 
       // A crossing at a corner is found for the segments on both sides of it.
-      if not seen.add((over, under)) { continue }
+      if not seen.add(Crossing { over, under }) { continue }
       found.push(Bridge { over, under, side: top.direction().upward_normal() })
     }
   }
@@ -50,7 +122,13 @@ fn between(lines: [List<Segment>], upper: Size, lower: Size) -> List<Bridge> {
   found
 }
 
-fn crossing(a: Segment, b: Segment) -> Point? {
+// How far along each of their lines two segments meet, if they do.
+fn meeting(a: Segment, b: Segment) -> (Int, Int)? {
+  point = try intersection(a, b)
+  (a.project(point).round().to_int_clamped(), b.project(point).round().to_int_clamped())
+}
+
+fn intersection(a: Segment, b: Segment) -> Point? {
   (along_a, along_b, apart) = (a.to - a.from, b.to - b.from, b.from - a.from)
   turn = along_a.cross(along_b)
   if turn == 0.0 { return none }
@@ -59,10 +137,10 @@ fn crossing(a: Segment, b: Segment) -> Point? {
 }
 
 // An end that pokes just through a pipe has joined it, and hasn't passed across.
-fn is_at(join: Join, bridge: Bridge) -> Bool {
+fn is_at(join: Join, over: Spot, under: Spot) -> Bool {
   :pipe(end) = join.end else return false
-  (are_close(end, bridge.over) and are_close(join.onto, bridge.under))
-    or (are_close(end, bridge.under) and are_close(join.onto, bridge.over))
+  (are_close(end, over) and are_close(join.onto, under))
+    or (are_close(end, under) and are_close(join.onto, over))
 }
 
 fn are_close(a: Spot, b: Spot) -> Bool {
