@@ -38,8 +38,12 @@ pub spec fn ends_on(drawing: Drawing, end: Place, onto: Spot) -> Bool {
     and landing(drawing, end, onto.stroke) == onto.along
 }
 
+pub spec fn are_joins_of(drawing: Drawing, all_joins: [Join]) -> Bool {
+  every join: Join { all_joins.has(join) == ends_on(drawing, join.end, join.onto) }
+}
+
 pub fn find(drawing: Drawing) -> List<Join> {
-  claim every join: Join { result.has(join) == ends_on(drawing, join.end, join.onto) }
+  claim are_joins_of(drawing, result)
 
   var joins = List<Join>()
   all_ends = ends(drawing)

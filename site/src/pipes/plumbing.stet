@@ -1,7 +1,8 @@
 // Turns a drawing into the network that the water runs through.
 import ../water/network { Joint, Link, Network, hydrant }
-import ./drawing { Bore, Drawing, Place, Spot, Stroke }
-import ./joins { Join, ends_on }
+import ./drawing { Bore, Drawing, Place, Spot }
+import ./joins { Join, are_joins_of, ends_on }
+import ./routes { is_clear, is_pricked, is_run, is_stop }
 import ./wall
 
 // The hydrant has some resistance of its own, so even jets on the fattest pipes compete.
@@ -33,30 +34,63 @@ fn Piece.is_open(self, drawing: Drawing) -> Bool {
 // The network has a joint for each place and a link for each piece, in the same order.
 pub data Plumbing { places: List<Place>, pieces: List<Piece>, network: Network }
 
-spec fn stands_for(link: Link, piece: Piece, places: [Place], drawing: Drawing) -> Bool {
-  places.get(link.from) == piece.ends().0
-    and places.get(link.to) == piece.ends().1
-    and link.is_open == piece.is_open(drawing)
+// There's a run from each stop to the next, and a coupling wherever a stroke ends on a pipe. No
+// other piece leads from one stroke to another, so strokes that only cross share no water there.
+pub spec fn belongs(drawing: Drawing, piece: Piece) -> Bool {
+  match piece {
+    :inlet => true
+    :run(stroke, from, to) => is_run(drawing, stroke, from, to)
+    :coupling(join) => ends_on(drawing, join.end, join.onto)
+  }
 }
 
-spec fn are_distinct(places: [Place]) -> Bool {
+pub spec fn lets_water_by(drawing: Drawing, piece: Piece) -> Bool {
+  match piece {
+    :inlet => drawing.is_hydrant_on
+    :run(stroke, from, to) => is_clear(drawing, stroke, from, to)
+    :coupling(_) => true
+  }
+}
+
+// The inlet is first, and the runs go along each stroke in turn, so none of those comes twice.
+pub spec fn are_in_order(pieces: [Piece]) -> Bool {
+  pieces.first() == :inlet and every later in 1..pieces.size {
+    pieces[later] != :inlet and every earlier in 0..later {
+      if pieces[earlier] is :run(before, _, to) and pieces[later] is :run(stroke, from, _) {
+        before < stroke or (before == stroke and to <= from)
+      }
+    }
+  }
+}
+
+pub spec fn stands_for(link: Link, piece: Piece, places: [Place], drawing: Drawing) -> Bool {
+  places.get(link.from) == piece.ends().0
+    and places.get(link.to) == piece.ends().1
+    and link.is_open == lets_water_by(drawing, piece)
+}
+
+pub spec fn are_distinct(places: [Place]) -> Bool {
   every later in 0..places.size {
     every earlier in 0..later { places[earlier] != places[later] }
   }
 }
 
-pub fn plumb(drawing: Drawing) -> Plumbing {
-  // There's a coupling wherever a stroke ends on a pipe, and nowhere else. No other piece leads
-  // from one stroke to another, so strokes that only cross share no water there.
-  claim every join: Join {
-    result.pieces.has(:coupling(join)) == ends_on(drawing, join.end, join.onto)
-  }
+pub spec fn is_plumbed(drawing: Drawing, plumbing: Plumbing) -> Bool {
+  Plumbing { places, pieces, network } = plumbing
+  (every piece: Piece { pieces.has(piece) == belongs(drawing, piece) })
+    and are_in_order(pieces)
+    and places.get(hydrant) == :main
+    and are_distinct(places)
+    and network.joints.size == places.size
+    and network.links.size == pieces.size
+    and (every number, link in network.links { stands_for(link, pieces[number], places, drawing) })
+    and every number, joint in network.joints {
+      if joint.hole > 0.0 { is_pricked(drawing, places[number]) }
+    }
+}
 
-  claim result.places.get(hydrant) == :main and are_distinct(result.places)
-  claim result.network.links.size == result.pieces.size
-  claim every number, link in result.network.links {
-    stands_for(link, result.pieces[number], result.places, drawing)
-  }
+pub fn plumb(drawing: Drawing) -> Plumbing {
+  claim is_plumbed(drawing, result)
 
   pieces = pieces_of(drawing)
   var places: List<Place> = [:main], links = List<Link>()
@@ -82,19 +116,29 @@ fn number_of(edit places: List<Place>, place: Place) -> Size {
 }
 
 fn pieces_of(drawing: Drawing) -> List<Piece> {
-  claim every join: Join {
-    result.has(:coupling(join)) == ends_on(drawing, join.end, join.onto)
-  }
+  claim every piece: Piece { result.has(piece) == belongs(drawing, piece) }
+  claim are_in_order(result)
 
   all_joins = joins.find(drawing)
   var pieces: List<Piece> = [:inlet]
-  for number, stroke in drawing.strokes {
-    cuts = stops(number, stroke, all_joins)
-    for index in 1..cuts.size { pieces.push(:run(number, cuts[index - 1], cuts[index])) }
+  for number in 0..drawing.strokes.size {
+    invariant are_in_order(pieces)
+    invariant every piece: Piece {
+      pieces.has(piece)
+        == (piece == :inlet
+          or (piece is :run(stroke, _, _) and stroke < number and belongs(drawing, piece)))
+    }
+
+    pieces.append(runs_of(drawing, number, all_joins))
   }
 
+  spec uncoupled = pieces
   for at, next in all_joins {
-    invariant every join: Join { pieces.has(:coupling(join)) == all_joins[..at].has(join) }
+    invariant are_in_order(pieces)
+    invariant every piece: Piece {
+      pieces.has(piece)
+        == if piece is :coupling(join) { all_joins[..at].has(join) } else { uncoupled.has(piece) }
+    }
 
     pieces.push(:coupling(next))
   }
@@ -102,17 +146,70 @@ fn pieces_of(drawing: Drawing) -> List<Piece> {
   pieces
 }
 
+fn runs_of(drawing: Drawing, number: Size, all_joins: [Join]) -> List<Piece> {
+  proved require number < drawing.strokes.size and are_joins_of(drawing, all_joins)
+  claim every piece: Piece {
+    result.has(piece)
+      == (piece is :run(stroke, _, _) and stroke == number and belongs(drawing, piece))
+  }
+
+  claim every later in 0..result.size {
+    every earlier in 0..later {
+      result[earlier] is :run(_, _, to) and result[later] is :run(_, from, _) and to <= from
+    }
+  }
+
+  cuts = stops(drawing, number, all_joins)
+  List.filled_by(cuts.size - 1, index => Piece.run(number, cuts[index], cuts[index + 1]))
+}
+
 // The positions on a stroke where something happens to the water, in order.
-fn stops(number: Size, stroke: Stroke, all_joins: [Join]) -> List<Int> {
+fn stops(drawing: Drawing, number: Size, all_joins: [Join]) -> List<Int> {
+  proved require number < drawing.strokes.size and are_joins_of(drawing, all_joins)
+  claim every along: Int { result.has(along) == is_stop(drawing, number, along) }
+  claim every later in 0..result.size {
+    every earlier in 0..later { result[earlier] < result[later] }
+  }
+
+  stroke = drawing.strokes[number]
   var found = Set.of([0, stroke.line.length()])
   for prick in stroke.pricks { found.add(prick.along) }
-  for valve in stroke.valves {
+  spec pricked = found
+  prove every along: Int {
+    pricked.has(along)
+      == (along == 0
+        or along == stroke.line.length()
+        or any prick in stroke.pricks { prick.along == along })
+  }
+
+  for at, valve in stroke.valves {
+    invariant every along: Int {
+      found.has(along)
+        == (pricked.has(along)
+          or any done in stroke.valves[..at] { done.along == along or done.along + 1 == along })
+    }
+
     found.add(valve.along)
     found.add(valve.along + 1)
   }
 
-  for join in all_joins {
+  spec fitted = found
+  for at, join in all_joins {
+    invariant every along: Int {
+      found.has(along)
+        == (fitted.has(along)
+          or any done in all_joins[..at] { done.onto == Spot { stroke: number, along } })
+    }
+
     if join.onto.stroke == number { found.add(join.onto.along) }
+  }
+
+  prove every along: Int { found.has(along) == is_stop(drawing, number, along) } by {
+    prove every end: Place {
+      if ends_on(drawing, end, Spot { stroke: number, along }) {
+        all_joins.has(Join { end, onto: Spot { stroke: number, along } })
+      }
+    }
   }
 
   found.keys().sorted()
