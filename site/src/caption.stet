@@ -22,12 +22,12 @@ fn advice(fountain: Fountain, tool: Tool) -> Str {
     return "Gray pipes are dry. Join them to the hydrant, or to a pipe that has water in it."
   }
 
-  if fountain.jets().is_empty() { "Now tap a pipe to prick it." } else { use_of(tool) }
+  if fountain.jets.is_empty() { "Now tap a pipe to prick it." } else { use_of(tool) }
 }
 
 // While a valve is shut, pipes may be dry on purpose.
 fn has_stray_pipe(fountain: Fountain) -> Bool {
-  fountain.runs().any(run => not run.is_wet)
+  fountain.runs.any(run => not run.is_wet)
     and fountain.drawing.strokes.all(stroke => stroke.valves.all(valve => valve.is_open))
 }
 

@@ -64,5 +64,5 @@ test "no run of gestures breaks the drawing, even off the wall's edge" (moves: [
   }
 
   fountain = Fountain(drawing)
-  expect fountain.jets().sum(found => found.rate) == fountain.supplied()
+  expect fountain.jets.sum(found => found.rate) == fountain.supplied
 }

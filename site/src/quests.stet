@@ -4,7 +4,8 @@ import ./motion/garden
 import ./motion/spray
 import ./pipes/drawing { Drawing }
 import ./pipes/edits { Edit }
-import ./pipes/fountain { Fountain, Jet, percent }
+import ./pipes/fountain { Fountain, percent }
+import ./pipes/gauges { Jet }
 
 pub table Quest | label: Str {
   prick         | "Prick a pipe to open a jet"
@@ -41,24 +42,24 @@ pub fn Quest.is_done_by(self, change: Edit, before: Fountain, after: Fountain) -
     :starve => starved(after) > starved(before)
       and starved(Fountain(without_thin(after.drawing))) < starved(after)
     :revive => change is :lay(_, _) | :turn_valve(_)
-      and after.supplied() > before.supplied()
+      and after.supplied > before.supplied
       and any_jet(before, after, (was, now) => was.is_wet and gain(was, now) >= plain_to_see)
     :bloom => garden.watered(spray.streams_of(after)).all(is_wet => is_wet)
   }
 }
 
-fn running(fountain: Fountain) -> Int { fountain.jets().count(jet => jet.rate > 0) }
+fn running(fountain: Fountain) -> Int { fountain.jets.count(jet => jet.rate > 0) }
 
 fn starved(fountain: Fountain) -> Int {
-  fountain.jets().count(jet => jet.is_wet and percent(jet.pressure) < starving)
+  fountain.jets.count(jet => jet.is_wet and percent(jet.pressure) < starving)
 }
 
 fn gain(from: Jet, to: Jet) -> Int { percent(to.pressure) - percent(from.pressure) }
 
 // Compares each jet with what it was before an edit that left the strokes' numbers alone.
 fn any_jet(before: Fountain, after: Fountain, test: fn(Jet, Jet) -> Bool) -> Bool {
-  later = after.jets()
-  before.jets().any(was => later.any(now => now.spot == was.spot and test(was, now)))
+  later = after.jets
+  before.jets.any(was => later.any(now => now.spot == was.spot and test(was, now)))
 }
 
 fn without_thin(take drawing: Drawing) -> Drawing {

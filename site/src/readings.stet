@@ -1,7 +1,8 @@
 // Says what the water is doing at the place that's pointed to.
 import ./gesture
 import ./pipes/drawing { Spot }
-import ./pipes/fountain { Fountain, Jet, percent }
+import ./pipes/fountain { Fountain, percent }
+import ./pipes/gauges { Jet }
 import ./pipes/junction { Balance }
 import ./pipes/point { Point }
 
@@ -11,7 +12,7 @@ const near = 16.0
 pub fn at(fountain: Fountain, point: Point, reach: F64) -> Text? {
   match try gesture.target_at(fountain, point, reach) {
     :hydrant => hydrant(fountain)
-    :jet(spot) => jet(try fountain.jets().first_where(jet => jet.spot == spot))
+    :jet(spot) => jet(try fountain.jets.first_where(jet => jet.spot == spot))
     :valve(spot) => valve(fountain, spot)
     :pipe(spot) => crossing(fountain, spot) else pipe(fountain, spot)
   }
@@ -19,7 +20,7 @@ pub fn at(fountain: Fountain, point: Point, reach: F64) -> Text? {
 
 fn hydrant(fountain: Fountain) -> Text {
   if not fountain.drawing.is_hydrant_on { return "The hydrant is off. Tap it to turn it on." }
-  "Hydrant: {fountain.supplied()} mL a second, at {percent(fountain.outlet_pressure())}% pressure."
+  "Hydrant: {fountain.supplied} mL a second, at {percent(fountain.outlet_pressure)}% pressure."
 }
 
 fn jet(found: Jet) -> Text {

@@ -47,7 +47,7 @@ pub type Spray {
 pub fn Spray.new() -> Spray { Spray {} }
 
 pub fn streams_of(fountain: Fountain) -> List<Stream> {
-  fountain.jets().map(jet => Stream {
+  fountain.jets.map(jet => Stream {
     spot: jet.spot,
     base: fountain.point_of(jet.spot),
     aim: jet.prick.aim,

@@ -28,7 +28,7 @@ pub fn beads(fountain: Fountain, stroke: Size, from: Int, to: Int) -> List<Point
 
 // A pipe has a window all along it, which shows whether there's water inside.
 pub fn paint_pipes(pen: Pen, fountain: Fountain) {
-  runs = fountain.runs()
+  runs = fountain.runs
   for number, stroke in fountain.drawing.strokes {
     radius = stroke.bore.radius
     whole = beads(fountain, number, 0, stroke.line.length())

@@ -44,7 +44,7 @@ pub fn Scene.rebuild(edit self, fountain: Fountain, pixels_wide: Int) {
   controls.paint_hydrant(
     back,
     fountain.drawing.is_hydrant_on,
-    fountain.outlet_pressure() / hydrant_head,
+    fountain.outlet_pressure / hydrant_head,
   )
   pipework.paint_pipes(back, fountain)
 

@@ -1,4 +1,4 @@
-import ./drawing { Bore, Stroke, Valve }
+import ./drawing { Bore, Place, Prick, Stroke, Valve }
 import ./scribbles { scribbled }
 import ./shapes { Doodle, doodled, drawing_of, on, stroke }
 
@@ -6,16 +6,14 @@ fn pricked(take bare: Stroke, positions: [Int]) -> Stroke {
   Stroke { ..bare, pricks: positions.map(along => Prick { along, aim: -90 }) }
 }
 
-fn rates(strokes: [Stroke]) -> List<Int> {
-  Fountain(drawing_of(strokes)).jets().map(jet => jet.rate)
-}
+fn rates(strokes: [Stroke]) -> List<Int> { Fountain(drawing_of(strokes)).jets.map(jet => jet.rate) }
 
 const feeder = stroke([(132, 612), (1132, 612)])
 
 test "a jet's pressure is what's left after the hydrant, the pipe and the climb" {
   // At 35 mL a second, the hydrant takes 28, the 700 of pipe take 30, and the climb takes 300.
   riser = pricked(stroke([(132, 612), (532, 612), (532, 312)]), [700])
-  [jet] = Fountain(drawing_of([riser])).jets() else panic("there's one jet")
+  [jet] = Fountain(drawing_of([riser])).jets else panic("there's one jet")
   expect jet.rate == 35 and jet.pressure.is_near(1242.0, 1.0) and percent(jet.pressure) == 78
 }
 
@@ -29,7 +27,7 @@ test "a shut valve dries all that's past it, and gives its pressure to the rest"
   open = Stroke { ..feeder, pricks, valves: [Valve { along: 500 }] }
   shut = Stroke { ..open, valves: [Valve { along: 500, is_open: false }] }
   expect rates([open]) == [34, 325] and rates([shut]) == [39, 0]
-  expect Fountain(drawing_of([shut])).runs().map(run => (run.to, run.is_wet))
+  expect Fountain(drawing_of([shut])).runs.map(run => (run.to, run.is_wet))
     == [(400, true), (500, true), (501, false), (600, false), (1000, false)]
 }
 
@@ -52,13 +50,13 @@ test "a stroke that ends on itself passes water at that join" {
 
 test "with the hydrant off, everything is dry" {
   fountain = Fountain(Drawing { strokes: [pricked(feeder, [400])], is_hydrant_on: false })
-  expect fountain.supplied() == 0 and fountain.outlet_pressure() == 0.0
-  expect fountain.runs().all(run => not run.is_wet)
+  expect fountain.supplied == 0 and fountain.outlet_pressure == 0.0
+  expect fountain.runs.all(run => not run.is_wet)
 }
 
 fn far_pressure(bore: Bore, more: [Stroke]) -> F64 {
   row = Stroke { ..pricked(feeder, [200, 350, 500, 650, 800, 950]), bore }
-  Fountain(drawing_of([row] + more)).jets()[5].pressure
+  Fountain(drawing_of([row] + more)).jets[5].pressure
 }
 
 test "a thin pipe starves a distant jet, and a loop revives it" {
@@ -70,7 +68,7 @@ test "a thin pipe starves a distant jet, and a loop revives it" {
 
 test "a stroke's runs cover it from end to end" (doodles: [Doodle]) {
   drawing = doodled(doodles)
-  runs = Fountain(drawing).runs()
+  runs = Fountain(drawing).runs
   for number, whole in drawing.strokes {
     var reached = 0
     for run in runs.filter(run => run.stroke == number) {
@@ -84,6 +82,11 @@ test "a stroke's runs cover it from end to end" (doodles: [Doodle]) {
 
 test "a stroke that's only a dot can have a jet" {
   expect rates([pricked(stroke([(132, 612), (132, 612)]), [0])]) == [40]
+}
+
+test "two pricks at one spot make one jet, so that its water isn't counted twice" {
+  fountain = Fountain(drawing_of([pricked(feeder, [400, 400])]))
+  expect fountain.jets.map(jet => jet.rate) == [77] and fountain.supplied == 77
 }
 
 // A plain model, which knows nothing of runs or networks. Water creeps along a stroke one unit at a
@@ -119,12 +122,12 @@ test "jets and runs are wet just where water could creep to, and dry ones give n
 ) {
   drawing = scribbled(seed)
   (fountain, wet) = (Fountain(drawing), soaked(drawing))
-  for jet in fountain.jets() {
+  for jet in fountain.jets {
     expect jet.is_wet == wet.has(:pipe(jet.spot))
     expect jet.is_wet or (jet.rate == 0 and jet.pressure == 0.0)
   }
 
-  for run in fountain.runs() {
+  for run in fountain.runs {
     expect run.is_wet or run.rate == 0
     for unit in run.from..run.to {
       is_open = is_passable(drawing.strokes[run.stroke], unit)

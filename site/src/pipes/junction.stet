@@ -10,8 +10,8 @@ pub data Balance { entering: List<Int>, leaving: List<Int> }
 pub fn balance(fountain: Fountain, join: Join) -> Balance {
   places = coupled_to(fountain.joins, join.end)
   var gains = List<Int>()
-  if places.has(:outlet) { gains.push(fountain.supplied()) }
-  for run in fountain.runs() {
+  if places.has(:outlet) { gains.push(fountain.supplied) }
+  for run in fountain.runs {
     starts_here = places.has(:pipe(Spot { stroke: run.stroke, along: run.from }))
     ends_here = places.has(:pipe(Spot { stroke: run.stroke, along: run.to }))
     if starts_here != ends_here {
@@ -19,7 +19,7 @@ pub fn balance(fountain: Fountain, join: Join) -> Balance {
     }
   }
 
-  for jet in fountain.jets() {
+  for jet in fountain.jets {
     if places.has(:pipe(jet.spot)) { gains.push(-jet.rate) }
   }
 

@@ -1,0 +1,129 @@
+// Reads the flow through a drawing's network back as jets and runs of pipe.
+import ../water/flow { Flow }
+import ./drawing { Drawing, Place, Prick, Spot }
+import ./joins { Join, are_joins_of }
+import ./plumbing { Piece, Plumbing, is_plumbed }
+import ./routes { is_pricked, is_run, is_stop }
+
+part proofs/gauges
+
+// `rate` is in mL a second, here and below.
+pub data Jet { spot: Spot, prick: Prick, rate: Int, pressure: F64, is_wet: Bool }
+
+// Part of a stroke that has one rate all along it, which is negative if it runs toward the start.
+pub data Run { stroke: Size, from: Int, to: Int, rate: Int, is_wet: Bool }
+
+// Each prick has a jet, and no spot has two.
+pub spec fn are_jets_of(drawing: Drawing, jets: [Jet]) -> Bool {
+  (every spot: Spot {
+    (any jet in jets { jet.spot == spot }) == is_pricked(drawing, :pipe(spot))
+  })
+    and (every jet in jets {
+      jet.prick.along == jet.spot.along and drawing.strokes[jet.spot.stroke].pricks.has(jet.prick)
+    })
+    and every later in 0..jets.size {
+      every earlier in 0..later { jets[earlier].spot != jets[later].spot }
+    }
+}
+
+// There's a run from each stop to the next, and they go along each stroke in turn.
+pub spec fn are_runs_of(drawing: Drawing, runs: [Run]) -> Bool {
+  (every piece: Piece {
+    if piece is :run(stroke, from, to) {
+      (any run in runs { (run.stroke, run.from, run.to) == (stroke, from, to) })
+        == is_run(drawing, stroke, from, to)
+    }
+  })
+    and every later in 0..runs.size {
+      every earlier in 0..later { is_before(runs[earlier], runs[later]) }
+    }
+}
+
+pub spec fn is_before(run: Run, other: Run) -> Bool {
+  run.stroke < other.stroke or (run.stroke == other.stroke and run.to <= other.from)
+}
+
+pub type Gauges { pub readonly drawing: Drawing, plumbed: Plumbing, flow: Flow }
+  claim is_plumbed(@drawing, @plumbed) and identical(@flow.network, @plumbed.network)
+
+pub fn Gauges.new(take drawing: Drawing) -> Gauges {
+  claim identical(result.drawing, drawing)
+
+  plumbed = plumbing.plumb(drawing)
+  Gauges { drawing, plumbed, flow: Flow(plumbed.network) }
+}
+
+pub fn Gauges.supplied(self) -> Int { @flow.supplied }
+
+// The inlet is the first link, and leads to the outlet.
+pub fn Gauges.outlet_pressure(self) -> F64 { @flow.pressures[@flow.network.links[0].to] }
+
+pub fn Gauges.joins(self) -> List<Join> {
+  claim are_joins_of(@drawing, result)
+
+  var found = List<Join>()
+  for number, piece in @plumbed.pieces {
+    invariant every join: Join {
+      found.has(join) == @plumbed.pieces[..number].has(:coupling(join))
+    }
+
+    if piece is :coupling(join) { found.push(join) }
+  }
+
+  found
+}
+
+// Two pricks at one spot are one hole to the water, so they make one jet.
+pub fn Gauges.jets(self) -> List<Jet> {
+  claim are_jets_of(@drawing, result)
+
+  proof stops_have_joints(self)
+  var jets = List<Jet>()
+  for joint, place in @plumbed.places {
+    invariant every spot: Spot {
+      (any jet in jets { jet.spot == spot })
+        == (is_pricked(@drawing, :pipe(spot)) and @plumbed.places[..joint].has(:pipe(spot)))
+    }
+
+    :pipe(spot) = place else continue
+    prick = @drawing.strokes[spot.stroke].pricks.first_where(prick => prick.along == spot.along)
+      else continue
+    (rate, pressure) = (@flow.spouts[joint], @flow.pressures[joint])
+    jets.push(Jet { spot, prick, rate, pressure, is_wet: @flow.is_wet[joint] })
+  }
+
+  jets
+}
+
+pub fn Gauges.runs(self) -> List<Run> {
+  claim are_runs_of(@drawing, result)
+
+  var runs = List<Run>()
+  for number, piece in @plumbed.pieces {
+    invariant every other: Piece {
+      if other is :run(stroke, from, to) {
+        (any run in runs { (run.stroke, run.from, run.to) == (stroke, from, to) })
+          == @plumbed.pieces[..number].has(other)
+      }
+    }
+
+    invariant every run in runs {
+      @plumbed.pieces[..number].has(:run(run.stroke, run.from, run.to))
+    }
+
+    invariant every later in 0..runs.size {
+      every earlier in 0..later { is_before(runs[earlier], runs[later]) }
+    }
+
+    :run(stroke, from, to) = piece else continue
+    prove every run in runs {
+      run.stroke < stroke or (run.stroke == stroke and run.to <= from)
+    }
+
+    link = @flow.network.links[number]
+    is_wet = link.is_open and @flow.is_wet[link.from]
+    runs.push(Run { stroke, from, to, rate: @flow.carried[number], is_wet })
+  }
+
+  runs
+}
