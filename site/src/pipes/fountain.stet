@@ -5,6 +5,7 @@ import ./drawing { Drawing, Spot }
 import ./gauges { Gauges, Jet, Run, are_jets_of, are_runs_of }
 import ./joins { Join, are_joins_of }
 import ./point { Point }
+import ./routes
 
 pub type Fountain {
   pub readonly drawing: Drawing,
@@ -23,10 +24,22 @@ pub type Fountain {
   }
   // No jet and no part of a pipe is left out, or shown twice.
   claim are_jets_of(@drawing, @jets) and are_runs_of(@drawing, @runs)
+  // A pipe with no open route to the hydrant delivers exactly nothing.
+  claim every jet in @jets { jet.keeps_to_routes(@drawing) }
+  claim every run in @runs { run.keeps_to_routes(@drawing) }
+  // Whatever a route is taken to be, nothing passes a shut valve or a hydrant that's off.
+  claim every run in @runs {
+    @drawing.strokes.get(run.stroke) is some(stroke) and every valve in stroke.valves {
+      if not valve.is_open and run.from <= valve.along < run.to { run.rate == 0 }
+    }
+  }
+  claim @drawing.is_hydrant_on
+    or (@jets.all(jet => jet.rate == 0) and @runs.all(run => run.rate == 0))
 
 pub fn Fountain.new(take drawing: Drawing) -> Fountain {
   claim identical(result.drawing, drawing)
 
+  proof routes.hydrant_cuts_every_route(drawing)
   water = Gauges(drawing)
   made = water.joins()
   hops = bridges.find(drawing, made)

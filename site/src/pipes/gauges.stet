@@ -1,9 +1,12 @@
 // Reads the flow through a drawing's network back as jets and runs of pipe.
 import ../water/flow { Flow }
+import ../water/network { hydrant, is_sealed }
 import ./drawing { Drawing, Place, Prick, Spot }
-import ./joins { Join, are_joins_of }
-import ./plumbing { Piece, Plumbing, is_plumbed }
-import ./routes { is_pricked, is_run, is_stop }
+import ./joins { Join, are_joins_of, ends_on }
+import ./plumbing { Piece, Plumbing, belongs, is_plumbed, lets_water_by, stands_for }
+import ./routes {
+  Steps, has_route, is_along_pipe, is_clear, is_open_way, is_pricked, is_run, is_stop, is_within,
+}
 
 part proofs/gauges
 
@@ -34,6 +37,7 @@ pub spec fn are_runs_of(drawing: Drawing, runs: [Run]) -> Bool {
         == is_run(drawing, stroke, from, to)
     }
   })
+    and (every run in runs { is_run(drawing, run.stroke, run.from, run.to) })
     and every later in 0..runs.size {
       every earlier in 0..later { is_before(runs[earlier], runs[later]) }
     }
@@ -41,6 +45,19 @@ pub spec fn are_runs_of(drawing: Drawing, runs: [Run]) -> Bool {
 
 pub spec fn is_before(run: Run, other: Run) -> Bool {
   run.stroke < other.stroke or (run.stroke == other.stroke and run.to <= other.from)
+}
+
+// A jet is wet just if it has an open route to the hydrant, and otherwise it gives nothing.
+pub spec fn Jet.keeps_to_routes(self, drawing: Drawing) -> Bool {
+  @is_wet == has_route(drawing, :pipe(@spot)) and @rate >= 0 and (@is_wet or @rate == 0)
+}
+
+// The same goes for a run, which is also dry if it's the unit of pipe that a shut valve takes up.
+pub spec fn Run.keeps_to_routes(self, drawing: Drawing) -> Bool {
+  @is_wet
+      == (is_clear(drawing, @stroke, @from, @to)
+        and has_route(drawing, :pipe(Spot { stroke: @stroke, along: @from })))
+    and (@is_wet or @rate == 0)
 }
 
 pub type Gauges { pub readonly drawing: Drawing, plumbed: Plumbing, flow: Flow }
@@ -76,8 +93,10 @@ pub fn Gauges.joins(self) -> List<Join> {
 // Two pricks at one spot are one hole to the water, so they make one jet.
 pub fn Gauges.jets(self) -> List<Jet> {
   claim are_jets_of(@drawing, result)
+  claim every jet in result { jet.keeps_to_routes(@drawing) }
 
   proof stops_have_joints(self)
+  proof wet_means_routed(self)
   var jets = List<Jet>()
   for joint, place in @plumbed.places {
     invariant every spot: Spot {
@@ -97,7 +116,9 @@ pub fn Gauges.jets(self) -> List<Jet> {
 
 pub fn Gauges.runs(self) -> List<Run> {
   claim are_runs_of(@drawing, result)
+  claim every run in result { run.keeps_to_routes(@drawing) }
 
+  proof wet_means_routed(self)
   var runs = List<Run>()
   for number, piece in @plumbed.pieces {
     invariant every other: Piece {

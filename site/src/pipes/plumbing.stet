@@ -81,6 +81,9 @@ pub spec fn is_plumbed(drawing: Drawing, plumbing: Plumbing) -> Bool {
     and are_in_order(pieces)
     and places.get(hydrant) == :main
     and are_distinct(places)
+    and (every place in places {
+      if place is :pipe(spot) { is_stop(drawing, spot.stroke, spot.along) }
+    })
     and network.joints.size == places.size
     and network.links.size == pieces.size
     and (every number, link in network.links { stands_for(link, pieces[number], places, drawing) })
@@ -94,7 +97,16 @@ pub fn plumb(drawing: Drawing) -> Plumbing {
 
   pieces = pieces_of(drawing)
   var places: List<Place> = [:main], links = List<Link>()
-  for piece in pieces {
+  for at, piece in pieces {
+    invariant places.get(hydrant) == :main and are_distinct(places) and links.size == at
+    invariant every place in places {
+      if place is :pipe(spot) { is_stop(drawing, spot.stroke, spot.along) }
+    }
+
+    invariant every number, link in links { stands_for(link, pieces[number], places, drawing) }
+
+    prove pieces.has(piece) and belongs(drawing, piece)
+    prove piece.is_open(drawing) == lets_water_by(drawing, piece)
     from = number_of(edit places, piece.ends().0)
     to = number_of(edit places, piece.ends().1)
     links.push(Link {
@@ -227,6 +239,8 @@ fn resistance(drawing: Drawing, piece: Piece) -> F64 {
 fn resistance_per_unit(bore: Bore) -> F64 { 5.0 / bore.radius.powi(4) }
 
 fn joint_at(drawing: Drawing, place: Place) -> Joint {
+  claim if result.hole > 0.0 { is_pricked(drawing, place) }
+
   height = wall.outlet.y - drawing.point_of(place).y
   :pipe(spot) = place else return Joint { height }
   pricks = drawing.strokes[spot.stroke].pricks.filter(prick => prick.along == spot.along)

@@ -36,3 +36,58 @@ pub spec fn is_clear(drawing: Drawing, number: Size, one: Int, other: Int) -> Bo
     valve.is_open or (valve.along < one) == (valve.along < other)
   }
 }
+
+// Water can go from one place to the other, through the hydrant, along a stroke or through a join.
+pub spec fn is_open_way(drawing: Drawing, from: Place, to: Place) -> Bool {
+  (from == :main and to == :outlet and drawing.is_hydrant_on)
+    or is_along_pipe(drawing, from, to)
+    or (to is :pipe(onto) and ends_on(drawing, from, onto))
+    or (from is :pipe(onto) and ends_on(drawing, to, onto))
+}
+
+pub spec fn is_along_pipe(drawing: Drawing, from: Place, to: Place) -> Bool {
+  from is :pipe(start)
+    and to is :pipe(finish)
+    and start.stroke == finish.stroke
+    and is_clear(drawing, start.stroke, start.along, finish.along)
+}
+
+pub spec data Steps { count: Int }
+
+pub spec fn is_within(drawing: Drawing, place: Place, steps: Int) -> Bool {
+  place == :main
+    or (steps > 0 and any from: Place {
+      is_open_way(drawing, from, place) and is_within(drawing, from, steps - 1)
+    })
+}
+
+// Some number of open ways lead to the place from the main.
+pub spec fn has_route(drawing: Drawing, place: Place) -> Bool {
+  any steps: Steps { is_within(drawing, place, steps.count) }
+}
+
+pub proof fn hydrant_cuts_every_route(drawing: Drawing) {
+  claim if not drawing.is_hydrant_on {
+    every spot: Spot { not has_route(drawing, :pipe(spot)) }
+  }
+
+  prove every spot: Spot {
+    every steps: Steps {
+      if not drawing.is_hydrant_on and is_within(drawing, :pipe(spot), steps.count) { false }
+    }
+  } by {
+    only_the_main_is_wet(drawing, :pipe(spot), steps.count)
+  }
+}
+
+proof fn only_the_main_is_wet(drawing: Drawing, place: Place, steps: Int) {
+  require not drawing.is_hydrant_on and is_within(drawing, place, steps)
+  claim place == :main
+  decreases steps
+
+  prove every from: Place {
+    if steps > 0 and is_within(drawing, from, steps - 1) { from == :main }
+  } by {
+    only_the_main_is_wet(drawing, from, steps - 1)
+  }
+}

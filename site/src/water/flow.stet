@@ -1,6 +1,6 @@
 // The flow through a network, in whole mL a second, so that it can add up exactly.
 import ./heads { Estimate }
-import ./network { Link, Network, has_open_route, hydrant }
+import ./network { Link, Network, has_open_route, hydrant, is_sealed }
 import ./supply { Step, Supply, is_reached, is_tree }
 
 // `carried` has a rate for each link, which is negative if the water runs from `to` to `from`. The
@@ -24,7 +24,7 @@ pub type Flow {
   // Nothing is delivered or carried without an open route to the hydrant.
   claim every joint in 0..@spouts.size { @is_wet[joint] == has_open_route(@network, joint) }
   claim every joint in 0..@spouts.size { @is_wet[joint] or @spouts[joint] == 0 }
-  claim is_confined(@network.links, @is_wet, @carried)
+  claim is_confined(@network.links, @is_wet, @carried) and is_sealed(@network, @is_wet)
   // Water never comes in by a hole, and never leaks where there isn't one.
   claim every joint, spout in @spouts {
     spout == 0 or (spout > 0 and @network.joints[joint].hole > 0.0)
