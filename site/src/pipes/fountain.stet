@@ -1,9 +1,9 @@
 // A drawing with its water worked out. Everything that the page shows is read from this.
 import ../water/network { hydrant_head }
 import ./bridges { Bridge, Crossing, has_bridge, passes_across }
-import ./drawing { Drawing, Spot }
+import ./drawing { Drawing, Place, Spot }
 import ./gauges { Gauges, Jet, Run, are_jets_of, are_runs_of }
-import ./joins { Join, are_joins_of }
+import ./joins { Join, are_joins_of, splits_no_join }
 import ./point { Point }
 import ./routes
 
@@ -24,6 +24,14 @@ pub type Fountain {
   }
   // No jet and no part of a pipe is left out, or shown twice.
   claim are_jets_of(@drawing, @jets) and are_runs_of(@drawing, @runs)
+  // The water entering every junction equals the water leaving it, and so does any larger group's.
+  claim every group: Set<Place> {
+    if splits_no_join(@joins, group) {
+      (if group.has(:outlet) { @supplied } else { 0 }) + @runs.sum(run => run.brought_to(group))
+        == @jets.sum(jet => jet.taken_from(group))
+    }
+  }
+  claim @supplied == @jets.sum(jet => jet.rate)
   // A pipe with no open route to the hydrant delivers exactly nothing.
   claim every jet in @jets { jet.keeps_to_routes(@drawing) }
   claim every run in @runs { run.keeps_to_routes(@drawing) }
@@ -42,6 +50,7 @@ pub fn Fountain.new(take drawing: Drawing) -> Fountain {
   proof routes.hydrant_cuts_every_route(drawing)
   water = Gauges(drawing)
   made = water.joins()
+  proof water.groups_balance(made)
   hops = bridges.find(drawing, made)
   Fountain {
     joins: made,

@@ -1,14 +1,15 @@
 // Reads the flow through a drawing's network back as jets and runs of pipe.
-import ../water/flow { Flow }
+import ../water/flow { Flow, only_link_carries_the_supply, regions_balance }
 import ../water/network { hydrant, is_sealed }
 import ./drawing { Drawing, Place, Prick, Spot }
-import ./joins { Join, are_joins_of, ends_on }
+import ./joins { Join, are_joins_of, ends_on, splits_no_join }
 import ./plumbing { Piece, Plumbing, belongs, is_plumbed, lets_water_by, stands_for }
 import ./routes {
   Steps, has_route, is_along_pipe, is_clear, is_open_way, is_pricked, is_run, is_stop, is_within,
 }
 
-part proofs/gauges
+part proofs/balance
+part proofs/wetness
 
 // `rate` is in mL a second, here and below.
 pub data Jet { spot: Spot, prick: Prick, rate: Int, pressure: F64, is_wet: Bool }
@@ -60,6 +61,16 @@ pub spec fn Run.keeps_to_routes(self, drawing: Drawing) -> Bool {
     and (@is_wet or @rate == 0)
 }
 
+// What a run brings to a group of places, which is negative if it takes water away.
+pub spec fn Run.brought_to(self, group: Set<Place>) -> Int {
+  (if group.has(:pipe(Spot { stroke: @stroke, along: @to })) { @rate } else { 0 })
+    - (if group.has(:pipe(Spot { stroke: @stroke, along: @from })) { @rate } else { 0 })
+}
+
+pub spec fn Jet.taken_from(self, group: Set<Place>) -> Int {
+  if group.has(:pipe(@spot)) { @rate } else { 0 }
+}
+
 pub type Gauges { pub readonly drawing: Drawing, plumbed: Plumbing, flow: Flow }
   claim is_plumbed(@drawing, @plumbed) and identical(@flow.network, @plumbed.network)
 
@@ -74,6 +85,25 @@ pub fn Gauges.supplied(self) -> Int { @flow.supplied }
 
 // The inlet is the first link, and leads to the outlet.
 pub fn Gauges.outlet_pressure(self) -> F64 { @flow.pressures[@flow.network.links[0].to] }
+
+// What the runs among the first few pieces bring to a group of places.
+pub spec fn Gauges.piped(self, group: Set<Place>, count: Int) -> Int {
+  range_list(0, count).sum(number => match @plumbed.pieces.get(number) {
+    some(:run(stroke, from, to)) =>
+      Run { stroke, from, to, rate: @flow.carried[number], is_wet: true }.brought_to(group)
+    else => 0
+  })
+}
+
+// What leaves a group by the holes at the first few joints.
+pub spec fn Gauges.spouted(self, group: Set<Place>, count: Int) -> Int {
+  range_list(0, count)
+    .sum(joint => if @plumbed.places.get(joint) is some(place) and group.has(place) {
+      @flow.spouts[joint]
+    } else {
+      0
+    })
+}
 
 pub fn Gauges.joins(self) -> List<Join> {
   claim are_joins_of(@drawing, result)
@@ -94,6 +124,10 @@ pub fn Gauges.joins(self) -> List<Join> {
 pub fn Gauges.jets(self) -> List<Jet> {
   claim are_jets_of(@drawing, result)
   claim every jet in result { jet.keeps_to_routes(@drawing) }
+  claim result.sum(jet => jet.rate) == @supplied()
+  claim every group: Set<Place> {
+    result.sum(jet => jet.taken_from(group)) == @spouted(group, @plumbed.places.size)
+  }
 
   proof stops_have_joints(self)
   proof wet_means_routed(self)
@@ -104,6 +138,12 @@ pub fn Gauges.jets(self) -> List<Jet> {
         == (is_pricked(@drawing, :pipe(spot)) and @plumbed.places[..joint].has(:pipe(spot)))
     }
 
+    invariant jets.sum(jet => jet.rate) == @flow.spouts[..joint].sum()
+    invariant every group: Set<Place> {
+      jets.sum(jet => jet.taken_from(group)) == @spouted(group, joint)
+    }
+
+    prove is_pricked(@drawing, place) or @flow.spouts[joint] == 0
     :pipe(spot) = place else continue
     prick = @drawing.strokes[spot.stroke].pricks.first_where(prick => prick.along == spot.along)
       else continue
@@ -117,6 +157,9 @@ pub fn Gauges.jets(self) -> List<Jet> {
 pub fn Gauges.runs(self) -> List<Run> {
   claim are_runs_of(@drawing, result)
   claim every run in result { run.keeps_to_routes(@drawing) }
+  claim every group: Set<Place> {
+    result.sum(run => run.brought_to(group)) == @piped(group, @plumbed.pieces.size)
+  }
 
   proof wet_means_routed(self)
   var runs = List<Run>()
@@ -134,6 +177,10 @@ pub fn Gauges.runs(self) -> List<Run> {
 
     invariant every later in 0..runs.size {
       every earlier in 0..later { is_before(runs[earlier], runs[later]) }
+    }
+
+    invariant every group: Set<Place> {
+      runs.sum(run => run.brought_to(group)) == @piped(group, number)
     }
 
     :run(stroke, from, to) = piece else continue

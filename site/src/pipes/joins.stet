@@ -42,6 +42,11 @@ pub spec fn are_joins_of(drawing: Drawing, all_joins: [Join]) -> Bool {
   every join: Join { all_joins.has(join) == ends_on(drawing, join.end, join.onto) }
 }
 
+// A group that has one side of a join has the other too, as a junction does.
+pub spec fn splits_no_join(all_joins: [Join], group: Set<Place>) -> Bool {
+  every join in all_joins { group.has(join.end) == group.has(:pipe(join.onto)) }
+}
+
 pub fn find(drawing: Drawing) -> List<Join> {
   claim are_joins_of(drawing, result)
 

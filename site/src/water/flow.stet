@@ -3,6 +3,8 @@ import ./heads { Estimate }
 import ./network { Link, Network, has_open_route, hydrant, is_sealed }
 import ./supply { Step, Supply, is_reached, is_tree }
 
+part proofs/regions
+
 // `carried` has a rate for each link, which is negative if the water runs from `to` to `from`. The
 // other lists have an item for each joint, and `spouts` is what leaves by its hole.
 pub type Flow {

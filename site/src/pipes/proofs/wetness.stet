@@ -1,3 +1,4 @@
+// Shows that the network has a joint at each stop, and has the same routes as the drawing.
 part of gauges
 
 spec fn on(stroke: Size, along: Int) -> Place { :pipe(Spot { stroke, along }) }
