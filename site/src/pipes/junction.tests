@@ -1,5 +1,5 @@
-import ./drawing { Prick }
-import ./shapes { Doodle, doodled, stroke }
+import ./drawing { Hole, Prick, Stroke }
+import ./shapes { Doodle, doodled, drawing_of, stroke }
 
 test "what's shown for every junction adds up" (doodles: [Doodle], positions: [u8]) {
   var drawing = doodled(doodles)
@@ -13,5 +13,30 @@ test "what's shown for every junction adds up" (doodles: [Doodle], positions: [u
   for join in fountain.joins {
     found = balance(fountain, join)
     expect found.entering.sum() == found.leaving.sum()
+  }
+}
+
+fn branch(corners: [(Int, Int)], hole: Hole) -> Stroke {
+  bare = stroke(corners)
+  Stroke { ..bare, pricks: [Prick { along: bare.line.length(), aim: 0, hole }] }
+}
+
+test "a junction lists each pipe that meets there, and none from another junction" {
+  fountain = Fountain(drawing_of([
+    branch([(132, 612), (1132, 612)], :pinprick),
+    branch([(532, 612), (432, 412)], :gusher),
+    branch([(532, 612), (732, 312)], :spout),
+    branch([(832, 612), (832, 112)], :pinprick),
+  ]))
+
+  [far, gusher, spout, tall] = fountain.jets.map(jet => jet.rate) else panic("there are four jets")
+  total = far + gusher + spout + tall
+  expect far > tall > 0
+  for join in fountain.joins {
+    expect balance(fountain, join) == match fountain.point_of(join.onto).x.to_int_clamped() {
+      132 => Balance { entering: [total], leaving: [total] }
+      532 => Balance { entering: [total], leaving: [gusher, spout, far + tall] }
+      else => Balance { entering: [far + tall], leaving: [far, tall] }
+    }
   }
 }
