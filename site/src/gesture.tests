@@ -66,3 +66,16 @@ test "no run of gestures breaks the drawing, even off the wall's edge" (moves: [
   fountain = Fountain(drawing)
   expect fountain.jets.sum(found => found.rate) == fountain.supplied
 }
+
+test "a second valve isn't fitted on top of a shut one, where no tap could open them both" {
+  var drawing = drawing_of([stroke([(300, 200), (600, 200)])])
+
+  // The valve goes a unit short of the end, so the third tap reaches the pipe but not the valve.
+  for x in [600, 600, 622, 600] {
+    fountain = Fountain(drawing)
+    tapped = Gesture(fountain, points([(x, 200)])[0], 22.0).outcome(fountain, :valve, :fat)
+    edits.apply(edit drawing, tapped else panic("each tap is in reach"))
+  }
+
+  expect drawing.strokes[0].valves == [Valve { along: 299, is_open: true }]
+}

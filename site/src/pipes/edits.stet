@@ -30,7 +30,21 @@ pub type Edit =
   | remove_valve(Spot)
   | turn_hydrant
 
+// What the wall would hold after the change is more than it has room for.
+spec fn is_too_much(drawing: Drawing, change: Edit) -> Bool {
+  strokes = drawing.strokes
+  match change {
+    :lay(line, _) => strokes.size + 1 > most_strokes
+      or strokes.sum(stroke => stroke.line.corners.size) + line.corners.size > most_corners
+      or strokes.sum(stroke => stroke.line.length()) + line.length() > most_length
+    :prick(_, _) => strokes.sum(stroke => stroke.pricks.size) + 1 > most_jets
+    :fit_valve(_) => strokes.sum(stroke => stroke.valves.size) + 1 > most_valves
+    else => false
+  }
+}
+
 pub fn apply(edit drawing: Drawing, change: Edit) {
+  claim fails == is_too_much(old drawing, change)
   claim if fails { identical(drawing, old drawing) }
 
   match change {
@@ -53,12 +67,9 @@ pub fn apply(edit drawing: Drawing, change: Edit) {
         fail Refusal.out_of_valves
       }
 
-      edit stroke = drawing.strokes[spot.stroke]
-      stroke.valves.push(Valve { along: min(spot.along, stroke.line.length() - 1) })
+      fit_valve(edit drawing.strokes[spot.stroke], spot.along)
     }
-    :turn_valve(spot) => for edit valve in drawing.strokes[spot.stroke].valves {
-      if valve.along == spot.along { valve.is_open = not valve.is_open }
-    }
+    :turn_valve(spot) => turn_valve(edit drawing.strokes[spot.stroke], spot.along)
     :remove_valve(spot) =>
       drawing.strokes[spot.stroke].valves.retain(valve => valve.along != spot.along)
     :turn_hydrant => drawing.is_hydrant_on = not drawing.is_hydrant_on
@@ -82,6 +93,20 @@ fn widen(edit stroke: Stroke, along: Int) {
   stroke.pricks = stroke.pricks.filter_map(prick => {
     if prick.along == along { Prick { ..prick, hole: try next_hole(prick.hole) } } else { prick }
   })
+}
+
+// A valve needs a unit of pipe to itself, so one at the very end goes just before it.
+fn fit_valve(edit stroke: Stroke, wanted: Int) {
+  along = min(wanted, stroke.line.length() - 1)
+  if stroke.valves.all(valve => valve.along != along) { stroke.valves.push(Valve { along }) }
+}
+
+// A saved drawing may have two valves in one place. They look like one, so they turn as one.
+fn turn_valve(edit stroke: Stroke, along: Int) {
+  was_shut = stroke.valves.has(Valve { along, is_open: false })
+  for edit valve in stroke.valves {
+    if valve.along == along { valve.is_open = was_shut }
+  }
 }
 
 fn lay(edit drawing: Drawing, line: Polyline, bore: Bore) {

@@ -1,3 +1,4 @@
+import ./scribbles { scribbled }
 import ./shapes { drawing_of, line, stroke }
 
 const bar = drawing_of([stroke([(300, 200), (600, 200)])])
@@ -36,6 +37,43 @@ test "a valve can go at the very end of a pipe" {
   expect after(bar, [:fit_valve(Spot { stroke: 0, along: 300 })]).strokes[0].valves[0].along == 299
 }
 
+test "an open and a shut valve that were saved in one place open together" {
+  var drawing = bar
+  drawing.strokes[0].valves = [Valve { along: 150 }, Valve { along: 150, is_open: false }]
+  expect after(drawing, [:turn_valve(middle)]).strokes[0].valves
+    == List.filled(2, Valve { along: 150 })
+}
+
+test "an edit to a jet changes that jet alone" (seed: u32) {
+  drawing = scribbled(seed)
+  for number, pipe in drawing.strokes {
+    for index, prick in pipe.pricks {
+      spot = Spot { stroke: number, along: prick.along }
+      var expected = copy drawing
+      expected.strokes[number].pricks[index].aim = 7
+      expect after(drawing, [:aim(spot, 7)]) == expected
+      _ = expected.strokes[number].pricks.remove(index)
+      expect after(drawing, [:plug(spot)]) == expected
+      expect after(drawing, List.filled(3, Edit.widen(spot))) == expected
+    }
+  }
+}
+
+test "an edit to a valve changes that valve alone" {
+  valves = [Valve { along: 100 }, Valve { along: 150 }, Valve { along: 200, is_open: false }]
+  drawing = drawing_of(List.filled(2, Stroke { ..bar.strokes[0], valves }))
+  for number in 0..2 {
+    for index, valve in valves {
+      spot = Spot { stroke: number, along: valve.along }
+      var expected = copy drawing
+      expected.strokes[number].valves[index].is_open = not valve.is_open
+      expect after(drawing, [:turn_valve(spot)]) == expected
+      _ = expected.strokes[number].valves.remove(index)
+      expect after(drawing, [:remove_valve(spot)]) == expected
+    }
+  }
+}
+
 test "removing strokes leaves the others in order" {
   strokes = List.filled_by(4, row => stroke([(300, 100 * (row + 1)), (600, 100 * (row + 1))]))
   expect after(drawing_of(strokes), [:remove([2, 0])]) == drawing_of([strokes[1], strokes[3]])
@@ -51,6 +89,18 @@ test "the pipe, the jets and the valves run out" {
   expect after(after(bar, jets), [:prick(middle, -90)]) fails Refusal.out_of_jets
   valves = List.filled_by(90, along => Edit.fit_valve(Spot { stroke: 0, along }))
   expect after(after(bar, valves), [:fit_valve(middle)]) fails Refusal.out_of_valves
+}
+
+test "the wall has room for exactly 600 corners and 24,000 units" {
+  zigzag = line(List.filled_by(598, step => (300 + step, 400 + 10 * (step % 2))))
+  expect after(bar, [:lay(zigzag, :thin)]).strokes.size == 2
+  expect after(bar, [
+    :lay(Polyline { corners: zigzag.corners + [at(900.0, 500.0)] }, :thin),
+  ]) fails Refusal.out_of_pipe
+
+  full = after(bar, List.filled(23, Edit.lay(line([(100, 400), (1100, 400)]), :thin)))
+  expect after(full, [:lay(line([(100, 500), (800, 500)]), :thin)]).strokes.size == 25
+  expect after(full, [:lay(line([(100, 500), (801, 500)]), :thin)]) fails Refusal.out_of_pipe
 }
 
 test "a new jet points upward, and leans toward the middle of the wall" {
