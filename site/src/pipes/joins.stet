@@ -22,6 +22,12 @@ pub spec fn is_end(drawing: Drawing, place: Place) -> Bool {
 
 // Where an end touches the stroke with this number, if it does.
 pub fn landing(drawing: Drawing, end: Place, number: Size) -> Int? {
+  // An end lands on the pipe and not past it, and never on its own neck.
+  claim if is_end(drawing, end) and result is some(along) {
+    drawing.strokes[number].line.has(along)
+      and if end is :pipe(spot) and spot.stroke == number { (along - spot.along).abs() >= neck }
+  }
+
   line = drawing.strokes[number].line
   point = drawing.point_of(end)
   match end {

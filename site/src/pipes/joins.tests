@@ -1,3 +1,5 @@
+import ./point { Point }
+import ./scribbles { scribbled }
 import ./shapes { drawing_of, on, stroke }
 
 const bar = stroke([(300, 200), (500, 200)])
@@ -29,4 +31,61 @@ test "a stroke can end on itself, at either end" {
 test "the hydrant feeds a pipe that touches its outlet" {
   expect find(drawing_of([stroke([(132, 612), (400, 612)])])) == [join(:outlet, 0, 0)]
   expect find(drawing_of([stroke([(160, 612), (400, 612)])])).is_empty()
+}
+
+test "an end that's exactly 15 away is too far, from the side of a pipe or from the outlet" {
+  expect find(drawing_of([bar, stroke([(350, 400), (350, 215)])])).is_empty()
+  expect find(drawing_of([stroke([(147, 612), (400, 612)])])).is_empty()
+  expect find(drawing_of([stroke([(146, 612), (400, 612)])])) == [join(:outlet, 0, 0)]
+}
+
+test "an end that's on two pipes joins both" {
+  found =
+    find(drawing_of([bar, stroke([(400, 100), (400, 300)]), stroke([(300, 100), (400, 200)])]))
+  expect found == [join(on(2, 142), 0, 100), join(on(2, 142), 1, 100)]
+}
+
+// A plain model, which shares no measuring with the code. It has a point for each position.
+fn beads(corners: [Point]) -> List<Point> {
+  var found = List<Point>(), start = 0.0
+  for index in 1..corners.size {
+    (from, to) = (corners[index - 1], corners[index])
+    length = (to.x - from.x).hypot(to.y - from.y)
+    while F64(found.size) < start + length - 1e-9 {
+      found.push(from + (to - from) * ((F64(found.size) - start) / length))
+    }
+
+    start += length
+  }
+
+  if found.is_empty() { found.push(corners[0]) }
+  found + [corners[corners.size - 1]]
+}
+
+test "an end joins each stroke that's within 15 of it, at the nearest place" (seed: u32) {
+  drawing = scribbled(seed)
+  found = find(drawing)
+  pipes = drawing.strokes.map(pipe => beads(pipe.line.corners))
+  var tips: List<(Place, Point)> = [(:outlet, Point { x: 132.0, y: 612.0 })]
+  for number, pipe in pipes {
+    for along in [0, pipe.size - 1] { tips.push((on(number, along), pipe[along])) }
+  }
+
+  expect found.all(made => tips.any(((end, _)) => end == made.end))
+  for (end, tip) in tips {
+    for number, pipe in pipes {
+      gaps = List.filled_by(pipe.size, along => {
+        is_neck = end is :pipe(spot) and spot.stroke == number and (along - spot.along).abs() < 40
+        if is_neck { F64.infinity() } else { (pipe[along].x - tip.x).hypot(pipe[along].y - tip.y) }
+      })
+
+      // The true nearest point is between two beads, so it may be up to half a unit nearer.
+      least = gaps.min() else panic("a pipe has beads")
+      match found.filter(made => made.end == end and made.onto.stroke == number)[..] {
+        [] => { expect least > 14.999 }
+        [made] => { expect least < 15.5 and gaps[made.onto.along] < least + 1.0 }
+        else => panic("an end joins a stroke only once")
+      }
+    }
+  }
 }

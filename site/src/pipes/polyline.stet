@@ -54,6 +54,8 @@ pub fn Polyline.point_at(self, along: Int) -> Point { @segment_at(along).point_a
 // Where the line comes closest to a point, between `low` and `high` along it. It's none if that's
 // further off than `reach`.
 pub fn Polyline.nearest(self, point: Point, reach: F64, low: Int = 0, high: Int? = none) -> Int? {
+  claim if result is some(along) { low <= along <= (high else @length()) }
+
   last = high else @length()
   if last < low { return none }
 
@@ -62,7 +64,9 @@ pub fn Polyline.nearest(self, point: Point, reach: F64, low: Int = 0, high: Int?
     along = segment.project(point).clamp(F64(low), F64(last))
     if not segment.start <= along <= segment.start + segment.length() { continue }
     distance = segment.point_at(along).distance_to(point)
-    if distance < best_distance { (best, best_distance) = (along.round().to_int(), distance) }
+    if distance < best_distance {
+      (best, best_distance) = (along.round().to_int_clamped(low, last), distance)
+    }
   }
 
   best

@@ -1,5 +1,6 @@
 import math { tau }
 import ./point { at, heading }
+import ./scribbles { scribbled }
 import ./shapes { Doodle, doodled, drawing_of, line, points, stroke }
 
 const bar = drawing_of([stroke([(300, 200), (600, 200)])])
@@ -70,4 +71,17 @@ test "only the ends that would join are marked" {
   expect joined_ends(bar, line([(132, 612), (400, 200)])) == points([(132, 612), (400, 200)])
   expect joined_ends(bar, line([(400, 400), (400, 200)])) == points([(400, 200)])
   expect joined_ends(bar, line([(400, 400), (400, 100)])).is_empty()
+}
+
+test "an end is marked just if it's joined once the line is laid" (seed: u32) {
+  drawing = scribbled(seed)
+  before = Drawing { strokes: drawing.strokes[..drawing.strokes.size - 1] }
+  laid = drawing.strokes[before.strokes.size].line
+  made = joins.find(drawing)
+  joined = [0, laid.length()].filter(along => {
+    is_fed = laid.point_at(along).distance_to(wall.outlet) < 15.0
+    is_fed or made.any(join => join.end == :pipe(Spot { stroke: before.strokes.size, along }))
+  })
+
+  expect joined_ends(before, laid) == joined.map(along => laid.point_at(along))
 }
