@@ -1,4 +1,4 @@
-import ./drawing { Bore, Place, Prick, Stroke, Valve }
+import ./drawing { Bore, Hole, Place, Prick, Stroke, Valve }
 import ./scribbles { scribbled }
 import ./shapes { Doodle, doodled, drawing_of, on, stroke }
 
@@ -15,6 +15,37 @@ test "a jet's pressure is what's left after the hydrant, the pipe and the climb"
   riser = pricked(stroke([(132, 612), (532, 612), (532, 312)]), [700])
   [jet] = Fountain(drawing_of([riser])).jets else panic("there's one jet")
   expect jet.rate == 35 and jet.pressure.is_near(1242.0, 1.0) and percent(jet.pressure) == 78
+}
+
+test "each size of pipe and of hole gives what the formulas do" {
+  for (bore, radius) in [(Bore.thin, 4.5), (Bore.medium, 8.0), (Bore.fat, 12.0)] {
+    for (hole, opening) in [(Hole.pinprick, 1.0), (Hole.spout, 2.8), (Hole.gusher, 10.0)] {
+      pricks = [Prick { along: 700, aim: -90, hole }]
+      riser = Stroke { ..stroke([(132, 612), (532, 612), (532, 312)]), bore, pricks }
+      fountain = Fountain(drawing_of([riser]))
+
+      // The climb leaves 1300, so this solves (rate / opening)² + resistance × rate = 1300.
+      half = (0.8 + 700.0 * 5.0 / radius.powi(4)) * opening * opening / 2.0
+      rate = (half * half + 1300.0 * opening * opening).sqrt() - half
+      expect F64(fountain.jets[0].rate).is_near(rate, 0.6)
+      expect fountain.jets[0].pressure.is_near((rate / opening).powi(2), 1.0)
+      expect fountain.outlet_pressure.is_near(1600.0 - 0.8 * rate, 1.0)
+    }
+  }
+}
+
+test "every jet's rate goes by its own hole and the square root of its own pressure" (seed: u32) {
+  for jet in Fountain(scribbled(seed)).jets {
+    expect F64(jet.rate).is_near(jet.prick.hole.opening * jet.pressure.sqrt(), 0.6)
+  }
+}
+
+test "a spot is lifted by each bridge that it's on, even one over its own stroke" (seed: u32) {
+  fountain = Fountain(scribbled(seed))
+  for bridge in fountain.bridges {
+    middle = fountain.drawing.point_of(:pipe(bridge.over))
+    expect fountain.point_of(bridge.over) == middle + bridges.lift(fountain.bridges, bridge.over)
+  }
 }
 
 test "water takes a tee, and not a crossing" {

@@ -1,3 +1,4 @@
+import ./scribbles { scribbled }
 import ./shapes { drawing_of, stroke }
 
 test "corners get elbows, joins get tees, and only loose ends get caps" {
@@ -12,4 +13,25 @@ test "corners get elbows, joins get tees, and only loose ends get caps" {
     (:tee, 250.0, 602.0),
     (:spacer, 250.0, 602.0),
   ]
+}
+
+test "every corner has an elbow, and every end has either a tee or a cap" (seed: u32) {
+  fountain = Fountain(scribbled(seed))
+  joined = Set.of(fountain.joins.flat_map(join => [join.end, :pipe(join.onto)]))
+  var corners = 0, loose = List<Point>()
+  for number, pipe in fountain.drawing.strokes {
+    corners += pipe.line.corners.size - 2
+    for along in [0, pipe.line.length()] {
+      end = Spot { stroke: number, along }
+      if not joined.has(:pipe(end)) { loose.push(fountain.point_of(end)) }
+    }
+  }
+
+  found = fittings(fountain)
+  expect found.count(fitting => fitting.kind == :elbow) == corners
+  expect found.filter(fitting => fitting.kind == :cap).map(fitting => fitting.middle) == loose
+  for place in joined {
+    :pipe(spot) = place else continue
+    expect found.any(fitting => fitting.kind == :tee and fitting.middle == fountain.point_of(spot))
+  }
 }
