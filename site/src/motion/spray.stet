@@ -3,6 +3,7 @@ import random
 import ../pipes/drawing { Aim, Hole, Spot }
 import ../pipes/fountain { Fountain }
 import ../pipes/point { Point, at, heading }
+import ../pipes/routes { has_route }
 import ../pipes/wall
 import ./arc { Arc, gravity }
 
@@ -47,6 +48,13 @@ pub type Spray {
 pub fn Spray.new() -> Spray { Spray {} }
 
 pub fn streams_of(fountain: Fountain) -> List<Stream> {
+  // Each jet has a stream, which is at rest unless the jet has water and a route to the hydrant.
+  claim result.size == fountain.jets.size and every number, stream in result {
+    jet = fountain.jets[number]
+    stream.spot == jet.spot
+      and (stream.goal == 0.0 or (jet.rate > 0 and has_route(fountain.drawing, :pipe(jet.spot))))
+  }
+
   fountain.jets.map(jet => Stream {
     spot: jet.spot,
     base: fountain.point_of(jet.spot),
@@ -58,10 +66,17 @@ pub fn streams_of(fountain: Fountain) -> List<Stream> {
 
 // A jet that was there before keeps its motion, so that it can be seen to rise or fall.
 pub fn Spray.follow(edit self, goals: [Stream]) {
-  @streams = goals.map(stream => match @streams.first_where(was => was.base == stream.base) {
+  @streams = goals.map(stream => match @former(stream) {
     some(was) => Stream { ..stream, speed: was.speed, surge: was.surge }
     none => stream
   })
+}
+
+// A jet is known by its point, since rubbing out a stroke renumbers the rest. Jets on pipes that
+// overlap can share a point, and are told apart by their spots.
+fn Spray.former(self, stream: Stream) -> Stream? {
+  @streams.first_where(was => was.base == stream.base and was.spot == stream.spot)
+    else @streams.first_where(was => was.base == stream.base)
 }
 
 // Skips to the end of every change, for someone who has asked for less motion.

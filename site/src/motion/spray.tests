@@ -37,3 +37,34 @@ test "a dry jet never sheds a drop" {
     expect spray.drops.is_empty()
   }
 }
+
+test "a dry jet doesn't take on the motion of a running one, even at the same point" {
+  [running] = one_jet(true) else panic("there's one jet")
+  for shift in [at(0.0, 0.0), at(100.0, 0.0), at(0.0, -100.0)] {
+    dry = Stream {
+      ..running,
+      spot: Spot { stroke: 1, along: 0 },
+      base: running.base + shift,
+      goal: 0.0,
+    }
+
+    var spray = Spray()
+    for _ in 0..40 {
+      spray.follow([running, dry])
+      spray.advance(0.05)
+      expect spray.streams[1].speed == 0.0
+    }
+
+    expect spray.streams[0].is_running()
+  }
+}
+
+test "a jet keeps its motion when its stroke gets a new number, and a new jet starts from rest" {
+  var spray = Spray()
+  spray.follow(one_jet(true))
+  play(edit spray, 2)
+  renumbered = Stream { ..one_jet(true)[0], spot: Spot { stroke: 1, along: 400 } }
+  beside = Stream { ..one_jet(true)[0], base: renumbered.base + at(100.0, 0.0) }
+  spray.follow([renumbered, beside])
+  expect spray.streams.map(stream => stream.is_running()) == [true, false]
+}
