@@ -27,6 +27,18 @@ test "a stroke that passes across a pipe hops over it, and gets no water" {
   expect hop.g > hop.r + 80 and hop.g > hop.b
 }
 
+test "a stroke that crosses a pipe twice hops over it both times" {
+  tab = open_empty_wall()
+  drag(tab, [(70, 600), (400, 612), (400, 200), (700, 200), (700, 550)])
+  drag(tab, [(250, 400), (900, 400)])
+  for x in [400, 700] {
+    hop = color(tab, x, 384)
+    expect hop.g > hop.r + 80 and hop.g > hop.b
+  }
+
+  expect is_water(tab, 700, 500) and not is_water(tab, 550, 400)
+}
+
 test "a jet can be aimed, and rises as high as its pressure sends it" {
   set_time_limit(120s)
   tab = open_empty_wall()

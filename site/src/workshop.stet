@@ -21,7 +21,7 @@ pub data Hand { point: Point, reach: F64 }
 live saved = storage.slot("drawing", first_drawing(), on.outside_change: forget_history())
 pub live fountain = Fountain(@saved.value)
 
-var history = undo.History<Drawing>.new(max_steps: 200)
+var history = empty_history()
 pub live can_undo = @history.can_undo()
 pub live can_redo = @history.can_redo()
 
@@ -45,6 +45,8 @@ pub live streams = @resting_streams.map(stream => match @plan {
 })
 
 pub live watered = garden.watered(@streams)
+
+fn empty_history() -> undo.History<Drawing> { undo.History<Drawing>.new(max_steps: 200) }
 
 fn first_drawing() -> Drawing {
   lettering.write("Splash") catch _ { panic("these letters all exist") }

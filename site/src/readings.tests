@@ -1,0 +1,35 @@
+import ./pipes/drawing { Prick, Stroke, Valve }
+import ./pipes/shapes { drawing_of, points, stroke }
+
+fn read_at(strokes: [Stroke], x: Int, y: Int) -> Text? {
+  at(Fountain(drawing_of(strokes)), points([(x, y)])[0], 22.0)
+}
+
+// It's drawn toward the hydrant, so its water runs backward. The jet is at x = 532, with an open
+// valve before it at 332 and a shut one after it at 732.
+const backward = Stroke {
+  ..stroke([(932, 612), (132, 612)]),
+  pricks: [Prick { along: 400, aim: -90 }],
+  valves: [Valve { along: 600 }, Valve { along: 200, is_open: false }],
+}
+
+test "a rate reads the same whichever way its pipe was drawn, and each valve reads as itself" {
+  expect read_at([backward], 232, 612) == "Medium pipe: 39 mL a second."
+  expect read_at([backward], 332, 612) == "Open valve: 39 mL a second. Tap it to shut it."
+  expect read_at([backward], 632, 612) == "Medium pipe: full, but the water is still."
+  expect read_at([backward], 732, 612) == "Shut valve: nothing gets through. Tap it to open it."
+  expect read_at([backward], 832, 612)
+    == "Medium pipe: dry, as it has no open route to the hydrant."
+}
+
+test "a junction lists every pipe that feeds it" {
+  // The two ways to the tee are 400 and 800 long, so the first takes two thirds of the 39.
+  feeder = Stroke { ..stroke([(132, 612), (932, 612)]), pricks: [Prick { along: 600, aim: -90 }] }
+  detour = stroke([(132, 612), (132, 412), (532, 412), (532, 612)])
+  expect read_at([feeder, detour], 532, 612) == "Junction: 26 + 13 in, and 39 out."
+}
+
+test "a junction with no water says so" {
+  tee = [stroke([(300, 200), (600, 200)]), stroke([(400, 200), (400, 400)])]
+  expect read_at(tee, 400, 200) == "Junction: nothing in, and nothing out."
+}
