@@ -77,6 +77,11 @@ fn joins_of(drawing: Drawing, end: Place) -> List<Join> {
 
   var joins = List<Join>()
   for stroke in 0..drawing.strokes.size {
+    invariant every join: Join {
+      joins.has(join)
+        == (join.end == end and join.onto.stroke < stroke and ends_on(drawing, end, join.onto))
+    }
+
     along = landing(drawing, end, stroke) else continue
     joins.push(Join { end, onto: Spot { stroke, along } })
   }
