@@ -14,6 +14,7 @@ const rise = 17.0
 // `side` is the direction that the upper pipe bulges in.
 pub data Bridge { over: Spot, under: Spot, side: Point }
 
+// Where a bridge is, which the claims can range over.
 pub data Crossing { over: Spot, under: Spot }
 
 pub spec fn has_bridge(bridges: [Bridge], crossing: Crossing) -> Bool {
@@ -86,16 +87,9 @@ fn between(lines: [List<Segment>], upper: Size, lower: Size) -> List<Bridge> {
   var found = List<Bridge>(), seen = Set<Crossing>()
   for index, top in lines[upper] {
     invariant every crossing: Crossing { seen.has(crossing) == has_bridge(found, crossing) }
-    invariant every crossing: Crossing {
-      seen.has(crossing)
-        == (crossing.over.stroke == upper
-          and crossing.under.stroke == lower
-          and meet_at(lines[upper][..index], lines[lower], crossing))
-    }
 
     count = if lower == upper { max(index - 1, 0) } else { lines[lower].size }
     for other, bottom in lines[lower][..count] {
-      invariant every crossing: Crossing { seen.has(crossing) == has_bridge(found, crossing) }
       invariant every crossing: Crossing {
         seen.has(crossing)
           == (crossing.over.stroke == upper

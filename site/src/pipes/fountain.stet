@@ -24,13 +24,15 @@ pub type Fountain {
   }
   // No jet and no part of a pipe is left out, or shown twice.
   claim are_jets_of(@drawing, @jets) and are_runs_of(@drawing, @runs)
-  // The water entering every junction equals the water leaving it, and so does any larger group's.
+  // The water entering every junction equals the water leaving it. A group can be one spot, the
+  // places that some joins tie together, or several of those.
   claim every group: Set<Place> {
     if splits_no_join(@joins, group) {
       (if group.has(:outlet) { @supplied } else { 0 }) + @runs.sum(run => run.brought_to(group))
         == @jets.sum(jet => jet.taken_from(group))
     }
   }
+  // The jets add up to what the hydrant gives.
   claim @supplied == @jets.sum(jet => jet.rate)
   // A pipe with no open route to the hydrant delivers exactly nothing.
   claim every jet in @jets { jet.keeps_to_routes(@drawing) }

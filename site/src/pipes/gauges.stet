@@ -71,6 +71,7 @@ pub spec fn Jet.taken_from(self, group: Set<Place>) -> Int {
   if group.has(:pipe(@spot)) { @rate } else { 0 }
 }
 
+// A drawing with the flow through its own network.
 pub type Gauges { pub readonly drawing: Drawing, plumbed: Plumbing, flow: Flow }
   claim is_plumbed(@drawing, @plumbed) and identical(@flow.network, @plumbed.network)
 

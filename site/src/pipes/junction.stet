@@ -32,6 +32,7 @@ pub fn balance(fountain: Fountain, join: Join) -> Balance {
     if places.has(:pipe(jet.spot)) { gains.push(-jet.rate) }
   }
 
+  // The places split no join, so the Fountain's claim about groups applies to them.
   prove gains.sum() == 0
   sorted_by_sign(gains)
 }
@@ -41,9 +42,7 @@ fn sorted_by_sign(gains: [Int]) -> Balance {
   claim result.entering.all(rate => rate > 0) and result.leaving.all(rate => rate > 0)
 
   var entering = List<Int>(), leaving = List<Int>()
-  for at, gain in gains {
-    invariant entering.sum() - leaving.sum() == gains[..at].sum()
-
+  for gain in gains {
     if gain > 0 { entering.push(gain) }
     if gain < 0 { leaving.push(-gain) }
   }

@@ -52,7 +52,7 @@ pub spec fn lets_water_by(drawing: Drawing, piece: Piece) -> Bool {
   }
 }
 
-// The inlet is first, and the runs go along each stroke in turn, so none of those comes twice.
+// The inlet is first, and the runs go along each stroke in turn, so neither comes twice.
 pub spec fn are_in_order(pieces: [Piece]) -> Bool {
   pieces.first() == :inlet and every later in 1..pieces.size {
     pieces[later] != :inlet and every earlier in 0..later {
@@ -134,7 +134,6 @@ fn pieces_of(drawing: Drawing) -> List<Piece> {
   all_joins = joins.find(drawing)
   var pieces: List<Piece> = [:inlet]
   for number in 0..drawing.strokes.size {
-    invariant are_in_order(pieces)
     invariant every piece: Piece {
       pieces.has(piece)
         == (piece == :inlet
@@ -146,7 +145,6 @@ fn pieces_of(drawing: Drawing) -> List<Piece> {
 
   spec uncoupled = pieces
   for at, next in all_joins {
-    invariant are_in_order(pieces)
     invariant every piece: Piece {
       pieces.has(piece)
         == if piece is :coupling(join) { all_joins[..at].has(join) } else { uncoupled.has(piece) }

@@ -1,5 +1,5 @@
-// What the rules mean, in terms of the drawing alone. None of this is ever run, and it shares no
-// code with plumbing.stet, which is proved to agree with it.
+// What the rules mean, in terms of the drawing alone. None of this is ever run. It's kept apart
+// from plumbing.stet, which is proved to agree with it, so that one slip can't change both.
 import ./drawing { Drawing, Place, Spot }
 import ./joins { ends_on }
 
@@ -29,7 +29,8 @@ pub spec fn is_run(drawing: Drawing, number: Size, from: Int, to: Int) -> Bool {
     }
 }
 
-// Two positions on a stroke are on the same side of each of its shut valves.
+// Two positions on a stroke are on the same side of each of its shut valves. A valve takes up the
+// unit of pipe that follows its position.
 pub spec fn is_clear(drawing: Drawing, number: Size, one: Int, other: Int) -> Bool {
   stroke = drawing.strokes.get(number) else return false
   every valve in stroke.valves {
@@ -52,6 +53,7 @@ pub spec fn is_along_pipe(drawing: Drawing, from: Place, to: Place) -> Bool {
     and is_clear(drawing, start.stroke, start.along, finish.along)
 }
 
+// A proof's count has no limit, as an Int does.
 pub spec data Steps { count: Int }
 
 pub spec fn is_within(drawing: Drawing, place: Place, steps: Int) -> Bool {

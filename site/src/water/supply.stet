@@ -36,6 +36,7 @@ pub fn find(network: Network) -> Supply {
   var is_wet = List.filled(network.joints.size, false), steps = List<Step>()
   is_wet[hydrant] = true
   loop {
+    // The steps so far make a tree of the wet joints.
     invariant is_tree(network, is_wet, steps)
 
     // No joint is wetted without a route, and the loop only ends once the wet ones are sealed in.

@@ -69,26 +69,12 @@ proof fn joints_are_places(gauges: Gauges, group: Set<Place>, region: [Bool], co
     == gauges.spouted(group, count)
   decreases count
 
-  if count > 0 {
-    joints_are_places(gauges, group, region, count - 1)
-    prove is_pricked(gauges.drawing, gauges.plumbed.places[count - 1])
-      or gauges.flow.spouts[count - 1] == 0
-  }
+  if count > 0 { joints_are_places(gauges, group, region, count - 1) }
 }
 
 // The inlet is the only link at the main.
 proof fn inlet_carries_the_supply(gauges: Gauges) {
   claim gauges.flow.carried[0] == gauges.flow.supplied
-
-  links = gauges.flow.network.links
-  prove stands_for(links[0], :inlet, gauges.plumbed.places, gauges.drawing)
-  prove every number in 1..links.size {
-    links[number].from != hydrant and links[number].to != hydrant
-  } by {
-    piece = gauges.plumbed.pieces[number]
-    prove gauges.plumbed.pieces.has(piece) and belongs(gauges.drawing, piece)
-    prove stands_for(links[number], piece, gauges.plumbed.places, gauges.drawing)
-  }
 
   only_link_carries_the_supply(gauges.flow)
 }

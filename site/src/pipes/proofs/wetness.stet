@@ -72,15 +72,14 @@ proof fn wet_joints_have_routes(gauges: Gauges) {
   (drawing, plumbed) = (gauges.drawing, gauges.plumbed)
   region = plumbed.places.map(place => has_route(drawing, place))
   prove is_within(drawing, :main, Steps { count: 0 }.count)
-  prove has_route(drawing, :main)
   prove every number, link in plumbed.network.links {
     if link.is_open { region[link.from] == region[link.to] }
   } by {
     piece = plumbed.pieces[number]
-    prove plumbed.pieces.has(piece)
     piece_extends_routes(drawing, piece)
   }
 
+  // By the network's own meaning of a route, every wet joint is in such a region.
   prove is_sealed(gauges.flow.network, region) and region[hydrant]
 }
 
@@ -88,8 +87,7 @@ proof fn piece_extends_routes(drawing: Drawing, piece: Piece) {
   require belongs(drawing, piece) and lets_water_by(drawing, piece)
   claim has_route(drawing, piece.ends().0) == has_route(drawing, piece.ends().1)
 
-  prove is_within(drawing, :main, Steps { count: 0 }.count)
-
+  // A route goes either way along a piece. The inlet needs no way back, as the main always has one.
   route_goes_on(drawing, piece.ends().0, piece.ends().1)
   if piece != :inlet { route_goes_on(drawing, piece.ends().1, piece.ends().0) }
 }
@@ -150,11 +148,11 @@ proof fn water_takes_open_ways(gauges: Gauges, from: Place, to: Place) {
   } else if from is :pipe(onto) and ends_on(gauges.drawing, to, onto) {
     water_takes_open_pieces(gauges, :coupling(Join { end: to, onto }))
   } else {
+    // The only other open way is through the hydrant.
     water_takes_open_pieces(gauges, :inlet)
   }
 
   water_reaches_its_joint(gauges, from)
-  prove is_wet_place(gauges, to)
 }
 
 proof fn water_takes_open_pieces(gauges: Gauges, piece: Piece) {
@@ -162,14 +160,9 @@ proof fn water_takes_open_pieces(gauges: Gauges, piece: Piece) {
   claim gauges.plumbed.places.has(piece.ends().0) and gauges.plumbed.places.has(piece.ends().1)
   claim is_wet_place(gauges, piece.ends().0) == is_wet_place(gauges, piece.ends().1)
 
-  prove gauges.plumbed.pieces.has(piece)
-  prove is_sealed(gauges.flow.network, gauges.flow.is_wet)
-
   if gauges.plumbed.pieces.find(piece) is some(number) {
     link = gauges.plumbed.network.links[number]
     prove stands_for(link, piece, gauges.plumbed.places, gauges.drawing)
-    prove is_wet_place(gauges, piece.ends().0) == gauges.flow.is_wet[link.from]
-    prove is_wet_place(gauges, piece.ends().1) == gauges.flow.is_wet[link.to]
   }
 }
 

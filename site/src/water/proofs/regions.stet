@@ -25,13 +25,6 @@ pub proof fn regions_balance(flow: Flow, region: [Bool]) {
     shares_of_link(flow, region, number, region.size)
   }
 
-  prove every joint in 0..region.size {
-    flow.spouted_from(region, joint)
-      == range_list(0, flow.carried.size).sum(number => share(flow, region, joint, number))
-  } by {
-    shares_of_joint(flow, region, joint, flow.carried.size)
-  }
-
   sum_by_rows_or_columns(
     range_list(0, region.size),
     range_list(0, flow.carried.size),
@@ -53,15 +46,6 @@ proof fn shares_of_link(flow: Flow, region: [Bool], number: Int, count: Int) {
   decreases count
 
   if count > 0 { shares_of_link(flow, region, number, count - 1) }
-}
-
-proof fn shares_of_joint(flow: Flow, region: [Bool], joint: Int, count: Int) {
-  require 0 <= joint < region.size and 0 <= count <= flow.carried.size
-  claim range_list(0, count).sum(number => share(flow, region, joint, number))
-    == if region[joint] { arriving(flow.network.links, flow.carried[..count], joint) } else { 0 }
-  decreases count
-
-  if count > 0 { shares_of_joint(flow, region, joint, count - 1) }
 }
 
 pub proof fn only_link_carries_the_supply(flow: Flow) {
