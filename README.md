@@ -19,18 +19,33 @@ It works with a mouse, a finger or the keys, which Help lists. The drawing is sa
 
 ## The rules
 
-**The water entering every junction equals the water leaving it.** This is proved for any network, and so is that the jets add up to what the hydrant gives. It's exact, because rates are whole mL a second: floating-point code proposes them, and what rounding leaves over is passed back to the hydrant. That the amounts are the right ones for the pipes and holes is only tested, against the physical laws and cases worked by hand.
+The claims for all three are on `Fountain` (pipes/fountain.stet), which has the jets, pipes, joins and bridges that the page shows. They hold for any drawing.
 
-**A pipe with no open route to the hydrant delivers exactly nothing.** It's proved that such a pipe carries nothing and its jets give nothing, that nothing passes a shut link, and that a joint counts as wet if and only if it has an open route. That a shut valve shuts the right bit of pipe is only tested.
+**The water entering every junction equals the water leaving it.**
+- Proved: it balances at every junction and at every other spot on a pipe, the sum that's shown for a junction adds up, and the jets add up to what the hydrant gives. It's exact, because rates are whole mL a second: floating-point code proposes them, and what rounding leaves over is passed back to the hydrant.
+- Only tested: that the amounts and pressures are the right ones, or that any water flows at all, against the physical laws and cases worked by hand. So is which pipes a junction's sum lists.
 
-**A stroke ending on a pipe joins it, while one passing across it gets a bridge.** It's proved that the network has a coupling for each end that's found to be on a pipe, and no other link between two strokes, so a crossing shares no water. The measuring that finds whether an end is on a pipe is only tested, and so is finding the crossings where bridges are drawn.
+**A pipe with no open route to the hydrant delivers exactly nothing.** A route goes along strokes and through joins, and never past a shut valve (pipes/routes.stet).
+- Proved: a jet or a piece of pipe is wet if and only if it has such a route, and a dry one's rate is 0. Nothing passes any shut valve, or a hydrant that's off. Each pricked spot has one jet, and a stroke is divided at each of its pricks, valves and joins. A dry jet's spray is given no speed to aim for.
+- Only tested: that the spray then sinks and sheds no drops, and that a tap turns the right valve.
 
-Everything between those rules and the screen is only tested: straightening a line, reading a jet's rate from the network, the figures, and the painting. Page tests read back the words and the canvas's pixels. Of the sound, only its button is tested. The proofs cover calls that return, and don't rule out a panic.
+**A stroke ending on a pipe joins it, while one passing across it gets a bridge.**
+- Proved: there's a join for each end that's found to be on a pipe, even its own, and a route has no other way from one stroke to another. There's a bridge at each crossing that's found, unless an end has joined there, and there are no other bridges.
+- Only tested: the measuring that those proofs take as given. That's a stroke's length, whether and where an end is on a pipe, where two pipes cross, and whether a crossing is at a join. It's compared with plain models on generated drawings, which also test that no crossing gets two bridges.
+
+It's also proved that an edit is refused just when the wall has no room for it, and then changes nothing. The sizes of those limits are only tested, and so is what each edit does.
+
+It's checked at run time, at each change and when a saved drawing is read, that every corner is on the wall and every prick and valve is on its pipe.
+
+Everything else between the pointer and the screen is only tested: straightening a line, the lettering, the fittings, the words and figures, Undo, saving and the painting. Page tests read back the words and the canvas's pixels. Of the sound, only its button is tested. The proofs cover calls that return, and don't rule out a panic.
 
 ## What the brief left open
 
 - An end is on a pipe if it's within 15 units of its middle line, on a wall that's 1,200 wide. An end that's drawn a little further off is pulled onto the pipe, and a green ring shows that it will join.
 - It doesn't matter which stroke came first, so a pipe that's drawn over a loose end picks it up. A stroke can end on itself. A corner isn't an end, and never joins.
+- An end joins each stroke once, at the nearest place. The 40 units of its own stroke that are just behind it don't count.
+- An end that pokes through a pipe and joins it gets no bridge, if the crossing is within 22 units of the join along both pipes. A corner that touches a pipe does get one.
+- One spot takes one valve. If a saved drawing has two there, they turn as one, and two pricks make one jet.
 - Loose ends are capped, so water only leaves by a jet.
 - A pipe loses pressure in proportion to its flow and length, and to the inverse fourth power of its width. Climbing loses some too. A jet's rate goes by the square root of the pressure that's left, and its height by the pressure itself, scaled to fit the wall.
 - A wall holds 90 strokes, 600 corners and 24,000 units of pipe, and the page says so when that runs out. It stops at 60 jets, and the Valve tool at 90 valves.
@@ -40,8 +55,9 @@ Everything between those rules and the screen is only tested: straightening a li
 
 | In site/src | What it has |
 |-|-|
-| water/ | The network, the routes to the hydrant, and the flow, with the first two rules' claims |
-| pipes/ | Strokes, joins, bridges, edits and lettering, with the third rule's claims |
+| water/ | The network, the routes to the hydrant, and the flow, with the first two rules' claims for any network |
+| pipes/ | Strokes, joins, bridges, edits and lettering, with all three rules' claims for any drawing |
+| water/proofs/, pipes/proofs/ | The lemmas that carry the network's claims over to the drawing |
 | motion/ | Drops in the air, and the flowers' growth |
 | paint/ | The canvas's painters |
 | gesture.stet, readings.stet, quests.stet | What a gesture means, what the caption says, and the things to try |

@@ -49,6 +49,10 @@ test "a crossing at a corner gets one bridge, even if there's another just befor
     == [(1, 200, 0, 50), (1, 100, 0, 450)]
 }
 
+test "a corner that only touches a pipe gets a bridge, since it doesn't join" {
+  expect hops([bar, stroke([(350, 400), (350, 200), (450, 400)])]) == [(1, 200, 0, 50)]
+}
+
 test "a repeated corner isn't a crossing" {
   expect hops([stroke([(300, 200), (500, 200), (500, 200), (500, 400)])]).is_empty()
 }

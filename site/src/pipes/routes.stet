@@ -53,7 +53,7 @@ pub spec fn is_along_pipe(drawing: Drawing, from: Place, to: Place) -> Bool {
     and is_clear(drawing, start.stroke, start.along, finish.along)
 }
 
-// A proof's count has no limit, as an Int does.
+// A plain Int has only 64 bits, but this count has no limit.
 pub spec data Steps { count: Int }
 
 pub spec fn is_within(drawing: Drawing, place: Place, steps: Int) -> Bool {
