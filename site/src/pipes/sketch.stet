@@ -61,7 +61,10 @@ fn snap(drawing: Drawing, point: Point, reach: F64) -> Point? {
   sides = drawing.strokes.filter_map(
     stroke => stroke.line.point_at(try stroke.line.nearest(point, reach))
   )
-  closest(ends, point, reach) else closest(sides, point, reach)
+
+  // The sides were found within reach, though rounding to a whole position may put one just
+  // outside.
+  closest(ends, point, reach) else sides.min_by(side => side.distance_to(point))
 }
 
 fn closest(points: [Point], to: Point, reach: F64) -> Point? {

@@ -30,6 +30,11 @@ test "an end that's a little short of a pipe, or a little past it, is put on it"
   expect pipe_from([(400, 400), (400, 170)], drawing: bar) == line([(400, 400), (400, 170)])
 }
 
+test "an end that's only just within reach of a slanting pipe is put on it" {
+  zigzag = drawing_of([stroke([(132, 502), (342, 447), (202, 557), (482, 392)])])
+  expect pipe_from([(900, 100), (394, 416)], drawing: zigzag) == line([(900, 100), (406, 437)])
+}
+
 test "a line from near a loose end carries on from that end" {
   expect pipe_from([(590, 205), (700, 400)], drawing: bar) == line([(600, 200), (700, 400)])
 }
