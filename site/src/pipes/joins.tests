@@ -33,6 +33,11 @@ test "the hydrant feeds a pipe that touches its outlet" {
   expect find(drawing_of([stroke([(160, 612), (400, 612)])])).is_empty()
 }
 
+test "a slanting pipe that finishes at the outlet is fed at its very end" {
+  // It's 923.02 long, so its end is at 924.
+  expect find(drawing_of([stroke([(900, 100), (132, 612)])])) == [join(:outlet, 0, 924)]
+}
+
 test "an end that's exactly 15 away is too far, from the side of a pipe or from the outlet" {
   expect find(drawing_of([bar, stroke([(350, 400), (350, 215)])])).is_empty()
   expect find(drawing_of([stroke([(147, 612), (400, 612)])])).is_empty()

@@ -60,12 +60,16 @@ pub fn Polyline.nearest(self, point: Point, reach: F64, low: Int = 0, high: Int?
   if last < low { return none }
 
   var best: Int? = none, best_distance = reach
-  for segment in @segments() {
+  segments = @segments()
+  finish = segments.sum(segment => segment.length())
+  for segment in segments {
     along = segment.project(point).clamp(F64(low), F64(last))
     if not segment.start <= along <= segment.start + segment.length() { continue }
     distance = segment.point_at(along).distance_to(point)
     if distance < best_distance {
-      (best, best_distance) = (along.round().to_int_clamped(low, last), distance)
+      // The last corner's position is rounded up, as the length is.
+      whole = if along >= finish { along.ceil() } else { along.round() }
+      (best, best_distance) = (whole.to_int_clamped(low, last), distance)
     }
   }
 
