@@ -70,6 +70,16 @@ test "any one of a stroke's valves stops the water, in whatever order they were 
   }
 }
 
+test "a shut valve at the end of a slanting pipe stops the pipe that carries on from it" {
+  // It's 501.007 long, so its end is at 502.
+  slant = Stroke {
+    ..stroke([(132, 612), (300, 140)]),
+    valves: [Valve { along: 501, is_open: false }],
+  }
+
+  expect rates([slant, pricked(stroke([(300, 140), (500, 140)]), [100])]) == [0]
+}
+
 test "a stroke that ends on itself passes water at that join" {
   // The bowl of this P is shut near its top, so its jet can only be fed from where it ends.
   letter_p: List<(Int, Int)> = [(132, 612), (132, 312), (232, 312), (232, 462), (132, 462)]
