@@ -1,3 +1,4 @@
+import random
 import ./drawing { Bore, Hole, Place, Prick, Stroke, Valve }
 import ./scribbles { scribbled }
 import ./shapes { Doodle, doodled, drawing_of, on, stroke }
@@ -78,6 +79,28 @@ test "a shut valve at the end of a slanting pipe stops the pipe that carries on 
   }
 
   expect rates([slant, pricked(stroke([(300, 140), (500, 140)]), [100])]) == [0]
+}
+
+test "a shut valve stops a chain of pipes, wherever it is and whichever way they were drawn" (
+  seed: u32,
+) {
+  var dice = random.new(seed), from = (132, 612), chain = List<Stroke>()
+  for _ in 0..5 {
+    to = (from.0 + 100 + dice.below(100), 100 + dice.below(500))
+    chain.push(stroke(if dice.chance(0.5) { [from, to] } else { [to, from] }))
+    from = to
+  }
+
+  chain.push(pricked(stroke([from, (from.0 + 50, from.1)]), [50]))
+  expect rates(chain)[0] > 0
+  for number in 0..5 {
+    last = chain[number].line.length() - 1
+    for along in [0, dice.below(last), last] {
+      var shut = copy chain
+      shut[number].valves = [Valve { along, is_open: false }]
+      expect rates(shut) == [0]
+    }
+  }
 }
 
 test "a stroke that ends on itself passes water at that join" {

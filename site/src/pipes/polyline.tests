@@ -26,3 +26,16 @@ test "nearest agrees with trying every position" (doodle: Doodle, x: u8, y: u8) 
     none => { expect least > 39.999 }
   }
 }
+
+test "no position on a straight line is nearer than the one that's found" (x: u8, y: u8) {
+  straight = line([(100, 400), (101 + Int(x), 400 - Int(y))])
+  (start, end) = (straight.corners[0], straight.corners[1])
+  for tenths in -20..=20 {
+    point = end + (end - start).unit() * (F64(tenths) / 10.0)
+    found = straight.nearest(point, 15.0) else panic("it's within reach")
+    for along in 0..=straight.length() {
+      expect straight.point_at(found).distance_to(point)
+        < straight.point_at(along).distance_to(point) + 1e-9
+    }
+  }
+}
