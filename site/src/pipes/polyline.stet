@@ -67,8 +67,9 @@ pub fn Polyline.nearest(self, point: Point, reach: F64, low: Int = 0, high: Int?
     if not segment.start <= along <= segment.start + segment.length() { continue }
     distance = segment.point_at(along).distance_to(point)
     if distance < best_distance {
-      // The last corner's position is rounded up, as the length is.
-      whole = if along >= finish { along.ceil() } else { along.round() }
+      // The last position is at the last corner, so it may be less than a unit from the one before.
+      (before, after) = (along.floor(), along.ceil())
+      whole = if along - before < min(after, finish) - along { before } else { after }
       (best, best_distance) = (whole.to_int_clamped(low, last), distance)
     }
   }
