@@ -39,6 +39,24 @@ test "a line from near a loose end carries on from that end" {
   expect pipe_from([(590, 205), (700, 400)], drawing: bar) == line([(600, 200), (700, 400)])
 }
 
+test "an end that's drawn on a pipe isn't pulled off it by a loose end that's near" {
+  stub = drawing_of([bar.strokes[0], stroke([(400, 50), (400, 180)])])
+  expect pipe_from([(550, 400), (405, 200)], drawing: stub) == line([(550, 400), (405, 200)])
+  expect pipe_from([(405, 200), (550, 400)], drawing: stub) == line([(405, 200), (550, 400)])
+}
+
+test "an end that's drawn on a pipe isn't squared up onto the next one" {
+  rails = drawing_of([bar.strokes[0], stroke([(300, 226), (600, 226)])])
+  expect pipe_from([(900, 214), (500, 200)], drawing: rails) == line([(900, 214), (500, 200)])
+}
+
+test "a loop that's closed on itself isn't pulled open by a pipe that's near" {
+  letter_p = [(400, 500), (400, 220), (550, 220), (550, 350), (400, 350)]
+  neighbor = drawing_of([stroke([(380, 300), (380, 400)])])
+  expect pipe_from(letter_p, drawing: neighbor) == line(letter_p)
+  expect pipe_from(letter_p.reversed(), drawing: neighbor) == line(letter_p.reversed())
+}
+
 test "a line from anywhere on the hydrant starts at its outlet" {
   expect pipe_from([(60, 600), (100, 605), (140, 610), (400, 610)])
     == line([(132, 612), (400, 612)])
