@@ -1,7 +1,8 @@
 import math { tau }
+import random
 import ./point { at, heading }
 import ./scribbles { scribbled }
-import ./shapes { Doodle, doodled, drawing_of, line, points, stroke }
+import ./shapes { Doodle, doodled, drawing_of, line, on, points, stroke }
 
 const bar = drawing_of([stroke([(300, 200), (600, 200)])])
 
@@ -87,6 +88,58 @@ test "a line that ends within reach of a pipe is joined" (doodles: [Doodle], x: 
   drawing.strokes.push(Stroke { line: laid })
   if is_near {
     expect joins.find(drawing).any(join => join.end == :pipe(last) or join.onto == last)
+  }
+}
+
+// Lays a line that finishes on the strokes with these numbers, and then the same line backward.
+fn expect_joins_one_of(numbers: [Int], drawing: Drawing, trail: [Point], reach: F64) {
+  for is_backward in [false, true] {
+    laid = straighten(if is_backward { trail.reversed() } else { trail }, drawing, reach)
+      else panic("the line is long enough")
+    end = on(drawing.strokes.size, if is_backward { 0 } else { laid.length() })
+    made = joins.find(Drawing { strokes: drawing.strokes + [Stroke { line: laid }] })
+    expect made.any(join => join.end == end and numbers.has(join.onto.stroke))
+  }
+}
+
+fn strokes_at(drawing: Drawing, point: Point) -> List<Int> {
+  List
+    .filled_by(drawing.strokes.size, number => number)
+    .filter(number => drawing.strokes[number].line.nearest(point, 1.0) is not none)
+}
+
+// How far a mouse may miss by, and a finger on a phone.
+const reaches = [22.0, 38.0]
+
+test "a line that ends on a pipe joins that pipe, whatever else is near" (seed: u32) {
+  drawing = scribbled(seed)
+  var dice = random.new(seed)
+  for pipe in drawing.strokes {
+    end = pipe.line.point_at(dice.below(pipe.line.length() + 1))
+    if wall.is_on_hydrant(end) { continue }
+
+    // The first two lines are nearly upright and nearly level, so they get squared up.
+    slant = 28.0 * dice.float() - 14.0
+    for start in [at(end.x + slant, 100.0), at(900.0, end.y + slant), at(900.0, 100.0)] {
+      for reach in reaches {
+        expect_joins_one_of(strokes_at(drawing, end), drawing, [start, end], reach)
+      }
+    }
+  }
+}
+
+test "a line that ends on itself joins itself, whatever else is near" (seed: u32, x: u8, y: u8) {
+  drawing = scribbled(seed)
+  (left, top) = (130 + Int(x), 400 + Int(y) / 2)
+  trail =
+    points([(left, 100), (left, top + 90), (left + 90, top + 90), (left + 90, top), (left, top)])
+  for reach in reaches {
+    expect_joins_one_of(
+      strokes_at(drawing, trail[4]) + [drawing.strokes.size],
+      drawing,
+      trail,
+      reach,
+    )
   }
 }
 
