@@ -22,14 +22,20 @@ pub fn straighten(trail: [Point], drawing: Drawing, reach: F64) -> Polyline? {
 
   last = corners.size - 1
   (start, finish) = (corners[0], corners[last])
-  corners[0] = snap(drawing, start, reach) else start
+
+  // A ring that's begun beside a pipe is meant to join it, so the start ignores the finish here.
+  start_gap = gap_to_itself(corners.reversed(), start, reach, skipped: reach)
+  anchor = snap_end(drawing, start, start, start_gap, reach)
+  corners[0] = anchor else start
   square_up(edit corners)
-  corners[last] = snap(drawing, corners[last], reach)
-    else snap(drawing, finish, reach)
-    else snap_to_itself(corners, reach)
-    else corners[last]
-  if snap(drawing, start, reach) is none {
-    corners[0] = snap_to_itself(corners.reversed(), reach) else corners[0]
+
+  squared = corners[last]
+  corners[last] = snap_end(drawing, finish, squared, gap_to_itself(corners, finish, reach), reach)
+    else snap_to_itself(corners, squared, reach)
+    else snap_to_itself(corners, finish, reach)
+    else squared
+  if anchor is none {
+    corners[0] = snap_to_itself(corners.reversed(), start, reach) else start
   }
 
   line = Polyline { corners: corners.map(corner => corner.rounded()) }
@@ -53,6 +59,23 @@ pub fn joined_ends(take drawing: Drawing, line: Polyline) -> List<Point> {
   })
 }
 
+// Where an end joins the rest of the drawing. If it was `drawn` on a pipe, neither being `squared`
+// up nor anything else that's near may pull it off, so it's none if that pipe is its own.
+fn snap_end(drawing: Drawing, drawn: Point, squared: Point, own_gap: F64, reach: F64) -> Point? {
+  var under: Spot? = none, gap = min(joins.touch, drawn.distance_to(wall.outlet))
+  for number, stroke in drawing.strokes {
+    along = stroke.line.nearest(drawn, gap) else continue
+    (under, gap) = (Spot { stroke: number, along }, stroke.line.point_at(along).distance_to(drawn))
+  }
+
+  if own_gap < gap { return none }
+  offers = [squared, drawn].filter_map(point => (try snap(drawing, point, reach)).rounded())
+  spot = under else return offers.first()
+  pipe = drawing.strokes[spot.stroke].line
+  offers.first_where(offer => pipe.nearest(offer, joins.touch) is not none)
+    else pipe.point_at(spot.along)
+}
+
 // The nearest place to a point where an end would join something. A loose end is preferred to the
 // side of a pipe, since someone who comes near one means to carry on from it.
 fn snap(drawing: Drawing, point: Point, reach: F64) -> Point? {
@@ -71,12 +94,27 @@ fn closest(points: [Point], to: Point, reach: F64) -> Point? {
   points.filter(point => point.distance_to(to) < reach).min_by(point => point.distance_to(to))
 }
 
-// Where the last corner should go to close a loop, as in an O or a P.
-fn snap_to_itself(corners: [Point], reach: F64) -> Point? {
+// Where the last corner should go from `end` to close a loop, as in an O or a P.
+fn snap_to_itself(corners: [Point], end: Point, reach: F64) -> Point? {
   line = Polyline { corners }
-  end = corners[corners.size - 1]
-  along = try line.nearest(end, reach, high: line.length() - (3.0 * reach).to_int_clamped())
+  along = try line.nearest(end, reach, high: last_to_loop_onto(line, reach))
   if F64(along) < reach { corners[0] } else { line.point_at(along) }
+}
+
+// How far `end` is from closing a loop, anywhere but in the line's first `skipped` units.
+fn gap_to_itself(corners: [Point], end: Point, reach: F64, skipped: F64 = 0.0) -> F64 {
+  line = Polyline { corners }
+  along = line.nearest(
+    end,
+    reach,
+    low: skipped.to_int_clamped(),
+    high: last_to_loop_onto(line, reach),
+  ) else return F64.infinity()
+  line.point_at(along).distance_to(end)
+}
+
+fn last_to_loop_onto(line: Polyline, reach: F64) -> Int {
+  line.length() - (3.0 * reach).to_int_clamped()
 }
 
 // A line that starts or finishes on the hydrant goes straight to its outlet.

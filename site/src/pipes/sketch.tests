@@ -75,6 +75,11 @@ test "a circle that nearly meets itself is closed" {
   expect circle.corners.size >= 8 and circle.corners.first() == circle.corners.last()
 }
 
+test "a ring that's begun a little short of a pipe is put on it" {
+  ring = [(450, 220), (550, 320), (450, 420), (350, 320), (450, 220)]
+  expect pipe_from(ring, drawing: bar) == line([(450, 200)] + ring[1..4] + [(450, 200)])
+}
+
 test "a line that leaves the wall stays on it" {
   expect pipe_from([(600, 300), (5000, 300)]) == line([(600, 300), (1186, 300)])
 }
