@@ -69,6 +69,11 @@ test "a line that leaves the hydrant above its outlet doesn't double back" {
   expect pipe_from(trail.reversed()) == line([(250, 590), (132, 612)])
 }
 
+test "a pipe that just missed the hydrant can be joined to it" {
+  missed = drawing_of([stroke([(170, 612), (600, 612)])])
+  expect pipe_from([(70, 600), (170, 612)], drawing: missed) == line([(132, 612), (170, 612)])
+}
+
 test "a circle that nearly meets itself is closed" {
   trail = List.filled_by(98, step => at(500.0, 300.0) + heading(tau * F64(step) / 100.0) * 100.0)
   circle = straighten(trail, Drawing {}, 24.0) else panic("a circle makes a pipe")
