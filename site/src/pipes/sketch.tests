@@ -153,6 +153,19 @@ test "a line that ends on itself joins itself, whatever else is near" (seed: u32
   }
 }
 
+test "a line from the hydrant joins the pipe that it ends on, if there's room for a pipe between" (
+  x: u8,
+  y: u8,
+) {
+  end = at(113.0 + F64(x / 2), 658.0 - F64(y / 2))
+  if end.distance_to(wall.outlet) < 24.0 { return }
+  away = (end + (end - wall.outlet).unit() * 10.0).rounded()
+  drawing = drawing_of([Stroke { line: Polyline { corners: [end, away] } }])
+  for reach in reaches {
+    expect_joins_one_of([0], drawing, [at(70.0, 600.0), end], reach)
+  }
+}
+
 test "only the ends that would join are marked" {
   expect joined_ends(bar, line([(132, 612), (400, 200)])) == points([(132, 612), (400, 200)])
   expect joined_ends(bar, line([(400, 400), (400, 200)])) == points([(400, 200)])
