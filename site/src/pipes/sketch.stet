@@ -122,13 +122,15 @@ fn outside_hydrant(trail: [Point]) -> List<Point> {
   from_outlet(from_outlet(trail).reversed()).reversed()
 }
 
-// Corners near the outlet are left out too, or the pipe would double back to meet the line.
+// Corners near the outlet are left out too, or the pipe would double back to meet the line. The
+// line's other end is kept, however near it is.
 fn from_outlet(trail: [Point]) -> List<Point> {
   if not wall.is_on_hydrant(trail.first() else return []) { return trail }
+  last = trail.size - 1
   clear = trail.find_where(
     point => not wall.is_on_hydrant(point) and point.distance_to(wall.outlet) > 50.0
-  ) else return []
-  [wall.outlet] + trail[clear..]
+  ) else last
+  if wall.is_on_hydrant(trail[clear]) { [] } else { [wall.outlet] + trail[clear..] }
 }
 
 // Ramer, Douglas and Peucker's method: keep the point that strays most, and do the same each side.
