@@ -24,6 +24,12 @@ test "an end on a pipe, or just through it, gets no bridge" {
   expect hops([bar, stroke([(350, 400), (350, 185)])]).size == 1
 }
 
+test "a stroke that runs into a pipe at a shallow angle joins it, and gets no bridge" {
+  // Both of its ends were put on the pipe, and rounding left one on each side of the middle line.
+  expect hops([stroke([(556, 444), (975, 208)]), stroke([(674, 378), (596, 421)])]).is_empty()
+  expect hops([stroke([(250, 240), (450, 190)]), bar]).is_empty()
+}
+
 test "a stroke can cross a pipe in one place and join it in another" {
   expect hops([bar, stroke([(350, 400), (350, 100), (450, 100), (450, 200)])]) == [(1, 200, 0, 50)]
 }
