@@ -161,3 +161,17 @@ test "a crossing that's halfway between two positions gets one bridge" {
     stroke([(132, 452), (332, 532)]),
   ]))
 }
+
+test "a straight stroke that reaches a straight pipe either joins it or hops it, at any angle" (
+  run: u8,
+  past: u8,
+) {
+  // It meets the pipe at x = 600, from as little as 4° off level, and stops this far through.
+  (slope, depth) = (1 + Int(run) / 20, Int(past) / 8)
+  pipe = stroke([(100, 300), (1100, 300)])
+  meeting_it = stroke([(600 - 35 * slope, 335), (600 + depth * slope, 300 - depth)])
+  for strokes in [[pipe, meeting_it], [meeting_it, pipe]] {
+    counts = (joins.find(drawing_of(strokes)).size, hops(strokes).size)
+    expect counts == if depth < 15 { (1, 0) } else { (0, 1) }
+  }
+}
