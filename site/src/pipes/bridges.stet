@@ -32,7 +32,7 @@ pub spec fn passes_across(drawing: Drawing, all_joins: [Join], crossing: Crossin
       drawing.strokes[under.stroke].line.segments(),
       crossing,
     )
-    and not all_joins.any(join => is_at(join, over, under))
+    and not all_joins.any(join => is_at(drawing, join, over, under))
 }
 
 // Within one stroke, a segment can only cross those before the one that it follows.
@@ -67,7 +67,7 @@ pub fn find(drawing: Drawing, all_joins: [Join]) -> List<Bridge> {
       }
 
       bridges.append(between(lines, upper, lower).filter(bridge => {
-        not all_joins.any(join => is_at(join, bridge.over, bridge.under))
+        not all_joins.any(join => is_at(drawing, join, bridge.over, bridge.under))
       }))
     }
   }
@@ -131,14 +131,20 @@ fn intersection(a: Segment, b: Segment) -> Point? {
 }
 
 // An end that pokes just through a pipe has joined it, and hasn't passed across.
-fn is_at(join: Join, over: Spot, under: Spot) -> Bool {
+fn is_at(drawing: Drawing, join: Join, over: Spot, under: Spot) -> Bool {
   :pipe(end) = join.end else return false
-  (are_close(end, over) and are_close(join.onto, under))
-    or (are_close(end, under) and are_close(join.onto, over))
+  (are_close(drawing, end, over) and are_close(drawing, join.onto, under))
+    or (are_close(drawing, end, under) and are_close(drawing, join.onto, over))
 }
 
-fn are_close(a: Spot, b: Spot) -> Bool {
-  a.stroke == b.stroke and F64((a.along - b.along).abs()) <= 1.5 * touch
+// Straight pipes can't part between a crossing and a join, however far apart a shallow angle puts
+// those. Round a corner they can, so only a little way counts.
+fn are_close(drawing: Drawing, a: Spot, b: Spot) -> Bool {
+  if a.stroke != b.stroke { return false }
+  (low, high) = (F64(min(a.along, b.along)), F64(max(a.along, b.along)))
+  high - low <= 1.5 * touch or drawing.strokes[a.stroke].line.segments().any(segment => {
+    segment.start - 1.0 < low and high < segment.start + segment.length() + 1.0
+  })
 }
 
 // How far the bridges move a spot from its stroke's middle line. Hops that overlap make one arch.

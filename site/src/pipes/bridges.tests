@@ -34,6 +34,10 @@ test "a stroke can cross a pipe in one place and join it in another" {
   expect hops([bar, stroke([(350, 400), (350, 100), (450, 100), (450, 200)])]) == [(1, 200, 0, 50)]
 }
 
+test "a stroke that crosses a pipe, and bends back to end on it, gets a bridge" {
+  expect hops([bar, stroke([(350, 400), (350, 170), (400, 200)])]) == [(1, 200, 0, 50)]
+}
+
 test "a stroke that weaves across a pipe gets a bridge each time" {
   weave = stroke([(350, 400), (350, 100), (400, 100), (400, 300), (450, 300), (450, 100)])
   expect hops([bar, weave]) == [(1, 200, 0, 50), (1, 450, 0, 100), (1, 700, 0, 150)]
@@ -130,17 +134,28 @@ fn meetings(drawing: Drawing) -> List<List<(Spot, Spot)>> {
   found
 }
 
-fn is_by_join(all_joins: [Join], end: Spot, onto: Spot) -> Bool {
-  all_joins.any(join => join.end is :pipe(spot) and is_by(spot, end) and is_by(join.onto, onto))
+fn is_by_join(legs: [Leg], all_joins: [Join], end: Spot, onto: Spot) -> Bool {
+  all_joins.any(
+    join => join.end is :pipe(spot) and is_by(legs, spot, end) and is_by(legs, join.onto, onto)
+  )
 }
 
-fn is_by(a: Spot, b: Spot) -> Bool { a.stroke == b.stroke and (a.along - b.along).abs() <= 22 }
+fn is_by(legs: [Leg], a: Spot, b: Spot) -> Bool {
+  (a.stroke == b.stroke and (a.along - b.along).abs() <= 22)
+    or legs.any(leg => leg.has(a) and leg.has(b))
+}
+
+fn Leg.has(self, spot: Spot) -> Bool {
+  spot.stroke == @stroke and @start.floor() <= F64(spot.along) <= (@start + @length).ceil()
+}
 
 fn expect_bridges_at_meetings(drawing: Drawing) {
   (all_joins, bridges, expected) = (joins.find(drawing), bridges_of(drawing), meetings(drawing))
+  legs = legs_of(drawing)
   for ways in expected {
     expect ways.any(((over, under)) => {
-      is_joined = is_by_join(all_joins, over, under) or is_by_join(all_joins, under, over)
+      is_joined =
+        is_by_join(legs, all_joins, over, under) or is_by_join(legs, all_joins, under, over)
       count = bridges.count(bridge => bridge.over == over and bridge.under == under)
       count == if is_joined { 0 } else { 1 }
     })
