@@ -1,4 +1,5 @@
 import json
+import random
 import test_tabs { wait }
 import ./hands { begin_drag, color, drag, is_water, open_empty_wall, open_wall, point, saved, tap }
 import ./pipes/drawing { Drawing, Prick, Stroke }
@@ -38,6 +39,26 @@ test "the fullest wall still works, and says that the pipe has run out" {
   expect tab.is_visible("There isn’t enough pipe left for that. Rub some out first.")
   tap(tab, 66, 560)
   expect tab.is_visible("0 of 60") and saved(tab).strokes.size == 90
+}
+
+// Lines that go to and fro in a small square, as when a child colors something in.
+fn colored_in(strokes: Int, corners: Int, size: Int) -> Drawing {
+  var dice = random.new(1), drawing = drawing_of([stroke([(132, 612), (420, 320)])])
+  for _ in 0..strokes {
+    path = List.filled_by(corners, _ => (400 + dice.below(size), 300 + dice.below(size)))
+    drawing.strokes.push(stroke(path))
+  }
+
+  drawing
+}
+
+test "a dense scribble doesn't freeze the page" {
+  set_time_limit(30s)
+  tab = open_wall()
+  tab.store(:local, "drawing", json.encode(colored_in(1, 598, 70)))
+  expect is_water(tab, 276, 466)
+  tap(tab, 66, 560)
+  expect not is_water(tab, 276, 466)
 }
 
 test "a valve is green while it's open, and red once it's shut" {
