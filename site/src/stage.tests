@@ -52,13 +52,24 @@ fn colored_in(strokes: Int, corners: Int, size: Int) -> Drawing {
   drawing
 }
 
-test "a dense scribble doesn't freeze the page" {
-  set_time_limit(30s)
+// The time limit is the test. Each wall uses nearly all of the corners that there are.
+fn expect_scribble_works(strokes: Int, size: Int) {
   tab = open_wall()
-  tab.store(:local, "drawing", json.encode(colored_in(1, 598, 70)))
+  tab.store(:local, "drawing", json.encode(colored_in(strokes, 598 / strokes, size)))
   expect is_water(tab, 276, 466)
+  point(tab, 420, 320)
   tap(tab, 66, 560)
   expect not is_water(tab, 276, 466)
+}
+
+test "a dense scribble doesn't freeze the page" {
+  set_time_limit(30s)
+  expect_scribble_works(1, 70)
+}
+
+test "nor does any other way to color in a patch, with a few strokes or with all of them" {
+  set_time_limit(120s)
+  expect_scribble_works(each(2, 10, 89), each(40, 70))
 }
 
 test "a valve is green while it's open, and red once it's shut" {
