@@ -1,6 +1,6 @@
 // The pipes and their fittings, which only change when the drawing does.
 import browser
-import ../pipes/bridges { Bridge, half_span }
+import ../pipes/bridges { Arch }
 import ../pipes/drawing { Spot }
 import ../pipes/fountain { Fountain }
 import ../pipes/hardware { Sleeve }
@@ -62,15 +62,13 @@ fn tube(pen: Pen, points: [Point], radius: F64, metal: Metal) {
 }
 
 pub fn paint_fittings(pen: Pen, fountain: Fountain) {
-  for bridge in fountain.bridges { paint_bridge(pen, fountain, bridge) }
+  for arch in bridges.arches(fountain.bridges) { paint_arch(pen, fountain, arch) }
   paint_sleeves(pen, hardware.fittings(fountain).flat_map(fitting => copy fitting.sleeves))
 }
 
-fn paint_bridge(pen: Pen, fountain: Fountain, bridge: Bridge) {
-  stroke = fountain.drawing.strokes[bridge.over.stroke]
-  from = max(bridge.over.along - half_span, 0)
-  to = min(bridge.over.along + half_span, stroke.line.length())
-  points = beads(fountain, bridge.over.stroke, from, to)
+fn paint_arch(pen: Pen, fountain: Fountain, arch: Arch) {
+  stroke = fountain.drawing.strokes[arch.stroke]
+  points = beads(fountain, arch.stroke, max(arch.from, 0), min(arch.to, stroke.line.length()))
   radius = stroke.bore.radius + 0.5
   pen.line_cap = :butt
   shadow(pen, points, radius, 1.0)

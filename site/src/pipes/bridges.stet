@@ -7,7 +7,7 @@ import ./point { Point }
 import ./polyline { Segment }
 
 // A hop starts and ends this far from its middle.
-pub const half_span = 30
+const half_span = 30
 
 const rise = 17.0
 
@@ -26,13 +26,12 @@ pub spec fn has_bridge(bridges: [Bridge], crossing: Crossing) -> Bool {
 // Two strokes meet, and it isn't because one of them has joined the other there.
 pub spec fn passes_across(drawing: Drawing, all_joins: [Join], crossing: Crossing) -> Bool {
   Crossing { over, under } = crossing
-  under.stroke <= over.stroke < drawing.strokes.size
-    and meet_at(
-      drawing.strokes[over.stroke].line.segments(),
-      drawing.strokes[under.stroke].line.segments(),
-      crossing,
-    )
-    and not all_joins.any(join => is_at(drawing, join, over, under))
+  under.stroke <= over.stroke < drawing.strokes.size and {
+    tops = drawing.strokes[over.stroke].line.segments()
+    bottoms = drawing.strokes[under.stroke].line.segments()
+    meet_at(tops, bottoms, crossing)
+      and not all_joins.any(join => is_at(join, tops, over, bottoms, under))
+  }
 }
 
 // Within one stroke, a segment can only cross those before the one that it follows.
@@ -59,6 +58,7 @@ pub fn find(drawing: Drawing, all_joins: [Join]) -> List<Bridge> {
         == (crossing.over.stroke < upper and passes_across(drawing, all_joins, crossing))
     }
 
+    own_joins = all_joins.filter(join => is_on(join, upper))
     for lower in 0..upper + 1 {
       invariant every crossing: Crossing {
         is_done = crossing.over.stroke < upper
@@ -67,7 +67,9 @@ pub fn find(drawing: Drawing, all_joins: [Join]) -> List<Bridge> {
       }
 
       bridges.append(between(lines, upper, lower).filter(bridge => {
-        not all_joins.any(join => is_at(drawing, join, bridge.over, bridge.under))
+        not own_joins.any(
+          join => is_at(join, lines[upper], bridge.over, lines[lower], bridge.under)
+        )
       }))
     }
   }
@@ -130,33 +132,67 @@ fn intersection(a: Segment, b: Segment) -> Point? {
   if 0.0 <= share_a <= 1.0 and 0.0 <= share_b <= 1.0 { a.from + along_a * share_a } else { none }
 }
 
+fn is_on(join: Join, stroke: Size) -> Bool {
+  join.onto.stroke == stroke or (join.end is :pipe(end) and end.stroke == stroke)
+}
+
 // An end that pokes just through a pipe has joined it, and hasn't passed across.
-fn is_at(drawing: Drawing, join: Join, over: Spot, under: Spot) -> Bool {
+fn is_at(join: Join, tops: [Segment], over: Spot, bottoms: [Segment], under: Spot) -> Bool {
   :pipe(end) = join.end else return false
-  (are_close(drawing, end, over) and are_close(drawing, join.onto, under))
-    or (are_close(drawing, end, under) and are_close(drawing, join.onto, over))
+  (are_close(tops, end, over) and are_close(bottoms, join.onto, under))
+    or (are_close(bottoms, end, under) and are_close(tops, join.onto, over))
 }
 
 // Straight pipes can't part between a crossing and a join, however far apart a shallow angle puts
 // those. Round a corner they can, so only a little way counts.
-fn are_close(drawing: Drawing, a: Spot, b: Spot) -> Bool {
+fn are_close(segments: [Segment], a: Spot, b: Spot) -> Bool {
   if a.stroke != b.stroke { return false }
   (low, high) = (F64(min(a.along, b.along)), F64(max(a.along, b.along)))
-  high - low <= 1.5 * touch or drawing.strokes[a.stroke].line.segments().any(segment => {
-    segment.start - 1.0 < low and high < segment.start + segment.length() + 1.0
-  })
+  high - low <= 1.5 * touch
+    or segments.any(
+      segment => segment.start - 1.0 < low and high < segment.start + segment.length() + 1.0
+    )
 }
 
-// How far the bridges move a spot from its stroke's middle line. Hops that overlap make one arch.
-pub fn lift(bridges: [Bridge], spot: Spot) -> Point {
-  var offset = Point {}, total = 0.0
+// How much a hop lifts its pipe at each distance from its middle.
+const hop_shape = List.filled_by(half_span, distance => {
+  (1.0 + (pi * (F64(distance) / F64(half_span)).pow(1.6)).cos()) / 2.0
+})
+
+// How far the bridges move each position on a stroke from its middle line. Hops that overlap share
+// one rise.
+pub fn lifts(bridges: [Bridge], stroke: Size, length: Int) -> List<Point> {
+  var offsets = List.filled(length + 1, Point {}), totals = List.filled(length + 1, 0.0)
   for bridge in bridges {
-    distance = (bridge.over.along - spot.along).abs()
-    if bridge.over.stroke != spot.stroke or distance >= half_span { continue }
-    weight = (1.0 + (pi * (F64(distance) / F64(half_span)).pow(1.6)).cos()) / 2.0
-    offset = offset + bridge.side * weight
-    total += weight
+    if bridge.over.stroke != stroke { continue }
+    middle = bridge.over.along
+    for along in max(middle - half_span + 1, 0)..min(middle + half_span, length + 1) {
+      weight = hop_shape[(along - middle).abs()]
+      offsets[along] = offsets[along] + bridge.side * weight
+      totals[along] += weight
+    }
   }
 
-  offset * (rise / max(total, 1.0))
+  List.filled_by(length + 1, along => offsets[along] * (rise / max(totals[along], 1.0)))
+}
+
+// A piece of a stroke that's painted as a bridge. It may reach past the stroke's ends.
+pub data Arch { stroke: Size, from: Int, to: Int }
+
+// A scribble can have tens of thousands of bridges, so those that are close share an arch. Arches
+// stay short, so that where a stroke crosses itself, one is painted over another.
+pub fn arches(bridges: [Bridge]) -> List<Arch> {
+  var found = List<Arch>()
+  for spot in bridges.map(bridge => bridge.over).sorted_by(spot => (spot.stroke, spot.along)) {
+    next = Arch { stroke: spot.stroke, from: spot.along - half_span, to: spot.along + half_span }
+    if found.last() is some(last)
+        and last.stroke == next.stroke
+        and next.from < last.from + half_span {
+      found[found.size - 1].to = next.to
+    } else {
+      found.push(next)
+    }
+  }
+
+  found
 }

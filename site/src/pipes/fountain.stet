@@ -15,7 +15,8 @@ pub type Fountain {
   pub readonly runs: List<Run>,
   pub readonly supplied: Int,
   pub readonly outlet_pressure: F64,
-  bridges_by_stroke: List<List<Bridge>>,
+  // Where each position on each stroke appears. The painters ask for every one of them.
+  points: List<List<Point>>,
 }
   // A stroke ending on a pipe joins it, while one passing across it gets a bridge.
   claim are_joins_of(@drawing, @joins)
@@ -56,10 +57,7 @@ pub fn Fountain.new(take drawing: Drawing) -> Fountain {
   hops = bridges.find(drawing, made)
   Fountain {
     joins: made,
-    bridges_by_stroke: List.filled_by(
-      drawing.strokes.size,
-      number => hops.filter(hop => hop.over.stroke == number),
-    ),
+    points: List.filled_by(drawing.strokes.size, number => lifted(drawing, hops, number)),
     bridges: hops,
     drawing,
     jets: water.jets(),
@@ -69,10 +67,18 @@ pub fn Fountain.new(take drawing: Drawing) -> Fountain {
   }
 }
 
-// Where a spot appears, which is off its stroke's middle line if it's on a bridge.
-pub fn Fountain.point_of(self, spot: Spot) -> Point {
-  @drawing.point_of(:pipe(spot)) + bridges.lift(@bridges_by_stroke[spot.stroke], spot)
+fn lifted(drawing: Drawing, hops: [Bridge], number: Size) -> List<Point> {
+  line = drawing.strokes[number].line
+  var points = line.points()
+  for along, lift in bridges.lifts(hops, number, line.length()) {
+    points[along] = points[along] + lift
+  }
+
+  points
 }
+
+// Where a spot appears, which is off its stroke's middle line if it's on a bridge.
+pub fn Fountain.point_of(self, spot: Spot) -> Point { @points[spot.stroke][spot.along] }
 
 // A pressure as a share of the most that the hydrant has.
 pub fn percent(pressure: F64) -> Int { (100.0 * pressure / hydrant_head).round().to_int_clamped() }

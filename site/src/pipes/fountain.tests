@@ -1,3 +1,4 @@
+import math { pi }
 import random
 import ./drawing { Bore, Hole, Place, Prick, Stroke, Valve }
 import ./scribbles { scribbled }
@@ -41,11 +42,27 @@ test "every jet's rate goes by its own hole and the square root of its own press
   }
 }
 
+// A plain model, which works out one spot at a time.
+fn lift_at(hops: [Bridge], spot: Spot) -> Point {
+  var offset = Point {}, total = 0.0
+  for hop in hops {
+    distance = (hop.over.along - spot.along).abs()
+    if hop.over.stroke != spot.stroke or distance >= 30 { continue }
+    weight = (1.0 + (pi * (F64(distance) / 30.0).pow(1.6)).cos()) / 2.0
+    offset = offset + hop.side * weight
+    total += weight
+  }
+
+  offset * (17.0 / max(total, 1.0))
+}
+
 test "a spot is lifted by each bridge that it's on, even one over its own stroke" (seed: u32) {
   fountain = Fountain(scribbled(seed))
-  for bridge in fountain.bridges {
-    middle = fountain.drawing.point_of(:pipe(bridge.over))
-    expect fountain.point_of(bridge.over) == middle + bridges.lift(fountain.bridges, bridge.over)
+  for number, pipe in fountain.drawing.strokes {
+    for along in 0..=pipe.line.length() {
+      spot = Spot { stroke: number, along }
+      expect fountain.point_of(spot) == pipe.line.point_at(along) + lift_at(fountain.bridges, spot)
+    }
   }
 }
 

@@ -51,6 +51,15 @@ pub fn Polyline.segment_at(self, along: Int) -> Segment {
 
 pub fn Polyline.point_at(self, along: Int) -> Point { @segment_at(along).point_at(F64(along)) }
 
+// The point at each position, from the start to the end.
+pub fn Polyline.points(self) -> List<Point> {
+  segments = @segments()
+  List.filled_by(@length() + 1, along => {
+    begun = segments.partition_point(segment => segment.start <= F64(along))
+    segments[begun - 1].point_at(F64(along))
+  })
+}
+
 // Where the line comes closest to a point, between `low` and `high` along it. It's none if that's
 // further off than `reach`.
 pub fn Polyline.nearest(self, point: Point, reach: F64, low: Int = 0, high: Int? = none) -> Int? {
