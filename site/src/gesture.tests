@@ -49,6 +49,35 @@ test "one quick swipe rubs out every pipe that it crosses" {
   expect outcome(:erase, [(600, 250), (600, 400)]) == :remove([1])
 }
 
+// A slow hand is heard from at every `step` of the way.
+fn drawn_slowly(fountain: Fountain, path: [(Int, Int)], step: F64) -> Edit? {
+  corners = points(path)
+  var gesture = Gesture(fountain, corners[0], 22.0)
+  for index in 1..corners.size {
+    (from, way) = (corners[index - 1], corners[index] - corners[index - 1])
+    for count in 1..(way.length() / step).ceil().to_int_clamped() {
+      gesture.move_to(from + way.unit() * (step * F64(count)))
+    }
+
+    gesture.move_to(corners[index])
+  }
+
+  gesture.outcome(fountain, :draw, :fat)
+}
+
+// It goes to and fro across the wall, with 1,000 units in each row.
+fn serpent(rows: Int) -> List<(Int, Int)> {
+  List.filled_by(2 * rows, at => (if at % 4 is 0 | 3 { 160 } else { 1160 }, 20 + 30 * (at / 2)))
+}
+
+fn expect_kept(path: [(Int, Int)], step: F64) {
+  some(:lay(laid, _)) = drawn_slowly(Fountain(Drawing {}), path, step) else panic("it makes a pipe")
+  expect laid.corners.size == path.size
+  for index, corner in points(path) { expect laid.corners[index].distance_to(corner) < 5.0 }
+}
+
+test "a long line that's drawn slowly is kept to its end" { expect_kept(serpent(5), 1.0) }
+
 type Reach = Int where 0 <= it < 30
 data Move { tool: Tool, bore: Bore, path: List<(Reach, Reach)> }
 
