@@ -78,6 +78,21 @@ fn expect_kept(path: [(Int, Int)], step: F64) {
 
 test "a long line that's drawn slowly is kept to its end" { expect_kept(serpent(5), 1.0) }
 
+test "any line that the wall has room for is kept, at any speed" {
+  expect_kept(serpent(each(1, 10, 22)), each(0.5, 1.0, 2.9, 3.0, 6.1, 50.0))
+}
+
+test "however far a gesture has wandered, it ends where it's let go" (x: u8, y: u8) {
+  end = points([(200 + Int(x), 200 + Int(y))])[0]
+  var gesture = Gesture(Fountain(Drawing {}), end, 22.0)
+  for lap in 0..100 {
+    gesture.move_to(points([(if lap % 2 == 0 { 1100 } else { 100 }, 100)])[0])
+  }
+
+  gesture.move_to(end)
+  expect gesture.tip().distance_to(end) < 1.0 and gesture.trail.size < 10_000
+}
+
 type Reach = Int where 0 <= it < 30
 data Move { tool: Tool, bore: Bore, path: List<(Reach, Reach)> }
 
