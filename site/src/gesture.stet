@@ -15,9 +15,11 @@ pub table Tool | label: Str {
 
 pub type Target = hydrant | jet(Spot) | valve(Spot) | pipe(Spot)
 
-// The trail has a point at least this often, however fast the pointer moves.
+// The trail has a point at least this often, and at most twice as often, however the pointer moves.
 const trail_gap = 6.0
-const longest_trail = 4000
+
+// That makes this many enough for all the pipe that a wall holds. Past it, only the tip moves.
+const longest_trail = 8000
 
 // `reach` is how far a finger may miss by. A gesture is a tap until it has gone further than that.
 pub type Gesture {
@@ -34,10 +36,14 @@ pub fn Gesture.new(fountain: Fountain, point: Point, reach: F64) -> Gesture {
 pub fn Gesture.tip(self) -> Point { @trail[@trail.size - 1] }
 
 pub fn Gesture.move_to(edit self, point: Point) {
-  from = @tip()
-  if from.distance_to(point) < 1.0 or @trail.size >= longest_trail { return }
+  if @tip().distance_to(point) < 1.0 { return }
   if @trail[0].distance_to(point) > @reach { @is_tap = false }
-  steps = (from.distance_to(point) / trail_gap).ceil().to_int_clamped(1, longest_trail)
+  is_crowded = @trail.size > 1 and @trail[@trail.size - 2].distance_to(@tip()) < trail_gap / 2.0
+  if is_crowded or @trail.size >= longest_trail { _ = @trail.pop() }
+
+  from = @tip()
+  room = longest_trail - @trail.size
+  steps = (from.distance_to(point) / trail_gap).ceil().to_int_clamped(1, room)
   for step in 1..=steps {
     @trail.push(from + (point - from) * (F64(step) / F64(steps)))
   }
