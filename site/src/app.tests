@@ -148,6 +148,18 @@ test "a second finger doesn't spoil a stroke, and an interrupted one makes no pi
   expect saved(tab).strokes.size == 2
 }
 
+test "a finger can rest on the wall before it draws" {
+  tab = open_empty_wall()
+  wall = css("canvas")
+  tab.finger_down(wall, 300.0, 100.0)
+
+  // This is what a phone sends once a finger has been still for about half a second.
+  tab.fire_event(wall, "contextmenu")
+  tab.finger_move(wall, 500.0, 100.0)
+  tab.finger_up()
+  expect saved(tab).strokes.size == 1
+}
+
 test "the wall and every button fit on a phone, either way up, and on a tablet" {
   tab = open_wall()
   for (width, height) in [(375, 667), (667, 375), (820, 1180), (1024, 700), (1366, 650)] {

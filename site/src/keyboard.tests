@@ -27,6 +27,13 @@ test "a line that's left half drawn with the keys doesn't block the pointer" {
   expect saved(tab).strokes.map(stroke => stroke.line.length() / 100) == [5]
 }
 
+test "a thickness can be chosen partway through a line" {
+  tab = open_empty_wall()
+  tab.focus(css("canvas"))
+  press_all(tab, ["space", "shift+right", "3", "shift+right", "space"])
+  expect saved(tab).strokes.map(stroke => (stroke.bore, stroke.line.length())) == [(:fat, 100)]
+}
+
 test "Escape gives up a line, and Undo during one doesn't finish it" {
   tab = open_empty_wall()
   drag(tab, [(400, 300), (900, 300)])
