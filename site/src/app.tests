@@ -1,5 +1,5 @@
 import test_tabs { css, wait }
-import ./hands { begin_drag, color, drag, is_water, open_empty_wall, open_wall, saved, tap }
+import ./hands { begin_drag, color, drag, is_water, open_empty_wall, open_wall, point, saved, tap }
 
 with test_tabs
 
@@ -158,6 +158,38 @@ test "a finger can rest on the wall before it draws" {
   tab.finger_move(wall, 500.0, 100.0)
   tab.finger_up()
   expect saved(tab).strokes.size == 1
+}
+
+table Interruption | gives_up: Bool {
+  menu_event       | false
+  resizing         | false
+  leaving_the_wall | false
+  same_tool        | false
+  thickness        | false
+  arrow_key        | false
+  escape           | true
+  other_tool       | true
+  right_click      | true
+}
+
+test "a line is only given up by something that means to" {
+  (tab, interruption) = (open_empty_wall(), each(Interruption.all))
+  begin_drag(tab, [(300, 300), (500, 300)])
+  match interruption {
+    :menu_event => tab.fire_event(css("canvas"), "contextmenu")
+    :resizing => tab.resize(1200, 700)
+    :leaving_the_wall => point(tab, 500, -40)
+    :same_tool => tab.press("d")
+    :thickness => tab.press("1")
+    :arrow_key => tab.press("left")
+    :escape => tab.press("escape")
+    :other_tool => tab.press("r")
+    :right_click => tab.right_click(css("canvas"))
+  }
+
+  point(tab, 800, 300)
+  tab.pointer_up()
+  expect saved(tab).strokes.size == if interruption.gives_up { 0 } else { 1 }
 }
 
 test "the wall and every button fit on a phone, either way up, and on a tablet" {
