@@ -1,5 +1,5 @@
 import test_tabs { css, wait }
-import ./hands { begin_drag, color, drag, is_water, open_empty_wall, open_wall, point, saved, tap }
+import ./hands { begin_drag, color, drag, is_water, open_empty_wall, open_wall, saved, tap }
 
 with test_tabs
 
@@ -160,36 +160,31 @@ test "a finger can rest on the wall before it draws" {
   expect saved(tab).strokes.size == 1
 }
 
-table Interruption | gives_up: Bool {
-  menu_event       | false
-  resizing         | false
-  leaving_the_wall | false
-  same_tool        | false
-  thickness        | false
-  arrow_key        | false
-  escape           | true
-  other_tool       | true
-  right_click      | true
-}
+type Interruption = menu | resizing | same_tool | thickness | arrow_key | escape | other_tool
 
 test "a line is only given up by something that means to" {
-  (tab, interruption) = (open_empty_wall(), each(Interruption.all))
-  begin_drag(tab, [(300, 300), (500, 300)])
+  set_time_limit(120s)
+  (tab, wall) = (open_empty_wall(), css("canvas"))
+  (interruption, is_finger) = (each(Interruption.all), each(false, true))
+  if is_finger { tab.finger_down(wall, 300.0, 300.0) } else { begin_drag(tab, [(300, 300)]) }
   match interruption {
-    :menu_event => tab.fire_event(css("canvas"), "contextmenu")
+    :menu => tab.fire_event(wall, "contextmenu")
     :resizing => tab.resize(1200, 700)
-    :leaving_the_wall => point(tab, 500, -40)
     :same_tool => tab.press("d")
     :thickness => tab.press("1")
     :arrow_key => tab.press("left")
     :escape => tab.press("escape")
-    :other_tool => tab.press("r")
-    :right_click => tab.right_click(css("canvas"))
+    :other_tool => tab.press("v")
   }
 
-  point(tab, 800, 300)
-  tab.pointer_up()
-  expect saved(tab).strokes.size == if interruption.gives_up { 0 } else { 1 }
+  // It strays off the wall on its way.
+  for (x, y) in [(500.0, -30.0), (700.0, 300.0)] {
+    if is_finger { tab.finger_move(wall, x, y) } else { tab.point_at(wall, x, y) }
+  }
+
+  if is_finger { tab.finger_up() } else { tab.pointer_up() }
+  is_meant = interruption is :escape | :other_tool or (interruption == :menu and not is_finger)
+  expect saved(tab).strokes.size == if is_meant { 0 } else { 1 }
 }
 
 test "the wall and every button fit on a phone, either way up, and on a tablet" {

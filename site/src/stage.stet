@@ -64,8 +64,12 @@ fn hand_of(event: PointerEvent) -> Hand {
   Hand { point: at(event.x, event.y) * scale, reach: (13.0 * scale).clamp(22.0, 38.0) }
 }
 
+// A right click gives up a mouse's line. A finger or a pen asks for the same menu just by resting.
+var is_mouse = true
+
 fn press(event: PointerEvent) {
   if event.button != 0 { return }
+  @is_mouse = not event.touch and not event.pen
   keyboard.stop()
   workshop.press(event.id, hand_of(event))
 }
@@ -90,7 +94,7 @@ pub view Stage() {
       on.pointerup={workshop.release(event.id)}
       on.pointercancel={workshop.cancel(event.id)}
       on.pointerleave={if not event.touch { workshop.withdraw_hand() }}
-      on.contextmenu.prevent={workshop.drop_gesture()}
+      on.contextmenu.prevent={if @is_mouse { workshop.drop_gesture() }}
       on.keydown={keyboard.press(event)}
       on.blur={keyboard.stop()}
     ></canvas>

@@ -59,8 +59,8 @@ fn forget_history() {
 }
 
 pub fn choose_tool(chosen: Tool) {
+  if chosen != @tool { @hold = none }
   @tool = chosen
-  @hold = none
 }
 
 pub fn choose_bore(chosen: Bore) {
