@@ -147,6 +147,19 @@ test "a thin pipe starves a distant jet, and a loop revives it" {
     > 2.0 * starved
 }
 
+test "water doesn't run backward in a thin pipe that shares a row of jets with a fat one" {
+  row = pricked(stroke([(300, 400), (1180, 400)]), List.filled_by(14, jet => 30 + 14 * jet))
+  fountain = Fountain(drawing_of([
+    Stroke { ..stroke([(132, 612), (500, 612)]), bore: :fat },
+    Stroke { ..stroke([(250, 612), (250, 100), (300, 100), (300, 400)]), bore: :thin },
+    Stroke { ..stroke([(320, 612), (320, 400)]), bore: :fat },
+    Stroke { ..row, bore: :fat },
+  ]))
+
+  // The thin way has 144 times the resistance, so it takes 3 of the 434.
+  expect (fountain.supplied, fountain.run_at(Spot { stroke: 1, along: 100 }).rate) == (434, 3)
+}
+
 test "a stroke's runs cover it from end to end" (doodles: [Doodle]) {
   drawing = doodled(doodles)
   runs = Fountain(drawing).runs
