@@ -49,6 +49,22 @@ test "settling only moves a rate by what rounding lost" (
   }
 }
 
+test "two ways to the same jets share what those give by their resistance, to the nearest mL" (
+  jets: u8,
+  first: u8,
+  second: u8,
+) {
+  (count, one, other) = (1 + Int(jets) % 60, 0.05 + F64(first) / 20.0, 0.05 + F64(second) / 20.0)
+  flow = Flow(Network {
+    joints: [Joint {}, Joint {}] + List.filled(count, Joint { hole: 1.0 }),
+    links: [pipe(0, 1, one), pipe(0, 1, other)]
+      + List.filled_by(count, jet => pipe(1, 2 + jet, 0.01)),
+  })
+
+  expect F64(flow.carried[0]).is_near(F64(flow.supplied) * other / (one + other), 0.501)
+  expect F64(flow.carried[1]).is_near(F64(flow.supplied) * one / (one + other), 0.501)
+}
+
 test "a new hole never raises the pressure anywhere" (joints: [JointPlan; 8], links: [LinkPlan]) {
   var network = network_of(joints, links)
   before = Flow(network)
