@@ -1,6 +1,7 @@
 // The flow through a network, in whole mL a second, so that it can add up exactly.
 import ./heads { Estimate }
 import ./network { Link, Network, has_open_route, hydrant, is_sealed }
+import ./rounding { whole }
 import ./supply { Step, Supply, is_reached, is_tree }
 
 part proofs/regions
@@ -58,7 +59,7 @@ pub fn Flow.new(take network: Network) -> Flow {
   Supply { is_wet, steps } = supply.find(network)
   estimate = heads.estimate(network, Supply { is_wet, steps })
   spouts = round_spouts(network, is_wet, estimate)
-  var carried = round_links(network, is_wet, estimate)
+  var carried = round_links(network, Supply { is_wet, steps }, spouts)
   supplied = settle(network, is_wet, steps, spouts, edit carried)
   pressures = List.filled_by(network.joints.size, joint => if is_wet[joint] {
     max(estimate.heads[joint] - network.joints[joint].height, 0.0)
@@ -68,8 +69,6 @@ pub fn Flow.new(take network: Network) -> Flow {
 
   Flow { network, carried, spouts, pressures, is_wet, supplied }
 }
-
-fn whole(rate: F64) -> Int { rate.round().to_int() else panic("a rate isn't finite") }
 
 fn round_spouts(network: Network, is_wet: [Bool], estimate: Estimate) -> List<Int> {
   claim result.size == network.joints.size and result[hydrant] == 0
@@ -86,21 +85,30 @@ fn round_spouts(network: Network, is_wet: [Bool], estimate: Estimate) -> List<In
   spouts
 }
 
-fn round_links(network: Network, is_wet: [Bool], estimate: Estimate) -> List<Int> {
-  claim result.size == network.links.size and is_confined(network.links, is_wet, result)
+// The pipes are solved again for the rounded jets, so that each way to them takes its own share of
+// what rounding gave or took.
+fn round_links(network: Network, wet: Supply, spouts: [Int]) -> List<Int> {
+  claim result.size == network.links.size and is_confined(network.links, wet.is_wet, result)
 
+  levels = heads.for_rates(network, wet, spouts)
+  exact = network.links.map(link => if link.is_open {
+    (levels[link.from] - levels[link.to]) / link.resistance
+  } else {
+    0.0
+  })
+
+  rounded = rounding.balanced(network, exact, spouts)
   var carried = List<Int>()
-  for link in network.links {
-    is_running = link.is_open and is_wet[link.from] and is_wet[link.to]
-    drop = estimate.heads[link.from] - estimate.heads[link.to]
-    carried.push(if is_running { whole(drop / link.resistance) } else { 0 })
+  for number, link in network.links {
+    is_running = link.is_open and wet.is_wet[link.from] and wet.is_wet[link.to]
+    carried.push(if is_running { rounded[number] } else { 0 })
   }
 
   carried
 }
 
-// Rounding leaves each joint a little over or short. This passes the difference back along the
-// supply's tree, from its tips to the hydrant, and returns what the hydrant then gives.
+// The proposed rates should balance already, but nothing proves that. This passes any difference
+// back along the supply's tree, from its tips to the hydrant, and returns what the hydrant gives.
 fn settle(
   network: Network,
   is_wet: [Bool],

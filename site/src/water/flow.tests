@@ -65,6 +65,20 @@ test "two ways to the same jets share what those give by their resistance, to th
   expect F64(flow.carried[1]).is_near(F64(flow.supplied) * one / (one + other), 0.501)
 }
 
+test "each rate is the exact one for the jets' rates, rounded up or down" (
+  joints: [JointPlan; 8],
+  links: [LinkPlan],
+) {
+  network = network_of(joints, links)
+  flow = Flow(network)
+  levels = heads.for_rates(network, supply.find(network), flow.spouts)
+  for number, link in network.links {
+    if not link.is_open { continue }
+    rate = (levels[link.from] - levels[link.to]) / link.resistance
+    expect rate.floor() <= F64(flow.carried[number]) <= rate.ceil()
+  }
+}
+
 test "a new hole never raises the pressure anywhere" (joints: [JointPlan; 8], links: [LinkPlan]) {
   var network = network_of(joints, links)
   before = Flow(network)

@@ -34,6 +34,15 @@ pub fn estimate(network: Network, supply: Supply) -> Estimate {
   }
 }
 
+// The heads when each joint lets out exactly its rate, whatever its pressure.
+pub fn for_rates(network: Network, supply: Supply, rates: [Int]) -> List<F64> {
+  wet = supply.steps.map(step => step.to)
+  var pipes = Circuit(network)
+  for joint in wet { pipes.add_leak(joint, Leak { offset: F64(rates[joint]) }) }
+  pipes.eliminate(wet)
+  pipes.heads()
+}
+
 // Newton's method. Each round treats every hole's curve as the tangent at its latest rate.
 fn converge(network: Network, pipes: Circuit, holes: [Size], edit rates: List<F64>) -> List<F64> {
   var heads = List<F64>()
