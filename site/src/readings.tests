@@ -33,3 +33,11 @@ test "a junction with no water says so" {
   tee = [stroke([(300, 200), (600, 200)]), stroke([(400, 200), (400, 400)])]
   expect read_at(tee, 400, 200) == "Junction: nothing in, and nothing out."
 }
+
+test "each of two tees that are side by side reads as itself" {
+  left = Stroke { ..stroke([(500, 612), (400, 400)]), pricks: [Prick { along: 200, aim: -90 }] }
+  right = Stroke { ..stroke([(515, 612), (615, 400)]), pricks: [Prick { along: 200, aim: -90 }] }
+  strokes = [stroke([(132, 612), (900, 612)]), left, right]
+  expect read_at(strokes, 500, 612) == "Junction: 72 in, and 36 + 36 out."
+  expect read_at(strokes, 515, 612) == "Junction: 36 in, and 36 out."
+}
