@@ -1,4 +1,5 @@
 import ./pipes/drawing { Prick, Stroke, Valve }
+import ./pipes/scribbles { scribbled }
 import ./pipes/shapes { drawing_of, points, stroke }
 
 fn read_at(strokes: [Stroke], x: Int, y: Int) -> Text? {
@@ -40,4 +41,14 @@ test "each of two tees that are side by side reads as itself" {
   strokes = [stroke([(132, 612), (900, 612)]), left, right]
   expect read_at(strokes, 500, 612) == "Junction: 72 in, and 36 + 36 out."
   expect read_at(strokes, 515, 612) == "Junction: 36 in, and 36 out."
+}
+
+test "the sum that's read right on a junction is that of a junction at that point" (seed: u32) {
+  fountain = Fountain(scribbled(seed))
+  for join in fountain.joins {
+    point = fountain.point_of(join.onto)
+    here = fountain.joins.filter(other => fountain.point_of(other.onto) == point)
+    found = crossing(fountain, join.onto) else panic("there's a junction here")
+    expect here.any(other => sums(junction.balance(fountain, other)) == found)
+  }
 }
