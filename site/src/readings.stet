@@ -47,8 +47,8 @@ fn valve(fountain: Fountain, spot: Spot) -> Text {
 
 fn crossing(fountain: Fountain, spot: Spot) -> Text? {
   point = fountain.point_of(spot)
-  if fountain.joins.first_where(join => fountain.point_of(join.onto).distance_to(point) < near)
-      is some(join) {
+  nearby = fountain.joins.filter(join => fountain.point_of(join.onto).distance_to(point) < near)
+  if nearby.min_by(join => fountain.point_of(join.onto).distance_to(point)) is some(join) {
     return sums(junction.balance(fountain, join))
   }
 
