@@ -112,6 +112,18 @@ test "a saved drawing that makes no sense is set aside" {
   expect is_water(tab, 180, 612)
 }
 
+test "a saved valve that's far beyond its pipe is set aside too" {
+  tab = open_empty_wall()
+  line = `"line":{"corners":[{"x":1,"y":1},{"x":99,"y":1}]}`
+  tab.store(
+    :local,
+    "drawing",
+    `{"strokes":[{` + line + `,"valves":[{"along":9223372036854775807}]}]}`,
+  )
+  tab.reload()
+  expect is_water(tab, 180, 612)
+}
+
 test "drawing still works when nothing can be saved" {
   tab = open_empty_wall()
   tab.set_storage_full(true)
