@@ -30,7 +30,7 @@ pub data Stroke {
   valves: List<Valve> = [],
 }
   where pricks.all(prick => line.has(prick.along))
-    and valves.all(valve => line.has(valve.along + 1) and valve.along >= 0)
+    and valves.all(valve => 0 <= valve.along < line.length())
 
 pub data Drawing { strokes: List<Stroke> = [], is_hydrant_on: Bool = true }
 pub Drawing is Json
