@@ -7,6 +7,17 @@ Write your name or draw a creature in pipe, prick it, and watch the fountains co
     stet prove          # proves the claims
     stet release        # writes the site to site/dist
 
+## Questions for the owner
+
+The brief doesn't settle these. Each says what the page does today, and then the alternative.
+
+1. **Should an end that's put on a bridge join both pipes, or just the top one?** If they're two strokes it joins both, so water gets from one to the other. If a stroke crosses itself it joins only the nearer pass, and the other can stay dry. One rule could serve for both.
+2. **Should a shut valve on a tee stop the branch too?** It shuts one way out, so the branch runs if the pipe was drawn from the hydrant, and is dry if it was drawn toward it. It could shut the whole tee, or be fitted beside it.
+3. **Should a line that passes within 15 units of a loose end join it?** It does, with no green ring to warn of it, since the older stroke then ends on a pipe. It could get a bridge.
+4. **Should a drawing outlast New wall, Pictures and Write a name?** Only Undo brings it back, so it's gone after a reload or a change in another tab. The page could ask first, or keep the last few. A save that can't be read is also replaced without a word, though its text is kept under "drawing.unread".
+5. **Should a tap on a bridge always mean the top pipe?** It takes whichever middle line is nearer, so it can prick or rub out the pipe that's hidden.
+6. **Should the keys do all that a pointer can?** They move 10 units at a time, across or up, and stay on the wall. So a slanting pipe comes out with extra elbows, and a jet at the very edge can't be aimed outward. They'd need diagonal steps, or a key that sets a corner.
+
 ## How to play
 
 - **Drag from the hydrant** to draw. The line becomes straight pipe, with elbows, tees and caps. A long branch gets a valve too, if there's room for one.
@@ -22,16 +33,16 @@ It works with a mouse, a finger or the keys, which Help lists. The drawing is sa
 The claims for all three are on `Fountain` (pipes/fountain.stet), which has the jets, pipes, joins and bridges that the page shows. They hold for any drawing.
 
 **The water entering every junction equals the water leaving it.**
-- Proved: it balances at every junction and at every other spot on a pipe, the sum that's shown for a junction adds up, and the jets add up to what the hydrant gives. It's exact, because rates are whole mL a second: floating-point code proposes them, and what rounding leaves over is passed back to the hydrant.
-- Only tested: that the amounts and pressures are the right ones, or that any water flows at all, against the physical laws and cases worked by hand. So is which pipes a junction's sum lists.
+- Proved: it balances at every junction and at every other spot on a pipe, the sum that's shown for a junction adds up, and the jets add up to what the hydrant gives. It's exact, because rates are whole mL a second: floating-point code proposes them, and anything that it leaves over is passed back to the hydrant.
+- Only tested: that the amounts and pressures are the right ones, or that any water flows at all, against the physical laws and cases worked by hand. That includes that each pipe is within 1 mL of its share of the jets' water. So is which junction is read, and which pipes its sum lists, since an empty sum adds up too.
 
 **A pipe with no open route to the hydrant delivers exactly nothing.** A route goes along strokes and through joins, and never past a shut valve (pipes/routes.stet).
 - Proved: a jet or a piece of pipe is wet if and only if it has such a route, and a dry one's rate is 0. Nothing passes any shut valve, or a hydrant that's off. Each pricked spot has one jet, and a stroke is divided at each of its pricks, valves and joins. A dry jet's spray is given no speed to aim for.
-- Only tested: that the spray then sinks and sheds no drops, and that a tap turns the right valve.
+- Only tested: that the spray then sinks and sheds no drops, that a tap turns the right valve, and that a join is measured to be on the right side of one.
 
 **A stroke ending on a pipe joins it, while one passing across it gets a bridge.**
 - Proved: there's a join for each end that's found to be on a pipe, even its own, and a route has no other way from one stroke to another. There's a bridge at each crossing that's found, unless an end has joined there, and there are no other bridges.
-- Only tested: the measuring that those proofs take as given. That's a stroke's length, whether and where an end is on a pipe, where two pipes cross, and whether a crossing is at a join. It's compared with plain models on generated drawings, which also test that no crossing gets two bridges.
+- Only tested: the measuring that those proofs take as given. That's a stroke's length, whether and where an end is on a pipe, where two pipes cross, and whether a crossing is at a join. It's compared with plain models on generated drawings, which also test that no crossing gets two bridges. So is that an end which is drawn on a pipe is still on it once the line has been straightened.
 
 It's also proved that an edit is refused just when the wall has no room for it, and then changes nothing. The sizes of those limits are only tested, and so is what each edit does.
 
@@ -41,14 +52,16 @@ Everything else between the pointer and the screen is only tested: straightening
 
 ## What the brief left open
 
-- An end is on a pipe if it's within 15 units of its middle line, on a wall that's 1,200 wide. An end that's drawn a little further off is pulled onto the pipe, and a green ring shows that it will join.
+- An end is on a pipe if it's within 15 units of its middle line, on a wall that's 1,200 wide. An end that's drawn a little further off is pulled onto the pipe, and a green ring shows that it will join. One that's drawn on a pipe is never pulled off it, except onto the hydrant.
+- The shortest pipe is 24 units long.
 - It doesn't matter which stroke came first, so a pipe that's drawn over a loose end picks it up. A stroke can end on itself. A corner isn't an end, and never joins.
 - An end joins each stroke once, at the nearest place. The 40 units of its own stroke that are just behind it don't count.
-- An end that pokes through a pipe and joins it gets no bridge, if the crossing is within 22 units of the join along both pipes. A corner that touches a pipe does get one.
+- An end that pokes through a pipe and joins it gets no bridge, if along each pipe the crossing is within 22 units of the join, or on the same straight part. A corner that touches a pipe does get one.
 - One spot takes one valve. If a saved drawing has two there, they turn as one, and two pricks make one jet.
 - Loose ends are capped, so water only leaves by a jet.
 - A pipe loses pressure in proportion to its flow and length, and to the inverse fourth power of its width. Climbing loses some too. A jet's rate goes by the square root of the pressure that's left, and its height by the pressure itself, scaled to fit the wall.
-- A wall holds 90 strokes, 600 corners and 24,000 units of pipe, and the page says so when that runs out. It stops at 60 jets, and the Valve tool at 90 valves.
+- A wall holds 90 strokes, 600 corners and 24,000 units of pipe, and the page says so when that runs out. It stops at 60 jets, and the Valve tool at 90 valves. The slowest wall that's been found has all 90 strokes ending in one small patch, and a change to it takes about 3 seconds.
+- A line that's under way is given up by Escape, a right click, Undo, Redo, another tool or leaving the window.
 - For someone who has asked for less motion, the jets are still arcs.
 
 ## The code

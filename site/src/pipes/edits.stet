@@ -5,7 +5,7 @@ import ./point { Point, at }
 import ./polyline { Polyline }
 import ./wall
 
-// These keep the page quick, however much someone scribbles.
+// These limit the work that a change takes, however much someone scribbles.
 const most_strokes = 90
 const most_corners = 600
 const most_length = 24_000
