@@ -34,7 +34,7 @@ The claims for all three are on `Fountain` (pipes/fountain.stet), which has the 
 
 **The water entering every junction equals the water leaving it.**
 - Proved: it balances at every junction and at every other spot on a pipe, the sum that's shown for a junction adds up, and the jets add up to what the hydrant gives. It's exact, because rates are whole mL a second: floating-point code proposes them, and anything that it leaves over is passed back to the hydrant.
-- Only tested: that the amounts and pressures are the right ones, or that any water flows at all, against the physical laws and cases worked by hand. That includes that each pipe is within 1 mL of its share of the jets' water. So is which junction is read, and which pipes its sum lists, since an empty sum adds up too.
+- Only tested: that the amounts and pressures are the right ones, or that any water flows at all, against the physical laws and cases worked by hand. The tests hold each pipe to within 1 mL of its share of the jets' water. Which junction is read, and which pipes its sum lists, are only tested too, since even an empty sum adds up.
 
 **A pipe with no open route to the hydrant delivers exactly nothing.** A route goes along strokes and through joins, and never past a shut valve (pipes/routes.stet).
 - Proved: a jet or a piece of pipe is wet if and only if it has such a route, and a dry one's rate is 0. Nothing passes any shut valve, or a hydrant that's off. Each pricked spot has one jet, and a stroke is divided at each of its pricks, valves and joins. A dry jet's spray is given no speed to aim for.
@@ -42,7 +42,7 @@ The claims for all three are on `Fountain` (pipes/fountain.stet), which has the 
 
 **A stroke ending on a pipe joins it, while one passing across it gets a bridge.**
 - Proved: there's a join for each end that's found to be on a pipe, even its own, and a route has no other way from one stroke to another. There's a bridge at each crossing that's found, unless an end has joined there, and there are no other bridges.
-- Only tested: the measuring that those proofs take as given. That's a stroke's length, whether and where an end is on a pipe, where two pipes cross, and whether a crossing is at a join. It's compared with plain models on generated drawings, which also test that no crossing gets two bridges. So is that an end which is drawn on a pipe is still on it once the line has been straightened.
+- Only tested: the measuring that those proofs take as given. That's a stroke's length, whether and where an end is on a pipe, where two pipes cross, and whether a crossing is at a join. It's compared with plain models on generated drawings, which also test that no crossing gets two bridges. It's also only tested that straightening a line leaves its ends on the pipes that they were drawn on.
 
 It's also proved that an edit is refused just when the wall has no room for it, and then changes nothing. The sizes of those limits are only tested, and so is what each edit does.
 
@@ -52,7 +52,7 @@ Everything else between the pointer and the screen is only tested: straightening
 
 ## What the brief left open
 
-- An end is on a pipe if it's within 15 units of its middle line, on a wall that's 1,200 wide. An end that's drawn a little further off is pulled onto the pipe, and a green ring shows that it will join. One that's drawn on a pipe is never pulled off it, except onto the hydrant.
+- An end is on a pipe if it's within 15 units of its middle line, on a wall that's 1,200 wide. An end that's drawn a little further off is pulled onto the pipe, and a green ring shows that it will join. One that's drawn on a pipe stays on it, or on the nearest if it's on several, unless it's on the hydrant.
 - The shortest pipe is 24 units long.
 - It doesn't matter which stroke came first, so a pipe that's drawn over a loose end picks it up. A stroke can end on itself. A corner isn't an end, and never joins.
 - An end joins each stroke once, at the nearest place. The 40 units of its own stroke that are just behind it don't count.
@@ -61,7 +61,7 @@ Everything else between the pointer and the screen is only tested: straightening
 - Loose ends are capped, so water only leaves by a jet.
 - A pipe loses pressure in proportion to its flow and length, and to the inverse fourth power of its width. Climbing loses some too. A jet's rate goes by the square root of the pressure that's left, and its height by the pressure itself, scaled to fit the wall.
 - A wall holds 90 strokes, 600 corners and 24,000 units of pipe, and the page says so when that runs out. It stops at 60 jets, and the Valve tool at 90 valves. The slowest wall that's been found has all 90 strokes ending in one small patch, and a change to it takes about 3 seconds.
-- A line that's under way is given up by Escape, a right click, Undo, Redo, another tool or leaving the window.
+- A line that's under way is given up by Escape, a right click, Undo, Redo, another tool or a switch to another window.
 - For someone who has asked for less motion, the jets are still arcs.
 
 ## The code
