@@ -31,6 +31,14 @@ test "a name that can't be plumbed is explained, and changes nothing" {
   expect tab.is_visible("6 of 6") and tab.is_disabled("Undo")
 }
 
+test "a name that only its spaces make too long is told that they count" {
+  tab = open_wall()
+  tab.click("Write a name")
+  tab.type(field, "Mary Jane Ann")
+  tab.click("Plumb it")
+  expect tab.is_visible("Only 12 letters fit on the wall, and spaces count too.")
+}
+
 test "a picture can be chosen" {
   tab = open_wall()
   tab.click("Pictures")
