@@ -24,7 +24,7 @@ The brief doesn't settle these. Each says what the page does today, and then the
 - **Tap a pipe** to prick it. Tap the jet for a spout, again for a gusher, and once more to plug it. Drag a jet to aim it.
 - **Tap a valve or the hydrant** to shut off the water. The other tools fit a valve, resize a pipe and rub things out.
 - **Point at anything** to read its water. A junction shows its sum, as in "355 in, and 326 + 29 out".
-- **Write a name** plumbs up to 12 letters for you, from A to Z, and **Pictures** has three to start from. Water all ten flowers for a rainbow.
+- **Write a name** plumbs up to 12 letters for you, from A to Z, where a space counts as one, and **Pictures** has three to start from. Water all ten flowers for a rainbow.
 
 It works with a mouse, a finger or the keys, which Help lists. The drawing is saved in the browser, and the last 200 changes can be undone until the page is reloaded or another tab changes it.
 

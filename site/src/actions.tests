@@ -26,7 +26,7 @@ test "a name that can't be plumbed is explained, and changes nothing" {
   expect tab.is_visible("There’s no pipe for “2”. Use A to Z, or draw it yourself!")
   tab.type(field, "Rumpelstiltskin")
   tab.click("Plumb it")
-  expect tab.is_visible("Only 12 letters fit on the wall.")
+  expect tab.is_visible("Only 12 letters fit on the wall, and spaces count too.")
   tab.click("Cancel")
   expect tab.is_visible("6 of 6") and tab.is_disabled("Undo")
 }

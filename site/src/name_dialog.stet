@@ -6,7 +6,7 @@ import ./workshop
 fn explain(problem: Problem) -> Text {
   match problem {
     :empty => "Type a name first."
-    :too_long => "Only {most_letters} letters fit on the wall."
+    :too_long => "Only {most_letters} letters fit on the wall, and spaces count too."
     :unknown(letter) => "There’s no pipe for “{letter}”. Use A to Z, or draw it yourself!"
   }
 }
