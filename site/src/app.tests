@@ -1,5 +1,7 @@
 import test_tabs { css, wait }
-import ./hands { begin_drag, color, drag, is_water, open_empty_wall, open_wall, saved, tap }
+import ./hands {
+  begin_drag, color, drag, is_arch, is_water, open_empty_wall, open_wall, saved, tap,
+}
 
 with test_tabs
 
@@ -37,6 +39,15 @@ test "a stroke that crosses a pipe twice hops over it both times" {
   }
 
   expect is_water(tab, 700, 500) and not is_water(tab, 550, 400)
+}
+
+test "every bridge is painted, whichever stroke it's on" {
+  tab = open_empty_wall()
+  drag(tab, [(132, 612), (600, 612), (600, 200), (800, 200), (800, 400), (400, 400)])
+  drag(tab, [(500, 500), (700, 500)])
+  drag(tab, [(750, 300), (750, 480)])
+  expect is_arch(tab, 600, 383) and is_arch(tab, 600, 483) and is_arch(tab, 767, 400)
+  expect not is_arch(tab, 600, 300)
 }
 
 test "a jet can be aimed, and rises as high as its pressure sends it" {
@@ -96,6 +107,24 @@ test "Undo and Redo go a step at a time, and a tap on nothing isn't one" {
   tab.click("Redo")
   tab.click("Redo")
   expect saved(tab).strokes.size == 1 and tab.is_disabled("Redo")
+}
+
+test "the Undo button goes back 200 changes, and no further" {
+  set_time_limit(240s)
+  tab = open_empty_wall()
+  tab.resize(375, 667)
+  tab.set_frame_rate(1)
+
+  // In a test, the keys take far less time than a pointer does.
+  tab.press_in(css("canvas"), "shift+left")
+  for _ in 0..201 { tab.press("enter") }
+  tab.focus("Undo")
+  for step in 0..200 {
+    expect saved(tab).is_hydrant_on == (step % 2 == 1)
+    tab.press("enter")
+  }
+
+  expect tab.is_disabled("Undo") and not saved(tab).is_hydrant_on
 }
 
 test "the drawing is there after a reload" {

@@ -55,6 +55,11 @@ pub fn is_water(tab: BrowserTab, x: Int, y: Int) -> Bool {
   found.b > 190 and found.g > 150
 }
 
+pub fn is_arch(tab: BrowserTab, x: Int, y: Int) -> Bool {
+  found = color(tab, x, y)
+  found.g > found.r + 50 and found.g > found.b
+}
+
 pub fn saved(tab: BrowserTab) -> Drawing {
   json.try_decode<Drawing>(tab.stored(:local, "drawing") else "") else panic("no drawing is saved")
 }
