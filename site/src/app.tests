@@ -50,6 +50,21 @@ test "every bridge is painted, whichever stroke it's on" {
   expect not is_arch(tab, 600, 300)
 }
 
+test "a line that ends where a stroke crosses itself joins both passes, and the bridge goes" {
+  set_time_limit(120s)
+  tab = open_empty_wall()
+  drag(tab, [(132, 612), (600, 612), (600, 200), (800, 200), (800, 400), (400, 400)])
+  tab.click("Valve")
+  for _ in 0..2 { tap(tab, 700, 200) }
+  tab.click("Draw")
+  tap(tab, 450, 400)
+  expect tab.is_visible("0 of 1") and is_arch(tab, 600, 383)
+  drag(tab, [(500, 250), (600, 400)])
+  tap(tab, 520, 280)
+  expect tab.is_visible("2 of 2")
+  expect not is_arch(tab, 600, 383) and not is_arch(tab, 617, 387)
+}
+
 test "a jet can be aimed, and rises as high as its pressure sends it" {
   set_time_limit(120s)
   tab = open_empty_wall()
