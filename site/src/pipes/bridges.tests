@@ -63,6 +63,19 @@ test "a corner that only touches a pipe gets a bridge, since it doesn't join" {
   expect hops([bar, stroke([(350, 400), (350, 200), (450, 400)])]) == [(1, 200, 0, 50)]
 }
 
+test "a crossing is a junction if one end joins both pipes within 22 of it" {
+  slant = stroke([(100, 260), (700, 140)])
+  for (x, bridges) in [(400, 0), (422, 0), (423, 1)] {
+    expect hops([bar, slant, stroke([(x, 400), (x, 200)])]).size == bridges
+  }
+}
+
+test "the hydrant's outlet makes a crossing a junction, but two separate ends don't" {
+  expect hops([stroke([(132, 560), (132, 650)]), stroke([(90, 612), (200, 612)])]).is_empty()
+  tees = [stroke([(420, 400), (420, 200)]), stroke([(300, 180), (400, 180)])]
+  expect hops([bar, stroke([(400, 100), (400, 300)])] + tees) == [(1, 100, 0, 100)]
+}
+
 test "a repeated corner isn't a crossing" {
   expect hops([stroke([(300, 200), (500, 200), (500, 200), (500, 400)])]).is_empty()
 }
@@ -160,9 +173,18 @@ fn is_by_join(legs: [Leg], all_joins: [Join], end: Spot, onto: Spot) -> Bool {
   )
 }
 
+fn is_junction(all_joins: [Join], over: Spot, under: Spot) -> Bool {
+  all_joins.any(one => all_joins.any(other => {
+    one.end == other.end and is_within_22(one.onto, over) and is_within_22(other.onto, under)
+  }))
+}
+
+fn is_within_22(a: Spot, b: Spot) -> Bool {
+  a.stroke == b.stroke and (a.along - b.along).abs() <= 22
+}
+
 fn is_by(legs: [Leg], a: Spot, b: Spot) -> Bool {
-  (a.stroke == b.stroke and (a.along - b.along).abs() <= 22)
-    or legs.any(leg => leg.has(a) and leg.has(b))
+  is_within_22(a, b) or legs.any(leg => leg.has(a) and leg.has(b))
 }
 
 fn Leg.has(self, spot: Spot) -> Bool {
@@ -174,8 +196,9 @@ fn expect_bridges_at_meetings(drawing: Drawing) {
   legs = legs_of(drawing)
   for ways in expected {
     expect ways.any(((over, under)) => {
-      is_joined =
-        is_by_join(legs, all_joins, over, under) or is_by_join(legs, all_joins, under, over)
+      is_joined = is_by_join(legs, all_joins, over, under)
+        or is_by_join(legs, all_joins, under, over)
+        or is_junction(all_joins, over, under)
       count = bridges.count(bridge => bridge.over == over and bridge.under == under)
       count == if is_joined { 0 } else { 1 }
     })

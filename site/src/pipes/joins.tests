@@ -50,6 +50,14 @@ test "an end that's on two pipes joins both" {
   expect found == [join(on(2, 142), 0, 100), join(on(2, 142), 1, 100)]
 }
 
+test "a stroke has to get 15 away from an end before it makes another pass" {
+  for (corner, joined) in [(214, [100]), (215, [100, 130])] {
+    spike = stroke([(400, 100), (400, corner), (400, 100)])
+    found = find(drawing_of([spike, stroke([(300, 200), (400, 200)])]))
+    expect found.filter(made => made.end == on(1, 100)).map(made => made.onto.along) == joined
+  }
+}
+
 // A plain model, which shares no measuring with the code. It has a point for each position.
 fn beads(corners: [Point]) -> List<Point> {
   var found = List<Point>(), start = 0.0
@@ -67,7 +75,11 @@ fn beads(corners: [Point]) -> List<Point> {
   found + [corners[corners.size - 1]]
 }
 
-test "an end joins each stroke that's within 15 of it, at the nearest place" (seed: u32) {
+fn is_unbroken(gaps: [F64], one: Int, other: Int, reach: F64) -> Bool {
+  gaps[min(one, other)..max(one, other) + 1].all(gap => gap < reach)
+}
+
+test "an end joins each pass that's within 15 of it once, at the nearest place" (seed: u32) {
   drawing = scribbled(seed)
   found = find(drawing)
   pipes = drawing.strokes.map(pipe => beads(pipe.line.corners))
@@ -84,12 +96,19 @@ test "an end joins each stroke that's within 15 of it, at the nearest place" (se
         if is_neck { F64.infinity() } else { (pipe[along].x - tip.x).hypot(pipe[along].y - tip.y) }
       })
 
-      // The true nearest point is between two beads, so it may be up to half a unit nearer.
-      least = gaps.min() else panic("a pipe has beads")
-      match found.filter(made => made.end == end and made.onto.stroke == number)[..] {
-        [] => { expect least > 14.999 }
-        [made] => { expect least < 15.5 and gaps[made.onto.along] < least + 1.0 }
-        else => panic("an end joins a stroke only once")
+      joined = found
+        .filter(made => made.end == end and made.onto.stroke == number)
+        .map(made => made.onto.along)
+
+      // Between two beads, a pipe may be up to half a unit nearer or further than they are.
+      for along, gap in gaps {
+        if gap > 14.999 { continue }
+        expect joined.any(made => is_unbroken(gaps, along, made, 15.5) and gaps[made] < gap + 1.0)
+      }
+
+      for index, made in joined {
+        expect gaps[made] < 15.5
+        expect not joined[..index].any(other => is_unbroken(gaps, other, made, 14.5))
       }
     }
   }
