@@ -41,7 +41,7 @@ The claims for all three are on `Fountain` (pipes/fountain.stet), which has the 
 - Only tested: that the spray then sinks and sheds no drops, that a tap turns the right valve, and that a join is measured to be on the right side of one.
 
 **A stroke ending on a pipe joins it, while one passing across it gets a bridge.**
-- Proved: there's a join for each end that's found to be on a pipe, even its own, and a route has no other way from one stroke to another. There's a bridge at each crossing that's found, unless an end has joined there, and there are no other bridges.
+- Proved: there's a join for each pass that an end is found to be on, even one of its own stroke, and a route has no other way from one stroke to another. There's a bridge at each crossing that's found, unless one pipe has joined the other there or one end has joined both, and there are no other bridges.
 - Only tested: the measuring that those proofs take as given. That's a stroke's length, whether and where an end is on a pipe, where two pipes cross, and whether a crossing is at a join. It's compared with plain models on generated drawings, which also test that no crossing gets two bridges. It's also only tested that straightening a line leaves its ends on the pipes that they were drawn on.
 
 It's also proved that an edit is refused just when the wall has no room for it, and then changes nothing. The sizes of those limits are only tested, and so is what each edit does.
@@ -55,8 +55,9 @@ Everything else between the pointer and the screen is only tested: straightening
 - An end is on a pipe if it's within 15 units of its middle line, on a wall that's 1,200 wide. An end that's drawn a little further off is pulled onto the pipe, and a green ring shows that it will join. One that's drawn on a pipe stays on it, or on the nearest if it's on several, unless it's on the hydrant.
 - The shortest pipe is 24 units long.
 - It doesn't matter which stroke came first, so a pipe that's drawn over a loose end picks it up. A stroke can end on itself. A corner isn't an end, and never joins.
-- An end joins each stroke once, at the nearest place. The 40 units of its own stroke that are just behind it don't count.
+- An end joins every pass of a stroke, at that pass's nearest place. A pass is an unbroken stretch that's within 15 units of the end. The 40 units of its own stroke that are just behind it don't count.
 - An end that pokes through a pipe and joins it gets no bridge, if along each pipe the crossing is within 22 units of the join, or on the same straight part. A corner that touches a pipe does get one.
+- Where one end joins both pipes within 22 units of their crossing, along each, that's a junction, and has no bridge. The hydrant's outlet counts as an end.
 - One spot takes one valve. If a saved drawing has two there, they turn as one, and two pricks make one jet.
 - Loose ends are capped, so water only leaves by a jet.
 - A pipe loses pressure in proportion to its flow and length, and to the inverse fourth power of its width. Climbing loses some too. A jet's rate goes by the square root of the pressure that's left, and its height by the pressure itself, scaled to fit the wall.

@@ -2,7 +2,7 @@
 // see, since the water already has no way from one to the other (plumbing.stet).
 import math { pi }
 import ./drawing { Drawing, Spot }
-import ./joins { Join, touch }
+import ./joins { Join }
 import ./point { Point }
 import ./polyline { Segment }
 
@@ -10,6 +10,9 @@ import ./polyline { Segment }
 const half_span = 30
 
 const rise = 17.0
+
+// A join that's no further than this along a pipe from a crossing is at that crossing.
+const junction_reach = 22
 
 // `side` is the direction that the upper pipe bulges in.
 pub data Bridge { over: Spot, under: Spot, side: Point }
@@ -23,7 +26,7 @@ pub spec fn has_bridge(bridges: [Bridge], crossing: Crossing) -> Bool {
   }
 }
 
-// Two strokes meet, and it isn't because one of them has joined the other there.
+// Two strokes meet, and neither has joined the other there, nor has an end joined them both.
 pub spec fn passes_across(drawing: Drawing, all_joins: [Join], crossing: Crossing) -> Bool {
   Crossing { over, under } = crossing
   under.stroke <= over.stroke < drawing.strokes.size and {
@@ -31,6 +34,11 @@ pub spec fn passes_across(drawing: Drawing, all_joins: [Join], crossing: Crossin
     bottoms = drawing.strokes[under.stroke].line.segments()
     meet_at(tops, bottoms, crossing)
       and not all_joins.any(join => is_at(join, tops, over, bottoms, under))
+      and not any one in all_joins {
+        any other in all_joins {
+          one.end == other.end and are_near(one.onto, over) and are_near(other.onto, under)
+        }
+      }
   }
 }
 
@@ -51,6 +59,8 @@ pub fn find(drawing: Drawing, all_joins: [Join]) -> List<Bridge> {
   }
 
   lines = drawing.strokes.map(stroke => stroke.line.segments())
+  joins_onto =
+    List.filled_by(lines.size, number => all_joins.filter(join => join.onto.stroke == number))
   var bridges = List<Bridge>()
   for upper in 0..lines.size {
     invariant every crossing: Crossing {
@@ -67,9 +77,10 @@ pub fn find(drawing: Drawing, all_joins: [Join]) -> List<Bridge> {
       }
 
       bridges.append(between(lines, upper, lower).filter(bridge => {
-        not own_joins.any(
-          join => is_at(join, lines[upper], bridge.over, lines[lower], bridge.under)
-        )
+        not joins_both(joins_onto[upper], joins_onto[lower], bridge.over, bridge.under)
+          and not own_joins.any(
+            join => is_at(join, lines[upper], bridge.over, lines[lower], bridge.under)
+          )
       }))
     }
   }
@@ -143,12 +154,24 @@ fn is_at(join: Join, tops: [Segment], over: Spot, bottoms: [Segment], under: Spo
     or (are_close(bottoms, end, under) and are_close(tops, join.onto, over))
 }
 
+// One end has joined both pipes by their crossing.
+fn joins_both(top_joins: [Join], bottom_joins: [Join], over: Spot, under: Spot) -> Bool {
+  top_joins.any(top => {
+    are_near(top.onto, over)
+      and bottom_joins.any(bottom => are_near(bottom.onto, under) and bottom.end == top.end)
+  })
+}
+
+fn are_near(a: Spot, b: Spot) -> Bool {
+  a.stroke == b.stroke and (a.along - b.along).abs() <= junction_reach
+}
+
 // Straight pipes can't part between a crossing and a join, however far apart a shallow angle puts
 // those. Round a corner they can, so only a little way counts.
 fn are_close(segments: [Segment], a: Spot, b: Spot) -> Bool {
   if a.stroke != b.stroke { return false }
   (low, high) = (F64(min(a.along, b.along)), F64(max(a.along, b.along)))
-  high - low <= 1.5 * touch
+  are_near(a, b)
     or segments.any(
       segment => segment.start - 1.0 < low and high < segment.start + segment.length() + 1.0
     )

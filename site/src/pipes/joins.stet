@@ -20,28 +20,31 @@ pub spec fn is_end(drawing: Drawing, place: Place) -> Bool {
   }
 }
 
-// Where an end touches the stroke with this number, if it does.
-pub fn landing(drawing: Drawing, end: Place, number: Size) -> Int? {
+// Where an end touches the stroke with this number, which is once on each pass that it makes.
+pub fn landings(drawing: Drawing, end: Place, number: Size) -> List<Int> {
   // An end lands on the pipe and not past it, and never on its own neck.
-  claim if is_end(drawing, end) and result is some(along) {
-    drawing.strokes[number].line.has(along)
-      and if end is :pipe(spot) and spot.stroke == number { (along - spot.along).abs() >= neck }
+  claim if is_end(drawing, end) {
+    every along in result {
+      drawing.strokes[number].line.has(along)
+        and if end is :pipe(spot) and spot.stroke == number { (along - spot.along).abs() >= neck }
+    }
   }
 
   line = drawing.strokes[number].line
   point = drawing.point_of(end)
-  match end {
-    :pipe(spot) if spot.stroke == number and spot.along == 0 =>
-      line.nearest(point, touch, low: neck)
-    :pipe(spot) if spot.stroke == number => line.nearest(point, touch, high: spot.along - neck)
-    else => line.nearest(point, touch)
+  passes = match end {
+    :pipe(spot) if spot.stroke == number and spot.along == 0 => line.passes(point, touch, low: neck)
+    :pipe(spot) if spot.stroke == number => line.passes(point, touch, high: spot.along - neck)
+    else => line.passes(point, touch)
   }
+
+  passes.map(pass => pass.along)
 }
 
 pub spec fn ends_on(drawing: Drawing, end: Place, onto: Spot) -> Bool {
   is_end(drawing, end)
     and onto.stroke < drawing.strokes.size
-    and landing(drawing, end, onto.stroke) == onto.along
+    and landings(drawing, end, onto.stroke).has(onto.along)
 }
 
 pub spec fn are_joins_of(drawing: Drawing, all_joins: [Join]) -> Bool {
@@ -82,8 +85,8 @@ fn joins_of(drawing: Drawing, end: Place) -> List<Join> {
         == (join.end == end and join.onto.stroke < stroke and ends_on(drawing, end, join.onto))
     }
 
-    along = landing(drawing, end, stroke) else continue
-    joins.push(Join { end, onto: Spot { stroke, along } })
+    joins.append(landings(drawing, end, stroke)
+      .map(along => Join { end, onto: Spot { stroke, along } }))
   }
 
   joins

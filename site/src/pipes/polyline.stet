@@ -65,23 +65,45 @@ pub fn Polyline.points(self) -> List<Point> {
 pub fn Polyline.nearest(self, point: Point, reach: F64, low: Int = 0, high: Int? = none) -> Int? {
   claim if result is some(along) { low <= along <= (high else @length()) }
 
-  last = high else @length()
-  if last < low { return none }
+  (try @passes(point, reach, low: low, high: high).min_by(pass => pass.distance)).along
+}
 
-  var best: Int? = none, best_distance = reach
+// An unbroken stretch of a line that's within reach of a point, by where it comes closest.
+pub data Pass { along: Int, distance: F64 }
+
+// Each pass that the line makes between `low` and `high` along it, in order.
+pub fn Polyline.passes(
+  self,
+  point: Point,
+  reach: F64,
+  low: Int = 0,
+  high: Int? = none,
+) -> List<Pass> {
+  claim every pass in result { low <= pass.along <= (high else @length()) }
+
+  last = high else @length()
+  if last < low { return [] }
+
+  var found = List<Pass>()
   segments = @segments()
   finish = segments.sum(segment => segment.length())
   for segment in segments {
     along = segment.project(point).clamp(F64(low), F64(last))
     if not segment.start <= along <= segment.start + segment.length() { continue }
     distance = segment.point_at(along).distance_to(point)
-    if distance < best_distance {
-      // The last position is at the last corner, so it may be less than a unit from the one before.
-      (before, after) = (along.floor(), along.ceil())
-      whole = if along - before < min(after, finish) - along { before } else { after }
-      (best, best_distance) = (whole.to_int_clamped(low, last), distance)
+    if distance >= reach { continue }
+
+    // A straight part can't leave and come back, so only a corner that's out of reach ends a pass.
+    if found.last() is some(so_far) and segment.from.distance_to(point) < reach {
+      if so_far.distance <= distance { continue }
+      _ = found.pop()
     }
+
+    // The last position is at the last corner, so it may be less than a unit from the one before.
+    (before, after) = (along.floor(), along.ceil())
+    whole = if along - before < min(after, finish) - along { before } else { after }
+    found.push(Pass { along: whole.to_int_clamped(low, last), distance })
   }
 
-  best
+  found
 }

@@ -50,7 +50,7 @@ pub fn joined_ends(take drawing: Drawing, line: Polyline) -> List<Point> {
     point = line.point_at(along)
     var is_joined = point.distance_to(wall.outlet) < joins.touch
     for other in 0..=number {
-      if joins.landing(drawing, :pipe(Spot { stroke: number, along }), other) is not none {
+      if not joins.landings(drawing, :pipe(Spot { stroke: number, along }), other).is_empty() {
         is_joined = true
       }
     }
