@@ -96,9 +96,11 @@ pub fn plumb(drawing: Drawing) -> Plumbing {
   claim is_plumbed(drawing, result)
 
   pieces = pieces_of(drawing)
-  var places: List<Place> = [:main], links = List<Link>()
+  var places: List<Place> = [:main], numbers = Map<Place, Size>(), links = List<Link>()
+  numbers[:main] = hydrant
   for at, piece in pieces {
     invariant places.get(hydrant) == :main and are_distinct(places) and links.size == at
+    invariant is_index_of(numbers, places)
     invariant every place in places {
       if place is :pipe(spot) { is_stop(drawing, spot.stroke, spot.along) }
     }
@@ -107,8 +109,8 @@ pub fn plumb(drawing: Drawing) -> Plumbing {
 
     prove pieces.has(piece) and belongs(drawing, piece)
     prove piece.is_open(drawing) == lets_water_by(drawing, piece)
-    from = number_of(edit places, piece.ends().0)
-    to = number_of(edit places, piece.ends().1)
+    from = number_of(edit places, edit numbers, piece.ends().0)
+    to = number_of(edit places, edit numbers, piece.ends().1)
     links.push(Link {
       from,
       to,
@@ -121,8 +123,14 @@ pub fn plumb(drawing: Drawing) -> Plumbing {
   Plumbing { places, pieces, network: Network { joints, links } }
 }
 
-fn number_of(edit places: List<Place>, place: Place) -> Size {
-  if places.find(place) is some(number) { return number }
+spec fn is_index_of(numbers: Map<Place, Size>, places: [Place]) -> Bool {
+  (every place, number in numbers { places.get(number) == place })
+    and every place in places { numbers.has(place) }
+}
+
+fn number_of(edit places: List<Place>, edit numbers: Map<Place, Size>, place: Place) -> Size {
+  if numbers.get(place) is some(number) { return number }
+  numbers[place] = places.size
   places.push(place)
   places.size - 1
 }
