@@ -2,6 +2,7 @@
 import json
 import test_tabs { BrowserTab, TestColor, css, open_blank_tab, wait }
 import ./pipes/drawing { Drawing }
+import ./pipes/point { Point }
 
 // The water is held still, so that a test can read where a jet goes.
 pub fn open_wall() -> BrowserTab {
@@ -40,6 +41,10 @@ pub fn begin_drag(tab: BrowserTab, path: [(Int, Int)]) {
 pub fn drag(tab: BrowserTab, path: [(Int, Int)]) {
   begin_drag(tab, path)
   tab.pointer_up()
+}
+
+pub fn whole(place: Point) -> (Int, Int) {
+  (place.x.round().to_int_clamped(), place.y.round().to_int_clamped())
 }
 
 pub fn tap(tab: BrowserTab, x: Int, y: Int) { drag(tab, [(x, y)]) }
