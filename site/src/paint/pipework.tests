@@ -1,6 +1,11 @@
+import json
+import math { tau }
+import random { Rng }
 import test_tabs { BrowserTab }
 import ../hands { drag, is_arch, open_empty_wall, saved, whole }
-import ../pipes/shapes { circle }
+import ../pipes/drawing { Bore, Stroke }
+import ../pipes/point { heading }
+import ../pipes/shapes { circle, drawing_of, stroke }
 
 with test_tabs
 
@@ -35,4 +40,50 @@ test "a corner that touches a pipe gets a whole arch, and doesn't join it" {
   expect fountain.bridges.size == 1 and fountain.joins.is_empty()
   expect_whole_arches(tab, fountain)
   expect is_arch(tab, 317, 400)
+}
+
+// The lower pipe has an elbow and a tee or a cap close by, and the upper one bends as it crosses.
+fn busy_crossing(edit dice: Rng, middle: Point) -> List<Stroke> {
+  way = tau * dice.float()
+  corner = middle + heading(way) * (24.0 * dice.float())
+  end = corner + heading(way + dice.float() - 0.5) * (24.0 + 40.0 * dice.float())
+  lower: List<Point> = [middle - heading(way) * 70.0, corner, end]
+  foot = middle - heading(way) * (24.0 + 6.0 * dice.float())
+  branch: List<Point> = [foot, foot + heading(way + 2.0) * 60.0]
+  upper: List<Point> = [
+    middle + heading(way - 1.6) * 80.0,
+    middle,
+    middle + heading(way + 1.2) * 80.0,
+  ]
+  [lower, branch, upper].map(corners => Stroke {
+    ..stroke(corners.map(whole)),
+    bore: Bore.all[dice.below(3)],
+  })
+}
+
+test "no elbow, tee or cap breaks an arch, however the pipes lie" {
+  set_time_limit(120s)
+  var dice = random.new(1), strokes = List<Stroke>()
+  for cell in 0..15 {
+    middle = at(280.0 + 200.0 * F64(cell % 5), 130.0 + 200.0 * F64(cell / 5))
+    strokes.append(busy_crossing(edit dice, middle))
+  }
+
+  tab = open_empty_wall()
+  tab.store(:local, "drawing", json.encode(drawing_of(strokes)))
+  fountain = Fountain(drawing_of(strokes))
+  expect fountain.bridges.size >= 15
+  expect_whole_arches(tab, fountain)
+}
+
+test "a pipe that hops two close pipes has no flange in the middle of its arch" {
+  set_time_limit(120s)
+  tab = open_empty_wall()
+  for x in [500, 540] { drag(tab, [(x, 200), (x, 400)]) }
+  drag(tab, [(400, 300), (700, 300)])
+  fountain = Fountain(saved(tab))
+  for along in 80..160 {
+    (x, y) = whole(fountain.point_of(Spot { stroke: 2, along }))
+    expect is_arch(tab, x, y)
+  }
 }

@@ -1,6 +1,8 @@
 import math { pi }
 import random
 import ./drawing { Bore, Hole, Place, Prick, Stroke, Valve }
+import ./point { at, heading }
+import ./polyline { Polyline }
 import ./scribbles { scribbled }
 import ./shapes { Doodle, doodled, drawing_of, on, stroke }
 
@@ -63,6 +65,37 @@ test "a spot is lifted by each bridge that it's on, even one over its own stroke
       spot = Spot { stroke: number, along }
       expect fountain.point_of(spot) == pipe.line.point_at(along) + lift_at(fountain.bridges, spot)
     }
+  }
+}
+
+type Degrees = Int where -175 <= it <= 175
+type Poke = Int where 0 <= it <= 40
+
+test "an arch flows on round a corner, without stalling or doubling back" (
+  way: Degrees,
+  turn: Degrees,
+  poke: Poke,
+) {
+  // The upper pipe crosses the lower one square on, and turns this far past it.
+  (middle, ahead) = (at(600.0, 300.0), F64(way).to_radians())
+  corner = middle + heading(ahead) * F64(poke)
+  lower: List<Point> = [
+    middle - heading(ahead + pi / 2.0) * 150.0,
+    middle + heading(ahead + pi / 2.0) * 150.0,
+  ]
+  upper: List<Point> = [
+    middle - heading(ahead) * 150.0,
+    corner,
+    corner + heading(ahead + F64(turn).to_radians()) * 150.0,
+  ]
+  fountain =
+    Fountain(drawing_of([lower, upper].map(corners => Stroke { line: Polyline { corners } })))
+  line = fountain.drawing.strokes[1].line
+  for along in 0..line.length() - 1 {
+    if (along - (150 + poke)).abs() <= 1 { continue }
+    here = fountain.point_of(Spot { stroke: 1, along })
+    next = fountain.point_of(Spot { stroke: 1, along: along + 1 })
+    expect (next - here).dot(line.segment_at(along).direction()) > 0.3
   }
 }
 
