@@ -58,6 +58,7 @@ Everything else between the pointer and the screen is only tested: straightening
 - An end joins every pass of a stroke, at that pass's nearest place. A pass is an unbroken stretch that's within 15 units of the end. The 40 units of its own stroke that are just behind it don't count.
 - An end that pokes through a pipe and joins it gets no bridge, if along each pipe the crossing is within 22 units of the join, or on the same straight part. A corner that touches a pipe does get one.
 - Where one end joins both pipes within 22 units of their crossing, along each, that's a junction, and has no bridge. The hydrant's outlet counts as an end.
+- A bridge is one unbroken arch, which bulges upward, or round the outside of a bend. It has no elbow, and the only brass that's painted over it is a tee or a cap on its own pipe. Bridges that overlap share an arch.
 - One spot takes one valve. If a saved drawing has two there, they turn as one, and two pricks make one jet.
 - Loose ends are capped, so water only leaves by a jet.
 - A pipe loses pressure in proportion to its flow and length, and to the inverse fourth power of its width. Climbing loses some too. A jet's rate goes by the square root of the pressure that's left, and its height by the pressure itself, scaled to fit the wall.
@@ -70,7 +71,7 @@ Everything else between the pointer and the screen is only tested: straightening
 | In site/src | What it has |
 |-|-|
 | water/ | The network, the routes to the hydrant, and the flow, with the first two rules' claims for any network |
-| pipes/ | Strokes, joins, bridges, edits and lettering, with all three rules' claims for any drawing |
+| pipes/ | Strokes, joins, bridges and their arches, edits and lettering, with all three rules' claims for any drawing |
 | water/proofs/, pipes/proofs/ | The lemmas that carry the network's claims over to the drawing |
 | motion/ | Drops in the air, and the flowers' growth |
 | paint/ | The canvas's painters |

@@ -1,6 +1,6 @@
 // The pipes and their fittings, which only change when the drawing does.
 import browser
-import ../pipes/bridges { Arch }
+import ../pipes/arches { Arch }
 import ../pipes/drawing { Spot }
 import ../pipes/fountain { Fountain }
 import ../pipes/hardware { Sleeve }
@@ -61,9 +61,19 @@ fn tube(pen: Pen, points: [Point], radius: F64, metal: Metal) {
   line(pen, points.map(point => point - at(0.6, 0.66) * radius), 0.28 * radius, metal.shine)
 }
 
+// An arch goes over all the brass but its own pipe's caps and tees.
 pub fn paint_fittings(pen: Pen, fountain: Fountain) {
-  for arch in bridges.arches(fountain.bridges) { paint_arch(pen, fountain, arch) }
-  paint_sleeves(pen, hardware.fittings(fountain).flat_map(fitting => copy fitting.sleeves))
+  var layers = List.filled(fountain.arches.size + 1, List<Sleeve>())
+  for fitting in hardware.fittings(fountain) {
+    below = fountain.arches.find_last_where(arch => arch.has(fitting.spot))
+    layers[below.map(number => number + 1) else 0].extend(fitting.sleeves)
+  }
+
+  paint_sleeves(pen, layers[0])
+  for number, arch in fountain.arches {
+    paint_arch(pen, fountain, arch)
+    paint_sleeves(pen, layers[number + 1])
+  }
 }
 
 fn paint_arch(pen: Pen, fountain: Fountain, arch: Arch) {

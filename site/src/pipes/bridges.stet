@@ -1,34 +1,18 @@
 // Where one pipe passes across another, the later one hops over it. A bridge is only something to
 // see, since the water already has no way from one to the other (plumbing.stet).
-import math { pi }
 import ./drawing { Drawing, Spot }
 import ./joins { Join }
 import ./point { Point }
 import ./polyline { Segment }
 
-// A hop starts and ends this far from its middle.
-const half_span = 30
-
-const rise = 17.0
-
 // A join that's no further than this along a pipe from a crossing is at that crossing.
 const junction_reach = 22
 
-// `side` is the direction that the upper pipe bulges in.
-pub data Bridge { over: Spot, under: Spot, side: Point }
-
-// Where a bridge is, which the claims can range over.
-pub data Crossing { over: Spot, under: Spot }
-
-pub spec fn has_bridge(bridges: [Bridge], crossing: Crossing) -> Bool {
-  any bridge in bridges {
-    bridge.over == crossing.over and bridge.under == crossing.under
-  }
-}
+pub data Bridge { over: Spot, under: Spot }
 
 // Two strokes meet, and neither has joined the other there, nor has an end joined them both.
-pub spec fn passes_across(drawing: Drawing, all_joins: [Join], crossing: Crossing) -> Bool {
-  Crossing { over, under } = crossing
+pub spec fn passes_across(drawing: Drawing, all_joins: [Join], crossing: Bridge) -> Bool {
+  Bridge { over, under } = crossing
   under.stroke <= over.stroke < drawing.strokes.size and {
     tops = drawing.strokes[over.stroke].line.segments()
     bottoms = drawing.strokes[under.stroke].line.segments()
@@ -43,8 +27,8 @@ pub spec fn passes_across(drawing: Drawing, all_joins: [Join], crossing: Crossin
 }
 
 // Within one stroke, a segment can only cross those before the one that it follows.
-spec fn meet_at(tops: [Segment], bottoms: [Segment], crossing: Crossing) -> Bool {
-  Crossing { over, under } = crossing
+spec fn meet_at(tops: [Segment], bottoms: [Segment], crossing: Bridge) -> Bool {
+  Bridge { over, under } = crossing
   over != under and any index, top in tops {
     any other, bottom in bottoms {
       (over.stroke != under.stroke or other + 1 < index)
@@ -54,8 +38,8 @@ spec fn meet_at(tops: [Segment], bottoms: [Segment], crossing: Crossing) -> Bool
 }
 
 pub fn find(drawing: Drawing, all_joins: [Join]) -> List<Bridge> {
-  claim every crossing: Crossing {
-    has_bridge(result, crossing) == passes_across(drawing, all_joins, crossing)
+  claim every crossing: Bridge {
+    result.has(crossing) == passes_across(drawing, all_joins, crossing)
   }
 
   lines = drawing.strokes.map(stroke => stroke.line.segments())
@@ -63,25 +47,38 @@ pub fn find(drawing: Drawing, all_joins: [Join]) -> List<Bridge> {
     List.filled_by(lines.size, number => all_joins.filter(join => join.onto.stroke == number))
   var bridges = List<Bridge>()
   for upper in 0..lines.size {
-    invariant every crossing: Crossing {
-      has_bridge(bridges, crossing)
+    invariant every crossing: Bridge {
+      bridges.has(crossing)
         == (crossing.over.stroke < upper and passes_across(drawing, all_joins, crossing))
     }
 
     own_joins = all_joins.filter(join => is_on(join, upper))
     for lower in 0..upper + 1 {
-      invariant every crossing: Crossing {
+      invariant every crossing: Bridge {
         is_done = crossing.over.stroke < upper
           or (crossing.over.stroke == upper and crossing.under.stroke < lower)
-        has_bridge(bridges, crossing) == (is_done and passes_across(drawing, all_joins, crossing))
+        bridges.has(crossing) == (is_done and passes_across(drawing, all_joins, crossing))
       }
 
-      bridges.append(between(lines, upper, lower).filter(bridge => {
-        not joins_both(joins_onto[upper], joins_onto[lower], bridge.over, bridge.under)
-          and not own_joins.any(
-            join => is_at(join, lines[upper], bridge.over, lines[lower], bridge.under)
-          )
-      }))
+      spec earlier = bridges
+      found = between(lines, upper, lower)
+      for at, bridge in found {
+        invariant every crossing: Bridge {
+          bridges.has(crossing)
+            == (earlier.has(crossing)
+              or (found[..at].has(crossing) and passes_across(drawing, all_joins, crossing)))
+        }
+
+        prove found.has(bridge)
+        if joins_both(joins_onto[upper], joins_onto[lower], bridge.over, bridge.under) { continue }
+        if own_joins.any(
+          join => is_at(join, lines[upper], bridge.over, lines[lower], bridge.under)
+        ) {
+          continue
+        }
+
+        bridges.push(bridge)
+      }
     }
   }
 
@@ -90,20 +87,20 @@ pub fn find(drawing: Drawing, all_joins: [Join]) -> List<Bridge> {
 
 fn between(lines: [List<Segment>], upper: Size, lower: Size) -> List<Bridge> {
   require lower <= upper < lines.size
-  claim every crossing: Crossing {
-    has_bridge(result, crossing)
+  claim every crossing: Bridge {
+    result.has(crossing)
       == (crossing.over.stroke == upper
         and crossing.under.stroke == lower
         and meet_at(lines[upper], lines[lower], crossing))
   }
 
-  var found = List<Bridge>(), seen = Set<Crossing>()
+  var found = List<Bridge>(), seen = Set<Bridge>()
   for index, top in lines[upper] {
-    invariant every crossing: Crossing { seen.has(crossing) == has_bridge(found, crossing) }
+    invariant every crossing: Bridge { seen.has(crossing) == found.has(crossing) }
 
     count = if lower == upper { max(index - 1, 0) } else { lines[lower].size }
     for other, bottom in lines[lower][..count] {
-      invariant every crossing: Crossing {
+      invariant every crossing: Bridge {
         seen.has(crossing)
           == (crossing.over.stroke == upper
             and crossing.under.stroke == lower
@@ -121,8 +118,7 @@ fn between(lines: [List<Segment>], upper: Size, lower: Size) -> List<Bridge> {
       if over == under { continue }
 
       // A crossing at a corner is found for the segments on both sides of it.
-      if not seen.add(Crossing { over, under }) { continue }
-      found.push(Bridge { over, under, side: top.direction().upward_normal() })
+      if seen.add(Bridge { over, under }) { found.push(Bridge { over, under }) }
     }
   }
 
@@ -175,47 +171,4 @@ fn are_close(segments: [Segment], a: Spot, b: Spot) -> Bool {
     or segments.any(
       segment => segment.start - 1.0 < low and high < segment.start + segment.length() + 1.0
     )
-}
-
-// How much a hop lifts its pipe at each distance from its middle.
-const hop_shape = List.filled_by(half_span, distance => {
-  (1.0 + (pi * (F64(distance) / F64(half_span)).pow(1.6)).cos()) / 2.0
-})
-
-// How far the bridges move each position on a stroke from its middle line. Hops that overlap share
-// one rise.
-pub fn lifts(bridges: [Bridge], stroke: Size, length: Int) -> List<Point> {
-  var offsets = List.filled(length + 1, Point {}), totals = List.filled(length + 1, 0.0)
-  for bridge in bridges {
-    if bridge.over.stroke != stroke { continue }
-    middle = bridge.over.along
-    for along in max(middle - half_span + 1, 0)..min(middle + half_span, length + 1) {
-      weight = hop_shape[(along - middle).abs()]
-      offsets[along] = offsets[along] + bridge.side * weight
-      totals[along] += weight
-    }
-  }
-
-  List.filled_by(length + 1, along => offsets[along] * (rise / max(totals[along], 1.0)))
-}
-
-// A piece of a stroke that's painted as a bridge. It may reach past the stroke's ends.
-pub data Arch { stroke: Size, from: Int, to: Int }
-
-// A scribble can have tens of thousands of bridges, so those that are close share an arch. Arches
-// stay short, so that where a stroke crosses itself, one is painted over another.
-pub fn arches(bridges: [Bridge]) -> List<Arch> {
-  var found = List<Arch>()
-  for spot in bridges.map(bridge => bridge.over).sorted_by(spot => (spot.stroke, spot.along)) {
-    next = Arch { stroke: spot.stroke, from: spot.along - half_span, to: spot.along + half_span }
-    if found.last() is some(last)
-        and last.stroke == next.stroke
-        and next.from < last.from + half_span {
-      found[found.size - 1].to = next.to
-    } else {
-      found.push(next)
-    }
-  }
-
-  found
 }

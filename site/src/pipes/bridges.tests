@@ -1,5 +1,4 @@
 import ./drawing { Stroke }
-import ./point { at }
 import ./scribbles { scribbled }
 import ./shapes { Doodle, doodled, drawing_of, stroke }
 
@@ -78,33 +77,6 @@ test "the hydrant's outlet makes a crossing a junction, but two separate ends do
 
 test "a repeated corner isn't a crossing" {
   expect hops([stroke([(300, 200), (500, 200), (500, 200), (500, 400)])]).is_empty()
-}
-
-test "a hop moves only its own part of the upper pipe" {
-  bridges = bridges_of(drawing_of([stroke([(350, 400), (350, 100)]), bar]))
-  expect lifts(bridges, 1, 200)[50] == at(0.0, -17.0)
-  expect lifts(bridges, 1, 200)[80].length() == 0.0
-  expect lifts(bridges, 0, 300)[50].length() == 0.0
-}
-
-test "every hop is under a short arch, every arch has a hop at each end, and they aren't crowded" (
-  seed: u32,
-) {
-  bridges = bridges_of(scribbled(seed))
-  found = arches(bridges)
-  for bridge in bridges {
-    Spot { stroke: number, along } = bridge.over
-    expect found.any(arch => arch.stroke == number and arch.from + 30 <= along <= arch.to - 30)
-  }
-
-  for index, arch in found {
-    expect arch.to - arch.from < 90
-    for along in [arch.from + 30, arch.to - 30] {
-      expect bridges.any(bridge => bridge.over == Spot { stroke: arch.stroke, along })
-    }
-
-    expect found[..index].all(other => other.stroke < arch.stroke or other.from + 30 <= arch.from)
-  }
 }
 
 test "a bridge is on both of its pipes" (doodles: [Doodle]) {

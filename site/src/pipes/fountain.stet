@@ -1,6 +1,7 @@
 // A drawing with its water worked out. Everything that the page shows is read from this.
 import ../water/network { hydrant_head }
-import ./bridges { Bridge, Crossing, has_bridge, passes_across }
+import ./arches { Arch }
+import ./bridges { Bridge, passes_across }
 import ./drawing { Drawing, Place, Spot }
 import ./gauges { Gauges, Jet, Run, are_jets_of, are_runs_of }
 import ./joins { Join, are_joins_of, splits_no_join }
@@ -11,6 +12,7 @@ pub type Fountain {
   pub readonly drawing: Drawing,
   pub readonly joins: List<Join>,
   pub readonly bridges: List<Bridge>,
+  pub readonly arches: List<Arch>,
   pub readonly jets: List<Jet>,
   pub readonly runs: List<Run>,
   pub readonly supplied: Int,
@@ -20,8 +22,8 @@ pub type Fountain {
 }
   // A stroke ending on a pipe joins it, while one passing across it gets a bridge.
   claim are_joins_of(@drawing, @joins)
-  claim every crossing: Crossing {
-    has_bridge(@bridges, crossing) == passes_across(@drawing, @joins, crossing)
+  claim every crossing: Bridge {
+    @bridges.has(crossing) == passes_across(@drawing, @joins, crossing)
   }
   // No jet and no part of a pipe is left out, or shown twice.
   claim are_jets_of(@drawing, @jets) and are_runs_of(@drawing, @runs)
@@ -58,6 +60,7 @@ pub fn Fountain.new(take drawing: Drawing) -> Fountain {
   Fountain {
     joins: made,
     points: List.filled_by(drawing.strokes.size, number => lifted(drawing, hops, number)),
+    arches: arches.find(hops),
     bridges: hops,
     drawing,
     jets: water.jets(),
@@ -70,9 +73,7 @@ pub fn Fountain.new(take drawing: Drawing) -> Fountain {
 fn lifted(drawing: Drawing, hops: [Bridge], number: Size) -> List<Point> {
   line = drawing.strokes[number].line
   var points = line.points()
-  for along, lift in bridges.lifts(hops, number, line.length()) {
-    points[along] = points[along] + lift
-  }
+  for along, lift in arches.lifts(hops, number, line) { points[along] = points[along] + lift }
 
   points
 }

@@ -1,5 +1,5 @@
 // The brass that the page adds to a drawing: elbows at its corners, tees at its joins, and caps on
-// its loose ends.
+// its loose ends. An arch bends by itself, so it needs no elbow.
 import ./drawing { Spot }
 import ./fountain { Fountain }
 import ./joins { Join }
@@ -12,7 +12,7 @@ pub data Sleeve { from: Point, to: Point, radius: F64, has_flange: Bool = true }
 
 // A tee is made of a piece on each pipe that meets there, and a spacer if there's a gap between.
 pub type Kind = elbow | cap | tee | spacer
-pub data Fitting { kind: Kind, middle: Point, sleeves: List<Sleeve> }
+pub data Fitting { kind: Kind, spot: Spot, middle: Point, sleeves: List<Sleeve> }
 
 pub fn fittings(fountain: Fountain) -> List<Fitting> {
   joined = joined_spots(fountain.joins)
@@ -20,7 +20,8 @@ pub fn fittings(fountain: Fountain) -> List<Fitting> {
   for number, stroke in fountain.drawing.strokes {
     segments = stroke.line.segments()
     for index in 1..segments.size {
-      found.push(elbow(fountain, number, segments[index - 1], segments[index]))
+      bend = elbow(fountain, number, segments[index - 1], segments[index])
+      if not fountain.arches.any(arch => arch.has(bend.spot)) { found.push(bend) }
     }
 
     for along in [0, stroke.line.length()] {
@@ -70,16 +71,22 @@ fn sleeved(fountain: Fountain, kind: Kind, spot: Spot, length: F64) -> Fitting {
       radius: radius_at(fountain, spot),
     })
 
-  Fitting { kind, middle, sleeves }
+  Fitting { kind, spot, middle, sleeves }
 }
 
 fn spacer(fountain: Fountain, join: Join) -> Fitting? {
   to = fountain.point_of(join.onto)
-  (from, radius) = match join.end {
-    :pipe(end) => (fountain.point_of(end), radius_at(fountain, end))
-    else => (wall.outlet, radius_at(fountain, join.onto))
+  (spot, from) = match join.end {
+    :pipe(end) => (end, fountain.point_of(end))
+    else => (join.onto, wall.outlet)
   }
 
   if from.distance_to(to) < 2.0 { return none }
-  Fitting { kind: :spacer, middle: from, sleeves: [Sleeve { from, to, radius, has_flange: false }] }
+  radius = radius_at(fountain, spot)
+  Fitting {
+    kind: :spacer,
+    spot,
+    middle: from,
+    sleeves: [Sleeve { from, to, radius, has_flange: false }],
+  }
 }

@@ -15,12 +15,19 @@ test "corners get elbows, joins get tees, and only loose ends get caps" {
   ]
 }
 
-test "every corner has an elbow, and every end has either a tee or a cap" (seed: u32) {
+test "every corner that isn't on an arch has an elbow, and every end has either a tee or a cap" (
+  seed: u32,
+) {
   fountain = Fountain(scribbled(seed))
   joined = Set.of(fountain.joins.flat_map(join => [join.end, :pipe(join.onto)]))
   var corners = 0, loose = List<Point>()
   for number, pipe in fountain.drawing.strokes {
-    corners += pipe.line.corners.size - 2
+    corners += pipe.line.segments()[1..].count(segment => {
+      fountain.bridges.all(hop => {
+        hop.over.stroke != number or (F64(hop.over.along) - segment.start.round()).abs() > 30.0
+      })
+    })
+
     for along in [0, pipe.line.length()] {
       end = Spot { stroke: number, along }
       if not joined.has(:pipe(end)) { loose.push(fountain.point_of(end)) }

@@ -7,6 +7,7 @@ import ./polyline { Polyline }
 pub fn points(corners: [(Int, Int)]) -> List<Point> { corners.map(((x, y)) => at(F64(x), F64(y))) }
 pub fn line(corners: [(Int, Int)]) -> Polyline { Polyline { corners: points(corners) } }
 pub fn stroke(corners: [(Int, Int)]) -> Stroke { Stroke { line: line(corners) } }
+
 pub fn circle(middle: Point, radius: F64, start: F64 = 0.0) -> List<Point> {
   List.filled_by(49, step => middle + heading(start + tau * F64(step) / 48.0) * radius)
 }
