@@ -65,6 +65,20 @@ test "a line that ends where a stroke crosses itself joins both passes, and the 
   expect not is_arch(tab, 600, 383) and not is_arch(tab, 617, 387)
 }
 
+test "a tap on an arch rubs out the top pipe, and one in its hollow the pipe below" {
+  tab = open_empty_wall()
+  drag(tab, [(300, 300), (700, 300)])
+  drag(tab, [(500, 150), (500, 450)])
+  [level, upright] = saved(tab).strokes else panic("two pipes were drawn")
+  expect is_arch(tab, 514, 300)
+  tab.click("Rub out")
+  tap(tab, 514, 300)
+  expect saved(tab).strokes == [level]
+  tab.click("Undo")
+  tap(tab, 486, 300)
+  expect saved(tab).strokes == [upright]
+}
+
 test "a jet can be aimed, and rises as high as its pressure sends it" {
   set_time_limit(120s)
   tab = open_empty_wall()
