@@ -1,5 +1,7 @@
 import json
 import ./pipes/drawing { Prick, Stroke, Valve }
+import ./pipes/point { at, heading }
+import ./pipes/polyline { Polyline }
 import ./pipes/shapes { drawing_of, line, points, stroke }
 
 const jet = Spot { stroke: 0, along: 100 }
@@ -32,6 +34,76 @@ test "a tap near a jet or a valve goes to that, and not to its pipe" {
   expect outcome(:draw, [(415, 200)]) == :widen(jet) and outcome(:erase, [(415, 200)]) == :plug(jet)
   expect outcome(:draw, [(490, 200)]) == :turn_valve(valve)
   expect outcome(:erase, [(490, 200)]) == :remove_valve(valve)
+}
+
+fn tap_on(strokes: [Stroke], tool: Tool, x: Int, y: Int) -> Edit? {
+  fountain = Fountain(drawing_of(strokes))
+  Gesture(fountain, points([(x, y)])[0], 22.0).outcome(fountain, tool, :fat)
+}
+
+const level = stroke([(300, 300), (700, 300)])
+const upright = stroke([(500, 150), (500, 450)])
+
+test "with every tool, a tap on an arch means the top pipe" {
+  top = Spot { stroke: 1, along: 150 }
+  expect tap_on([level, upright], :draw, 514, 300) is some(:prick(spot, _)) and spot == top
+  expect tap_on([level, upright], :valve, 514, 300) == :fit_valve(top)
+  expect tap_on([level, upright], :resize, 514, 300) == :resize(1)
+  expect tap_on([level, upright], :erase, 514, 300) == :remove([1])
+}
+
+test "a jet or a valve comes before an arch, and an arch before the hydrant" {
+  below = Spot { stroke: 0, along: 230 }
+  pricked = Stroke { ..level, pricks: [Prick { along: 230, aim: -90 }] }
+  valved = Stroke { ..level, valves: [Valve { along: 230 }] }
+  expect tap_on([pricked, upright], :erase, 514, 300) == :plug(below)
+  expect tap_on([valved, upright], :erase, 514, 300) == :remove_valve(below)
+
+  on_hydrant = [stroke([(14, 540), (200, 540)]), stroke([(60, 400), (60, 650)])]
+  expect tap_on(on_hydrant, :erase, 77, 540) == :remove([1])
+}
+
+test "where a stroke crosses itself, a tap on the arch means the upper pass" {
+  looped = stroke([(300, 300), (700, 300), (700, 150), (500, 150), (500, 450)])
+  expect tap_on([looped], :valve, 514, 300) == :fit_valve(Spot { stroke: 0, along: 900 })
+  expect tap_on([looped], :valve, 486, 300) == :fit_valve(Spot { stroke: 0, along: 186 })
+}
+
+test "of two arches that overlap, a tap means the one on top" {
+  expect tap_on([level, upright, stroke([(400, 200), (600, 400)])], :erase, 514, 290)
+    == :remove([2])
+}
+
+// A plain model, which is how far a point is outside the paint on a stroke.
+fn gap_to_paint(fountain: Fountain, number: Size, point: Point) -> F64 {
+  pipe = fountain.drawing.strokes[number]
+  gaps = List.filled_by(pipe.line.length() + 1, along => {
+    fountain.point_of(Spot { stroke: number, along }).distance_to(point)
+  })
+
+  (gaps.min() else panic("a pipe has a start")) - pipe.bore.radius - 1.5
+}
+
+type Degrees = Int where 0 <= it < 360
+
+test "a tap by a crossing takes the pipe that shows there, at any angle" (
+  lower: (Degrees, Bore),
+  upper: (Degrees, Bore),
+) {
+  middle = at(600.0, 300.0)
+  fountain = Fountain(drawing_of([lower, upper].map(((degrees, bore)) => {
+    half = heading(F64(degrees).to_radians()) * 120.0
+    Stroke { line: Polyline { corners: [middle - half, middle + half] }, bore }
+  })))
+
+  for x in -60..=60 by 5 {
+    for y in -60..=60 by 5 {
+      point = middle + at(F64(x), F64(y))
+      (below, above) = (gap_to_paint(fountain, 0, point), gap_to_paint(fountain, 1, point))
+      shown = if above < -0.5 { 1 } else if above > 4.0 and below < -0.5 { 0 } else { continue }
+      expect target_at(fountain, point, 22.0) is some(:pipe(spot)) and spot.stroke == shown
+    }
+  }
 }
 
 test "a shaky tap is still a tap, but a loop back to the start isn't" {
