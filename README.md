@@ -59,6 +59,7 @@ Everything else between the pointer and the screen is only tested: straightening
 - An end that pokes through a pipe and joins it gets no bridge, if along each pipe the crossing is within 22 units of the join, or on the same straight part. A corner that touches a pipe does get one.
 - Where one end joins both pipes within 22 units of their crossing, along each, that's a junction, and has no bridge. The hydrant's outlet counts as an end.
 - A bridge is one unbroken arch, which bulges upward, or round the outside of a bend. It has no elbow, and the only brass that's painted over it is a tee or a cap on its own pipe. Bridges that overlap share an arch.
+- With every tool, a tap on an arch as it's painted means the top pipe, though jets and valves come first. Where one pipe lies along another, it means the one that shows. On brass, or beside a pipe, it means the nearest.
 - One spot takes one valve. If a saved drawing has two there, they turn as one, and two pricks make one jet.
 - Loose ends are capped, so water only leaves by a jet.
 - A pipe loses pressure in proportion to its flow and length, and to the inverse fourth power of its width. Climbing loses some too. A jet's rate goes by the square root of the pressure that's left, and its height by the pressure itself, scaled to fit the wall.

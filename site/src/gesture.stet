@@ -21,6 +21,9 @@ const trail_gap = 6.0
 // That makes this many enough for all the pipe that a wall holds. Past it, only the tip moves.
 const longest_trail = 8000
 
+// A fitting covers about this much round its middle.
+const brass_reach = 16.0
+
 // `reach` is how far a finger may miss by. A gesture is a tap until it has gone further than that.
 pub type Gesture {
   pub readonly target: Target?,
@@ -107,7 +110,31 @@ pub fn target_at(fountain: Fountain, point: Point, reach: F64) -> Target? {
   }
 
   if closest(fittings, reach) is some(fitting) { return fitting }
-  if wall.is_on_hydrant(point) { :hydrant } else { closest(pipes, reach) }
+  if fountain.arch_at(point) is some((_, spot)) { return :pipe(spot) }
+  if wall.is_on_hydrant(point) { return :hydrant }
+  if uppermost(fountain, point) is some(spot) { :pipe(spot) } else { closest(pipes, reach) }
+}
+
+// The pipe that shows at a point, since a later one is painted over an earlier. Brass goes over
+// them all, so near a fitting there's none.
+fn uppermost(fountain: Fountain, point: Point) -> Spot? {
+  strokes = fountain.drawing.strokes
+  if strokes.any(
+    stroke => stroke.line.corners.any(corner => corner.distance_to(point) < brass_reach)
+  ) or fountain.joins.any(join => fountain.point_of(join.onto).distance_to(point) < brass_reach) {
+    return none
+  }
+
+  for number, stroke in reverse strokes {
+    edge = stroke.bore.radius + 1.5
+    pass = stroke.line.passes(point, edge).last() else continue
+    spot = Spot { stroke: number, along: pass.along }
+
+    // A hop may have lifted it out of the way.
+    if fountain.point_of(spot).distance_to(point) <= edge { return spot }
+  }
+
+  none
 }
 
 fn closest(targets: [(F64, Target)], reach: F64) -> Target? {

@@ -8,6 +8,10 @@ import ./joins { Join, are_joins_of, splits_no_join }
 import ./point { Point }
 import ./routes
 
+// An arch is painted this much wider than its pipe on each side, and this much past each end.
+const arch_rim = 2.0
+const flange = 3
+
 pub type Fountain {
   pub readonly drawing: Drawing,
   pub readonly joins: List<Join>,
@@ -80,6 +84,24 @@ fn lifted(drawing: Drawing, hops: [Bridge], number: Size) -> List<Point> {
 
 // Where a spot appears, which is off its stroke's middle line if it's on a bridge.
 pub fn Fountain.point_of(self, spot: Spot) -> Point { @points[spot.stroke][spot.along] }
+
+// The arch that shows at a point, and the spot on it that's nearest.
+pub fn Fountain.arch_at(self, point: Point) -> (Arch, Spot)? {
+  for arch in reverse @arches {
+    path = @points[arch.stroke]
+    (first, last) = (max(arch.from - flange, 0), min(arch.to + flange, path.size - 1))
+    gaps = path[first..last + 1].map(bead => bead.distance_to(point))
+    gap = gaps.min() else panic("an arch is on its stroke")
+    along = first + (gaps.find(gap) else panic("the least is one of them"))
+
+    // Its ends are square, so a point that's nearest to one is beyond it.
+    if first < along < last and gap <= @drawing.strokes[arch.stroke].bore.radius + arch_rim {
+      return (arch, Spot { stroke: arch.stroke, along })
+    }
+  }
+
+  none
+}
 
 // A pressure as a share of the most that the hydrant has.
 pub fn percent(pressure: F64) -> Int { (100.0 * pressure / hydrant_head).round().to_int_clamped() }
