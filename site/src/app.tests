@@ -2,6 +2,8 @@ import test_tabs { css, wait }
 import ./hands {
   begin_drag, color, drag, is_arch, is_water, open_empty_wall, open_wall, saved, tap,
 }
+import ./pipes/fountain { Fountain }
+import ./pipes/shapes { line }
 
 with test_tabs
 
@@ -77,6 +79,21 @@ test "a tap on an arch rubs out the top pipe, and one in its hollow the pipe bel
   tab.click("Undo")
   tap(tab, 486, 300)
   expect saved(tab).strokes == [upright]
+}
+
+test "a line that ends on an arch joins both pipes, until it's rubbed out" {
+  set_time_limit(120s)
+  tab = open_empty_wall()
+  drag(tab, [(300, 300), (700, 300)])
+  drag(tab, [(500, 150), (500, 450)])
+  drag(tab, [(620, 200), (517, 300)])
+  fountain = Fountain(saved(tab))
+  expect fountain.drawing.strokes[2].line == line([(620, 200), (500, 300)])
+  expect fountain.joins.map(join => join.onto.stroke) == [0, 1] and fountain.bridges.is_empty()
+  expect not is_arch(tab, 514, 312)
+  tab.click("Rub out")
+  tap(tab, 608, 210)
+  expect is_arch(tab, 514, 312)
 }
 
 test "a jet can be aimed, and rises as high as its pressure sends it" {
