@@ -106,6 +106,67 @@ test "a tap by a crossing takes the pipe that shows there, at any angle" (
   }
 }
 
+// The wall after a line has been drawn on it, and the end of that line which was drawn at `end`.
+fn after_line(before: Fountain, end: Point, far: Point, is_start: Bool) -> (Fountain, Spot) {
+  var gesture = Gesture(before, if is_start { end } else { far }, 22.0)
+  gesture.move_to(if is_start { far } else { end })
+  var drawing = copy before.drawing
+  edits.apply(edit drawing, gesture.outcome(before, :draw, :medium) else panic("it makes a pipe"))
+  number = drawing.strokes.size - 1
+  along = if is_start { 0 } else { drawing.strokes[number].line.length() }
+  (Fountain(drawing), Spot { stroke: number, along })
+}
+
+type Offset = Int where -30 <= it <= 30
+
+test "an end that's drawn anywhere on an arch makes a junction of its crossing" (
+  way: Degrees,
+  slant: Offset,
+  along: Offset,
+  across: Offset,
+  is_start: Bool,
+) {
+  middle = at(600.0, 300.0)
+  before = Fountain(drawing_of([way + 90 + 2 * slant, way].map(degrees => {
+    half = heading(F64(degrees).to_radians()) * 120.0
+    Stroke { line: Polyline { corners: [middle - half, middle + half] } }
+  })))
+
+  on_arch = before.point_of(Spot { stroke: 1, along: 120 + along })
+  end = on_arch + heading(F64(way + 90).to_radians()) * (F64(across) / 4.0)
+  (after, tip) = after_line(before, end, at(1000.0, 100.0), is_start)
+  expect after.drawing.point_of(:pipe(tip)) == middle
+  expect after.joins.filter(join => join.end == :pipe(tip)).map(join => join.onto.stroke) == [0, 1]
+  expect after.bridges.is_empty()
+}
+
+test "an end on a shared arch goes to the nearest of its crossings" {
+  before = Fountain(drawing_of([upright, stroke([(540, 150), (540, 450)]), level]))
+  for (x, crossing) in [(480.0, 500.0), (515.0, 500.0), (525.0, 540.0)] {
+    (after, tip) = after_line(before, at(x, 287.0), at(520.0, 40.0), false)
+    expect after.drawing.point_of(:pipe(tip)) == at(crossing, 300.0)
+  }
+}
+
+test "no end is left under an arch, wherever it's drawn" (x: Offset, y: Offset, lean: Offset) {
+  end = at(515.0 + F64(x), 300.0 + F64(y))
+  before = Fountain(drawing_of([level, upright]))
+  (after, tip) = after_line(before, end, at(end.x + F64(lean) / 2.0, 600.0), false)
+  expect after.bridges.all(hop => hop.over.stroke != 1)
+    or after.joins.any(join => join.end == :pipe(tip) and join.onto.stroke == 1)
+    or gap_to_paint(before, 1, after.drawing.point_of(:pipe(tip))) > 0.0
+}
+
+test "an end that's just past the foot of an arch stays there, and so does one on the hydrant" {
+  (after, tip) =
+    after_line(Fountain(drawing_of([level, upright])), at(500.0, 335.0), at(700.0, 500.0), true)
+  expect after.drawing.point_of(:pipe(tip)) == at(500.0, 335.0)
+
+  over_outlet = drawing_of([stroke([(157, 500), (157, 650)]), stroke([(20, 612), (300, 612)])])
+  (fed, start) = after_line(Fountain(over_outlet), at(70.0, 560.0), at(300.0, 300.0), true)
+  expect fed.drawing.point_of(:pipe(start)) == wall.outlet
+}
+
 test "a shaky tap is still a tap, but a loop back to the start isn't" {
   expect outcome(:draw, [(400, 200), (410, 210)]) == :widen(jet)
   expect outcome(:draw, [(800, 400), (900, 400), (900, 500), (800, 400)]) is some(:lay(_, _))
