@@ -61,7 +61,7 @@ pub fn Gesture.outcome(self, fountain: Fountain, tool: Tool, bore: Bore) -> Edit
     return :aim(spot, edits.aim_along(@tip() - fountain.point_of(spot)))
   }
 
-  :lay(try sketch.straighten(@trail, drawing, @reach), bore)
+  :lay(try sketch.straighten(@trail, fountain, @reach), bore)
 }
 
 fn tapped(drawing: Drawing, tool: Tool, target: Target) -> Edit {

@@ -1,5 +1,7 @@
 // Turns a wobbly line into straight lengths of pipe, and pulls its ends onto whatever they're near.
+import ./bridges { Bridge }
 import ./drawing { Drawing, Spot, Stroke }
+import ./fountain { Fountain }
 import ./joins
 import ./point { Point }
 import ./polyline { Polyline, Segment }
@@ -16,7 +18,7 @@ const slant = 14.0
 
 // The result is none if there's too little to make a pipe from. An end within `reach` of a pipe or
 // the hydrant is moved onto it.
-pub fn straighten(trail: [Point], drawing: Drawing, reach: F64) -> Polyline? {
+pub fn straighten(trail: [Point], fountain: Fountain, reach: F64) -> Polyline? {
   var corners = spaced(outside_hydrant(simplified(trail.map(wall.keep_inside))))
   if corners.size < 2 { return none }
 
@@ -25,12 +27,12 @@ pub fn straighten(trail: [Point], drawing: Drawing, reach: F64) -> Polyline? {
 
   // A ring that's begun beside a pipe is meant to join it, so the start ignores the finish here.
   start_gap = gap_to_itself(corners.reversed(), start, reach, skipped: reach)
-  anchor = snap_end(drawing, start, start, start_gap, reach)
+  anchor = snap_end(fountain, start, start, start_gap, reach)
   corners[0] = anchor else start
   square_up(edit corners)
 
   squared = corners[last]
-  corners[last] = snap_end(drawing, finish, squared, gap_to_itself(corners, finish, reach), reach)
+  corners[last] = snap_end(fountain, finish, squared, gap_to_itself(corners, finish, reach), reach)
     else snap_to_itself(corners, squared, reach)
     else snap_to_itself(corners, finish, reach)
     else squared
@@ -61,7 +63,10 @@ pub fn joined_ends(take drawing: Drawing, line: Polyline) -> List<Point> {
 
 // Where an end joins the rest of the drawing. If it was `drawn` on a pipe, neither being `squared`
 // up nor anything else that's near may pull it off, so it's none if that pipe is its own.
-fn snap_end(drawing: Drawing, drawn: Point, squared: Point, own_gap: F64, reach: F64) -> Point? {
+fn snap_end(fountain: Fountain, drawn: Point, squared: Point, own_gap: F64, reach: F64) -> Point? {
+  drawing = fountain.drawing
+  if bridge_at(fountain, drawn) is some(bridge) { return drawing.point_of(:pipe(bridge.over)) }
+
   var under: Spot? = none, gap = min(joins.touch, drawn.distance_to(wall.outlet))
   for number, stroke in drawing.strokes {
     along = stroke.line.nearest(drawn, gap) else continue
@@ -69,11 +74,30 @@ fn snap_end(drawing: Drawing, drawn: Point, squared: Point, own_gap: F64, reach:
   }
 
   if own_gap < gap { return none }
-  offers = [squared, drawn].filter_map(point => (try snap(drawing, point, reach)).rounded())
+  offers = [squared, drawn].filter_map(
+    point => unhidden(fountain, try snap(drawing, point, reach)).rounded()
+  )
   spot = under else return offers.first()
   pipe = drawing.strokes[spot.stroke].line
   offers.first_where(offer => pipe.nearest(offer, joins.touch) is not none)
     else pipe.point_at(spot.along)
+}
+
+// The nearest bridge of the arch that shows at a point. The hydrant's outlet is never on one.
+fn bridge_at(fountain: Fountain, point: Point) -> Bridge? {
+  if point == wall.outlet { return none }
+  (arch, _) = try fountain.arch_at(point)
+  path = fountain.drawing.strokes[arch.stroke].line.points()
+  fountain.bridges
+    .filter(bridge => arch.has(bridge.over))
+    .min_by(bridge => path[bridge.over.along].distance_to(point))
+}
+
+// An end that's pulled onto the pipe that an arch hides would seem to be on the arch.
+fn unhidden(fountain: Fountain, end: Point) -> Point {
+  bridge = bridge_at(fountain, end) else return end
+  is_on_lower = fountain.drawing.strokes[bridge.under.stroke].line.nearest(end, 1.0) is not none
+  if is_on_lower { fountain.drawing.point_of(:pipe(bridge.over)) } else { end }
 }
 
 // The nearest place to a point where an end would join something. A loose end is preferred to the

@@ -7,7 +7,7 @@ import ./shapes { Doodle, doodled, drawing_of, line, on, points, stroke }
 const bar = drawing_of([stroke([(300, 200), (600, 200)])])
 
 fn pipe_from(trail: [(Int, Int)], drawing: Drawing = Drawing {}) -> Polyline? {
-  straighten(points(trail), drawing, 24.0)
+  straighten(points(trail), Fountain(drawing), 24.0)
 }
 
 test "wobbles are ironed out, corners are kept, and pipes are squared up" {
@@ -76,7 +76,7 @@ test "a pipe that just missed the hydrant can be joined to it" {
 
 test "a circle that nearly meets itself is closed" {
   trail = List.filled_by(98, step => at(500.0, 300.0) + heading(tau * F64(step) / 100.0) * 100.0)
-  circle = straighten(trail, Drawing {}, 24.0) else panic("a circle makes a pipe")
+  circle = straighten(trail, Fountain(Drawing {}), 24.0) else panic("a circle makes a pipe")
   expect circle.corners.size >= 8 and circle.corners.first() == circle.corners.last()
 }
 
@@ -93,7 +93,7 @@ test "a line that ends within reach of a pipe is joined" (doodles: [Doodle], x: 
   var drawing = doodled(doodles)
   end = at(130.0 + 1.5 * F64(x), 620.0 - F64(y))
   is_near = drawing.strokes.any(stroke => stroke.line.nearest(end, 24.0) is not none)
-  laid = straighten([at(900.0, 100.0), end], drawing, 24.0) else panic("the line is long")
+  laid = straighten([at(900.0, 100.0), end], Fountain(drawing), 24.0) else panic("the line is long")
   last = Spot { stroke: drawing.strokes.size, along: laid.length() }
   drawing.strokes.push(Stroke { line: laid })
   if is_near {
@@ -101,14 +101,22 @@ test "a line that ends within reach of a pipe is joined" (doodles: [Doodle], x: 
   }
 }
 
-// Lays a line that finishes on the strokes with these numbers, and then the same line backward.
+// Lays a line that finishes on the strokes with these numbers, and then the same line backward. If
+// an arch hides them there, it finishes on that.
 fn expect_joins_one_of(numbers: [Int], drawing: Drawing, trail: [Point], reach: F64) {
+  fountain = Fountain(drawing)
+  shown: List<Int> = if fountain.arch_at(trail[trail.size - 1]) is some((arch, _)) {
+    [arch.stroke]
+  } else {
+    numbers
+  }
+
   for is_backward in [false, true] {
-    laid = straighten(if is_backward { trail.reversed() } else { trail }, drawing, reach)
+    laid = straighten(if is_backward { trail.reversed() } else { trail }, fountain, reach)
       else panic("the line is long enough")
     end = on(drawing.strokes.size, if is_backward { 0 } else { laid.length() })
     made = joins.find(Drawing { strokes: drawing.strokes + [Stroke { line: laid }] })
-    expect made.any(join => join.end == end and numbers.has(join.onto.stroke))
+    expect made.any(join => join.end == end and shown.has(join.onto.stroke))
   }
 }
 
