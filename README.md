@@ -44,6 +44,8 @@ The claims for all three are on `Fountain` (pipes/fountain.stet), which has the 
 - Proved: there's a join for each pass that an end is found to be on, even one of its own stroke, and a route has no other way from one stroke to another. There's a bridge at each crossing that's found, unless one pipe has joined the other there or one end has joined both, and there are no other bridges.
 - Only tested: the measuring that those proofs take as given. That's a stroke's length, whether and where an end is on a pipe, where two pipes cross, and whether a crossing is at a join. It's compared with plain models on generated drawings, which also test that no crossing gets two bridges. It's also only tested that straightening a line leaves its ends on the pipes that they were drawn on.
 
+It's proved that a sliding valve stays on its pipe and on its own side of each junction that it's told of, and ends 30 clear of them unless it's at the pipe's end or midway between two. Finding those junctions, which valves slide, which way one goes from exactly on a junction, and that it goes no further than it has to, are only tested.
+
 It's also proved that an edit is refused just when the wall has no room for it, and then changes nothing. The sizes of those limits are only tested, and so is what each edit does.
 
 It's checked at run time, at each change and when a saved drawing is read, that every corner is on the wall and every prick and valve is on its pipe.
@@ -61,7 +63,8 @@ Everything else between the pointer and the screen is only tested: straightening
 - Where one end joins both pipes within 22 units of their crossing, along each, that's a junction, and has no bridge. The hydrant's outlet counts as an end.
 - A bridge is one unbroken arch, which bulges upward, or round the outside of a bend. It has no elbow, and the only brass that's painted over it is a tee or a cap on its own pipe. Bridges that overlap share an arch.
 - With every tool, a tap on an arch as it's painted means the top pipe, though jets and valves come first. Where one pipe lies along another, it means the one that shows. On brass, or beside a pipe, it means the nearest.
-- One spot takes one valve. If a saved drawing has two there, they turn as one, and two pricks make one jet.
+- When the Valve tool or a new line brings a valve and a junction within 30 units along one pipe, the valve slides away until it's 30 clear. Any join counts, even to the hydrant or end to end. It keeps to its side of the junction, and stops early at the pipe's end, or midway between two junctions. From exactly on the junction it goes whichever way the pipe leads further left, or else further down. It stays open or shut, and the slide is part of the same Undo step. A saved wall opens with its valves where they were.
+- One spot takes one valve, so two that slide to the same spot become one, which is shut if either was. If a saved drawing has two there, they turn as one, and two pricks make one jet.
 - Loose ends are capped, so water only leaves by a jet.
 - A pipe loses pressure in proportion to its flow and length, and to the inverse fourth power of its width. Climbing loses some too. A jet's rate goes by the square root of the pressure that's left, and its height by the pressure itself, scaled to fit the wall.
 - A wall holds 90 strokes, 600 corners and 24,000 units of pipe, and the page says so when that runs out. It stops at 60 jets, and the Valve tool at 90 valves. The slowest wall that's been found has all 90 strokes ending in one small patch, and a change to it takes about 3 seconds.

@@ -52,7 +52,7 @@ pub fn find(drawing: Drawing, all_joins: [Join]) -> List<Bridge> {
         == (crossing.over.stroke < upper and passes_across(drawing, all_joins, crossing))
     }
 
-    own_joins = all_joins.filter(join => is_on(join, upper))
+    own_joins = all_joins.filter(join => join.is_on(upper))
     for lower in 0..upper + 1 {
       invariant every crossing: Bridge {
         is_done = crossing.over.stroke < upper
@@ -137,10 +137,6 @@ fn intersection(a: Segment, b: Segment) -> Point? {
   if turn == 0.0 { return none }
   (share_a, share_b) = (apart.cross(along_b) / turn, apart.cross(along_a) / turn)
   if 0.0 <= share_a <= 1.0 and 0.0 <= share_b <= 1.0 { a.from + along_a * share_a } else { none }
-}
-
-fn is_on(join: Join, stroke: Size) -> Bool {
-  join.onto.stroke == stroke or (join.end is :pipe(end) and end.stroke == stroke)
 }
 
 // An end that pokes just through a pipe has joined it, and hasn't passed across.

@@ -3,6 +3,7 @@ import ./drawing { Aim, Bore, Drawing, Hole, Prick, Spot, Stroke, Valve }
 import ./joins
 import ./point { Point, at }
 import ./polyline { Polyline }
+import ./valves
 import ./wall
 
 // These limit the work that a change takes, however much someone scribbles.
@@ -67,7 +68,7 @@ pub fn apply(edit drawing: Drawing, change: Edit) {
         fail Refusal.out_of_valves
       }
 
-      fit_valve(edit drawing.strokes[spot.stroke], spot.along)
+      fit_valve(edit drawing, spot)
     }
     :turn_valve(spot) => turn_valve(edit drawing.strokes[spot.stroke], spot.along)
     :remove_valve(spot) =>
@@ -96,8 +97,10 @@ fn widen(edit stroke: Stroke, along: Int) {
 }
 
 // A valve needs a unit of pipe to itself, so one at the very end goes just before it.
-fn fit_valve(edit stroke: Stroke, wanted: Int) {
-  along = min(wanted, stroke.line.length() - 1)
+fn fit_valve(edit drawing: Drawing, wanted: Spot) {
+  junctions = valves.junctions_on(joins.find(drawing), wanted.stroke)
+  edit stroke = drawing.strokes[wanted.stroke]
+  along = valves.resting_place(stroke.line, junctions, min(wanted.along, stroke.line.length() - 1))
   if stroke.valves.all(valve => valve.along != along) { stroke.valves.push(Valve { along }) }
 }
 
@@ -116,13 +119,23 @@ fn lay(edit drawing: Drawing, line: Polyline, bore: Bore) {
     fail Refusal.out_of_pipe
   }
 
-  valves: List<Valve> = if place_for_valve(drawing, line) is some(along) {
+  fitted: List<Valve> = if place_for_valve(drawing, line) is some(along) {
     [Valve { along }]
   } else {
     []
   }
 
-  drawing.strokes.push(Stroke { line, bore, valves })
+  drawing.strokes.push(Stroke { line, bore, valves: fitted })
+  all_joins = joins.find(drawing)
+  added = all_joins.filter(join => join.is_on(drawing.strokes.size - 1))
+  for number, edit stroke in drawing.strokes {
+    if stroke.valves.is_empty() { continue }
+    valves.make_room(
+      edit stroke,
+      valves.junctions_on(all_joins, number),
+      valves.junctions_on(added, number),
+    )
+  }
 }
 
 // A new branch gets a valve in the first clear place after it leaves the pipe that it joins.

@@ -10,6 +10,10 @@ pub const neck = 40
 
 pub data Join { end: Place, onto: Spot }
 
+pub fn Join.is_on(self, stroke: Size) -> Bool {
+  @onto.stroke == stroke or (@end is :pipe(end) and end.stroke == stroke)
+}
+
 // The hydrant's outlet is an end too, so it feeds any pipe that touches it.
 pub spec fn is_end(drawing: Drawing, place: Place) -> Bool {
   match place {
