@@ -21,8 +21,9 @@ const trail_gap = 6.0
 // That makes this many enough for all the pipe that a wall holds. Past it, only the tip moves.
 const longest_trail = 8000
 
-// A fitting covers about this much round its middle.
+// A brass fitting and a jet's nozzle each cover about this much round their middle.
 const brass_reach = 16.0
+const nozzle_reach = 9.5
 
 // `reach` is how far a finger may miss by. A gesture is a tap until it has gone further than that.
 pub type Gesture {
@@ -97,7 +98,14 @@ pub fn target_at(fountain: Fountain, point: Point, reach: F64) -> Target? {
   for number, stroke in fountain.drawing.strokes {
     for prick in stroke.pricks {
       spot = Spot { stroke: number, along: prick.along }
-      fittings.push((fountain.point_of(spot).distance_to(point), :jet(spot)))
+      distance = fountain.point_of(spot).distance_to(point)
+
+      // A valve can slide under a jet, and then shows all round its nozzle.
+      if distance > nozzle_reach and stroke.valves.any(valve => valve.along == prick.along) {
+        continue
+      }
+
+      fittings.push((distance, :jet(spot)))
     }
 
     for valve in stroke.valves {

@@ -63,6 +63,15 @@ test "a jet or a valve comes before an arch, and an arch before the hydrant" {
   expect tap_on(on_hydrant, :erase, 77, 540) == :remove([1])
 }
 
+test "a valve that has slid under a jet can still be tapped, by its rim" {
+  var drawing = drawing_of([Stroke { ..level, pricks: [Prick { along: 230, aim: -90 }] }])
+  edits.apply(edit drawing, :fit_valve(Spot { stroke: 0, along: 205 }))
+  edits.apply(edit drawing, :lay(line([(500, 300), (500, 400)]), :thin))
+  shared = Spot { stroke: 0, along: 230 }
+  expect tap_on(drawing.strokes, :draw, 533, 300) == :widen(shared)
+  expect tap_on(drawing.strokes, :draw, 540, 300) == :turn_valve(shared)
+}
+
 test "where a stroke crosses itself, a tap on the arch means the upper pass" {
   looped = stroke([(300, 300), (700, 300), (700, 150), (500, 150), (500, 450)])
   expect tap_on([looped], :valve, 514, 300) == :fit_valve(Spot { stroke: 0, along: 900 })
