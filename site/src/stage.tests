@@ -92,6 +92,17 @@ test "a line's end gets a green ring only while it would join" {
   expect color(tab, 600, 179).g < 100 and color(tab, 615, 285).g < 100
 }
 
+test "a loose end gets a green ring just if the line under way will pick it up" {
+  set_time_limit(120s)
+  (y, will_join) = each((290, true), (280, false))
+  tab = open_empty_wall()
+  drag(tab, [(132, 612), (400, 612), (400, 300)])
+  begin_drag(tab, [(200, y), (600, y)])
+  for x in [379, 421] { expect (color(tab, x, 302).g > 240) == will_join }
+  tab.pointer_up()
+  expect is_water(tab, 520, y) == will_join
+}
+
 test "a jet turns while it's dragged, and turns back if that's given up" {
   tab = open_empty_wall()
   drag(tab, [(70, 600), (1132, 612)])
