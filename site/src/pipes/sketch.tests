@@ -180,15 +180,17 @@ test "only the ends that would join are marked" {
   expect joined_ends(bar, line([(400, 400), (400, 100)])).is_empty()
 }
 
-test "an end is marked just if it's joined once the line is laid" (seed: u32) {
+test "an end is marked just if laying the line makes it join, whichever stroke it's on" (
+  seed: u32,
+) {
   drawing = scribbled(seed)
-  before = Drawing { strokes: drawing.strokes[..drawing.strokes.size - 1] }
-  laid = drawing.strokes[before.strokes.size].line
-  made = joins.find(drawing)
-  joined = [0, laid.length()].filter(along => {
-    is_fed = laid.point_at(along).distance_to(wall.outlet) < 15.0
-    is_fed or made.any(join => join.end == :pipe(Spot { stroke: before.strokes.size, along }))
+  before = Fountain(Drawing { strokes: drawing.strokes[..drawing.strokes.size - 1] })
+  added = joins.find(drawing).filter(join => not before.joins.has(join))
+  joined = added.map(join => match join.end {
+    :pipe(end) if end.stroke < before.drawing.strokes.size => before.point_of(end)
+    else => drawing.point_of(join.end)
   })
 
-  expect joined_ends(before, laid) == joined.map(along => laid.point_at(along))
+  marked = joined_ends(before.drawing, drawing.strokes[before.drawing.strokes.size].line)
+  expect marked.all(point => joined.has(point)) and joined.all(point => marked.has(point))
 }
