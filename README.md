@@ -57,7 +57,7 @@ Everything else between the pointer and the screen is only tested: straightening
 - An end is on a pipe if it's within 15 units of its middle line, on a wall that's 1,200 wide. An end that's drawn a little further off is pulled onto the pipe, and a green ring shows that it will join. One that's drawn on a pipe stays on it, or on the nearest if it's on several, unless it's on the hydrant or an arch.
 - An end that's drawn on an arch goes to that arch's nearest crossing, and so joins both pipes. So does one that would be pulled onto the pipe beneath it.
 - The shortest pipe is 24 units long.
-- It doesn't matter which stroke came first, so a pipe that's drawn over a loose end picks it up. A stroke can end on itself. A corner isn't an end, and never joins.
+- It doesn't matter which stroke came first, so a pipe that's drawn over a loose end picks it up, and a green ring shows each end that the line under way will pick up. That goes for the end in a tee, and the hydrant's outlet, too. A stroke can end on itself. A corner isn't an end, and never joins.
 - An end joins every pass of a stroke, at that pass's nearest place. A pass is an unbroken stretch that's within 15 units of the end. The 40 units of its own stroke that are just behind it don't count.
 - An end that pokes through a pipe and joins it gets no bridge, if along each pipe the crossing is within 22 units of the join, or on the same straight part. A corner that touches a pipe does get one.
 - Where one end joins both pipes within 22 units of their crossing, along each, that's a junction, and has no bridge. The hydrant's outlet counts as an end.

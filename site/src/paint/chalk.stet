@@ -34,9 +34,9 @@ pub fn paint_gesture(pen: Pen, fountain: Fountain, gesture: Gesture, plan: Edit?
   }
 }
 
-// A ring on each end of a new pipe that will join something.
+// A ring on each end that a new pipe will join, whether it's that pipe's or another's.
 fn paint_joins(pen: Pen, fountain: Fountain, pipe: Polyline) {
-  for end in sketch.joined_ends(fountain.drawing, pipe) { ring(pen, end, 21.0, 4.0, joining) }
+  for end in sketch.joined_ends(fountain, pipe) { ring(pen, end, 21.0, 4.0, joining) }
 }
 
 pub fn paint_target(pen: Pen, fountain: Fountain, tool: Tool, target: Target) {

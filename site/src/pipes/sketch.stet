@@ -44,21 +44,26 @@ pub fn straighten(trail: [Point], fountain: Fountain, reach: F64) -> Polyline? {
   if F64(line.length()) < shortest_segment { none } else { line }
 }
 
-// The ends of a new line that would join something if it were added to the drawing.
-pub fn joined_ends(take drawing: Drawing, line: Polyline) -> List<Point> {
-  number = drawing.strokes.size
-  drawing.strokes.push(Stroke { line })
-  [0, line.length()].filter_map(along => {
-    point = line.point_at(along)
-    var is_joined = point.distance_to(wall.outlet) < joins.touch
-    for other in 0..=number {
-      if not joins.landings(drawing, :pipe(Spot { stroke: number, along }), other).is_empty() {
-        is_joined = true
-      }
+// The ends that a new line would join if it were added to the drawing. They're its own, and any
+// that it would pick up on its way.
+pub fn joined_ends(fountain: Fountain, line: Polyline) -> List<Point> {
+  number = fountain.drawing.strokes.size
+  drawing = Drawing { strokes: fountain.drawing.strokes + [Stroke { line }] }
+  var found = List<Point>()
+  for end in joins.ends(drawing) {
+    (point, first) = match end {
+      :pipe(spot) if spot.stroke == number => (line.point_at(spot.along), 0)
+      :pipe(spot) => (fountain.point_of(spot), number)
+      else => (wall.outlet, number)
     }
 
-    if is_joined { point } else { none }
-  })
+    for other in first..=number {
+      is_joined = not joins.landings(drawing, end, other).is_empty()
+      if is_joined and not found.has(point) { found.push(point) }
+    }
+  }
+
+  found
 }
 
 // Where an end joins the rest of the drawing. If it was `drawn` on a pipe, neither being `squared`

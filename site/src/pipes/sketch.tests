@@ -175,9 +175,10 @@ test "a line from the hydrant joins the pipe that it ends on, if there's room fo
 }
 
 test "only the ends that would join are marked" {
-  expect joined_ends(bar, line([(132, 612), (400, 200)])) == points([(132, 612), (400, 200)])
-  expect joined_ends(bar, line([(400, 400), (400, 200)])) == points([(400, 200)])
-  expect joined_ends(bar, line([(400, 400), (400, 100)])).is_empty()
+  expect joined_ends(Fountain(bar), line([(132, 612), (400, 200)]))
+    == points([(132, 612), (400, 200)])
+  expect joined_ends(Fountain(bar), line([(400, 400), (400, 200)])) == points([(400, 200)])
+  expect joined_ends(Fountain(bar), line([(400, 400), (400, 100)])).is_empty()
 }
 
 test "an end is marked just if laying the line makes it join, whichever stroke it's on" (
@@ -191,6 +192,6 @@ test "an end is marked just if laying the line makes it join, whichever stroke i
     else => drawing.point_of(join.end)
   })
 
-  marked = joined_ends(before.drawing, drawing.strokes[before.drawing.strokes.size].line)
+  marked = joined_ends(before, drawing.strokes[before.drawing.strokes.size].line)
   expect marked.all(point => joined.has(point)) and joined.all(point => marked.has(point))
 }
