@@ -2,7 +2,7 @@ import json
 import math { tau }
 import random { Rng }
 import test_tabs { BrowserTab }
-import ../hands { drag, is_arch, open_empty_wall, saved, whole }
+import ../hands { color, drag, is_arch, is_water, open_empty_wall, saved, whole }
 import ../pipes/drawing { Bore, Stroke }
 import ../pipes/point { heading }
 import ../pipes/shapes { circle, drawing_of, stroke }
@@ -86,4 +86,20 @@ test "a pipe that hops two close pipes has no flange in the middle of its arch" 
     (x, y) = whole(fountain.point_of(Spot { stroke: 2, along }))
     expect is_arch(tab, x, y)
   }
+}
+
+fn is_gray(tab: BrowserTab, x: Int, y: Int) -> Bool {
+  found = color(tab, x, y)
+  90 < found.r < 180 and (found.r - found.g).abs() < 20 and (found.r - found.b).abs() < 20
+}
+
+test "a small ring shows gray pipe, and then water once it's joined to the hydrant" {
+  set_time_limit(120s)
+  tab = open_empty_wall()
+  drag(tab, circle(at(580.0, 480.0), 18.0).map(whole))
+  hands.point(tab, 900, 200)
+  expect is_gray(tab, 593, 467) and is_gray(tab, 567, 467) and not is_water(tab, 571, 471)
+  drag(tab, [(132, 612), (580, 612), (580, 498)])
+  hands.point(tab, 900, 200)
+  expect is_water(tab, 589, 471) and is_water(tab, 571, 471)
 }
