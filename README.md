@@ -65,6 +65,7 @@ Everything else between the pointer and the screen is only tested: straightening
 - With every tool, a tap on an arch as it's painted means the top pipe, though jets and valves come first. Where one pipe lies along another, it means the one that shows. On brass, or beside a pipe, it means the nearest.
 - When the Valve tool or a new line brings a valve and a junction within 30 units along one pipe, the valve slides away until it's 30 clear. Any join counts, even to the hydrant or end to end. It keeps to its side of the junction, and stops early at the pipe's end, or midway between two junctions. From exactly on the junction it goes whichever way the pipe leads further left, or else further down. It stays open or shut, and the slide is part of the same Undo step. A saved wall opens with its valves where they were.
 - One spot takes one valve, so two that slide to the same spot become one, which is shut if either was. If a saved drawing has two there, they turn as one, and two pricks make one jet. If a valve slides under a jet, a tap on the nozzle means the jet, and one round it means the valve.
+- Where the fittings would hide a small ring, such as an eye, it has no elbows, and its tees and caps are only studs.
 - Loose ends are capped, so water only leaves by a jet.
 - A pipe loses pressure in proportion to its flow and length, and to the inverse fourth power of its width. Climbing loses some too. A jet's rate goes by the square root of the pressure that's left, and its height by the pressure itself, scaled to fit the wall.
 - A wall holds 90 strokes, 600 corners and 24,000 units of pipe, and the page says so when that runs out. It stops at 60 jets, and the Valve tool at 90 valves. The slowest wall that's been found has all 90 strokes ending in one small patch, and a change to it takes about 3 seconds.

@@ -1,5 +1,6 @@
 // The brass that the page adds to a drawing: elbows at its corners, tees at its joins, and caps on
-// its loose ends. An arch bends by itself, so it needs no elbow.
+// its loose ends. An arch bends by itself, so it needs no elbow, and a small ring has room for
+// none.
 import ./drawing { Spot }
 import ./fountain { Fountain }
 import ./joins { Join }
@@ -9,6 +10,12 @@ import ./wall
 
 // A short length of brass round a pipe of this radius. A flange marks where the pipe comes out.
 pub data Sleeve { from: Point, to: Point, radius: F64, has_flange: Bool = true }
+
+// It takes this much bare pipe to see whether it's wet.
+const least_window = 12.0
+
+// Pipe that comes back to within this of itself, with no window on the way, is a small ring.
+const ring_gap = 48.0
 
 // A tee is made of a piece on each pipe that meets there, and a spacer if there's a gap between.
 pub type Kind = elbow | cap | tee | spacer
@@ -35,7 +42,28 @@ pub fn fittings(fountain: Fountain) -> List<Fitting> {
   }
 
   found.extend(fountain.joins.filter_map(join => spacer(fountain, join)))
-  found
+  crowded = on_small_rings(found, fountain.joins)
+  found.filter_map(fitting => if crowded.has(fitting.spot) {
+    slimmed(fitting)
+  } else {
+    copy fitting
+  })
+}
+
+// The spots whose fittings would hide a small ring. They're its own, and those that are joined to
+// them.
+fn on_small_rings(all_fittings: [Fitting], all_joins: [Join]) -> Set<Spot> {
+  own = Set.of(
+    lumps(all_fittings).filter(has_ring).flat_map(lump => lump.map(fitting => fitting.spot))
+  )
+  var spots = copy own
+  for join in all_joins {
+    :pipe(end) = join.end else continue
+    if own.has(join.onto) { spots.add(end) }
+    if own.has(end) { spots.add(join.onto) }
+  }
+
+  spots
 }
 
 fn joined_spots(all_joins: [Join]) -> Set<Spot> {
@@ -72,6 +100,52 @@ fn sleeved(fountain: Fountain, kind: Kind, spot: Spot, length: F64) -> Fitting {
     })
 
   Fitting { kind, spot, middle, sleeves }
+}
+
+// The fittings in groups that follow each other along a stroke, with no window between.
+fn lumps(take all_fittings: List<Fitting>) -> List<List<Fitting>> {
+  all_fittings.sort_by(fitting => (fitting.spot.stroke, fitting.spot.along))
+  var found = List<List<Fitting>>(), stroke = -1, covered = 0.0
+  for fitting in take all_fittings {
+    (along, reach) = (F64(fitting.spot.along), fitting.reach())
+    if fitting.spot.stroke != stroke or along - reach >= covered + least_window {
+      found.push([])
+      (stroke, covered) = (fitting.spot.stroke, along)
+    }
+
+    covered = max(covered, along + reach)
+    found[found.size - 1].push(fitting)
+  }
+
+  found
+}
+
+// How far from its middle a fitting's paint goes.
+fn Fitting.reach(self) -> F64 {
+  @sleeves.map(sleeve => max(sleeve.from.distance_to(sleeve.to), sleeve.radius) + 3.0).max()
+    else 0.0
+}
+
+// It has to be long enough to end on itself, and to turn by about a right angle or more.
+fn has_ring(lump: [Fitting]) -> Bool {
+  lump.any(first => lump.any(last => {
+    length = last.spot.along - first.spot.along
+    length >= joins.neck
+      and first.middle.distance_to(last.middle) < min(ring_gap, 0.75 * F64(length))
+  }))
+}
+
+// So that a small ring's pipe shows, it has no elbows, and its tees and caps are only studs.
+fn slimmed(fitting: Fitting) -> Fitting? {
+  if fitting.kind == :elbow { return none }
+  sleeves = fitting.sleeves.map(sleeve => Sleeve {
+    from: sleeve.from,
+    to: if fitting.kind == :spacer { sleeve.to } else { sleeve.from },
+    radius: sleeve.radius / 3.0,
+    has_flange: false,
+  })
+
+  Fitting { ..fitting, sleeves }
 }
 
 fn spacer(fountain: Fountain, join: Join) -> Fitting? {

@@ -4,6 +4,7 @@ import ./scribbles { scribbled }
 import ./edits
 import ./sketch
 import ./shapes { circle, drawing_of, stroke }
+import ./lettering
 
 test "corners get elbows, joins get tees, and only loose ends get caps" {
   drawing =
@@ -19,18 +20,29 @@ test "corners get elbows, joins get tees, and only loose ends get caps" {
   ]
 }
 
-test "every corner that isn't on an arch has an elbow, and every end has either a tee or a cap" (
+test "a corner has an elbow unless it's on an arch or crowded, and every end has a tee or a cap" (
   seed: u32,
 ) {
   fountain = Fountain(scribbled(seed))
   joined = Set.of(fountain.joins.flat_map(join => [join.end, :pipe(join.onto)]))
-  var corners = 0, loose = List<Point>()
+  found = fittings(fountain)
+  var loose = List<Point>()
   for number, pipe in fountain.drawing.strokes {
-    corners += pipe.line.segments()[1..].count(segment => {
-      fountain.bridges.all(hop => {
-        hop.over.stroke != number or (F64(hop.over.along) - segment.start.round()).abs() > 30.0
-      })
-    })
+    corners = pipe.line.segments()[1..].map(segment => segment.start.round().to_int_clamped())
+    own = found.filter(fitting => fitting.spot.stroke == number)
+    elbows = own.filter(fitting => fitting.kind == :elbow).map(fitting => fitting.spot.along)
+    others = corners
+      + own.filter(fitting => fitting.kind is :tee | :cap).map(fitting => fitting.spot.along)
+    expect elbows.all(along => corners.has(along))
+    for corner in corners {
+      if fountain.bridges.any(
+        hop => hop.over.stroke == number and (hop.over.along - corner).abs() <= 30
+      ) {
+        expect not elbows.has(corner)
+      } else if others.count(along => (along - corner).abs() < 50) == 1 {
+        expect elbows.count(along => along == corner) == 1
+      }
+    }
 
     for along in [0, pipe.line.length()] {
       end = Spot { stroke: number, along }
@@ -38,13 +50,30 @@ test "every corner that isn't on an arch has an elbow, and every end has either 
     }
   }
 
-  found = fittings(fountain)
-  expect found.count(fitting => fitting.kind == :elbow) == corners
   expect found.filter(fitting => fitting.kind == :cap).map(fitting => fitting.middle) == loose
   for place in joined {
     :pipe(spot) = place else continue
     expect found.any(fitting => fitting.kind == :tee and fitting.middle == fountain.point_of(spot))
   }
+}
+
+fn expect_every_elbow(drawing: Drawing) {
+  expect fittings(Fountain(drawing)).count(fitting => fitting.kind == :elbow)
+    == drawing.strokes.sum(pipe => pipe.line.corners.size - 2)
+}
+
+test "no letter is so small that it loses an elbow" {
+  for letter in "ABCDEFGHIJKLMNOPQRSTUVWXYZ".chars {
+    for count in 1..=12 {
+      expect_every_elbow(lettering.write("{letter}".repeat(count)))
+    }
+  }
+}
+
+test "nor does a ring that has room for them" {
+  expect_every_elbow(drawing_of([
+    stroke([(300, 300), (345, 300), (345, 345), (300, 345), (300, 300)]),
+  ]))
 }
 
 // A plain model of the paint on a sleeve, which has a round back, a body and a flange.
@@ -54,7 +83,7 @@ fn covers(sleeve: Sleeve, point: Point) -> Bool {
   length = sleeve.from.distance_to(sleeve.to)
   point.distance_to(sleeve.from) < sleeve.radius + 3.2
     or (0.0 <= ahead <= length and aside < sleeve.radius + 3.2)
-    or ((ahead - length).abs() < 2.7 and aside < sleeve.radius + 4.7)
+    or (sleeve.has_flange and (ahead - length).abs() < 2.7 and aside < sleeve.radius + 4.7)
 }
 
 fn lay(edit drawing: Drawing, trail: [Point], bore: Bore) {
@@ -62,8 +91,27 @@ fn lay(edit drawing: Drawing, trail: [Point], bore: Bore) {
   edits.apply(edit drawing, :lay(laid, bore))
 }
 
-type Radius = Int where 13 <= it <= 60
 type Degrees = Int where 0 <= it < 360
+
+const ring_middle = at(600.0, 300.0)
+
+// How many units of a ring's middle line have no brass on them.
+fn bare_length(trail: [Point], radius: F64, bores: (Bore, Bore), feed: Degrees?) -> Int {
+  var drawing = Drawing {}
+  lay(edit drawing, trail, bores.0)
+  if feed is some(degrees) {
+    way = heading(F64(degrees).to_radians())
+    lay(edit drawing, [ring_middle + way * 160.0, ring_middle + way * radius], bores.1)
+  }
+
+  sleeves = fittings(Fountain(drawing)).flat_map(fitting => copy fitting.sleeves)
+  drawing.strokes[0].line.points().count(point => {
+    point.distance_to(ring_middle) < radius + 2.0
+      and not sleeves.any(sleeve => covers(sleeve, point))
+  })
+}
+
+type Radius = Int where 13 <= it <= 60
 
 test "a ring of any size shows its pipe, with or without a pipe that feeds it" (
   radius: Radius,
@@ -71,17 +119,21 @@ test "a ring of any size shows its pipe, with or without a pipe that feeds it" (
   start: Degrees,
   feed: Degrees?,
 ) {
-  var drawing = Drawing {}
-  middle = at(600.0, 300.0)
-  lay(edit drawing, circle(middle, F64(radius), start: F64(start).to_radians()), bores.0)
-  if feed is some(degrees) {
-    way = heading(F64(degrees).to_radians())
-    lay(edit drawing, [middle + way * 160.0, middle + way * F64(radius)], bores.1)
-  }
+  trail = circle(ring_middle, F64(radius), start: F64(start).to_radians())
+  expect bare_length(trail, F64(radius), bores, feed) >= 10
+}
 
-  fountain = Fountain(drawing)
-  sleeves = fittings(fountain).flat_map(fitting => copy fitting.sleeves)
-  shown = drawing.strokes[0].line.points()
-    .count(point => not sleeves.any(sleeve => covers(sleeve, point)))
-  expect shown >= 10
+type Steps = Int where 0 <= it <= 12
+
+test "so does an eye that's begun with a tail, as a 6 is, or goes on past where it closes" (
+  bores: (Bore, Bore),
+  start: Degrees,
+  feed: Degrees?,
+  tail: Steps,
+  overshoot: Steps,
+) {
+  angle = F64(start).to_radians()
+  round = circle(ring_middle, 18.0, start: angle)
+  lead = round[0] - heading(angle + 2.0) * (6.0 * F64(tail))
+  expect bare_length([lead] + round + round[..overshoot], 18.0, bores, feed) >= 10
 }
