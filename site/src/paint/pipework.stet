@@ -1,7 +1,6 @@
 // The pipes and their fittings, which only change when the drawing does.
 import browser
-import ../pipes/arches { Arch }
-import ../pipes/drawing { Spot }
+import ../pipes/drawing { Spot, Stretch }
 import ../pipes/fountain { Fountain }
 import ../pipes/hardware { Sleeve }
 import ../pipes/point { Point, at }
@@ -76,7 +75,7 @@ pub fn paint_fittings(pen: Pen, fountain: Fountain) {
   }
 }
 
-fn paint_arch(pen: Pen, fountain: Fountain, arch: Arch) {
+fn paint_arch(pen: Pen, fountain: Fountain, arch: Stretch) {
   stroke = fountain.drawing.strokes[arch.stroke]
   points = beads(fountain, arch.stroke, max(arch.from, 0), min(arch.to, stroke.line.length()))
   radius = stroke.bore.radius + 0.5

@@ -2,7 +2,7 @@
 // there.
 import math { pi }
 import ./bridges { Bridge }
-import ./drawing { Spot }
+import ./drawing { Spot, Stretch }
 import ./point { Point, at }
 import ./polyline { Polyline }
 
@@ -96,19 +96,14 @@ fn bulge(legs: [Leg], along: Int, side: F64) -> Point {
   (left_of(way) * swing.cos() + way * swing.sin()) * (side * max(room, 0.0))
 }
 
-// A piece of a stroke that's painted as a bridge. It may reach past the stroke's ends.
-pub data Arch { stroke: Size, from: Int, to: Int }
-
-pub fn Arch.has(self, spot: Spot) -> Bool { spot.stroke == @stroke and @from <= spot.along <= @to }
-
-// The arches in the order that they're painted. Hops that overlap share one. Where it would cross
-// itself another begins, though not too soon, since a scribble can have tens of thousands of
-// bridges.
-pub fn find(bridges: [Bridge]) -> List<Arch> {
-  var found = List<Arch>()
+// The stretches that are arches, in the order that they're painted. Hops that overlap share one.
+// Where it would cross itself another begins, though not too soon, since a scribble can have tens
+// of thousands of bridges.
+pub fn find(bridges: [Bridge]) -> List<Stretch> {
+  var found = List<Stretch>()
   for bridge in bridges.sorted_by(bridge => (bridge.over.stroke, bridge.over.along)) {
     Spot { stroke, along } = bridge.over
-    next = Arch { stroke, from: along - half_span, to: along + half_span }
+    next = Stretch { stroke, from: along - half_span, to: along + half_span }
     if found.last() is some(last)
         and last.stroke == stroke
         and next.from < if last.has(bridge.under) { last.from + half_span } else { last.to } {

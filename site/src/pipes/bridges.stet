@@ -1,6 +1,6 @@
 // Where one pipe passes across another, the later one hops over it. A bridge is only something to
 // see, since the water already has no way from one to the other (plumbing.stet).
-import ./drawing { Drawing, Spot }
+import ./drawing { Drawing, Spot, Stretch }
 import ./joins { Join }
 import ./point { Point }
 import ./polyline { Segment }
@@ -17,7 +17,7 @@ pub spec fn passes_across(drawing: Drawing, all_joins: [Join], crossing: Bridge)
     tops = drawing.strokes[over.stroke].line.segments()
     bottoms = drawing.strokes[under.stroke].line.segments()
     meet_at(tops, bottoms, crossing)
-      and not all_joins.any(join => is_at(join, tops, over, bottoms, under))
+      and not all_joins.any(join => is_at(join, close_to(tops, over), close_to(bottoms, under)))
       and not any one in all_joins {
         any other in all_joins {
           one.end == other.end and are_near(one.onto, over) and are_near(other.onto, under)
@@ -70,13 +70,13 @@ pub fn find(drawing: Drawing, all_joins: [Join]) -> List<Bridge> {
         }
 
         prove found.has(bridge)
-        if joins_both(joins_onto[upper], joins_onto[lower], bridge.over, bridge.under) { continue }
-        if own_joins.any(
-          join => is_at(join, lines[upper], bridge.over, lines[lower], bridge.under)
-        ) {
-          continue
-        }
-
+        (top, bottom) = (close_to(lines[upper], bridge.over), close_to(lines[lower], bridge.under))
+        prove own_joins.any(join => is_at(join, top, bottom))
+          == all_joins.any(join => is_at(join, top, bottom))
+        is_joined = joins_both(joins_onto[upper], joins_onto[lower], bridge.over, bridge.under)
+          or own_joins.any(join => is_at(join, top, bottom))
+        prove is_joined != passes_across(drawing, all_joins, bridge)
+        if is_joined { continue }
         bridges.push(bridge)
       }
     }
@@ -140,10 +140,9 @@ fn intersection(a: Segment, b: Segment) -> Point? {
 }
 
 // An end that pokes just through a pipe has joined it, and hasn't passed across.
-fn is_at(join: Join, tops: [Segment], over: Spot, bottoms: [Segment], under: Spot) -> Bool {
+fn is_at(join: Join, top: Stretch, bottom: Stretch) -> Bool {
   :pipe(end) = join.end else return false
-  (are_close(tops, end, over) and are_close(bottoms, join.onto, under))
-    or (are_close(bottoms, end, under) and are_close(tops, join.onto, over))
+  (top.has(end) and bottom.has(join.onto)) or (bottom.has(end) and top.has(join.onto))
 }
 
 // One end has joined both pipes by their crossing.
@@ -160,11 +159,13 @@ fn are_near(a: Spot, b: Spot) -> Bool {
 
 // Straight pipes can't part between a crossing and a join, however far apart a shallow angle puts
 // those. Round a corner they can, so only a little way counts.
-fn are_close(segments: [Segment], a: Spot, b: Spot) -> Bool {
-  if a.stroke != b.stroke { return false }
-  (low, high) = (F64(min(a.along, b.along)), F64(max(a.along, b.along)))
-  are_near(a, b)
-    or segments.any(
-      segment => segment.start - 1.0 < low and high < segment.start + segment.length() + 1.0
-    )
+fn close_to(segments: [Segment], spot: Spot) -> Stretch {
+  along = F64(spot.along)
+  first = segments.partition_point(segment => segment.end() + 1.0 <= along)
+  last = segments.partition_point(segment => segment.start - 1.0 < along) - 1
+  Stretch {
+    stroke: spot.stroke,
+    from: min(spot.along - junction_reach, segments[first].start.floor().to_int_clamped()),
+    to: max(spot.along + junction_reach, segments[last].end().ceil().to_int_clamped()),
+  }
 }

@@ -38,6 +38,13 @@ pub Drawing is Json
 // A position on the stroke with this number.
 pub data Spot { stroke: Size, along: Int }
 
+// The positions on a stroke from one to another, which may reach past its ends.
+pub data Stretch { stroke: Size, from: Int, to: Int }
+
+pub fn Stretch.has(self, spot: Spot) -> Bool {
+  spot.stroke == @stroke and @from <= spot.along <= @to
+}
+
 // Somewhere that water can be. The main is under the hydrant, and the outlet is its mouth.
 pub type Place = main | outlet | pipe(Spot)
 

@@ -1,8 +1,8 @@
 // A drawing with its water worked out. Everything that the page shows is read from this.
 import ../water/network { hydrant_head }
-import ./arches { Arch }
+import ./arches
 import ./bridges { Bridge, passes_across }
-import ./drawing { Drawing, Place, Spot }
+import ./drawing { Drawing, Place, Spot, Stretch }
 import ./gauges { Gauges, Jet, Run, are_jets_of, are_runs_of }
 import ./joins { Join, are_joins_of, splits_no_join }
 import ./point { Point }
@@ -16,7 +16,7 @@ pub type Fountain {
   pub readonly drawing: Drawing,
   pub readonly joins: List<Join>,
   pub readonly bridges: List<Bridge>,
-  pub readonly arches: List<Arch>,
+  pub readonly arches: List<Stretch>,
   pub readonly jets: List<Jet>,
   pub readonly runs: List<Run>,
   pub readonly supplied: Int,
@@ -86,7 +86,7 @@ fn lifted(drawing: Drawing, hops: [Bridge], number: Size) -> List<Point> {
 pub fn Fountain.point_of(self, spot: Spot) -> Point { @points[spot.stroke][spot.along] }
 
 // The arch that shows at a point, and the spot on it that's nearest.
-pub fn Fountain.arch_at(self, point: Point) -> (Arch, Spot)? {
+pub fn Fountain.arch_at(self, point: Point) -> (Stretch, Spot)? {
   for arch in reverse @arches {
     path = @points[arch.stroke]
     (first, last) = (max(arch.from - flange, 0), min(arch.to + flange, path.size - 1))

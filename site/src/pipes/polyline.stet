@@ -10,6 +10,7 @@ pub Polyline is Json
 pub data Segment { from: Point, to: Point, start: F64 = 0.0 }
 
 pub fn Segment.length(self) -> F64 { @from.distance_to(@to) }
+pub fn Segment.end(self) -> F64 { @start + @length() }
 pub fn Segment.direction(self) -> Point { (@to - @from).unit() }
 
 pub fn Segment.point_at(self, along: F64) -> Point {
