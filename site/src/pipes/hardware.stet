@@ -11,6 +11,9 @@ import ./wall
 // A short length of brass round a pipe of this radius. A flange marks where the pipe comes out.
 pub data Sleeve { from: Point, to: Point, radius: F64, has_flange: Bool = true }
 
+// A sleeve's paint goes about this far past its end, and outside its pipe.
+const rim = 3.0
+
 // It takes this much bare pipe to see whether it's wet.
 const least_window = 12.0
 
@@ -19,7 +22,9 @@ const ring_gap = 48.0
 
 // A tee is made of a piece on each pipe that meets there, and a spacer if there's a gap between.
 pub type Kind = elbow | cap | tee | spacer
-pub data Fitting { kind: Kind, spot: Spot, middle: Point, sleeves: List<Sleeve> }
+
+// `reach` is how much of its pipe a fitting hides each way from its spot.
+pub data Fitting { kind: Kind, spot: Spot, middle: Point, reach: F64, sleeves: List<Sleeve> }
 
 pub fn fittings(fountain: Fountain) -> List<Fitting> {
   joined = joined_spots(fountain.joins)
@@ -90,8 +95,8 @@ fn elbow(fountain: Fountain, stroke: Size, before: Segment, after: Segment) -> F
 // A sleeve each way from the spot, where there's pipe that way.
 fn sleeved(fountain: Fountain, kind: Kind, spot: Spot, length: F64) -> Fitting {
   middle = fountain.point_of(spot)
-  reach = length.round().to_int_clamped()
-  sleeves = [spot.along - reach, spot.along + reach]
+  step = length.round().to_int_clamped()
+  sleeves = [spot.along - step, spot.along + step]
     .filter(along => fountain.drawing.strokes[spot.stroke].line.has(along))
     .map(along => Sleeve {
       from: middle,
@@ -99,7 +104,7 @@ fn sleeved(fountain: Fountain, kind: Kind, spot: Spot, length: F64) -> Fitting {
       radius: radius_at(fountain, spot),
     })
 
-  Fitting { kind, spot, middle, sleeves }
+  Fitting { kind, spot, middle, reach: max(F64(step), radius_at(fountain, spot)) + rim, sleeves }
 }
 
 // The fittings in groups that follow each other along a stroke, with no window between.
@@ -107,7 +112,7 @@ fn lumps(take all_fittings: List<Fitting>) -> List<List<Fitting>> {
   all_fittings.sort_by(fitting => (fitting.spot.stroke, fitting.spot.along))
   var found = List<List<Fitting>>(), stroke = -1, covered = 0.0
   for fitting in take all_fittings {
-    (along, reach) = (F64(fitting.spot.along), fitting.reach())
+    (along, reach) = (F64(fitting.spot.along), fitting.reach)
     if fitting.spot.stroke != stroke or along - reach >= covered + least_window {
       found.push([])
       (stroke, covered) = (fitting.spot.stroke, along)
@@ -118,12 +123,6 @@ fn lumps(take all_fittings: List<Fitting>) -> List<List<Fitting>> {
   }
 
   found
-}
-
-// How far from its middle a fitting's paint goes.
-fn Fitting.reach(self) -> F64 {
-  @sleeves.map(sleeve => max(sleeve.from.distance_to(sleeve.to), sleeve.radius) + 3.0).max()
-    else 0.0
 }
 
 // It has to be long enough to end on itself, and to turn by about a right angle or more.
@@ -161,6 +160,7 @@ fn spacer(fountain: Fountain, join: Join) -> Fitting? {
     kind: :spacer,
     spot,
     middle: from,
+    reach: radius + rim,
     sleeves: [Sleeve { from, to, radius, has_flange: false }],
   }
 }

@@ -70,6 +70,11 @@ test "no letter is so small that it loses an elbow" {
   }
 }
 
+test "nor does a bend between two tees that arches have stretched" {
+  elbows = fittings(Fountain(scribbled(226067619))).filter(fitting => fitting.kind == :elbow)
+  expect elbows.any(fitting => fitting.spot == Spot { stroke: 2, along: 414 })
+}
+
 test "nor does a ring that has room for them" {
   expect_every_elbow(drawing_of([
     stroke([(300, 300), (345, 300), (345, 345), (300, 345), (300, 300)]),
@@ -136,4 +141,14 @@ test "so does an eye that's begun with a tail, as a 6 is, or goes on past where 
   round = circle(ring_middle, 18.0, start: angle)
   lead = round[0] - heading(angle + 2.0) * (6.0 * F64(tail))
   expect bare_length([lead] + round + round[..overshoot], 18.0, bores, feed) >= 10
+}
+
+test "even a loop that's too small to have a hole shows its pipe" {
+  cases: List<(F64, (Bore, Bore), Degrees?, F64)> = [
+    (14.0, (:fat, :medium), none, 6.0), (13.0, (:medium, :thin), 68, 12.0),
+  ]
+  for (radius, bores, feed, tail) in cases {
+    round = circle(ring_middle, radius)
+    expect bare_length([round[0] - heading(2.0) * tail] + round, radius, bores, feed) >= 10
+  }
 }
