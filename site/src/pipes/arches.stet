@@ -104,13 +104,15 @@ pub fn find(bridges: [Bridge]) -> List<Stretch> {
   for bridge in bridges.sorted_by(bridge => (bridge.over.stroke, bridge.over.along)) {
     Spot { stroke, along } = bridge.over
     next = Stretch { stroke, from: along - half_span, to: along + half_span }
-    if found.last() is some(last)
-        and last.stroke == stroke
-        and next.from < if last.has(bridge.under) { last.from + half_span } else { last.to } {
-      found[found.size - 1].to = next.to
-    } else {
-      found.push(next)
+    if found.last() is some(last) and last.stroke == stroke {
+      both = Stretch { ..last, to: next.to }
+      if next.from < if both.has(bridge.under) { last.from + half_span } else { last.to } {
+        found[found.size - 1] = both
+        continue
+      }
     }
+
+    found.push(next)
   }
 
   found

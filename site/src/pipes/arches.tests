@@ -41,7 +41,7 @@ test "every hop is under an arch, every arch has a hop at each end, and they are
   }
 }
 
-test "an arch has no level stretch, and a stroke's hop over itself is painted over it" (seed: u32) {
+fn expect_sound_arches(seed: u32) {
   hops = Fountain(scribbled(seed)).bridges
   found = find(hops)
   for arch in found {
@@ -56,3 +56,9 @@ test "an arch has no level stretch, and a stroke's hop over itself is painted ov
     expect not top.has(hop.under) or hop.over.along < top.from + 60
   }
 }
+
+test "an arch has no level stretch, and a stroke's hop over itself is painted over it" (seed: u32) {
+  expect_sound_arches(seed)
+}
+
+test "that goes for a loop that's wholly after the hop before it" { expect_sound_arches(57897) }
