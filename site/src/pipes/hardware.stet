@@ -14,11 +14,14 @@ pub data Sleeve { from: Point, to: Point, radius: F64, has_flange: Bool = true }
 // A sleeve's paint goes about this far past its end, and outside its pipe.
 const rim = 3.0
 
-// It takes this much bare pipe to see whether it's wet.
-const least_window = 12.0
+// It takes this much bare pipe to see at a glance whether it's wet.
+const least_window = 18.0
 
 // Pipe that comes back to within this of itself, with no window on the way, is a small ring.
 const ring_gap = 48.0
+
+// A stud is painted as a sleeve on a pipe this thin would be.
+const stud_radius = 3.0
 
 // A tee is made of a piece on each pipe that meets there, and a spacer if there's a gap between.
 pub type Kind = elbow | cap | tee | spacer
@@ -140,7 +143,7 @@ fn slimmed(fitting: Fitting) -> Fitting? {
   sleeves = fitting.sleeves.map(sleeve => Sleeve {
     from: sleeve.from,
     to: if fitting.kind == :spacer { sleeve.to } else { sleeve.from },
-    radius: sleeve.radius / 3.0,
+    radius: stud_radius,
     has_flange: false,
   })
 

@@ -5,6 +5,7 @@ import ./edits
 import ./sketch
 import ./shapes { circle, drawing_of, stroke }
 import ./lettering
+import ./samples
 
 test "corners get elbows, joins get tees, and only loose ends get caps" {
   drawing =
@@ -39,7 +40,7 @@ test "a corner has an elbow unless it's on an arch or crowded, and every end has
         hop => hop.over.stroke == number and (hop.over.along - corner).abs() <= 30
       ) {
         expect not elbows.has(corner)
-      } else if others.count(along => (along - corner).abs() < 50) == 1 {
+      } else if others.count(along => (along - corner).abs() < 60) == 1 {
         expect elbows.count(along => along == corner) == 1
       }
     }
@@ -70,14 +71,11 @@ test "no letter is so small that it loses an elbow" {
   }
 }
 
-test "nor does a bend between two tees that arches have stretched" {
-  elbows = fittings(Fountain(scribbled(226067619))).filter(fitting => fitting.kind == :elbow)
-  expect elbows.any(fitting => fitting.spot == Spot { stroke: 2, along: 414 })
-}
+test "nor does the snail's coil" { expect_every_elbow(samples.Sample.snail.drawing()) }
 
 test "nor does a ring that has room for them" {
   expect_every_elbow(drawing_of([
-    stroke([(300, 300), (345, 300), (345, 345), (300, 345), (300, 300)]),
+    stroke([(300, 300), (350, 300), (350, 350), (300, 350), (300, 300)]),
   ]))
 }
 
@@ -125,7 +123,9 @@ test "a ring of any size shows its pipe, with or without a pipe that feeds it" (
   feed: Degrees?,
 ) {
   trail = circle(ring_middle, F64(radius), start: F64(start).to_radians())
-  expect bare_length(trail, F64(radius), bores, feed) >= 10
+
+  // One that's under 17 is straightened into a fold, which is hardly longer than a tee.
+  expect bare_length(trail, F64(radius), bores, feed) >= if radius < 17 { 5 } else { 15 }
 }
 
 type Steps = Int where 0 <= it <= 12
@@ -151,4 +151,14 @@ test "even a loop that's too small to have a hole shows its pipe" {
     round = circle(ring_middle, radius)
     expect bare_length([round[0] - heading(2.0) * tail] + round, radius, bores, feed) >= 10
   }
+
+  trail = circle(ring_middle, 13.0, start: F64(131).to_radians())
+  expect bare_length(trail, 13.0, (:fat, :medium), 2) >= 10
+}
+
+test "so does an eye with one side that's longer than the rest" {
+  angle = F64(145).to_radians()
+  round = circle(ring_middle, 18.0, start: angle)
+  lead = round[0] - heading(angle + 2.0) * 60.0
+  expect bare_length([lead] + round + round[..12], 18.0, (:thin, :thin), none) >= 10
 }
