@@ -54,10 +54,12 @@ fn coupled_to(all_joins: [Join], first: Place) -> Set<Place> {
   claim result.has(first) and splits_no_join(all_joins, result)
 
   var places = Set.of([first])
-  loop {
-    join = all_joins.first_where(join => places.has(join.end) != places.has(:pipe(join.onto)))
-      else return places
-    places.add(join.end)
-    places.add(:pipe(join.onto))
+  while all_joins.any(join => places.has(join.end) != places.has(:pipe(join.onto))) {
+    for join in all_joins {
+      if places.has(join.end) { places.add(:pipe(join.onto)) }
+      if places.has(:pipe(join.onto)) { places.add(join.end) }
+    }
   }
+
+  places
 }
