@@ -7,17 +7,6 @@ Write your name or draw a creature in pipe, prick it, and watch the fountains co
     stet prove          # proves the claims
     stet release        # writes the site to site/dist
 
-## Questions for the owner
-
-The brief doesn't settle these. Each says what the page does today, and then the alternative.
-
-1. **Should an end that's put on a bridge join both pipes, or just the top one?** If they're two strokes it joins both, so water gets from one to the other. If a stroke crosses itself it joins only the nearer pass, and the other can stay dry. One rule could serve for both.
-2. **Should a shut valve on a tee stop the branch too?** It shuts one way out, so the branch runs if the pipe was drawn from the hydrant, and is dry if it was drawn toward it. It could shut the whole tee, or be fitted beside it.
-3. **Should a line that passes within 15 units of a loose end join it?** It does, with no green ring to warn of it, since the older stroke then ends on a pipe. It could get a bridge.
-4. **Should a drawing outlast New wall, Pictures and Write a name?** Only Undo brings it back, so it's gone after a reload or a change in another tab. The page could ask first, or keep the last few. A save that can't be read is also replaced without a word, though its text is kept under "drawing.unread".
-5. **Should a tap on a bridge always mean the top pipe?** It takes whichever middle line is nearer, so it can prick or rub out the pipe that's hidden.
-6. **Should the keys do all that a pointer can?** They move 10 units at a time, across or up, and stay on the wall. So a slanting pipe comes out with extra elbows, and a jet at the very edge can't be aimed outward. They'd need diagonal steps, or a key that sets a corner.
-
 ## How to play
 
 - **Drag from the hydrant** to draw. The line becomes straight pipe, with elbows, tees and caps. A long branch gets a valve too, if there's room for one.
@@ -42,7 +31,7 @@ The claims for all three are on `Fountain` (pipes/fountain.stet), which has the 
 
 **A stroke ending on a pipe joins it, while one passing across it gets a bridge.**
 - Proved: there's a join for each pass that an end is found to be on, even one of its own stroke, and a route has no other way from one stroke to another. There's a bridge at each crossing that's found, unless one pipe has joined the other there or one end has joined both, and there are no other bridges.
-- Only tested: the measuring that those proofs take as given. That's a stroke's length, whether and where an end is on a pipe, where two pipes cross, and whether a crossing is at a join. It's compared with plain models on generated drawings, which also test that no crossing gets two bridges. It's also only tested that straightening a line leaves its ends on the pipes that they were drawn on.
+- Only tested: the measuring that those proofs take as given. That's a stroke's length, which passes an end is on and where, where two pipes cross, and whether a join is close enough to a crossing. It's compared with plain models on generated drawings, which also test that no crossing gets two bridges. It's also only tested that straightening a line leaves its ends on the pipes that they were drawn on, or takes them from an arch to its crossing.
 
 It's proved that a sliding valve stays on its pipe and on its own side of each junction that it's told of, and ends 30 clear of them unless it's at the pipe's end or midway between two. Finding those junctions, which valves slide, which way one goes from exactly on a junction, and that it goes no further than it has to, are only tested.
 
@@ -50,9 +39,9 @@ It's also proved that an edit is refused just when the wall has no room for it, 
 
 It's checked at run time, at each change and when a saved drawing is read, that every corner is on the wall and every prick and valve is on its pipe.
 
-Everything else between the pointer and the screen is only tested: straightening a line, the lettering, the fittings, the words and figures, Undo, saving and the painting. Page tests read back the words and the canvas's pixels. Of the sound, only its button is tested. The proofs cover calls that return, and don't rule out a panic.
+Everything else between the pointer and the screen is only tested: straightening a line, which pipe a tap means, the green rings, the lettering, the fittings, the arches' shapes, the words and figures, Undo, saving and the painting. Page tests read back the words and the canvas's pixels. Of the sound, only its button is tested. The proofs cover calls that return, and don't rule out a panic.
 
-## What the brief left open
+## The smaller rules
 
 - An end is on a pipe if it's within 15 units of its middle line, on a wall that's 1,200 wide. An end that's drawn a little further off is pulled onto the pipe, and a green ring shows that it will join. One that's drawn on a pipe stays on it, or on the nearest if it's on several, unless it's on the hydrant or an arch.
 - An end that's drawn on an arch goes to that arch's nearest crossing, and so joins both pipes. So does one that would be pulled onto the pipe beneath it.
@@ -65,11 +54,13 @@ Everything else between the pointer and the screen is only tested: straightening
 - With every tool, a tap on an arch as it's painted means the top pipe, though jets and valves come first. Where one pipe lies along another, it means the one that shows. On brass, or beside a pipe, it means the nearest.
 - When the Valve tool or a new line brings a valve and a junction within 30 units along one pipe, the valve slides away until it's 30 clear. Any join counts, even to the hydrant or end to end. It keeps to its side of the junction, and stops early at the pipe's end, or midway between two junctions. From exactly on the junction it goes whichever way the pipe leads further left, or else further down. It stays open or shut, and the slide is part of the same Undo step. A saved wall opens with its valves where they were.
 - One spot takes one valve, so two that slide to the same spot become one, which is shut if either was. If a saved drawing has two there, they turn as one, and two pricks make one jet. If a valve slides under a jet, a tap on the nozzle means the jet, and one round it means the valve.
-- Where the fittings would hide a small ring, such as an eye, it has no elbows, and its tees and caps are only studs.
+- Where the fittings would hide a small ring, such as an eye, it has no elbows, and its tees and caps are only studs. A loop that's under about 17 units in radius is straightened into a fold, with no hole.
 - Loose ends are capped, so water only leaves by a jet.
 - A pipe loses pressure in proportion to its flow and length, and to the inverse fourth power of its width. Climbing loses some too. A jet's rate goes by the square root of the pressure that's left, and its height by the pressure itself, scaled to fit the wall.
 - A wall holds 90 strokes, 600 corners and 24,000 units of pipe, and the page says so when that runs out. It stops at 60 jets, and the Valve tool at 90 valves. The slowest wall that's been found has all 90 strokes ending in one small patch, and a change to it takes about 3 seconds.
 - A line that's under way is given up by Escape, a right click, Undo, Redo, another tool or a switch to another window.
+- The keys move 10 units at a time, or 50 with Shift, across or up and down, and stay on the wall. So a slanting pipe comes out with extra elbows, and a jet at the very edge can't be aimed outward.
+- New wall, Pictures and Write a name replace the drawing without asking. Only Undo brings it back, so it's gone after a reload or a change in another tab. A save that can't be read is replaced without a word, though its text is kept under "drawing.unread".
 - For someone who has asked for less motion, the jets are still arcs.
 
 ## The code
@@ -77,7 +68,7 @@ Everything else between the pointer and the screen is only tested: straightening
 | In site/src | What it has |
 |-|-|
 | water/ | The network, the routes to the hydrant, and the flow, with the first two rules' claims for any network |
-| pipes/ | Strokes, joins, bridges and their arches, edits and lettering, with all three rules' claims for any drawing |
+| pipes/ | Strokes, joins, bridges and their arches, valves, edits and lettering, with all three rules' claims for any drawing |
 | water/proofs/, pipes/proofs/ | The lemmas that carry the network's claims over to the drawing |
 | motion/ | Drops in the air, and the flowers' growth |
 | paint/ | The canvas's painters |
