@@ -30,7 +30,8 @@ pub fn Quest.is_done_by(self, change: Edit, before: Fountain, after: Fountain) -
     :join => change is :lay(_, _) and after.joins.any(join => {
       join.end is :pipe(end) and end.stroke == before.drawing.strokes.size
     })
-    :bridge => change is :lay(_, _) and after.bridges.size > before.bridges.size
+    :bridge => change is :lay(_, _)
+      and after.bridges.any(bridge => bridge.over.stroke == before.drawing.strokes.size)
     :steal => change is :widen(widened)
       and any_jet(
         before,

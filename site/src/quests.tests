@@ -21,6 +21,12 @@ test "joining and crossing are told apart" {
   expect earned(row([]), :lay(line([(400, 300), (400, 650)]), :thin)) == [:bridge]
 }
 
+test "a new bridge counts even if the same line makes a junction of an old one" {
+  crossed = drawing_of([stroke([(300, 300), (700, 300)]), stroke([(500, 150), (500, 450)])])
+  expect earned(crossed, :lay(line([(600, 400), (600, 200), (500, 300)]), :thin))
+    == [:join, :bridge]
+}
+
 test "a prick only counts if water comes out" {
   expect earned(row([]), :prick(spot(100), -90)) == [:prick]
   expect earned(Drawing { ..row([]), is_hydrant_on: false }, :prick(spot(100), -90)).is_empty()
