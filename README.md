@@ -14,8 +14,9 @@ Write your name or draw a creature in pipe, prick it, and watch the fountains co
 - **Tap a valve or the hydrant** to shut off the water. The other tools fit a valve, resize a pipe and rub things out.
 - **Point at anything** to read its water. A junction shows its sum, as in "355 in, and 326 + 29 out".
 - **Write a name** plumbs up to 12 letters for you, from A to Z, where a space counts as one, and **Pictures** has three to start from. Water all ten flowers for a rainbow.
+- **My walls** is the shelf, which keeps up to 30 walls. Tap one to open it, or rename it, copy it, share it by a link or throw it away.
 
-It works with a mouse, a finger or the keys, which Help lists. The drawing is saved in the browser, and the last 200 changes can be undone until the page is reloaded or another tab changes it.
+It works with a mouse, a finger or the keys, which Help lists. Every wall is saved in the browser, and its last 200 changes can be undone until the page is reloaded or another tab changes its drawing.
 
 ## The rules
 
@@ -58,10 +59,24 @@ Everything else between the pointer and the screen is only tested: straightening
 - Loose ends are capped, so water only leaves by a jet.
 - A pipe loses pressure in proportion to its flow and length, and to the inverse fourth power of its width. Climbing loses some too. A jet's rate goes by the square root of the pressure that's left, and its height by the pressure itself, scaled to fit the wall.
 - A wall holds 90 strokes, 600 corners and 24,000 units of pipe, and the page says so when that runs out. It stops at 60 jets, and the Valve tool at 90 valves. The slowest wall that's been found has all 90 strokes ending in one small patch, and a change to it takes about 3 seconds.
-- A line that's under way is given up by Escape, a right click, Undo, Redo, another tool or a switch to another window.
+- A line that's under way is given up by Escape, a right click, Undo, Redo, another tool, opening a wall or a switch to another window.
 - The keys move 10 units at a time, or 50 with Shift, across or up and down, and stay on the wall. So a slanting pipe comes out with extra elbows, and a jet at the very edge can't be aimed outward.
-- New wall, Pictures and Write a name replace the drawing without asking. Only Undo brings it back, so it's gone after a reload or a change in another tab. A save that can't be read is replaced without a word, though its text is kept under "drawing.unread".
 - For someone who has asked for less motion, the jets are still arcs.
+
+## The shelf's smaller rules
+
+- The cards are newest first, by when each wall was started. Opening or changing a wall doesn't move it.
+- New wall, Pictures, Write a name and a link each add a wall and open it, unless a wall has exactly that drawing. Then the newest such opens, and keeps its name. Copy always adds one.
+- A wall takes the picture's name, the written name or the link's, or else the lowest "Wall N" that no wall has. A name has 1 to 20 characters after trimming, where an emoji or a letter with its accents counts as one. Names may repeat.
+- The shelf holds 30 cards, counting any that can't be read, and refuses another. It only goes over 30 if two tabs fill the last place at once, or if no card can be read and an empty wall has to open.
+- Opening or copying a wall closes the shelf, and renaming or throwing one away doesn't. When the open wall is thrown away or can no longer be read, the newest readable one opens, or else a new empty one.
+- Starting, opening, renaming and throwing away aren't Undo steps, and tick nothing off. "Can you…" is one list for all the walls.
+- Each tab has its own open wall, and a reload returns to it. A new tab opens the one that was last opened anywhere, and a reload doesn't count as opening.
+- Another tab's change to a drawing costs this tab that wall's Undo, and any line under way on it. A new name costs nothing. Changes to different walls at the same moment are both kept, and on one wall the later wins.
+- A link has the wall's name and drawing after its `#`, which a browser doesn't send to the server. It's taken off the address once it's been followed or refused, so a reload doesn't follow it again. It's refused if it's cut short, isn't a wall, or has more than a wall holds, which for valves is 180.
+- A first visit starts with Splash, or with the drawing that the page saved before it had a shelf, as Wall 1. If that drawing can't be read, Wall 1 is empty.
+- A save that can't be read keeps its text and its place until it's thrown away. That includes one that the page had set aside under "drawing.unread" before it had a shelf.
+- If saving fails, the page says so and drawing goes on. What wasn't saved is tried again at the next change.
 
 ## The code
 
