@@ -28,7 +28,7 @@ pub view Actions() {
   var is_naming = false
 
   <div class="actions">
-    <button aria-label="New wall" on.click={workshop.show(Drawing {})}>
+    <button aria-label="New wall" on.click={workshop.start(none, Drawing {})}>
       <Icon name={icons.sparkles}/>
       <span>"New wall"</span>
     </button>
@@ -42,7 +42,9 @@ pub view Actions() {
         <span>"Pictures"</span>
       }
       for sample in Sample.all {
-        <menus.MenuItem on.click={workshop.show(sample.drawing())}>{sample.label}</menus.MenuItem>
+        <menus.MenuItem on.click={workshop.start(sample.label, sample.drawing())}>
+          {sample.label}
+        </menus.MenuItem>
       }
     </menus.Menu>
     <IconButton

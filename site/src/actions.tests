@@ -1,18 +1,17 @@
 import test_tabs { becomes_true, role, wait }
-import ./hands { open_wall }
+import ./hands { open_wall, saved_wall }
 
 with test_tabs
 
 const field = "What shall we write in pipe?"
 
-test "a name is plumbed with a jet for each letter, and Undo brings back what was there" {
+test "a name is plumbed with a jet for each letter, on a wall of its own" {
   tab = open_wall()
   tab.click("Write a name")
   tab.type(field, "Zoë")
   tab.press("enter")
   expect tab.count(role(:dialog)) == 0 and tab.is_visible("3 of 3")
-  tab.click("Undo")
-  expect tab.is_visible("6 of 6")
+  expect saved_wall(tab).name == "Zoë" and tab.is_disabled("Undo")
 }
 
 test "a name that can't be plumbed is explained, and changes nothing" {
@@ -43,7 +42,7 @@ test "a picture can be chosen" {
   tab = open_wall()
   tab.click("Pictures")
   tab.click("Whale")
-  expect tab.is_visible("7 of 7")
+  expect tab.is_visible("7 of 7") and saved_wall(tab).name == "Whale"
 }
 
 test "a photo of the wall can be saved" {

@@ -1,13 +1,15 @@
 import test_tabs { css, wait }
 import ./hands {
-  begin_drag, color, drag, is_arch, is_water, open_empty_wall, open_wall, saved, tap,
+  begin_drag, color, drag, is_arch, is_water, open_empty_wall, open_old_save, open_wall, saved,
+  store_drawing, tap,
 }
+import ./pipes/drawing { Drawing }
 import ./pipes/fountain { Fountain }
 import ./pipes/shapes { line }
 
 with test_tabs
 
-test "the first screen has running water, and New wall clears it" {
+test "the first screen has running water, and a new wall has none" {
   tab = open_wall()
   expect is_water(tab, 180, 612)
   tab.click("New wall")
@@ -139,20 +141,21 @@ test "each tool changes the pipe that's tapped" {
   expect saved(tab).strokes.is_empty()
 }
 
-test "Undo and Redo go a step at a time, and a tap on nothing isn't one" {
+test "Undo and Redo go a step at a time, and neither a tap on nothing nor a new wall is one" {
   tab = open_wall()
   expect tab.is_disabled("Undo")
   tab.click("New wall")
   tab.click("New wall")
   drag(tab, [(400, 300), (900, 300)])
+  drag(tab, [(400, 500), (900, 500)])
   tap(tab, 600, 100)
   tab.click("Undo")
-  expect saved(tab).strokes.is_empty()
+  expect saved(tab).strokes.size == 1
   tab.click("Undo")
-  expect is_water(tab, 180, 612) and tab.is_disabled("Undo")
+  expect saved(tab).strokes.is_empty() and tab.is_disabled("Undo")
   tab.click("Redo")
   tab.click("Redo")
-  expect saved(tab).strokes.size == 1 and tab.is_disabled("Redo")
+  expect saved(tab).strokes.size == 2 and tab.is_disabled("Redo")
 }
 
 test "the Undo button goes back 200 changes, and no further" {
@@ -181,22 +184,16 @@ test "the drawing is there after a reload" {
 }
 
 test "a saved drawing that makes no sense is set aside" {
-  tab = open_empty_wall()
-  tab.store(:local, "drawing", `{"strokes":[{"line":{"corners":[{"x":1,"y":1}]}}]}`)
-  tab.reload()
-  expect is_water(tab, 180, 612)
+  text = `{"strokes":[{"line":{"corners":[{"x":1,"y":1}]}}]}`
+  tab = open_old_save(text)
+  expect saved(tab).strokes.is_empty() and tab.stored(:local, "drawing") == text
 }
 
 test "a saved valve that's far beyond its pipe is set aside too" {
-  tab = open_empty_wall()
   line = `"line":{"corners":[{"x":1,"y":1},{"x":99,"y":1}]}`
-  tab.store(
-    :local,
-    "drawing",
-    `{"strokes":[{` + line + `,"valves":[{"along":9223372036854775807}]}]}`,
-  )
-  tab.reload()
-  expect is_water(tab, 180, 612)
+  text = `{"strokes":[{` + line + `,"valves":[{"along":9223372036854775807}]}]}`
+  tab = open_old_save(text)
+  expect saved(tab).strokes.is_empty() and tab.stored(:local, "drawing") == text
 }
 
 test "drawing still works when nothing can be saved" {
@@ -210,7 +207,7 @@ test "a change from another tab ends this one's gesture and its history" {
   tab = open_wall()
   tap(tab, 66, 560)
   begin_drag(tab, [(300, 150), (900, 150)])
-  tab.store(:local, "drawing", `{"strokes":[]}`)
+  store_drawing(tab, Drawing {})
   wait(100ms)
   tab.pointer_up()
   expect saved(tab).strokes.is_empty() and tab.is_disabled("Undo")

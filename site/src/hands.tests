@@ -3,13 +3,27 @@ import json
 import test_tabs { BrowserTab, TestColor, css, open_blank_tab, wait }
 import ./pipes/drawing { Drawing }
 import ./pipes/point { Point }
+import ./shelf/wall { Wall }
 
 // The water is held still, so that a test can read where a jet goes.
-pub fn open_wall() -> BrowserTab {
-  tab = open_blank_tab()
+pub fn blank_tab(browser: Str = "tab") -> BrowserTab {
+  tab = open_blank_tab(browser: browser)
   tab.set_reduced_motion(true)
   tab.set_frame_rate(10)
   tab.resize(1366, 768)
+  tab
+}
+
+pub fn open_wall(browser: Str = "tab") -> BrowserTab {
+  tab = blank_tab(browser: browser)
+  tab.visit("/")
+  tab
+}
+
+// A first visit, in a browser where the page saved this text before it had a shelf.
+pub fn open_old_save(text: Str) -> BrowserTab {
+  tab = blank_tab()
+  tab.store(:local, "drawing", text)
   tab.visit("/")
   tab
 }
@@ -65,6 +79,37 @@ pub fn is_arch(tab: BrowserTab, x: Int, y: Int) -> Bool {
   found.g > found.r + 50 and found.g > found.b
 }
 
-pub fn saved(tab: BrowserTab) -> Drawing {
-  json.try_decode<Drawing>(tab.stored(:local, "drawing") else "") else panic("no drawing is saved")
+// It gives 75 mL a second.
+pub fn draw_tee(tab: BrowserTab) {
+  drag(tab, [(132, 612), (700, 612)])
+  drag(tab, [(400, 612), (400, 300)])
+  tap(tab, 400, 400)
+  tap(tab, 600, 612)
+}
+
+pub fn turn_hydrant(tab: BrowserTab) { tap(tab, 66, 560) }
+
+pub fn choose_picture(tab: BrowserTab, picture: Str) {
+  tab.click("Pictures")
+  tab.click(picture)
+}
+
+pub fn flow(tab: BrowserTab) -> Int {
+  tab.texts(css(".total strong"))[0].to_int() else panic("the meter shows a number")
+}
+
+pub fn wall_key(tab: BrowserTab) -> Text {
+  "wall/" + (tab.stored(:session, "open") else panic("no wall is open"))
+}
+
+pub fn saved_wall(tab: BrowserTab) -> Wall {
+  json.try_decode<Wall>(tab.stored(:local, wall_key(tab)) else "")
+    else panic("the wall isn't saved")
+}
+
+pub fn saved(tab: BrowserTab) -> Drawing { saved_wall(tab).drawing }
+
+// Changes the open wall's drawing, as another tab would.
+pub fn store_drawing(tab: BrowserTab, drawing: Drawing) {
+  tab.store(:local, wall_key(tab), json.encode(Wall { ..saved_wall(tab), drawing }))
 }

@@ -1,6 +1,5 @@
-import json
 import test_tabs { BrowserTab, css }
-import ./hands { color, drag, open_empty_wall, tap }
+import ./hands { color, drag, open_empty_wall, store_drawing, tap }
 import ./pipes/drawing { Prick, Stroke }
 import ./pipes/shapes { drawing_of, stroke }
 
@@ -35,7 +34,7 @@ test "a rainbow comes out only when the last flower is watered" {
   for count in [9, 10] {
     pricks = List.filled_by(count, flower => Prick { along: 83 + 103 * flower, aim: -90 })
     bed = drawing_of([Stroke { ..stroke([(132, 612), (1162, 612)]), pricks }])
-    tab.store(:local, "drawing", json.encode(bed))
+    store_drawing(tab, bed)
     expect (color(tab, 660, 147).r > 120) == (count == 10)
     expect figures(tab)[2] == "{count} of 10"
   }

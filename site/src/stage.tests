@@ -1,7 +1,8 @@
-import json
 import random
 import test_tabs { wait }
-import ./hands { begin_drag, color, drag, is_water, open_empty_wall, open_wall, point, saved, tap }
+import ./hands {
+  begin_drag, color, drag, is_water, open_empty_wall, open_wall, point, saved, store_drawing, tap,
+}
 import ./pipes/drawing { Drawing, Prick, Stroke }
 import ./pipes/shapes { drawing_of, stroke }
 
@@ -31,7 +32,7 @@ fn crowded() -> Drawing {
 test "the fullest wall still works, and says that the pipe has run out" {
   set_time_limit(120s)
   tab = open_wall()
-  tab.store(:local, "drawing", json.encode(crowded()))
+  store_drawing(tab, crowded())
   wait(500ms)
   expect tab.is_visible("60 of 60")
   point(tab, 200, 500)
@@ -55,7 +56,7 @@ fn colored_in(strokes: Int, corners: Int, size: Int) -> Drawing {
 // The time limit is the test. Each wall uses nearly all of the corners that there are.
 fn expect_scribble_works(strokes: Int, size: Int) {
   tab = open_wall()
-  tab.store(:local, "drawing", json.encode(colored_in(strokes, 598 / strokes, size)))
+  store_drawing(tab, colored_in(strokes, 598 / strokes, size))
   expect is_water(tab, 276, 466)
   point(tab, 420, 320)
   tap(tab, 66, 560)

@@ -1,6 +1,6 @@
 // Valves by a tee, through the page.
 import test_tabs { BrowserTab }
-import ./hands { drag, is_water, open_empty_wall, saved, tap, whole }
+import ./hands { drag, is_water, open_empty_wall, open_old_save, saved, tap, whole }
 
 with test_tabs
 
@@ -43,11 +43,9 @@ test "a new line pushes a shut valve aside, and one Undo takes both back" {
 }
 
 test "a saved wall opens with its valves where they were" {
-  tab = open_empty_wall()
   main = `{"line":{"corners":[{"x":132,"y":612},{"x":700,"y":612}]},"valves":[{"along":46},{"along":268}]}`
   branch = `{"line":{"corners":[{"x":400,"y":612},{"x":400,"y":300}]}}`
-  tab.store(:local, "drawing", `{"strokes":[` + main + "," + branch + "]}")
-  tab.reload()
+  tab = open_old_save(`{"strokes":[` + main + "," + branch + "]}")
   tap(tab, 400, 612)
   expect valves_in(tab) == [((400, 612), false)]
 }

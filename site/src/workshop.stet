@@ -1,4 +1,4 @@
-// The drawing that's on the wall, its history, and the hand that's working on it.
+// The walls, their histories, and the hand that's working on the open one.
 import storage
 import extra/undo
 import widgets/toasts
@@ -9,8 +9,10 @@ import ./motion/spray { Stream }
 import ./pipes/drawing { Bore, Drawing }
 import ./pipes/edits { Edit, Refusal }
 import ./pipes/fountain { Fountain }
-import ./pipes/lettering
 import ./pipes/point { Point }
+import ./shelf/saves
+import ./shelf/shelf { Id, Shelf }
+import ./shelf/wall { Name }
 
 // A gesture belongs to the pointer that began it, so a second finger or a palm can't spoil it.
 data Hold { pointer: Int, gesture: Gesture }
@@ -18,12 +20,16 @@ data Hold { pointer: Int, gesture: Gesture }
 // `reach` is how far the pointer may miss by, in the wall's units.
 pub data Hand { point: Point, reach: F64 }
 
-live saved = storage.slot("drawing", first_drawing(), on.outside_change: forget_history())
-pub live fountain = Fountain(@saved.value)
+pub var shelf = saves.load()
+live other_tabs = storage.watch("", on.outside_change: catch_up())
 
-var history = empty_history()
-pub live can_undo = @history.can_undo()
-pub live can_redo = @history.can_redo()
+// The water can take seconds to work out, so it follows the open drawing and not the whole shelf.
+live drawing = copy @shelf.open_wall().drawing
+pub live fountain = Fountain(@drawing)
+
+var histories = Map<Id, undo.History<Drawing>>()
+pub live can_undo = @histories.get(@shelf.open) is some(history) and history.can_undo()
+pub live can_redo = @histories.get(@shelf.open) is some(history) and history.can_redo()
 
 pub var tool = Tool.draw
 pub var bore = Bore.medium
@@ -48,14 +54,42 @@ pub live watered = garden.watered(@streams)
 
 fn empty_history() -> undo.History<Drawing> { undo.History<Drawing>.new(max_steps: 200) }
 
-fn first_drawing() -> Drawing {
-  lettering.write("Splash") catch _ { panic("these letters all exist") }
+task settle_in {
+  saves.keep_new_walls(@shelf)
+  saves.note_open(@shelf.open, is_for_every_tab: false)
 }
 
-// Another tab has changed the drawing, and Undo mustn't erase its work.
-fn forget_history() {
-  @history.clear()
+// Takes in what other tabs have done. Where they've changed a drawing, Undo mustn't erase their
+// work.
+fn catch_up() {
+  news = saves.news()
+  if news.changed.is_empty() and news.gone.is_empty() { return }
+  before = copy @shelf
+  @shelf.take_in(news, saves.random_gap())
+  for id, _ in before.cards {
+    if before.wall(id)?.drawing == @shelf.wall(id)?.drawing { continue }
+    @histories.swap_remove(id)
+    if id == before.open { @hold = none }
+  }
+
+  if @shelf.open != before.open { arrive() }
+}
+
+// A wall has been opened, which may be a new one.
+fn arrive() {
   @hold = none
+  saves.keep_new_walls(@shelf)
+  saves.note_open(@shelf.open, is_for_every_tab: true)
+}
+
+pub fn start(name: Name?, chosen: Drawing) {
+  catch_up()
+  @shelf.start(name, chosen, saves.random_gap()) catch _ {
+    toasts.show("Your shelf is full. Throw a wall away first.", kind: :warning)
+    return
+  }
+
+  arrive()
 }
 
 pub fn choose_tool(chosen: Tool) {
@@ -104,7 +138,7 @@ table excuse(refusal: Refusal) -> Str {
 }
 
 fn make(change: Edit) {
-  var changed = copy @saved.value
+  var changed = copy @drawing
   edits.apply(edit changed, change) catch refusal {
     toasts.show(excuse(refusal), kind: :warning)
     return
@@ -116,21 +150,29 @@ fn make(change: Edit) {
 }
 
 // Puts a drawing on the wall, as one step that can be undone.
-pub fn show(next: Drawing) {
-  @hold = none
-  if next == @saved.value { return }
-  @history.record(@saved.value)
-  @saved.set(next)
+fn show(next: Drawing) {
+  if next == @drawing { return }
+  @histories.get_or_insert(@shelf.open, empty_history()).record(@drawing)
+  redraw(next)
+}
+
+fn redraw(next: Drawing) {
+  @shelf.redraw(next)
+  saves.keep(@shelf, @shelf.open)
 }
 
 pub fn step_back() {
-  var shown = copy @saved.value
+  var shown = copy @drawing
   @hold = none
-  if @history.undo(edit shown) { @saved.set(shown) }
+  if edit @histories.get(@shelf.open) is some(history) and history.undo(edit shown) {
+    redraw(shown)
+  }
 }
 
 pub fn step_forward() {
-  var shown = copy @saved.value
+  var shown = copy @drawing
   @hold = none
-  if @history.redo(edit shown) { @saved.set(shown) }
+  if edit @histories.get(@shelf.open) is some(history) and history.redo(edit shown) {
+    redraw(shown)
+  }
 }

@@ -1,4 +1,3 @@
-import json
 import math { tau }
 import random { Rng }
 import test_tabs { BrowserTab }
@@ -70,7 +69,7 @@ test "no elbow, tee or cap breaks an arch, however the pipes lie" {
   }
 
   tab = open_empty_wall()
-  tab.store(:local, "drawing", json.encode(drawing_of(strokes)))
+  hands.store_drawing(tab, drawing_of(strokes))
   fountain = Fountain(drawing_of(strokes))
   expect fountain.bridges.size >= 15
   expect_whole_arches(tab, fountain)

@@ -15,6 +15,9 @@ pub type Card = wall(Wall) | unreadable
 
 pub data Full {}
 
+// What other tabs have added, changed and thrown away.
+pub data News { changed: Map<Id, Card> = Map(), gone: Set<Id> = Set() }
+
 pub type Shelf { pub readonly cards: Map<Id, Card>, pub readonly open: Id }
   // There's always a wall to draw on.
   claim @cards.get(@open) is some(:wall(_))
@@ -68,6 +71,12 @@ pub fn Shelf.throw_away(edit self, id: Id, gap: Gap) {
   spare = next_id(@cards, gap)
   @cards.swap_remove(id)
   if id == @open { @open = move_on(edit @cards, spare) }
+}
+
+pub fn Shelf.take_in(edit self, news: News, gap: Gap) {
+  var cards = @cards.filter((id, _) => not news.gone.has(id))
+  for id, card in news.changed { cards[id] = card }
+  self = Shelf(cards, @open, gap)
 }
 
 fn next_id(cards: Map<Id, Card>, gap: Gap) -> Id { max(cards.keys().max() else 0, 0) + gap }

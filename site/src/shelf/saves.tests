@@ -1,0 +1,74 @@
+// What's kept in the browser, through the page.
+import test_tabs { BrowserTab, css }
+import ../hands {
+  blank_tab, choose_picture, drag, flow, open_empty_wall, wall_key, open_old_save, open_wall, saved,
+  saved_wall, turn_hydrant,
+}
+import ../pipes/samples { Sample }
+
+with test_tabs
+
+const not_saved =
+  "Your changes couldn’t be saved. You can keep drawing, but a reload would lose them."
+
+fn wall_count(tab: BrowserTab) -> Int {
+  tab.stored_keys(:local).count(key => key.starts_with("wall/"))
+}
+
+test "a first visit saves Splash, and starting another wall leaves it as it was" {
+  tab = open_wall()
+  (key, splash) = (wall_key(tab), saved_wall(tab))
+  expect splash.name == "Splash" and wall_count(tab) == 1
+  choose_picture(tab, "Whale")
+  turn_hydrant(tab)
+  tab.reload()
+  expect saved_wall(tab).name == "Whale" and flow(tab) == 0 and wall_count(tab) == 2
+  expect tab.stored(:local, key) == json.encode(splash)
+}
+
+test "the old page's drawing becomes Wall 1, once" {
+  whale = Sample.whale.drawing()
+  tab = open_old_save(json.encode(whale))
+  expect saved_wall(tab) == Wall { name: "Wall 1", drawing: whale } and flow(tab) == 310
+  turn_hydrant(tab)
+
+  // A tab that still has the old page saves again.
+  tab.store(:local, "drawing", json.encode(whale))
+  tab.reload()
+  expect flow(tab) == 0 and wall_count(tab) == 1
+}
+
+test "the old page's drawing is kept until there's room to save it as a wall" {
+  tab = blank_tab()
+  tab.store(:local, "drawing", json.encode(Sample.whale.drawing()))
+  tab.set_storage_full(true)
+  tab.visit("/")
+  expect flow(tab) == 310 and tab.is_visible(not_saved) and wall_count(tab) == 0
+  tab.set_storage_full(false)
+  tab.reload()
+  expect saved(tab) == Sample.whale.drawing() and not tab.is_visible(not_saved)
+}
+
+test "a failed save is reported once, and is made good by the next one that works" {
+  tab = open_empty_wall()
+  key = wall_key(tab)
+  tab.set_storage_full(true)
+  for y in [200, 300] { drag(tab, [(400, y), (900, y)]) }
+  expect tab.count(css(".toast"), showing: not_saved) == 1 and saved(tab).strokes.is_empty()
+  tab.set_storage_full(false)
+  choose_picture(tab, "Whale")
+  expect not tab.is_visible(not_saved)
+  expect json.decode<Wall>(tab.stored(:local, key) else "").drawing.strokes.size == 2
+}
+
+test "a wall that couldn't be saved outlasts another tab's save, and can be tried again" {
+  tab = open_wall()
+  splash_key = wall_key(tab)
+  tab.set_storage_full(true)
+  choose_picture(tab, "Whale")
+  tab.set_storage_full(false)
+  tab.store(:local, splash_key, json.encode(Wall { name: "Other", drawing: Drawing {} }))
+  expect flow(tab) == 310 and wall_count(tab) == 1
+  tab.click("Try again")
+  expect wall_count(tab) == 2 and not tab.is_visible(not_saved)
+}
