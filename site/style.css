@@ -146,6 +146,44 @@ dialog, .floating-panel { background: var(--slate) }
 .help ul { display: grid; gap: 8px; padding-left: 1.2em }
 .help b { color: var(--water) }
 
+.shelf { width: min(60rem, 100vw - 16px); max-width: none; max-height: calc(100dvh - 16px); padding: 0 14px 14px; scroll-padding-block: 70px 110px }
+.shelf h2 { margin: 0; color: var(--copper) }
+
+.shelf > header {
+  position: sticky;
+  top: 0;
+  z-index: 1;
+  display: flex;
+  align-items: center;
+  justify-content: space-between;
+  margin: 0;
+  padding-block: 10px;
+  background: var(--slate);
+}
+
+.shelf > header button { width: 42px; height: 42px }
+
+.cards {
+  display: grid;
+  grid-template-columns: repeat(auto-fill, minmax(max(136px, min(200px, 40%)), 1fr));
+  gap: 10px;
+  margin: 0;
+  padding: 0;
+  outline: 0;
+  list-style: none;
+}
+
+.cards > li { display: grid; grid-template-rows: 1fr auto; gap: 6px; margin: 0; padding: 7px; border-radius: 14px; background: var(--night) }
+.cards > li:has([aria-current="true"]) { box-shadow: inset 0 0 0 3px var(--water) }
+.face { position: relative; display: grid; grid-template-columns: 100%; align-content: start; gap: 6px; min-width: 0; padding: 0; background: none; text-align: center }
+.face strong { overflow: hidden; overflow-wrap: anywhere; white-space: normal }
+.face .badge { position: absolute; top: 5px; left: 5px }
+
+.miniature, button .miniature { display: grid; place-items: center; width: 100%; height: auto; aspect-ratio: 5 / 3; border-radius: 9px; background: #1b2b44 }
+.miniature path { fill: none; stroke: var(--copper); stroke-linecap: round; stroke-linejoin: round }
+.miniature .bed { fill: #1f5a3c }
+.miniature .hydrant { fill: #d8453a }
+
 /* On a narrower screen the meters go underneath, so that the wall stays large. */
 @media (max-width: 1099px) {
   main {
@@ -162,7 +200,12 @@ dialog, .floating-panel { background: var(--slate) }
   aside > section { flex: 1 1 260px }
 }
 
-@media (max-width: 860px) {
+/* The buttons stay beside the title, by dropping their icons and then their words. */
+@media (min-width: 971px) and (max-width: 1060px) {
+  .actions > button:has(span) > svg { display: none }
+}
+
+@media (max-width: 970px) {
   .actions > button > span { display: none }
 }
 
@@ -183,8 +226,8 @@ dialog, .floating-panel { background: var(--slate) }
 @media (max-width: 560px) and (orientation: portrait) {
   main > header { justify-content: center }
   main > footer { height: 5.4rem; font-size: 0.92rem }
-  .actions { gap: 3px }
-  .actions > button { width: 42px; min-width: 0; padding: 0 }
+  .actions { justify-content: center; gap: 2px; width: 100% }
+  .actions > button { flex: 0 1 42px; min-width: 0; padding: 0 }
   .turn-hint { display: block; width: 100% }
 }
 

@@ -7,6 +7,7 @@ import ./commands
 import ./name_dialog { NameDialog }
 import ./pipes/drawing { Drawing }
 import ./pipes/samples { Sample }
+import ./shelf/cards
 import ./sound
 import ./workshop
 
@@ -28,6 +29,10 @@ pub view Actions() {
   var is_naming = false
 
   <div class="actions">
+    <button aria-label="My walls" on.click={cards.show()}>
+      <Icon name={icons.layout_grid}/>
+      <span>"My walls"</span>
+    </button>
     <button aria-label="New wall" on.click={workshop.start(none, Drawing {})}>
       <Icon name={icons.sparkles}/>
       <span>"New wall"</span>

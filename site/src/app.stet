@@ -5,6 +5,7 @@ import ./caption { Caption }
 import ./checklist { Checklist }
 import ./commands { Help }
 import ./meters { Meters }
+import ./shelf/cards { MyWalls }
 import ./stage { Stage }
 import ./toolbox { Toolbox }
 
@@ -20,6 +21,7 @@ view Page() {
     <aside>
       <p class="turn-hint">"Turn your phone on its side for a bigger wall."</p><Meters/><Checklist/>
     </aside>
+    <MyWalls/>
     <Help/>
     <toasts.ToastList/>
     <tooltips.Tooltips/>

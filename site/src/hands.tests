@@ -113,3 +113,42 @@ pub fn saved(tab: BrowserTab) -> Drawing { saved_wall(tab).drawing }
 pub fn store_drawing(tab: BrowserTab, drawing: Drawing) {
   tab.store(:local, wall_key(tab), json.encode(Wall { ..saved_wall(tab), drawing }))
 }
+
+// The shelf's helpers leave it closed, unless they say otherwise. A card is picked by its place.
+pub fn card(place: Int, part: Str) -> Text { css(".cards > li:nth-child({place + 1}) {part}") }
+
+// The names from newest to oldest, with a star after the open one's.
+pub fn shelf_names(tab: BrowserTab) -> List<Text> {
+  tab.click("My walls")
+  var names = tab.texts(css(".cards strong"))
+  for place, edit name in names {
+    if tab.count(card(place, "[aria-current=true]")) == 1 { name.add("*") }
+  }
+
+  tab.click("Close")
+  names
+}
+
+pub fn open_card(tab: BrowserTab, place: Int) {
+  tab.click("My walls")
+  tab.click(card(place, ".face"))
+}
+
+// The ticket's first case, which leaves Zoé open, and then Whale, the tee as Wall 1, and Splash.
+pub fn open_four_walls() -> BrowserTab {
+  tab = open_empty_wall()
+  draw_tee(tab)
+  choose_picture(tab, "Whale")
+  tab.click("Write a name")
+  tab.type("What shall we write in pipe?", " Zoé ")
+  tab.press("enter")
+  tab
+}
+
+// It leaves the tee with 37 mL.
+pub fn shut_arm(tab: BrowserTab) {
+  tab.click("Valve")
+  tap(tab, 405, 612)
+  tap(tab, 430, 612)
+  tab.click("Draw")
+}

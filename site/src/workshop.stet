@@ -82,6 +82,12 @@ fn arrive() {
   saves.note_open(@shelf.open, is_for_every_tab: true)
 }
 
+pub fn open(id: Id) {
+  catch_up()
+  @shelf.choose(id)
+  arrive()
+}
+
 pub fn start(name: Name?, chosen: Drawing) {
   catch_up()
   @shelf.start(name, chosen, saves.random_gap()) catch _ {

@@ -1,0 +1,20 @@
+// A small picture of a wall's pipes. Working out the water can take seconds, so it shows none.
+import ../pipes/drawing { Bore, Drawing }
+import ../pipes/wall { ground, height, outlet, width }
+
+fn outline(drawing: Drawing, bore: Bore) -> Text {
+  drawing.strokes
+    .filter(stroke => stroke.bore == bore)
+    .map(stroke => "M" + stroke.line.corners.map(corner => "{corner.x} {corner.y}").join("L"))
+    .join("")
+}
+
+pub view Miniature(drawing: Drawing) {
+  <svg class="miniature" viewBox="0 0 {width} {height}" aria-hidden="true">
+    <rect class="bed" y={ground} width={width} height={height - ground}/>
+    <rect class="hydrant" x="28" y="500" width={outlet.x - 32.0} height={ground - 500.0} rx="30"/>
+    for bore in Bore.all {
+      <path d={outline(drawing, bore)} stroke-width={2.0 * bore.radius + 4.0}/>
+    }
+  </svg>
+}
