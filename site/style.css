@@ -179,6 +179,12 @@ dialog, .floating-panel { background: var(--slate) }
 .face strong { overflow: hidden; overflow-wrap: anywhere; white-space: normal }
 .face .badge { position: absolute; top: 5px; left: 5px }
 
+.offers { display: grid; grid-template-columns: auto auto; gap: 4px }
+.offers > button { height: 40px; padding: 0 4px; border: 0; background: var(--slate-light); font-size: 0.78rem }
+.offers > button:only-child { grid-column: span 2 }
+.throwing { width: 22rem }
+.throwing .face { width: min(100%, 50dvh); margin-inline: auto }
+
 .miniature, button .miniature { display: grid; place-items: center; width: 100%; height: auto; aspect-ratio: 5 / 3; border-radius: 9px; background: #1b2b44 }
 .miniature path { fill: none; stroke: var(--copper); stroke-linecap: round; stroke-linejoin: round }
 .miniature .bed { fill: #1f5a3c }

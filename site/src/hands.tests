@@ -152,3 +152,30 @@ pub fn shut_arm(tab: BrowserTab) {
   tap(tab, 430, 612)
   tab.click("Draw")
 }
+
+// Opens the shelf, and presses one of a card's buttons.
+pub fn press_offer(tab: BrowserTab, place: Int, offer: Str) {
+  tab.click("My walls")
+  tab.click(css(".cards > li:nth-child({place + 1}) .offers button", text: offer))
+}
+
+pub fn rename_card(tab: BrowserTab, place: Int, name: Str) {
+  press_offer(tab, place, "Rename")
+  tab.type("What shall we call this wall?", name)
+  tab.press("enter")
+  tab.click("Close")
+}
+
+pub fn throw_card_away(tab: BrowserTab, place: Int) {
+  press_offer(tab, place, "Throw away")
+  tab.click("Throw it away")
+  tab.click("Close")
+}
+
+// A visit to a shelf that has these walls, oldest first.
+pub fn open_shelf_of(walls: [Wall]) -> BrowserTab {
+  tab = blank_tab()
+  for place, kept in walls { tab.store(:local, "wall/{place + 1}", json.encode(kept)) }
+  tab.visit("/")
+  tab
+}

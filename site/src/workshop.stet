@@ -88,14 +88,43 @@ pub fn open(id: Id) {
   arrive()
 }
 
-pub fn start(name: Name?, chosen: Drawing) {
+// These two return false if they opened nothing.
+pub fn start(name: Name?, chosen: Drawing) -> ignorable Bool {
   catch_up()
-  @shelf.start(name, chosen, saves.random_gap()) catch _ {
-    toasts.show("Your shelf is full. Throw a wall away first.", kind: :warning)
-    return
-  }
-
+  @shelf.start(name, chosen, saves.random_gap()) catch _ { return refuse_another() }
   arrive()
+  true
+}
+
+pub fn duplicate(id: Id) -> Bool {
+  catch_up()
+  original = copy (@shelf.wall(id) else return false).drawing
+  @shelf.add(none, original, saves.random_gap()) catch _ { return refuse_another() }
+  arrive()
+  true
+}
+
+fn refuse_another() -> Bool {
+  toasts.show("Your shelf is full. Throw a wall away first.", kind: :warning)
+  false
+}
+
+pub fn rename(id: Id, name: Name) {
+  catch_up()
+  @shelf.rename(id, name)
+  saves.keep(@shelf, id)
+}
+
+pub fn throw_away(id: Id) {
+  catch_up()
+  if not @shelf.cards.has(id) { return }
+  was_open = id == @shelf.open
+  @shelf.throw_away(id, saves.random_gap())
+  @histories.swap_remove(id)
+
+  // An empty wall that takes its place is saved first, or another tab would add one too.
+  if was_open { arrive() }
+  saves.erase(id)
 }
 
 pub fn choose_tool(chosen: Tool) {

@@ -3,9 +3,11 @@ import icons { Icon }
 import widgets/dialog
 import widgets/list_keys
 import ../workshop
-import ./miniature { Miniature }
+import ./card_dialogs { RenameDialog, ThrowAwayDialog }
+import ./miniature { Face }
 import ./shelf { Id }
-import ./wall { Wall }
+
+type Errand = rename | throw_away
 
 var is_showing = false
 
@@ -36,38 +38,49 @@ pub view MyWalls() {
       </header>
       <ul class="cards" tabindex="-1">
         for place, id in workshop.shelf.newest_first() key id {
-          <li on.keydown={move_focus(event, place)}>
-            if workshop.shelf.wall(id) is some(kept) {
-              <WallCard id={id} kept={kept}/>
-            } else {
-              <DamagedCard/>
-            }
-          </li>
+          <li on.keydown={move_focus(event, place)}><Card id={id}/></li>
         }
       </ul>
     </dialog.Dialog>
   }
 }
 
-view WallCard(id: Id, kept: Wall) {
+// A card holds its own dialogs, so they go with it if another tab throws its wall away.
+view Card(id: Id) {
+  var errand: Errand? = none
+  live kept = workshop.shelf.wall(id)
   is_open = id == workshop.shelf.open
 
-  <button
-    class="plain face first-stop"
-    aria-label={kept.name}
-    aria-current={is_open}
-    autofocus={is_open}
-    on.click={open(id)}
-  >
-    <Miniature drawing={kept.drawing}/>
-    <strong>{kept.name}</strong>
-    if is_open { <span class="badge primary">"Open"</span> }
-  </button>
-}
+  if @kept is some(readable) {
+    name = readable.name
+    <button
+      class="plain face first-stop"
+      aria-label={name}
+      aria-current={is_open}
+      autofocus={is_open}
+      on.click={open(id)}
+    >
+      <Face kept={@kept}/>
+      if is_open { <span class="badge primary">"Open"</span> }
+    </button>
+    <div class="offers">
+      <button aria-label="Rename {name}" on.click={@errand = :rename}>"Rename"</button>
+      <button aria-label="Copy {name}" on.click={if workshop.duplicate(id) { @is_showing = false }}>
+        "Copy"
+      </button>
+      <button aria-label="Throw away {name}" on.click={@errand = :throw_away}>"Throw away"</button>
+    </div>
+    if @errand == :rename {
+      <RenameDialog id={id} name={name} on.close={@errand = none}/>
+    }
+  } else {
+    <div class="face"><Face kept={none}/></div>
+    <div class="offers">
+      <button class="first-stop" on.click={@errand = :throw_away}>"Throw away"</button>
+    </div>
+  }
 
-view DamagedCard() {
-  <div class="face">
-    <div class="miniature"><Icon name={icons.triangle_alert}/></div>
-    <strong>"Can't be read"</strong>
-  </div>
+  if @errand == :throw_away {
+    <ThrowAwayDialog id={id} kept={@kept} on.close={@errand = none}/>
+  }
 }

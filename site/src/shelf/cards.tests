@@ -1,8 +1,11 @@
 import test_tabs { css, role }
 import ../hands {
-  card, choose_picture, flow, open_card, open_four_walls, open_wall, saved, shelf_names, shut_arm,
-  turn_hydrant,
+  card, choose_picture, flow, open_card, open_four_walls, open_shelf_of, open_wall, press_offer,
+  saved, shelf_names, shut_arm, turn_hydrant,
 }
+import ../pipes/samples { Sample }
+import ../pipes/shapes { drawing_of, stroke }
+import ./wall { Wall }
 
 with test_tabs
 
@@ -87,4 +90,72 @@ test "the shelf starts at the open wall's card, and the keys move among them" {
 
   tab.press("escape")
   expect tab.count(role(:dialog)) == 0 and tab.is_focused("My walls")
+}
+
+test "a copy is a wall of its own, with no Undo" {
+  set_time_limit(120s)
+  tab = open_four_walls()
+  press_offer(tab, 2, "Copy")
+  tee = saved(tab)
+  expect flow(tab) == 75 and tab.is_disabled("Undo")
+  expect shelf_names(tab) == ["Wall 2*", "Zoé", "Whale", "Wall 1", "Splash"]
+  tab.click("Rub out")
+  hands.tap(tab, 400, 480)
+  expect saved(tab).strokes.size == 1
+  open_card(tab, 3)
+  expect saved(tab) == tee and tee.strokes.size == 2 and flow(tab) == 75
+}
+
+const full = "Your shelf is full. Throw a wall away first."
+
+// None is empty, and the oldest is an unchanged Whale.
+fn thirty_walls() -> List<Wall> {
+  [Wall { name: "Whale", drawing: Sample.whale.drawing() }] + List.filled_by(29, number => {
+    Wall { name: "W".repeat(20), drawing: drawing_of([stroke([(132, 612), (300 + number, 612)])]) }
+  })
+}
+
+test "a full shelf refuses another wall, and the same one stays open" {
+  tab = open_shelf_of(thirty_walls())
+  before = shelf_names(tab)
+  expect not tab.is_visible(full)
+  match each("new", "copy", "picture", "name") {
+    "new" => tab.click("New wall")
+    "copy" => {
+      press_offer(tab, 29, "Copy")
+      tab.click("Close")
+    }
+    "picture" => choose_picture(tab, "Snail")
+    else => {
+      tab.click("Write a name")
+      tab.type("What shall we write in pipe?", "Al")
+      tab.press("enter")
+    }
+  }
+
+  expect tab.is_visible(full) and shelf_names(tab) == before
+}
+
+test "a full shelf still opens a picture that it has, and throwing one away makes room" {
+  tab = open_shelf_of(thirty_walls())
+  choose_picture(tab, "Whale")
+  expect flow(tab) == 310 and shelf_names(tab)[29] == "Whale*"
+  hands.throw_card_away(tab, 5)
+  tab.click("New wall")
+  names = shelf_names(tab)
+  expect names.size == 30 and names[0] == "Wall 1*" and not tab.is_visible(full)
+}
+
+test "a full shelf with the longest names fits a phone, either way up" {
+  tab = open_shelf_of(thirty_walls())
+  tab.click("My walls")
+  for (width, height) in [(320, 568), (375, 667), (667, 375)] {
+    tab.resize(width, height)
+    box = tab.bounding_box(css(".shelf"))
+    expect box.x >= 0.0 and box.x + box.width <= F64(width)
+    expect box.y >= 0.0 and box.y + box.height <= F64(height)
+    expect not tab.overflows_horizontally(css(".shelf, .cards > li, .offers > button"))
+    expect tab.bounding_boxes(css(".offers > button"))
+      .all(button => min(button.width, button.height) >= 40.0)
+  }
 }

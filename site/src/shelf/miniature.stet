@@ -1,6 +1,8 @@
 // A small picture of a wall's pipes. Working out the water can take seconds, so it shows none.
+import icons { Icon }
 import ../pipes/drawing { Bore, Drawing }
 import ../pipes/wall { ground, height, outlet, width }
+import ./wall as named_wall { Wall }
 
 fn outline(drawing: Drawing, bore: Bore) -> Text {
   drawing.strokes
@@ -9,7 +11,18 @@ fn outline(drawing: Drawing, bore: Bore) -> Text {
     .join("")
 }
 
-pub view Miniature(drawing: Drawing) {
+// A wall's picture and name, or what stands in for them if it can't be read.
+pub view Face(kept: Wall?) {
+  if kept is some(readable) {
+    <Miniature drawing={readable.drawing}/>
+    <strong>{readable.name}</strong>
+  } else {
+    <div class="miniature"><Icon name={icons.triangle_alert}/></div>
+    <strong>"Can't be read"</strong>
+  }
+}
+
+view Miniature(drawing: Drawing) {
   <svg class="miniature" viewBox="0 0 {width} {height}" aria-hidden="true">
     <rect class="bed" y={ground} width={width} height={height - ground}/>
     <rect class="hydrant" x="28" y="500" width={outlet.x - 32.0} height={ground - 500.0} rx="30"/>

@@ -117,6 +117,14 @@ pub fn keep_new_walls(shelf: Shelf) {
   }
 }
 
+pub fn erase(id: Id) {
+  @pending[id] = none
+  save_pending()
+
+  // That may have made room for a wall that was tried before it.
+  save_pending()
+}
+
 fn save_pending() {
   for id, text in copy @pending {
     if not Storage.set(:local, key_of(id), text) {

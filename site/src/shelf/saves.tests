@@ -1,8 +1,8 @@
 // What's kept in the browser, through the page.
 import test_tabs { BrowserTab, css }
 import ../hands {
-  blank_tab, choose_picture, drag, flow, open_empty_wall, wall_key, open_old_save, open_wall, saved,
-  saved_wall, turn_hydrant,
+  blank_tab, card, choose_picture, drag, flow, open_empty_wall, open_old_save, open_wall, saved,
+  saved_wall, shelf_names, throw_card_away, turn_hydrant, wall_key,
 }
 import ../pipes/samples { Sample }
 
@@ -71,4 +71,61 @@ test "a wall that couldn't be saved outlasts another tab's save, and can be trie
   expect flow(tab) == 310 and wall_count(tab) == 1
   tab.click("Try again")
   expect wall_count(tab) == 2 and not tab.is_visible(not_saved)
+}
+
+test "the old page's tee doesn't come back once it's thrown away" {
+  set_time_limit(120s)
+  drawn = open_wall(browser: "another")
+  drawn.click("New wall")
+  hands.draw_tee(drawn)
+  tab = open_old_save(json.encode(saved(drawn)))
+  expect flow(tab) == 75 and shelf_names(tab) == ["Wall 1*"]
+  throw_card_away(tab, 0)
+  tab.reload()
+  expect saved(tab).strokes.is_empty() and shelf_names(tab) == ["Wall 1*"]
+}
+
+test "an old save that can't be read has a card, and its text is kept until that's thrown away" {
+  tab = open_old_save("oops")
+  expect saved(tab).strokes.is_empty() and shelf_names(tab) == ["Wall 1*", "Can't be read"]
+  drag(tab, [(400, 300), (900, 300)])
+  tab.reload()
+  expect shelf_names(tab) == ["Wall 1*", "Can't be read"]
+    and tab.stored(:local, "drawing") == "oops"
+  throw_card_away(tab, 1)
+  tab.reload()
+  expect shelf_names(tab) == ["Wall 1*"] and tab.stored(:local, "drawing") is none
+  expect saved(tab).strokes.size == 1
+}
+
+test "what the old page set aside has a card too" {
+  tab = blank_tab()
+  tab.store(:local, "drawing", json.encode(Sample.whale.drawing()))
+  tab.store(:local, "drawing.unread", "oops")
+  tab.visit("/")
+  expect flow(tab) == 310 and shelf_names(tab) == ["Wall 1*", "Can't be read"]
+}
+
+test "a damaged wall keeps its place and its text, offers only Throw away, and spoils no other" {
+  set_time_limit(120s)
+  tab = open_wall()
+  choose_picture(tab, "Snail")
+  key = wall_key(tab)
+  choose_picture(tab, "Whale")
+  choose_picture(tab, "Snail")
+  whole = tab.stored(:local, key) else panic("the snail is saved")
+  text = each(
+    "",
+    "oops",
+    `{}`,
+    whole.first_bytes(whole.size - 1),
+    whole.replace("Snail", ""),
+    whole.replace("132", "-5"),
+  )
+  tab.store(:local, key, text, is_heard: each(true, false))
+  tab.reload()
+  expect flow(tab) == 310 and shelf_names(tab) == ["Whale*", "Can't be read", "Splash"]
+  turn_hydrant(tab)
+  tab.click("My walls")
+  expect tab.texts(card(1, "button")) == ["Throw away"] and tab.stored(:local, key) == text
 }
