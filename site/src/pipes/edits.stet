@@ -44,6 +44,17 @@ spec fn is_too_much(drawing: Drawing, change: Edit) -> Bool {
   }
 }
 
+// Whether a drawing from elsewhere is within the limits. Besides the valves that the Valve tool
+// fits, each stroke may have come with one.
+pub fn fits_a_wall(drawing: Drawing) -> Bool {
+  strokes = drawing.strokes
+  strokes.size <= most_strokes
+    and strokes.sum(stroke => stroke.line.corners.size) <= most_corners
+    and strokes.sum(stroke => stroke.line.length()) <= most_length
+    and strokes.sum(stroke => stroke.pricks.size) <= most_jets
+    and strokes.sum(stroke => stroke.valves.size) <= most_valves + most_strokes
+}
+
 pub fn apply(edit drawing: Drawing, change: Edit) {
   claim fails == is_too_much(old drawing, change)
   claim if fails { identical(drawing, old drawing) }

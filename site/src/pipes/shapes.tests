@@ -1,6 +1,6 @@
 // Short ways for tests to write drawings.
 import math { tau }
-import ./drawing { Drawing, Place, Spot, Stroke }
+import ./drawing { Bore, Drawing, Hole, Place, Prick, Spot, Stroke, Valve }
 import ./point { Point, at, heading }
 import ./polyline { Polyline }
 
@@ -28,4 +28,18 @@ pub fn Doodle.corners(self) -> List<(Int, Int)> {
 
 pub fn doodled(doodles: [Doodle]) -> Drawing {
   drawing_of(doodles[..min(doodles.size, 8)].map(doodle => stroke(doodle.corners())))
+}
+
+// It has all that a wall can hold: 90 strokes, 600 corners, 24,000 units, 60 jets and 180 valves.
+pub fn fullest() -> Drawing {
+  drawing_of(List.filled_by(90, number => {
+    (left, top) = (200 + 100 * (number % 9), 20 + 62 * (number / 9))
+    (corners, width) = if number < 60 { (7, 50) } else { (6, 40) }
+    Stroke {
+      line: line(List.filled_by(corners, corner => (left + width * (corner % 2), top))),
+      bore: Bore.all[number % 3],
+      pricks: if number < 60 { [Prick { along: 100 + number, aim: -120 - number, hole: Hole.all[number % 3] }] } else { [] },
+      valves: [Valve { along: number, is_open: false }, Valve { along: 199 - number }],
+    }
+  }))
 }
