@@ -55,11 +55,15 @@ pub view Help() {
           <b>"The jets share the water."</b>
           " Long thin pipes and tall climbs use up pressure. A loop brings it back."
         </li>
+        <li>
+          <b>"My walls"</b>
+          " is your shelf. It keeps up to 30 walls, and saves as you draw. New wall, Pictures and Write a name each add one. Tap a wall to open it, or rename it, copy it, share its link with a friend, or throw it away."
+        </li>
       </ul>
       <details>
         <summary>"With a keyboard"</summary>
         <p>
-          "Tab to the wall, and move with the arrows, or faster with Shift. Space starts a line and ends it, and Enter taps."
+          "Tab to the wall, and move with the arrows, or faster with Shift. Space starts a line and ends it, and Enter taps. On the shelf, the arrows go from wall to wall."
         </p>
         <shortcuts.Sheet commands={commands}/>
       </details>

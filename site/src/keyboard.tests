@@ -49,6 +49,7 @@ test "help opens and closes, and typing a name doesn't change the tool" {
   tab = open_empty_wall()
   tab.press("?")
   expect tab.is_visible(role(:dialog, "How it works"))
+  expect tab.has_text(css(".help"), "My walls is your shelf.")
   tab.click("Got it")
   tab.click("Write a name")
   tab.type("What shall we write in pipe?", "vera")

@@ -5,17 +5,19 @@ import widgets/list_keys
 import ../workshop
 import ./card_dialogs { RenameDialog, ThrowAwayDialog }
 import ./miniature { Face }
+import ./sharing { ShareDialog }
 import ./shelf { Id }
 
-type Errand = rename | throw_away
+type Errand = rename | share | throw_away
 
 var is_showing = false
 
 pub fn show() { @is_showing = true }
+pub fn hide() { @is_showing = false }
 
 fn open(id: Id) {
   workshop.open(id)
-  @is_showing = false
+  hide()
 }
 
 // The arrows go a card at a time, where Tab stops at every button.
@@ -29,10 +31,10 @@ fn move_focus(event: KeyEvent, from: Size) {
 
 pub view MyWalls() {
   if @is_showing {
-    <dialog.Dialog class="shelf" aria-label="My walls" on.close={@is_showing = false}>
+    <dialog.Dialog class="shelf" aria-label="My walls" on.close={hide()}>
       <header>
         <h2>"My walls"</h2>
-        <button class="icon" aria-label="Close" on.click={@is_showing = false}>
+        <button class="icon" aria-label="Close" on.click={hide()}>
           <Icon name={icons.x}/>
         </button>
       </header>
@@ -65,14 +67,16 @@ view Card(id: Id) {
     </button>
     <div class="offers">
       <button aria-label="Rename {name}" on.click={@errand = :rename}>"Rename"</button>
-      <button aria-label="Copy {name}" on.click={if workshop.duplicate(id) { @is_showing = false }}>
+      <button aria-label="Copy {name}" on.click={if workshop.duplicate(id) { hide() }}>
         "Copy"
       </button>
+      <button aria-label="Share {name}" on.click={@errand = :share}>"Share"</button>
       <button aria-label="Throw away {name}" on.click={@errand = :throw_away}>"Throw away"</button>
     </div>
     if @errand == :rename {
       <RenameDialog id={id} name={name} on.close={@errand = none}/>
     }
+    if @errand == :share { <ShareDialog kept={readable} on.close={@errand = none}/> }
   } else {
     <div class="face"><Face kept={none}/></div>
     <div class="offers">

@@ -5,6 +5,7 @@ import ../hands {
 }
 import ../pipes/samples { Sample }
 import ../pipes/shapes { drawing_of, stroke }
+import ./links
 import ./wall { Wall }
 
 with test_tabs
@@ -116,16 +117,18 @@ fn thirty_walls() -> List<Wall> {
 }
 
 test "a full shelf refuses another wall, and the same one stays open" {
+  set_time_limit(120s)
   tab = open_shelf_of(thirty_walls())
   before = shelf_names(tab)
   expect not tab.is_visible(full)
-  match each("new", "copy", "picture", "name") {
+  match each("new", "copy", "picture", "link", "name") {
     "new" => tab.click("New wall")
     "copy" => {
       press_offer(tab, 29, "Copy")
       tab.click("Close")
     }
     "picture" => choose_picture(tab, "Snail")
+    "link" => tab.visit("/#" + links.write(Wall { name: "Snail", drawing: Sample.snail.drawing() }))
     else => {
       tab.click("Write a name")
       tab.type("What shall we write in pipe?", "Al")
