@@ -38,7 +38,11 @@ pub fn fullest() -> Drawing {
     Stroke {
       line: line(List.filled_by(corners, corner => (left + width * (corner % 2), top))),
       bore: Bore.all[number % 3],
-      pricks: if number < 60 { [Prick { along: 100 + number, aim: -120 - number, hole: Hole.all[number % 3] }] } else { [] },
+      pricks: if number < 60 {
+        [Prick { along: 100 + number, aim: -120 - number, hole: Hole.all[number % 3] }]
+      } else {
+        []
+      },
       valves: [Valve { along: number, is_open: false }, Valve { along: 199 - number }],
     }
   }))

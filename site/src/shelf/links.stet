@@ -19,6 +19,8 @@ pub fn write(sent: Wall) -> Text {
 }
 
 pub fn read(fragment: Str) -> Wall? {
+  claim if result is some(found) { edits.fits_a_wall(found.drawing) }
+
   (name_part, some(drawing_part)) = (try fragment.strip_prefix(prefix)).cut('.') else return none
   name = try wall.name_from(try (try bytes_of(name_part)).utf8())
   text = gzip.decompress(try bytes_of(drawing_part), max_output: most_bytes) catch _ { return none }
@@ -27,3 +29,10 @@ pub fn read(fragment: Str) -> Wall? {
 }
 
 fn bytes_of(part: Str) -> List<u8>? { codec.from_base64_exact(part, codec.base64_url_safe) }
+
+// A wall that's sent arrives with exactly the same drawing.
+pub proof fn arrives_exactly(sent: Wall) {
+  require edits.fits_a_wall(sent.drawing) and json.encode(sent.drawing).size <= most_bytes
+  require wall.name_from(sent.name) == sent.name
+  claim identical(read(write(sent)), some(sent))
+}

@@ -22,8 +22,24 @@ pub type Shelf { pub readonly cards: Map<Id, Card>, pub readonly open: Id }
   // There's always a wall to draw on.
   claim @cards.get(@open) is some(:wall(_))
 
+// Each card that was there is still there, exactly as it was.
+spec fn keeps(before: Map<Id, Card>, after: Map<Id, Card>) -> Bool {
+  every id, card in before { identical(after.get(id), some(card)) }
+}
+
+spec fn keeps_all_but(touched: Id, before: Map<Id, Card>, after: Map<Id, Card>) -> Bool {
+  every id, card in before { id == touched or identical(after.get(id), some(card)) }
+}
+
+spec fn has_drawing(card: Card, drawing: Drawing) -> Bool {
+  card is :wall(kept) and kept.drawing == drawing
+}
+
 // If the wall that's `wanted` isn't there, the newest readable one opens, or else a new empty one.
 pub fn Shelf.new(take cards: Map<Id, Card>, wanted: Id?, gap: Gap) -> Shelf {
+  claim keeps(cards, result.cards)
+  claim if wanted is some(id) and cards.get(id) is some(:wall(_)) { result.open == id }
+
   open = if wanted is some(id) and cards.get(id) is some(:wall(_)) {
     id
   } else {
@@ -39,28 +55,68 @@ pub fn Shelf.wall(self, id: Id) -> read Wall? {
 
 pub fn Shelf.open_wall(self) -> read Wall { @wall(@open) else panic("the open wall can be read") }
 
-pub fn Shelf.newest_first(self) -> List<Id> { @cards.keys().sorted().reversed() }
+pub fn Shelf.newest_first(self) -> List<Id> {
+  claim is_permutation(result, @cards.keys())
+  claim every place in 1..result.size { result[place - 1] >= result[place] }
+
+  @cards.keys().sorted().reversed()
+}
 
 pub fn Shelf.choose(edit self, id: Id) {
+  claim identical(@cards, old @cards)
+  claim @open == if @cards.get(id) is some(:wall(_)) { id } else { old @open }
+
   if @wall(id) is not none { @open = id }
 }
 
 pub fn Shelf.redraw(edit self, take drawing: Drawing) {
+  claim @open == old @open and keeps_all_but(@open, old @cards, @cards)
+  claim @open_wall().name == old @open_wall().name and identical(@open_wall().drawing, drawing)
+
   @cards[@open] = :wall(Wall { name: @open_wall().name, drawing })
 }
 
 pub fn Shelf.rename(edit self, id: Id, take name: Name) {
+  claim @open == old @open and keeps_all_but(id, old @cards, @cards)
+  claim if (old @cards).get(id) is some(:wall(was)) {
+    @cards.get(id) is some(:wall(now)) and now.name == name and identical(now.drawing, was.drawing)
+  } else {
+    identical(@cards, old @cards)
+  }
+
   drawing = (@wall(id) else return).drawing
   @cards[id] = :wall(Wall { name, drawing })
 }
 
 // Opens the newest wall that has exactly this drawing, or else adds one.
 pub fn Shelf.start(edit self, name: Name?, drawing: Drawing, gap: Gap) {
+  spec is_there = any _, card in old @cards { has_drawing(card, drawing) }
+  claim keeps(old @cards, @cards)
+  claim fails == (not is_there and old @cards.size >= most_cards)
+  claim if fails { identical(self, old self) }
+  claim if is_there {
+    identical(@cards, old @cards)
+      and has_drawing(@cards[@open], drawing)
+      and every id, card in @cards { id <= @open or not has_drawing(card, drawing) }
+  }
+
+  claim if succeeds and not is_there { identical(@open_wall().drawing, drawing) }
+
   twins = @cards.keys().filter(id => @wall(id) is some(kept) and kept.drawing == drawing)
   if twins.max() is some(id) { @open = id } else { @add(name, drawing, gap) }
 }
 
 pub fn Shelf.add(edit self, name: Name?, drawing: Drawing, gap: Gap) {
+  claim keeps(old @cards, @cards)
+  claim fails == (old @cards.size >= most_cards)
+  claim if fails {
+    identical(self, old self)
+  } else {
+    @cards.size == old @cards.size + 1
+      and identical(@open_wall().drawing, drawing)
+      and every id, _ in old @cards { id < @open }
+  }
+
   if @cards.size >= most_cards { fail Full {} }
   id = next_id(@cards, gap)
   @cards[id] = :wall(Wall { name: name else free_name(@cards), drawing })
@@ -68,12 +124,24 @@ pub fn Shelf.add(edit self, name: Name?, drawing: Drawing, gap: Gap) {
 }
 
 pub fn Shelf.throw_away(edit self, id: Id, gap: Gap) {
+  claim not @cards.has(id) and keeps_all_but(id, old @cards, @cards)
+  claim if id == old @open {
+    every other, card in @cards { other <= @open or card == :unreadable }
+  } else {
+    @open == old @open
+  }
+
   spare = next_id(@cards, gap)
   @cards.swap_remove(id)
   if id == @open { @open = move_on(edit @cards, spare) }
 }
 
 pub fn Shelf.take_in(edit self, news: News, gap: Gap) {
+  claim keeps(news.changed, @cards)
+  claim every id, card in old @cards {
+    news.gone.has(id) or news.changed.has(id) or identical(@cards.get(id), some(card))
+  }
+
   var cards = @cards.filter((id, _) => not news.gone.has(id))
   for id, card in news.changed { cards[id] = card }
   self = Shelf(cards, @open, gap)
