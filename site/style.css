@@ -165,7 +165,7 @@ dialog, .floating-panel { background: var(--slate) }
 
 .cards {
   display: grid;
-  grid-template-columns: repeat(auto-fill, minmax(max(136px, min(200px, 40%)), 1fr));
+  grid-template-columns: repeat(auto-fill, minmax(clamp(136px, 22%, 200px), 1fr));
   gap: 10px;
   margin: 0;
   padding: 0;
@@ -173,17 +173,17 @@ dialog, .floating-panel { background: var(--slate) }
   list-style: none;
 }
 
-.cards > li { display: grid; grid-template-rows: 1fr auto; gap: 6px; margin: 0; padding: 7px; border-radius: 14px; background: var(--night) }
+.cards > li { display: grid; grid-template: 1fr auto / 100%; gap: 6px; margin: 0; padding: 7px; border-radius: 14px; background: var(--night) }
 .cards > li:has([aria-current="true"]) { box-shadow: inset 0 0 0 3px var(--water) }
-.face { position: relative; display: grid; grid-template-columns: 100%; align-content: start; gap: 6px; min-width: 0; padding: 0; background: none; text-align: center }
+.face { position: relative; display: grid; grid-template-columns: 100%; align-content: start; gap: 6px; padding: 0; border-radius: 9px; background: none; text-align: center }
 .face strong { overflow: hidden; overflow-wrap: anywhere; white-space: normal }
 .face .badge { position: absolute; top: 5px; left: 5px }
 
-.offers { display: grid; grid-template-columns: auto auto; gap: 4px }
-.offers > button { height: 40px; padding: 0 4px; border: 0; background: var(--slate-light); font-size: 0.78rem }
+.offers { display: grid; grid-template-columns: 1fr 1fr; gap: 4px }
+.offers > button { height: 40px; padding: 0 4px; border: 0; background: var(--slate-light); font-size: 0.78rem; line-height: 1.1; white-space: normal }
 .offers > button:only-child { grid-column: span 2 }
 .throwing { width: 22rem }
-.throwing .face { width: min(100%, 50dvh); margin-inline: auto }
+.throwing .face { width: min(100%, 50dvh); margin: 10px auto }
 
 .miniature, button .miniature { display: grid; place-items: center; width: 100%; height: auto; aspect-ratio: 5 / 3; border-radius: 9px; background: #1b2b44 }
 .miniature path { fill: none; stroke: var(--copper); stroke-linecap: round; stroke-linejoin: round }

@@ -152,7 +152,7 @@ test "a full shelf still opens a picture that it has, and throwing one away make
 test "a full shelf with the longest names fits a phone, either way up" {
   tab = open_shelf_of(thirty_walls())
   tab.click("My walls")
-  for (width, height) in [(320, 568), (375, 667), (667, 375)] {
+  for (width, height) in [(320, 568), (344, 740), (360, 740), (375, 667), (667, 375)] {
     tab.resize(width, height)
     box = tab.bounding_box(css(".shelf"))
     expect box.x >= 0.0 and box.x + box.width <= F64(width)
