@@ -1,10 +1,11 @@
 import random
-import test_tabs { wait }
+import test_tabs { css, wait }
 import ./hands {
   begin_drag, color, drag, is_water, open_empty_wall, open_wall, point, saved, store_drawing, tap,
 }
 import ./pipes/drawing { Drawing, Prick, Stroke }
 import ./pipes/shapes { drawing_of, stroke }
+import ./shelf/wall as named_wall { Wall }
 
 with test_tabs
 
@@ -71,6 +72,15 @@ test "a dense scribble doesn't freeze the page" {
 test "nor does any other way to color in a patch, with a few strokes or with all of them" {
   set_time_limit(120s)
   expect_scribble_works(each(2, 10, 89), each(40, 70))
+}
+
+// Working out the water for each picture would take well over a minute.
+test "the shelf doesn't wait for 30 of the slowest walls" {
+  set_time_limit(40s)
+  slowest = List.filled(29, Wall { name: "Scribble", drawing: colored_in(89, 6, 40) })
+  tab = hands.open_shelf_of(slowest + [Wall { name: "Empty", drawing: Drawing {} }])
+  tab.click("My walls")
+  expect tab.count(css(".cards .miniature")) == 30
 }
 
 test "a valve is green while it's open, and red once it's shut" {

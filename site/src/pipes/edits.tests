@@ -241,6 +241,43 @@ test "the wall has room for exactly 600 corners and 24,000 units" {
   expect after(full, [:lay(line([(100, 500), (801, 500)]), :thin)]) fails Refusal.out_of_pipe
 }
 
+// The Valve tool is used up on the first pipe, and then each of 89 branches comes with a valve.
+fn most_valved() -> Drawing {
+  rows = line([(14, 20), (1186, 20), (1186, 190), (14, 190), (14, 360), (1186, 360)])
+  var drawing = after(Drawing {}, [:lay(rows, :thin)])
+  for number in 0..90 {
+    apply(edit drawing, :fit_valve(Spot { stroke: 0, along: 1200 + number }))
+  }
+
+  for number in 0..89 {
+    x = 70 + 48 * (number % 23)
+    (from, to) = [(20, 170), (190, 340), (360, 510), (510, 660)][number / 23]
+    apply(edit drawing, :lay(line([(x, from), (x, to)]), :thin))
+  }
+
+  drawing
+}
+
+test "whatever edits make fits a wall, and so can go by link, even with 179 valves" {
+  set_time_limit(120s)
+  var drawing = most_valved(), dice = random.new(1)
+  expect drawing.strokes.sum(pipe => pipe.valves.size) == 179
+  for _ in 0..400 {
+    expect fits_a_wall(drawing)
+    number = 1 + dice.below(drawing.strokes.size - 1)
+    spot = Spot { stroke: number, along: dice.below(drawing.strokes[number].line.length()) }
+    corners = List.filled_by(2 + dice.below(60), step => (200 + 9 * step, 60 + dice.below(100)))
+    change: Edit = match dice.below(10) {
+      0 => :remove([number])
+      1..=4 => :lay(line(corners), :fat)
+      5 | 6 => :fit_valve(spot)
+      else => :prick(spot, -90)
+    }
+
+    apply(edit drawing, change) catch _ { continue }
+  }
+}
+
 test "a new jet points upward, and leans toward the middle of the wall" {
   drawing = drawing_of([stroke([(300, 200), (900, 200), (900, 500)])])
   expect [100, 500, 700].map(along => first_aim(drawing, Spot { stroke: 0, along }))
