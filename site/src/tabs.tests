@@ -102,3 +102,12 @@ test "a tab that missed a change doesn't undo it by renaming, or start a wall th
   rename_card(tab, 0, "Mine")
   expect shelf_names(tab) == ["Mine*"] and saved(tab).strokes.is_empty()
 }
+
+test "a tab that was frozen catches up when it's shown again" {
+  tab = open_wall()
+  tab.hide()
+  theirs = Wall { name: "Theirs", drawing: Drawing {} }
+  tab.store(:local, wall_key(tab), json.encode(theirs), is_heard: false)
+  tab.show()
+  expect tab.is_visible("0 of 0")
+}

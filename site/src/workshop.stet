@@ -59,6 +59,14 @@ task settle_in {
   saves.note_open(@shelf.open, is_for_every_tab: false)
 }
 
+// A tab that's frozen in the background hears nothing of the others.
+task catch_up_on_return {
+  loop {
+    await Window.wait_for(["visibilitychange"])
+    catch_up()
+  }
+}
+
 // Takes in what other tabs have done. Where they've changed a drawing, Undo mustn't erase their
 // work.
 fn catch_up() {
