@@ -20,7 +20,7 @@ It works with a mouse, a finger or the keys, which Help lists. Every wall is sav
 
 ## The rules
 
-The claims for all three are on `Fountain` (pipes/fountain.stet), which has the jets, pipes, joins and bridges that the page shows. They hold for any drawing.
+The claims for the first three are on `Fountain` (pipes/fountain.stet), which has the jets, pipes, joins and bridges that the page shows. They hold for any drawing.
 
 **The water entering every junction equals the water leaving it.**
 - Proved: it balances at every junction and at every other spot on a pipe, the sum that's shown for a junction adds up, and the jets add up to what the hydrant gives. It's exact, because rates are whole mL a second: floating-point code proposes them, and anything that it leaves over is passed back to the hydrant.
@@ -38,9 +38,17 @@ It's proved that a sliding valve stays on its pipe and on its own side of each j
 
 It's also proved that an edit is refused just when the wall has no room for it, and then changes nothing. The sizes of those limits are only tested, and so is what each edit does.
 
-It's checked at run time, at each change and when a saved drawing is read, that every corner is on the wall and every prick and valve is on its pipe.
+It's checked at run time, at each change and when a save or a link is read, that every corner is on the wall and every prick and valve is on its pipe.
 
 Everything else between the pointer and the screen is only tested: straightening a line, which pipe a tap means, the green rings, the lettering, the fittings, the arches' shapes, the words and figures, Undo, saving and the painting. Page tests read back the words and the canvas's pixels. Of the sound, only its button is tested. The proofs cover calls that return, and don't rule out a panic.
+
+**Nothing that's done to one wall changes another, and a wall only leaves the shelf when someone throws it away.** The claims are on `Shelf` (shelf/shelf.stet).
+- Proved, of the shelf that a tab holds: starting, copying or opening a wall leaves every card as it was, and drawing on, renaming or throwing away one leaves all the others. News from other tabs changes no card that it doesn't name. There's always a readable wall open. A new wall is refused just when there are 30 cards, and then nothing changes. A drawing that's already there opens the newest wall that has it.
+- Only tested: writing the shelf to the browser and reading it back, finding what other tabs have done, old and damaged saves, each wall's Undo, the names that walls are given, and that a card's buttons act on its own wall.
+
+**A wall that's reopened, copied or sent has exactly the same drawing.**
+- Proved: a wall that's added has exactly the drawing that it was given, and renaming keeps it. A link reads back as exactly the wall that was written, if that's within a wall's limits, its name is trimmed and its drawing is at most 64 KB of JSON. No link gives a drawing that's over the limits.
+- Only tested: that every wall which the page can make meets those conditions (the fullest is under 32 KB), the sizes of the limits, that a link which is cut short is refused, getting a link into and out of the address, and reopening after a reload.
 
 ## The smaller rules
 
@@ -74,21 +82,23 @@ Everything else between the pointer and the screen is only tested: straightening
 - Each tab has its own open wall, and a reload returns to it. A new tab opens the one that was last opened anywhere, and a reload doesn't count as opening.
 - Another tab's change to a drawing costs this tab that wall's Undo, and any line under way on it. A new name costs nothing. Changes to different walls at the same moment are both kept, and on one wall the later wins.
 - A link has the wall's name and drawing after its `#`, which a browser doesn't send to the server. It's taken off the address once it's been followed or refused, so a reload doesn't follow it again. It's refused if it's cut short, isn't a wall, or has more than a wall holds, which for valves is 180.
-- A first visit starts with Splash, or with the drawing that the page saved before it had a shelf, as Wall 1. If that drawing can't be read, Wall 1 is empty.
+- A first visit starts with Splash, or with the drawing that the page saved before it had a shelf, as Wall 1. If that drawing can't be read, Wall 1 is empty. That happens once, so anything that's later drawn in a tab which still has the old page doesn't reach the shelf.
 - A save that can't be read keeps its text and its place until it's thrown away. That includes one that the page had set aside under "drawing.unread" before it had a shelf.
-- If saving fails, the page says so and drawing goes on. What wasn't saved is tried again at the next change.
+- If saving fails, the page says so and drawing goes on. What wasn't saved is tried again at the next change, or by Try again, unless another tab changes that wall first.
+- A card's picture has only the pipes, with no water, so the shelf appears at once however slow its walls are. Opening a wall takes as long as changing it.
 
 ## The code
 
 | In site/src | What it has |
 |-|-|
 | water/ | The network, the routes to the hydrant, and the flow, with the first two rules' claims for any network |
-| pipes/ | Strokes, joins, bridges and their arches, valves, edits and lettering, with all three rules' claims for any drawing |
+| pipes/ | Strokes, joins, bridges and their arches, valves, edits and lettering, with the first three rules' claims for any drawing |
 | water/proofs/, pipes/proofs/ | The lemmas that carry the network's claims over to the drawing |
+| shelf/ | The shelf's rules and claims, links, saving, and My walls with its dialogs |
 | motion/ | Drops in the air, and the flowers' growth |
 | paint/ | The canvas's painters |
 | gesture.stet, readings.stet, quests.stet | What a gesture means, what the caption says, and the things to try |
 | workshop.stet | The page's state |
 | The other files | The views, the keys and the sound |
 
-It uses Stet's look, icons, dialog, menus, toasts, tooltips and shortcuts, and extra/undo. It leaves out extra/zoomable and extra/gestures, because they take a one-finger drag as a pan, and here that has to draw.
+It uses Stet's look, icons, dialog, menus, toasts, tooltips, shortcuts and list_keys, and extra/undo. It leaves out extra/zoomable and extra/gestures, because they take a one-finger drag as a pan, and here that has to draw. Walls are kept with `Storage` in place of `storage.records`, so that the open one is there for the first frame. `dialog.confirm` can't show a picture, so Throw away asks in a `dialog.AlertDialog`.
