@@ -13,6 +13,7 @@ Write your name or draw a creature in pipe, prick it, and watch the fountains co
 - **Tap a pipe** to prick it. Tap the jet for a spout, again for a gusher, and once more to plug it. Drag a jet to aim it.
 - **Tap a valve or the hydrant** to shut off the water. The other tools fit a valve, resize a pipe and rub things out.
 - **Point at anything** to read its water. A junction shows its sum, as in "355 in, and 326 + 29 out".
+- **Choose Cups**, by the meter, to count the water in cups a minute in place of mL a second. A cup is 250 mL, so 75 mL a second is 18 cups a minute.
 - **Write a name** plumbs up to 12 letters for you, from A to Z, where a space counts as one, and **Pictures** has three to start from. Water all ten flowers for a rainbow.
 - **My walls** is the shelf, which keeps up to 30 walls. Tap one to open it, or rename it, copy it, share it by a link or throw it away.
 
@@ -86,6 +87,13 @@ Everything else between the pointer and the screen is only tested: straightening
 - A save that can't be read keeps its text and its place until it's thrown away. That includes one that the page had set aside under "drawing.unread" before it had a shelf.
 - If saving fails, the page says so and drawing goes on. What wasn't saved is tried again at the next change, or by Try again, unless another tab changes that wall first.
 - A card's picture has only the pipes, with no water, so the shelf appears at once however slow its walls are. Opening a wall takes as long as changing it.
+
+## The smaller rules for cups
+
+- The meter, the hydrant, a jet, a pipe and a valve each give the nearest whole cup. So the jets' readings, taken one by one, may not add up to the meter's as they do in mL.
+- A junction's sum always adds up. It gives the nearest whole cups too, unless those wouldn't add up. Then as few figures as it takes are rounded the other way, the closest to half a cup first, so 72 in and 36 + 36 out is "17 in, and 9 + 8 out". Such a figure is one cup off its pipe's own reading. A figure that's alone on its side is never changed.
+- A jet, pipe or open valve whose water is moving, but comes to 0 cups, says "less than a cup a minute", and such a jet still counts as running. In a junction's sum it's a bare 0. An open valve whose water is still says "0 cups a minute".
+- The choice belongs to the browser. It starts on mL, applies to every wall and tab, outlasts a reload and isn't in a link. Switching isn't an Undo step, and ticks nothing off.
 
 ## The code
 
