@@ -1,5 +1,6 @@
 // The units that the water is shown in. It's always worked out in mL a second.
 import json { Json }
+import ./pipes/junction { Balance }
 
 const ml_in_a_cup = 250
 const seconds_in_a_minute = 60
@@ -37,4 +38,54 @@ pub fn Unit.amount(self, rate: Int) -> Text { "{@figure(rate)} {@words(rate)}" }
 // The same, except that water which is moving never reads as none.
 pub fn Unit.amount_or_trickle(self, rate: Int) -> Text {
   if rate > 0 and @figure(rate) == 0 { "less than a cup a minute" } else { @amount(rate) }
+}
+
+// Each rate has its figure, which is less than one cup from it.
+spec fn are_within_a_cup(figures: [Int], rates: [Int]) -> Bool {
+  figures.size == rates.size
+    and every at in 0..rates.size { -250 < gap(figures[at], rates[at]) < 250 }
+}
+
+// The figures for a junction's sum. Rounding each one by itself could make or lose water, as when
+// 72 in and 36 + 36 out come to 17 in and 9 + 9 out.
+pub fn Unit.figures(self, rates: Balance) -> Balance {
+  proved require rates.entering.sum() == rates.leaving.sum()
+  claim result.entering.sum() == result.leaving.sum()
+  claim if self == :ml {
+    result == rates
+  } else {
+    are_within_a_cup(result.entering, rates.entering)
+      and are_within_a_cup(result.leaving, rates.leaving)
+  }
+
+  if self == :ml { return rates }
+  cups_in = nearest_cups(rates.entering).sum()
+  cups_out = nearest_cups(rates.leaving).sum()
+
+  // Any total from the one to the other changes equally few figures, so this takes the truest.
+  total = @figure(rates.entering.sum()).clamp(min(cups_in, cups_out), max(cups_in, cups_out))
+  Balance {
+    entering: cups_adding_up_to(total, rates.entering),
+    leaving: cups_adding_up_to(total, rates.leaving),
+  }
+}
+
+fn nearest_cups(rates: [Int]) -> List<Int> { rates.map(rate => Unit.cups.figure(rate)) }
+
+fn cups_adding_up_to(total: Int, rates: [Int]) -> List<Int> {
+  var figures = nearest_cups(rates)
+  while figures.sum() != total {
+    step = if figures.sum() < total { 1 } else { -1 }
+    figures[furthest_behind(figures, rates, step)] += step
+  }
+
+  figures
+}
+
+// Which figure has the most need of a step up or down. Of several, the first goes up and the last
+// goes down, so that they stay in falling order.
+fn furthest_behind(figures: [Int], rates: [Int], step: Int) -> Int {
+  List.filled_by(rates.size, at => at).min_by(at => {
+    (step * (figures[at] * ml_in_a_cup - rates[at] * seconds_in_a_minute), step * at)
+  }) else panic("a side with no pipes already adds up")
 }
