@@ -34,7 +34,7 @@ fn has_stray_pipe(fountain: Fountain) -> Bool {
 fn reading() -> Text? {
   if workshop.gesture is some(held) and not held.is_tap { return none }
   hand = try workshop.hand
-  readings.at(workshop.fountain, hand.point, hand.reach)
+  readings.at(workshop.fountain, hand.point, hand.reach, :ml)
 }
 
 pub view Caption() {

@@ -5,25 +5,26 @@ import ./pipes/fountain { Fountain, percent }
 import ./pipes/gauges { Jet }
 import ./pipes/junction { Balance }
 import ./pipes/point { Point }
+import ./units { Unit }
 
 // A junction or a bridge is described if the pointer's spot is this close to it.
 const near = 16.0
 
-pub fn at(fountain: Fountain, point: Point, reach: F64) -> Text? {
+pub fn at(fountain: Fountain, point: Point, reach: F64, unit: Unit) -> Text? {
   match try gesture.target_at(fountain, point, reach) {
-    :hydrant => hydrant(fountain)
-    :jet(spot) => jet(try fountain.jets.first_where(jet => jet.spot == spot))
-    :valve(spot) => valve(fountain, spot)
-    :pipe(spot) => crossing(fountain, spot) else pipe(fountain, spot)
+    :hydrant => hydrant(fountain, unit)
+    :jet(spot) => jet(try fountain.jets.first_where(jet => jet.spot == spot), unit)
+    :valve(spot) => valve(fountain, spot, unit)
+    :pipe(spot) => crossing(fountain, spot, unit) else pipe(fountain, spot, unit)
   }
 }
 
-fn hydrant(fountain: Fountain) -> Text {
+fn hydrant(fountain: Fountain, unit: Unit) -> Text {
   if not fountain.drawing.is_hydrant_on { return "The hydrant is off. Tap it to turn it on." }
-  "Hydrant: {fountain.supplied} mL a second, at {percent(fountain.outlet_pressure)}% pressure."
+  "Hydrant: {unit.amount(fountain.supplied)}, at {percent(fountain.outlet_pressure)}% pressure."
 }
 
-fn jet(found: Jet) -> Text {
+fn jet(found: Jet, unit: Unit) -> Text {
   name = found.prick.hole.label
   if not found.is_wet {
     return "{name}: nothing, as it has no open route to the hydrant."
@@ -33,23 +34,24 @@ fn jet(found: Jet) -> Text {
     return "{name}: nothing, as there’s too little pressure left to reach it."
   }
 
-  "{name}: {found.rate} mL a second, at {percent(found.pressure)}% pressure."
+  "{name}: {unit.amount_or_trickle(found.rate)}, at {percent(found.pressure)}% pressure."
 }
 
-fn valve(fountain: Fountain, spot: Spot) -> Text {
+fn valve(fountain: Fountain, spot: Spot, unit: Unit) -> Text {
   valves = fountain.drawing.strokes[spot.stroke].valves
   if valves.any(valve => valve.along == spot.along and not valve.is_open) {
     return "Shut valve: nothing gets through. Tap it to open it."
   }
 
-  "Open valve: {fountain.run_at(spot).rate.abs()} mL a second. Tap it to shut it."
+  rate = fountain.run_at(spot).rate.abs()
+  "Open valve: {unit.amount_or_trickle(rate)}. Tap it to shut it."
 }
 
-fn crossing(fountain: Fountain, spot: Spot) -> Text? {
+fn crossing(fountain: Fountain, spot: Spot, unit: Unit) -> Text? {
   point = fountain.point_of(spot)
   nearby = fountain.joins.filter(join => fountain.point_of(join.onto).distance_to(point) < near)
   if nearby.min_by(join => fountain.point_of(join.onto).distance_to(point)) is some(join) {
-    return sums(junction.balance(fountain, join))
+    return sums(unit.figures(junction.balance(fountain, join)))
   }
 
   if fountain.bridges.any(
@@ -68,7 +70,7 @@ fn sums(balance: Balance) -> Text {
   "Junction: {entering} in, and {leaving} out."
 }
 
-fn pipe(fountain: Fountain, spot: Spot) -> Text {
+fn pipe(fountain: Fountain, spot: Spot, unit: Unit) -> Text {
   name = "{fountain.drawing.strokes[spot.stroke].bore.label} pipe"
   run = fountain.run_at(spot)
   if not run.is_wet {
@@ -78,6 +80,6 @@ fn pipe(fountain: Fountain, spot: Spot) -> Text {
   if run.rate == 0 {
     "{name}: full, but the water is still."
   } else {
-    "{name}: {run.rate.abs()} mL a second."
+    "{name}: {unit.amount_or_trickle(run.rate.abs())}."
   }
 }

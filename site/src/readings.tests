@@ -1,9 +1,10 @@
 import ./pipes/drawing { Prick, Stroke, Valve }
 import ./pipes/scribbles { scribbled }
 import ./pipes/shapes { drawing_of, points, stroke }
+import ./units { Unit }
 
-fn read_at(strokes: [Stroke], x: Int, y: Int) -> Text? {
-  at(Fountain(drawing_of(strokes)), points([(x, y)])[0], 22.0)
+fn read_at(strokes: [Stroke], x: Int, y: Int, unit: Unit = :ml) -> Text? {
+  at(Fountain(drawing_of(strokes)), points([(x, y)])[0], 22.0, unit)
 }
 
 // It's drawn toward the hydrant, so its water runs backward. The jet is at x = 532, with an open
@@ -23,6 +24,40 @@ test "a rate reads the same whichever way its pipe was drawn, and each valve rea
     == "Medium pipe: dry, as it has no open route to the hydrant."
 }
 
+test "in cups, only the amounts change" {
+  expect [232, 332, 632, 732, 832].filter_map(x => read_at([backward], x, 612, unit: :cups)) == [
+    "Medium pipe: 9 cups a minute.",
+    "Open valve: 9 cups a minute. Tap it to shut it.",
+    "Medium pipe: full, but the water is still.",
+    "Shut valve: nothing gets through. Tap it to open it.",
+    "Medium pipe: dry, as it has no open route to the hydrant.",
+  ]
+}
+
+test "a trickle is less than a cup, whichever way it runs, but a still valve has none" {
+  // The gusher leaves just enough pressure to reach the pinprick.
+  feeder = Stroke {
+    ..stroke([(132, 612), (1000, 612)]),
+    bore: :thin,
+    pricks: [Prick { along: 768, aim: -90, hole: :gusher }],
+  }
+
+  riser = Stroke {
+    ..stroke([(1000, 100), (1000, 612)]),
+    pricks: [Prick { along: 330, aim: -90 }],
+    valves: [Valve { along: 100 }, Valve { along: 400 }],
+  }
+
+  expect [612, 560, 500, 430, 200].filter_map(y => read_at([feeder, riser], 1000, y, unit: :cups))
+    == [
+      "Junction: 0 in, and 0 out.",
+      "Medium pipe: less than a cup a minute.",
+      "Open valve: less than a cup a minute. Tap it to shut it.",
+      "Pinprick: less than a cup a minute, at 0% pressure.",
+      "Open valve: 0 cups a minute. Tap it to shut it.",
+    ]
+}
+
 test "a junction lists every pipe that feeds it" {
   // The two ways to the tee are 400 and 800 long, so the first takes two thirds of the 39.
   feeder = Stroke { ..stroke([(132, 612), (932, 612)]), pricks: [Prick { along: 600, aim: -90 }] }
@@ -32,7 +67,7 @@ test "a junction lists every pipe that feeds it" {
 
 test "a junction with no water says so" {
   tee = [stroke([(300, 200), (600, 200)]), stroke([(400, 200), (400, 400)])]
-  expect read_at(tee, 400, 200) == "Junction: nothing in, and nothing out."
+  expect read_at(tee, 400, 200, unit: each(Unit.all)) == "Junction: nothing in, and nothing out."
 }
 
 test "each of two tees that are side by side reads as itself" {
@@ -41,6 +76,8 @@ test "each of two tees that are side by side reads as itself" {
   strokes = [stroke([(132, 612), (900, 612)]), left, right]
   expect read_at(strokes, 500, 612) == "Junction: 72 in, and 36 + 36 out."
   expect read_at(strokes, 515, 612) == "Junction: 36 in, and 36 out."
+  expect read_at(strokes, 500, 612, unit: :cups) == "Junction: 17 in, and 9 + 8 out."
+  expect read_at(strokes, 515, 612, unit: :cups) == "Junction: 9 in, and 9 out."
 }
 
 test "the sum that's read right on a junction is that of a junction at that point" (seed: u32) {
@@ -48,7 +85,7 @@ test "the sum that's read right on a junction is that of a junction at that poin
   for join in fountain.joins {
     point = fountain.point_of(join.onto)
     here = fountain.joins.filter(other => fountain.point_of(other.onto) == point)
-    found = crossing(fountain, join.onto) else panic("there's a junction here")
+    found = crossing(fountain, join.onto, :ml) else panic("there's a junction here")
     expect here.any(other => sums(junction.balance(fountain, other)) == found)
   }
 }
