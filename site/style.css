@@ -103,14 +103,24 @@ aside {
 
 aside > section { padding: 12px 14px; border-radius: 16px; background: var(--slate) }
 
-.total { margin: 0; color: #c5d2e3; font-size: 0.9rem }
+.total { flex: 9 1 190px; margin: 0; color: #c5d2e3; font-size: 0.9rem }
 .total strong { color: var(--water); font-size: 2rem; font-weight: 800; line-height: 1.1 }
+
+.meters { display: flex; flex-wrap: wrap; align-items: center; gap: 6px 8px }
+.meters > :is(.shares, dl) { width: 100% }
+
+/* Each radio button is unseen, and fills its half of the switch. */
+.units { flex: 1 1 104px; display: flex; gap: 0; margin: 0; padding: 0; border: 0; border-radius: 12px; background: var(--night) }
+.units label { position: relative; flex: 1; display: flex; align-items: center; justify-content: center; height: 42px; border-radius: inherit; font-size: 0.9rem; font-weight: 600 }
+.units input { position: absolute; inset: 0; width: 100%; height: 100%; margin: 0; opacity: 0; cursor: pointer }
+.units label:has(:checked) { box-shadow: inset 0 0 0 3px var(--water); background: var(--slate-light) }
+.units label:has(:focus-visible) { outline: 2px solid white; outline-offset: 2px }
 
 .shares {
   display: flex;
   gap: 1px;
   height: 14px;
-  margin-block: 6px 10px;
+  margin-bottom: 4px;
   overflow: hidden;
   border-radius: 7px;
   background: var(--night);

@@ -1,5 +1,6 @@
 // The line under the wall. It reads the water where the pointer is, or else says what to do next.
 import ./gesture { Tool }
+import ./meters
 import ./pipes/fountain { Fountain }
 import ./readings
 import ./workshop
@@ -34,7 +35,7 @@ fn has_stray_pipe(fountain: Fountain) -> Bool {
 fn reading() -> Text? {
   if workshop.gesture is some(held) and not held.is_tap { return none }
   hand = try workshop.hand
-  readings.at(workshop.fountain, hand.point, hand.reach, :ml)
+  readings.at(workshop.fountain, hand.point, hand.reach, meters.unit)
 }
 
 pub view Caption() {

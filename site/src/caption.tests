@@ -1,12 +1,7 @@
 import test_tabs { BrowserTab, css }
-import ./hands { drag, open_empty_wall, point, tap }
+import ./hands { drag, open_empty_wall, reading_at, tap }
 
 with test_tabs
-
-fn reading_at(tab: BrowserTab, x: Int, y: Int) -> Text {
-  point(tab, x, y)
-  tab.texts(css(".reading")).join("")
-}
 
 fn advice_in(tab: BrowserTab) -> Text { tab.texts(css(".advice")).join("") }
 

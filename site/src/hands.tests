@@ -98,6 +98,11 @@ pub fn flow(tab: BrowserTab) -> Int {
   tab.texts(css(".total strong"))[0].to_int() else panic("the meter shows a number")
 }
 
+pub fn reading_at(tab: BrowserTab, x: Int, y: Int) -> Text {
+  point(tab, x, y)
+  tab.texts(css(".reading")).join("")
+}
+
 pub fn wall_key(tab: BrowserTab) -> Text {
   "wall/" + (tab.stored(:session, "open") else panic("no wall is open"))
 }
