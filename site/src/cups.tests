@@ -1,6 +1,11 @@
 // Counting the water in cups, from the switch to the meter and the caption.
-import test_tabs { BrowserTab, css }
-import ./hands { drag, draw_tee, open_empty_wall, reading_at, shut_arm, tap, turn_hydrant }
+import test_tabs { BrowserTab, css, role }
+import ./hands {
+  blank_tab, choose_picture, color, drag, draw_tee, open_empty_wall, open_wall, press_offer,
+  reading_at, saved, shut_arm, store_drawing, tap, turn_hydrant,
+}
+import ./pipes/drawing { Prick, Stroke }
+import ./pipes/shapes { drawing_of, stroke }
 
 with test_tabs
 
@@ -54,4 +59,138 @@ test "a jet that gives less than a cup is still running" {
   expect meter(tab) == "33 cups a minute" and jets_running(tab) == "2 of 2"
   expect reading_at(tab, 900, 612) == "Gusher: 33 cups a minute, at 12% pressure."
   expect reading_at(tab, 1000, 430) == "Pinprick: less than a cup a minute, at 0% pressure."
+}
+
+test "the meter says 1 cup, at the end of a very long thin pipe" {
+  set_time_limit(120s)
+  tab = open_empty_wall()
+  tab.click("Cups")
+  var corners: List<(Int, Int)> = [(132, 612)]
+  for row in 0..22 {
+    x = if row % 2 == 0 { 1150 } else { 150 }
+    corners.extend([(x, 612 - 24 * row), (x, 588 - 24 * row)])
+  }
+
+  hose = Stroke { ..stroke(corners), bore: :thin }
+  store_drawing(tab, drawing_of([Stroke { ..hose, pricks: [Prick { along: 22_000, aim: -90 }] }]))
+  expect meter(tab) == "1 cup a minute"
+  expect reading_at(tab, 66, 560) == "Hydrant: 1 cup a minute, at 100% pressure."
+}
+
+test "the choice outlasts Undo and a reload, and is the same on every wall and tab" {
+  set_time_limit(120s)
+  tab = open_tee_in_cups()
+  tab.click("Undo")
+  expect jets_running(tab) == "1 of 1" and reading_at(tab, 600, 612).starts_with("Medium pipe")
+  expect tab.is_checked("Cups")
+  tab.click("Redo")
+  tab.reload()
+  other = open_wall()
+  for one in [tab, other] {
+    expect meter(one) == "18 cups a minute" and one.is_checked("Cups")
+  }
+
+  other.click("mL")
+  for one in [tab, other] {
+    expect meter(one) == "75 mL a second" and one.is_checked("mL")
+  }
+
+  tab.click("Cups")
+  choose_picture(other, "Whale")
+  expect meter(other) == "74 cups a minute"
+}
+
+test "the choice doesn't travel in a link" {
+  set_time_limit(120s)
+  tab = open_tee_in_cups()
+  press_offer(tab, 0, "Share")
+  (_, some(fragment)) = tab.value(role(:field)).cut('#') else panic("a link has a fragment")
+  friend = blank_tab(browser: "friend")
+  friend.visit("/#{fragment}")
+  expect meter(friend) == "75 mL a second"
+  friend.click("Cups")
+  friend.visit("/#{fragment}")
+  expect meter(friend) == "18 cups a minute"
+}
+
+test "switching in any tab leaves the wall, its Undo and Redo, and the things to try" {
+  set_time_limit(120s)
+  tab = open_empty_wall()
+  draw_tee(tab)
+  turn_hydrant(tab)
+  tab.click("Undo")
+  switcher = if each(true, false) { tab } else { open_wall() }
+  before = (saved(tab), tab.texts(css(".meters dd, .quests li")), flowers(tab))
+  expect before.2.has(true) and before.2.has(false)
+  switcher.click("Cups")
+  expect meter(tab) == "18 cups a minute"
+  expect (saved(tab), tab.texts(css(".meters dd, .quests li")), flowers(tab)) == before
+  expect tab.is_enabled("Undo")
+  tab.click("Redo")
+  expect meter(tab) == "0 cups a minute"
+}
+
+fn flowers(tab: BrowserTab) -> List<Bool> {
+  List.filled_by(10, flower => color(tab, 226 + 103 * flower, 651).r > 200)
+}
+
+test "the switch works by the keys, and leaves the shortcuts working" {
+  tab = open_wall()
+  turn_hydrant(tab)
+  tab.press("tab")
+  expect tab.is_focused("mL")
+  tab.press("right")
+  expect meter(tab) == "0 cups a minute"
+  tab.press("control+z")
+  tab.press("v")
+  expect meter(tab) == "47 cups a minute" and tab.attribute("Valve", "aria-pressed") == "true"
+  tab.press("left")
+  expect meter(tab) == "194 mL a second"
+}
+
+test "the switch suits a finger, and a reading that's showing follows it" {
+  tab = blank_tab()
+  tab.add_touch_screen()
+  (width, height) = each((320, 568), (667, 375), (1366, 650))
+  tab.resize(width, height)
+  tab.visit("/")
+  for box in tab.bounding_boxes(css(".units input")) {
+    expect box.width >= 42 and box.height >= 42 and box.x + box.width <= F64(width)
+  }
+
+  scale = tab.bounding_box(css("canvas")).width / 1200.0
+  for _ in 0..2 {
+    tab.finger_down(css("canvas"), 66.0 * scale, 560.0 * scale)
+    tab.finger_up()
+  }
+
+  tab.tap("Cups")
+  expect tab.texts(css(".reading")) == ["Hydrant: 47 cups a minute, at 90% pressure."]
+}
+
+test "a tab that was frozen takes up the choice when it's shown again" {
+  tab = open_wall()
+  tab.hide()
+  tab.store(:local, "unit", `"cups"`, is_heard: false)
+  tab.show()
+  expect meter(tab) == "47 cups a minute"
+}
+
+test "a saved choice that can't be read is mL" {
+  tab = blank_tab()
+  tab.store(:local, "unit", `"buckets"`)
+  tab.visit("/")
+  expect meter(tab) == "194 mL a second"
+  tab.click("Cups")
+  expect meter(tab) == "47 cups a minute" and hands.shelf_names(tab) == ["Splash*"]
+}
+
+test "the switch still works when nothing can be saved" {
+  tab = open_wall()
+  tab.set_storage_full(true)
+  tab.click("Cups")
+  expect meter(tab) == "47 cups a minute" and tab.is_checked("Cups")
+  tab.hide()
+  tab.show()
+  expect meter(tab) == "47 cups a minute"
 }

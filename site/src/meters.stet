@@ -7,6 +7,14 @@ import ./workshop
 live choice = storage.slot("unit", Unit.ml)
 pub live unit = @choice.value
 
+// A tab that's frozen in the background doesn't hear another one switch.
+task catch_up_on_return {
+  loop {
+    await Window.wait_for(["visibilitychange"])
+    @choice.read_again()
+  }
+}
+
 pub view Meters() {
   live jets = workshop.fountain.jets.sorted_by(jet => workshop.fountain.point_of(jet.spot).x)
   live running = @jets.filter(jet => jet.rate > 0)
