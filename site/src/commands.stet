@@ -56,6 +56,10 @@ pub view Help() {
           " Long thin pipes and tall climbs use up pressure. A loop brings it back."
         </li>
         <li>
+          <b>"Choose mL or Cups"</b>
+          " by the meter, to count the water in mL a second or cups a minute. A cup is 250 mL."
+        </li>
+        <li>
           <b>"My walls"</b>
           " is your shelf. It keeps up to 30 walls, and saves as you draw. New wall, Pictures and Write a name each add one. Tap a wall to open it, or rename it, copy it, share its link with a friend, or throw it away."
         </li>

@@ -50,6 +50,8 @@ test "help opens and closes, and typing a name doesn't change the tool" {
   tab.press("?")
   expect tab.is_visible(role(:dialog, "How it works"))
   expect tab.has_text(css(".help"), "My walls is your shelf.")
+  expect tab.has_text(css(".help"), "Choose mL or Cups")
+  expect tab.has_text(css(".help"), "A cup is 250 mL.")
   tab.click("Got it")
   tab.click("Write a name")
   tab.type("What shall we write in pipe?", "vera")
