@@ -58,6 +58,13 @@ pub fn Unit.figures(self, rates: Balance) -> Balance {
       and are_within_a_cup(result.leaving, rates.leaving)
   }
 
+  // No figure is rounded the other way without need.
+  spec plain_in = rates.entering.map(rate => @figure(rate))
+  spec plain_out = rates.leaving.map(rate => @figure(rate))
+  claim if plain_in.sum() == plain_out.sum() {
+    result.entering == plain_in and result.leaving == plain_out
+  }
+
   if self == :ml { return rates }
   cups_in = nearest_cups(rates.entering).sum()
   cups_out = nearest_cups(rates.leaving).sum()
@@ -72,19 +79,50 @@ pub fn Unit.figures(self, rates: Balance) -> Balance {
 
 fn nearest_cups(rates: [Int]) -> List<Int> { rates.map(rate => Unit.cups.figure(rate)) }
 
+// Getting from some figures to a total doesn't take their sum a whole cup past the exact one.
+spec fn is_in_reach(total: Int, figures: [Int], rates: [Int]) -> Bool {
+  (total <= figures.sum() or gap(total, rates.sum()) < 250)
+    and (total >= figures.sum() or gap(total, rates.sum()) > -250)
+}
+
 fn cups_adding_up_to(total: Int, rates: [Int]) -> List<Int> {
+  proved require is_in_reach(total, nearest_cups(rates), rates)
+  claim result.sum() == total and are_within_a_cup(result, rates)
+  claim if total == nearest_cups(rates).sum() { result == nearest_cups(rates) }
+
   var figures = nearest_cups(rates)
   while figures.sum() != total {
+    invariant are_within_a_cup(figures, rates) and is_in_reach(total, figures, rates)
+    invariant if total == nearest_cups(rates).sum() { figures == nearest_cups(rates) }
+
     step = if figures.sum() < total { 1 } else { -1 }
+    proof gaps_add_up(figures, rates, step)
     figures[furthest_behind(figures, rates, step)] += step
   }
 
   figures
 }
 
+// If a sum is behind, then so is one of its figures.
+proof fn gaps_add_up(figures: [Int], rates: [Int], step: Int) {
+  require figures.size == rates.size and (step == 1 or step == -1)
+  claim if step * gap(figures.sum(), rates.sum()) < 0 {
+    any at in 0..rates.size { step * gap(figures[at], rates[at]) < 0 }
+  }
+
+  if rates.size > 0 {
+    gaps_add_up(figures[..rates.size - 1], rates[..rates.size - 1], step)
+  }
+}
+
 // Which figure has the most need of a step up or down. Of several, the first goes up and the last
 // goes down, so that they stay in falling order.
 fn furthest_behind(figures: [Int], rates: [Int], step: Int) -> Int {
+  proved require figures.size == rates.size and (step == 1 or step == -1)
+  claim 0 <= result < rates.size and every at in 0..rates.size {
+    step * gap(figures[result], rates[result]) <= step * gap(figures[at], rates[at])
+  }
+
   List.filled_by(rates.size, at => at).min_by(at => {
     (step * (figures[at] * ml_in_a_cup - rates[at] * seconds_in_a_minute), step * at)
   }) else panic("a side with no pipes already adds up")
