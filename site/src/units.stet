@@ -93,7 +93,6 @@ fn cups_adding_up_to(total: Int, rates: [Int]) -> List<Int> {
   var figures = nearest_cups(rates)
   while figures.sum() != total {
     invariant are_within_a_cup(figures, rates) and is_in_reach(total, figures, rates)
-    invariant if total == nearest_cups(rates).sum() { figures == nearest_cups(rates) }
 
     step = if figures.sum() < total { 1 } else { -1 }
     proof gaps_add_up(figures, rates, step)
