@@ -24,7 +24,7 @@ It works with a mouse, a finger or the keys, which Help lists. Every wall is sav
 The claims for the first three are on `Fountain` (pipes/fountain.stet), which has the jets, pipes, joins and bridges that the page shows. They hold for any drawing.
 
 **The water entering every junction equals the water leaving it.**
-- Proved: it balances at every junction and at every other spot on a pipe, the sum that's shown for a junction adds up, and the jets add up to what the hydrant gives. It's exact, because rates are whole mL a second: floating-point code proposes them, and anything that it leaves over is passed back to the hydrant.
+- Proved: it balances at every junction and at every other spot on a pipe, the sum that's shown for a junction adds up, in mL or in cups, and in mL the jets add up to what the hydrant gives. It's exact, because rates are whole mL a second: floating-point code proposes them, and anything that it leaves over is passed back to the hydrant.
 - Only tested: that the amounts and pressures are the right ones, or that any water flows at all, against the physical laws and cases worked by hand. The tests hold each pipe to within 1 mL of its share of the jets' water. Which junction is read, and which pipes its sum lists, are only tested too, since even an empty sum adds up.
 
 **A pipe with no open route to the hydrant delivers exactly nothing.** A route goes along strokes and through joins, and never past a shut valve (pipes/routes.stet).
@@ -50,6 +50,10 @@ Everything else between the pointer and the screen is only tested: straightening
 **A wall that's reopened, copied or sent has exactly the same drawing.**
 - Proved: a wall that's added has exactly the drawing that it was given, and renaming keeps it. A link reads back as exactly the wall that was written, if that's within a wall's limits, its name is trimmed and its drawing is at most 64 KB of JSON. No link gives a drawing that's over the limits.
 - Only tested: that every wall which the page can make meets those conditions (the fullest is under 32 KB), the sizes of the limits, that a link which is cut short is refused, getting a link into and out of the address, and reopening after a reload.
+
+**A figure in cups is less than one cup from the exact amount, and switching changes only the words and figures.** The claims are on `Unit` (units.stet).
+- Proved: an amount by itself comes to the nearest whole cup. Each figure in a junction's sum is less than one cup from its amount, and they're all the nearest if those add up. In mL, no figure changes.
+- Only tested: that the meter and each reading show the right figure with the right words, which of a junction's figures are rounded the other way, that switching leaves the wall, Undo and "Can you…" alone, and keeping the choice.
 
 ## The smaller rules
 
@@ -93,7 +97,7 @@ Everything else between the pointer and the screen is only tested: straightening
 - The meter, the hydrant, a jet, a pipe and a valve each give the nearest whole cup. So the jets' readings, taken one by one, may not add up to the meter's as they do in mL.
 - A junction's sum always adds up. It gives the nearest whole cups too, unless those wouldn't add up. Then as few figures as it takes are rounded the other way, the closest to half a cup first, so 72 in and 36 + 36 out is "17 in, and 9 + 8 out". Such a figure is one cup off its pipe's own reading. A figure that's alone on its side is never changed.
 - A jet, pipe or open valve whose water is moving, but comes to 0 cups, says "less than a cup a minute", and such a jet still counts as running. In a junction's sum it's a bare 0. An open valve whose water is still says "0 cups a minute".
-- The choice belongs to the browser. It starts on mL, applies to every wall and tab, outlasts a reload and isn't in a link. Switching isn't an Undo step, and ticks nothing off.
+- The choice belongs to the browser. It starts on mL, applies to every wall and tab, outlasts a reload and isn't in a link. Switching isn't an Undo step, and ticks nothing off. A saved choice that can't be read is mL.
 
 ## The code
 
@@ -106,6 +110,7 @@ Everything else between the pointer and the screen is only tested: straightening
 | motion/ | Drops in the air, and the flowers' growth |
 | paint/ | The canvas's painters |
 | gesture.stet, readings.stet, quests.stet | What a gesture means, what the caption says, and the things to try |
+| units.stet | Turning mL a second into cups a minute |
 | workshop.stet | The page's state |
 | The other files | The views, the keys and the sound |
 
