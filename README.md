@@ -95,7 +95,7 @@ Everything else between the pointer and the screen is only tested: straightening
 ## The smaller rules for cups
 
 - The meter, the hydrant, a jet, a pipe and a valve each give the nearest whole cup. So the jets' readings, taken one by one, may not add up to the meter's as they do in mL.
-- A junction's sum always adds up. It gives the nearest whole cups too, unless those wouldn't add up. Then as few figures as it takes are rounded the other way, the closest to half a cup first, so 72 in and 36 + 36 out is "17 in, and 9 + 8 out". Such a figure is one cup off its pipe's own reading. A figure that's alone on its side is never changed.
+- A junction's sum always adds up. It gives the nearest whole cups too, unless those wouldn't add up. Then as few figures as it takes are rounded the other way, toward the exact total, and on each side the closest to half a cup go first. So 72 in and 36 + 36 out is "17 in, and 9 + 8 out". Such a figure is one cup off its pipe's own reading. A figure that's alone on its side is never changed.
 - A jet, pipe or open valve whose water is moving, but comes to 0 cups, says "less than a cup a minute", and such a jet still counts as running. In a junction's sum it's a bare 0. An open valve whose water is still says "0 cups a minute".
 - The choice belongs to the browser. It starts on mL, applies to every wall and tab, outlasts a reload and isn't in a link. Switching isn't an Undo step, and ticks nothing off. A saved choice that can't be read is mL.
 
