@@ -21,35 +21,42 @@ It works with a mouse, a finger or the keys, which Help lists. Every wall is sav
 
 ## The rules
 
-The claims for the first three are on `Fountain` (pipes/fountain.stet), which has the jets, pipes, joins and bridges that the page shows. They hold for any drawing.
+Each rule says which part of it is proved, and which is only tested. Three gaps apply to them all:
+- The proofs don't rule out a panic, or say how long anything takes.
+- The sizes in the rules, such as 30 walls, 90 strokes or a valve's 30 units, are only tested. A cup's size is proved.
+- The way from the pointer to the drawing, and from the water to the screen, is only tested. That's straightening a line, what a tap means, what each edit does, the green rings, the lettering, the fittings, the arches, the words and figures, Undo, saving and the painting. Page tests read back the words and the canvas's pixels. Of the sound, only its button is tested.
+
+The first three rules are proved for any drawing, on `Fountain` (pipes/fountain.stet), which has the jets, pipes, joins and bridges that the page shows.
 
 **The water entering every junction equals the water leaving it.**
-- Proved: it balances at every junction and at every other spot on a pipe, the sum that's shown for a junction adds up, in mL or in cups, and in mL the jets add up to what the hydrant gives. It's exact, because rates are whole mL a second: floating-point code proposes them, and anything that it leaves over is passed back to the hydrant.
-- Only tested: that the amounts and pressures are the right ones, or that any water flows at all, against the physical laws and cases worked by hand. The tests hold each pipe to within 1 mL of its share of the jets' water. Which junction is read, and which pipes its sum lists, are only tested too, since even an empty sum adds up.
+- Proved: the water balances exactly, in whole mL a second, at every junction and at every other spot on a pipe. A junction's sum adds up, in mL or in cups. In mL, the jets add up to what the hydrant gives.
+- Only tested: that the amounts and pressures are the right ones, or that any water flows at all. The tests use the physical laws and cases worked by hand, and hold each pipe to within 1 mL of its share. It's also only tested that a sum is for the junction that's pointed at, and lists all of its pipes.
 
 **A pipe with no open route to the hydrant delivers exactly nothing.** A route goes along strokes and through joins, and never past a shut valve (pipes/routes.stet).
-- Proved: a jet or a piece of pipe is wet if and only if it has such a route, and a dry one's rate is 0. Nothing passes any shut valve, or a hydrant that's off. Each pricked spot has one jet, and a stroke is divided at each of its pricks, valves and joins. A dry jet's spray is given no speed to aim for.
-- Only tested: that the spray then sinks and sheds no drops, that a tap turns the right valve, and that a join is measured to be on the right side of one.
+- Proved: a jet or a piece of pipe is wet when it has such a route, and otherwise it's dry and delivers nothing. Nothing passes a shut valve, or a hydrant that's off. Every prick, valve and join is counted, and each pricked spot has one jet.
+- Only tested: that a dry jet's spray dies away, and which side of a valve a join is on.
 
 **A stroke ending on a pipe joins it, while one passing across it gets a bridge.**
-- Proved: there's a join for each pass that an end is found to be on, even one of its own stroke, and a route has no other way from one stroke to another. There's a bridge at each crossing that's found, unless one pipe has joined the other there or one end has joined both, and there are no other bridges.
-- Only tested: the measuring that those proofs take as given. That's a stroke's length, which passes an end is on and where, where two pipes cross, and whether a join is close enough to a crossing. It's compared with plain models on generated drawings, which also test that no crossing gets two bridges. It's also only tested that straightening a line leaves its ends on the pipes that they were drawn on, or takes them from an arch to its crossing.
+- Proved: an end that's found to be on a pipe joins it, even if that's its own stroke, and water has no other way from one stroke to another. A crossing that's found has a bridge, unless the two pipes are joined there, directly or by one end that's on both. There are no other bridges.
+- Only tested: finding them. That's a stroke's length, which pipes an end is on and where, where two pipes cross, and whether a join is at a crossing. The tests compare these with plain models, and check that no crossing gets two bridges.
+- All of this goes by the pipes' middle lines, and not by their paint. So an elbow, or an arch that's drawn over an end, can touch another pipe with no join and no bridge.
 
-It's proved that a sliding valve stays on its pipe and on its own side of each junction that it's told of, and ends 30 clear of them unless it's at the pipe's end or midway between two. Finding those junctions, which valves slide, which way one goes from exactly on a junction, and that it goes no further than it has to, are only tested.
+**A valve slides clear of a junction.**
+- Proved: it stays on its pipe, and on its own side of each junction that's found. It ends clear of them, unless it's at the pipe's end or midway between two.
+- Only tested: finding those junctions, which valves slide, which way one goes from exactly on a junction, and that it goes no further than it has to.
+- Nothing keeps it clear of a jet or another valve.
 
-It's also proved that an edit is refused just when the wall has no room for it, and then changes nothing. The sizes of those limits are only tested, and so is what each edit does.
+**A drawing stays within the wall's limits.**
+- Proved: an edit is refused only when the wall has no room for it, and always then. A refused edit changes nothing.
+- Checked as the page runs: each link's drawing is within the limits. At each change, and when a save or a link is read, every corner is on the wall, and every prick and valve is on its pipe.
 
-It's checked at run time, at each change and when a save or a link is read, that every corner is on the wall and every prick and valve is on its pipe.
-
-Everything else between the pointer and the screen is only tested: straightening a line, which pipe a tap means, the green rings, the lettering, the fittings, the arches' shapes, the words and figures, Undo, saving and the painting. Page tests read back the words and the canvas's pixels. Of the sound, only its button is tested. The proofs cover calls that return, and don't rule out a panic.
-
-**Nothing that's done to one wall changes another, and a wall only leaves the shelf when someone throws it away.** The claims are on `Shelf` (shelf/shelf.stet).
-- Proved, of the shelf that a tab holds: starting, copying or opening a wall leaves every card as it was, and drawing on, renaming or throwing away one leaves all the others. News from other tabs changes no card that it doesn't name. There's always a readable wall open. A new wall is refused just when there are 30 cards, and then nothing changes. A drawing that's already there opens the newest wall that has it.
-- Only tested: writing the shelf to the browser and reading it back, finding what other tabs have done, old and damaged saves, each wall's Undo, the names that walls are given, and that a card's buttons act on its own wall.
+**Nothing that's done to one wall changes another, and a wall only leaves the shelf when someone throws it away.** The claims are on `Shelf` (shelf/shelf.stet), which is one tab's copy of the shelf.
+- Proved: starting, copying or opening a wall leaves every card as it was, and drawing on, renaming or throwing away one leaves all the others. Taking in another tab's changes leaves the cards that they aren't about. There's always a readable wall open. Starting a drawing that's already there opens the newest wall that has it. Any other is refused only when the shelf is full, and always then, and nothing changes.
+- Only tested: that the walls are kept in the browser and come back after a reload, finding what other tabs have done, old and damaged saves, each wall's Undo, the names that walls are given, and that a card's buttons act on its own wall.
 
 **A wall that's reopened, copied or sent has exactly the same drawing.**
-- Proved: a wall that's added has exactly the drawing that it was given, and renaming keeps it. A link reads back as exactly the wall that was written, if that's within a wall's limits, its name is trimmed and its drawing is at most 64 KB of JSON. No link gives a drawing that's over the limits.
-- Only tested: that every wall which the page can make meets those conditions (the fullest is under 32 KB), the sizes of the limits, that a link which is cut short is refused, getting a link into and out of the address, and reopening after a reload.
+- Proved: a wall that's added has exactly the drawing that it was given, and renaming keeps it. A link reads back as exactly the wall that was shared, if that wall is within the limits, has no spaces round its name, and has at most 64 KB of drawing.
+- Only tested: that every wall which the page can make meets those conditions (the fullest is under 32 KB), that a link which is cut short is refused, and getting a link into and out of the address.
 
 **A figure in cups is less than one cup from the exact amount, and switching changes only the words and figures.** The claims are on `Unit` (units.stet).
 - Proved: an amount by itself comes to the nearest whole cup. Each figure in a junction's sum is less than one cup from its amount, and they're all the nearest if those add up. In mL, no figure changes.
