@@ -47,3 +47,50 @@ I saw each of these too. They may be meant, but could hurt or puzzle a child.
 - **A tap on a pipe that's painted over the hydrant turns the hydrant.** Draw (60,300)-(60,560)-(300,560), and tap (60,520) with Rub out. The pipe stays, and the water goes off.
 - **A link can bring a slower wall than the 3 seconds in README.md.** One written by hand, within the limits, froze the page for 11 seconds, and again on a reload. It had 88 tiny strokes in one patch, and a 420-corner star through them with 59 gushers and 170 valves. The page can't draw strokes that short.
 - **What's saved by a tab that still has the old page never reaches the shelf,** as README.md says. It stays in the browser, with no card and no notice.
+
+## 2027-01-09, a second look, of "Say more plainly and exactly what's proved"
+
+Three more bugs. None loses a wall. The code hasn't changed since the review above, so its findings aren't repeated. Points, "the tee" and the browser are as they are there.
+
+### What I tried
+
+- The sound's volume and pitch, as the water changes, in a hidden tab and after Back. The photo, and less motion.
+- Write a name, with every letter at the smallest size, and with letters and signs that it doesn't have. The three pictures.
+- "Can you…", including after Back when another tab had ticked something. The keys in Rename, and shortcuts when nothing has the focus.
+- 30 window sizes, from 320 by 480 to 2,560 by 1,300. Only at 568 by 260 were buttons partly covered.
+- An emulated finger on a phone and a tablet: resting, a palm first, and Help opened in the middle of a line.
+- Lines drawn twice or back along themselves, and a scribble of 33,000 units, which never slowed the pointer.
+- About 14,000 random strokes that end on themselves, each way round and at a mouse's and a phone's reach, through the code without the page.
+- Links with very long names, and links at odd addresses.
+
+### Bugs, worst first
+
+**1. Following one link can make My walls freeze the page for minutes, on every visit.**
+- Input: follow a link to an empty wall whose name is "a" and then 200,000 of the accent U+0301. That's `#wall=`, the name in base64url, a dot, and `{"strokes":[],"is_hydrant_on":true}` gzipped and in base64url, with no padding. It has to be made by hand, and is 533 KB. Then press My walls.
+- Right: the link is refused, or the shelf opens. README.md says that a name has 1 to 20 characters, and that "the shelf appears at once however slow its walls are".
+- Seen: the wall is saved with no warning. My walls freezes the page for 62 seconds, and again after a reload. The shelf is the only way to the child's other walls, and to Throw away, whose question takes another 60 seconds. With 50,000 accents the shelf takes 5 seconds, and with 600,000 I gave up after 200.
+
+**2. Going over a pipe a second time lets water run straight through its shut valve.**
+- Input: on the tee, tap (400,566), which shuts the upright's valve. Trace the upright roughly, as (404,606)-(394,308).
+- Right: the jet above the valve stays dry, or else the wall shows the way round. SPEC.md says "A pipe with no open route to the hydrant delivers exactly nothing", and Help says that a valve shuts off the water.
+- Seen: the second pipe is put exactly on the first, so the wall shows one pipe with a shut valve across it. The meter goes from 39 back to 75 mL a second. The valve reads "Shut valve: nothing gets through", the pipe just past it "Medium pipe: 36 mL a second", and the jet sprays. The sums are right for two pipes, but a child can only see one.
+- One stroke that goes up and back does it too, with the valve that the page fits. Draw (132,612)-(700,612) and (400,612)-(400,300)-(400,612), and tap (400,400) and (400,566). The jet gives 37 mL a second.
+
+**3. A stroke that ends exactly on itself can be left unjoined, if its start is near another part of it.**
+- Input: on a new wall, draw (400,300)-(400,500)-(520,500)-(420,300)-(500,200)-(280,200)-(280,330)-(400,330). It ends on the middle of its first line.
+- Right: a junction there, as there is when the same line is drawn backward. SPEC.md says "A stroke ending on a pipe joins it", and README.md says of an end "One that's drawn on a pipe stays on it" and "A stroke can end on itself".
+- Seen: the first line is moved 17 units from under the end, which gets a cap. The loop isn't closed, and nothing there reads "Junction".
+- It's rare, and likelier on a phone, where about 1 in 250 of my random strokes had a loose end. One is (435,425)-(320,395)-(520,285)-(550,355)-(384,412), with a finger at 390 by 750.
+
+### For the owner to decide
+
+I saw each of these too.
+
+- **A Fat pipe's cap can sit well inside another pipe without joining it, and the plain repair does nothing.** With Fat, draw (500,300)-(500,596) and then (132,612)-(800,612), and prick (500,400). The cap reaches the blue water, but the jet is dry. In the other order it gives 37 mL a second. A drag across the gap, as (500,576)-(500,630), makes no pipe and no message. One from (500,565) works. README.md says that joins go by middle lines, and that the shortest pipe is 24 units.
+- **A line from the hydrant's body misses a loose end that it was drawn right over.** Draw (300,300)-(300,560), and then (66,560)-(700,560). The pipe slants up from the outlet, 37 units below that end, and the upright stays dry.
+- **A new line can slide a shut valve past the jet that it was stopping.** Draw (132,612)-(700,612), prick (427,612), and with Valve tap (403,612) twice. Then draw (400,300)-(400,612). The jet goes from nothing to 39 mL a second. README.md says that nothing keeps a valve clear of a jet.
+- **With a finger, reading something changes it.** Rest on the tee's junction, and it reads "Junction: 75 in, and 39 + 36 out." Lifting the finger pricks it, and the meter goes to 111. README.md says "Point at anything to read its water", and that it works with a finger.
+- **On an upright phone, Resize on a letter's thin pipe nearly always turns its valve.** On Splash at 390 by 750, 9 of 11 taps spread along the S's did. Only those at its very ends resized it.
+- **"Can you…" can miss what was done, and tick what wasn't.** On Splash, widen the first S's jet to a gusher. The others all sink by 11 or 12 points of pressure, but "Widen a jet until the others sink" isn't ticked, as it is for the A's or the H's. On Thirsty garden, turning the hydrant off and on ticks "Starve a jet with thin pipe".
+- **A scribble that's too long for an empty wall is told "Rub some out first",** though there's nothing to rub out, and all of it is dropped.
+- **Two unusual addresses break the page.** With a user name and password in the address, it's blank. With a backslash in the query, as in `?a=b\c#wall=…`, a good link gives "Something went wrong" and isn't followed.
