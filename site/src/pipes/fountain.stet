@@ -7,6 +7,7 @@ import ./gauges { Gauges, Jet, Run, are_jets_of, are_runs_of }
 import ./joins { Join, are_joins_of, splits_no_join }
 import ./point { Point }
 import ./routes
+import ./seats
 
 // An arch is painted this much wider than its pipe on each side, and this much past each end.
 const arch_rim = 2.0
@@ -48,6 +49,12 @@ pub type Fountain {
   claim every run in @runs {
     @drawing.strokes.get(run.stroke) is some(stroke) and every valve in stroke.valves {
       if not valve.is_open and run.from <= valve.along < run.to { run.rate == 0 }
+    }
+  }
+  // That goes for the pipes that lie along a valve's own, too.
+  claim every run in @runs {
+    every along in run.from..run.to {
+      if seats.is_shut(@drawing, Spot { stroke: run.stroke, along }) { run.rate == 0 }
     }
   }
   claim @drawing.is_hydrant_on

@@ -224,7 +224,7 @@ test "two pricks at one spot make one jet, so that its water isn't counted twice
 
 // A plain model, which knows nothing of runs or networks. Water creeps along a stroke one unit at a
 // time, and both ways through each join.
-fn soaked(drawing: Drawing) -> Set<Place> {
+fn soaked(drawing: Drawing, open: Set<Spot>) -> Set<Place> {
   all_joins = joins.find(drawing)
   var wet = Set<Place>(), pending = List<Place>()
   if drawing.is_hydrant_on { pending.push(:outlet) }
@@ -237,7 +237,7 @@ fn soaked(drawing: Drawing) -> Set<Place> {
 
     :pipe(spot) = place else continue
     for next in [spot.along - 1, spot.along + 1] {
-      if is_passable(drawing.strokes[spot.stroke], min(spot.along, next)) {
+      if open.has(Spot { ..spot, along: min(spot.along, next) }) {
         pending.push(on(spot.stroke, next))
       }
     }
@@ -246,15 +246,30 @@ fn soaked(drawing: Drawing) -> Set<Place> {
   wet
 }
 
-fn is_passable(pipe: Stroke, unit: Int) -> Bool {
-  0 <= unit < pipe.line.length() and not pipe.valves.has(Valve { along: unit, is_open: false })
+// The units of pipe that no shut valve has a seat in.
+fn passable(drawing: Drawing) -> Set<Spot> {
+  var open = Set<Spot>()
+  for number, pipe in drawing.strokes {
+    for along in 0..pipe.line.length() { open.add(Spot { stroke: number, along }) }
+  }
+
+  for number, pipe in drawing.strokes {
+    for valve in pipe.valves.filter(valve => not valve.is_open) {
+      for seat in seats.find(drawing, Spot { stroke: number, along: valve.along }) {
+        open.swap_remove(seat)
+      }
+    }
+  }
+
+  open
 }
 
 test "jets and runs are wet just where water could creep to, and dry ones give nothing" (
   seed: u32,
 ) {
   drawing = scribbled(seed)
-  (fountain, wet) = (Fountain(drawing), soaked(drawing))
+  open = passable(drawing)
+  (fountain, wet) = (Fountain(drawing), soaked(drawing, open))
   for jet in fountain.jets {
     expect jet.is_wet == wet.has(:pipe(jet.spot))
     expect jet.is_wet or (jet.rate == 0 and jet.pressure == 0.0)
@@ -263,7 +278,7 @@ test "jets and runs are wet just where water could creep to, and dry ones give n
   for run in fountain.runs {
     expect run.is_wet or run.rate == 0
     for unit in run.from..run.to {
-      is_open = is_passable(drawing.strokes[run.stroke], unit)
+      is_open = open.has(Spot { stroke: run.stroke, along: unit })
       expect run.is_wet == (is_open and wet.has(on(run.stroke, unit)))
     }
   }

@@ -1,0 +1,48 @@
+// Where a valve stops the water. Pipes that lie along each other look like one, so it has a seat in
+// each of them, as well as in its own. A seat is the unit of pipe that follows its spot.
+import ./drawing { Drawing, Spot }
+import ./joins { touch }
+import ./polyline { Segment }
+
+pub spec fn is_shut(drawing: Drawing, seat: Spot) -> Bool {
+  any number, stroke in drawing.strokes {
+    any valve in stroke.valves {
+      not valve.is_open and find(drawing, Spot { stroke: number, along: valve.along }).has(seat)
+    }
+  }
+}
+
+pub fn find(drawing: Drawing, valve: Spot) -> List<Spot> {
+  claim result.has(valve)
+  claim every seat in result {
+    seat == valve
+      or (drawing.strokes.get(seat.stroke) is some(stroke)
+        and 0 <= seat.along < stroke.line.length())
+  }
+
+  line = drawing.strokes[valve.stroke].line
+  middle = F64(valve.along) + 0.5
+  wheel = line.segment_at(valve.along).point_at(middle)
+  own = line.segments().filter(part => part.start < middle + touch and part.end() > middle - touch)
+  var found: List<Spot> = [valve]
+  for number, stroke in drawing.strokes {
+    last = stroke.line.length() - 1
+    for part in stroke.line.segments() {
+      if part.distance_to(wheel) >= touch { continue }
+      if own.any(mine => (number, part) != (valve.stroke, mine) and lies_along(part, mine)) {
+        along = part.project(wheel).floor().to_int_clamped(0, last)
+        found.push(Spot { stroke: number, along })
+      }
+    }
+  }
+
+  found
+}
+
+// It goes more than twice as far along the other as across it, and doesn't just carry on from the
+// other's end.
+fn lies_along(part: Segment, other: Segment) -> Bool {
+  (way, other_way) = (part.to - part.from, other.to - other.from)
+  way.dot(other_way).abs() > 2.0 * way.cross(other_way).abs()
+    and (other.project(part.from) - other.project(part.to)).abs() >= 1.0
+}

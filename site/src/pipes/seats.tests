@@ -1,0 +1,85 @@
+import random
+import ./drawing { Prick, Stroke, Valve }
+import ./fountain { Fountain }
+import ./point { heading }
+import ./polyline { Polyline }
+import ./shapes { drawing_of, stroke }
+import ./wall { outlet }
+
+fn shut_at(take bare: Stroke, along: Int) -> Stroke {
+  Stroke { ..bare, valves: [Valve { along, is_open: false }] }
+}
+
+// The numbers of the strokes that a valve on the first one has seats in.
+fn seated(along: Int, strokes: [Stroke]) -> List<Size> {
+  Set.of(find(drawing_of(strokes), Spot { stroke: 0, along }).map(seat => seat.stroke)).keys()
+}
+
+const bar = stroke([(300, 200), (500, 200)])
+
+test "a pipe lies along if it's within 15 of the wheel, and slopes by less than 1 in 2" {
+  expect seated(100, [bar, stroke([(300, 214), (500, 214)])]) == [0, 1]
+  expect seated(100, [bar, stroke([(300, 215), (500, 215)])]) == [0]
+  expect seated(100, [bar, stroke([(300, 151), (500, 249)])]) == [0, 1]
+  expect seated(100, [bar, stroke([(300, 150), (500, 250)])]) == [0]
+}
+
+test "a pipe that carries on from an end or an elbow under the wheel doesn't lie along" {
+  onward = stroke([(500, 200), (700, 200)])
+  expect seated(199, [bar, onward]) == [0]
+  expect seated(each(190..210), [stroke([(300, 200), (500, 200), (500, 400)]), onward]) == [0]
+}
+
+test "a pipe that bends under the wheel doesn't lie along itself" {
+  valve = Spot { stroke: 0, along: each(190..210) }
+  expect find(drawing_of([stroke([(300, 200), (500, 200), (700, 220)])]), valve) == [valve]
+}
+
+test "no water gets past a shut valve, however roughly or often its pipe is traced" (seed: u32) {
+  var dice = random.new(seed), path: List<(Int, Int)> = [(132, 612)]
+  for step in 1..=1 + dice.below(4) { path.push((132 + 200 * step, 300 + dice.below(300))) }
+
+  length = stroke(path).line.length()
+  along = 30 + dice.below(length - 60)
+  var own = copy path, others = List<Stroke>(), is_at_far_end = true
+  for _ in 0..1 + dice.below(3) {
+    rough = path.map(((x, y)) => (x + dice.below(11) - 5, y + dice.below(11) - 5))
+    if dice.chance(0.5) {
+      others.push(stroke(if dice.chance(0.5) { rough.reversed() } else { rough }))
+    } else {
+      own.extend((if is_at_far_end { rough.reversed() } else { rough })[1..])
+      is_at_far_end = not is_at_far_end
+    }
+  }
+
+  pipe = Stroke { ..stroke(own), pricks: [Prick { along: length, aim: -90 }] }
+  others.insert(dice.below(others.size + 1), shut_at(pipe, along))
+  expect Fountain(drawing_of(others)).supplied == 0
+  for edit other in others {
+    other.valves = other.valves.map(valve => Valve { along: valve.along })
+  }
+
+  expect Fountain(drawing_of(others)).supplied > 0
+}
+
+type Degrees = Int where 0 <= it <= 90
+type Turn = Int where 28 <= it <= 152
+type Miss = Int where -20 <= it <= 20
+
+test "a pipe that only crosses or branches under a shut valve is wet from end to end" (
+  climb: Degrees,
+  turn: Turn,
+  miss: Miss,
+  is_branch: Bool,
+) {
+  (way, across) = (heading(F64(-climb).to_radians()), heading(F64(turn - climb).to_radians()))
+  meeting = outlet + way * 200.0
+  wheel = meeting + across * F64(miss)
+  valved = Stroke { line: Polyline { corners: [wheel - across * 35.0, wheel + across * 35.0] } }
+  fed = Stroke {
+    line: Polyline { corners: [outlet, outlet + way * if is_branch { 200.0 } else { 400.0 }] },
+  }
+
+  expect Fountain(drawing_of([shut_at(valved, 35), fed])).runs
+    .all(run => run.stroke == 0 or run.is_wet)
+}
