@@ -32,9 +32,9 @@ The first three rules are proved for any drawing, on `Fountain` (pipes/fountain.
 - Proved: the water balances exactly, in whole mL a second, at every junction and at every other spot on a pipe. A junction's sum adds up, in mL or in cups. In mL, the jets add up to what the hydrant gives.
 - Only tested: that the amounts and pressures are the right ones, or that any water flows at all. The tests use the physical laws and cases worked by hand, and hold each pipe to within 1 mL of its share. It's also only tested that a sum is for the junction that's pointed at, and lists all of its pipes.
 
-**A pipe with no open route to the hydrant delivers exactly nothing.** A route goes along strokes and through joins, and never past a shut valve (pipes/routes.stet).
-- Proved: a jet or a piece of pipe is wet when it has such a route, and otherwise it's dry and delivers nothing. Nothing passes a shut valve, or a hydrant that's off. Every prick, valve and join is counted, and each pricked spot has one jet.
-- Only tested: that a dry jet's spray dies away, and which side of a valve a join is on.
+**A pipe with no open route to the hydrant delivers exactly nothing.** A route goes along strokes and through joins, and never past a shut valve, in its own pipe or in one that lies along it (pipes/routes.stet).
+- Proved: a jet or a piece of pipe is wet when it has such a route, and otherwise it's dry and delivers nothing. Nothing passes a hydrant that's off, or a shut valve, in its own pipe or in any that's found to lie along it. Every prick, valve and join is counted, and each pricked spot has one jet.
+- Only tested: finding the pipes that lie along a valve's and where it stops them, that a dry jet's spray dies away, and which side of a valve a join is on.
 
 **A stroke ending on a pipe joins it, while one passing across it gets a bridge.**
 - Proved: an end that's found to be on a pipe joins it, even if that's its own stroke, and water has no other way from one stroke to another. A crossing that's found has a bridge, unless the two pipes are joined there, directly or by one end that's on both. There are no other bridges.
@@ -73,6 +73,7 @@ The first three rules are proved for any drawing, on `Fountain` (pipes/fountain.
 - Where one end joins both pipes within 22 units of their crossing, along each, that's a junction, and has no bridge. The hydrant's outlet counts as an end.
 - A bridge is one unbroken arch, which bulges upward, or round the outside of a bend. It has no elbow, and the only brass that's painted over it is a tee or a cap on its own pipe. Bridges that overlap share an arch.
 - With every tool, a tap on an arch as it's painted means the top pipe, though jets and valves come first. Where one pipe lies along another, it means the one that shows. On brass, or beside a pipe, it means the nearest.
+- A shut valve stops every pipe that lies along its own, on saved walls too. A straight part of a pipe lies along if it comes within 15 units of the wheel's middle, and runs beside a part of the valve's pipe that's under the wheel, more than twice as far along it as across it. That's within about 27° of parallel. It can be another pass of the valve's own stroke, and it's stopped where it's nearest to the wheel. A pipe that crosses or branches more steeply, or only carries on from an end or an elbow, isn't stopped.
 - When the Valve tool or a new line brings a valve and a junction within 30 units along one pipe, the valve slides away until it's 30 clear. Any join counts, even to the hydrant or end to end. It keeps to its side of the junction, and stops early at the pipe's end, or midway between two junctions. From exactly on the junction it goes whichever way the pipe leads further left, or else further down. It stays open or shut, and the slide is part of the same Undo step. A saved wall opens with its valves where they were.
 - One spot takes one valve, so two that slide to the same spot become one, which is shut if either was. If a saved drawing has two there, they turn as one, and two pricks make one jet. If a valve slides under a jet, a tap on the nozzle means the jet, and one round it means the valve.
 - Where the fittings would hide a small ring, such as an eye, it has no elbows, and its tees and caps are only studs. A loop that's under about 17 units in radius is straightened into a fold, with no hole.

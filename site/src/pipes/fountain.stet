@@ -64,6 +64,7 @@ pub fn Fountain.new(take drawing: Drawing) -> Fountain {
   claim identical(result.drawing, drawing)
 
   proof routes.hydrant_cuts_every_route(drawing)
+  proof seats.own_seats_are_shut(drawing)
   water = Gauges(drawing)
   made = water.joins()
   proof water.groups_balance(made)

@@ -3,6 +3,7 @@ import ../water/network { Joint, Link, Network, hydrant }
 import ./drawing { Bore, Drawing, Place, Spot }
 import ./joins { Join, are_joins_of, ends_on }
 import ./routes { is_clear, is_pricked, is_run, is_stop }
+import ./seats { are_shut_in }
 import ./wall
 
 // The hydrant has some resistance of its own, so even jets on the fattest pipes compete.
@@ -21,12 +22,11 @@ pub fn Piece.ends(self) -> (Place, Place) {
   }
 }
 
-// A valve takes up the unit of pipe that follows its position.
-fn Piece.is_open(self, drawing: Drawing) -> Bool {
+// A shut valve's seat has a stop on each side, so it's a run by itself.
+fn Piece.is_open(self, drawing: Drawing, shut: Set<Spot>) -> Bool {
   match self {
     :inlet => drawing.is_hydrant_on
-    :run(stroke, from, to) =>
-      drawing.strokes[stroke].valves.all(valve => valve.is_open or not from <= valve.along < to)
+    :run(stroke, from, _) => not shut.has(Spot { stroke, along: from })
     :coupling(_) => true
   }
 }
@@ -95,7 +95,8 @@ pub spec fn is_plumbed(drawing: Drawing, plumbing: Plumbing) -> Bool {
 pub fn plumb(drawing: Drawing) -> Plumbing {
   claim is_plumbed(drawing, result)
 
-  pieces = pieces_of(drawing)
+  shut = seats.all_shut(drawing)
+  pieces = pieces_of(drawing, shut)
   var places: List<Place> = [:main], numbers = Map<Place, Size>(), links = List<Link>()
   numbers[:main] = hydrant
   for at, piece in pieces {
@@ -108,14 +109,14 @@ pub fn plumb(drawing: Drawing) -> Plumbing {
     invariant every number, link in links { stands_for(link, pieces[number], places, drawing) }
 
     prove pieces.has(piece) and belongs(drawing, piece)
-    prove piece.is_open(drawing) == lets_water_by(drawing, piece)
+    prove piece.is_open(drawing, shut) == lets_water_by(drawing, piece)
     from = number_of(edit places, edit numbers, piece.ends().0)
     to = number_of(edit places, edit numbers, piece.ends().1)
     links.push(Link {
       from,
       to,
       resistance: resistance(drawing, piece),
-      is_open: piece.is_open(drawing),
+      is_open: piece.is_open(drawing, shut),
     })
   }
 
@@ -135,7 +136,8 @@ fn number_of(edit places: List<Place>, edit numbers: Map<Place, Size>, place: Pl
   places.size - 1
 }
 
-fn pieces_of(drawing: Drawing) -> List<Piece> {
+fn pieces_of(drawing: Drawing, shut: Set<Spot>) -> List<Piece> {
+  proved require are_shut_in(drawing, shut)
   claim every piece: Piece { result.has(piece) == belongs(drawing, piece) }
   claim are_in_order(result)
 
@@ -148,7 +150,7 @@ fn pieces_of(drawing: Drawing) -> List<Piece> {
           or (piece is :run(stroke, _, _) and stroke < number and belongs(drawing, piece)))
     }
 
-    pieces.append(runs_of(drawing, number, all_joins))
+    pieces.append(runs_of(drawing, number, all_joins, shut))
   }
 
   spec uncoupled = pieces
@@ -164,8 +166,9 @@ fn pieces_of(drawing: Drawing) -> List<Piece> {
   pieces
 }
 
-fn runs_of(drawing: Drawing, number: Size, all_joins: [Join]) -> List<Piece> {
+fn runs_of(drawing: Drawing, number: Size, all_joins: [Join], shut: Set<Spot>) -> List<Piece> {
   proved require number < drawing.strokes.size and are_joins_of(drawing, all_joins)
+  proved require are_shut_in(drawing, shut)
   claim every piece: Piece {
     result.has(piece)
       == (piece is :run(stroke, _, _) and stroke == number and belongs(drawing, piece))
@@ -177,13 +180,14 @@ fn runs_of(drawing: Drawing, number: Size, all_joins: [Join]) -> List<Piece> {
     }
   }
 
-  cuts = stops(drawing, number, all_joins)
+  cuts = stops(drawing, number, all_joins, shut)
   List.filled_by(cuts.size - 1, index => Piece.run(number, cuts[index], cuts[index + 1]))
 }
 
 // The positions on a stroke where something happens to the water, in order.
-fn stops(drawing: Drawing, number: Size, all_joins: [Join]) -> List<Int> {
+fn stops(drawing: Drawing, number: Size, all_joins: [Join], shut: Set<Spot>) -> List<Int> {
   proved require number < drawing.strokes.size and are_joins_of(drawing, all_joins)
+  proved require are_shut_in(drawing, shut)
   claim every along: Int { result.has(along) == is_stop(drawing, number, along) }
   claim every later in 0..result.size {
     every earlier in 0..later { result[earlier] < result[later] }
@@ -209,6 +213,21 @@ fn stops(drawing: Drawing, number: Size, all_joins: [Join]) -> List<Int> {
 
     found.add(valve.along)
     found.add(valve.along + 1)
+  }
+
+  spec valved = found
+  shut_seats = shut.keys()
+  for at, seat in shut_seats {
+    invariant every along: Int {
+      found.has(along)
+        == (valved.has(along) or any done in shut_seats[..at] {
+          done.stroke == number and (done.along == along or done.along + 1 == along)
+        })
+    }
+
+    if seat.stroke != number { continue }
+    found.add(seat.along)
+    found.add(seat.along + 1)
   }
 
   spec fitted = found

@@ -2,6 +2,7 @@
 // from plumbing.stet, which is proved to agree with it, so that one slip can't change both.
 import ./drawing { Drawing, Place, Spot }
 import ./joins { ends_on }
+import ./seats { is_shut }
 
 pub spec fn is_pricked(drawing: Drawing, place: Place) -> Bool {
   :pipe(spot) = place else return false
@@ -9,13 +10,16 @@ pub spec fn is_pricked(drawing: Drawing, place: Place) -> Bool {
   any prick in stroke.pricks { prick.along == spot.along }
 }
 
-// Something happens to the water at an end, a prick, each side of a valve, and where an end lands.
+// Something happens to the water at an end, a prick, each side of a valve or a shut one's seat, and
+// where an end lands.
 pub spec fn is_stop(drawing: Drawing, number: Size, along: Int) -> Bool {
   stroke = drawing.strokes.get(number) else return false
   along == 0
     or along == stroke.line.length()
     or (any prick in stroke.pricks { prick.along == along })
     or (any valve in stroke.valves { valve.along == along or valve.along + 1 == along })
+    or is_shut(drawing, Spot { stroke: number, along })
+    or (along > 0 and is_shut(drawing, Spot { stroke: number, along: along - 1 }))
     or any end: Place { ends_on(drawing, end, Spot { stroke: number, along }) }
 }
 
@@ -29,12 +33,11 @@ pub spec fn is_run(drawing: Drawing, number: Size, from: Int, to: Int) -> Bool {
     }
 }
 
-// Two positions on a stroke are on the same side of each of its shut valves. A valve takes up the
-// unit of pipe that follows its position.
+// Two positions on a stroke are on the same side of each seat that a shut valve has in it. A seat
+// is the unit of pipe that follows its position.
 pub spec fn is_clear(drawing: Drawing, number: Size, one: Int, other: Int) -> Bool {
-  stroke = drawing.strokes.get(number) else return false
-  every valve in stroke.valves {
-    valve.is_open or (valve.along < one) == (valve.along < other)
+  number < drawing.strokes.size and every along: Int {
+    if is_shut(drawing, Spot { stroke: number, along }) { (along < one) == (along < other) }
   }
 }
 

@@ -1,24 +1,70 @@
 // Where a valve stops the water. Pipes that lie along each other look like one, so it has a seat in
 // each of them, as well as in its own. A seat is the unit of pipe that follows its spot.
-import ./drawing { Drawing, Spot }
+import ./drawing { Drawing, Spot, Valve }
 import ./joins { touch }
 import ./polyline { Segment }
 
 pub spec fn is_shut(drawing: Drawing, seat: Spot) -> Bool {
-  any number, stroke in drawing.strokes {
-    any valve in stroke.valves {
-      not valve.is_open and find(drawing, Spot { stroke: number, along: valve.along }).has(seat)
+  opaque
+
+  claim if result { is_on_pipe(drawing, seat) }
+
+  any number, stroke in drawing.strokes { is_shut_by(drawing, number, stroke.valves, seat) }
+}
+
+spec fn is_shut_by(drawing: Drawing, number: Size, valves: [Valve], seat: Spot) -> Bool {
+  any valve in valves {
+    own = Spot { stroke: number, along: valve.along }
+    not valve.is_open and (seat == own or find(drawing, own).has(seat))
+  }
+}
+
+spec fn is_on_pipe(drawing: Drawing, seat: Spot) -> Bool {
+  drawing.strokes.get(seat.stroke) is some(stroke) and 0 <= seat.along < stroke.line.length()
+}
+
+pub proof fn own_seats_are_shut(drawing: Drawing) {
+  claim every number, stroke in drawing.strokes {
+    every valve in stroke.valves {
+      valve.is_open or is_shut(drawing, Spot { stroke: number, along: valve.along })
     }
   }
 }
 
+pub spec fn are_shut_in(drawing: Drawing, shut: Set<Spot>) -> Bool {
+  every seat: Spot { shut.has(seat) == is_shut(drawing, seat) }
+}
+
+pub fn all_shut(drawing: Drawing) -> Set<Spot> {
+  claim are_shut_in(drawing, result)
+
+  var shut = List<Spot>()
+  for number, stroke in drawing.strokes {
+    invariant every seat: Spot {
+      shut.has(seat) == any done in 0..number {
+        is_shut_by(drawing, done, drawing.strokes[done].valves, seat)
+      }
+    }
+
+    spec earlier = shut
+    for at, valve in stroke.valves {
+      invariant every seat: Spot {
+        shut.has(seat)
+          == (earlier.has(seat) or is_shut_by(drawing, number, stroke.valves[..at], seat))
+      }
+
+      if not valve.is_open {
+        shut.append(find(drawing, Spot { stroke: number, along: valve.along }))
+      }
+    }
+  }
+
+  Set.of(shut)
+}
+
 pub fn find(drawing: Drawing, valve: Spot) -> List<Spot> {
   claim result.has(valve)
-  claim every seat in result {
-    seat == valve
-      or (drawing.strokes.get(seat.stroke) is some(stroke)
-        and 0 <= seat.along < stroke.line.length())
-  }
+  claim every seat in result { seat == valve or is_on_pipe(drawing, seat) }
 
   line = drawing.strokes[valve.stroke].line
   middle = F64(valve.along) + 0.5
