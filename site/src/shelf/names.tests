@@ -1,0 +1,67 @@
+// Names that are few characters but many bytes, through the page.
+import codec
+import gzip
+import json
+import test_tabs { css }
+import ../hands {
+  blank_tab, draw_tee, flow, open_card, open_empty_wall, open_wall, press_offer, rename_card, saved,
+  saved_wall, shelf_names, turn_hydrant,
+}
+
+with test_tabs
+
+const refusal = "That link isn't a wall that I can open."
+
+fn accented(accents: Int) -> Text { "a" + "\u{301}".repeat(accents) }
+
+fn link_named(name: Str) -> Text {
+  packed = gzip.compress(`{"strokes":[],"is_hydrant_on":true}`)
+  "/#wall={codec.base64_url(name)}.{codec.base64_url(packed)}"
+}
+
+test "a link whose name is over 1,000 bytes is refused, and the shelf is as it was" {
+  tab = open_wall()
+  stored = tab.stored_keys(:local).map(key => tab.stored(:local, key))
+  tab.visit(link_named(accented(each(500, 200_000))))
+  expect tab.is_visible(refusal) and shelf_names(tab) == ["Splash*"]
+  expect tab.stored_keys(:local).map(key => tab.stored(:local, key)) == stored
+}
+
+test "a link whose name is just under that opens" {
+  tab = open_wall()
+  tab.visit(link_named(accented(499)))
+  expect not tab.is_visible(refusal) and shelf_names(tab) == [accented(499) + "*", "Splash"]
+}
+
+test "Rename refuses a name that's over 1,000 bytes, and takes twenty families" {
+  tab = open_wall()
+  families = "👨\u{200d}👩\u{200d}👧\u{200d}👦".repeat(20)
+  rename_card(tab, 0, families)
+  press_offer(tab, 0, "Rename")
+  tab.type("What shall we call this wall?", accented(500))
+  tab.click("Rename it")
+  expect tab.texts(css("form .danger")) == [
+    "That’s too long. A name can take up to 1,000 bytes, and each accent or emoji takes several.",
+  ]
+  expect saved_wall(tab).name == families
+}
+
+test "a wall that was saved with a huge name opens under a shorter one" {
+  set_time_limit(120s)
+  drawn = open_empty_wall()
+  draw_tee(drawn)
+  tee = saved(drawn)
+  tab = blank_tab(browser: "another")
+  tab.store(
+    :local,
+    "wall/2",
+    `{"name":"` + accented(200_000) + `","drawing":` + json.encode(tee) + "}",
+  )
+  tab.visit("/")
+  expect shelf_names(tab) == [accented(499) + "*", "Splash"]
+  open_card(tab, 1)
+  open_card(tab, 0)
+  expect flow(tab) == 75
+  for _ in 0..2 { turn_hydrant(tab) }
+  expect saved_wall(tab).name == accented(499) and saved(tab) == tee
+}
