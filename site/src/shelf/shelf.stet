@@ -21,6 +21,10 @@ pub data News { changed: Map<Id, Card> = Map(), gone: Set<Id> = Set() }
 pub type Shelf { pub readonly cards: Map<Id, Card>, pub readonly open: Id }
   // There's always a wall to draw on.
   claim @cards.get(@open) is some(:wall(_))
+  // No name is so big that showing it would keep someone from the shelf, wherever it came from.
+  claim every _, card in @cards {
+    if card is :wall(kept) { kept.name.size <= 1000 }
+  }
 
 // Each card that was there is still there, exactly as it was.
 spec fn keeps(before: Map<Id, Card>, after: Map<Id, Card>) -> Bool {
