@@ -51,7 +51,7 @@ The first three rules are proved for any drawing, on `Fountain` (pipes/fountain.
 - Checked as the page runs: each link's drawing is within the limits. At each change, and when a save or a link is read, every corner is on the wall, and every prick and valve is on its pipe.
 
 **Nothing that's done to one wall changes another, and a wall only leaves the shelf when someone throws it away.** The claims are on `Shelf` (shelf/shelf.stet), which is one tab's copy of the shelf.
-- Proved: starting, copying or opening a wall leaves every card as it was, and drawing on, renaming or throwing away one leaves all the others. Taking in another tab's changes leaves the cards that they aren't about. There's always a readable wall open. Starting a drawing that's already there opens the newest wall that has it. Any other is refused only when the shelf is full, and always then, and nothing changes.
+- Proved: starting, copying or opening a wall leaves every card as it was, and drawing on, renaming or throwing away one leaves all the others. Taking in another tab's changes leaves the cards that they aren't about. There's always a readable wall open, and no name on the shelf has over 1,000 bytes. Starting a drawing that's already there opens the newest wall that has it. Any other is refused only when the shelf is full, and always then, and nothing changes.
 - Only tested: that the walls are kept in the browser and come back after a reload, finding what other tabs have done, old and damaged saves, each wall's Undo, the names that walls are given, and that a card's buttons act on its own wall.
 
 **A wall that's reopened, copied or sent has exactly the same drawing.**
@@ -88,13 +88,14 @@ The first three rules are proved for any drawing, on `Fountain` (pipes/fountain.
 
 - The cards are newest first, by when each wall was started. Opening or changing a wall doesn't move it.
 - New wall, Pictures, Write a name and a link each add a wall and open it, unless a wall has exactly that drawing. Then the newest such opens, and keeps its name. Copy always adds one.
-- A wall takes the picture's name, the written name or the link's, or else the lowest "Wall N" that no wall has. A name has 1 to 20 characters after trimming, where an emoji or a letter with its accents counts as one. Names may repeat.
+- A wall takes the picture's name, the written name or the link's, or else the lowest "Wall N" that no wall has. A name has 1 to 20 characters after trimming, where an emoji or a letter with its accents counts as one, and at most 1,000 bytes of UTF-8. Rename refuses any other, with the reason, and a written name with more bytes gives a "Wall N". Names may repeat.
+- A wall that was saved with a name of over 1,000 bytes opens with the name cut short there. It's saved that way at its next change.
 - The shelf holds 30 cards, counting any that can't be read, and refuses another. It only goes over 30 if two tabs fill the last place at once, or if no card can be read and an empty wall has to open.
 - Opening or copying a wall closes the shelf, and renaming or throwing one away doesn't. When the open wall is thrown away or can no longer be read, the newest readable one opens, or else a new empty one.
 - Starting, opening, renaming and throwing away aren't Undo steps, and tick nothing off. "Can you…" is one list for all the walls.
 - Each tab has its own open wall, and a reload returns to it. A new tab opens the one that was last opened anywhere, and a reload doesn't count as opening.
 - Another tab's change to a drawing costs this tab that wall's Undo, and any line under way on it. A new name costs nothing. Changes to different walls at the same moment are both kept, and on one wall the later wins.
-- A link has the wall's name and drawing after its `#`, which a browser doesn't send to the server. It's taken off the address once it's been followed or refused, so a reload doesn't follow it again. It's refused if it's cut short, isn't a wall, or has more than a wall holds, which for valves is 180.
+- A link has the wall's name and drawing after its `#`, which a browser doesn't send to the server. It's taken off the address once it's been followed or refused, so a reload doesn't follow it again. It's refused if it's cut short, isn't a wall, has a name that a wall can't have, or has more than a wall holds, which for valves is 180.
 - A first visit starts with Splash, or with the drawing that the page saved before it had a shelf, as Wall 1. If that drawing can't be read, Wall 1 is empty. That happens once, so anything that's later drawn in a tab which still has the old page doesn't reach the shelf.
 - A save that can't be read keeps its text and its place until it's thrown away. That includes one that the page had set aside under "drawing.unread" before it had a shelf.
 - If saving fails, the page says so and drawing goes on. What wasn't saved is tried again at the next change, or by Try again, unless another tab changes that wall first.

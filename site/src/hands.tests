@@ -1,5 +1,4 @@
 // Helpers for page tests, which work in the wall's units.
-import json
 import test_tabs { BrowserTab, TestColor, css, open_blank_tab, wait }
 import ./pipes/drawing { Drawing }
 import ./pipes/point { Point }
@@ -108,15 +107,14 @@ pub fn wall_key(tab: BrowserTab) -> Text {
 }
 
 pub fn saved_wall(tab: BrowserTab) -> Wall {
-  json.try_decode<Wall>(tab.stored(:local, wall_key(tab)) else "")
-    else panic("the wall isn't saved")
+  wall.from_save(tab.stored(:local, wall_key(tab)) else "") else panic("the wall isn't saved")
 }
 
 pub fn saved(tab: BrowserTab) -> Drawing { saved_wall(tab).drawing }
 
 // Changes the open wall's drawing, as another tab would.
 pub fn store_drawing(tab: BrowserTab, drawing: Drawing) {
-  tab.store(:local, wall_key(tab), json.encode(Wall { ..saved_wall(tab), drawing }))
+  tab.store(:local, wall_key(tab), wall.to_save(Wall { ..saved_wall(tab), drawing }))
 }
 
 // The shelf's helpers leave it closed, unless they say otherwise. A card is picked by its place.
@@ -180,7 +178,7 @@ pub fn throw_card_away(tab: BrowserTab, place: Int) {
 // A visit to a shelf that has these walls, oldest first.
 pub fn open_shelf_of(walls: [Wall]) -> BrowserTab {
   tab = blank_tab()
-  for place, kept in walls { tab.store(:local, "wall/{place + 1}", json.encode(kept)) }
+  for place, kept in walls { tab.store(:local, "wall/{place + 1}", wall.to_save(kept)) }
   tab.visit("/")
   tab
 }

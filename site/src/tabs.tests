@@ -1,5 +1,4 @@
 // Several tabs with one shelf.
-import json
 import test_tabs { role }
 import ./hands {
   begin_drag, choose_picture, flow, open_card, open_four_walls, open_wall, press_offer, rename_card,
@@ -80,7 +79,7 @@ test "changes to different walls at the same moment are both kept, and on one th
   tab = open_wall()
   splash_key = wall_key(tab)
   choose_picture(tab, "Whale")
-  theirs = json.encode(Wall { name: "Theirs", drawing: Drawing {} })
+  theirs = wall.to_save(Wall { name: "Theirs", drawing: Drawing {} })
   for key in [splash_key, wall_key(tab), "wall/9000000000"] {
     tab.store(:local, key, theirs, is_heard: false)
   }
@@ -95,7 +94,7 @@ test "a tab that missed a change doesn't undo it by renaming, or start a wall th
   tab.store(
     :local,
     wall_key(tab),
-    json.encode(Wall { name: "Theirs", drawing: Drawing {} }),
+    wall.to_save(Wall { name: "Theirs", drawing: Drawing {} }),
     is_heard: false,
   )
   if each(true, false) { tab.click("New wall") }
@@ -107,7 +106,7 @@ test "a tab that was frozen catches up when it's shown again" {
   tab = open_wall()
   tab.hide()
   theirs = Wall { name: "Theirs", drawing: Drawing {} }
-  tab.store(:local, wall_key(tab), json.encode(theirs), is_heard: false)
+  tab.store(:local, wall_key(tab), wall.to_save(theirs), is_heard: false)
   tab.show()
   expect tab.is_visible("0 of 0")
 }

@@ -4,7 +4,7 @@ import widgets/dialog
 import ../workshop
 import ./miniature { Face }
 import ./shelf { Id }
-import ./wall { Wall, longest_name }
+import ./wall { Wall, longest_name, most_name_bytes }
 
 pub view RenameDialog(id: Id, name: Str, on.close) {
   var typed = name
@@ -16,8 +16,10 @@ pub view RenameDialog(id: Id, name: Str, on.close) {
       on.close()
     } else if unicode.trim(@typed).is_empty() {
       @complaint = "Type a name first."
-    } else {
+    } else if unicode.grapheme_count(unicode.trim(@typed)) > longest_name {
       @complaint = "That’s too long. A name can have up to {longest_name} characters."
+    } else {
+      @complaint = "That’s too long. A name can take up to {most_name_bytes.with_commas()} bytes, and each accent or emoji takes several."
     }
   }
 

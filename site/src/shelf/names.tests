@@ -7,6 +7,7 @@ import ../hands {
   blank_tab, draw_tee, flow, open_card, open_empty_wall, open_wall, press_offer, rename_card, saved,
   saved_wall, shelf_names, turn_hydrant,
 }
+import ../pipes/drawing { Drawing }
 
 with test_tabs
 
@@ -46,22 +47,22 @@ test "Rename refuses a name that's over 1,000 bytes, and takes twenty families" 
   expect saved_wall(tab).name == families
 }
 
+fn save_of(name: Str, drawing: Drawing) -> Text {
+  `{"name":"` + name + `","drawing":` + json.encode(drawing) + "}"
+}
+
 test "a wall that was saved with a huge name opens under a shorter one" {
   set_time_limit(120s)
   drawn = open_empty_wall()
   draw_tee(drawn)
   tee = saved(drawn)
   tab = blank_tab(browser: "another")
-  tab.store(
-    :local,
-    "wall/2",
-    `{"name":"` + accented(200_000) + `","drawing":` + json.encode(tee) + "}",
-  )
+  tab.store(:local, "wall/2", save_of(accented(200_000), tee))
   tab.visit("/")
   expect shelf_names(tab) == [accented(499) + "*", "Splash"]
   open_card(tab, 1)
   open_card(tab, 0)
   expect flow(tab) == 75
   for _ in 0..2 { turn_hydrant(tab) }
-  expect saved_wall(tab).name == accented(499) and saved(tab) == tee
+  expect tab.stored(:local, "wall/2") == save_of(accented(499), tee)
 }

@@ -60,7 +60,7 @@ fn stored_texts() -> Map<Id, Text> {
 }
 
 fn card_from(text: Str) -> Card {
-  if json.try_decode<Wall>(text) is some(found) { :wall(found) } else { :unreadable }
+  if wall.from_save(text) is some(found) { :wall(found) } else { :unreadable }
 }
 
 pub fn random_gap() -> Gap { 1 + Random.below(1_000_000_000) }
@@ -107,7 +107,7 @@ pub fn note_open(id: Id, is_for_every_tab: Bool) {
 }
 
 pub fn keep(shelf: Shelf, id: Id) {
-  @pending[id] = json.encode(shelf.wall(id) else return)
+  @pending[id] = wall.to_save(shelf.wall(id) else return)
   save_pending()
 }
 
