@@ -2,9 +2,10 @@
 import test_tabs { BrowserTab, css, role }
 import ./hands {
   blank_tab, choose_picture, color, drag, draw_tee, open_empty_wall, open_wall, press_offer,
-  reading_at, saved, shut_arm, store_drawing, tap, turn_hydrant,
+  reading_at, saved, shut_arm, store_drawing, tap, turn_hydrant, whole,
 }
 import ./pipes/drawing { Prick, Stroke }
+import ./pipes/fountain { Fountain }
 import ./pipes/shapes { drawing_of, stroke }
 
 with test_tabs
@@ -35,6 +36,45 @@ test "the meter and the readings turn to cups, and a junction turns back" {
   expect reading_at(tab, 400, 612) == "Junction: 87 in, and 80 + 7 out."
   tab.click("mL")
   expect reading_at(tab, 400, 612) == "Junction: 364 in, and 333 + 31 out."
+}
+
+// The number that follows a reading's colon.
+fn figure_at(tab: BrowserTab, x: Int, y: Int) -> Int {
+  (_, some(rest)) = reading_at(tab, x, y).cut(':') else panic("a reading has a colon")
+  rest.words().list()[0].to_int() else panic("it gives a figure")
+}
+
+test "a junction's sum has the figures of its pipes, their valves and their jets" {
+  set_time_limit(120s)
+  tab = open_tee_in_cups()
+  expect figure_at(tab, 400, 400) == 9 and figure_at(tab, 600, 612) == 9
+  expect reading_at(tab, 400, 612) == "Junction: 18 in, and 9 + 9 out."
+  tap(tab, 600, 612)
+  expect meter(tab) == "34 cups a minute" and figure_at(tab, 300, 612) == 34
+  (arm, upright) = (figure_at(tab, 500, 612), figure_at(tab, 400, 500))
+  expect (arm, upright) is (25, 9) | (26, 8)
+  expect reading_at(tab, 400, 612) == "Junction: 34 in, and {arm} + {upright} out."
+  expect figure_at(tab, 600, 612) == arm and figure_at(tab, 400, 400) == upright
+  expect figure_at(tab, 400, 566) == upright
+  tab.click("mL")
+  expect reading_at(tab, 400, 612) == "Junction: 140 in, and 105 + 35 out."
+}
+
+test "Splash's jets add up to the meter, as their thin pipes do, and a reload changes none" {
+  set_time_limit(120s)
+  tab = open_wall()
+  splash = Fountain(saved(tab))
+  expect splash.jets.map(jet => jet.rate) == [33, 33, 32, 32, 32, 32]
+  nozzles = splash.jets.map(jet => whole(splash.point_of(jet.spot)))
+  risers = splash.drawing.strokes
+    .filter(pipe => pipe.bore == :thin)
+    .map(pipe => whole(pipe.line.point_at(68)))
+  tab.click("Cups")
+  jets = nozzles.map(((x, y)) => figure_at(tab, x, y))
+  expect meter(tab) == "47 cups a minute" and jets.sorted() == [7, 8, 8, 8, 8, 8]
+  expect risers.map(((x, y)) => figure_at(tab, x, y)) == jets
+  tab.reload()
+  expect nozzles.map(((x, y)) => figure_at(tab, x, y)) == jets
 }
 
 test "a shut arm and a hydrant that's off keep their words" {
