@@ -1,6 +1,8 @@
-import ./pipes/drawing { Prick, Stroke, Valve }
+import ./pipes/drawing { Place, Prick, Stroke, Valve }
+import ./pipes/lettering
+import ./pipes/samples { Sample }
 import ./pipes/scribbles { scribbled }
-import ./pipes/shapes { drawing_of, points, stroke }
+import ./pipes/shapes { drawing_of, on, points, stroke }
 import ./units { Unit }
 
 fn read_at(strokes: [Stroke], x: Int, y: Int, unit: Unit = :ml) -> Text? {
@@ -87,5 +89,103 @@ test "the sum that's read right on a junction is that of a junction at that poin
     here = fountain.joins.filter(other => fountain.point_of(other.onto) == point)
     found = crossing(fountain, join.onto, :ml) else panic("there's a junction here")
     expect here.any(other => sums(junction.balance(fountain, other)) == found)
+  }
+}
+
+// Some water on its way, with the figure that its own reading gives. The main stands for all that's
+// outside the pipes.
+data Passage { from: Place, to: Place, rate: Int, figure: Int }
+
+// Words such as "less than a cup" or "dry" stand for 0.
+fn figure_in(reading: Str) -> Int {
+  (reading.cut(':').1 else "").trim().cut(' ').0.to_int() else 0
+}
+
+fn passages(fountain: Fountain, unit: Unit) -> List<Passage> {
+  supplied = figure_in(hydrant(fountain, unit))
+  var found: List<Passage> = [
+    Passage { from: :main, to: :outlet, rate: fountain.supplied, figure: supplied },
+  ]
+  for run in fountain.runs {
+    spot = Spot { stroke: run.stroke, along: run.from }
+    figure = figure_in(pipe(fountain, spot, unit))
+    if fountain.drawing.strokes[run.stroke].valves.any(fitted => fitted.along == run.from) {
+      expect figure_in(valve(fountain, spot, unit)) == figure
+    }
+
+    (start, end) = (on(run.stroke, run.from), on(run.stroke, run.to))
+    (from, to) = if run.rate > 0 { (start, end) } else { (end, start) }
+    found.push(Passage { from, to, rate: run.rate.abs(), figure })
+  }
+
+  for spout in fountain.jets {
+    figure = figure_in(jet(spout, unit))
+    found.push(Passage { from: :pipe(spout.spot), to: :main, rate: spout.rate, figure })
+  }
+
+  found
+}
+
+// The moving water that enters a place and all that's joined to it, and the water that leaves.
+fn ways_at(fountain: Fountain, all: [Passage], place: Place) -> (List<Passage>, List<Passage>) {
+  var here = Set.of([place])
+  while fountain.joins.first_where(join => here.has(join.end) != here.has(:pipe(join.onto)))
+      is some(join) {
+    here.add(join.end)
+    here.add(:pipe(join.onto))
+  }
+
+  moving = all.filter(way => way.rate > 0 and here.has(way.from) != here.has(way.to))
+  (moving.filter(way => here.has(way.to)), moving.filter(way => here.has(way.from)))
+}
+
+fn sum_from(ways: (List<Passage>, List<Passage>)) -> Text {
+  if ways.0.is_empty() { return "Junction: nothing in, and nothing out." }
+  terms = [ways.0, ways.1].map(
+    side => side.map(way => way.figure).sorted().reversed().map(figure => "{figure}").join(" + ")
+  )
+  "Junction: {terms[0]} in, and {terms[1]} out."
+}
+
+fn expect_figures_agree(fountain: Fountain, unit: Unit) {
+  all = passages(fountain, unit)
+  per_ml = if unit == :cups { 0.24 } else { 1.0 }
+  expect all.all(way => (F64(way.figure) - per_ml * F64(way.rate)).abs() < 0.99)
+  expect F64(all[0].figure) == (per_ml * F64(fountain.supplied)).round()
+
+  var do_nearest_balance = true
+  for place in Set.of(all.flat_map(way => [way.from, way.to])) {
+    (entering, leaving) = ways_at(fountain, all, place)
+    expect entering.sum(way => way.figure) == leaving.sum(way => way.figure)
+    nearest = [entering, leaving].map(side => side.sum(way => (per_ml * F64(way.rate)).round()))
+    if nearest[0] != nearest[1] { do_nearest_balance = false }
+  }
+
+  expect not do_nearest_balance
+    or all.all(way => F64(way.figure) == (per_ml * F64(way.rate)).round())
+  for join in fountain.joins {
+    here =
+      fountain.joins.filter(other => fountain.point_of(other.onto) == fountain.point_of(join.onto))
+    shown = crossing(fountain, join.onto, unit)
+    expect here.any(other => shown == sum_from(ways_at(fountain, all, other.end)))
+  }
+}
+
+test "all of a wall's readings agree and balance, and are the nearest if those do" (seed: u32) {
+  var drawing = scribbled(seed)
+  for _ in 0..2 {
+    for unit in Unit.all { expect_figures_agree(Fountain(drawing), unit) }
+
+    // There's more to share out with the valves open.
+    for edit stroke in drawing.strokes {
+      for edit fitted in stroke.valves { fitted.is_open = true }
+    }
+  }
+}
+
+test "so do those of the pictures, and of a name of any length" {
+  for sample in Sample.all { expect_figures_agree(Fountain(sample.drawing()), :cups) }
+  for size in 1..=12 {
+    expect_figures_agree(Fountain(lettering.write("Bartholomews".first_bytes(size))), :cups)
   }
 }
