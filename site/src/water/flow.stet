@@ -1,4 +1,5 @@
 // The flow through a network, in whole mL a second, so that it can add up exactly.
+import ./accounts { arriving, is_surplus, one_rate_changes }
 import ./heads { Estimate }
 import ./network { Link, Network, has_open_route, hydrant, is_sealed }
 import ./rounding { whole }
@@ -32,17 +33,6 @@ pub type Flow {
   claim every joint, spout in @spouts {
     spout == 0 or (spout > 0 and @network.joints[joint].hole > 0.0)
   }
-
-// What the links bring to a joint, less what they take away.
-spec fn arriving(links: [Link], carried: [Int], joint: Int) -> Int {
-  require carried.size <= links.size
-
-  range_list(0, carried.size).sum(number => brought(links[number], carried[number], joint))
-}
-
-spec fn brought(link: Link, rate: Int, joint: Int) -> Int {
-  (if link.to == joint { rate } else { 0 }) - (if link.from == joint { rate } else { 0 })
-}
 
 // Only a link that's open, and wet at both ends, carries anything.
 spec fn is_confined(links: [Link], is_wet: [Bool], carried: [Int]) -> Bool {
@@ -97,7 +87,7 @@ fn round_links(network: Network, wet: Supply, spouts: [Int]) -> List<Int> {
     0.0
   })
 
-  rounded = rounding.balanced(network, exact, spouts)
+  rounded = rounding.balanced(network, exact.map(rounding.around), spouts)
   var carried = List<Int>()
   for number, link in network.links {
     is_running = link.is_open and wet.is_wet[link.from] and wet.is_wet[link.to]
@@ -107,8 +97,9 @@ fn round_links(network: Network, wet: Supply, spouts: [Int]) -> List<Int> {
   carried
 }
 
-// The proposed rates should balance already, but nothing proves that. This passes any difference
-// back along the supply's tree, from its tips to the hydrant, and returns what the hydrant gives.
+// The proposed rates should balance without the dry links, but nothing proves that. This passes any
+// difference back along the supply's tree, from its tips to the hydrant, and returns what the
+// hydrant gives.
 fn settle(
   network: Network,
   is_wet: [Bool],
@@ -147,15 +138,6 @@ fn settle(
   -surplus[hydrant]
 }
 
-spec fn is_surplus(links: [Link], spouts: [Int], carried: [Int], surplus: [Int]) -> Bool {
-  surplus.size == spouts.size
-    and carried.size <= links.size
-    and surplus.sum() == -spouts.sum()
-    and every joint in 0..surplus.size {
-      surplus[joint] == arriving(links, carried, joint) - spouts[joint]
-    }
-}
-
 // How much more enters each joint than leaves it.
 fn surpluses(network: Network, is_wet: [Bool], spouts: [Int], carried: [Int]) -> List<Int> {
   proved require spouts.size == is_wet.size == network.joints.size
@@ -180,13 +162,4 @@ fn surpluses(network: Network, is_wet: [Bool], spouts: [Int], carried: [Int]) ->
   }
 
   surplus
-}
-
-proof fn one_rate_changes(links: [Link], before: [Int], after: [Int], changed: Size) {
-  require changed < before.size <= links.size and after.size == before.size
-  require every number in 0..before.size { number == changed or before[number] == after[number] }
-  claim every joint: Int {
-    arriving(links, after, joint) - brought(links[changed], after[changed], joint)
-      == arriving(links, before, joint) - brought(links[changed], before[changed], joint)
-  }
 }
