@@ -29,7 +29,7 @@ Each rule says which part of it is proved, and which is only tested. Three gaps 
 The first three rules are proved for any drawing, on `Fountain` (pipes/fountain.stet), which has the jets, pipes, joins and bridges that the page shows.
 
 **The water entering every junction equals the water leaving it.**
-- Proved: the water balances exactly, in whole mL a second, at every junction and at every other spot on a pipe. A junction's sum adds up, in mL or in cups. In mL, the jets add up to what the hydrant gives.
+- Proved: the water balances exactly, in whole mL a second, at every junction and at every other spot on a pipe. So do the figures in cups. In either unit, a junction's sum adds up, and the jets add up to what the hydrant gives.
 - Only tested: that the amounts and pressures are the right ones, or that any water flows at all. The tests use the physical laws and cases worked by hand, and hold each pipe to within 1 mL of its share. It's also only tested that a sum is for the junction that's pointed at, and lists all of its pipes.
 
 **A pipe with no open route to the hydrant delivers exactly nothing.** A route goes along strokes and through joins, and never past a shut valve, in its own pipe or in one that lies along it (pipes/routes.stet).
@@ -58,9 +58,9 @@ The first three rules are proved for any drawing, on `Fountain` (pipes/fountain.
 - Proved: a wall that's added has exactly the drawing that it was given, and renaming keeps it. A link reads back as exactly the wall that was shared, if that wall is within the limits, has no spaces round its name, and has at most 64 KB of drawing.
 - Only tested: that every wall which the page can make meets those conditions (the fullest is under 32 KB), that a link which is cut short is refused, and getting a link into and out of the address.
 
-**A figure in cups is less than one cup from the exact amount, and switching changes only the words and figures.** The claims are on `Unit` (units.stet).
-- Proved: an amount by itself comes to the nearest whole cup. Each figure in a junction's sum is less than one cup from its amount, and they're all the nearest if those add up. In mL, no figure changes.
-- Only tested: that the meter and each reading show the right figure with the right words, which of a junction's figures are rounded the other way, that switching leaves the wall, Undo and "Can you…" alone, and keeping the choice.
+**A figure in cups is less than one cup from the exact amount, and switching changes only the words and figures.** The claims are on `Amount` (units.stet) and `Fountain`. The exact amount is the rate in whole mL a second.
+- Proved: each piece of pipe and each jet has one figure, which is less than one cup from its amount, and the hydrant's is the nearest whole cup. In mL, no figure changes. The rounding keeps the nearest cups if they balance at every joint that it's given.
+- Only tested: that the meter and each reading show the right figure with the right words, that each junction is given to the rounding as one joint, that the rounding always finds a way to balance, that switching leaves the wall, Undo and "Can you…" alone, and keeping the choice.
 
 ## The smaller rules
 
@@ -103,9 +103,9 @@ The first three rules are proved for any drawing, on `Fountain` (pipes/fountain.
 
 ## The smaller rules for cups
 
-- The meter, the hydrant, a jet, a pipe and a valve each give the nearest whole cup. So the jets' readings, taken one by one, may not add up to the meter's as they do in mL.
-- A junction's sum always adds up. It gives the nearest whole cups too, unless those wouldn't add up. Then as few figures as it takes are rounded the other way, toward the exact total, and on each side the closest to half a cup go first. So 72 in and 36 + 36 out is "17 in, and 9 + 8 out". Such a figure is one cup off its pipe's own reading. A figure that's alone on its side is never changed.
-- A jet, pipe or open valve whose water is moving, but comes to 0 cups, says "less than a cup a minute", and such a jet still counts as running. In a junction's sum it's a bare 0. An open valve whose water is still says "0 cups a minute".
+- The meter and the hydrant give the nearest whole cup. A piece of pipe or a jet has one figure, whether it's read by itself, at an open valve or in a junction's sum.
+- Those figures balance at every junction and every jet, and the jets add up to the meter. They're the nearest whole cups if those balance over the whole wall, and otherwise some are rounded the other way. So 72 mL in and 36 + 36 out is "17 in, and 9 + 8 out", and two jets with the same water can differ by a cup. The same drawing always gives the same figures.
+- A jet, pipe or open valve whose water is moving, but whose figure is 0, says "less than a cup a minute", and such a jet still counts as running. In a junction's sum it's a bare 0. An open valve whose water is still says "0 cups a minute".
 - The choice belongs to the browser. It starts on mL, applies to every wall and tab, outlasts a reload and isn't in a link. Switching isn't an Undo step, and ticks nothing off. A saved choice that can't be read is mL.
 
 ## The code
@@ -113,13 +113,13 @@ The first three rules are proved for any drawing, on `Fountain` (pipes/fountain.
 | In site/src | What it has |
 |-|-|
 | water/ | The network, the routes to the hydrant, and the flow, with the first two rules' claims for any network |
-| pipes/ | Strokes, joins, bridges and their arches, valves, edits and lettering, with the first three rules' claims for any drawing |
+| pipes/ | Strokes, joins, bridges and their arches, valves, the amounts in cups, edits and lettering, with the first three rules' claims for any drawing |
 | water/proofs/, pipes/proofs/ | The lemmas that carry the network's claims over to the drawing |
 | shelf/ | The shelf's rules and claims, links, saving, and My walls with its dialogs |
 | motion/ | Drops in the air, and the flowers' growth |
 | paint/ | The canvas's painters |
 | gesture.stet, readings.stet, quests.stet | What a gesture means, what the caption says, and the things to try |
-| units.stet | Turning mL a second into cups a minute |
+| units.stet | An amount in mL a second and in cups a minute, and its words |
 | workshop.stet | The page's state |
 | The other files | The views, the keys and the sound |
 

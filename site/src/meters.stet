@@ -19,7 +19,7 @@ pub view Meters() {
   live jets = workshop.fountain.jets.sorted_by(jet => workshop.fountain.point_of(jet.spot).x)
   live running = @jets.filter(jet => jet.rate > 0)
   live blooming = workshop.watered.count(is_wet => is_wet)
-  live supplied = workshop.fountain.supplied
+  live supplied = workshop.fountain.amounts.supplied
 
   <section class="meters" aria-label="The water">
     <p class="total"><strong>"{@unit.figure(@supplied)}"</strong>" {@unit.words(@supplied)}"</p>

@@ -2,10 +2,9 @@
 import ./gesture
 import ./pipes/drawing { Spot }
 import ./pipes/fountain { Fountain, percent }
-import ./pipes/gauges { Jet }
 import ./pipes/junction { Balance }
 import ./pipes/point { Point }
-import ./units { Unit }
+import ./units { Amount, Unit }
 
 // A junction or a bridge is described if the pointer's spot is this close to it.
 const near = 16.0
@@ -13,7 +12,7 @@ const near = 16.0
 pub fn at(fountain: Fountain, point: Point, reach: F64, unit: Unit) -> Text? {
   match try gesture.target_at(fountain, point, reach) {
     :hydrant => hydrant(fountain, unit)
-    :jet(spot) => jet(try fountain.jets.first_where(jet => jet.spot == spot), unit)
+    :jet(spot) => jet(fountain, try fountain.jets.find_where(jet => jet.spot == spot), unit)
     :valve(spot) => valve(fountain, spot, unit)
     :pipe(spot) => crossing(fountain, spot, unit) else pipe(fountain, spot, unit)
   }
@@ -21,10 +20,12 @@ pub fn at(fountain: Fountain, point: Point, reach: F64, unit: Unit) -> Text? {
 
 fn hydrant(fountain: Fountain, unit: Unit) -> Text {
   if not fountain.drawing.is_hydrant_on { return "The hydrant is off. Tap it to turn it on." }
-  "Hydrant: {unit.amount(fountain.supplied)}, at {percent(fountain.outlet_pressure)}% pressure."
+  amount = unit.amount(fountain.amounts.supplied)
+  "Hydrant: {amount}, at {percent(fountain.outlet_pressure)}% pressure."
 }
 
-fn jet(found: Jet, unit: Unit) -> Text {
+fn jet(fountain: Fountain, number: Size, unit: Unit) -> Text {
+  (found, amount) = (fountain.jets[number], fountain.amounts.jets[number])
   name = found.prick.hole.label
   if not found.is_wet {
     return "{name}: nothing, as it has no open route to the hydrant."
@@ -34,7 +35,7 @@ fn jet(found: Jet, unit: Unit) -> Text {
     return "{name}: nothing, as there’s too little pressure left to reach it."
   }
 
-  "{name}: {unit.amount_or_trickle(found.rate)}, at {percent(found.pressure)}% pressure."
+  "{name}: {unit.amount_or_trickle(amount)}, at {percent(found.pressure)}% pressure."
 }
 
 fn valve(fountain: Fountain, spot: Spot, unit: Unit) -> Text {
@@ -43,15 +44,15 @@ fn valve(fountain: Fountain, spot: Spot, unit: Unit) -> Text {
     return "Shut valve: nothing gets through. Tap it to open it."
   }
 
-  rate = fountain.run_at(spot).rate.abs()
-  "Open valve: {unit.amount_or_trickle(rate)}. Tap it to shut it."
+  amount = fountain.amount_in(fountain.run_at(spot))
+  "Open valve: {unit.amount_or_trickle(amount)}. Tap it to shut it."
 }
 
 fn crossing(fountain: Fountain, spot: Spot, unit: Unit) -> Text? {
   point = fountain.point_of(spot)
   nearby = fountain.joins.filter(join => fountain.point_of(join.onto).distance_to(point) < near)
   if nearby.min_by(join => fountain.point_of(join.onto).distance_to(point)) is some(join) {
-    return sums(unit.figures(junction.balance(fountain, join)))
+    return sums(junction.balance(fountain, join), unit)
   }
 
   if fountain.bridges.any(
@@ -63,11 +64,13 @@ fn crossing(fountain: Fountain, spot: Spot, unit: Unit) -> Text? {
   none
 }
 
-fn sums(balance: Balance) -> Text {
+fn sums(balance: Balance, unit: Unit) -> Text {
   if balance.entering.is_empty() { return "Junction: nothing in, and nothing out." }
-  entering = balance.entering.map(rate => "{rate}").join(" + ")
-  leaving = balance.leaving.map(rate => "{rate}").join(" + ")
-  "Junction: {entering} in, and {leaving} out."
+  "Junction: {terms(balance.entering, unit)} in, and {terms(balance.leaving, unit)} out."
+}
+
+fn terms(side: [Amount], unit: Unit) -> Text {
+  side.map(amount => unit.figure(amount)).sorted().reversed().map(figure => "{figure}").join(" + ")
 }
 
 fn pipe(fountain: Fountain, spot: Spot, unit: Unit) -> Text {
@@ -80,6 +83,6 @@ fn pipe(fountain: Fountain, spot: Spot, unit: Unit) -> Text {
   if run.rate == 0 {
     "{name}: full, but the water is still."
   } else {
-    "{name}: {unit.amount_or_trickle(run.rate.abs())}."
+    "{name}: {unit.amount_or_trickle(fountain.amount_in(run))}."
   }
 }

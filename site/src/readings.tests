@@ -1,4 +1,4 @@
-import ./pipes/drawing { Place, Prick, Stroke, Valve }
+import ./pipes/drawing { Bore, Hole, Place, Prick, Stroke, Valve }
 import ./pipes/lettering
 import ./pipes/samples { Sample }
 import ./pipes/scribbles { scribbled }
@@ -88,7 +88,7 @@ test "the sum that's read right on a junction is that of a junction at that poin
     point = fountain.point_of(join.onto)
     here = fountain.joins.filter(other => fountain.point_of(other.onto) == point)
     found = crossing(fountain, join.onto, :ml) else panic("there's a junction here")
-    expect here.any(other => sums(junction.balance(fountain, other)) == found)
+    expect here.any(other => sums(junction.balance(fountain, other), :ml) == found)
   }
 }
 
@@ -118,8 +118,8 @@ fn passages(fountain: Fountain, unit: Unit) -> List<Passage> {
     found.push(Passage { from, to, rate: run.rate.abs(), figure })
   }
 
-  for spout in fountain.jets {
-    figure = figure_in(jet(spout, unit))
+  for number, spout in fountain.jets {
+    figure = figure_in(jet(fountain, number, unit))
     found.push(Passage { from: :pipe(spout.spot), to: :main, rate: spout.rate, figure })
   }
 
@@ -188,4 +188,25 @@ test "so do those of the pictures, and of a name of any length" {
   for size in 1..=12 {
     expect_figures_agree(Fountain(lettering.write("Bartholomews".first_bytes(size))), :cups)
   }
+}
+
+test "so do those of a thin grid with 60 jets, where many are only a trickle" {
+  rows = List.filled_by(6, row => Stroke {
+    ..stroke([(132, 612 - 100 * row), (1132, 612 - 100 * row)]),
+    bore: :thin,
+    pricks: List.filled_by(10, at => Prick {
+      along: 50 + 100 * at,
+      aim: -90,
+      hole: Hole.all[(row + at) % 3],
+    }),
+  })
+
+  rungs = List.filled_by(25, at => {
+    (x, y) = (132 + 200 * (at % 5), 612 - 100 * (at / 5))
+    Stroke { ..stroke([(x, y), (x, y - 100)]), bore: Bore.all[at % 3] }
+  })
+
+  fountain = Fountain(drawing_of(rows + rungs))
+  expect fountain.jets.any(spout => 0 < spout.rate < 4)
+  expect_figures_agree(fountain, :cups)
 }

@@ -1,5 +1,7 @@
 // A drawing with its water worked out. Everything that the page shows is read from this.
+import ../units { Amount }
 import ../water/network { hydrant_head }
+import ./amounts { Amounts }
 import ./arches
 import ./bridges { Bridge, passes_across }
 import ./drawing { Drawing, Place, Spot, Stretch }
@@ -21,6 +23,7 @@ pub type Fountain {
   pub readonly jets: List<Jet>,
   pub readonly runs: List<Run>,
   pub readonly supplied: Int,
+  pub readonly amounts: Amounts,
   pub readonly outlet_pressure: F64,
   // Where each position on each stroke appears. The painters ask for every one of them.
   points: List<List<Point>>,
@@ -42,6 +45,12 @@ pub type Fountain {
   }
   // The jets add up to what the hydrant gives.
   claim @supplied == @jets.sum(jet => jet.rate)
+  // Both of those hold in cups too, where each run and each jet has one figure.
+  claim @amounts.are_of(@supplied, @runs, @jets)
+  claim every group: Set<Place> {
+    if splits_no_join(@joins, group) { @amounts.balance_at(@runs, @jets, group) }
+  }
+  claim @amounts.supplied.cups == @amounts.jets.sum(amount => amount.cups)
   // A pipe with no open route to the hydrant delivers exactly nothing.
   claim every jet in @jets { jet.keeps_to_routes(@drawing) }
   claim every run in @runs { run.keeps_to_routes(@drawing) }
@@ -69,14 +78,16 @@ pub fn Fountain.new(take drawing: Drawing) -> Fountain {
   made = water.joins()
   proof water.groups_balance(made)
   hops = bridges.find(drawing, made)
+  (jets, runs) = (water.jets(), water.runs())
   Fountain {
+    amounts: amounts.find(made, water.supplied(), runs, jets),
     joins: made,
     points: List.filled_by(drawing.strokes.size, number => lifted(drawing, hops, number)),
     arches: arches.find(hops),
     bridges: hops,
     drawing,
-    jets: water.jets(),
-    runs: water.runs(),
+    jets,
+    runs,
     supplied: water.supplied(),
     outlet_pressure: water.outlet_pressure(),
   }
@@ -121,4 +132,10 @@ pub fn Fountain.run_at(self, spot: Spot) -> Run {
 
   @runs.last_where(run => run.stroke == spot.stroke and run.from <= spot.along)
     else panic("a stroke's runs cover it")
+}
+
+pub fn Fountain.amount_in(self, run: Run) -> Amount {
+  claim result.ml == run.rate
+
+  @amounts.runs[@runs.find(run) else panic("it's one of this fountain's runs")]
 }

@@ -107,3 +107,23 @@ pub fn ends(drawing: Drawing) -> List<Place> {
 
   found
 }
+
+// A place and all that joins tie to it, which make one junction.
+pub fn coupled_to(all_joins: [Join], first: Place) -> Set<Place> {
+  claim result.has(first) and splits_no_join(all_joins, result)
+  claim every group: Set<Place> {
+    if splits_no_join(all_joins, group) {
+      every place in result { group.has(place) == group.has(first) }
+    }
+  }
+
+  var places = Set.of([first])
+  while all_joins.any(join => places.has(join.end) != places.has(:pipe(join.onto))) {
+    for join in all_joins {
+      if places.has(join.end) { places.add(:pipe(join.onto)) }
+      if places.has(:pipe(join.onto)) { places.add(join.end) }
+    }
+  }
+
+  places
+}

@@ -1,65 +1,60 @@
 // The water that enters and leaves a junction. Where several strokes meet, all of their joins count
 // as one junction, as they look like one.
-import ./drawing { Place, Spot }
+import ../units { Amount }
+import ./drawing { Spot }
 import ./fountain { Fountain }
-import ./joins { Join, splits_no_join }
+import ./joins { Join, coupled_to }
 
-// Each list is in falling order, and leaves out pipes whose water is still.
-pub data Balance { entering: List<Int>, leaving: List<Int> }
+// Each list leaves out pipes whose water is still.
+pub type Balance { pub readonly entering: List<Amount>, pub readonly leaving: List<Amount> }
+  claim @entering.all(amount => amount.ml > 0) and @leaving.all(amount => amount.ml > 0)
+
+spec fn Balance.ml_gained(self) -> Int {
+  @entering.sum(amount => amount.ml) - @leaving.sum(amount => amount.ml)
+}
+
+spec fn Balance.cups_gained(self) -> Int {
+  @entering.sum(amount => amount.cups) - @leaving.sum(amount => amount.cups)
+}
 
 pub fn balance(fountain: Fountain, join: Join) -> Balance {
-  claim result.entering.sum() == result.leaving.sum()
-  claim result.entering.all(rate => rate > 0) and result.leaving.all(rate => rate > 0)
+  claim result.ml_gained() == 0 and result.cups_gained() == 0
 
   places = coupled_to(fountain.joins, join.end)
-  var gains = List<Int>()
-  if places.has(:outlet) { gains.push(fountain.supplied) }
-  spec fed = gains.sum()
+  amounts = fountain.amounts
+  var found = Balance { entering: [], leaving: [] }
+  if places.has(:outlet) { found.add(amounts.supplied) }
+  spec fed = found
   for at, run in fountain.runs {
-    invariant gains.sum() == fed + fountain.runs[..at].sum(done => done.brought_to(places))
+    invariant found.ml_gained()
+      == fed.ml_gained() + fountain.runs[..at].sum(done => done.brought_to(places))
+    invariant found.cups_gained() == fed.cups_gained() + amounts.piped(fountain.runs, places, at)
 
     starts_here = places.has(:pipe(Spot { stroke: run.stroke, along: run.from }))
     ends_here = places.has(:pipe(Spot { stroke: run.stroke, along: run.to }))
     if starts_here != ends_here {
-      gains.push(if ends_here { run.rate } else { -run.rate })
+      found.add(if ends_here { amounts.runs[at] } else { amounts.runs[at].reversed() })
     }
   }
 
-  spec piped = gains.sum()
+  spec piped = found
   for at, jet in fountain.jets {
-    invariant gains.sum() == piped - fountain.jets[..at].sum(done => done.taken_from(places))
+    invariant found.ml_gained()
+      == piped.ml_gained() - fountain.jets[..at].sum(done => done.taken_from(places))
+    invariant found.cups_gained()
+      == piped.cups_gained() - amounts.spouted(fountain.jets, places, at)
 
-    if places.has(:pipe(jet.spot)) { gains.push(-jet.rate) }
+    if places.has(:pipe(jet.spot)) { found.add(amounts.jets[at].reversed()) }
   }
 
-  // The places split no join, so the Fountain's claim about groups applies to them.
-  prove gains.sum() == 0
-  sorted_by_sign(gains)
+  // The places split no join, so the Fountain's claims about groups apply to them.
+  found
 }
 
-fn sorted_by_sign(gains: [Int]) -> Balance {
-  claim result.entering.sum() - result.leaving.sum() == gains.sum()
-  claim result.entering.all(rate => rate > 0) and result.leaving.all(rate => rate > 0)
+fn Balance.add(edit self, gain: Amount) {
+  claim @ml_gained() == old @ml_gained() + gain.ml
+  claim @cups_gained() == old @cups_gained() + gain.cups
 
-  var entering = List<Int>(), leaving = List<Int>()
-  for gain in gains {
-    if gain > 0 { entering.push(gain) }
-    if gain < 0 { leaving.push(-gain) }
-  }
-
-  Balance { entering: entering.sorted_by(rate => -rate), leaving: leaving.sorted_by(rate => -rate) }
-}
-
-fn coupled_to(all_joins: [Join], first: Place) -> Set<Place> {
-  claim result.has(first) and splits_no_join(all_joins, result)
-
-  var places = Set.of([first])
-  while all_joins.any(join => places.has(join.end) != places.has(:pipe(join.onto))) {
-    for join in all_joins {
-      if places.has(join.end) { places.add(:pipe(join.onto)) }
-      if places.has(:pipe(join.onto)) { places.add(join.end) }
-    }
-  }
-
-  places
+  if gain.ml > 0 { @entering.push(gain) }
+  if gain.ml < 0 { @leaving.push(gain.reversed()) }
 }

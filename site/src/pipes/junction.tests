@@ -1,3 +1,4 @@
+import ../units { Unit }
 import ./drawing { Hole, Prick, Stroke }
 import ./shapes { Doodle, doodled, drawing_of, stroke }
 
@@ -12,7 +13,10 @@ test "what's shown for every junction adds up" (doodles: [Doodle], positions: [u
   fountain = Fountain(drawing)
   for join in fountain.joins {
     found = balance(fountain, join)
-    expect found.entering.sum() == found.leaving.sum()
+    for unit in Unit.all {
+      expect found.entering.sum(amount => unit.figure(amount))
+        == found.leaving.sum(amount => unit.figure(amount))
+    }
   }
 }
 
@@ -20,6 +24,8 @@ fn branch(corners: [(Int, Int)], hole: Hole) -> Stroke {
   bare = stroke(corners)
   Stroke { ..bare, pricks: [Prick { along: bare.line.length(), aim: 0, hole }] }
 }
+
+fn rates(side: [Amount]) -> List<Int> { side.map(amount => amount.ml).sorted().reversed() }
 
 test "a junction lists each pipe that meets there, and none from another junction" {
   fountain = Fountain(drawing_of([
@@ -33,10 +39,13 @@ test "a junction lists each pipe that meets there, and none from another junctio
   total = far + gusher + spout + tall
   expect far > tall > 0
   for join in fountain.joins {
-    expect balance(fountain, join) == match fountain.point_of(join.onto).x.to_int_clamped() {
-      132 => Balance { entering: [total], leaving: [total] }
-      532 => Balance { entering: [total], leaving: [gusher, spout, far + tall] }
-      else => Balance { entering: [far + tall], leaving: [far, tall] }
+    found = balance(fountain, join)
+    expected: (List<Int>, List<Int>) = match fountain.point_of(join.onto).x.to_int_clamped() {
+      132 => ([total], [total])
+      532 => ([total], [gusher, spout, far + tall])
+      else => ([far + tall], [far, tall])
     }
+
+    expect (rates(found.entering), rates(found.leaving)) == expected
   }
 }
