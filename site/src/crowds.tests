@@ -1,0 +1,113 @@
+// Valves that crowd each other, as they're read and tapped.
+import random { Rng }
+import ./gesture { Gesture, Tool }
+import ./pipes/drawing { Drawing, Prick, Stroke, Valve }
+import ./pipes/edits
+import ./pipes/fountain { Fountain }
+import ./pipes/point { Point }
+import ./pipes/shapes { drawing_of, stroke }
+import ./readings
+
+fn tapped(take drawing: Drawing, tool: Tool, point: Point) -> Drawing {
+  fountain = Fountain(drawing)
+  change = Gesture(fountain, point, 22.0).outcome(fountain, tool, :fat) else panic("it's in reach")
+  edits.apply(edit drawing, change)
+  drawing
+}
+
+fn reads_shut(drawing: Drawing, point: Point) -> Bool {
+  reading = readings.at(Fountain(drawing), point, 22.0, :ml) else panic("it's in reach")
+  expect reading.contains(" valve: ")
+  reading.starts_with("Shut")
+}
+
+fn valves_from(edit dice: Rng, count: Int, first: Int, spread: Int) -> List<Valve> {
+  List.filled_by(count, _ => Valve { along: first + dice.below(spread), is_open: dice.chance(0.6) })
+}
+
+// A plain model for a straight pipe, where it's enough to compare each valve with the next.
+fn span_of(valves: [Valve], tee: Int, along: Int) -> (Int, Int) {
+  side = valves.map(valve => valve.along).filter(other => (other < tee) == (along < tee)).sorted()
+  var first = along, last = along
+  for other in side {
+    if last < other < last + 15 { last = other }
+  }
+
+  for other in reverse side {
+    if first - 15 < other < first { first = other }
+  }
+
+  (first, last)
+}
+
+test "valves under 15 apart with no junction between read, turn and go as one, and no others do" (
+  seed: u32,
+) {
+  var dice = random.new(seed)
+  valves = valves_from(edit dice, 2 + dice.below(5), 100, 70)
+  pipe = Stroke { ..stroke([(300, 300), (540, 120)]), valves }
+
+  // The pipe is a 3, 4, 5 slope, so every fifth position is a whole point.
+  steps = 15 + dice.below(25)
+  (x, y) = (300 + 4 * steps, 300 - 3 * steps)
+  drawing = drawing_of([pipe, stroke([(x, y), (x + 60, y + 80)])])
+  for valve in valves {
+    (first, last) = span_of(valves, 5 * steps, valve.along)
+    is_shut = valves.any(other => first <= other.along <= last and not other.is_open)
+    point = pipe.line.point_at(valve.along)
+    expect reads_shut(drawing, point) == is_shut
+
+    var expected = copy drawing
+    for edit other in expected.strokes[0].valves {
+      if first <= other.along <= last { other.is_open = is_shut }
+    }
+
+    expect tapped(drawing, :draw, point) == expected
+    expected.strokes[0].valves.retain(other => not first <= other.along <= last)
+    expect tapped(drawing, :erase, point) == expected
+  }
+}
+
+test "where pipes lie along each other, what stops the water reads as shut, and taps bring it back" (
+  seed: u32,
+) {
+  var dice = random.new(seed)
+  there: List<(Int, Int)> = [(132, 612), (632, 612)]
+  own = Stroke {
+    ..stroke(there + [(132, 612)]),
+    pricks: [Prick { along: 500, aim: -90 }],
+    valves: valves_from(edit dice, dice.below(3), 200, 14)
+      + valves_from(edit dice, dice.below(3), 786, 14),
+  }
+
+  traced = Stroke { ..stroke(there), valves: valves_from(edit dice, 1 + dice.below(2), 200, 14) }
+  var drawing = drawing_of(if dice.chance(0.5) { [own, traced] } else { [traced, own] })
+  point = traced.line.point_at(200 + dice.below(14))
+  for _ in 0..2 {
+    if Fountain(drawing).supplied > 0 { break }
+    expect reads_shut(drawing, point)
+    drawing = tapped(drawing, :draw, point)
+  }
+
+  expect Fountain(drawing).supplied > 0 and not reads_shut(drawing, point)
+  expect Fountain(tapped(drawing, :draw, point)).supplied == 0
+}
+
+test "round a sharp corner, it's the way across that counts" {
+  hook = stroke([(300, 300), (500, 300), (350, 420)])
+  valves = [Valve { along: 190 }, Valve { along: 210, is_open: false }]
+  expect reads_shut(drawing_of([Stroke { ..hook, valves }]), hook.line.point_at(190))
+}
+
+test "valves on two pipes that cross are their own" {
+  level = Stroke {
+    ..stroke([(300, 300), (700, 300)]),
+    valves: [Valve { along: 195, is_open: false }],
+  }
+
+  upright = Stroke { ..stroke([(500, 100), (500, 500)]), valves: [Valve { along: 200 }] }
+  drawing = drawing_of([level, upright])
+  top = Point { x: 517.0, y: 300.0 }
+  expect not reads_shut(drawing, top)
+  expect tapped(drawing, :erase, top) == drawing_of([level, Stroke { ..upright, valves: [] }])
+}
