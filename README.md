@@ -44,7 +44,7 @@ The first three rules are proved for any drawing, on `Fountain` (pipes/fountain.
 **A valve slides clear of a junction.**
 - Proved: it stays on its pipe, and on its own side of each junction that's found. It ends clear of them, unless it's at the pipe's end or midway between two.
 - Only tested: finding those junctions, which valves slide, which way one goes from exactly on a junction, and that it goes no further than it has to.
-- Nothing keeps it clear of a jet or another valve.
+- Nothing keeps it clear of a jet or another valve. Which valves then count as one is only tested.
 
 **A drawing stays within the wall's limits.**
 - Proved: an edit is refused only when the wall has no room for it, and always then. A refused edit changes nothing.
@@ -75,7 +75,9 @@ The first three rules are proved for any drawing, on `Fountain` (pipes/fountain.
 - With every tool, a tap on an arch as it's painted means the top pipe, though jets and valves come first. Where one pipe lies along another, it means the one that shows. On brass, or beside a pipe, it means the nearest.
 - A shut valve stops every pipe that lies along its own, on saved walls too. A straight part of a pipe lies along if it comes within 15 units of the wheel's middle, and runs beside a part of the valve's pipe that's under the wheel, more than twice as far along it as across it. That's within about 27° of parallel. It can be another pass of the valve's own stroke, and it's stopped where it's nearest to the wheel. A pipe that crosses or branches more steeply, or only carries on from an end or an elbow, isn't stopped.
 - When the Valve tool or a new line brings a valve and a junction within 30 units along one pipe, the valve slides away until it's 30 clear. Any join counts, even to the hydrant or end to end. It keeps to its side of the junction, and stops early at the pipe's end, or midway between two junctions. From exactly on the junction it goes whichever way the pipe leads further left, or else further down. It stays open or shut, and the slide is part of the same Undo step. A saved wall opens with its valves where they were.
-- One spot takes one valve, so two that slide to the same spot become one, which is shut if either was. If a saved drawing has two there, they turn as one, and two pricks make one jet. If a valve slides under a jet, a tap on the nozzle means the jet, and one round it means the valve.
+- Valves on one stroke that are under 15 units apart, in a straight line, count as one if there's no junction between them along it, and so does a row of such. That goes for saved walls too. They show one wheel, which is shut if any of them is, and one tap turns or rubs out them all. They're still kept as several, so each counts toward the wall's limit, and a new junction between them parts them. Two that slide to the very same spot become one.
+- Other valves turn by themselves. But an open one doesn't show while a shut one that's under 15 units away stops its pipe, so there a tap opens the shut one. Valves on pipes that only cross, or with a junction between them, can still overlap.
+- Two pricks at one spot make one jet. If a valve slides under a jet, to the very same unit, a tap on the nozzle means the jet, and one round it means the valve. If they're a few units apart, a tap means whichever's middle is nearer.
 - Where the fittings would hide a small ring, such as an eye, it has no elbows, and its tees and caps are only studs. A loop that's under about 17 units in radius is straightened into a fold, with no hole.
 - Loose ends are capped, so water only leaves by a jet.
 - A pipe loses pressure in proportion to its flow and length, and to the inverse fourth power of its width. Climbing loses some too. A jet's rate goes by the square root of the pressure that's left, and its height by the pressure itself, scaled to fit the wall.

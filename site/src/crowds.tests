@@ -83,7 +83,9 @@ test "where pipes lie along each other, what stops the water reads as shut, and 
   traced = Stroke { ..stroke(there), valves: valves_from(edit dice, 1 + dice.below(2), 200, 14) }
   var drawing = drawing_of(if dice.chance(0.5) { [own, traced] } else { [traced, own] })
   point = traced.line.point_at(200 + dice.below(14))
-  for _ in 0..2 {
+
+  // There are three passes, with junctions between them, so each may take a tap.
+  for _ in 0..3 {
     if Fountain(drawing).supplied > 0 { break }
     expect reads_shut(drawing, point)
     drawing = tapped(drawing, :draw, point)

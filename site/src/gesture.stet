@@ -108,9 +108,12 @@ pub fn target_at(fountain: Fountain, point: Point, reach: F64) -> Target? {
       fittings.push((distance, :jet(spot)))
     }
 
-    for valve in stroke.valves {
-      spot = Spot { stroke: number, along: valve.along }
-      fittings.push((fountain.point_of(spot).distance_to(point), :valve(spot)))
+    for wheel in fountain.wheels {
+      if wheel.spot.stroke != number { continue }
+      for along in wheel.valves {
+        distance = fountain.point_of(Spot { stroke: number, along }).distance_to(point)
+        fittings.push((distance, :valve(wheel.spot)))
+      }
     }
 
     spot = Spot { stroke: number, along: stroke.line.nearest(point, reach + 8.0) else continue }

@@ -39,8 +39,7 @@ fn jet(fountain: Fountain, number: Size, unit: Unit) -> Text {
 }
 
 fn valve(fountain: Fountain, spot: Spot, unit: Unit) -> Text {
-  valves = fountain.drawing.strokes[spot.stroke].valves
-  if valves.any(valve => valve.along == spot.along and not valve.is_open) {
+  if fountain.wheels.any(wheel => wheel.spot == spot and not wheel.is_open) {
     return "Shut valve: nothing gets through. Tap it to open it."
   }
 

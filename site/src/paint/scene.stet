@@ -3,7 +3,6 @@
 import browser
 import ../motion/garden { Garden }
 import ../motion/spray { Spray }
-import ../pipes/drawing { Spot }
 import ../pipes/fountain { Fountain }
 import ../pipes/wall
 import ../water/network { hydrant_head }
@@ -50,11 +49,8 @@ pub fn Scene.rebuild(edit self, fountain: Fountain, pixels_wide: Int) {
 
   front = prepare(@in_front, pixels_wide)
   pipework.paint_fittings(front, fountain)
-  for number, stroke in fountain.drawing.strokes {
-    for valve in stroke.valves {
-      middle = fountain.point_of(Spot { stroke: number, along: valve.along })
-      controls.paint_valve(front, middle, valve.is_open)
-    }
+  for wheel in fountain.wheels {
+    controls.paint_valve(front, fountain.point_of(wheel.spot), wheel.is_open)
   }
 }
 

@@ -5,6 +5,7 @@ import ./point { Point, at }
 import ./polyline { Polyline }
 import ./valves
 import ./wall
+import ./wheels { Wheel }
 
 // These limit the work that a change takes, however much someone scribbles.
 const most_strokes = 90
@@ -81,9 +82,8 @@ pub fn apply(edit drawing: Drawing, change: Edit) {
 
       fit_valve(edit drawing, spot)
     }
-    :turn_valve(spot) => turn_valve(edit drawing.strokes[spot.stroke], spot.along)
-    :remove_valve(spot) =>
-      drawing.strokes[spot.stroke].valves.retain(valve => valve.along != spot.along)
+    :turn_valve(spot) => turn_valve(edit drawing, spot)
+    :remove_valve(spot) => remove_valve(edit drawing, spot)
     :turn_hydrant => drawing.is_hydrant_on = not drawing.is_hydrant_on
   }
 }
@@ -115,12 +115,21 @@ fn fit_valve(edit drawing: Drawing, wanted: Spot) {
   if stroke.valves.all(valve => valve.along != along) { stroke.valves.push(Valve { along }) }
 }
 
-// A saved drawing may have two valves in one place. They look like one, so they turn as one.
-fn turn_valve(edit stroke: Stroke, along: Int) {
-  was_shut = stroke.valves.has(Valve { along, is_open: false })
-  for edit valve in stroke.valves {
-    if valve.along == along { valve.is_open = was_shut }
+fn turn_valve(edit drawing: Drawing, spot: Spot) {
+  wheel = wheel_at(drawing, spot) else return
+  for edit valve in drawing.strokes[spot.stroke].valves {
+    if wheel.valves.has(valve.along) { valve.is_open = not wheel.is_open }
   }
+}
+
+fn remove_valve(edit drawing: Drawing, spot: Spot) {
+  wheel = wheel_at(drawing, spot) else return
+  drawing.strokes[spot.stroke].valves.retain(valve => not wheel.valves.has(valve.along))
+}
+
+fn wheel_at(drawing: Drawing, valve: Spot) -> Wheel? {
+  wheels.on(drawing, joins.find(drawing), valve.stroke)
+    .first_where(wheel => wheel.valves.has(valve.along))
 }
 
 fn lay(edit drawing: Drawing, line: Polyline, bore: Bore) {

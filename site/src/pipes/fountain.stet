@@ -10,6 +10,7 @@ import ./joins { Join, are_joins_of, splits_no_join }
 import ./point { Point }
 import ./routes
 import ./seats
+import ./wheels { Wheel }
 
 // An arch is painted this much wider than its pipe on each side, and this much past each end.
 const arch_rim = 2.0
@@ -20,6 +21,7 @@ pub type Fountain {
   pub readonly joins: List<Join>,
   pub readonly bridges: List<Bridge>,
   pub readonly arches: List<Stretch>,
+  pub readonly wheels: List<Wheel>,
   pub readonly jets: List<Jet>,
   pub readonly runs: List<Run>,
   pub readonly supplied: Int,
@@ -81,6 +83,7 @@ pub fn Fountain.new(take drawing: Drawing) -> Fountain {
   (jets, runs) = (water.jets(), water.runs())
   Fountain {
     amounts: amounts.find(made, water.supplied(), runs, jets),
+    wheels: wheels.find(drawing, made),
     joins: made,
     points: List.filled_by(drawing.strokes.size, number => lifted(drawing, hops, number)),
     arches: arches.find(hops),

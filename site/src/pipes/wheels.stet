@@ -1,0 +1,73 @@
+// The valves as they're seen and tapped. Two that are too close to tell apart share one wheel, or
+// else an open one could hide one that's shut.
+import ./drawing { Drawing, Spot, Valve }
+import ./joins { Join }
+import ./point { Point }
+import ./seats
+import ./valves { junctions_on }
+
+// This is just under 15, since two that are 15 along a slanting pipe can come out a hair closer.
+const crowding = 15.0 - 1e-6
+
+// `valves` has the positions of those that it stands for, which are all on its spot's stroke.
+pub data Wheel { spot: Spot, is_open: Bool, valves: List<Int> }
+
+data Placed { valve: Valve, point: Point }
+
+// Each valve on the stroke with this number is in one of these.
+pub fn on(drawing: Drawing, all_joins: [Join], number: Size) -> List<Wheel> {
+  stroke = drawing.strokes[number]
+  junctions = junctions_on(all_joins, number)
+  var left = stroke.valves.map(valve => Placed { valve, point: stroke.line.point_at(valve.along) })
+  var found = List<Wheel>()
+  while not left.is_empty() {
+    var crowd: List<Placed> = [left.remove(0)]
+    while left.find_where(next => crowd.any(member => {
+      member.point.distance_to(next.point) < crowding
+        and not is_parted(junctions, member.valve.along, next.valve.along)
+    })) is some(index) {
+      crowd.push(left.remove(index))
+    }
+
+    found.push(wheel_of(crowd, number))
+  }
+
+  found
+}
+
+// A valve is past any junction that's at its position.
+fn is_parted(junctions: [Int], one: Int, other: Int) -> Bool {
+  junctions.any(junction => (junction <= one) != (junction <= other))
+}
+
+// It's at the middlemost valve, or the middlemost shut one, since that's where the water stops.
+fn wheel_of(crowd: [Placed], stroke: Size) -> Wheel {
+  lead = crowd.min_by(one => {
+    (one.valve.is_open, crowd.sum(other => (other.valve.along - one.valve.along).abs()))
+  }) else panic("a crowd has a valve")
+  Wheel {
+    spot: Spot { stroke, along: lead.valve.along },
+    is_open: crowd.all(member => member.valve.is_open),
+    valves: crowd.map(member => member.valve.along),
+  }
+}
+
+// The wheels that show. An open one doesn't, while a shut one that's over it stops its pipe.
+pub fn find(drawing: Drawing, all_joins: [Join]) -> List<Wheel> {
+  numbers = List.filled_by(drawing.strokes.size, number => number)
+  all = numbers.flat_map(number => on(drawing, all_joins, number))
+  junctions = numbers.map(number => junctions_on(all_joins, number))
+  var shown = all.map(wheel => (copy wheel, drawing.point_of(:pipe(wheel.spot))))
+  for shut in all.filter(wheel => not wheel.is_open) {
+    (middle, stops) = (drawing.point_of(:pipe(shut.spot)), seats.find(drawing, shut.spot))
+    shown.retain(((wheel, point)) => {
+      Spot { stroke, along } = wheel.spot
+      is_covered = wheel.is_open
+        and point.distance_to(middle) < crowding
+        and stops.any(seat => seat.stroke == stroke and not is_parted(junctions[stroke], seat.along, along))
+      not is_covered
+    })
+  }
+
+  shown.map(((wheel, _)) => copy wheel)
+}
