@@ -1,7 +1,7 @@
 import math { tau }
 import random { Rng }
 import test_tabs { BrowserTab }
-import ../hands { color, drag, is_arch, is_water, open_empty_wall, saved, whole }
+import ../hands { color, drag, flow, is_arch, is_water, open_empty_wall, reading_at, saved, whole }
 import ../pipes/drawing { Bore, Stroke }
 import ../pipes/point { heading }
 import ../pipes/shapes { circle, drawing_of, stroke }
@@ -39,6 +39,39 @@ test "a corner that touches a pipe gets a whole arch, and doesn't join it" {
   expect fountain.bridges.size == 1 and fountain.joins.is_empty()
   expect_whole_arches(tab, fountain)
   expect is_arch(tab, 317, 400)
+}
+
+const bridge_words = "Bridge: these pipes cross without sharing any water."
+
+fn is_brass(tab: BrowserTab, x: Int, y: Int) -> Bool {
+  found = color(tab, x, y)
+  found.r > 200 and found.g > 150 and found.b < 150
+}
+
+test "so does a corner that stops just short of a pipe's middle line, whichever came first" {
+  set_time_limit(120s)
+  (x, is_first) = each((394, false), (388, false), (394, true))
+  tab = open_empty_wall()
+  corner = [(250, 450), (x, 450), (300, 520)]
+  if is_first { drag(tab, corner) }
+  hands.draw_tee(tab)
+  if not is_first { drag(tab, corner) }
+  expect reading_at(tab, x, 450) == bridge_words and flow(tab) == 75
+  expect reading_at(tab, 280, 450) == "Medium pipe: dry, as it has no open route to the hydrant."
+  hands.point(tab, 600, 200)
+  fountain = Fountain(saved(tab))
+  expect fountain.arches.size == 1 and not is_brass(tab, x, 450)
+  expect_whole_arches(tab, fountain)
+}
+
+test "a corner that's clear of a pipe keeps its elbow" {
+  set_time_limit(120s)
+  tab = open_empty_wall()
+  hands.draw_tee(tab)
+  drag(tab, [(250, 450), (380, 450), (300, 520)])
+  expect reading_at(tab, 380, 450) != bridge_words
+  hands.point(tab, 600, 200)
+  expect Fountain(saved(tab)).arches.is_empty() and is_brass(tab, 380, 450)
 }
 
 // The lower pipe has an elbow and a tee or a cap close by, and the upper one bends as it crosses.
