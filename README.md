@@ -37,9 +37,9 @@ The first three rules are proved for any drawing, on `Fountain` (pipes/fountain.
 - Only tested: finding the pipes that lie along a valve's and where it stops them, that a dry jet's spray dies away, and which side of a valve a join is on.
 
 **A stroke ending on a pipe joins it, while one passing across it gets a bridge.**
-- Proved: an end that's found to be on a pipe joins it, even if that's its own stroke, and water has no other way from one stroke to another. A crossing that's found has a bridge, unless the two pipes are joined there, directly or by one end that's on both. There are no other bridges.
-- Only tested: finding them. That's a stroke's length, which pipes an end is on and where, where two pipes cross, and whether a join is at a crossing. The tests compare these with plain models, and check that no crossing gets two bridges.
-- All of this goes by the pipes' middle lines, and not by their paint. So an elbow, or an arch that's drawn over an end, can touch another pipe with no join and no bridge.
+- Proved: an end that's found to be on a pipe joins it, even if that's its own stroke, and water has no other way from one stroke to another. A crossing that's found has a bridge, unless the two pipes are joined there, directly or by one end that's on both. A corner that's found to be on a pipe, and not joined to it there, has a bridge with that pipe within 22 units along its own, and gets no extra one if a crossing's is there. There are no other bridges.
+- Only tested: finding them. That's a stroke's length, which pipes an end is on and where, where two pipes cross, which pipes a corner is on, and whether a join is at a crossing or a corner. The tests compare these with plain models, and check that no crossing gets two bridges.
+- All of this goes by the pipes' middle lines, and not by their paint. So a fat pipe's cap or elbow, or an arch that's drawn over an end, can touch another pipe with no join and no bridge.
 
 **A valve slides clear of a junction.**
 - Proved: it stays on its pipe, and on its own side of each junction that's found. It ends clear of them, unless it's at the pipe's end or midway between two.
@@ -69,7 +69,8 @@ The first three rules are proved for any drawing, on `Fountain` (pipes/fountain.
 - The shortest pipe is 24 units long.
 - It doesn't matter which stroke came first, so a pipe that's drawn over a loose end picks it up, and a green ring shows each end that the line under way will pick up. That goes for the end in a tee, and the hydrant's outlet, too. A stroke can end on itself. A corner isn't an end, and never joins.
 - An end joins every pass of a stroke, at that pass's nearest place. A pass is an unbroken stretch that's within 15 units of the end. The 40 units of its own stroke that are just behind it don't count.
-- An end that pokes through a pipe and joins it gets no bridge, if along each pipe the crossing is within 22 units of the join, or on the same straight part. A corner that touches a pipe does get one.
+- An end that pokes through a pipe and joins it gets no bridge, if along each pipe the crossing is within 22 units of the join, or on the same straight part.
+- A corner that's within 15 units of another pipe's middle line, or of another pass of its own, gets a bridge, whichever came first. It gets none if the two are joined within 22 units of it, directly or by one end that's on both, and no extra one if they already have a bridge within 22 units along the corner's pipe. At a crossing the later pipe goes on top, but at a corner it's the corner's, or the later of two corners.
 - Where one end joins both pipes within 22 units of their crossing, along each, that's a junction, and has no bridge. The hydrant's outlet counts as an end.
 - A bridge is one unbroken arch, which bulges upward, or round the outside of a bend. It has no elbow, and the only brass that's painted over it is a tee or a cap on its own pipe. Bridges that overlap share an arch.
 - With every tool, a tap on an arch as it's painted means the top pipe, though jets and valves come first. Where one pipe lies along another, it means the one that shows. On brass, or beside a pipe, it means the nearest.

@@ -149,6 +149,17 @@ test "an end that's drawn anywhere on an arch makes a junction of its crossing" 
   expect after.bridges.is_empty()
 }
 
+test "an end on a corner's arch joins both pipes there" {
+  x = each(486, 494, 499)
+  before = Fountain(drawing_of([stroke([(350, 300), (x, 300), (400, 370)]), upright]))
+  top = before.point_of(before.bridges[0].over)
+  (after, tip) = after_line(before, top, at(800.0, 400.0), false)
+  expect Set.of(after.joins.filter(join => join.end == :pipe(tip)).map(join => join.onto.stroke))
+      .keys()
+    == [0, 1]
+  expect after.bridges.is_empty()
+}
+
 test "an end on a shared arch goes to the nearest of its crossings" {
   before = Fountain(drawing_of([upright, stroke([(540, 150), (540, 450)]), level]))
   for (x, crossing) in [(480.0, 500.0), (515.0, 500.0), (525.0, 540.0)] {

@@ -31,7 +31,9 @@ pub fn Quest.is_done_by(self, change: Edit, before: Fountain, after: Fountain) -
       join.end is :pipe(end) and end.stroke == before.drawing.strokes.size
     })
     :bridge => change is :lay(_, _)
-      and after.bridges.any(bridge => bridge.over.stroke == before.drawing.strokes.size)
+      and after.bridges.any(
+        bridge => max(bridge.over.stroke, bridge.under.stroke) == before.drawing.strokes.size
+      )
     :steal => change is :widen(widened)
       and any_jet(
         before,

@@ -21,6 +21,11 @@ test "joining and crossing are told apart" {
   expect earned(row([]), :lay(line([(400, 300), (400, 650)]), :thin)) == [:bridge]
 }
 
+test "a line that passes over an old corner makes a bridge too" {
+  bend = drawing_of([stroke([(250, 450), (394, 450), (300, 520)])])
+  expect earned(bend, :lay(line([(400, 300), (400, 600)]), :thin)) == [:bridge]
+}
+
 test "a new bridge counts even if the same line makes a junction of an old one" {
   crossed = drawing_of([stroke([(300, 300), (700, 300)]), stroke([(500, 150), (500, 450)])])
   expect earned(crossed, :lay(line([(600, 400), (600, 200), (500, 300)]), :thin))

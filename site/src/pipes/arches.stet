@@ -101,18 +101,26 @@ fn bulge(legs: [Leg], along: Int, side: F64) -> Point {
 // of thousands of bridges.
 pub fn find(bridges: [Bridge]) -> List<Stretch> {
   var found = List<Stretch>()
+
+  // The first spot further along its own stroke that the last arch hops, as a corner's may.
+  var ahead = Int.max_value()
   for bridge in bridges.sorted_by(bridge => (bridge.over.stroke, bridge.over.along)) {
     Spot { stroke, along } = bridge.over
     next = Stretch { stroke, from: along - half_span, to: along + half_span }
+    is_ahead = bridge.under.stroke == stroke and bridge.under.along > along
+    hopped = if is_ahead { bridge.under.along } else { Int.max_value() }
     if found.last() is some(last) and last.stroke == stroke {
       both = Stretch { ..last, to: next.to }
-      if next.from < if both.has(bridge.under) { last.from + half_span } else { last.to } {
+      is_looped = both.has(bridge.under) or ahead <= both.to
+      if next.from < if is_looped { last.from + half_span } else { last.to } {
         found[found.size - 1] = both
+        ahead = min(ahead, hopped)
         continue
       }
     }
 
     found.push(next)
+    ahead = hopped
   }
 
   found

@@ -62,3 +62,5 @@ test "an arch has no level stretch, and a stroke's hop over itself is painted ov
 }
 
 test "that goes for a loop that's wholly after the hop before it" { expect_sound_arches(57897) }
+
+test "and for a corner that hops a later pass of its stroke" { expect_sound_arches(18) }

@@ -6,7 +6,7 @@ import ./point { Point }
 import ./polyline { Segment }
 
 // A join that's no further than this along a pipe from a crossing is at that crossing.
-const junction_reach = 22
+pub const junction_reach = 22
 
 pub data Bridge { over: Spot, under: Spot }
 
@@ -153,7 +153,7 @@ fn joins_both(top_joins: [Join], bottom_joins: [Join], over: Spot, under: Spot) 
   })
 }
 
-fn are_near(a: Spot, b: Spot) -> Bool {
+pub fn are_near(a: Spot, b: Spot) -> Bool {
   a.stroke == b.stroke and (a.along - b.along).abs() <= junction_reach
 }
 

@@ -6,6 +6,7 @@ import ./arches
 import ./bridges { Bridge, passes_across }
 import ./drawing { Drawing, Place, Spot, Stretch }
 import ./gauges { Gauges, Jet, Run, are_jets_of, are_runs_of }
+import ./grazes { serves }
 import ./joins { Join, are_joins_of, splits_no_join }
 import ./point { Point }
 import ./routes
@@ -33,7 +34,17 @@ pub type Fountain {
   // A stroke ending on a pipe joins it, while one passing across it gets a bridge.
   claim are_joins_of(@drawing, @joins)
   claim every crossing: Bridge {
-    @bridges.has(crossing) == passes_across(@drawing, @joins, crossing)
+    if passes_across(@drawing, @joins, crossing) { @bridges.has(crossing) }
+  }
+  // So does a corner that grazes one. There are no other bridges, and none is added to a crossing.
+  claim every graze in grazes.find(@drawing, @joins) {
+    any bridge in @bridges { serves(bridge, graze) }
+  }
+  claim every bridge in @bridges {
+    passes_across(@drawing, @joins, bridge)
+      or (grazes.find(@drawing, @joins).has(bridge) and every crossing: Bridge {
+        if passes_across(@drawing, @joins, crossing) { not serves(crossing, bridge) }
+      })
   }
   // No jet and no part of a pipe is left out, or shown twice.
   claim are_jets_of(@drawing, @jets) and are_runs_of(@drawing, @runs)
@@ -79,7 +90,7 @@ pub fn Fountain.new(take drawing: Drawing) -> Fountain {
   water = Gauges(drawing)
   made = water.joins()
   proof water.groups_balance(made)
-  hops = bridges.find(drawing, made)
+  hops = grazes.with_bridges(bridges.find(drawing, made), grazes.find(drawing, made))
   (jets, runs) = (water.jets(), water.runs())
   Fountain {
     amounts: amounts.find(made, water.supplied(), runs, jets),

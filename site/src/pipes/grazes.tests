@@ -3,7 +3,6 @@ import ./drawing { Drawing, Spot, Stroke }
 import ./fountain { Fountain }
 import ./lettering
 import ./point { Point }
-import ./polyline { Segment }
 import ./samples { Sample }
 import ./scribbles { scribbled }
 import ./shapes { drawing_of, stroke }
@@ -35,6 +34,7 @@ test "a corner hops another pass of its own stroke, but not the pass that it's i
   letter_k = [(400, 600), (400, 300), (250, 300), (250, 450), (394, 450), (300, 520)]
   expect hops([stroke(letter_k)]) == [(0, 0)] and hops([stroke(letter_k.reversed())]) == [(0, 0)]
   expect hops([stroke([(400, 600), (400, 300), (404, 500)])]).is_empty()
+  expect hops([stroke([(400, 600), (400, 300), (400, 312), (400, 300), (400, 200)])]).is_empty()
 }
 
 test "two corners that touch each other share a bridge" {
@@ -44,7 +44,7 @@ test "two corners that touch each other share a bridge" {
 test "a corner gets no bridge if the two are joined within 22 of it" {
   for (x, count) in [(372, 0), (371, 1)] {
     hooked = stroke([(400, 600), (400, 300), (x, 300), (x, 450)])
-    expect hops([bent_at(394), hooked]).size == count
+    expect hops([stroke([(250, 450), (394, 450), (340, 520)]), hooked]).size == count
   }
 
   // One end that's on both joins them, but not one that's on just one.
@@ -65,10 +65,10 @@ test "no letter has a bridge, and the pictures only have the two of the whale's 
 // A plain model. A part of a corner's own stroke is another pass if the stroke has gone 15 away in
 // between.
 fn is_touched(drawing: Drawing, number: Size, index: Size, other: Size) -> Bool {
-  corners = drawing.strokes[other].line.corners
+  (corners, parts) = (drawing.strokes[other].line.corners, drawing.strokes[other].line.segments())
   point = drawing.strokes[number].line.corners[index]
   List.filled_by(corners.size - 1, at => at).any(at => {
-    Segment { from: corners[at], to: corners[at + 1] }.distance_to(point) < 15.0
+    parts[at].distance_to(point) < 15.0
       and (other != number
         or corners[min(at + 1, index)..max(at + 1, index)].any(
           corner => corner.distance_to(point) >= 15.0
