@@ -1,9 +1,11 @@
 import random
 import ./drawing { Prick, Stroke, Valve }
+import ./edits
 import ./fountain { Fountain }
 import ./point { heading }
 import ./polyline { Polyline }
-import ./shapes { drawing_of, stroke }
+import ./shapes { drawing_of, points, stroke }
+import ./sketch
 import ./wall { outlet }
 
 fn shut_at(take bare: Stroke, along: Int) -> Stroke {
@@ -60,6 +62,32 @@ test "no water gets past a shut valve, however roughly or often its pipe is trac
   }
 
   expect Fountain(drawing_of(others)).supplied > 0
+}
+
+test "nor when any parts of it are gone over by hand, which may slide the valve" (seed: u32) {
+  var dice = random.new(seed)
+  riser = Stroke { ..stroke([(400, 612), (400, 100)]), pricks: [Prick { along: 512, aim: -90 }] }
+  var drawing = drawing_of([stroke([(132, 612), (700, 612)]), shut_at(riser, 200)])
+  for _ in 0..4 {
+    trail = List.filled_by(2 + dice.below(2), _ => (396 + dice.below(9), 320 + dice.below(180)))
+    laid = sketch.straighten(points(trail), Fountain(drawing), 22.0) else continue
+    edits.apply(edit drawing, :lay(laid, :medium))
+    expect Fountain(drawing).supplied == 0
+  }
+}
+
+test "nor by a join between two ends that are on either side of it" {
+  main = shut_at(
+    Stroke { ..stroke([(132, 612), (700, 612)]), pricks: [Prick { along: 500, aim: -90 }] },
+    268,
+  )
+  to_and_fro = [stroke([(406, 612), (350, 612), (394, 612)])]
+  branches = [stroke([(395, 612), (395, 400)]), stroke([(406, 612), (600, 400)])]
+  expect Fountain(drawing_of([main] + to_and_fro)).supplied == 0
+
+  // Each branch is still joined to its own side.
+  split = Fountain(drawing_of([main] + branches))
+  expect split.supplied == 0 and split.run_at(Spot { stroke: 1, along: 100 }).is_wet
 }
 
 type Degrees = Int where 0 <= it <= 90
