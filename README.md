@@ -34,7 +34,7 @@ The first three rules are proved for any drawing, on `Fountain` (pipes/fountain.
 
 **A pipe with no open route to the hydrant delivers exactly nothing.** A route goes along strokes and through joins, and never past a shut valve, in its own pipe or in one that lies along it (pipes/routes.stet).
 - Proved: a jet or a piece of pipe is wet when it has such a route, and otherwise it's dry and delivers nothing. Nothing passes a hydrant that's off, or a shut valve, in its own pipe or in any that's found to lie along it. Every prick, valve and join is counted, and each pricked spot has one jet.
-- Only tested: finding the pipes that lie along a valve's and where it stops them, that a dry jet's spray dies away, and which side of a valve a join is on.
+- Only tested: finding the pipes and joins that lie along a valve's pipe and where it stops them, that a dry jet's spray dies away, and which side of a valve a join is on.
 
 **A stroke ending on a pipe joins it, while one passing across it gets a bridge.**
 - Proved: an end that's found to be on a pipe joins it, even if that's its own stroke, and water has no other way from one stroke to another. A crossing that's found has a bridge, unless the two pipes are joined there, directly or by one end that's on both. A corner that's found to be on a pipe, and not joined to it there, has a bridge with that pipe within 22 units along its own, and gets no extra one if a crossing's is there. There are no other bridges.
@@ -75,6 +75,7 @@ The first three rules are proved for any drawing, on `Fountain` (pipes/fountain.
 - A bridge is one unbroken arch, which bulges upward, or round the outside of a bend. It has no elbow, and the only brass that's painted over it is a tee or a cap on its own pipe. Bridges that overlap share an arch.
 - With every tool, a tap on an arch as it's painted means the top pipe, though jets and valves come first. Where one pipe lies along another, it means the one that shows. On brass, or beside a pipe, it means the nearest.
 - A shut valve stops every pipe that lies along its own, on saved walls too. A straight part of a pipe lies along if it comes within 15 units of the wheel's middle, and runs beside a part of the valve's pipe that's under the wheel, more than twice as far along it as across it. That's within about 27° of parallel. It can be another pass of the valve's own stroke, and it's stopped where it's nearest to the wheel. A pipe that crosses or branches more steeply, or only carries on from an end or an elbow, isn't stopped.
+- A join across a gap is stopped too, if it lies along and reaches past the wheel's middle. A steeper one isn't, so a junction that's right under a wheel can still let water round it.
 - When the Valve tool or a new line brings a valve and a junction within 30 units along one pipe, the valve slides away until it's 30 clear. Any join counts, even to the hydrant or end to end. It keeps to its side of the junction, and stops early at the pipe's end, or midway between two junctions. From exactly on the junction it goes whichever way the pipe leads further left, or else further down. It stays open or shut, and the slide is part of the same Undo step. A saved wall opens with its valves where they were.
 - Valves on one stroke that are under 15 units apart, in a straight line, count as one if there's no junction between them along it, and so does a row of such. That goes for saved walls too. They show one wheel, which is shut if any of them is, and one tap turns or rubs out them all. They're still kept as several, so each counts toward the wall's limit, and a new junction between them parts them. Two that slide to the very same spot become one.
 - Other valves turn by themselves. But an open one doesn't show while a shut one that's under 15 units away stops its pipe, so there a tap opens the shut one. Valves on pipes that only cross, or with a junction between them, can still overlap.

@@ -223,9 +223,10 @@ test "two pricks at one spot make one jet, so that its water isn't counted twice
 }
 
 // A plain model, which knows nothing of runs or networks. Water creeps along a stroke one unit at a
-// time, and both ways through each join.
+// time, and both ways through each join that isn't shut.
 fn soaked(drawing: Drawing, open: Set<Spot>) -> Set<Place> {
-  all_joins = joins.find(drawing)
+  shut_joins = seats.shut_joins(drawing)
+  all_joins = joins.find(drawing).filter(join => not shut_joins.has(join))
   var wet = Set<Place>(), pending = List<Place>()
   if drawing.is_hydrant_on { pending.push(:outlet) }
   while pending.pop() is some(place) {

@@ -3,7 +3,7 @@ import ../water/network { Joint, Link, Network, hydrant }
 import ./drawing { Bore, Drawing, Place, Spot }
 import ./joins { Join, are_joins_of, ends_on }
 import ./routes { is_clear, is_pricked, is_run, is_stop }
-import ./seats { are_shut_in }
+import ./seats { are_shut_in, is_join_shut }
 import ./wall
 
 // The hydrant has some resistance of its own, so even jets on the fattest pipes compete.
@@ -23,11 +23,11 @@ pub fn Piece.ends(self) -> (Place, Place) {
 }
 
 // A shut valve's seat has a stop on each side, so it's a run by itself.
-fn Piece.is_open(self, drawing: Drawing, shut: Set<Spot>) -> Bool {
+fn Piece.is_open(self, drawing: Drawing, shut: Set<Spot>, shut_joins: Set<Join>) -> Bool {
   match self {
     :inlet => drawing.is_hydrant_on
     :run(stroke, from, _) => not shut.has(Spot { stroke, along: from })
-    :coupling(_) => true
+    :coupling(join) => not shut_joins.has(join)
   }
 }
 
@@ -48,7 +48,7 @@ pub spec fn lets_water_by(drawing: Drawing, piece: Piece) -> Bool {
   match piece {
     :inlet => drawing.is_hydrant_on
     :run(stroke, from, to) => is_clear(drawing, stroke, from, to)
-    :coupling(_) => true
+    :coupling(join) => not is_join_shut(drawing, join)
   }
 }
 
@@ -95,7 +95,7 @@ pub spec fn is_plumbed(drawing: Drawing, plumbing: Plumbing) -> Bool {
 pub fn plumb(drawing: Drawing) -> Plumbing {
   claim is_plumbed(drawing, result)
 
-  shut = seats.all_shut(drawing)
+  (shut, shut_joins) = (seats.all_shut(drawing), seats.shut_joins(drawing))
   pieces = pieces_of(drawing, shut)
   var places: List<Place> = [:main], numbers = Map<Place, Size>(), links = List<Link>()
   numbers[:main] = hydrant
@@ -109,14 +109,14 @@ pub fn plumb(drawing: Drawing) -> Plumbing {
     invariant every number, link in links { stands_for(link, pieces[number], places, drawing) }
 
     prove pieces.has(piece) and belongs(drawing, piece)
-    prove piece.is_open(drawing, shut) == lets_water_by(drawing, piece)
+    prove piece.is_open(drawing, shut, shut_joins) == lets_water_by(drawing, piece)
     from = number_of(edit places, edit numbers, piece.ends().0)
     to = number_of(edit places, edit numbers, piece.ends().1)
     links.push(Link {
       from,
       to,
       resistance: resistance(drawing, piece),
-      is_open: piece.is_open(drawing, shut),
+      is_open: piece.is_open(drawing, shut, shut_joins),
     })
   }
 

@@ -1,8 +1,8 @@
 // What the rules mean, in terms of the drawing alone. None of this is ever run. It's kept apart
 // from plumbing.stet, which is proved to agree with it, so that one slip can't change both.
 import ./drawing { Drawing, Place, Spot }
-import ./joins { ends_on }
-import ./seats { is_shut }
+import ./joins { Join, ends_on }
+import ./seats { is_join_shut, is_shut }
 
 pub spec fn is_pricked(drawing: Drawing, place: Place) -> Bool {
   :pipe(spot) = place else return false
@@ -45,8 +45,12 @@ pub spec fn is_clear(drawing: Drawing, number: Size, one: Int, other: Int) -> Bo
 pub spec fn is_open_way(drawing: Drawing, from: Place, to: Place) -> Bool {
   (from == :main and to == :outlet and drawing.is_hydrant_on)
     or is_along_pipe(drawing, from, to)
-    or (to is :pipe(onto) and ends_on(drawing, from, onto))
-    or (from is :pipe(onto) and ends_on(drawing, to, onto))
+    or (to is :pipe(onto) and is_open_join(drawing, from, onto))
+    or (from is :pipe(onto) and is_open_join(drawing, to, onto))
+}
+
+pub spec fn is_open_join(drawing: Drawing, end: Place, onto: Spot) -> Bool {
+  ends_on(drawing, end, onto) and not is_join_shut(drawing, Join { end, onto })
 }
 
 pub spec fn is_along_pipe(drawing: Drawing, from: Place, to: Place) -> Bool {

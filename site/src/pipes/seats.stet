@@ -1,7 +1,8 @@
 // Where a valve stops the water. Pipes that lie along each other look like one, so it has a seat in
 // each of them, as well as in its own. A seat is the unit of pipe that follows its spot.
 import ./drawing { Drawing, Spot, Valve }
-import ./joins { touch }
+import ./joins { Join, touch }
+import ./point { Point }
 import ./polyline { Segment }
 
 pub spec fn is_shut(drawing: Drawing, seat: Spot) -> Bool {
@@ -66,10 +67,7 @@ pub fn find(drawing: Drawing, valve: Spot) -> List<Spot> {
   claim result.has(valve)
   claim every seat in result { seat == valve or is_on_pipe(drawing, seat) }
 
-  line = drawing.strokes[valve.stroke].line
-  middle = F64(valve.along) + 0.5
-  wheel = line.segment_at(valve.along).point_at(middle)
-  own = line.segments().filter(part => part.start < middle + touch and part.end() > middle - touch)
+  (wheel, own) = under_wheel(drawing, valve)
   var found: List<Spot> = [valve]
   for number, stroke in drawing.strokes {
     last = stroke.line.length() - 1
@@ -85,10 +83,47 @@ pub fn find(drawing: Drawing, valve: Spot) -> List<Spot> {
   found
 }
 
-// It goes more than twice as far along the other as across it, and doesn't just carry on from the
-// other's end.
+pub spec fn is_join_shut(drawing: Drawing, join: Join) -> Bool {
+  opaque
+
+  shut_joins(drawing).has(join)
+}
+
+// A join can span a gap, so one may lie along a shut valve's pipe and reach right past its wheel.
+pub fn shut_joins(drawing: Drawing) -> Set<Join> {
+  var wheels = List<(Point, List<Segment>)>()
+  for number, stroke in drawing.strokes {
+    for valve in stroke.valves.filter(valve => not valve.is_open) {
+      wheels.push(under_wheel(drawing, Spot { stroke: number, along: valve.along }))
+    }
+  }
+
+  if wheels.is_empty() { return Set<Join>() }
+  Set.of(joins.find(drawing).filter(join => {
+    span = Segment { from: drawing.point_of(join.end), to: drawing.point_of(:pipe(join.onto)) }
+    wheels.any(((wheel, own)) => {
+      0.0 < span.project(wheel) < span.length()
+        and span.distance_to(wheel) < touch
+        and own.any(mine => is_parallel(span, mine))
+    })
+  }))
+}
+
+// The middle of a valve's wheel, and the parts of its own pipe that are under it.
+fn under_wheel(drawing: Drawing, valve: Spot) -> (Point, List<Segment>) {
+  line = drawing.strokes[valve.stroke].line
+  middle = F64(valve.along) + 0.5
+  own = line.segments().filter(part => part.start < middle + touch and part.end() > middle - touch)
+  (line.segment_at(valve.along).point_at(middle), own)
+}
+
+// A part that only carries on from the other's end isn't beside it.
 fn lies_along(part: Segment, other: Segment) -> Bool {
+  is_parallel(part, other) and (other.project(part.from) - other.project(part.to)).abs() >= 1.0
+}
+
+// It's near enough if it goes more than twice as far along the other as across it.
+fn is_parallel(part: Segment, other: Segment) -> Bool {
   (way, other_way) = (part.to - part.from, other.to - other.from)
   way.dot(other_way).abs() > 2.0 * way.cross(other_way).abs()
-    and (other.project(part.from) - other.project(part.to)).abs() >= 1.0
 }

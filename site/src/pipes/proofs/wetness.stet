@@ -143,9 +143,9 @@ proof fn water_takes_open_ways(gauges: Gauges, from: Place, to: Place) {
     return
   }
 
-  if to is :pipe(onto) and ends_on(gauges.drawing, from, onto) {
+  if to is :pipe(onto) and is_open_join(gauges.drawing, from, onto) {
     water_takes_open_pieces(gauges, :coupling(Join { end: from, onto }))
-  } else if from is :pipe(onto) and ends_on(gauges.drawing, to, onto) {
+  } else if from is :pipe(onto) and is_open_join(gauges.drawing, to, onto) {
     water_takes_open_pieces(gauges, :coupling(Join { end: to, onto }))
   } else {
     // The only other open way is through the hydrant.
