@@ -108,8 +108,6 @@ fn number_junctions(all_joins: [Join], places: [Place]) -> Map<Place, Size> {
 
     if joints.has(place) { continue }
     for tied in if joined.has(place) { coupled_to(all_joins, place) } else { Set.of([place]) } {
-      invariant are_joints_of(all_joins, places, joints)
-
       joints[tied] = at + 1
     }
   }
@@ -137,10 +135,14 @@ fn links_between(joints: Map<Place, Size>, runs: [Run], jets: [Jet]) -> List<Lin
   claim are_links_of(joints, runs, jets, result)
 
   var links: List<Link> = [link(hydrant, joints[:outlet])]
-  links.append(runs.map(run => link(
-    joints[:pipe(Spot { stroke: run.stroke, along: run.from })],
-    joints[:pipe(Spot { stroke: run.stroke, along: run.to })],
-  )))
+  links.append(
+    runs.map(
+      run => link(
+        joints[:pipe(Spot { stroke: run.stroke, along: run.from })],
+        joints[:pipe(Spot { stroke: run.stroke, along: run.to })],
+      )
+    )
+  )
   links.append(jets.map(jet => link(joints[:pipe(jet.spot)], hydrant)))
   links
 }

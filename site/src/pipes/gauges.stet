@@ -5,7 +5,8 @@ import ./drawing { Drawing, Place, Prick, Spot }
 import ./joins { Join, are_joins_of, splits_no_join }
 import ./plumbing { Piece, Plumbing, belongs, is_plumbed, lets_water_by, stands_for }
 import ./routes {
-  Steps, has_route, is_along_pipe, is_clear, is_open_join, is_open_way, is_pricked, is_run, is_stop, is_within,
+  Steps, has_route, is_along_pipe, is_clear, is_open_join, is_open_way, is_pricked, is_run, is_stop,
+  is_within,
 }
 
 part proofs/balance

@@ -84,11 +84,6 @@ fn joins_of(drawing: Drawing, end: Place) -> List<Join> {
 
   var joins = List<Join>()
   for stroke in 0..drawing.strokes.size {
-    invariant every join: Join {
-      joins.has(join)
-        == (join.end == end and join.onto.stroke < stroke and ends_on(drawing, end, join.onto))
-    }
-
     joins.append(landings(drawing, end, stroke)
       .map(along => Join { end, onto: Spot { stroke, along } }))
   }

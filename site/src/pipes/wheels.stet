@@ -45,6 +45,7 @@ fn wheel_of(crowd: [Placed], stroke: Size) -> Wheel {
   lead = crowd.min_by(one => {
     (one.valve.is_open, crowd.sum(other => (other.valve.along - one.valve.along).abs()))
   }) else panic("a crowd has a valve")
+
   Wheel {
     spot: Spot { stroke, along: lead.valve.along },
     is_open: crowd.all(member => member.valve.is_open),
@@ -64,7 +65,9 @@ pub fn find(drawing: Drawing, all_joins: [Join]) -> List<Wheel> {
       Spot { stroke, along } = wheel.spot
       is_covered = wheel.is_open
         and point.distance_to(middle) < crowding
-        and stops.any(seat => seat.stroke == stroke and not is_parted(junctions[stroke], seat.along, along))
+        and stops.any(
+          seat => seat.stroke == stroke and not is_parted(junctions[stroke], seat.along, along)
+        )
       not is_covered
     })
   }

@@ -62,12 +62,18 @@ proof fn links_are_amounts(
   require are_links_of(joints, runs, jets, links) and has_cups(found, runs, jets, cups)
   require region.size > 0 and every place, joint in joints { region.get(joint) == group.has(place) }
   require 1 <= count <= links.size
+
   spec jet_count = max(count - 1 - runs.size, 0)
   claim range_list(0, count).sum(number => brought_into(region, links, cups, number))
     == (if group.has(:outlet) { cups[0] } else { 0 })
       + found.piped(runs, group, count - 1 - jet_count)
       - found.spouted(jets, group, jet_count)
-      + if region[hydrant] { found.jets[..jet_count].sum(amount => amount.cups) - cups[0] } else { 0 }
+      + if region[hydrant] {
+        found.jets[..jet_count].sum(amount => amount.cups) - cups[0]
+      } else {
+        0
+      }
+
   decreases count
 
   if count > 1 {

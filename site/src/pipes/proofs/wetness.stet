@@ -71,7 +71,6 @@ proof fn wet_joints_have_routes(gauges: Gauges) {
 
   (drawing, plumbed) = (gauges.drawing, gauges.plumbed)
   region = plumbed.places.map(place => has_route(drawing, place))
-  prove is_within(drawing, :main, Steps { count: 0 }.count)
   prove every number, link in plumbed.network.links {
     if link.is_open { region[link.from] == region[link.to] }
   } by {
@@ -117,9 +116,7 @@ proof fn routes_lead_to_water(gauges: Gauges, place: Place, steps: Int) {
   claim is_by_water(gauges, place)
   decreases steps
 
-  if place == :main {
-    prove gauges.flow.is_wet[hydrant]
-  } else {
+  if place != :main {
     prove every from: Place {
       if is_open_way(gauges.drawing, from, place) and is_within(gauges.drawing, from, steps - 1) {
         is_by_water(gauges, place)
@@ -135,13 +132,7 @@ proof fn water_takes_open_ways(gauges: Gauges, from: Place, to: Place) {
   require is_open_way(gauges.drawing, from, to) and is_by_water(gauges, from)
   claim is_by_water(gauges, to)
 
-  if is_along_pipe(gauges.drawing, from, to) {
-    prove every other: Place {
-      if is_along_pipe(gauges.drawing, other, from) { is_along_pipe(gauges.drawing, other, to) }
-    }
-
-    return
-  }
+  if is_along_pipe(gauges.drawing, from, to) { return }
 
   if to is :pipe(onto) and is_open_join(gauges.drawing, from, onto) {
     water_takes_open_pieces(gauges, :coupling(Join { end: from, onto }))
@@ -159,11 +150,6 @@ proof fn water_takes_open_pieces(gauges: Gauges, piece: Piece) {
   require belongs(gauges.drawing, piece) and lets_water_by(gauges.drawing, piece)
   claim gauges.plumbed.places.has(piece.ends().0) and gauges.plumbed.places.has(piece.ends().1)
   claim is_wet_place(gauges, piece.ends().0) == is_wet_place(gauges, piece.ends().1)
-
-  if gauges.plumbed.pieces.find(piece) is some(number) {
-    link = gauges.plumbed.network.links[number]
-    prove stands_for(link, piece, gauges.plumbed.places, gauges.drawing)
-  }
 }
 
 proof fn water_reaches_its_joint(gauges: Gauges, place: Place) {
