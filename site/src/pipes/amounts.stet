@@ -44,6 +44,7 @@ pub spec fn Amounts.balance_at(self, runs: [Run], jets: [Jet], group: Set<Place>
     == @spouted(jets, group, jets.size)
 }
 
+// The wall is taken as a network, whose rates are each rounded up or down, but for the meter's.
 pub fn find(all_joins: [Join], supplied: Int, runs: [Run], jets: [Jet]) -> Amounts {
   claim result.are_of(supplied, runs, jets)
   claim every group: Set<Place> {

@@ -1,5 +1,6 @@
 // Where one pipe passes across another, the later one hops over it. A bridge is only something to
-// see, since the water already has no way from one to the other (plumbing.stet).
+// see, since the water already has no way from one to the other (plumbing.stet). Corners have
+// bridges of their own (grazes.stet).
 import ./drawing { Drawing, Spot, Stretch }
 import ./joins { Join }
 import ./point { Point }

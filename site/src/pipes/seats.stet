@@ -5,6 +5,7 @@ import ./joins { Join, touch }
 import ./point { Point }
 import ./polyline { Segment }
 
+// Some shut valve has a seat here.
 pub spec fn is_shut(drawing: Drawing, seat: Spot) -> Bool {
   opaque
 
@@ -63,6 +64,7 @@ pub fn all_shut(drawing: Drawing) -> Set<Spot> {
   Set.of(shut)
 }
 
+// A valve's own seat, and the nearest unit of each straight part that lies along under its wheel.
 pub fn find(drawing: Drawing, valve: Spot) -> List<Spot> {
   claim result.has(valve)
   claim every seat in result { seat == valve or is_on_pipe(drawing, seat) }
