@@ -35,8 +35,7 @@ pub fn fittings(fountain: Fountain) -> List<Fitting> {
   for number, stroke in fountain.drawing.strokes {
     segments = stroke.line.segments()
     for index in 1..segments.size {
-      bend = elbow(fountain, number, segments[index - 1], segments[index])
-      if not fountain.arches.any(arch => arch.has(bend.spot)) { found.push(bend) }
+      found.push(elbow(fountain, number, segments[index - 1], segments[index]))
     }
 
     for along in [0, stroke.line.length()] {
@@ -50,7 +49,12 @@ pub fn fittings(fountain: Fountain) -> List<Fitting> {
   }
 
   found.extend(fountain.joins.filter_map(join => spacer(fountain, join)))
+
+  // An arch hides as much of a ring as the elbows that it replaces, so they're counted first.
   crowded = on_small_rings(found, fountain.joins)
+  found.retain(
+    fitting => fitting.kind != :elbow or not fountain.arches.any(arch => arch.has(fitting.spot))
+  )
   found.filter_map(fitting => if crowded.has(fitting.spot) {
     slimmed(fitting)
   } else {

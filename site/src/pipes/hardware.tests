@@ -162,3 +162,9 @@ test "so does an eye with one side that's longer than the rest" {
   lead = round[0] - heading(angle + 2.0) * 60.0
   expect bare_length([lead] + round + round[..12], 18.0, (:thin, :thin), none) >= 10
 }
+
+test "so does an eye with a corner that hops its own tail" {
+  round = circle(ring_middle, 18.0)
+  lead = round[0] - heading(2.0) * 48.0
+  expect bare_length([lead] + round + round[..9], 18.0, (:fat, :thin), none) >= 10
+}
