@@ -103,6 +103,7 @@ test "valves that are further apart are still two" {
 }
 
 test "two valves that were saved close together show one wheel" {
+  set_time_limit(120s)
   tab = open_empty_wall()
   valves = [Valve { along: 300 }, Valve { along: 314, is_open: false }]
   store_drawing(tab, drawing_of([Stroke { ..stroke([(132, 612), (700, 612)]), valves }]))

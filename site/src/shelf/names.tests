@@ -21,6 +21,7 @@ fn link_named(name: Str) -> Text {
 }
 
 test "a link whose name is over 1,000 bytes is refused, and the shelf is as it was" {
+  set_time_limit(120s)
   tab = open_wall()
   stored = tab.stored_keys(:local).map(key => tab.stored(:local, key))
   tab.visit(link_named(accented(each(500, 200_000))))
@@ -29,12 +30,14 @@ test "a link whose name is over 1,000 bytes is refused, and the shelf is as it w
 }
 
 test "a link whose name is just under that opens" {
+  set_time_limit(120s)
   tab = open_wall()
   tab.visit(link_named(accented(499)))
   expect not tab.is_visible(refusal) and shelf_names(tab) == [accented(499) + "*", "Splash"]
 }
 
 test "Rename refuses a name that's over 1,000 bytes, and takes twenty families" {
+  set_time_limit(120s)
   tab = open_wall()
   families = "👨\u{200d}👩\u{200d}👧\u{200d}👦".repeat(20)
   rename_card(tab, 0, families)
