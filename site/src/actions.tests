@@ -1,5 +1,5 @@
 import test_tabs { becomes_true, role, wait }
-import ./hands { open_wall, saved_wall }
+import ./hands { choose_picture, open_wall, saved_wall, write_name }
 
 with test_tabs
 
@@ -7,9 +7,7 @@ const field = "What shall we write in pipe?"
 
 test "a name is plumbed with a jet for each letter, on a wall of its own" {
   tab = open_wall()
-  tab.click("Write a name")
-  tab.type(field, "Zoë")
-  tab.press("enter")
+  write_name(tab, "Zoë")
   expect tab.count(role(:dialog)) == 0 and tab.is_visible("3 of 3")
   expect saved_wall(tab).name == "Zoë" and tab.is_disabled("Undo")
 }
@@ -40,8 +38,7 @@ test "a name that only its spaces make too long is told that they count" {
 
 test "a picture can be chosen" {
   tab = open_wall()
-  tab.click("Pictures")
-  tab.click("Whale")
+  choose_picture(tab, "Whale")
   expect tab.is_visible("7 of 7") and saved_wall(tab).name == "Whale"
 }
 

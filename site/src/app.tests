@@ -1,7 +1,7 @@
 import test_tabs { css, wait }
 import ./hands {
-  begin_drag, color, drag, is_arch, is_water, open_empty_wall, open_old_save, open_wall, saved,
-  store_drawing, tap,
+  begin_drag, drag, is_arch, is_water, open_empty_wall, open_old_save, open_wall, saved,
+  store_drawing, tap, turn_hydrant,
 }
 import ./pipes/drawing { Drawing }
 import ./pipes/fountain { Fountain }
@@ -29,19 +29,14 @@ test "a stroke that passes across a pipe hops over it, and gets no water" {
   drag(tab, [(70, 600), (500, 612), (500, 200)])
   drag(tab, [(300, 400), (800, 400)])
   expect is_water(tab, 500, 300) and not is_water(tab, 700, 400)
-  hop = color(tab, 500, 384)
-  expect hop.g > hop.r + 80 and hop.g > hop.b
+  expect is_arch(tab, 500, 384, margin: 80)
 }
 
 test "a stroke that crosses a pipe twice hops over it both times" {
   tab = open_empty_wall()
   drag(tab, [(70, 600), (400, 612), (400, 200), (700, 200), (700, 550)])
   drag(tab, [(250, 400), (900, 400)])
-  for x in [400, 700] {
-    hop = color(tab, x, 384)
-    expect hop.g > hop.r + 80 and hop.g > hop.b
-  }
-
+  for x in [400, 700] { expect is_arch(tab, x, 384, margin: 80) }
   expect is_water(tab, 700, 500) and not is_water(tab, 550, 400)
 }
 
@@ -205,7 +200,7 @@ test "drawing still works when nothing can be saved" {
 
 test "a change from another tab ends this one's gesture and its history" {
   tab = open_wall()
-  tap(tab, 66, 560)
+  turn_hydrant(tab)
   begin_drag(tab, [(300, 150), (900, 150)])
   store_drawing(tab, Drawing {})
   wait(100ms)

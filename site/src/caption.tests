@@ -1,5 +1,5 @@
 import test_tabs { BrowserTab, css }
-import ./hands { drag, open_empty_wall, reading_at, tap }
+import ./hands { drag, open_empty_wall, reading_at, tap, turn_hydrant }
 
 with test_tabs
 
@@ -16,7 +16,7 @@ test "the advice leads from an empty wall to a first jet" {
   expect advice_in(tab).starts_with("Drag to draw a pipe.")
   drag(tab, [(700, 100), (900, 100)])
   expect advice_in(tab).starts_with("Gray pipes are dry.")
-  tap(tab, 66, 560)
+  turn_hydrant(tab)
   expect advice_in(tab).starts_with("The hydrant is off.")
 }
 

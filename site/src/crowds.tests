@@ -1,19 +1,11 @@
 // Valves that crowd each other, as they're read and tapped.
 import random { Rng }
-import ./gesture { Gesture, Tool }
 import ./pipes/drawing { Drawing, Prick, Stroke, Valve }
-import ./pipes/edits
 import ./pipes/fountain { Fountain }
 import ./pipes/point { Point }
 import ./pipes/shapes { drawing_of, stroke }
 import ./readings
-
-fn tapped(take drawing: Drawing, tool: Tool, point: Point) -> Drawing {
-  fountain = Fountain(drawing)
-  change = Gesture(fountain, point, 22.0).outcome(fountain, tool, :fat) else panic("it's in reach")
-  edits.apply(edit drawing, change)
-  drawing
-}
+import ./taps { after_tap }
 
 fn reads_shut(drawing: Drawing, point: Point) -> Bool {
   reading = readings.at(Fountain(drawing), point, 22.0, :ml) else panic("it's in reach")
@@ -62,9 +54,9 @@ test "valves under 15 apart with no junction between read, turn and go as one, a
       if first <= other.along <= last { other.is_open = is_shut }
     }
 
-    expect tapped(drawing, :draw, point) == expected
+    expect after_tap(drawing, :draw, point) == expected
     expected.strokes[0].valves.retain(other => not first <= other.along <= last)
-    expect tapped(drawing, :erase, point) == expected
+    expect after_tap(drawing, :erase, point) == expected
   }
 }
 
@@ -88,11 +80,11 @@ test "where pipes lie along each other, what stops the water reads as shut, and 
   for _ in 0..3 {
     if Fountain(drawing).supplied > 0 { break }
     expect reads_shut(drawing, point)
-    drawing = tapped(drawing, :draw, point)
+    drawing = after_tap(drawing, :draw, point)
   }
 
   expect Fountain(drawing).supplied > 0 and not reads_shut(drawing, point)
-  expect Fountain(tapped(drawing, :draw, point)).supplied == 0
+  expect Fountain(after_tap(drawing, :draw, point)).supplied == 0
 }
 
 test "round a sharp corner, it's the way across that counts" {
@@ -111,5 +103,5 @@ test "valves on two pipes that cross are their own" {
   drawing = drawing_of([level, upright])
   top = Point { x: 517.0, y: 300.0 }
   expect not reads_shut(drawing, top)
-  expect tapped(drawing, :erase, top) == drawing_of([level, Stroke { ..upright, valves: [] }])
+  expect after_tap(drawing, :erase, top) == drawing_of([level, Stroke { ..upright, valves: [] }])
 }

@@ -1,8 +1,9 @@
 // Counting the water in cups, from the switch to the meter and the caption.
 import test_tabs { BrowserTab, css, role }
 import ./hands {
-  blank_tab, choose_picture, color, drag, draw_tee, open_empty_wall, open_wall, press_offer,
-  reading_at, saved, shut_arm, store_drawing, tap, turn_hydrant, whole,
+  blank_tab, choose_picture, color, drag, dry_jet_words, figure_in, meter, open_empty_wall,
+  open_tee, open_wall, press_offer, reading_at, saved, shut_arm, store_drawing, tallies, tap,
+  turn_hydrant, whole,
 }
 import ./pipes/drawing { Prick, Stroke }
 import ./pipes/fountain { Fountain }
@@ -10,20 +11,11 @@ import ./pipes/shapes { drawing_of, stroke }
 
 with test_tabs
 
-fn meter(tab: BrowserTab) -> Text { tab.texts(css(".total")).join("") }
-fn jets_running(tab: BrowserTab) -> Text { tab.texts(css(".meters dd"))[0] }
-
-fn open_tee_in_cups() -> BrowserTab {
-  tab = open_empty_wall()
-  draw_tee(tab)
-  expect meter(tab) == "75 mL a second" and tab.is_checked("mL")
-  tab.click("Cups")
-  tab
-}
-
 test "the meter and the readings turn to cups, and a junction turns back" {
   set_time_limit(120s)
-  tab = open_tee_in_cups()
+  tab = open_tee()
+  expect meter(tab) == "75 mL a second" and tab.is_checked("mL")
+  tab.click("Cups")
   expect meter(tab) == "18 cups a minute"
   expect reading_at(tab, 66, 560) == "Hydrant: 18 cups a minute, at 96% pressure."
   expect reading_at(tab, 178, 612) == "Open valve: 18 cups a minute. Tap it to shut it."
@@ -38,24 +30,22 @@ test "the meter and the readings turn to cups, and a junction turns back" {
   expect reading_at(tab, 400, 612) == "Junction: 364 in, and 333 + 31 out."
 }
 
-// The number that follows a reading's colon.
-fn figure_at(tab: BrowserTab, x: Int, y: Int) -> Int {
-  (_, some(rest)) = reading_at(tab, x, y).cut(':') else panic("a reading has a colon")
-  rest.words().list()[0].to_int() else panic("it gives a figure")
+fn figures_at(tab: BrowserTab, places: [(Int, Int)]) -> List<Int> {
+  places.map(((x, y)) => figure_in(reading_at(tab, x, y)) else panic("it gives a figure"))
 }
 
 test "a junction's sum has the figures of its pipes, their valves and their jets" {
   set_time_limit(120s)
-  tab = open_tee_in_cups()
-  expect figure_at(tab, 400, 400) == 9 and figure_at(tab, 600, 612) == 9
+  tab = open_tee()
+  tab.click("Cups")
+  expect figures_at(tab, [(400, 400), (600, 612)]) == [9, 9]
   expect reading_at(tab, 400, 612) == "Junction: 18 in, and 9 + 9 out."
   tap(tab, 600, 612)
-  expect meter(tab) == "34 cups a minute" and figure_at(tab, 300, 612) == 34
-  (arm, upright) = (figure_at(tab, 500, 612), figure_at(tab, 400, 500))
+  expect meter(tab) == "34 cups a minute" and figures_at(tab, [(300, 612)]) == [34]
+  [arm, upright] = figures_at(tab, [(500, 612), (400, 500)]) else panic("two were read")
   expect (arm, upright) is (25, 9) | (26, 8)
   expect reading_at(tab, 400, 612) == "Junction: 34 in, and {arm} + {upright} out."
-  expect figure_at(tab, 600, 612) == arm and figure_at(tab, 400, 400) == upright
-  expect figure_at(tab, 400, 566) == upright
+  expect figures_at(tab, [(600, 612), (400, 400), (400, 566)]) == [arm, upright, upright]
   tab.click("mL")
   expect reading_at(tab, 400, 612) == "Junction: 140 in, and 105 + 35 out."
 }
@@ -70,19 +60,20 @@ test "Splash's jets add up to the meter, as their thin pipes do, and a reload ch
     .filter(pipe => pipe.bore == :thin)
     .map(pipe => whole(pipe.line.point_at(68)))
   tab.click("Cups")
-  jets = nozzles.map(((x, y)) => figure_at(tab, x, y))
+  jets = figures_at(tab, nozzles)
   expect meter(tab) == "47 cups a minute" and jets.sorted() == [7, 8, 8, 8, 8, 8]
-  expect risers.map(((x, y)) => figure_at(tab, x, y)) == jets
+  expect figures_at(tab, risers) == jets
   tab.reload()
-  expect nozzles.map(((x, y)) => figure_at(tab, x, y)) == jets
+  expect figures_at(tab, nozzles) == jets
 }
 
 test "a shut arm and a hydrant that's off keep their words" {
   set_time_limit(120s)
-  tab = open_tee_in_cups()
+  tab = open_tee()
+  tab.click("Cups")
   shut_arm(tab)
-  expect meter(tab) == "9 cups a minute" and jets_running(tab) == "1 of 2"
-  expect reading_at(tab, 600, 612) == "Pinprick: nothing, as it has no open route to the hydrant."
+  expect meter(tab) == "9 cups a minute" and tallies(tab)[0] == "1 of 2"
+  expect reading_at(tab, 600, 612) == dry_jet_words
   turn_hydrant(tab)
   expect meter(tab) == "0 cups a minute"
   expect reading_at(tab, 66, 560) == "The hydrant is off. Tap it to turn it on."
@@ -96,7 +87,7 @@ test "a jet that gives less than a cup is still running" {
   drag(tab, [(132, 612), (1000, 612), (1000, 100)])
   for _ in 0..3 { tap(tab, 900, 612) }
   tap(tab, 1000, 430)
-  expect meter(tab) == "33 cups a minute" and jets_running(tab) == "2 of 2"
+  expect meter(tab) == "33 cups a minute" and tallies(tab)[0] == "2 of 2"
   expect reading_at(tab, 900, 612) == "Gusher: 33 cups a minute, at 12% pressure."
   expect reading_at(tab, 1000, 430) == "Pinprick: less than a cup a minute, at 0% pressure."
 }
@@ -119,9 +110,10 @@ test "the meter says 1 cup, at the end of a very long thin pipe" {
 
 test "the choice outlasts Undo and a reload, and is the same on every wall and tab" {
   set_time_limit(120s)
-  tab = open_tee_in_cups()
+  tab = open_tee()
+  tab.click("Cups")
   tab.click("Undo")
-  expect jets_running(tab) == "1 of 1" and reading_at(tab, 600, 612).starts_with("Medium pipe")
+  expect tallies(tab)[0] == "1 of 1" and reading_at(tab, 600, 612).starts_with("Medium pipe")
   expect tab.is_checked("Cups")
   tab.click("Redo")
   tab.reload()
@@ -142,7 +134,8 @@ test "the choice outlasts Undo and a reload, and is the same on every wall and t
 
 test "the choice doesn't travel in a link" {
   set_time_limit(120s)
-  tab = open_tee_in_cups()
+  tab = open_tee()
+  tab.click("Cups")
   press_offer(tab, 0, "Share")
   (_, some(fragment)) = tab.value(role(:field)).cut('#') else panic("a link has a fragment")
   friend = blank_tab(browser: "friend")
@@ -155,8 +148,7 @@ test "the choice doesn't travel in a link" {
 
 test "switching in any tab leaves the wall, its Undo and Redo, and the things to try" {
   set_time_limit(120s)
-  tab = open_empty_wall()
-  draw_tee(tab)
+  tab = open_tee()
   turn_hydrant(tab)
   tab.click("Undo")
   switcher = if each(true, false) { tab } else { open_wall() }

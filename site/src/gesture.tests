@@ -3,6 +3,7 @@ import ./pipes/drawing { Prick, Stroke, Valve }
 import ./pipes/point { at, heading }
 import ./pipes/polyline { Polyline }
 import ./pipes/shapes { drawing_of, line, points, stroke }
+import ./taps { after_tap, tap_on }
 
 const jet = Spot { stroke: 0, along: 100 }
 const valve = Spot { stroke: 0, along: 200 }
@@ -36,31 +37,27 @@ test "a tap near a jet or a valve goes to that, and not to its pipe" {
   expect outcome(:erase, [(490, 200)]) == :remove_valve(valve)
 }
 
-fn tap_on(strokes: [Stroke], tool: Tool, x: Int, y: Int) -> Edit? {
-  fountain = Fountain(drawing_of(strokes))
-  Gesture(fountain, points([(x, y)])[0], 22.0).outcome(fountain, tool, :fat)
-}
-
 const level = stroke([(300, 300), (700, 300)])
 const upright = stroke([(500, 150), (500, 450)])
+const crossed = drawing_of([level, upright])
 
 test "with every tool, a tap on an arch means the top pipe" {
   top = Spot { stroke: 1, along: 150 }
-  expect tap_on([level, upright], :draw, 514, 300) is some(:prick(spot, _)) and spot == top
-  expect tap_on([level, upright], :valve, 514, 300) == :fit_valve(top)
-  expect tap_on([level, upright], :resize, 514, 300) == :resize(1)
-  expect tap_on([level, upright], :erase, 514, 300) == :remove([1])
+  expect tap_on(crossed, :draw, at(514.0, 300.0)) is some(:prick(spot, _)) and spot == top
+  expect tap_on(crossed, :valve, at(514.0, 300.0)) == :fit_valve(top)
+  expect tap_on(crossed, :resize, at(514.0, 300.0)) == :resize(1)
+  expect tap_on(crossed, :erase, at(514.0, 300.0)) == :remove([1])
 }
 
 test "a jet or a valve comes before an arch, and an arch before the hydrant" {
   below = Spot { stroke: 0, along: 230 }
   pricked = Stroke { ..level, pricks: [Prick { along: 230, aim: -90 }] }
   valved = Stroke { ..level, valves: [Valve { along: 230 }] }
-  expect tap_on([pricked, upright], :erase, 514, 300) == :plug(below)
-  expect tap_on([valved, upright], :erase, 514, 300) == :remove_valve(below)
+  expect tap_on(drawing_of([pricked, upright]), :erase, at(514.0, 300.0)) == :plug(below)
+  expect tap_on(drawing_of([valved, upright]), :erase, at(514.0, 300.0)) == :remove_valve(below)
 
   on_hydrant = [stroke([(14, 540), (200, 540)]), stroke([(60, 400), (60, 650)])]
-  expect tap_on(on_hydrant, :erase, 77, 540) == :remove([1])
+  expect tap_on(drawing_of(on_hydrant), :erase, at(77.0, 540.0)) == :remove([1])
 }
 
 test "a valve that has slid under a jet can still be tapped, by its rim" {
@@ -68,19 +65,24 @@ test "a valve that has slid under a jet can still be tapped, by its rim" {
   edits.apply(edit drawing, :fit_valve(Spot { stroke: 0, along: 205 }))
   edits.apply(edit drawing, :lay(line([(500, 300), (500, 400)]), :thin))
   shared = Spot { stroke: 0, along: 230 }
-  expect tap_on(drawing.strokes, :draw, 533, 300) == :widen(shared)
-  expect tap_on(drawing.strokes, :draw, 540, 300) == :turn_valve(shared)
+  expect tap_on(drawing, :draw, at(533.0, 300.0)) == :widen(shared)
+  expect tap_on(drawing, :draw, at(540.0, 300.0)) == :turn_valve(shared)
 }
 
 test "where a stroke crosses itself, a tap on the arch means the upper pass" {
   looped = stroke([(300, 300), (700, 300), (700, 150), (500, 150), (500, 450)])
-  expect tap_on([looped], :valve, 514, 300) == :fit_valve(Spot { stroke: 0, along: 900 })
-  expect tap_on([looped], :valve, 486, 300) == :fit_valve(Spot { stroke: 0, along: 186 })
+  expect tap_on(drawing_of([looped]), :valve, at(514.0, 300.0))
+    == :fit_valve(Spot { stroke: 0, along: 900 })
+  expect tap_on(drawing_of([looped]), :valve, at(486.0, 300.0))
+    == :fit_valve(Spot { stroke: 0, along: 186 })
 }
 
 test "of two arches that overlap, a tap means the one on top" {
-  expect tap_on([level, upright, stroke([(400, 200), (600, 400)])], :erase, 514, 290)
-    == :remove([2])
+  expect tap_on(
+    drawing_of([level, upright, stroke([(400, 200), (600, 400)])]),
+    :erase,
+    at(514.0, 290.0),
+  ) == :remove([2])
 }
 
 // A plain model, which is how far a point is outside the paint on a stroke.
@@ -170,7 +172,7 @@ test "an end on a shared arch goes to the nearest of its crossings" {
 
 test "no end is left under an arch, wherever it's drawn" (x: Offset, y: Offset, lean: Offset) {
   end = at(515.0 + F64(x), 300.0 + F64(y))
-  before = Fountain(drawing_of([level, upright]))
+  before = Fountain(crossed)
   (after, tip) = after_line(before, end, at(end.x + F64(lean) / 2.0, 600.0), false)
   expect after.bridges.all(hop => hop.over.stroke != 1)
     or after.joins.any(join => join.end == :pipe(tip) and join.onto.stroke == 1)
@@ -178,8 +180,7 @@ test "no end is left under an arch, wherever it's drawn" (x: Offset, y: Offset, 
 }
 
 test "an end that's just past the foot of an arch stays there, and so does one on the hydrant" {
-  (after, tip) =
-    after_line(Fountain(drawing_of([level, upright])), at(500.0, 335.0), at(700.0, 500.0), true)
+  (after, tip) = after_line(Fountain(crossed), at(500.0, 335.0), at(700.0, 500.0), true)
   expect after.drawing.point_of(:pipe(tip)) == at(500.0, 335.0)
 
   over_outlet = drawing_of([stroke([(157, 500), (157, 650)]), stroke([(20, 612), (300, 612)])])
@@ -268,11 +269,6 @@ test "a second valve isn't fitted on top of a shut one, where no tap could open 
   var drawing = drawing_of([stroke([(300, 200), (600, 200)])])
 
   // The valve goes a unit short of the end, so the third tap reaches the pipe but not the valve.
-  for x in [600, 600, 622, 600] {
-    fountain = Fountain(drawing)
-    tapped = Gesture(fountain, points([(x, 200)])[0], 22.0).outcome(fountain, :valve, :fat)
-    edits.apply(edit drawing, tapped else panic("each tap is in reach"))
-  }
-
+  for x in [600.0, 600.0, 622.0, 600.0] { drawing = after_tap(drawing, :valve, at(x, 200.0)) }
   expect drawing.strokes[0].valves == [Valve { along: 299, is_open: true }]
 }

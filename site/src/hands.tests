@@ -4,6 +4,12 @@ import ./pipes/drawing { Drawing }
 import ./pipes/point { Point }
 import ./shelf/wall { Wall }
 
+pub const dry_jet_words = "Pinprick: nothing, as it has no open route to the hydrant."
+pub const dry_pipe_words = "Medium pipe: dry, as it has no open route to the hydrant."
+pub const shut_words = "Shut valve: nothing gets through. Tap it to open it."
+pub const bridge_words = "Bridge: these pipes cross without sharing any water."
+pub const bad_link_words = "That link isn't a wall that I can open."
+
 // The water is held still, so that a test can read where a jet goes.
 pub fn blank_tab(browser: Str = "tab") -> BrowserTab {
   tab = open_blank_tab(browser: browser)
@@ -27,8 +33,8 @@ pub fn open_old_save(text: Str) -> BrowserTab {
   tab
 }
 
-pub fn open_empty_wall() -> BrowserTab {
-  tab = open_wall()
+pub fn open_empty_wall(browser: Str = "tab") -> BrowserTab {
+  tab = open_wall(browser: browser)
   tab.click("New wall")
   tab
 }
@@ -73,9 +79,15 @@ pub fn is_water(tab: BrowserTab, x: Int, y: Int) -> Bool {
   found.b > 190 and found.g > 150
 }
 
-pub fn is_arch(tab: BrowserTab, x: Int, y: Int) -> Bool {
+// `margin` is how much greener than red the paint has to be.
+pub fn is_arch(tab: BrowserTab, x: Int, y: Int, margin: Int = 50) -> Bool {
   found = color(tab, x, y)
-  found.g > found.r + 50 and found.g > found.b
+  found.g > found.r + margin and found.g > found.b
+}
+
+pub fn is_red(tab: BrowserTab, x: Int, y: Int) -> Bool {
+  found = color(tab, x, y)
+  found.r > 200 and found.g < 100
 }
 
 // It gives 75 mL a second.
@@ -86,6 +98,12 @@ pub fn draw_tee(tab: BrowserTab) {
   tap(tab, 600, 612)
 }
 
+pub fn open_tee(browser: Str = "tab") -> BrowserTab {
+  tab = open_empty_wall(browser: browser)
+  draw_tee(tab)
+  tab
+}
+
 pub fn turn_hydrant(tab: BrowserTab) { tap(tab, 66, 560) }
 
 pub fn choose_picture(tab: BrowserTab, picture: Str) {
@@ -93,14 +111,28 @@ pub fn choose_picture(tab: BrowserTab, picture: Str) {
   tab.click(picture)
 }
 
+pub fn write_name(tab: BrowserTab, name: Str) {
+  tab.click("Write a name")
+  tab.type("What shall we write in pipe?", name)
+  tab.press("enter")
+}
+
 pub fn flow(tab: BrowserTab) -> Int {
   tab.texts(css(".total strong"))[0].to_int() else panic("the meter shows a number")
 }
+
+pub fn meter(tab: BrowserTab) -> Text { tab.texts(css(".total")).join("") }
+
+// The jets that are running and then the flowers that are watered, each as in "1 of 2".
+pub fn tallies(tab: BrowserTab) -> List<Text> { tab.texts(css(".meters dd")) }
 
 pub fn reading_at(tab: BrowserTab, x: Int, y: Int) -> Text {
   point(tab, x, y)
   tab.texts(css(".reading")).join("")
 }
+
+// The number that follows a reading's colon. It's none for words such as "dry".
+pub fn figure_in(reading: Str) -> Int? { (try reading.cut(':').1).trim().cut(' ').0.to_int() }
 
 pub fn wall_key(tab: BrowserTab) -> Text {
   "wall/" + (tab.stored(:session, "open") else panic("no wall is open"))
@@ -111,6 +143,10 @@ pub fn saved_wall(tab: BrowserTab) -> Wall {
 }
 
 pub fn saved(tab: BrowserTab) -> Drawing { saved_wall(tab).drawing }
+
+pub fn all_stored(tab: BrowserTab) -> List<Text?> {
+  tab.stored_keys(:local).map(key => tab.stored(:local, key))
+}
 
 // Changes the open wall's drawing, as another tab would.
 pub fn store_drawing(tab: BrowserTab, drawing: Drawing) {
@@ -137,14 +173,11 @@ pub fn open_card(tab: BrowserTab, place: Int) {
   tab.click(card(place, ".face"))
 }
 
-// The ticket's first case, which leaves Zoé open, and then Whale, the tee as Wall 1, and Splash.
+// From newest to oldest, they're Zoé, which is open, Whale, the tee as Wall 1, and Splash.
 pub fn open_four_walls() -> BrowserTab {
-  tab = open_empty_wall()
-  draw_tee(tab)
+  tab = open_tee()
   choose_picture(tab, "Whale")
-  tab.click("Write a name")
-  tab.type("What shall we write in pipe?", " Zoé ")
-  tab.press("enter")
+  write_name(tab, " Zoé ")
   tab
 }
 

@@ -1,5 +1,5 @@
 import test_tabs { BrowserTab, css, role }
-import ./hands { begin_drag, drag, open_empty_wall, saved }
+import ./hands { begin_drag, drag, open_empty_wall, saved, write_name }
 
 with test_tabs
 
@@ -53,9 +53,7 @@ test "help opens and closes, and typing a name doesn't change the tool" {
   expect tab.has_text(css(".help"), "Choose mL or Cups")
   expect tab.has_text(css(".help"), "A cup is 250 mL.")
   tab.click("Got it")
-  tab.click("Write a name")
-  tab.type("What shall we write in pipe?", "vera")
-  tab.press("enter")
+  write_name(tab, "vera")
   expect tab.attribute("Draw", "aria-pressed") == "true"
   tab.press("v")
   expect tab.attribute("Valve", "aria-pressed") == "true"

@@ -1,3 +1,4 @@
+import ./hands { figure_in }
 import ./pipes/drawing { Bore, Hole, Place, Prick, Stroke, Valve }
 import ./pipes/lettering
 import ./pipes/samples { Sample }
@@ -92,25 +93,20 @@ test "the sum that's read right on a junction is that of a junction at that poin
   }
 }
 
-// Some water on its way, with the figure that its own reading gives. The main stands for all that's
-// outside the pipes.
+// Some water on its way, with the figure that its own reading gives, where words such as "less than
+// a cup" or "dry" stand for 0. The main stands for all that's outside the pipes.
 data Passage { from: Place, to: Place, rate: Int, figure: Int }
 
-// Words such as "less than a cup" or "dry" stand for 0.
-fn figure_in(reading: Str) -> Int {
-  (reading.cut(':').1 else "").trim().cut(' ').0.to_int() else 0
-}
-
 fn passages(fountain: Fountain, unit: Unit) -> List<Passage> {
-  supplied = figure_in(hydrant(fountain, unit))
+  supplied = figure_in(hydrant(fountain, unit)) else 0
   var found: List<Passage> = [
     Passage { from: :main, to: :outlet, rate: fountain.supplied, figure: supplied },
   ]
   for run in fountain.runs {
     spot = Spot { stroke: run.stroke, along: run.from }
-    figure = figure_in(pipe(fountain, spot, unit))
+    figure = figure_in(pipe(fountain, spot, unit)) else 0
     if fountain.drawing.strokes[run.stroke].valves.any(fitted => fitted.along == run.from) {
-      expect figure_in(valve(fountain, spot, unit)) == figure
+      expect (figure_in(valve(fountain, spot, unit)) else 0) == figure
     }
 
     (start, end) = (on(run.stroke, run.from), on(run.stroke, run.to))
@@ -119,7 +115,7 @@ fn passages(fountain: Fountain, unit: Unit) -> List<Passage> {
   }
 
   for number, spout in fountain.jets {
-    figure = figure_in(jet(fountain, number, unit))
+    figure = figure_in(jet(fountain, number, unit)) else 0
     found.push(Passage { from: :pipe(spout.spot), to: :main, rate: spout.rate, figure })
   }
 

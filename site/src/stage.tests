@@ -1,9 +1,10 @@
 import random
 import test_tabs { css, wait }
 import ./hands {
-  begin_drag, color, drag, is_water, open_empty_wall, open_wall, point, saved, store_drawing, tap,
+  begin_drag, color, drag, is_red, is_water, open_empty_wall, open_wall, point, saved,
+  store_drawing, tap, turn_hydrant,
 }
-import ./pipes/drawing { Drawing, Prick, Stroke }
+import ./pipes/drawing { Drawing, Prick }
 import ./pipes/shapes { drawing_of, stroke }
 import ./shelf/wall as named_wall { Wall }
 
@@ -39,7 +40,7 @@ test "the fullest wall still works, and says that the pipe has run out" {
   point(tab, 200, 500)
   drag(tab, [(600, 100), (900, 100)])
   expect tab.is_visible("There isn’t enough pipe left for that. Rub some out first.")
-  tap(tab, 66, 560)
+  turn_hydrant(tab)
   expect tab.is_visible("0 of 60") and saved(tab).strokes.size == 90
 }
 
@@ -60,7 +61,7 @@ fn expect_scribble_works(strokes: Int, size: Int) {
   store_drawing(tab, colored_in(strokes, 598 / strokes, size))
   expect is_water(tab, 276, 466)
   point(tab, 420, 320)
-  tap(tab, 66, 560)
+  turn_hydrant(tab)
   expect not is_water(tab, 276, 466)
 }
 
@@ -90,8 +91,7 @@ test "a valve is green while it's open, and red once it's shut" {
   expect color(tab, 178, 600).g > 180
   tap(tab, 178, 612)
   point(tab, 600, 200)
-  shut = color(tab, 178, 600)
-  expect shut.r > 200 and shut.g < 100
+  expect is_red(tab, 178, 600)
 }
 
 test "a line's end gets a green ring only while it would join" {

@@ -1,20 +1,13 @@
 // What a valve's wheel stops, and what it stands for, through the page.
 import test_tabs { BrowserTab }
 import ./hands {
-  color, drag, draw_tee, flow, is_water, open_empty_wall, reading_at, saved, store_drawing, tap,
+  drag, dry_jet_words, flow, is_red, is_water, open_empty_wall, open_tee, reading_at, saved,
+  shut_words, store_drawing, tap,
 }
 import ./pipes/drawing { Stroke, Valve }
 import ./pipes/shapes { drawing_of, stroke }
 
 with test_tabs
-
-const no_route = "Pinprick: nothing, as it has no open route to the hydrant."
-
-fn open_tee() -> BrowserTab {
-  tab = open_empty_wall()
-  draw_tee(tab)
-  tab
-}
 
 test "a shut valve stops a pipe that's traced over its own, even after a reload" {
   set_time_limit(120s)
@@ -24,7 +17,7 @@ test "a shut valve stops a pipe that's traced over its own, even after a reload"
   drag(tab, [(404, 606), (394, 308)])
   for _ in 0..2 {
     expect saved(tab).strokes.size == 3 and flow(tab) == 39 and tab.is_visible("1 of 2")
-    expect reading_at(tab, 400, 400) == no_route
+    expect reading_at(tab, 400, 400) == dry_jet_words
     tab.reload()
   }
 
@@ -51,20 +44,13 @@ test "a shut valve doesn't stop a pipe that crosses it" {
   tab.click("Draw")
   drag(tab, [(250, 612), (250, 500), (550, 500)])
   tap(tab, 500, 500)
-  expect flow(tab) == 76 and tab.is_visible("2 of 3") and reading_at(tab, 400, 400) == no_route
+  expect flow(tab) == 76 and tab.is_visible("2 of 3") and reading_at(tab, 400, 400) == dry_jet_words
 }
-
-const shut_words = "Shut valve: nothing gets through. Tap it to open it."
 
 // Fits a valve at this x and shuts it, and then fits one at 405.
 fn fit_two_valves(tab: BrowserTab, x: Int) {
   tab.click("Valve")
   for tapped in [x, x, 405] { tap(tab, tapped, 612) }
-}
-
-fn is_red(tab: BrowserTab, x: Int, y: Int) -> Bool {
-  found = color(tab, x, y)
-  found.r > 200 and found.g < 100
 }
 
 test "a valve that slides onto a shut one is one with it" {

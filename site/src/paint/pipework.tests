@@ -1,7 +1,10 @@
 import math { tau }
 import random { Rng }
 import test_tabs { BrowserTab }
-import ../hands { color, drag, flow, is_arch, is_water, open_empty_wall, reading_at, saved, whole }
+import ../hands {
+  bridge_words, color, drag, dry_pipe_words, flow, is_arch, is_water, open_empty_wall, open_tee,
+  reading_at, saved, whole,
+}
 import ../pipes/drawing { Bore, Stroke }
 import ../pipes/point { heading }
 import ../pipes/shapes { circle, drawing_of, stroke }
@@ -41,8 +44,6 @@ test "a corner that touches a pipe gets a whole arch, and doesn't join it" {
   expect is_arch(tab, 317, 400)
 }
 
-const bridge_words = "Bridge: these pipes cross without sharing any water."
-
 fn is_brass(tab: BrowserTab, x: Int, y: Int) -> Bool {
   found = color(tab, x, y)
   found.r > 200 and found.g > 150 and found.b < 150
@@ -57,7 +58,7 @@ test "so does a corner that stops just short of a pipe's middle line, whichever 
   hands.draw_tee(tab)
   if not is_first { drag(tab, corner) }
   expect reading_at(tab, x, 450) == bridge_words and flow(tab) == 75
-  expect reading_at(tab, 280, 450) == "Medium pipe: dry, as it has no open route to the hydrant."
+  expect reading_at(tab, 280, 450) == dry_pipe_words
   hands.point(tab, 600, 200)
   fountain = Fountain(saved(tab))
   expect fountain.arches.size == 1 and not is_brass(tab, x, 450)
@@ -66,8 +67,7 @@ test "so does a corner that stops just short of a pipe's middle line, whichever 
 
 test "a corner that's clear of a pipe keeps its elbow" {
   set_time_limit(120s)
-  tab = open_empty_wall()
-  hands.draw_tee(tab)
+  tab = open_tee()
   drag(tab, [(250, 450), (380, 450), (300, 520)])
   expect reading_at(tab, 380, 450) != bridge_words
   hands.point(tab, 600, 200)

@@ -1,15 +1,10 @@
 import random
 import ./fountain { Fountain }
 import ./scribbles { scribbled }
-import ./shapes { Doodle, drawing_of, line, stroke }
+import ./shapes { Doodle, after, drawing_of, line, stroke }
 
 const bar = drawing_of([stroke([(300, 200), (600, 200)])])
 const middle = Spot { stroke: 0, along: 150 }
-
-fn after(take drawing: Drawing, changes: [Edit]) -> Drawing {
-  for change in changes { apply(edit drawing, change) }
-  drawing
-}
 
 fn valves_on(corners: [(Int, Int)]) -> List<Int> {
   after(bar, [:lay(line(corners), :thin)]).strokes[1].valves.map(valve => valve.along)

@@ -4,11 +4,7 @@ import ./drawing { Bore, Hole, Place, Prick, Stroke, Valve }
 import ./point { at, heading }
 import ./polyline { Polyline }
 import ./scribbles { scribbled }
-import ./shapes { Doodle, doodled, drawing_of, on, stroke }
-
-fn pricked(take bare: Stroke, positions: [Int]) -> Stroke {
-  Stroke { ..bare, pricks: positions.map(along => Prick { along, aim: -90 }) }
-}
+import ./shapes { Doodle, doodled, drawing_of, on, pricked, stroke }
 
 fn rates(strokes: [Stroke]) -> List<Int> { Fountain(drawing_of(strokes)).jets.map(jet => jet.rate) }
 

@@ -1,13 +1,13 @@
 import ../units { Unit }
-import ./drawing { Hole, Prick, Stroke }
-import ./shapes { Doodle, doodled, drawing_of, stroke }
+import ./drawing { Prick }
+import ./shapes { Doodle, doodled, drawing_of, pricked, stroke }
 
 test "what's shown for every junction adds up" (doodles: [Doodle], positions: [u8]) {
   var drawing = doodled(doodles)
   drawing.strokes.push(stroke([(132, 612), (482, 612), (132, 337)]))
   for number, position in positions[..min(positions.size, drawing.strokes.size)] {
-    edit pricked = drawing.strokes[number]
-    pricked.pricks.push(Prick { along: min(Int(position), pricked.line.length()), aim: 0 })
+    edit pipe = drawing.strokes[number]
+    pipe.pricks.push(Prick { along: min(Int(position), pipe.line.length()), aim: 0 })
   }
 
   fountain = Fountain(drawing)
@@ -20,19 +20,15 @@ test "what's shown for every junction adds up" (doodles: [Doodle], positions: [u
   }
 }
 
-fn branch(corners: [(Int, Int)], hole: Hole) -> Stroke {
-  bare = stroke(corners)
-  Stroke { ..bare, pricks: [Prick { along: bare.line.length(), aim: 0, hole }] }
-}
-
 fn rates(side: [Amount]) -> List<Int> { side.map(amount => amount.ml).sorted().reversed() }
 
 test "a junction lists each pipe that meets there, and none from another junction" {
+  // Each pipe has a jet at its far end.
   fountain = Fountain(drawing_of([
-    branch([(132, 612), (1132, 612)], :pinprick),
-    branch([(532, 612), (432, 412)], :gusher),
-    branch([(532, 612), (732, 312)], :spout),
-    branch([(832, 612), (832, 112)], :pinprick),
+    pricked(stroke([(132, 612), (1132, 612)]), [1000]),
+    pricked(stroke([(532, 612), (432, 412)]), [224], hole: :gusher),
+    pricked(stroke([(532, 612), (732, 312)]), [361], hole: :spout),
+    pricked(stroke([(832, 612), (832, 112)]), [500]),
   ]))
 
   [far, gusher, spout, tall] = fountain.jets.map(jet => jet.rate) else panic("there are four jets")

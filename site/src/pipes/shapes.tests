@@ -1,6 +1,7 @@
 // Short ways for tests to write drawings.
 import math { tau }
 import ./drawing { Bore, Drawing, Hole, Place, Prick, Spot, Stroke, Valve }
+import ./edits { Edit }
 import ./point { Point, at, heading }
 import ./polyline { Polyline }
 
@@ -8,12 +9,22 @@ pub fn points(corners: [(Int, Int)]) -> List<Point> { corners.map(((x, y)) => at
 pub fn line(corners: [(Int, Int)]) -> Polyline { Polyline { corners: points(corners) } }
 pub fn stroke(corners: [(Int, Int)]) -> Stroke { Stroke { line: line(corners) } }
 
+// The jets point straight up.
+pub fn pricked(take bare: Stroke, positions: [Int], hole: Hole = :pinprick) -> Stroke {
+  Stroke { ..bare, pricks: positions.map(along => Prick { along, aim: -90, hole }) }
+}
+
 pub fn circle(middle: Point, radius: F64, start: F64 = 0.0) -> List<Point> {
   List.filled_by(49, step => middle + heading(start + tau * F64(step) / 48.0) * radius)
 }
 
 pub fn drawing_of(strokes: [Stroke]) -> Drawing { Drawing { strokes } }
 pub fn on(stroke: Size, along: Int) -> Place { :pipe(Spot { stroke, along }) }
+
+pub fn after(take drawing: Drawing, changes: [Edit]) -> Drawing {
+  for change in changes { edits.apply(edit drawing, change) }
+  drawing
+}
 
 // Generated corners are on a coarse grid that includes the outlet, so that they often meet.
 type Cell = Int where 0 <= it < 6

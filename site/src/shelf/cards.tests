@@ -1,7 +1,7 @@
 import test_tabs { css, role }
 import ../hands {
   card, choose_picture, flow, open_card, open_four_walls, open_shelf_of, open_wall, press_offer,
-  saved, shelf_names, shut_arm, turn_hydrant,
+  saved, shelf_names, shut_arm, turn_hydrant, write_name,
 }
 import ../pipes/samples { Sample }
 import ../pipes/shapes { drawing_of, stroke }
@@ -129,11 +129,7 @@ test "a full shelf refuses another wall, and the same one stays open" {
     }
     "picture" => choose_picture(tab, "Snail")
     "link" => tab.visit("/#" + links.write(Wall { name: "Snail", drawing: Sample.snail.drawing() }))
-    else => {
-      tab.click("Write a name")
-      tab.type("What shall we write in pipe?", "Al")
-      tab.press("enter")
-    }
+    else => write_name(tab, "Al")
   }
 
   expect tab.is_visible(full) and shelf_names(tab) == before

@@ -12,7 +12,8 @@ fn arrives(drawing: Drawing) -> Bool {
   read(write(sent)) == sent
 }
 
-fn link_with(name: [u8], text: Str) -> Text {
+// A link as someone might write it by hand, with any name and any text for its drawing.
+pub fn link_with(name: [u8], text: Str = `{"strokes":[],"is_hydrant_on":true}`) -> Text {
   "wall={codec.base64_url(name)}.{codec.base64_url(gzip.compress(text))}"
 }
 
@@ -74,15 +75,18 @@ test "a link with a wrong letter in its drawing never gives another drawing" (se
 
 test "a link that isn't a wall is refused" (junk: Text) {
   expect read(junk) is none and read("wall={junk}") is none and read("wall=QQ.{junk}") is none
-  expect read(link_with("A", `{"strokes":[]}`)) is not none
-  for name in ["", "  ", "a".repeat(21)] { expect read(link_with(name, `{"strokes":[]}`)) is none }
-  expect read(link_with([255], `{"strokes":[]}`)) is none
+  expect read(link_with("A", text: `{"strokes":[]}`)) is not none
+  for name in ["", "  ", "a".repeat(21)] {
+    expect read(link_with(name, text: `{"strokes":[]}`)) is none
+  }
+
+  expect read(link_with([255], text: `{"strokes":[]}`)) is none
   off_the_wall = `{"strokes":[{"line":{"corners":[{"x":1,"y":1},{"x":1201,"y":1}]}}]}`
-  for text in ["", "oops", "[]", off_the_wall] { expect read(link_with("A", text)) is none }
+  for text in ["", "oops", "[]", off_the_wall] { expect read(link_with("A", text: text)) is none }
 }
 
 test "a small link that unpacks into something huge is refused" {
-  expect read(link_with("A", `{"strokes":[]` + " ".repeat(1_000_000) + `}`)) is none
+  expect read(link_with("A", text: `{"strokes":[]` + " ".repeat(1_000_000) + `}`)) is none
 }
 
 // Links that have been sent have to go on working.

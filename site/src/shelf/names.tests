@@ -1,39 +1,31 @@
 // Names that are few characters but many bytes, through the page.
-import codec
-import gzip
 import json
 import test_tabs { css }
 import ../hands {
-  blank_tab, draw_tee, flow, open_card, open_empty_wall, open_wall, press_offer, rename_card, saved,
-  saved_wall, shelf_names, turn_hydrant,
+  all_stored, bad_link_words, blank_tab, flow, open_card, open_tee, open_wall, press_offer,
+  rename_card, saved, saved_wall, shelf_names, turn_hydrant,
 }
 import ../pipes/drawing { Drawing }
+import ./links { link_with }
 
 with test_tabs
 
-const refusal = "That link isn't a wall that I can open."
-
 fn accented(accents: Int) -> Text { "a" + "\u{301}".repeat(accents) }
-
-fn link_named(name: Str) -> Text {
-  packed = gzip.compress(`{"strokes":[],"is_hydrant_on":true}`)
-  "/#wall={codec.base64_url(name)}.{codec.base64_url(packed)}"
-}
 
 test "a link whose name is over 1,000 bytes is refused, and the shelf is as it was" {
   set_time_limit(120s)
   tab = open_wall()
-  stored = tab.stored_keys(:local).map(key => tab.stored(:local, key))
-  tab.visit(link_named(accented(each(500, 200_000))))
-  expect tab.is_visible(refusal) and shelf_names(tab) == ["Splash*"]
-  expect tab.stored_keys(:local).map(key => tab.stored(:local, key)) == stored
+  stored = all_stored(tab)
+  tab.visit("/#" + link_with(accented(each(500, 200_000))))
+  expect tab.is_visible(bad_link_words) and shelf_names(tab) == ["Splash*"]
+  expect all_stored(tab) == stored
 }
 
 test "a link whose name is just under that opens" {
   set_time_limit(120s)
   tab = open_wall()
-  tab.visit(link_named(accented(499)))
-  expect not tab.is_visible(refusal) and shelf_names(tab) == [accented(499) + "*", "Splash"]
+  tab.visit("/#" + link_with(accented(499)))
+  expect not tab.is_visible(bad_link_words) and shelf_names(tab) == [accented(499) + "*", "Splash"]
 }
 
 test "Rename refuses a name that's over 1,000 bytes, and takes twenty families" {
@@ -56,9 +48,7 @@ fn save_of(name: Str, drawing: Drawing) -> Text {
 
 test "a wall that was saved with a huge name opens under a shorter one" {
   set_time_limit(120s)
-  drawn = open_empty_wall()
-  draw_tee(drawn)
-  tee = saved(drawn)
+  tee = saved(open_tee())
   tab = blank_tab(browser: "another")
   tab.store(:local, "wall/2", save_of(accented(200_000), tee))
   tab.visit("/")

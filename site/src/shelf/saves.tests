@@ -1,8 +1,8 @@
 // What's kept in the browser, through the page.
 import test_tabs { BrowserTab, css }
 import ../hands {
-  blank_tab, card, choose_picture, drag, flow, open_empty_wall, open_old_save, open_wall, saved,
-  saved_wall, shelf_names, throw_card_away, turn_hydrant, wall_key,
+  blank_tab, card, choose_picture, drag, flow, open_empty_wall, open_old_save, open_tee, open_wall,
+  saved, saved_wall, shelf_names, throw_card_away, turn_hydrant, wall_key,
 }
 import ../pipes/samples { Sample }
 
@@ -75,9 +75,7 @@ test "a wall that couldn't be saved outlasts another tab's save, and can be trie
 
 test "the old page's tee doesn't come back once it's thrown away" {
   set_time_limit(120s)
-  drawn = open_wall(browser: "another")
-  drawn.click("New wall")
-  hands.draw_tee(drawn)
+  drawn = open_tee(browser: "another")
   tab = open_old_save(json.encode(saved(drawn)))
   expect flow(tab) == 75 and shelf_names(tab) == ["Wall 1*"]
   throw_card_away(tab, 0)

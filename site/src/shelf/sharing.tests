@@ -1,14 +1,12 @@
 import test_tabs { BrowserTab, role }
 import ../hands {
-  blank_tab, flow, open_card, open_four_walls, open_shelf_of, open_wall, press_offer, saved,
-  saved_wall, shelf_names, shut_arm,
+  all_stored, bad_link_words, blank_tab, flow, open_card, open_four_walls, open_shelf_of, open_wall,
+  press_offer, saved, saved_wall, shelf_names, shut_arm,
 }
 import ../pipes/samples { Sample }
 import ../pipes/shapes { fullest }
 
 with test_tabs
-
-const refusal = "That link isn't a wall that I can open."
 
 // The link's path and fragment. It leaves the dialog open.
 fn share(tab: BrowserTab, place: Int) -> Text {
@@ -38,11 +36,12 @@ test "a wall that's sent is the friend's own, and a link that's cut short change
   friend.visit(link)
   expect flow(friend) == 37 and shelf_names(friend) == ["Wall 1*", "Wall 1", "Splash"]
 
-  stored = friend.stored_keys(:local).map(key => friend.stored(:local, key))
-  expect not friend.is_visible(refusal)
+  stored = all_stored(friend)
+  expect not friend.is_visible(bad_link_words)
   friend.visit(link.first_bytes(link.size - 10))
-  expect friend.is_visible(refusal) and shelf_names(friend) == ["Wall 1*", "Wall 1", "Splash"]
-  expect friend.stored_keys(:local).map(key => friend.stored(:local, key)) == stored
+  expect friend.is_visible(bad_link_words)
+    and shelf_names(friend) == ["Wall 1*", "Wall 1", "Splash"]
+  expect all_stored(friend) == stored
 }
 
 test "the fullest wall arrives exactly, even on a first visit" {
