@@ -1,11 +1,14 @@
-// Valves that crowd each other, as they're read and tapped.
 import random { Rng }
-import ./pipes/drawing { Drawing, Prick, Stroke, Valve }
-import ./pipes/fountain { Fountain }
-import ./pipes/point { Point }
-import ./pipes/shapes { drawing_of, stroke }
-import ./readings
-import ./taps { after_tap }
+import test_tabs { BrowserTab }
+import ../hands {
+  drag, flow, is_red, is_water, open_empty_wall, open_tee, reading_at, shut_words, store_drawing,
+  tap,
+}
+import ../readings
+import ../taps { after_tap }
+import ./drawing { Prick, Stroke }
+import ./fountain { Fountain }
+import ./shapes { drawing_of, stroke }
 
 fn reads_shut(drawing: Drawing, point: Point) -> Bool {
   reading = readings.at(Fountain(drawing), point, 22.0, :ml) else panic("it's in reach")
@@ -104,4 +107,53 @@ test "valves on two pipes that cross are their own" {
   top = Point { x: 517.0, y: 300.0 }
   expect not reads_shut(drawing, top)
   expect after_tap(drawing, :erase, top) == drawing_of([level, Stroke { ..upright, valves: [] }])
+}
+
+// Fits a valve at this x and shuts it, and then fits one at 405.
+fn fit_two_valves(tab: BrowserTab, x: Int) {
+  tab.click("Valve")
+  for tapped in [x, x, 405] { tap(tab, tapped, 612) }
+}
+
+test "a valve that slides onto a shut one is one with it" with test_tabs {
+  set_time_limit(120s)
+  tab = open_tee()
+  fit_two_valves(tab, 432)
+  expect reading_at(tab, 430, 612) == shut_words and flow(tab) == 37
+  expect is_red(tab, 430, 604) and is_red(tab, 430, 620)
+  for expected in [75, 37] {
+    tap(tab, 430, 612)
+    expect flow(tab) == expected
+  }
+
+  tab.click("Rub out")
+  tap(tab, 430, 612)
+  expect flow(tab) == 75 and reading_at(tab, 430, 612) == "Medium pipe: 39 mL a second."
+}
+
+test "so is one that a new line slides there" with test_tabs {
+  set_time_limit(120s)
+  tab = open_empty_wall()
+  drag(tab, [(132, 612), (700, 612)])
+  fit_two_valves(tab, 432)
+  tab.click("Draw")
+  drag(tab, [(400, 300), (400, 612)])
+  expect reading_at(tab, 430, 612) == shut_words
+}
+
+test "valves that are further apart are still two" with test_tabs {
+  set_time_limit(120s)
+  tab = open_tee()
+  fit_two_valves(tab, 460)
+  expect reading_at(tab, 430, 612) == "Open valve: 0 mL a second. Tap it to shut it."
+  expect reading_at(tab, 460, 612) == shut_words
+  expect not is_red(tab, 430, 604) and is_red(tab, 460, 604)
+}
+
+test "two valves that were saved close together show one wheel" with test_tabs {
+  set_time_limit(120s)
+  tab = open_empty_wall()
+  valves = [Valve { along: 300 }, Valve { along: 314, is_open: false }]
+  store_drawing(tab, drawing_of([Stroke { ..stroke([(132, 612), (700, 612)]), valves }]))
+  expect is_red(tab, 446, 604) and is_water(tab, 422, 612)
 }

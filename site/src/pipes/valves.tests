@@ -1,8 +1,5 @@
-// Valves by a tee, through the page.
 import test_tabs { BrowserTab }
-import ./hands { drag, is_water, open_empty_wall, open_old_save, saved, tap, whole }
-
-with test_tabs
+import ../hands { drag, is_water, open_empty_wall, open_old_save, saved, tap, whole }
 
 // The valves on the first pipe, but for the one that it came with by the hydrant.
 fn valves_in(tab: BrowserTab) -> List<((Int, Int), Bool)> {
@@ -10,7 +7,8 @@ fn valves_in(tab: BrowserTab) -> List<((Int, Int), Bool)> {
   pipe.valves[1..].map(valve => (whole(pipe.line.point_at(valve.along)), valve.is_open))
 }
 
-test "a valve that's fitted by a tee slides clear, whichever way its pipe was drawn" {
+test "a valve that's fitted by a tee slides clear, whichever way its pipe was drawn"
+    with test_tabs {
   set_time_limit(120s)
   main: List<(Int, Int)> = [(132, 612), (700, 612)]
   tab = open_empty_wall()
@@ -28,7 +26,7 @@ test "a valve that's fitted by a tee slides clear, whichever way its pipe was dr
   }
 }
 
-test "a new line pushes a shut valve aside, and one Undo takes both back" {
+test "a new line pushes a shut valve aside, and one Undo takes both back" with test_tabs {
   set_time_limit(120s)
   tab = open_empty_wall()
   drag(tab, [(132, 612), (700, 612)])
@@ -42,7 +40,7 @@ test "a new line pushes a shut valve aside, and one Undo takes both back" {
   expect saved(tab).strokes.size == 1 and valves_in(tab) == [((400, 612), false)]
 }
 
-test "a saved wall opens with its valves where they were" {
+test "a saved wall opens with its valves where they were" with test_tabs {
   main = `{"line":{"corners":[{"x":132,"y":612},{"x":700,"y":612}]},"valves":[{"along":46},{"along":268}]}`
   branch = `{"line":{"corners":[{"x":400,"y":612},{"x":400,"y":300}]}}`
   tab = open_old_save(`{"strokes":[` + main + "," + branch + "]}")
