@@ -1,7 +1,7 @@
 import test_tabs { css, wait }
 import ./hands {
-  begin_drag, drag, is_arch, is_water, open_empty_wall, open_old_save, open_wall, saved,
-  store_drawing, tap, turn_hydrant,
+  begin_drag, drag, is_arch, is_water, open_empty_wall, open_wall, saved, store_drawing, tap,
+  turn_hydrant,
 }
 import ./pipes/drawing { Drawing }
 import ./pipes/fountain { Fountain }
@@ -176,19 +176,6 @@ test "the drawing is there after a reload" {
   drag(tab, [(70, 600), (300, 612), (300, 150)])
   tab.reload()
   expect is_water(tab, 300, 200)
-}
-
-test "a saved drawing that makes no sense is set aside" {
-  text = `{"strokes":[{"line":{"corners":[{"x":1,"y":1}]}}]}`
-  tab = open_old_save(text)
-  expect saved(tab).strokes.is_empty() and tab.stored(:local, "drawing") == text
-}
-
-test "a saved valve that's far beyond its pipe is set aside too" {
-  line = `"line":{"corners":[{"x":1,"y":1},{"x":99,"y":1}]}`
-  text = `{"strokes":[{` + line + `,"valves":[{"along":9223372036854775807}]}]}`
-  tab = open_old_save(text)
-  expect saved(tab).strokes.is_empty() and tab.stored(:local, "drawing") == text
 }
 
 test "drawing still works when nothing can be saved" {

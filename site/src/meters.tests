@@ -138,7 +138,7 @@ test "the meter says 1 cup, at the end of a very long thin pipe" {
   expect reading_at(tab, 66, 560) == "Hydrant: 1 cup a minute, at 100% pressure."
 }
 
-test "the choice outlasts Undo and a reload, and is the same on every wall and tab" {
+test "the choice of cups outlasts Undo and a reload, and is the same on every wall and tab" {
   set_time_limit(120s)
   tab = open_tee()
   tab.click("Cups")
@@ -162,7 +162,7 @@ test "the choice outlasts Undo and a reload, and is the same on every wall and t
   expect meter(other) == "74 cups a minute"
 }
 
-test "the choice doesn't travel in a link" {
+test "the choice of cups doesn't travel in a link" {
   set_time_limit(120s)
   tab = open_tee()
   tab.click("Cups")
@@ -196,7 +196,7 @@ fn flowers(tab: BrowserTab) -> List<Bool> {
   List.filled_by(10, flower => color(tab, 226 + 103 * flower, 651).r > 200)
 }
 
-test "the switch works by the keys, and leaves the shortcuts working" {
+test "the switch to cups works by the keys, and leaves the shortcuts working" {
   tab = open_wall()
   turn_hydrant(tab)
   tab.press("tab")
@@ -210,7 +210,7 @@ test "the switch works by the keys, and leaves the shortcuts working" {
   expect meter(tab) == "194 mL a second"
 }
 
-test "the switch suits a finger, and a reading that's showing follows it" {
+test "the switch to cups suits a finger, and a reading that's showing follows it" {
   tab = blank_tab()
   tab.add_touch_screen()
   (width, height) = each((320, 568), (667, 375), (1366, 650))
@@ -230,7 +230,7 @@ test "the switch suits a finger, and a reading that's showing follows it" {
   expect tab.texts(css(".reading")) == ["Hydrant: 47 cups a minute, at 90% pressure."]
 }
 
-test "a tab that was frozen takes up the choice when it's shown again" {
+test "a tab that was frozen takes up the choice of cups when it's shown again" {
   tab = open_wall()
   tab.hide()
   tab.store(:local, "unit", `"cups"`, is_heard: false)
@@ -238,7 +238,7 @@ test "a tab that was frozen takes up the choice when it's shown again" {
   expect meter(tab) == "47 cups a minute"
 }
 
-test "a saved choice that can't be read is mL" {
+test "a saved choice of unit that can't be read is mL" {
   tab = blank_tab()
   tab.store(:local, "unit", `"buckets"`)
   tab.visit("/")
@@ -247,7 +247,7 @@ test "a saved choice that can't be read is mL" {
   expect meter(tab) == "47 cups a minute" and hands.shelf_names(tab) == ["Splash*"]
 }
 
-test "the switch still works when nothing can be saved" {
+test "the switch to cups still works when nothing can be saved" {
   tab = open_wall()
   tab.set_storage_full(true)
   tab.click("Cups")

@@ -21,7 +21,7 @@ test "joining and crossing are told apart" {
   expect earned(row([]), :lay(line([(400, 300), (400, 650)]), :thin)) == [:bridge]
 }
 
-test "a line that passes over an old corner makes a bridge too" {
+test "a line that passes over an old corner counts as making a bridge" {
   bend = drawing_of([stroke([(250, 450), (394, 450), (300, 520)])])
   expect earned(bend, :lay(line([(400, 300), (400, 600)]), :thin)) == [:bridge]
 }

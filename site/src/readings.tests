@@ -179,14 +179,14 @@ test "all of a wall's readings agree and balance, and are the nearest if those d
   }
 }
 
-test "so do those of the pictures, and of a name of any length" {
+test "the figures in cups agree and balance for the pictures, and for a name of any length" {
   for sample in Sample.all { expect_figures_agree(Fountain(sample.drawing()), :cups) }
   for size in 1..=12 {
     expect_figures_agree(Fountain(lettering.write("Bartholomews".first_bytes(size))), :cups)
   }
 }
 
-test "so do those of a thin grid with 60 jets, where many are only a trickle" {
+test "the figures in cups agree and balance on a thin grid with 60 jets, many only a trickle" {
   rows = List.filled_by(6, row => Stroke {
     ..stroke([(132, 612 - 100 * row), (1132, 612 - 100 * row)]),
     bore: :thin,

@@ -70,7 +70,7 @@ test "a dense scribble doesn't freeze the page" {
   expect_scribble_works(1, 70)
 }
 
-test "nor does any other way to color in a patch, with a few strokes or with all of them" {
+test "coloring in a patch doesn't freeze the page, with a few strokes or with all of them" {
   set_time_limit(120s)
   expect_scribble_works(each(2, 10, 89), each(40, 70))
 }

@@ -49,7 +49,7 @@ fn is_brass(tab: BrowserTab, x: Int, y: Int) -> Bool {
   found.r > 200 and found.g > 150 and found.b < 150
 }
 
-test "so does a corner that stops just short of a pipe's middle line, whichever came first" {
+test "a corner just short of a pipe's middle line gets a whole arch, whichever came first" {
   set_time_limit(120s)
   (x, is_first) = each((394, false), (388, false), (394, true))
   tab = open_empty_wall()

@@ -61,6 +61,10 @@ test "an arch has no level stretch, and a stroke's hop over itself is painted ov
   expect_sound_arches(seed)
 }
 
-test "that goes for a loop that's wholly after the hop before it" { expect_sound_arches(57897) }
+test "a loop that's wholly after the hop before it is painted over itself" {
+  expect_sound_arches(57897)
+}
 
-test "and for a corner that hops a later pass of its stroke" { expect_sound_arches(18) }
+test "a corner that hops a later pass of its stroke is painted over that pass" {
+  expect_sound_arches(18)
+}

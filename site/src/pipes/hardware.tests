@@ -71,9 +71,9 @@ test "no letter is so small that it loses an elbow" {
   }
 }
 
-test "nor does the snail's coil" { expect_every_elbow(samples.Sample.snail.drawing()) }
+test "the snail's coil keeps every elbow" { expect_every_elbow(samples.Sample.snail.drawing()) }
 
-test "nor does a ring that has room for them" {
+test "a ring that has room for its elbows keeps them all" {
   expect_every_elbow(drawing_of([
     stroke([(300, 300), (350, 300), (350, 350), (300, 350), (300, 300)]),
   ]))
@@ -130,7 +130,7 @@ test "a ring of any size shows its pipe, with or without a pipe that feeds it" (
 
 type Steps = Int where 0 <= it <= 12
 
-test "so does an eye that's begun with a tail, as a 6 is, or goes on past where it closes" (
+test "an eye shows its pipe if it's begun with a tail, as a 6 is, or goes on past where it closes" (
   bores: (Bore, Bore),
   start: Degrees,
   feed: Degrees?,
@@ -156,14 +156,14 @@ test "even a loop that's too small to have a hole shows its pipe" {
   expect bare_length(trail, 13.0, (:fat, :medium), 2) >= 10
 }
 
-test "so does an eye with one side that's longer than the rest" {
+test "an eye with one side that's longer than the rest shows its pipe" {
   angle = F64(145).to_radians()
   round = circle(ring_middle, 18.0, start: angle)
   lead = round[0] - heading(angle + 2.0) * 60.0
   expect bare_length([lead] + round + round[..12], 18.0, (:thin, :thin), none) >= 10
 }
 
-test "so does an eye with a corner that hops its own tail" {
+test "an eye with a corner that hops its own tail shows its pipe" {
   round = circle(ring_middle, 18.0)
   lead = round[0] - heading(2.0) * 48.0
   expect bare_length([lead] + round + round[..9], 18.0, (:fat, :thin), none) >= 10

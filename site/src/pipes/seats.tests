@@ -66,7 +66,9 @@ test "no water gets past a shut valve, however roughly or often its pipe is trac
   expect Fountain(drawing_of(others)).supplied > 0
 }
 
-test "nor when any parts of it are gone over by hand, which may slide the valve" (seed: u32) {
+test "no water gets past a shut valve when its pipe is gone over by hand, which may slide it" (
+  seed: u32,
+) {
   var dice = random.new(seed)
   riser = Stroke { ..stroke([(400, 612), (400, 100)]), pricks: [Prick { along: 512, aim: -90 }] }
   var drawing = drawing_of([stroke([(132, 612), (700, 612)]), shut_at(riser, 200)])
@@ -78,7 +80,7 @@ test "nor when any parts of it are gone over by hand, which may slide the valve"
   }
 }
 
-test "nor by a join between two ends that are on either side of it" {
+test "no water gets past a shut valve by a join between two ends on either side of it" {
   main = shut_at(
     Stroke { ..stroke([(132, 612), (700, 612)]), pricks: [Prick { along: 500, aim: -90 }] },
     268,

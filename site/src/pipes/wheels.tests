@@ -90,7 +90,7 @@ test "where pipes lie along each other, what stops the water reads as shut, and 
   expect Fountain(after_tap(drawing, :draw, point)).supplied == 0
 }
 
-test "round a sharp corner, it's the way across that counts" {
+test "two valves round a sharp corner share a wheel if the way across is under 15" {
   hook = stroke([(300, 300), (500, 300), (350, 420)])
   valves = [Valve { along: 190 }, Valve { along: 210, is_open: false }]
   expect reads_shut(drawing_of([Stroke { ..hook, valves }]), hook.line.point_at(190))
@@ -131,7 +131,7 @@ test "a valve that slides onto a shut one is one with it" with test_tabs {
   expect flow(tab) == 75 and reading_at(tab, 430, 612) == "Medium pipe: 39 mL a second."
 }
 
-test "so is one that a new line slides there" with test_tabs {
+test "a valve that a new line slides onto a shut one is one with it" with test_tabs {
   set_time_limit(120s)
   tab = open_empty_wall()
   drag(tab, [(132, 612), (700, 612)])
@@ -141,7 +141,7 @@ test "so is one that a new line slides there" with test_tabs {
   expect reading_at(tab, 430, 612) == shut_words
 }
 
-test "valves that are further apart are still two" with test_tabs {
+test "a valve that slides to 30 from a shut one has its own wheel" with test_tabs {
   set_time_limit(120s)
   tab = open_tee()
   fit_two_valves(tab, 460)

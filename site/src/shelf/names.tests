@@ -21,7 +21,7 @@ test "a link whose name is over 1,000 bytes is refused, and the shelf is as it w
   expect all_stored(tab) == stored
 }
 
-test "a link whose name is just under that opens" {
+test "a link whose name is just under 1,000 bytes opens" {
   set_time_limit(120s)
   tab = open_wall()
   tab.visit("/#" + link_with(accented(499)))

@@ -96,7 +96,7 @@ test "an old save that can't be read has a card, and its text is kept until that
   expect saved(tab).strokes.size == 1
 }
 
-test "what the old page set aside has a card too" {
+test "what the old page set aside has a card" {
   tab = blank_tab()
   tab.store(:local, "drawing", json.encode(Sample.whale.drawing()))
   tab.store(:local, "drawing.unread", "oops")
@@ -126,4 +126,17 @@ test "a damaged wall keeps its place and its text, offers only Throw away, and s
   turn_hydrant(tab)
   tab.click("My walls")
   expect tab.texts(card(1, "button")) == ["Throw away"] and tab.stored(:local, key) == text
+}
+
+test "an old save that makes no sense is left as it is, and an empty wall opens" {
+  text = `{"strokes":[{"line":{"corners":[{"x":1,"y":1}]}}]}`
+  tab = open_old_save(text)
+  expect saved(tab).strokes.is_empty() and tab.stored(:local, "drawing") == text
+}
+
+test "an old save with a valve far beyond its pipe is left as it is, and an empty wall opens" {
+  line = `"line":{"corners":[{"x":1,"y":1},{"x":99,"y":1}]}`
+  text = `{"strokes":[{` + line + `,"valves":[{"along":9223372036854775807}]}]}`
+  tab = open_old_save(text)
+  expect saved(tab).strokes.is_empty() and tab.stored(:local, "drawing") == text
 }

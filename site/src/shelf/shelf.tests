@@ -23,7 +23,7 @@ type Step =
   | rename(place: Few, Label)
   | throw_away(place: Few)
 
-// The ticket's rules on a plain list, newest first, where none is a card that can't be read.
+// A plain model of the shelf: a list, newest first, where none is a card that can't be read.
 data Model { row: List<Wall?>, open: Int = 0 }
 
 fn Model.add(edit self, name: Name?, drawing: Drawing) {
