@@ -1,7 +1,7 @@
 import test_tabs { css, wait }
 import ./hands {
-  begin_drag, drag, is_arch, is_water, open_empty_wall, open_wall, saved, store_drawing, tap,
-  turn_hydrant,
+  begin_drag, drag, is_arch, is_water, open_empty_wall, open_tee, open_wall, saved, store_drawing,
+  tap, turn_hydrant,
 }
 import ./pipes/drawing { Drawing }
 import ./pipes/fountain { Fountain }
@@ -251,6 +251,20 @@ test "a line is only given up by something that means to" {
   if is_finger { tab.finger_up() } else { tab.pointer_up() }
   is_meant = interruption is :escape | :other_tool or (interruption == :menu and not is_finger)
   expect saved(tab).strokes.size == if is_meant { 0 } else { 1 }
+}
+
+test "a line is given up by a visit to another browser tab" {
+  set_time_limit(120s)
+  tab = open_tee()
+  begin_drag(tab, [(800, 200), (1000, 200)])
+  tab.hide()
+  tab.show()
+  tab.pointer_up()
+  expect saved(tab).strokes.size == 2
+
+  // The same line is laid if nothing comes between.
+  drag(tab, [(800, 200), (1000, 200)])
+  expect saved(tab).strokes.size == 3
 }
 
 test "the wall and every button fit on a phone, either way up, and on a tablet" {

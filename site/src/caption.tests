@@ -1,5 +1,5 @@
 import test_tabs { BrowserTab, css }
-import ./hands { drag, open_empty_wall, reading_at, tap, turn_hydrant }
+import ./hands { drag, open_empty_wall, open_tee, reading_at, tap, turn_hydrant }
 
 with test_tabs
 
@@ -42,6 +42,22 @@ test "pointing reads the water, and the figures add up" {
   tap(tab, 532, 566)
   expect reading_at(tab, 532, 566).starts_with("Shut valve")
   expect reading_at(tab, 532, 312) == "Pinprick: nothing, as it has no open route to the hydrant."
+}
+
+test "the readings follow a pipe as it's resized" {
+  set_time_limit(120s)
+  tab = open_tee()
+  tab.click("Resize")
+  tap(tab, 300, 612)
+  expect reading_at(tab, 300, 612) == "Fat pipe: 75 mL a second."
+  tap(tab, 300, 612)
+  expect reading_at(tab, 300, 612) == "Thin pipe: 68 mL a second."
+  expect reading_at(tab, 400, 612) == "Junction: 68 in, and 35 + 33 out."
+  tab.click("Cups")
+  expect reading_at(tab, 400, 612) == "Junction: 16 in, and 8 + 8 out."
+  tab.click("mL")
+  tap(tab, 300, 612)
+  expect reading_at(tab, 300, 612) == "Medium pipe: 75 mL a second."
 }
 
 test "a bridge says that it shares no water, and the pipe across it is dry" {

@@ -1,11 +1,11 @@
 import random
 import test_tabs { css, wait }
 import ./hands {
-  begin_drag, color, drag, is_red, is_water, open_empty_wall, open_wall, point, saved,
+  begin_drag, color, drag, flow, is_red, is_water, open_empty_wall, open_wall, point, saved,
   store_drawing, tap, turn_hydrant,
 }
 import ./pipes/drawing { Drawing, Prick }
-import ./pipes/shapes { drawing_of, stroke }
+import ./pipes/shapes { drawing_of, pricked, stroke }
 import ./shelf/wall as named_wall { Wall }
 
 with test_tabs
@@ -42,6 +42,22 @@ test "the fullest wall still works, and says that the pipe has run out" {
   expect tab.is_visible("There isn’t enough pipe left for that. Rub some out first.")
   turn_hydrant(tab)
   expect tab.is_visible("0 of 60") and saved(tab).strokes.size == 90
+}
+
+test "a jet past the sixtieth is refused and isn't a step to undo, until one is rubbed out" {
+  set_time_limit(120s)
+  row = pricked(stroke([(132, 612), (1132, 612)]), List.filled_by(60, jet => 100 + 10 * jet))
+  tab = hands.open_shelf_of([Wall { name: "Row", drawing: drawing_of([row]) }])
+  expect flow(tab) == 1097
+  tap(tab, 1000, 612)
+  expect tab.is_visible("That’s all the jets there are. Rub one out first.")
+  expect flow(tab) == 1097 and tab.is_disabled("Undo")
+  tab.click("Rub out")
+  tap(tab, 232, 612)
+  expect tab.is_visible("59 of 59")
+  tab.click("Draw")
+  tap(tab, 1000, 612)
+  expect tab.is_visible("60 of 60")
 }
 
 // Lines that go to and fro in a small square, as when a child colors something in.

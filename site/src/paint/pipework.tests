@@ -74,6 +74,21 @@ test "a corner that's clear of a pipe keeps its elbow" {
   expect Fountain(saved(tab)).arches.is_empty() and is_brass(tab, 380, 450)
 }
 
+test "a corner's arch turns into an elbow when the pipe under it is rubbed out" {
+  set_time_limit(120s)
+  tab = open_tee()
+  drag(tab, [(250, 450), (394, 450), (300, 520)])
+  arched = Fountain(saved(tab))
+  (x, y) = whole(arched.point_of(arched.bridges[0].over))
+  expect is_arch(tab, x, y)
+  tab.click("Rub out")
+  hands.tap(tab, 400, 340)
+  expect is_brass(tab, 394, 450) and not is_arch(tab, x, y)
+  expect reading_at(tab, 394, 450) == dry_pipe_words and flow(tab) == 39
+  tab.click("Undo")
+  expect reading_at(tab, 394, 450) == bridge_words and flow(tab) == 75
+}
+
 // The lower pipe has an elbow and a tee or a cap close by, and the upper one bends as it crosses.
 fn busy_crossing(edit dice: Rng, middle: Point) -> List<Stroke> {
   way = tau * dice.float()

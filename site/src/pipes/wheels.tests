@@ -150,6 +150,20 @@ test "a valve that slides to 30 from a shut one has its own wheel" with test_tab
   expect not is_red(tab, 430, 604) and is_red(tab, 460, 604)
 }
 
+test "a new junction parts two valves that were one, and Undo makes them one again" with test_tabs {
+  set_time_limit(120s)
+  tab = open_tee()
+  fit_two_valves(tab, 440)
+  expect reading_at(tab, 430, 612) == shut_words and flow(tab) == 37
+  tab.click("Draw")
+  drag(tab, [(500, 450), (435, 612)])
+  expect reading_at(tab, 417, 612) == "Open valve: 0 mL a second. Tap it to shut it."
+  expect reading_at(tab, 465, 612) == shut_words and flow(tab) == 37
+  expect reading_at(tab, 490, 475) == "Medium pipe: full, but the water is still."
+  tab.click("Undo")
+  expect reading_at(tab, 430, 612) == shut_words and flow(tab) == 37
+}
+
 test "two valves that were saved close together show one wheel" with test_tabs {
   set_time_limit(120s)
   tab = open_empty_wall()

@@ -3,7 +3,7 @@ import json
 import test_tabs { css }
 import ../hands {
   all_stored, bad_link_words, blank_tab, flow, open_card, open_tee, open_wall, press_offer,
-  rename_card, saved, saved_wall, shelf_names, turn_hydrant,
+  rename_card, saved, saved_wall, shelf_names, turn_hydrant, write_name,
 }
 import ../pipes/drawing { Drawing }
 import ./links { link_with }
@@ -40,6 +40,15 @@ test "Rename refuses a name that's over 1,000 bytes, and takes twenty families" 
     "That’s too long. A name can take up to 1,000 bytes, and each accent or emoji takes several.",
   ]
   expect saved_wall(tab).name == families
+}
+
+test "a written name that's over 1,000 bytes is plumbed on a wall with a numbered name" {
+  set_time_limit(120s)
+  tab = open_wall()
+  write_name(tab, accented(500))
+  expect flow(tab) == 35 and tab.is_visible("1 of 1") and shelf_names(tab) == ["Wall 1*", "Splash"]
+  write_name(tab, "A")
+  expect shelf_names(tab) == ["Wall 1*", "Splash"]
 }
 
 fn save_of(name: Str, drawing: Drawing) -> Text {

@@ -1,7 +1,8 @@
 import test_tabs { BrowserTab, role }
 import ../hands {
-  all_stored, bad_link_words, blank_tab, flow, open_card, open_four_walls, open_shelf_of, open_wall,
-  press_offer, saved, saved_wall, shelf_names, shut_arm,
+  all_stored, bad_link_words, blank_tab, drag, dry_jet_words, flow, open_card, open_four_walls,
+  open_shelf_of, open_tee, open_wall, press_offer, reading_at, saved, saved_wall, shelf_names,
+  shut_arm, tap,
 }
 import ../pipes/samples { Sample }
 import ../pipes/shapes { fullest }
@@ -30,7 +31,7 @@ test "a wall that's sent is the friend's own, and a link that's cut short change
   friend.visit(link)
   expect shelf_names(friend) == ["Wall 1*", "Splash"] and flow(friend) == 37
   expect saved(friend) == saved(mine) and friend.address() == "/" and friend.is_disabled("Undo")
-  hands.tap(friend, 430, 612)
+  tap(friend, 430, 612)
   friend.reload()
   expect flow(friend) == 75 and shelf_names(friend) == ["Wall 1*", "Splash"] and flow(mine) == 37
   friend.visit(link)
@@ -42,6 +43,18 @@ test "a wall that's sent is the friend's own, and a link that's cut short change
   expect friend.is_visible(bad_link_words)
     and shelf_names(friend) == ["Wall 1*", "Wall 1", "Splash"]
   expect all_stored(friend) == stored
+}
+
+test "a shut valve on a wall that's sent still stops the pipe that's traced over it" {
+  set_time_limit(120s)
+  mine = open_tee()
+  tap(mine, 400, 566)
+  drag(mine, [(404, 606), (394, 308)])
+  friend = blank_tab(browser: "friend")
+  friend.visit(share(mine, 0))
+  expect flow(friend) == 39 and reading_at(friend, 400, 400) == dry_jet_words
+  tap(friend, 400, 566)
+  expect flow(friend) == 75 and flow(mine) == 39
 }
 
 test "the fullest wall arrives exactly, even on a first visit" {
