@@ -1,13 +1,11 @@
 // Where one pipe passes across another, the later one hops over it. A bridge is only something to
 // see, since the water already has no way from one to the other (plumbing.stet). Corners have
 // bridges of their own (grazes.stet).
-import ./drawing { Drawing, Spot, Stretch }
+import ./drawing { Drawing, Spot }
+import ./joined { are_near, close_to }
 import ./joins { Join }
 import ./point { Point }
 import ./polyline { Segment }
-
-// A join that's no further than this along a pipe from a crossing is at that crossing.
-pub const junction_reach = 22
 
 pub data Bridge { over: Spot, under: Spot }
 
@@ -18,7 +16,9 @@ pub spec fn passes_across(drawing: Drawing, all_joins: [Join], crossing: Bridge)
     tops = drawing.strokes[over.stroke].line.segments()
     bottoms = drawing.strokes[under.stroke].line.segments()
     meet_at(tops, bottoms, crossing)
-      and not all_joins.any(join => is_at(join, close_to(tops, over), close_to(bottoms, under)))
+      and not all_joins.any(
+        join => joined.directly(join, close_to(tops, over), close_to(bottoms, under))
+      )
       and not any one in all_joins {
         any other in all_joins {
           one.end == other.end and are_near(one.onto, over) and are_near(other.onto, under)
@@ -72,10 +72,14 @@ pub fn find(drawing: Drawing, all_joins: [Join]) -> List<Bridge> {
 
         prove found.has(bridge)
         (top, bottom) = (close_to(lines[upper], bridge.over), close_to(lines[lower], bridge.under))
-        prove own_joins.any(join => is_at(join, top, bottom))
-          == all_joins.any(join => is_at(join, top, bottom))
-        is_joined = joins_both(joins_onto[upper], joins_onto[lower], bridge.over, bridge.under)
-          or own_joins.any(join => is_at(join, top, bottom))
+        prove own_joins.any(join => joined.directly(join, top, bottom))
+          == all_joins.any(join => joined.directly(join, top, bottom))
+        is_joined = joined.by_one_end(
+          joins_onto[upper],
+          joins_onto[lower],
+          bridge.over,
+          bridge.under,
+        ) or own_joins.any(join => joined.directly(join, top, bottom))
         prove is_joined != passes_across(drawing, all_joins, bridge)
         if is_joined { continue }
         bridges.push(bridge)
@@ -138,35 +142,4 @@ fn intersection(a: Segment, b: Segment) -> Point? {
   if turn == 0.0 { return none }
   (share_a, share_b) = (apart.cross(along_b) / turn, apart.cross(along_a) / turn)
   if 0.0 <= share_a <= 1.0 and 0.0 <= share_b <= 1.0 { a.from + along_a * share_a } else { none }
-}
-
-// An end that pokes just through a pipe has joined it, and hasn't passed across.
-fn is_at(join: Join, top: Stretch, bottom: Stretch) -> Bool {
-  :pipe(end) = join.end else return false
-  (top.has(end) and bottom.has(join.onto)) or (bottom.has(end) and top.has(join.onto))
-}
-
-// One end has joined both pipes by their crossing.
-fn joins_both(top_joins: [Join], bottom_joins: [Join], over: Spot, under: Spot) -> Bool {
-  top_joins.any(top => {
-    are_near(top.onto, over)
-      and bottom_joins.any(bottom => are_near(bottom.onto, under) and bottom.end == top.end)
-  })
-}
-
-pub fn are_near(a: Spot, b: Spot) -> Bool {
-  a.stroke == b.stroke and (a.along - b.along).abs() <= junction_reach
-}
-
-// Straight pipes can't part between a crossing and a join, however far apart a shallow angle puts
-// those. Round a corner they can, so only a little way counts.
-fn close_to(segments: [Segment], spot: Spot) -> Stretch {
-  along = F64(spot.along)
-  first = segments.partition_point(segment => segment.end() + 1.0 <= along)
-  last = segments.partition_point(segment => segment.start - 1.0 < along) - 1
-  Stretch {
-    stroke: spot.stroke,
-    from: min(spot.along - junction_reach, segments[first].start.floor().to_int_clamped()),
-    to: max(spot.along + junction_reach, segments[last].end().ceil().to_int_clamped()),
-  }
 }

@@ -1,28 +1,22 @@
 // A corner never joins, so one that's on a pipe hops over it, or its elbow would look like a tee.
 // That's so whichever came first, and even if their middle lines don't meet.
-import ./bridges { Bridge, are_near, junction_reach }
-import ./drawing { Drawing, Place, Spot }
+import ./bridges { Bridge }
+import ./drawing { Drawing, Spot }
+import ./joined { PlacedJoin, are_near, junction_reach }
 import ./joins { Join, touch }
 import ./point { Point }
 import ./polyline { Pass, Polyline }
 
-data Placed { join: Join, end: Point, onto: Point }
-
 // The bridge that each corner needs, for each stroke that it touches and isn't joined to there.
 pub fn find(drawing: Drawing, all_joins: [Join]) -> List<Bridge> {
-  placed = all_joins.map(join => Placed {
-    join,
-    end: drawing.point_of(join.end),
-    onto: drawing.point_of(:pipe(join.onto)),
-  })
-
+  placed = all_joins.map(join => PlacedJoin(drawing, join))
   var found = List<Bridge>()
   for number, stroke in drawing.strokes {
     for segment in stroke.line.segments()[1..] {
       over = Spot { stroke: number, along: segment.start.round().to_int_clamped() }
-      joined = joined_to(number, segment.from, placed)
+      partners = joined.at_corner(number, segment.from, placed)
       for lower, other in drawing.strokes {
-        if joined.has(lower) { continue }
+        if partners.has(lower) { continue }
         passes = if lower == number {
           other_passes(stroke.line, segment.from, over.along)
         } else {
@@ -45,27 +39,6 @@ fn other_passes(line: Polyline, corner: Point, along: Int) -> List<Pass> {
   _ = before.pop()
   _ = after.pop()
   before + after
-}
-
-// The strokes that are joined to this one by a corner, directly or by one end that's on both.
-fn joined_to(stroke: Size, corner: Point, all_placed: [Placed]) -> Set<Size> {
-  var tied = Map<Place, List<Size>>()
-  for placed in all_placed {
-    gap = min(placed.end.distance_to(corner), placed.onto.distance_to(corner))
-    if gap > F64(junction_reach) { continue }
-    ending: List<Size> = if placed.join.end is :pipe(end) { [end.stroke] } else { [] }
-    tied.get_or_insert(placed.join.end, ending).push(placed.join.onto.stroke)
-  }
-
-  var joined = Set<Size>()
-  for _, strokes in tied {
-    own = strokes.find(stroke) else continue
-    for at, other in strokes {
-      if at != own { joined.add(other) }
-    }
-  }
-
-  joined
 }
 
 // The bridge is by the corner, between its pipe and the one that it grazes. Either may be on top.
