@@ -97,31 +97,48 @@ fn bulge(legs: [Leg], along: Int, side: F64) -> Point {
 }
 
 // The stretches that are arches, in the order that they're painted. Hops that overlap share one.
-// Where it would cross itself another begins, though not too soon, since a scribble can have tens
-// of thousands of bridges.
 pub fn find(bridges: [Bridge]) -> List<Stretch> {
-  var found = List<Stretch>()
-
-  // The first spot further along its own stroke that the last arch hops, as a corner's may.
-  var ahead = Int.max_value()
+  var found = List<Arch>()
   for bridge in bridges.sorted_by(bridge => (bridge.over.stroke, bridge.over.along)) {
-    Spot { stroke, along } = bridge.over
-    next = Stretch { stroke, from: along - half_span, to: along + half_span }
-    is_ahead = bridge.under.stroke == stroke and bridge.under.along > along
-    hopped = if is_ahead { bridge.under.along } else { Int.max_value() }
-    if found.last() is some(last) and last.stroke == stroke {
-      both = Stretch { ..last, to: next.to }
-      is_looped = both.has(bridge.under) or ahead <= both.to
-      if next.from < if is_looped { last.from + half_span } else { last.to } {
-        found[found.size - 1] = both
-        ahead = min(ahead, hopped)
-        continue
-      }
+    if edit found.last() is some(last) and last.can_take_in(bridge) {
+      last.take_in(bridge)
+    } else {
+      found.push(Arch { stretch: hop_of(bridge), first_pass_ahead: pass_ahead(bridge) })
     }
-
-    found.push(next)
-    ahead = hopped
   }
 
-  found
+  found.map(arch => arch.stretch)
+}
+
+// An arch that's still growing, with the first `pass_ahead` that any of its bridges has.
+data Arch { stretch: Stretch, first_pass_ahead: Int? }
+
+// Where an arch would cross itself another begins, though not too soon, since a scribble can have
+// tens of thousands of bridges.
+fn Arch.can_take_in(self, bridge: Bridge) -> Bool {
+  hop = hop_of(bridge)
+  if hop.stroke != @stretch.stroke { return false }
+  grown = Stretch { ..@stretch, to: hop.to }
+  would_cross_itself =
+    grown.has(bridge.under) or (@first_pass_ahead is some(along) and along <= grown.to)
+  hop.from < if would_cross_itself { @stretch.from + half_span } else { @stretch.to }
+}
+
+fn Arch.take_in(edit self, bridge: Bridge) {
+  @stretch.to = hop_of(bridge).to
+  if pass_ahead(bridge) is some(along) {
+    @first_pass_ahead = min(along, @first_pass_ahead else along)
+  }
+}
+
+fn hop_of(bridge: Bridge) -> Stretch {
+  Spot { stroke, along } = bridge.over
+  Stretch { stroke, from: along - half_span, to: along + half_span }
+}
+
+// Where a bridge hops a later pass of its own stroke. Only a corner's can, since at a crossing the
+// later pass is on top.
+fn pass_ahead(bridge: Bridge) -> Int? {
+  Bridge { over, under } = bridge
+  if under.stroke == over.stroke and under.along > over.along { under.along } else { none }
 }

@@ -41,10 +41,11 @@ pub type Fountain {
     any bridge in @bridges { serves(bridge, graze) }
   }
   claim every bridge in @bridges {
-    passes_across(@drawing, @joins, bridge)
-      or (grazes.find(@drawing, @joins).has(bridge) and every crossing: Bridge {
-        if passes_across(@drawing, @joins, crossing) { not serves(crossing, bridge) }
-      })
+    passes_across(@drawing, @joins, bridge) or any graze in grazes.find(@drawing, @joins) {
+      bridge == graze.own_bridge() and every crossing: Bridge {
+        if passes_across(@drawing, @joins, crossing) { not serves(crossing, graze) }
+      }
+    }
   }
   // No jet and no part of a pipe is left out, or shown twice.
   claim are_jets_of(@drawing, @jets) and are_runs_of(@drawing, @runs)
@@ -90,7 +91,7 @@ pub fn Fountain.new(take drawing: Drawing) -> Fountain {
   water = Gauges(drawing)
   made = water.joins()
   proof water.groups_balance(made)
-  hops = grazes.with_bridges(bridges.find(drawing, made), grazes.find(drawing, made))
+  hops = grazes.all_bridges(bridges.find(drawing, made), grazes.find(drawing, made))
   (jets, runs) = (water.jets(), water.runs())
   Fountain {
     amounts: amounts.find(made, water.supplied(), runs, jets),

@@ -7,24 +7,30 @@ import ./joins { Join, touch }
 import ./point { Point }
 import ./polyline { Pass, Polyline }
 
-// The bridge that each corner needs, for each stroke that it touches and isn't joined to there.
-pub fn find(drawing: Drawing, all_joins: [Join]) -> List<Bridge> {
+// A corner that's on a pipe and isn't joined to it there, with the nearest spot on that pipe. It
+// needs a bridge, but one that's there already may serve.
+pub data Graze { corner: Spot, pipe: Spot }
+
+pub fn Graze.own_bridge(self) -> Bridge { Bridge { over: @corner, under: @pipe } }
+
+// A corner has one graze for each stroke that it's on.
+pub fn find(drawing: Drawing, all_joins: [Join]) -> List<Graze> {
   placed = all_joins.map(join => PlacedJoin(drawing, join))
-  var found = List<Bridge>()
+  var found = List<Graze>()
   for number, stroke in drawing.strokes {
     for segment in stroke.line.segments()[1..] {
-      over = Spot { stroke: number, along: segment.start.round().to_int_clamped() }
+      corner = Spot { stroke: number, along: segment.start.round().to_int_clamped() }
       partners = joined.at_corner(number, segment.from, placed)
       for lower, other in drawing.strokes {
         if partners.has(lower) { continue }
         passes = if lower == number {
-          other_passes(stroke.line, segment.from, over.along)
+          other_passes(stroke.line, segment.from, corner.along)
         } else {
           other.line.passes(segment.from, touch)
         }
 
         pass = passes.min_by(pass => pass.distance) else continue
-        found.push(Bridge { over, under: Spot { stroke: lower, along: pass.along } })
+        found.push(Graze { corner, pipe: Spot { stroke: lower, along: pass.along } })
       }
     }
   }
@@ -36,56 +42,47 @@ pub fn find(drawing: Drawing, all_joins: [Join]) -> List<Bridge> {
 fn other_passes(line: Polyline, corner: Point, along: Int) -> List<Pass> {
   var before = line.passes(corner, touch, high: along)
   var after = line.passes(corner, touch, low: along).reversed()
+
+  // Both lists lead toward the corner, so each ends with its half of the pass that the corner is
+  // in.
   _ = before.pop()
   _ = after.pop()
   before + after
 }
 
 // The bridge is by the corner, between its pipe and the one that it grazes. Either may be on top.
-pub spec fn serves(bridge: Bridge, graze: Bridge) -> Bool {
-  (are_near(bridge.over, graze.over) and bridge.under.stroke == graze.under.stroke)
-    or (are_near(bridge.under, graze.over) and bridge.over.stroke == graze.under.stroke)
+pub spec fn serves(bridge: Bridge, graze: Graze) -> Bool {
+  (are_near(bridge.over, graze.corner) and bridge.under.stroke == graze.pipe.stroke)
+    or (are_near(bridge.under, graze.corner) and bridge.over.stroke == graze.pipe.stroke)
 }
 
-// Adds the grazes that no bridge serves yet. Of two corners that touch, the later goes on top.
-pub fn with_bridges(crossings: [Bridge], grazes: [Bridge]) -> List<Bridge> {
+// The crossings' bridges, and one for each graze that none serves yet. It goes from the last graze
+// to the first, so of two corners that touch, the later is on top.
+pub fn all_bridges(crossings: [Bridge], grazes: [Graze]) -> List<Bridge> {
   claim every crossing in crossings { result.has(crossing) }
   claim every graze in grazes {
     any bridge in result { serves(bridge, graze) }
   }
 
   claim every bridge in result {
-    crossings.has(bridge)
-      or (grazes.has(bridge) and every crossing in crossings { not serves(crossing, bridge) })
+    crossings.has(bridge) or any graze in grazes {
+      bridge == graze.own_bridge() and every crossing in crossings { not serves(crossing, graze) }
+    }
   }
 
-  var bridges: List<Bridge> = crossings
-  var sides = Set.of(crossings.flat_map(sides_of))
-  for at in reverse 0..grazes.size {
-    invariant every side: Side {
-      sides.has(side) == any bridge in bridges { sides_of(bridge).has(side) }
-    }
-
-    Bridge { over, under } = grazes[at]
-    nearby = List.filled_by(2 * junction_reach + 1, step => over.along - junction_reach + step)
-    if nearby.any(along => sides.has(Side { spot: Spot { ..over, along }, across: under.stroke })) {
-      continue
-    }
-
-    prove every bridge in bridges { not serves(bridge, grazes[at]) } by {
-      prove every side in sides_of(bridge) {
-        if are_near(side.spot, over) and side.across == under.stroke {
-          nearby[side.spot.along - over.along + junction_reach] == side.spot.along
-            and not sides.has(side)
-        }
+  var built = Built(crossings)
+  for graze in reverse grazes {
+    invariant every crossing in crossings { built.bridges.has(crossing) }
+    invariant every bridge in built.bridges {
+      crossings.has(bridge) or any other in grazes {
+        bridge == other.own_bridge() and every crossing in crossings { not serves(crossing, other) }
       }
     }
 
-    bridges.push(grazes[at])
-    for side in sides_of(grazes[at]) { sides.add(side) }
+    if not built.has_bridge_for(graze) { built.add(graze.own_bridge()) }
   }
 
-  bridges
+  built.bridges
 }
 
 // A spot where a stroke has a bridge, over or under the stroke that's `across` it.
@@ -96,4 +93,36 @@ fn sides_of(bridge: Bridge) -> [Side; 2] {
     Side { spot: bridge.over, across: bridge.under.stroke },
     Side { spot: bridge.under, across: bridge.over.stroke },
   ]
+}
+
+// The bridges so far, with both sides of each in a set.
+type Built { bridges: List<Bridge>, sides: Set<Side> }
+  claim every side: Side {
+    @sides.has(side) == any bridge in @bridges { sides_of(bridge).has(side) }
+  }
+
+fn Built.new(bridges: [Bridge]) -> Built {
+  Built { bridges, sides: Set.of(bridges.flat_map(sides_of)) }
+}
+
+fn Built.add(edit self, bridge: Bridge) {
+  claim @bridges == old @bridges + [bridge]
+
+  [over, under] = sides_of(bridge)
+  @bridges.push(bridge)
+  @sides.add(over)
+  @sides.add(under)
+}
+
+// A scribble can have tens of thousands of bridges, which is too many to go through for each graze.
+// So this looks up each position that's within reach of the corner.
+fn Built.has_bridge_for(self, graze: Graze) -> Bool {
+  claim result == any bridge in @bridges { serves(bridge, graze) }
+
+  Graze { corner, pipe } = graze
+  for along in corner.along - junction_reach..=corner.along + junction_reach {
+    if @sides.has(Side { spot: Spot { ..corner, along }, across: pipe.stroke }) { return true }
+  }
+
+  false
 }
