@@ -110,7 +110,7 @@ pub fn target_at(fountain: Fountain, point: Point, reach: F64) -> Target? {
 
     for wheel in fountain.wheels {
       if wheel.spot.stroke != number { continue }
-      for along in wheel.valves {
+      for along in wheel.positions {
         distance = fountain.point_of(Spot { stroke: number, along }).distance_to(point)
         fittings.push((distance, :valve(wheel.spot)))
       }

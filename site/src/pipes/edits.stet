@@ -1,11 +1,10 @@
 // The changes that someone can make to a drawing.
-import ./drawing { Aim, Bore, Drawing, Hole, Prick, Spot, Stroke, Valve }
-import ./joins
+import ./drawing { Aim, Bore, Drawing, Hole, Prick, Spot, Stroke }
 import ./point { Point, at }
 import ./polyline { Polyline }
 import ./valves
 import ./wall
-import ./wheels { Wheel }
+import ./wheels
 
 // These limit the work that a change takes, however much someone scribbles.
 const most_strokes = 90
@@ -13,9 +12,6 @@ const most_corners = 600
 const most_length = 24_000
 const most_jets = 60
 const most_valves = 90
-
-// A branch that's shorter than this doesn't come with a valve.
-const valved_length = 150
 
 pub type Refusal = out_of_pipe | out_of_jets | out_of_valves
 
@@ -80,10 +76,10 @@ pub fn apply(edit drawing: Drawing, change: Edit) {
         fail Refusal.out_of_valves
       }
 
-      fit_valve(edit drawing, spot)
+      valves.fit(edit drawing, spot)
     }
-    :turn_valve(spot) => turn_valve(edit drawing, spot)
-    :remove_valve(spot) => remove_valve(edit drawing, spot)
+    :turn_valve(spot) => wheels.turn(edit drawing, spot)
+    :remove_valve(spot) => wheels.remove(edit drawing, spot)
     :turn_hydrant => drawing.is_hydrant_on = not drawing.is_hydrant_on
   }
 }
@@ -107,31 +103,6 @@ fn widen(edit stroke: Stroke, along: Int) {
   })
 }
 
-// A valve needs a unit of pipe to itself, so one at the very end goes just before it.
-fn fit_valve(edit drawing: Drawing, wanted: Spot) {
-  junctions = valves.junctions_on(joins.find(drawing), wanted.stroke)
-  edit stroke = drawing.strokes[wanted.stroke]
-  along = valves.resting_place(stroke.line, junctions, min(wanted.along, stroke.line.length() - 1))
-  if stroke.valves.all(valve => valve.along != along) { stroke.valves.push(Valve { along }) }
-}
-
-fn turn_valve(edit drawing: Drawing, spot: Spot) {
-  wheel = wheel_at(drawing, spot) else return
-  for edit valve in drawing.strokes[spot.stroke].valves {
-    if wheel.valves.has(valve.along) { valve.is_open = not wheel.is_open }
-  }
-}
-
-fn remove_valve(edit drawing: Drawing, spot: Spot) {
-  wheel = wheel_at(drawing, spot) else return
-  drawing.strokes[spot.stroke].valves.retain(valve => not wheel.valves.has(valve.along))
-}
-
-fn wheel_at(drawing: Drawing, valve: Spot) -> Wheel? {
-  wheels.on(drawing, joins.find(drawing), valve.stroke)
-    .first_where(wheel => wheel.valves.has(valve.along))
-}
-
 fn lay(edit drawing: Drawing, line: Polyline, bore: Bore) {
   corners = drawing.strokes.sum(stroke => stroke.line.corners.size) + line.corners.size
   length = drawing.strokes.sum(stroke => stroke.line.length()) + line.length()
@@ -139,47 +110,8 @@ fn lay(edit drawing: Drawing, line: Polyline, bore: Bore) {
     fail Refusal.out_of_pipe
   }
 
-  fitted: List<Valve> = if place_for_valve(drawing, line) is some(along) {
-    [Valve { along }]
-  } else {
-    []
-  }
-
-  drawing.strokes.push(Stroke { line, bore, valves: fitted })
-  all_joins = joins.find(drawing)
-  added = all_joins.filter(join => join.is_on(drawing.strokes.size - 1))
-  for number, edit stroke in drawing.strokes {
-    if stroke.valves.is_empty() { continue }
-    valves.make_room(
-      edit stroke,
-      valves.junctions_on(all_joins, number),
-      valves.junctions_on(added, number),
-    )
-  }
-}
-
-// A new branch gets a valve in the first clear place after it leaves the pipe that it joins.
-fn place_for_valve(drawing: Drawing, line: Polyline) -> Int? {
-  length = line.length()
-  if length < valved_length { return none }
-  is_joined_at_start = touches(drawing, line.point_at(0), joins.touch)
-  if not is_joined_at_start and not touches(drawing, line.point_at(length), joins.touch) {
-    return none
-  }
-
-  for distance in 46..length / 2 by 4 {
-    along = if is_joined_at_start { distance } else { length - distance }
-    point = line.point_at(along)
-    is_at_elbow = line.corners.any(corner => corner.distance_to(point) < 12.0)
-    if not is_at_elbow and not touches(drawing, point, 44.0) { return along }
-  }
-
-  none
-}
-
-fn touches(drawing: Drawing, point: Point, reach: F64) -> Bool {
-  point.distance_to(wall.outlet) < reach
-    or drawing.strokes.any(stroke => stroke.line.nearest(point, reach) is not none)
+  drawing.strokes.push(Stroke { line, bore, valves: valves.for_new_pipe(drawing, line) })
+  valves.make_room_for_newest(edit drawing)
 }
 
 pub fn aim_along(direction: Point) -> Aim {

@@ -1,5 +1,7 @@
 import random
+import ./drawing { Valve }
 import ./fountain { Fountain }
+import ./joins
 import ./scribbles { scribbled }
 import ./shapes { Doodle, after, drawing_of, line, stroke }
 

@@ -122,3 +122,14 @@ pub fn coupled_to(all_joins: [Join], first: Place) -> Set<Place> {
 
   places
 }
+
+// The positions on a stroke that have a tee.
+pub fn junctions_on(all_joins: [Join], number: Size) -> List<Int> {
+  var found = Set<Int>()
+  for join in all_joins {
+    if join.onto.stroke == number { found.add(join.onto.along) }
+    if join.end is :pipe(end) and end.stroke == number { found.add(end.along) }
+  }
+
+  found.keys()
+}

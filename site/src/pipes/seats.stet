@@ -1,9 +1,10 @@
 // Where a valve stops the water. Pipes that lie along each other look like one, so it has a seat in
 // each of them, as well as in its own. A seat is the unit of pipe that follows its spot.
 import ./drawing { Drawing, Spot, Valve }
-import ./joins { Join, touch }
+import ./joins { Join }
 import ./point { Point }
 import ./polyline { Segment }
+import ./valves { wheel_radius }
 
 // Some shut valve has a seat here.
 pub spec fn is_shut(drawing: Drawing, seat: Spot) -> Bool {
@@ -74,7 +75,7 @@ pub fn find(drawing: Drawing, valve: Spot) -> List<Spot> {
   for number, stroke in drawing.strokes {
     last = stroke.line.length() - 1
     for part in stroke.line.segments() {
-      if part.distance_to(wheel) >= touch { continue }
+      if part.distance_to(wheel) >= wheel_radius { continue }
       if own.any(mine => (number, part) != (valve.stroke, mine) and lies_along(part, mine)) {
         along = part.project(wheel).floor().to_int_clamped(0, last)
         found.push(Spot { stroke: number, along })
@@ -105,7 +106,7 @@ pub fn shut_joins(drawing: Drawing) -> Set<Join> {
     span = Segment { from: drawing.point_of(join.end), to: drawing.point_of(:pipe(join.onto)) }
     wheels.any(((wheel, own)) => {
       0.0 < span.project(wheel) < span.length()
-        and span.distance_to(wheel) < touch
+        and span.distance_to(wheel) < wheel_radius
         and own.any(mine => is_parallel(span, mine))
     })
   }))
@@ -115,7 +116,8 @@ pub fn shut_joins(drawing: Drawing) -> Set<Join> {
 fn under_wheel(drawing: Drawing, valve: Spot) -> (Point, List<Segment>) {
   line = drawing.strokes[valve.stroke].line
   middle = F64(valve.along) + 0.5
-  own = line.segments().filter(part => part.start < middle + touch and part.end() > middle - touch)
+  own = line.segments()
+    .filter(part => part.start < middle + wheel_radius and part.end() > middle - wheel_radius)
   (line.segment_at(valve.along).point_at(middle), own)
 }
 

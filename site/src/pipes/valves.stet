@@ -1,25 +1,79 @@
-// A valve on a tee would look as if it shut every way through, so it slides along its pipe until
-// it's clear.
-import ./drawing { Stroke, Valve }
-import ./joins { Join }
+// Where a valve goes: the one that comes with a branch, the one that the Valve tool fits, and those
+// that a new junction pushes aside. What a shut valve stops is in seats.stet, and how valves are
+// seen, turned and rubbed out is in wheels.stet.
+import ./drawing { Drawing, Spot, Stroke, Valve }
+import ./joins { junctions_on, touch }
+import ./point { Point }
 import ./polyline { Polyline }
+import ./wall
 
+// A valve's wheel covers this much round its middle.
+pub const wheel_radius = 15.0
+
+// A valve on a tee would look as if it shut every way through, so it slides until it's this far
+// off.
 const clearance = 30
 
-// The positions on a stroke that have a tee.
-pub fn junctions_on(all_joins: [Join], number: Size) -> List<Int> {
-  var found = Set<Int>()
-  for join in all_joins {
-    if join.onto.stroke == number { found.add(join.onto.along) }
-    if join.end is :pipe(end) and end.stroke == number { found.add(end.along) }
+// A branch that's shorter than this doesn't come with a valve.
+const valved_length = 150
+
+// A branch's own valve is tried this far from the end that's joined, and then a step at a time.
+const first_try = 46
+const step_between_tries = 4
+
+// It needs this much room from the branch's corners, and from every other pipe and the outlet.
+const room_from_corners = 12.0
+const room_from_pipes = 44.0
+
+// A new branch comes with a valve, in the first clear place after it leaves the pipe that it joins.
+// The drawing doesn't have the line yet.
+pub fn for_new_pipe(drawing: Drawing, line: Polyline) -> List<Valve> {
+  length = line.length()
+  if length < valved_length { return [] }
+  is_joined_at_start = is_near_pipe(drawing, line.point_at(0), touch)
+  if not is_joined_at_start and not is_near_pipe(drawing, line.point_at(length), touch) {
+    return []
   }
 
-  found.keys()
+  for distance in first_try..length / 2 by step_between_tries {
+    along = if is_joined_at_start { distance } else { length - distance }
+    point = line.point_at(along)
+    is_at_elbow = line.corners.any(corner => corner.distance_to(point) < room_from_corners)
+    if not is_at_elbow and not is_near_pipe(drawing, point, room_from_pipes) {
+      return [Valve { along }]
+    }
+  }
+
+  []
+}
+
+// The hydrant's outlet counts as a pipe.
+fn is_near_pipe(drawing: Drawing, point: Point, reach: F64) -> Bool {
+  point.distance_to(wall.outlet) < reach
+    or drawing.strokes.any(stroke => stroke.line.nearest(point, reach) is not none)
+}
+
+// A valve needs a unit of pipe to itself, so one at the very end goes just before it.
+pub fn fit(edit drawing: Drawing, wanted: Spot) {
+  junctions = junctions_on(joins.find(drawing), wanted.stroke)
+  edit stroke = drawing.strokes[wanted.stroke]
+  along = resting_place(stroke.line, junctions, min(wanted.along, stroke.line.length() - 1))
+  if stroke.valves.all(valve => valve.along != along) { stroke.valves.push(Valve { along }) }
+}
+
+// Slides the valves, on every stroke, that the newest stroke's junctions crowd.
+pub fn make_room_for_newest(edit drawing: Drawing) {
+  all_joins = joins.find(drawing)
+  added = all_joins.filter(join => join.is_on(drawing.strokes.size - 1))
+  for number, edit stroke in drawing.strokes {
+    if stroke.valves.is_empty() { continue }
+    make_room(edit stroke, junctions_on(all_joins, number), junctions_on(added, number))
+  }
 }
 
 // Slides the valves that the `added` junctions crowd. Any that come to one spot become one, which
 // lets water by only if they all did.
-pub fn make_room(edit stroke: Stroke, junctions: [Int], added: [Int]) {
+fn make_room(edit stroke: Stroke, junctions: [Int], added: [Int]) {
   var kept = List<Valve>()
   for valve in stroke.valves {
     is_crowded = added.any(junction => (junction - valve.along).abs() < clearance)
@@ -39,7 +93,7 @@ pub fn make_room(edit stroke: Stroke, junctions: [Int], added: [Int]) {
   stroke.valves = kept
 }
 
-pub fn resting_place(line: Polyline, junctions: [Int], along: Int) -> Int {
+fn resting_place(line: Polyline, junctions: [Int], along: Int) -> Int {
   slide(junctions, along, line.length() - 1, leaves_forward(line, along))
 }
 

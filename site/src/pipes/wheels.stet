@@ -1,21 +1,22 @@
 // The valves as they're seen and tapped. Two that are too close to tell apart share one wheel, or
 // else an open one could hide one that's shut.
 import ./drawing { Drawing, Spot, Valve }
-import ./joins { Join }
+import ./joins { Join, junctions_on }
 import ./point { Point }
 import ./seats
-import ./valves { junctions_on }
+import ./valves { wheel_radius }
 
-// This is just under 15, since two that are 15 along a slanting pipe can come out a hair closer.
-const crowding = 15.0 - 1e-6
+// Two valves are too close if each one's middle is under the other's wheel. A hair is taken off,
+// since two that are exactly that far along a slanting pipe can come out closer.
+const crowding = wheel_radius - 1e-6
 
-// `valves` has the positions of those that it stands for, which are all on its spot's stroke.
-pub data Wheel { spot: Spot, is_open: Bool, valves: List<Int> }
+// `positions` has those of the valves that it stands for, which are all on its spot's stroke.
+pub data Wheel { spot: Spot, is_open: Bool, positions: List<Int> }
 
 data Placed { valve: Valve, point: Point }
 
 // Each valve on the stroke with this number is in one of these.
-pub fn on(drawing: Drawing, all_joins: [Join], number: Size) -> List<Wheel> {
+fn on(drawing: Drawing, all_joins: [Join], number: Size) -> List<Wheel> {
   stroke = drawing.strokes[number]
   junctions = junctions_on(all_joins, number)
   var left = stroke.valves.map(valve => Placed { valve, point: stroke.line.point_at(valve.along) })
@@ -49,7 +50,7 @@ fn wheel_of(crowd: [Placed], stroke: Size) -> Wheel {
   Wheel {
     spot: Spot { stroke, along: lead.valve.along },
     is_open: crowd.all(member => member.valve.is_open),
-    valves: crowd.map(member => member.valve.along),
+    positions: crowd.map(member => member.valve.along),
   }
 }
 
@@ -73,4 +74,22 @@ pub fn find(drawing: Drawing, all_joins: [Join]) -> List<Wheel> {
   }
 
   shown.map(((wheel, _)) => copy wheel)
+}
+
+// Turns all the valves that share a wheel with this one.
+pub fn turn(edit drawing: Drawing, spot: Spot) {
+  wheel = wheel_for(drawing, spot) else return
+  for edit valve in drawing.strokes[spot.stroke].valves {
+    if wheel.positions.has(valve.along) { valve.is_open = not wheel.is_open }
+  }
+}
+
+pub fn remove(edit drawing: Drawing, spot: Spot) {
+  wheel = wheel_for(drawing, spot) else return
+  drawing.strokes[spot.stroke].valves.retain(valve => not wheel.positions.has(valve.along))
+}
+
+fn wheel_for(drawing: Drawing, valve: Spot) -> Wheel? {
+  on(drawing, joins.find(drawing), valve.stroke)
+    .first_where(wheel => wheel.positions.has(valve.along))
 }
