@@ -94,36 +94,65 @@ fn strokes_under(drawing: Drawing, trail: [Point]) -> List<Size> {
 
 // Jets and valves sit on pipes, so they're looked for first.
 pub fn target_at(fountain: Fountain, point: Point, reach: F64) -> Target? {
-  var fittings = List<(F64, Target)>(), pipes = List<(F64, Target)>()
-  for number, stroke in fountain.drawing.strokes {
-    for prick in stroke.pricks {
-      spot = Spot { stroke: number, along: prick.along }
-      distance = fountain.point_of(spot).distance_to(point)
-
-      // A valve can slide under a jet, and then shows all round its nozzle.
-      if distance > nozzle_reach and stroke.valves.any(valve => valve.along == prick.along) {
-        continue
-      }
-
-      fittings.push((distance, :jet(spot)))
-    }
-
-    for wheel in fountain.wheels {
-      if wheel.spot.stroke != number { continue }
-      for along in wheel.positions {
-        distance = fountain.point_of(Spot { stroke: number, along }).distance_to(point)
-        fittings.push((distance, :valve(wheel.spot)))
-      }
-    }
-
-    spot = Spot { stroke: number, along: stroke.line.nearest(point, reach + 8.0) else continue }
-    pipes.push((fountain.point_of(spot).distance_to(point), :pipe(spot)))
-  }
-
-  if closest(fittings, reach) is some(fitting) { return fitting }
+  if jet_or_valve_near(fountain, point, reach) is some(target) { return target }
   if fountain.arch_at(point) is some((_, spot)) { return :pipe(spot) }
   if wall.is_on_hydrant(point) { return :hydrant }
-  if uppermost(fountain, point) is some(spot) { :pipe(spot) } else { closest(pipes, reach) }
+  if uppermost(fountain, point) is some(spot) { return :pipe(spot) }
+  pipe_near(fountain, point, reach)
+}
+
+// Something that a tap may mean, and how far it is from the tap.
+data Candidate { target: Target, distance: F64 }
+
+fn closest(candidates: [Candidate], reach: F64) -> Target? {
+  best = try candidates.min_by(candidate => candidate.distance)
+  if best.distance <= reach { best.target } else { none }
+}
+
+fn jet_or_valve_near(fountain: Fountain, point: Point, reach: F64) -> Target? {
+  var found = List<Candidate>()
+  for number in 0..fountain.drawing.strokes.size {
+    add_jets(edit found, fountain, number, point)
+    add_valves(edit found, fountain, number, point)
+  }
+
+  closest(found, reach)
+}
+
+// A valve can slide under a jet, and then shows all round its nozzle. So there, the jet only counts
+// for a tap that's on the nozzle.
+fn add_jets(edit found: List<Candidate>, fountain: Fountain, number: Size, point: Point) {
+  stroke = fountain.drawing.strokes[number]
+  for prick in stroke.pricks {
+    spot = Spot { stroke: number, along: prick.along }
+    distance = fountain.point_of(spot).distance_to(point)
+    if distance <= nozzle_reach or stroke.valves.all(valve => valve.along != prick.along) {
+      found.push(Candidate { target: :jet(spot), distance })
+    }
+  }
+}
+
+// A tap by any of the valves that share a wheel means that wheel.
+fn add_valves(edit found: List<Candidate>, fountain: Fountain, number: Size, point: Point) {
+  for wheel in fountain.wheels {
+    if wheel.spot.stroke != number { continue }
+    for along in wheel.positions {
+      distance = fountain.point_of(Spot { stroke: number, along }).distance_to(point)
+      found.push(Candidate { target: :valve(wheel.spot), distance })
+    }
+  }
+}
+
+// A pipe's middle line is looked for a little further off, since a hop may have lifted it nearer.
+fn pipe_near(fountain: Fountain, point: Point, reach: F64) -> Target? {
+  var found = List<Candidate>()
+  for number, stroke in fountain.drawing.strokes {
+    spot = Spot { stroke: number, along: stroke.line.nearest(point, reach + 8.0) else continue }
+    distance = fountain.point_of(spot).distance_to(point)
+    found.push(Candidate { target: :pipe(spot), distance })
+  }
+
+  closest(found, reach)
 }
 
 // The pipe that shows at a point, since a later one is painted over an earlier. Brass goes over
@@ -146,9 +175,4 @@ fn uppermost(fountain: Fountain, point: Point) -> Spot? {
   }
 
   none
-}
-
-fn closest(targets: [(F64, Target)], reach: F64) -> Target? {
-  (distance, target) = try targets.min_by(((distance, _)) => distance)
-  if distance <= reach { target } else { none }
 }
