@@ -20,8 +20,8 @@ pub fn at(fountain: Fountain, point: Point, reach: F64, unit: Unit) -> Text? {
 
 fn hydrant(fountain: Fountain, unit: Unit) -> Text {
   if not fountain.drawing.is_hydrant_on { return "The hydrant is off. Tap it to turn it on." }
-  amount = unit.amount(fountain.amounts.supplied)
-  "Hydrant: {amount}, at {percent(fountain.outlet_pressure)}% pressure."
+  supplied = unit.phrase(fountain.amounts.supplied)
+  "Hydrant: {supplied}, at {percent(fountain.outlet_pressure)}% pressure."
 }
 
 fn jet(fountain: Fountain, number: Size, unit: Unit) -> Text {
@@ -35,7 +35,7 @@ fn jet(fountain: Fountain, number: Size, unit: Unit) -> Text {
     return "{name}: nothing, as there’s too little pressure left to reach it."
   }
 
-  "{name}: {unit.amount_or_trickle(amount)}, at {percent(found.pressure)}% pressure."
+  "{name}: {unit.phrase_or_trickle(amount)}, at {percent(found.pressure)}% pressure."
 }
 
 fn valve(fountain: Fountain, spot: Spot, unit: Unit) -> Text {
@@ -44,7 +44,7 @@ fn valve(fountain: Fountain, spot: Spot, unit: Unit) -> Text {
   }
 
   amount = fountain.amount_in(fountain.run_at(spot))
-  "Open valve: {unit.amount_or_trickle(amount)}. Tap it to shut it."
+  "Open valve: {unit.phrase_or_trickle(amount)}. Tap it to shut it."
 }
 
 fn crossing(fountain: Fountain, spot: Spot, unit: Unit) -> Text? {
@@ -82,6 +82,6 @@ fn pipe(fountain: Fountain, spot: Spot, unit: Unit) -> Text {
   if run.rate == 0 {
     "{name}: full, but the water is still."
   } else {
-    "{name}: {unit.amount_or_trickle(fountain.amount_in(run))}."
+    "{name}: {unit.phrase_or_trickle(fountain.amount_in(run))}."
   }
 }

@@ -58,9 +58,10 @@ pub fn Unit.words(self, amount: Amount) -> Str {
   }
 }
 
-pub fn Unit.amount(self, amount: Amount) -> Text { "{@figure(amount)} {@words(amount)}" }
+// The number with its words, as in "75 mL a second".
+pub fn Unit.phrase(self, amount: Amount) -> Text { "{@figure(amount)} {@words(amount)}" }
 
 // The same, except that water which is moving never reads as none.
-pub fn Unit.amount_or_trickle(self, amount: Amount) -> Text {
-  if amount.ml != 0 and @figure(amount) == 0 { "less than a cup a minute" } else { @amount(amount) }
+pub fn Unit.phrase_or_trickle(self, amount: Amount) -> Text {
+  if amount.ml != 0 and @figure(amount) == 0 { "less than a cup a minute" } else { @phrase(amount) }
 }

@@ -1,4 +1,5 @@
 // Reads the flow through a drawing's network back as jets and runs of pipe.
+import ../water/accounts { brought_into, spouted_from }
 import ../water/flow { Flow, only_link_carries_the_supply, regions_balance }
 import ../water/network { hydrant, is_sealed }
 import ./drawing { Drawing, Place, Prick, Spot }

@@ -1,5 +1,5 @@
 // The flow through a network, in whole mL a second, so that it can add up exactly.
-import ./accounts { arriving, is_surplus, one_rate_changes }
+import ./accounts { arriving, brought_into, is_surplus, one_rate_changes, spouted_from }
 import ./heads { Estimate }
 import ./network { Link, Network, has_open_route, hydrant, is_sealed }
 import ./rounding { whole }

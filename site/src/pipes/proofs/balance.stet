@@ -21,7 +21,9 @@ proof fn group_balances(gauges: Gauges, all_joins: [Join], group: Set<Place>) {
 
   region = gauges.plumbed.places.map(place => place != :main and group.has(place))
   regions_balance(gauges.flow, region)
-  inlet_carries_the_supply(gauges)
+
+  // The inlet is the only link at the main.
+  only_link_carries_the_supply(gauges.flow)
   links_are_pieces(gauges, all_joins, group, region, gauges.plumbed.pieces.size)
   joints_are_places(gauges, group, region, region.size)
 }
@@ -42,7 +44,7 @@ proof fn links_are_pieces(
 ) {
   require are_joins_of(gauges.drawing, all_joins) and splits_no_join(all_joins, group)
   require is_region_of(gauges, group, region) and 1 <= count <= gauges.plumbed.pieces.size
-  claim range_list(0, count).sum(number => gauges.flow.brought_into(region, number))
+  claim range_list(0, count).sum(number => brought_into(region, gauges.flow.network.links, gauges.flow.carried, number))
     == (if group.has(:outlet) { gauges.flow.carried[0] } else { 0 }) + gauges.piped(group, count)
   decreases count
 
@@ -59,22 +61,15 @@ proof fn links_are_pieces(
     gauges.drawing,
   )
   prove if piece is :coupling(join) {
-    all_joins.has(join) and gauges.flow.brought_into(region, count - 1) == 0
+    all_joins.has(join) and brought_into(region, gauges.flow.network.links, gauges.flow.carried, count - 1) == 0
   }
 }
 
 proof fn joints_are_places(gauges: Gauges, group: Set<Place>, region: [Bool], count: Int) {
   require is_region_of(gauges, group, region) and 0 <= count <= region.size
-  claim range_list(0, count).sum(joint => gauges.flow.spouted_from(region, joint))
+  claim range_list(0, count).sum(joint => spouted_from(region, gauges.flow.spouts, joint))
     == gauges.spouted(group, count)
   decreases count
 
   if count > 0 { joints_are_places(gauges, group, region, count - 1) }
-}
-
-// The inlet is the only link at the main.
-proof fn inlet_carries_the_supply(gauges: Gauges) {
-  claim gauges.flow.carried[0] == gauges.flow.supplied
-
-  only_link_carries_the_supply(gauges.flow)
 }

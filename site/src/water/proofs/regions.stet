@@ -1,20 +1,11 @@
 // What follows from the balance at each joint, for a whole region and for the hydrant.
 part of flow
 
-// What a link brings into a region, which has a flag for each joint.
-pub spec fn Flow.brought_into(self, region: [Bool], number: Int) -> Int {
-  accounts.brought_into(region, @network.links, @carried, number)
-}
-
-pub spec fn Flow.spouted_from(self, region: [Bool], joint: Int) -> Int {
-  accounts.spouted_from(region, @spouts, joint)
-}
-
 // Since each joint balances, so does any region that leaves out the hydrant.
 pub proof fn regions_balance(flow: Flow, region: [Bool]) {
   require region.size == flow.spouts.size and not region[hydrant]
-  claim range_list(0, flow.carried.size).sum(number => flow.brought_into(region, number))
-    == range_list(0, region.size).sum(joint => flow.spouted_from(region, joint))
+  claim range_list(0, flow.carried.size).sum(number => brought_into(region, flow.network.links, flow.carried, number))
+    == range_list(0, region.size).sum(joint => spouted_from(region, flow.spouts, joint))
 
   accounts.region_balances(region, flow.network.links, flow.carried, flow.spouts)
 }
