@@ -262,7 +262,7 @@ test "no run of gestures breaks the drawing, even off the wall's edge" (moves: [
   }
 
   fountain = Fountain(drawing)
-  expect fountain.jets.sum(found => found.rate) == fountain.supplied
+  expect fountain.jets.sum(found => found.amount.ml) == fountain.supplied.ml
 }
 
 test "a second valve isn't fitted on top of a shut one, where no tap could open them both" {

@@ -17,16 +17,16 @@ task catch_up_on_return {
 
 pub view Meters() {
   live jets = workshop.fountain.jets.sorted_by(jet => workshop.fountain.point_of(jet.spot).x)
-  live running = @jets.filter(jet => jet.rate > 0)
+  live running = @jets.filter(jet => jet.amount.ml > 0)
   live blooming = workshop.watered.count(is_wet => is_wet)
-  live supplied = workshop.fountain.amounts.supplied
+  live supplied = workshop.fountain.supplied
 
   <section class="meters" aria-label="The water">
     <p class="total"><strong>"{@unit.figure(@supplied)}"</strong>" {@unit.words(@supplied)}"</p>
     <UnitSwitch/>
     <div class="shares" aria-hidden="true">
       for index, jet in @running key index {
-        <i class="share-{jet.prick.hole.name}" style.flex-grow="{jet.rate}"></i>
+        <i class="share-{jet.prick.hole.name}" style.flex-grow="{jet.amount.ml}"></i>
       }
     </div>
     <dl>

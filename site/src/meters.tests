@@ -84,7 +84,7 @@ test "Splash's jets add up to the meter, as their thin pipes do, and a reload ch
   set_time_limit(120s)
   tab = open_wall()
   splash = Fountain(saved(tab))
-  expect splash.jets.map(jet => jet.rate) == [33, 33, 32, 32, 32, 32]
+  expect splash.jets.map(jet => jet.amount.ml) == [33, 33, 32, 32, 32, 32]
   nozzles = splash.jets.map(jet => whole(splash.point_of(jet.spot)))
   risers = splash.drawing.strokes
     .filter(pipe => pipe.bore == :thin)

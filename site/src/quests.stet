@@ -41,17 +41,17 @@ pub fn Quest.is_done_by(self, change: Edit, before: Fountain, after: Fountain) -
         (was, now) => was.spot != widened and gain(now, was) >= plain_to_see,
       )
     :shut => change is :turn_valve(_)
-      and any_jet(before, after, (was, now) => was.rate > 0 and not now.is_wet)
+      and any_jet(before, after, (was, now) => was.amount.ml > 0 and not now.is_wet)
     :starve => starved(after) > starved(before)
       and starved(Fountain(without_thin(after.drawing))) < starved(after)
     :revive => change is :lay(_, _) | :turn_valve(_)
-      and after.supplied > before.supplied
+      and after.supplied.ml > before.supplied.ml
       and any_jet(before, after, (was, now) => was.is_wet and gain(was, now) >= plain_to_see)
     :bloom => garden.watered(spray.streams_of(after)).all(is_wet => is_wet)
   }
 }
 
-fn running(fountain: Fountain) -> Int { fountain.jets.count(jet => jet.rate > 0) }
+fn running(fountain: Fountain) -> Int { fountain.jets.count(jet => jet.amount.ml > 0) }
 
 fn starved(fountain: Fountain) -> Int {
   fountain.jets.count(jet => jet.is_wet and percent(jet.pressure) < starving)

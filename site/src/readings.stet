@@ -2,6 +2,7 @@
 import ./gesture
 import ./pipes/drawing { Spot }
 import ./pipes/fountain { Fountain, percent }
+import ./pipes/gauges { Jet }
 import ./pipes/junction { Balance }
 import ./pipes/point { Point }
 import ./units { Amount, Unit }
@@ -12,7 +13,7 @@ const near = 16.0
 pub fn at(fountain: Fountain, point: Point, reach: F64, unit: Unit) -> Text? {
   match try gesture.target_at(fountain, point, reach) {
     :hydrant => hydrant(fountain, unit)
-    :jet(spot) => jet(fountain, try fountain.jets.find_where(jet => jet.spot == spot), unit)
+    :jet(spot) => jet(try fountain.jets.first_where(jet => jet.spot == spot), unit)
     :valve(spot) => valve(fountain, spot, unit)
     :pipe(spot) => crossing(fountain, spot, unit) else pipe(fountain, spot, unit)
   }
@@ -20,22 +21,21 @@ pub fn at(fountain: Fountain, point: Point, reach: F64, unit: Unit) -> Text? {
 
 fn hydrant(fountain: Fountain, unit: Unit) -> Text {
   if not fountain.drawing.is_hydrant_on { return "The hydrant is off. Tap it to turn it on." }
-  supplied = unit.phrase(fountain.amounts.supplied)
+  supplied = unit.phrase(fountain.supplied)
   "Hydrant: {supplied}, at {percent(fountain.outlet_pressure)}% pressure."
 }
 
-fn jet(fountain: Fountain, number: Size, unit: Unit) -> Text {
-  (found, amount) = (fountain.jets[number], fountain.amounts.jets[number])
+fn jet(found: Jet, unit: Unit) -> Text {
   name = found.prick.hole.label
   if not found.is_wet {
     return "{name}: nothing, as it has no open route to the hydrant."
   }
 
-  if found.rate == 0 {
+  if found.amount.ml == 0 {
     return "{name}: nothing, as there’s too little pressure left to reach it."
   }
 
-  "{name}: {unit.phrase_or_trickle(amount)}, at {percent(found.pressure)}% pressure."
+  "{name}: {unit.phrase_or_trickle(found.amount)}, at {percent(found.pressure)}% pressure."
 }
 
 fn valve(fountain: Fountain, spot: Spot, unit: Unit) -> Text {
@@ -43,7 +43,7 @@ fn valve(fountain: Fountain, spot: Spot, unit: Unit) -> Text {
     return "Shut valve: nothing gets through. Tap it to open it."
   }
 
-  amount = fountain.amount_in(fountain.run_at(spot))
+  amount = fountain.run_at(spot).amount
   "Open valve: {unit.phrase_or_trickle(amount)}. Tap it to shut it."
 }
 
@@ -79,9 +79,9 @@ fn pipe(fountain: Fountain, spot: Spot, unit: Unit) -> Text {
     return "{name}: dry, as it has no open route to the hydrant."
   }
 
-  if run.rate == 0 {
+  if run.amount.ml == 0 {
     "{name}: full, but the water is still."
   } else {
-    "{name}: {unit.phrase_or_trickle(fountain.amount_in(run))}."
+    "{name}: {unit.phrase_or_trickle(run.amount)}."
   }
 }

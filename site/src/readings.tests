@@ -100,7 +100,7 @@ data Passage { from: Place, to: Place, rate: Int, figure: Int }
 fn passages(fountain: Fountain, unit: Unit) -> List<Passage> {
   supplied = figure_in(hydrant(fountain, unit)) else 0
   var found: List<Passage> = [
-    Passage { from: :main, to: :outlet, rate: fountain.supplied, figure: supplied },
+    Passage { from: :main, to: :outlet, rate: fountain.supplied.ml, figure: supplied },
   ]
   for run in fountain.runs {
     spot = Spot { stroke: run.stroke, along: run.from }
@@ -110,13 +110,13 @@ fn passages(fountain: Fountain, unit: Unit) -> List<Passage> {
     }
 
     (start, end) = (on(run.stroke, run.from), on(run.stroke, run.to))
-    (from, to) = if run.rate > 0 { (start, end) } else { (end, start) }
-    found.push(Passage { from, to, rate: run.rate.abs(), figure })
+    (from, to) = if run.amount.ml > 0 { (start, end) } else { (end, start) }
+    found.push(Passage { from, to, rate: run.amount.ml.abs(), figure })
   }
 
-  for number, spout in fountain.jets {
-    figure = figure_in(jet(fountain, number, unit)) else 0
-    found.push(Passage { from: :pipe(spout.spot), to: :main, rate: spout.rate, figure })
+  for spout in fountain.jets {
+    figure = figure_in(jet(spout, unit)) else 0
+    found.push(Passage { from: :pipe(spout.spot), to: :main, rate: spout.amount.ml, figure })
   }
 
   found
@@ -147,7 +147,7 @@ fn expect_figures_agree(fountain: Fountain, unit: Unit) {
   all = passages(fountain, unit)
   per_ml = if unit == :cups { 0.24 } else { 1.0 }
   expect all.all(way => (F64(way.figure) - per_ml * F64(way.rate)).abs() < 0.99)
-  expect F64(all[0].figure) == (per_ml * F64(fountain.supplied)).round()
+  expect F64(all[0].figure) == (per_ml * F64(fountain.supplied.ml)).round()
 
   var do_nearest_balance = true
   for place in Set.of(all.flat_map(way => [way.from, way.to])) {
@@ -203,6 +203,6 @@ test "the figures in cups agree and balance on a thin grid with 60 jets, many on
   })
 
   fountain = Fountain(drawing_of(rows + rungs))
-  expect fountain.jets.any(spout => 0 < spout.rate < 4)
+  expect fountain.jets.any(spout => 0 < spout.amount.ml < 4)
   expect_figures_agree(fountain, :cups)
 }

@@ -37,7 +37,7 @@ task watch_visibility {
   }
 }
 
-live rate = if @is_on and @is_page_visible { workshop.fountain.supplied } else { 0 }
+live rate = if @is_on and @is_page_visible { workshop.fountain.supplied.ml } else { 0 }
 
 task follow_water {
   restart on @rate

@@ -25,6 +25,22 @@ pub fn Amount.new(ml: Int, cups: Int) -> Amount {
   Amount { ml, cups }
 }
 
+// A rate with the nearest whole cup.
+pub fn Amount.nearest(ml: Int) -> Amount {
+  claim result.ml == ml and result.is_nearest()
+
+  Amount { ml, cups: cups_around(ml).nearest }
+}
+
+pub spec fn Amount.is_nearest(self) -> Bool { -125 < gap(@cups, @ml) < 125 }
+
+pub spec fn Amount.counted_in(self, unit: Unit) -> Int {
+  match unit {
+    :ml => @ml
+    :cups => @cups
+  }
+}
+
 pub fn Amount.reversed(self) -> Amount { Amount { ml: -@ml, cups: -@cups } }
 
 // The figures that a rate may have in cups.

@@ -1,7 +1,5 @@
-fn nearest(rate: Int) -> Amount { Amount { ml: rate, cups: cups_around(rate).nearest } }
-
 test "a rate comes to the nearest whole cup, and just one of them is a cup" {
-  expect [0, 2, 3, 6, 7, 75, 333, 364].map(rate => Unit.cups.phrase(nearest(rate))) == [
+  expect [0, 2, 3, 6, 7, 75, 333, 364].map(rate => Unit.cups.phrase(Amount.nearest(rate))) == [
     "0 cups a minute", "0 cups a minute", "1 cup a minute", "1 cup a minute", "2 cups a minute",
     "18 cups a minute", "80 cups a minute", "87 cups a minute",
   ]
@@ -13,7 +11,7 @@ test "a rate may be rounded the other way, unless it's a whole number of cups" {
 }
 
 test "only water that's moving is less than a cup" {
-  expect [0, 1, 2, 3].map(rate => Unit.cups.phrase_or_trickle(nearest(rate)))
+  expect [0, 1, 2, 3].map(rate => Unit.cups.phrase_or_trickle(Amount.nearest(rate)))
     == ["0 cups a minute", "less than a cup a minute", "less than a cup a minute", "1 cup a minute"]
 }
 
@@ -25,5 +23,5 @@ test "the words go by the figure, even if it isn't the nearest" {
 
 test "a rate in mL is shown as it is" {
   rate = each(0, 1, 2, 75, 1999)
-  expect Unit.ml.phrase_or_trickle(nearest(rate)) == "{rate} mL a second"
+  expect Unit.ml.phrase_or_trickle(Amount.nearest(rate)) == "{rate} mL a second"
 }

@@ -52,7 +52,8 @@ pub fn streams_of(fountain: Fountain) -> List<Stream> {
   claim result.size == fountain.jets.size and every number, stream in result {
     jet = fountain.jets[number]
     stream.spot == jet.spot
-      and (stream.goal == 0.0 or (jet.rate > 0 and has_route(fountain.drawing, :pipe(jet.spot))))
+      and (stream.goal == 0.0
+        or (jet.amount.ml > 0 and has_route(fountain.drawing, :pipe(jet.spot))))
   }
 
   fountain.jets.map(jet => Stream {
@@ -60,7 +61,7 @@ pub fn streams_of(fountain: Fountain) -> List<Stream> {
     base: fountain.point_of(jet.spot),
     aim: jet.prick.aim,
     hole: jet.prick.hole,
-    goal: if jet.rate > 0 { arc.speed_for(jet.pressure) } else { 0.0 },
+    goal: if jet.amount.ml > 0 { arc.speed_for(jet.pressure) } else { 0.0 },
   })
 }
 

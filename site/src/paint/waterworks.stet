@@ -15,11 +15,11 @@ const bubble_gap = 30.0
 pub data Current { beads: List<Point>, speed: F64, radius: F64 }
 
 pub fn currents(fountain: Fountain) -> List<Current> {
-  fountain.runs.filter(run => run.rate != 0).map(run => {
+  fountain.runs.filter(run => run.amount.ml != 0).map(run => {
     radius = fountain.drawing.strokes[run.stroke].bore.radius
     beads = pipework.beads(fountain, run.stroke, run.from, run.to)
-    speed = min(60.0 * F64(run.rate.abs()).sqrt() / radius, 260.0)
-    Current { beads: if run.rate > 0 { beads } else { beads.reversed() }, speed, radius }
+    speed = min(60.0 * F64(run.amount.ml.abs()).sqrt() / radius, 260.0)
+    Current { beads: if run.amount.ml > 0 { beads } else { beads.reversed() }, speed, radius }
   })
 }
 

@@ -1,11 +1,11 @@
 // A drawing with its water worked out. Everything that the page shows is read from this.
-import ../units { Amount }
+import ../units { Amount, Unit }
 import ../water/network { hydrant_head }
-import ./amounts { Amounts }
 import ./arches
 import ./bridges { Bridge, passes_across }
+import ./cups
 import ./drawing { Drawing, Place, Spot, Stretch }
-import ./gauges { Gauges, Jet, Run, are_jets_of, are_runs_of }
+import ./gauges { Gauges, Jet, Run, are_jets_of, are_runs_of, balances }
 import ./grazes { serves }
 import ./joins { Join, are_joins_of, splits_no_join }
 import ./point { Point }
@@ -25,8 +25,7 @@ pub type Fountain {
   pub readonly wheels: List<Wheel>,
   pub readonly jets: List<Jet>,
   pub readonly runs: List<Run>,
-  pub readonly supplied: Int,
-  pub readonly amounts: Amounts,
+  pub readonly supplied: Amount,
   pub readonly outlet_pressure: F64,
   // Where each position on each stroke appears. The painters ask for every one of them.
   points: List<List<Point>>,
@@ -49,39 +48,33 @@ pub type Fountain {
   }
   // No jet and no part of a pipe is left out, or shown twice.
   claim are_jets_of(@drawing, @jets) and are_runs_of(@drawing, @runs)
-  // The water entering every junction equals the water leaving it. A group can be one spot, the
-  // places that some joins tie together, or several of those.
+  // The water entering every junction equals the water leaving it, in mL and in cups. A group can
+  // be one spot, the places that some joins tie together, or several of those.
   claim every group: Set<Place> {
     if splits_no_join(@joins, group) {
-      (if group.has(:outlet) { @supplied } else { 0 }) + @runs.sum(run => run.brought_to(group))
-        == @jets.sum(jet => jet.taken_from(group))
+      every unit: Unit { balances(group, unit, @supplied, @runs, @jets) }
     }
   }
-  // The jets add up to what the hydrant gives.
-  claim @supplied == @jets.sum(jet => jet.rate)
-  // Both of those hold in cups too, where each run and each jet has one figure.
-  claim @amounts.are_of(@supplied, @runs, @jets)
-  claim every group: Set<Place> {
-    if splits_no_join(@joins, group) { @amounts.balance_at(@runs, @jets, group) }
-  }
-  claim @amounts.supplied.cups == @amounts.jets.sum(amount => amount.cups)
+  // The jets add up to what the hydrant gives, whose figure in cups is the nearest.
+  claim @supplied.ml == @jets.sum(jet => jet.amount.ml)
+  claim @supplied.cups == @jets.sum(jet => jet.amount.cups) and @supplied.is_nearest()
   // A pipe with no open route to the hydrant delivers exactly nothing.
   claim every jet in @jets { jet.keeps_to_routes(@drawing) }
   claim every run in @runs { run.keeps_to_routes(@drawing) }
   // Whatever a route is taken to be, nothing passes a shut valve or a hydrant that's off.
   claim every run in @runs {
     @drawing.strokes.get(run.stroke) is some(stroke) and every valve in stroke.valves {
-      if not valve.is_open and run.from <= valve.along < run.to { run.rate == 0 }
+      if not valve.is_open and run.from <= valve.along < run.to { run.amount.ml == 0 }
     }
   }
   // That goes for the pipes that lie along a valve's own, too.
   claim every run in @runs {
     every along in run.from..run.to {
-      if seats.is_shut(@drawing, Spot { stroke: run.stroke, along }) { run.rate == 0 }
+      if seats.is_shut(@drawing, Spot { stroke: run.stroke, along }) { run.amount.ml == 0 }
     }
   }
   claim @drawing.is_hydrant_on
-    or (@jets.all(jet => jet.rate == 0) and @runs.all(run => run.rate == 0))
+    or (@jets.all(jet => jet.amount.ml == 0) and @runs.all(run => run.amount.ml == 0))
 
 pub fn Fountain.new(take drawing: Drawing) -> Fountain {
   claim identical(result.drawing, drawing)
@@ -92,9 +85,10 @@ pub fn Fountain.new(take drawing: Drawing) -> Fountain {
   made = water.joins()
   proof water.groups_balance(made)
   hops = grazes.all_bridges(bridges.find(drawing, made), grazes.find(drawing, made))
-  (jets, runs) = (water.jets(), water.runs())
+  supplied = Amount.nearest(water.supplied())
+  var jets = water.jets(), runs = water.runs()
+  cups.round_together(made, supplied, edit runs, edit jets)
   Fountain {
-    amounts: amounts.find(made, water.supplied(), runs, jets),
     wheels: wheels.find(drawing, made),
     joins: made,
     points: List.filled_by(drawing.strokes.size, number => lifted(drawing, hops, number)),
@@ -103,7 +97,7 @@ pub fn Fountain.new(take drawing: Drawing) -> Fountain {
     drawing,
     jets,
     runs,
-    supplied: water.supplied(),
+    supplied,
     outlet_pressure: water.outlet_pressure(),
   }
 }
@@ -147,10 +141,4 @@ pub fn Fountain.run_at(self, spot: Spot) -> Run {
 
   @runs.last_where(run => run.stroke == spot.stroke and run.from <= spot.along)
     else panic("a stroke's runs cover it")
-}
-
-pub fn Fountain.amount_in(self, run: Run) -> Amount {
-  claim result.ml == run.rate
-
-  @amounts.runs[@runs.find(run) else panic("it's one of this fountain's runs")]
 }

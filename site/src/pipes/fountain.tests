@@ -6,7 +6,9 @@ import ./polyline { Polyline }
 import ./scribbles { scribbled }
 import ./shapes { Doodle, doodled, drawing_of, on, pricked, stroke }
 
-fn rates(strokes: [Stroke]) -> List<Int> { Fountain(drawing_of(strokes)).jets.map(jet => jet.rate) }
+fn rates(strokes: [Stroke]) -> List<Int> {
+  Fountain(drawing_of(strokes)).jets.map(jet => jet.amount.ml)
+}
 
 const feeder = stroke([(132, 612), (1132, 612)])
 
@@ -14,7 +16,7 @@ test "a jet's pressure is what's left after the hydrant, the pipe and the climb"
   // At 35 mL a second, the hydrant takes 28, the 700 of pipe take 30, and the climb takes 300.
   riser = pricked(stroke([(132, 612), (532, 612), (532, 312)]), [700])
   [jet] = Fountain(drawing_of([riser])).jets else panic("there's one jet")
-  expect jet.rate == 35 and jet.pressure.is_near(1242.0, 1.0) and percent(jet.pressure) == 78
+  expect jet.amount.ml == 35 and jet.pressure.is_near(1242.0, 1.0) and percent(jet.pressure) == 78
 }
 
 test "each size of pipe and of hole gives what the formulas do" {
@@ -27,7 +29,7 @@ test "each size of pipe and of hole gives what the formulas do" {
       // The climb leaves 1300, so this solves (rate / opening)² + resistance × rate = 1300.
       half = (0.8 + 700.0 * 5.0 / radius.powi(4)) * opening * opening / 2.0
       rate = (half * half + 1300.0 * opening * opening).sqrt() - half
-      expect F64(fountain.jets[0].rate).is_near(rate, 0.6)
+      expect F64(fountain.jets[0].amount.ml).is_near(rate, 0.6)
       expect fountain.jets[0].pressure.is_near((rate / opening).powi(2), 1.0)
       expect fountain.outlet_pressure.is_near(1600.0 - 0.8 * rate, 1.0)
     }
@@ -36,7 +38,7 @@ test "each size of pipe and of hole gives what the formulas do" {
 
 test "every jet's rate goes by its own hole and the square root of its own pressure" (seed: u32) {
   for jet in Fountain(scribbled(seed)).jets {
-    expect F64(jet.rate).is_near(jet.prick.hole.opening * jet.pressure.sqrt(), 0.6)
+    expect F64(jet.amount.ml).is_near(jet.prick.hole.opening * jet.pressure.sqrt(), 0.6)
   }
 }
 
@@ -166,7 +168,7 @@ test "a stroke that ends on itself passes water at that join" {
 
 test "with the hydrant off, everything is dry" {
   fountain = Fountain(Drawing { strokes: [pricked(feeder, [400])], is_hydrant_on: false })
-  expect fountain.supplied == 0 and fountain.outlet_pressure == 0.0
+  expect fountain.supplied.ml == 0 and fountain.outlet_pressure == 0.0
   expect fountain.runs.all(run => not run.is_wet)
 }
 
@@ -192,7 +194,8 @@ test "water doesn't run backward in a thin pipe that shares a row of jets with a
   ]))
 
   // The thin way has 144 times the resistance, so it takes 3 of the 434.
-  expect (fountain.supplied, fountain.run_at(Spot { stroke: 1, along: 100 }).rate) == (434, 3)
+  expect (fountain.supplied.ml, fountain.run_at(Spot { stroke: 1, along: 100 }).amount.ml)
+    == (434, 3)
 }
 
 test "a stroke's runs cover it from end to end" (doodles: [Doodle]) {
@@ -215,7 +218,7 @@ test "a stroke that's only a dot can have a jet" {
 
 test "two pricks at one spot make one jet, so that its water isn't counted twice" {
   fountain = Fountain(drawing_of([pricked(feeder, [400, 400])]))
-  expect fountain.jets.map(jet => jet.rate) == [77] and fountain.supplied == 77
+  expect fountain.jets.map(jet => jet.amount.ml) == [77] and fountain.supplied.ml == 77
 }
 
 // A plain model, which knows nothing of runs or networks. Water creeps along a stroke one unit at a
@@ -269,11 +272,11 @@ test "jets and runs are wet just where water could creep to, and dry ones give n
   (fountain, wet) = (Fountain(drawing), soaked(drawing, open))
   for jet in fountain.jets {
     expect jet.is_wet == wet.has(:pipe(jet.spot))
-    expect jet.is_wet or (jet.rate == 0 and jet.pressure == 0.0)
+    expect jet.is_wet or (jet.amount.ml == 0 and jet.pressure == 0.0)
   }
 
   for run in fountain.runs {
-    expect run.is_wet or run.rate == 0
+    expect run.is_wet or run.amount.ml == 0
     for unit in run.from..run.to {
       is_open = open.has(Spot { stroke: run.stroke, along: unit })
       expect run.is_wet == (is_open and wet.has(on(run.stroke, unit)))

@@ -1,4 +1,6 @@
-// Reads the flow through a drawing's network back as jets and runs of pipe.
+// Reads the flow through a drawing's network back as jets and runs of pipe. Each gets the nearest
+// whole cup here, and cups.stet then rounds some the other way.
+import ../units { Amount, Unit }
 import ../water/accounts { brought_into, spouted_from }
 import ../water/flow { Flow, only_link_carries_the_supply, regions_balance }
 import ../water/network { hydrant, is_sealed }
@@ -13,11 +15,10 @@ import ./routes {
 part proofs/balance
 part proofs/wetness
 
-// `rate` is in mL a second, here and below.
-pub data Jet { spot: Spot, prick: Prick, rate: Int, pressure: F64, is_wet: Bool }
+pub data Jet { spot: Spot, prick: Prick, amount: Amount, pressure: F64, is_wet: Bool }
 
-// Part of a stroke that has one rate all along it, which is negative if it runs toward the start.
-pub data Run { stroke: Size, from: Int, to: Int, rate: Int, is_wet: Bool }
+// Part of a stroke that has one amount all along it, which is negative if it runs toward the start.
+pub data Run { stroke: Size, from: Int, to: Int, amount: Amount, is_wet: Bool }
 
 // Each prick has a jet, and no spot has two.
 pub spec fn are_jets_of(drawing: Drawing, jets: [Jet]) -> Bool {
@@ -52,7 +53,7 @@ pub spec fn is_before(run: Run, other: Run) -> Bool {
 
 // A jet is wet just if it has an open route to the hydrant, and otherwise it gives nothing.
 pub spec fn Jet.keeps_to_routes(self, drawing: Drawing) -> Bool {
-  @is_wet == has_route(drawing, :pipe(@spot)) and @rate >= 0 and (@is_wet or @rate == 0)
+  @is_wet == has_route(drawing, :pipe(@spot)) and @amount.ml >= 0 and (@is_wet or @amount.ml == 0)
 }
 
 // The same goes for a run, which is also dry if it's the unit of pipe that a shut valve takes up.
@@ -60,17 +61,35 @@ pub spec fn Run.keeps_to_routes(self, drawing: Drawing) -> Bool {
   @is_wet
       == (is_clear(drawing, @stroke, @from, @to)
         and has_route(drawing, :pipe(Spot { stroke: @stroke, along: @from })))
-    and (@is_wet or @rate == 0)
+    and (@is_wet or @amount.ml == 0)
 }
 
-// What a run brings to a group of places, which is negative if it takes water away.
-pub spec fn Run.brought_to(self, group: Set<Place>) -> Int {
-  (if group.has(:pipe(Spot { stroke: @stroke, along: @to })) { @rate } else { 0 })
-    - (if group.has(:pipe(Spot { stroke: @stroke, along: @from })) { @rate } else { 0 })
+// What a rate along part of a stroke brings to a group of places, which is negative if it takes
+// water away.
+spec fn brought_along(stroke: Size, from: Int, to: Int, rate: Int, group: Set<Place>) -> Int {
+  (if group.has(:pipe(Spot { stroke, along: to })) { rate } else { 0 })
+    - (if group.has(:pipe(Spot { stroke, along: from })) { rate } else { 0 })
 }
 
-pub spec fn Jet.taken_from(self, group: Set<Place>) -> Int {
-  if group.has(:pipe(@spot)) { @rate } else { 0 }
+pub spec fn Run.brought_to(self, group: Set<Place>, unit: Unit) -> Int {
+  brought_along(@stroke, @from, @to, @amount.counted_in(unit), group)
+}
+
+pub spec fn Jet.taken_from(self, group: Set<Place>, unit: Unit) -> Int {
+  if group.has(:pipe(@spot)) { @amount.counted_in(unit) } else { 0 }
+}
+
+// The water that enters a group of places equals the water that leaves it.
+pub spec fn balances(
+  group: Set<Place>,
+  unit: Unit,
+  supplied: Amount,
+  runs: [Run],
+  jets: [Jet],
+) -> Bool {
+  (if group.has(:outlet) { supplied.counted_in(unit) } else { 0 })
+      + runs.sum(run => run.brought_to(group, unit))
+    == jets.sum(jet => jet.taken_from(group, unit))
 }
 
 // A drawing with the flow through its own network.
@@ -92,8 +111,7 @@ pub fn Gauges.outlet_pressure(self) -> F64 { @flow.pressures[@flow.network.links
 // What the runs among the first few pieces bring to a group of places.
 pub spec fn Gauges.piped(self, group: Set<Place>, count: Int) -> Int {
   range_list(0, count).sum(number => match @plumbed.pieces.get(number) {
-    some(:run(stroke, from, to)) =>
-      Run { stroke, from, to, rate: @flow.carried[number], is_wet: true }.brought_to(group)
+    some(:run(stroke, from, to)) => brought_along(stroke, from, to, @flow.carried[number], group)
     else => 0
   })
 }
@@ -127,9 +145,9 @@ pub fn Gauges.joins(self) -> List<Join> {
 pub fn Gauges.jets(self) -> List<Jet> {
   claim are_jets_of(@drawing, result)
   claim every jet in result { jet.keeps_to_routes(@drawing) }
-  claim result.sum(jet => jet.rate) == @supplied()
+  claim result.sum(jet => jet.amount.ml) == @supplied()
   claim every group: Set<Place> {
-    result.sum(jet => jet.taken_from(group)) == @spouted(group, @plumbed.places.size)
+    result.sum(jet => jet.taken_from(group, :ml)) == @spouted(group, @plumbed.places.size)
   }
 
   proof stops_have_joints(self)
@@ -141,17 +159,17 @@ pub fn Gauges.jets(self) -> List<Jet> {
         == (is_pricked(@drawing, :pipe(spot)) and @plumbed.places[..joint].has(:pipe(spot)))
     }
 
-    invariant jets.sum(jet => jet.rate) == @flow.spouts[..joint].sum()
+    invariant jets.sum(jet => jet.amount.ml) == @flow.spouts[..joint].sum()
     invariant every group: Set<Place> {
-      jets.sum(jet => jet.taken_from(group)) == @spouted(group, joint)
+      jets.sum(jet => jet.taken_from(group, :ml)) == @spouted(group, joint)
     }
 
     prove is_pricked(@drawing, place) or @flow.spouts[joint] == 0
     :pipe(spot) = place else continue
     prick = @drawing.strokes[spot.stroke].pricks.first_where(prick => prick.along == spot.along)
       else continue
-    (rate, pressure) = (@flow.spouts[joint], @flow.pressures[joint])
-    jets.push(Jet { spot, prick, rate, pressure, is_wet: @flow.is_wet[joint] })
+    (amount, pressure) = (Amount.nearest(@flow.spouts[joint]), @flow.pressures[joint])
+    jets.push(Jet { spot, prick, amount, pressure, is_wet: @flow.is_wet[joint] })
   }
 
   jets
@@ -161,7 +179,7 @@ pub fn Gauges.runs(self) -> List<Run> {
   claim are_runs_of(@drawing, result)
   claim every run in result { run.keeps_to_routes(@drawing) }
   claim every group: Set<Place> {
-    result.sum(run => run.brought_to(group)) == @piped(group, @plumbed.pieces.size)
+    result.sum(run => run.brought_to(group, :ml)) == @piped(group, @plumbed.pieces.size)
   }
 
   proof wet_means_routed(self)
@@ -183,7 +201,7 @@ pub fn Gauges.runs(self) -> List<Run> {
     }
 
     invariant every group: Set<Place> {
-      runs.sum(run => run.brought_to(group)) == @piped(group, number)
+      runs.sum(run => run.brought_to(group, :ml)) == @piped(group, number)
     }
 
     :run(stroke, from, to) = piece else continue
@@ -193,7 +211,7 @@ pub fn Gauges.runs(self) -> List<Run> {
 
     link = @flow.network.links[number]
     is_wet = link.is_open and @flow.is_wet[link.from]
-    runs.push(Run { stroke, from, to, rate: @flow.carried[number], is_wet })
+    runs.push(Run { stroke, from, to, amount: Amount.nearest(@flow.carried[number]), is_wet })
   }
 
   runs

@@ -1,4 +1,3 @@
-import ../units { Unit }
 import ./drawing { Prick }
 import ./shapes { Doodle, doodled, drawing_of, pricked, stroke }
 
@@ -31,7 +30,8 @@ test "a junction lists each pipe that meets there, and none from another junctio
     pricked(stroke([(832, 612), (832, 112)]), [500]),
   ]))
 
-  [far, gusher, spout, tall] = fountain.jets.map(jet => jet.rate) else panic("there are four jets")
+  [far, gusher, spout, tall] =
+    fountain.jets.map(jet => jet.amount.ml) else panic("there are four jets")
   total = far + gusher + spout + tall
   expect far > tall > 0
   for join in fountain.joins {

@@ -7,7 +7,7 @@ test "every letter is wet all over and has one jet, at the largest and smallest 
     for count in [1, most_letters] {
       fountain = Fountain(write("{letter}".repeat(count)))
       expect fountain.runs.all(run => run.is_wet)
-      expect fountain.jets.size == count and fountain.jets.all(jet => jet.rate > 0)
+      expect fountain.jets.size == count and fountain.jets.all(jet => jet.amount.ml > 0)
     }
   }
 }
@@ -17,7 +17,7 @@ test "a letter's valve shuts off that letter alone" {
     var drawing = write("{letter}".repeat(most_letters))
     first = drawing.strokes.find_where(stroke => stroke.bore == :thin) else panic("no riser")
     drawing.strokes[first].valves[0].is_open = false
-    expect Fountain(drawing).jets.map(jet => jet.rate > 0) == [false] + List.filled(11, true)
+    expect Fountain(drawing).jets.map(jet => jet.amount.ml > 0) == [false] + List.filled(11, true)
   }
 }
 

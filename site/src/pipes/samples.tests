@@ -2,7 +2,7 @@ import ./fountain { Fountain }
 
 test "every jet of the creatures is running" {
   for sample in [Sample.whale, Sample.snail] {
-    expect Fountain(sample.drawing()).jets.all(jet => jet.rate > 0)
+    expect Fountain(sample.drawing()).jets.all(jet => jet.amount.ml > 0)
   }
 }
 

@@ -58,12 +58,12 @@ test "no water gets past a shut valve, however roughly or often its pipe is trac
 
   pipe = Stroke { ..stroke(own), pricks: [Prick { along: length, aim: -90 }] }
   others.insert(dice.below(others.size + 1), shut_at(pipe, along))
-  expect Fountain(drawing_of(others)).supplied == 0
+  expect Fountain(drawing_of(others)).supplied.ml == 0
   for edit other in others {
     other.valves = other.valves.map(valve => Valve { along: valve.along })
   }
 
-  expect Fountain(drawing_of(others)).supplied > 0
+  expect Fountain(drawing_of(others)).supplied.ml > 0
 }
 
 test "no water gets past a shut valve when its pipe is gone over by hand, which may slide it" (
@@ -76,7 +76,7 @@ test "no water gets past a shut valve when its pipe is gone over by hand, which 
     trail = List.filled_by(2 + dice.below(2), _ => (396 + dice.below(9), 320 + dice.below(180)))
     laid = sketch.straighten(points(trail), Fountain(drawing), 22.0) else continue
     edits.apply(edit drawing, :lay(laid, :medium))
-    expect Fountain(drawing).supplied == 0
+    expect Fountain(drawing).supplied.ml == 0
   }
 }
 
@@ -87,11 +87,11 @@ test "no water gets past a shut valve by a join between two ends on either side 
   )
   to_and_fro = [stroke([(406, 612), (350, 612), (394, 612)])]
   branches = [stroke([(395, 612), (395, 400)]), stroke([(406, 612), (600, 400)])]
-  expect Fountain(drawing_of([main] + to_and_fro)).supplied == 0
+  expect Fountain(drawing_of([main] + to_and_fro)).supplied.ml == 0
 
   // Each branch is still joined to its own side.
   split = Fountain(drawing_of([main] + branches))
-  expect split.supplied == 0 and split.run_at(Spot { stroke: 1, along: 100 }).is_wet
+  expect split.supplied.ml == 0 and split.run_at(Spot { stroke: 1, along: 100 }).is_wet
 }
 
 type Degrees = Int where 0 <= it <= 90

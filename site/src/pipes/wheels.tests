@@ -81,13 +81,13 @@ test "where pipes lie along each other, what stops the water reads as shut, and 
 
   // There are three passes, with junctions between them, so each may take a tap.
   for _ in 0..3 {
-    if Fountain(drawing).supplied > 0 { break }
+    if Fountain(drawing).supplied.ml > 0 { break }
     expect reads_shut(drawing, point)
     drawing = after_tap(drawing, :draw, point)
   }
 
-  expect Fountain(drawing).supplied > 0 and not reads_shut(drawing, point)
-  expect Fountain(after_tap(drawing, :draw, point)).supplied == 0
+  expect Fountain(drawing).supplied.ml > 0 and not reads_shut(drawing, point)
+  expect Fountain(after_tap(drawing, :draw, point)).supplied.ml == 0
 }
 
 test "two valves round a sharp corner share a wheel if the way across is under 15" {

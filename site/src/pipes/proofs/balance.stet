@@ -44,7 +44,8 @@ proof fn links_are_pieces(
 ) {
   require are_joins_of(gauges.drawing, all_joins) and splits_no_join(all_joins, group)
   require is_region_of(gauges, group, region) and 1 <= count <= gauges.plumbed.pieces.size
-  claim range_list(0, count).sum(number => brought_into(region, gauges.flow.network.links, gauges.flow.carried, number))
+  claim range_list(0, count)
+      .sum(number => brought_into(region, gauges.flow.network.links, gauges.flow.carried, number))
     == (if group.has(:outlet) { gauges.flow.carried[0] } else { 0 }) + gauges.piped(group, count)
   decreases count
 
@@ -61,7 +62,8 @@ proof fn links_are_pieces(
     gauges.drawing,
   )
   prove if piece is :coupling(join) {
-    all_joins.has(join) and brought_into(region, gauges.flow.network.links, gauges.flow.carried, count - 1) == 0
+    all_joins.has(join)
+      and brought_into(region, gauges.flow.network.links, gauges.flow.carried, count - 1) == 0
   }
 }
 

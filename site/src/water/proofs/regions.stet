@@ -4,7 +4,8 @@ part of flow
 // Since each joint balances, so does any region that leaves out the hydrant.
 pub proof fn regions_balance(flow: Flow, region: [Bool]) {
   require region.size == flow.spouts.size and not region[hydrant]
-  claim range_list(0, flow.carried.size).sum(number => brought_into(region, flow.network.links, flow.carried, number))
+  claim range_list(0, flow.carried.size)
+      .sum(number => brought_into(region, flow.network.links, flow.carried, number))
     == range_list(0, region.size).sum(joint => spouted_from(region, flow.spouts, joint))
 
   accounts.region_balances(region, flow.network.links, flow.carried, flow.spouts)

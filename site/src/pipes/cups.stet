@@ -1,81 +1,64 @@
 // Counts a whole wall's water in cups. Rounding each figure by itself could make or lose water, as
 // when 72 mL in and 36 + 36 out come to 17 cups in and 9 + 9 out.
-import ../units { Amount, cups_around, gap }
+import ../units { Amount, cups_around }
 import ../water/accounts { brought_into, region_balances }
 import ../water/network { Joint, Link, Network, hydrant }
 import ../water/rounding { Choice, is_balanced }
 import ./drawing { Place, Spot }
-import ./gauges { Jet, Run }
+import ./gauges { Jet, Run, balances }
 import ./joins { Join, coupled_to, splits_no_join }
 
 part proofs/cups
 
-// What the hydrant gives, and an amount for each run and for each jet.
-pub data Amounts { supplied: Amount, runs: List<Amount>, jets: List<Amount> }
-
-// They're the amounts of these rates, and the hydrant's is the nearest whole cup.
-pub spec fn Amounts.are_of(self, supplied: Int, runs: [Run], jets: [Jet]) -> Bool {
-  @supplied.ml == supplied
-    and -125 < gap(@supplied.cups, supplied) < 125
-    and @runs.size == runs.size
-    and (every number, run in runs { @runs[number].ml == run.rate })
-    and @jets.size == jets.size
-    and every number, jet in jets { @jets[number].ml == jet.rate }
+// Nothing but the figures in cups has changed.
+spec fn are_same_runs(before: [Run], after: [Run]) -> Bool {
+  after.size == before.size and every at, run in after {
+    identical(run, Run { ..before[at], amount: run.amount })
+      and run.amount.ml == before[at].amount.ml
+  }
 }
 
-// The cups that the first few runs bring to a group of places.
-pub spec fn Amounts.piped(self, runs: [Run], group: Set<Place>, count: Int) -> Int {
-  range_list(0, count).sum(number => match (runs.get(number), @runs.get(number)) {
-    (some(run), some(amount)) => Run { ..run, rate: amount.cups }.brought_to(group)
-    else => 0
-  })
+spec fn are_same_jets(before: [Jet], after: [Jet]) -> Bool {
+  after.size == before.size and every at, jet in after {
+    identical(jet, Jet { ..before[at], amount: jet.amount })
+      and jet.amount.ml == before[at].amount.ml
+  }
 }
 
-// The cups that the first few jets take from it.
-pub spec fn Amounts.spouted(self, jets: [Jet], group: Set<Place>, count: Int) -> Int {
-  range_list(0, count).sum(number => match (jets.get(number), @jets.get(number)) {
-    (some(jet), some(amount)) => Jet { ..jet, rate: amount.cups }.taken_from(group)
-    else => 0
-  })
-}
-
-pub spec fn Amounts.balance_at(self, runs: [Run], jets: [Jet], group: Set<Place>) -> Bool {
-  (if group.has(:outlet) { @supplied.cups } else { 0 }) + @piped(runs, group, runs.size)
-    == @spouted(jets, group, jets.size)
-}
-
-// The wall is taken as a network, whose rates are each rounded up or down, but for the meter's.
-pub fn find(all_joins: [Join], supplied: Int, runs: [Run], jets: [Jet]) -> Amounts {
-  claim result.are_of(supplied, runs, jets)
+// The wall is taken as a network, whose rates are each rounded up or down, but for the hydrant's.
+pub fn round_together(
+  all_joins: [Join],
+  supplied: Amount,
+  edit runs: List<Run>,
+  edit jets: List<Jet>,
+) {
+  claim are_same_runs(old runs, runs) and are_same_jets(old jets, jets)
   claim every group: Set<Place> {
-    if splits_no_join(all_joins, group) { result.balance_at(runs, jets, group) }
+    if splits_no_join(all_joins, group) { balances(group, :cups, supplied, runs, jets) }
   }
 
-  claim result.jets.sum(amount => amount.cups) == result.supplied.cups
+  claim jets.sum(jet => jet.amount.cups) == supplied.cups
 
   places = places_of(runs, jets)
   joints = number_junctions(all_joins, places)
-  links = links_between(joints, runs, jets)
-  meter = cups_around(supplied).nearest
-  choices = List.filled_by(links.size, at => if at == 0 {
-    Choice { nearest: meter, other: meter }
-  } else if at <= runs.size {
-    cups_around(runs[at - 1].rate)
-  } else {
-    cups_around(jets[at - 1 - runs.size].rate)
-  })
-
   spouts = List.filled(1 + places.size, 0)
-  network = Network { joints: spouts.map(_ => Joint {}), links }
-  cups = rounding.balanced(network, choices, spouts)
-  found = Amounts {
-    supplied: Amount(supplied, cups[0]),
-    runs: List.filled_by(runs.size, at => Amount(runs[at].rate, cups[1 + at])),
-    jets: List.filled_by(jets.size, at => Amount(jets[at].rate, cups[1 + runs.size + at])),
-  }
+  network = Network { joints: spouts.map(_ => Joint {}), links: links_between(joints, runs, jets) }
+  cups = rounding.balanced(network, choices_for(supplied, runs, jets), spouts)
 
-  proof all_add_up(found, runs, jets, all_joins, places, joints, network.links, cups, spouts)
-  found
+  // The figures come back in the links' order, so the hydrant's is followed by the runs' and the
+  // jets'.
+  (in_runs, in_jets) = (cups[1..][..runs.size], cups[1..][runs.size..])
+  for at, edit run in runs { run.amount = Amount(run.amount.ml, in_runs[at]) }
+  for at, edit jet in jets { jet.amount = Amount(jet.amount.ml, in_jets[at]) }
+  proof all_add_up(supplied, runs, jets, all_joins, places, joints, network.links, cups, spouts)
+}
+
+// There's one for each link, in the same order.
+fn choices_for(supplied: Amount, runs: [Run], jets: [Jet]) -> List<Choice> {
+  var choices: List<Choice> = [Choice { nearest: supplied.cups, other: supplied.cups }]
+  choices.append(runs.map(run => cups_around(run.amount.ml)))
+  choices.append(jets.map(jet => cups_around(jet.amount.ml)))
+  choices
 }
 
 fn places_of(runs: [Run], jets: [Jet]) -> List<Place> {
