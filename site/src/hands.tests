@@ -2,7 +2,8 @@
 import test_tabs { BrowserTab, TestColor, css, open_blank_tab, wait }
 import ./pipes/drawing { Drawing }
 import ./pipes/point { Point }
-import ./shelf/wall { Wall }
+import ./shelf/save_format
+import ./shelf/shelf { Wall }
 
 pub const dry_jet_words = "Pinprick: nothing, as it has no open route to the hydrant."
 pub const dry_pipe_words = "Medium pipe: dry, as it has no open route to the hydrant."
@@ -139,7 +140,7 @@ pub fn wall_key(tab: BrowserTab) -> Text {
 }
 
 pub fn saved_wall(tab: BrowserTab) -> Wall {
-  wall.from_save(tab.stored(:local, wall_key(tab)) else "") else panic("the wall isn't saved")
+  save_format.read(tab.stored(:local, wall_key(tab)) else "") else panic("the wall isn't saved")
 }
 
 pub fn saved(tab: BrowserTab) -> Drawing { saved_wall(tab).drawing }
@@ -150,7 +151,7 @@ pub fn all_stored(tab: BrowserTab) -> List<Text?> {
 
 // Changes the open wall's drawing, as another tab would.
 pub fn store_drawing(tab: BrowserTab, drawing: Drawing) {
-  tab.store(:local, wall_key(tab), wall.to_save(Wall { ..saved_wall(tab), drawing }))
+  tab.store(:local, wall_key(tab), save_format.write(Wall { ..saved_wall(tab), drawing }))
 }
 
 // The shelf's helpers leave it closed, unless they say otherwise. A card is picked by its place.
@@ -211,7 +212,10 @@ pub fn throw_card_away(tab: BrowserTab, place: Int) {
 // A visit to a shelf that has these walls, oldest first.
 pub fn open_shelf_of(walls: [Wall]) -> BrowserTab {
   tab = blank_tab()
-  for place, kept in walls { tab.store(:local, "wall/{place + 1}", wall.to_save(kept)) }
+  for place, kept in walls {
+    tab.store(:local, "wall/{place + 1}", save_format.write(kept))
+  }
+
   tab.visit("/")
   tab
 }

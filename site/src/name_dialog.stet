@@ -1,7 +1,7 @@
 // Asks for a name, and writes it on the wall in pipe.
 import widgets/dialog
 import ./pipes/lettering { Problem, most_letters }
-import ./shelf/wall
+import ./shelf/names { name_from }
 import ./workshop
 
 fn explain(problem: Problem) -> Text {
@@ -22,7 +22,7 @@ pub view NameDialog(on.close) {
       return
     }
 
-    workshop.start(wall.name_from(@name), drawing)
+    workshop.start(name_from(@name), drawing)
     on.close()
   }
 

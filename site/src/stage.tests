@@ -6,7 +6,7 @@ import ./hands {
 }
 import ./pipes/drawing { Drawing, Prick }
 import ./pipes/shapes { drawing_of, pricked, stroke }
-import ./shelf/wall as named_wall { Wall }
+import ./shelf/shelf { Wall }
 
 with test_tabs
 

@@ -10,9 +10,9 @@ import ./pipes/drawing { Bore, Drawing }
 import ./pipes/edits { Edit, Refusal }
 import ./pipes/fountain { Fountain }
 import ./pipes/point { Point }
+import ./shelf/names { Name }
 import ./shelf/saves
 import ./shelf/shelf { Id, Shelf }
-import ./shelf/wall { Name }
 
 // A gesture belongs to the pointer that began it, so a second finger or a palm can't spoil it.
 data Hold { pointer: Int, gesture: Gesture }

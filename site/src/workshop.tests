@@ -3,7 +3,8 @@ import ./hands {
   begin_drag, choose_picture, flow, open_card, open_four_walls, open_wall, press_offer, rename_card,
   saved, saved_wall, shelf_names, shut_arm, throw_card_away, turn_hydrant, wall_key,
 }
-import ./shelf/wall { Wall }
+import ./shelf/save_format
+import ./shelf/shelf { Wall }
 
 test "the history goes back 200 changes, and no further" {
   var kept = empty_history(), shown = Drawing {}
@@ -89,7 +90,7 @@ test "changes to different walls at the same moment are both kept, and on one th
   tab = open_wall()
   splash_key = wall_key(tab)
   choose_picture(tab, "Whale")
-  theirs = wall.to_save(Wall { name: "Theirs", drawing: Drawing {} })
+  theirs = save_format.write(Wall { name: "Theirs", drawing: Drawing {} })
   for key in [splash_key, wall_key(tab), "wall/9000000000"] {
     tab.store(:local, key, theirs, is_heard: false)
   }
@@ -105,7 +106,7 @@ test "a tab that missed a change doesn't undo it by renaming, or start a wall th
   tab.store(
     :local,
     wall_key(tab),
-    wall.to_save(Wall { name: "Theirs", drawing: Drawing {} }),
+    save_format.write(Wall { name: "Theirs", drawing: Drawing {} }),
     is_heard: false,
   )
   if each(true, false) { tab.click("New wall") }
@@ -117,7 +118,7 @@ test "a tab that was frozen catches up when it's shown again" with test_tabs {
   tab = open_wall()
   tab.hide()
   theirs = Wall { name: "Theirs", drawing: Drawing {} }
-  tab.store(:local, wall_key(tab), wall.to_save(theirs), is_heard: false)
+  tab.store(:local, wall_key(tab), save_format.write(theirs), is_heard: false)
   tab.show()
   expect tab.is_visible("0 of 0")
 }

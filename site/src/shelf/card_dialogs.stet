@@ -3,15 +3,15 @@ import unicode
 import widgets/dialog
 import ../workshop
 import ./miniature { Face }
-import ./shelf { Id }
-import ./wall { Wall, longest_name, most_name_bytes }
+import ./names { longest_name, most_name_bytes, name_from }
+import ./shelf { Id, Wall }
 
 pub view RenameDialog(id: Id, name: Str, on.close) {
   var typed = name
   var complaint = ""
 
   fn submit() {
-    if wall.name_from(@typed) is some(chosen) {
+    if name_from(@typed) is some(chosen) {
       workshop.rename(id, chosen)
       on.close()
     } else if unicode.trim(@typed).is_empty() {

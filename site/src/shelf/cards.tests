@@ -6,7 +6,7 @@ import ../hands {
 import ../pipes/samples { Sample }
 import ../pipes/shapes { drawing_of, stroke }
 import ./links
-import ./wall { Wall }
+import ./shelf { Wall }
 
 with test_tabs
 

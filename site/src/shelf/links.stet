@@ -4,7 +4,8 @@ import gzip
 import json
 import ../pipes/drawing { Drawing }
 import ../pipes/edits
-import ./wall { Wall }
+import ./names { name_from }
+import ./shelf { Wall }
 
 const prefix = "wall="
 
@@ -22,7 +23,7 @@ pub fn read(fragment: Str) -> Wall? {
   claim if result is some(found) { edits.fits_a_wall(found.drawing) }
 
   (name_part, some(drawing_part)) = (try fragment.strip_prefix(prefix)).cut('.') else return none
-  name = try wall.name_from(try (try bytes_of(name_part)).utf8())
+  name = try name_from(try (try bytes_of(name_part)).utf8())
   text = gzip.decompress(try bytes_of(drawing_part), max_output: most_bytes) catch _ { return none }
   drawing = try json.try_decode<Drawing>(try text.utf8())
   if edits.fits_a_wall(drawing) { Wall { name, drawing } } else { none }
@@ -33,6 +34,6 @@ fn bytes_of(part: Str) -> List<u8>? { codec.from_base64_exact(part, codec.base64
 // A wall that's sent arrives with exactly the same drawing.
 pub proof fn arrives_exactly(sent: Wall) {
   require edits.fits_a_wall(sent.drawing) and json.encode(sent.drawing).size <= most_bytes
-  require wall.name_from(sent.name) == sent.name
+  require name_from(sent.name) == sent.name
   claim identical(read(write(sent)), some(sent))
 }

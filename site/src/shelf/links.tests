@@ -22,7 +22,7 @@ test "any name and drawing arrive exactly, in characters that a link can have" (
   seed: u32,
 ) {
   for name in [typed, "a.b#c&d=%20", "👩\u{200d}🚒".repeat(20), "<b>\"\\"] {
-    sent = Wall { name: wall.name_from(name) else continue, drawing: scribbled(seed) }
+    sent = Wall { name: name_from(name) else continue, drawing: scribbled(seed) }
     expect read(write(sent)) == sent
     expect write(sent).bytes
       .all(byte => byte is 'a'..='z' | 'A'..='Z' | '0'..='9' | '-' | '_' | '.' | '=')

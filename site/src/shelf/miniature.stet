@@ -2,7 +2,7 @@
 import icons { Icon }
 import ../pipes/drawing { Bore, Drawing }
 import ../pipes/wall { ground, height, outlet, width }
-import ./wall as named_wall { Wall }
+import ./shelf { Wall }
 
 fn outline(drawing: Drawing, bore: Bore) -> Text {
   drawing.strokes

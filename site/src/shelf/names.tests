@@ -1,4 +1,3 @@
-// Names that are few characters but many bytes, through the page.
 import json
 import test_tabs { css }
 import ../hands {
@@ -6,13 +5,33 @@ import ../hands {
   rename_card, saved, saved_wall, shelf_names, turn_hydrant, write_name,
 }
 import ../pipes/drawing { Drawing }
+import ../pipes/lettering
 import ./links { link_with }
 
-with test_tabs
+test "a name is trimmed, and then has 1 to 20 characters" {
+  expect name_from("  Sea snake ") == "Sea snake" and name_from("\u{a0}x\u{3000}") == "x"
+  expect name_from("") is none and name_from("   ") is none
+  for character in ["a", "é", "e\u{301}", "🐳", "👩\u{200d}🚒"] {
+    expect name_from(" {character.repeat(20)} ") == character.repeat(20)
+    expect name_from(character.repeat(21)) is none
+  }
+}
+
+test "a name has at most 1,000 bytes once it's trimmed" {
+  fullest = "é" + "\u{301}".repeat(499)
+  expect name_from("  {fullest}  ") == fullest and name_from(fullest + "a") is none
+}
+
+test "whatever can be written in pipe can name its wall" (typed: Text) {
+  for name in [typed, "e\u{301}\u{323}".repeat(12), "\u{301}" + "a".repeat(12), " Zoé "] {
+    _ = lettering.write(name) catch _ { continue }
+    expect name_from(name) is not none
+  }
+}
 
 fn accented(accents: Int) -> Text { "a" + "\u{301}".repeat(accents) }
 
-test "a link whose name is over 1,000 bytes is refused, and the shelf is as it was" {
+test "a link whose name is over 1,000 bytes is refused, and the shelf is as it was" with test_tabs {
   set_time_limit(120s)
   tab = open_wall()
   stored = all_stored(tab)
@@ -21,14 +40,14 @@ test "a link whose name is over 1,000 bytes is refused, and the shelf is as it w
   expect all_stored(tab) == stored
 }
 
-test "a link whose name is just under 1,000 bytes opens" {
+test "a link whose name is just under 1,000 bytes opens" with test_tabs {
   set_time_limit(120s)
   tab = open_wall()
   tab.visit("/#" + link_with(accented(499)))
   expect not tab.is_visible(bad_link_words) and shelf_names(tab) == [accented(499) + "*", "Splash"]
 }
 
-test "Rename refuses a name that's over 1,000 bytes, and takes twenty families" {
+test "Rename refuses a name that's over 1,000 bytes, and takes twenty families" with test_tabs {
   set_time_limit(120s)
   tab = open_wall()
   families = "👨\u{200d}👩\u{200d}👧\u{200d}👦".repeat(20)
@@ -42,7 +61,8 @@ test "Rename refuses a name that's over 1,000 bytes, and takes twenty families" 
   expect saved_wall(tab).name == families
 }
 
-test "a written name that's over 1,000 bytes is plumbed on a wall with a numbered name" {
+test "a written name that's over 1,000 bytes is plumbed on a wall with a numbered name"
+    with test_tabs {
   set_time_limit(120s)
   tab = open_wall()
   write_name(tab, accented(500))
@@ -55,7 +75,7 @@ fn save_of(name: Str, drawing: Drawing) -> Text {
   `{"name":"` + name + `","drawing":` + json.encode(drawing) + "}"
 }
 
-test "a wall that was saved with a huge name opens under a shorter one" {
+test "a wall that was saved with a huge name opens under a shorter one" with test_tabs {
   set_time_limit(120s)
   tee = saved(open_tee())
   tab = blank_tab(browser: "another")

@@ -5,8 +5,8 @@ import storage
 import widgets/toasts
 import ../pipes/drawing { Drawing }
 import ../pipes/lettering
-import ./shelf { Card, Gap, Id, News, Shelf }
-import ./wall { Wall }
+import ./save_format
+import ./shelf { Card, Gap, Id, News, Shelf, Wall }
 
 // Before there was a shelf, the page saved its one drawing under the first of these, and set aside
 // what it couldn't read under the second.
@@ -60,7 +60,7 @@ fn stored_texts() -> Map<Id, Text> {
 }
 
 fn card_from(text: Str) -> Card {
-  if wall.from_save(text) is some(found) { :wall(found) } else { :unreadable }
+  if save_format.read(text) is some(found) { :wall(found) } else { :unreadable }
 }
 
 pub fn random_gap() -> Gap { 1 + Random.below(1_000_000_000) }
@@ -107,7 +107,7 @@ pub fn note_open(id: Id, is_for_every_tab: Bool) {
 }
 
 pub fn keep(shelf: Shelf, id: Id) {
-  @pending[id] = wall.to_save(shelf.wall(id) else return)
+  @pending[id] = save_format.write(shelf.wall(id) else return)
   save_pending()
 }
 

@@ -23,7 +23,7 @@ test "a first visit saves Splash, and starting another wall leaves it as it was"
   turn_hydrant(tab)
   tab.reload()
   expect saved_wall(tab).name == "Whale" and flow(tab) == 0 and wall_count(tab) == 2
-  expect tab.stored(:local, key) == wall.to_save(splash)
+  expect tab.stored(:local, key) == save_format.write(splash)
 }
 
 test "the old page's drawing becomes Wall 1, once" {
@@ -58,7 +58,7 @@ test "a failed save is reported once, and is made good by the next one that work
   tab.set_storage_full(false)
   choose_picture(tab, "Whale")
   expect not tab.is_visible(not_saved)
-  expect wall.from_save(tab.stored(:local, key) else "")?.drawing.strokes.size == 2
+  expect save_format.read(tab.stored(:local, key) else "")?.drawing.strokes.size == 2
 }
 
 test "a wall that couldn't be saved outlasts another tab's save, and can be tried again" {
@@ -67,7 +67,7 @@ test "a wall that couldn't be saved outlasts another tab's save, and can be trie
   tab.set_storage_full(true)
   choose_picture(tab, "Whale")
   tab.set_storage_full(false)
-  tab.store(:local, splash_key, wall.to_save(Wall { name: "Other", drawing: Drawing {} }))
+  tab.store(:local, splash_key, save_format.write(Wall { name: "Other", drawing: Drawing {} }))
   expect flow(tab) == 310 and wall_count(tab) == 1
   tab.click("Try again")
   expect wall_count(tab) == 2 and not tab.is_visible(not_saved)

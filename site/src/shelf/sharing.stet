@@ -6,7 +6,7 @@ import widgets/toasts
 import ../workshop
 import ./cards
 import ./links
-import ./wall { Wall }
+import ./shelf { Wall }
 
 // The link is taken off the address first, so that a reload doesn't follow it again.
 task follow_link {

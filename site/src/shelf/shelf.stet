@@ -1,8 +1,11 @@
 // Every wall that's kept, and which of them is open.
 import ../pipes/drawing { Drawing }
-import ./wall { Name, Wall }
+import ./names { Name }
 
 const most_cards = 30
+
+// A drawing with its name, which is what's saved and what's sent.
+pub data Wall { name: Name, drawing: Drawing }
 
 // A wall that was started later has a higher id.
 pub type Id = Int
