@@ -1,26 +1,30 @@
 // The dialogs that a card's buttons open.
-import unicode
 import widgets/dialog
 import ../workshop
 import ./miniature { Face }
-import ./names { longest_name, most_name_bytes, name_from }
+import ./names { NameProblem, checked_name, longest_name, most_name_bytes }
 import ./shelf { Id, Wall }
+
+fn explain(problem: NameProblem) -> Text {
+  match problem {
+    :blank => "Type a name first."
+    :too_many_characters => "That’s too long. A name can have up to {longest_name} characters."
+    :too_many_bytes => "That’s too long. A name can take up to {most_name_bytes.with_commas()} bytes, and each accent or emoji takes several."
+  }
+}
 
 pub view RenameDialog(id: Id, name: Str, on.close) {
   var typed = name
   var complaint = ""
 
   fn submit() {
-    if name_from(@typed) is some(chosen) {
-      workshop.rename(id, chosen)
-      on.close()
-    } else if unicode.trim(@typed).is_empty() {
-      @complaint = "Type a name first."
-    } else if unicode.grapheme_count(unicode.trim(@typed)) > longest_name {
-      @complaint = "That’s too long. A name can have up to {longest_name} characters."
-    } else {
-      @complaint = "That’s too long. A name can take up to {most_name_bytes.with_commas()} bytes, and each accent or emoji takes several."
+    chosen = checked_name(@typed) catch problem {
+      @complaint = explain(problem)
+      return
     }
+
+    workshop.rename(id, chosen)
+    on.close()
   }
 
   <dialog.Dialog aria-label="Rename this wall" on.close={on.close()}>

@@ -11,3 +11,16 @@ pub type Name = Text
   where it.size <= most_name_bytes and 1 <= unicode.grapheme_count(it) <= longest_name
 
 pub fn name_from(typed: Str) -> Name? { Name.of(unicode.trim(typed)) }
+
+pub type NameProblem = blank | too_many_characters | too_many_bytes
+
+// The same name, for someone who has to be told why there isn't one.
+pub fn checked_name(typed: Str) -> Name {
+  claim if succeeds { name_from(typed) == result } else { name_from(typed) is none }
+
+  if name_from(typed) is some(name) { return name }
+  characters = unicode.grapheme_count(unicode.trim(typed))
+  if characters == 0 { fail NameProblem.blank }
+  if characters > longest_name { fail NameProblem.too_many_characters }
+  fail NameProblem.too_many_bytes
+}

@@ -22,6 +22,13 @@ test "a name has at most 1,000 bytes once it's trimmed" {
   expect name_from("  {fullest}  ") == fullest and name_from(fullest + "a") is none
 }
 
+test "a name that's refused says why, and its characters come before its bytes" {
+  expect checked_name(" Sea snake ") == "Sea snake"
+  expect checked_name(" \u{a0}") fails NameProblem.blank
+  expect checked_name("a".repeat(each(21, 1001))) fails NameProblem.too_many_characters
+  expect checked_name(accented(500)) fails NameProblem.too_many_bytes
+}
+
 test "whatever can be written in pipe can name its wall" (typed: Text) {
   for name in [typed, "e\u{301}\u{323}".repeat(12), "\u{301}" + "a".repeat(12), " Zoé "] {
     _ = lettering.write(name) catch _ { continue }

@@ -2,7 +2,7 @@
 import json { Json }
 import unicode
 import ../pipes/drawing { Drawing }
-import ./names { Name, longest_name, most_name_bytes, name_from }
+import ./names { Name, longest_name, most_name_bytes }
 import ./shelf { Wall }
 
 // A wall may have been saved before there was a limit on its name's bytes.
@@ -14,11 +14,13 @@ pub fn write(kept: Wall) -> Text {
   json.encode(SavedWall { name: kept.name, drawing: kept.drawing })
 }
 
-// A name that has too many bytes is cut short.
 pub fn read(text: Str) -> Wall? {
   claim (result is none) == (json.try_decode<SavedWall>(text) is none)
 
   SavedWall { name, drawing } = try json.try_decode<SavedWall>(text)
-  start = name.first_bytes(most_name_bytes)
-  Wall { name: Name.of(name) else name_from(start) else start, drawing }
+  Wall { name: Name.of(name) else cut_short(name), drawing }
 }
+
+// The cut may leave a space at the end, which a link wouldn't keep, so it's trimmed. Something is
+// always left, since 20 characters of space can't fill that many bytes.
+fn cut_short(name: SavedName) -> Name { unicode.trim(name.first_bytes(most_name_bytes)) }
