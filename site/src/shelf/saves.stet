@@ -1,28 +1,14 @@
 // Keeps the shelf in the browser. Each wall has a key of its own, so that saving one can't undo
 // what another tab is doing to the rest, and damage to one spoils no other.
-import json
-import storage
 import widgets/toasts
-import ../pipes/drawing { Drawing }
-import ../pipes/lettering
+import ./old_saves
 import ./save_format
-import ./shelf { Card, Gap, Id, News, Shelf, Wall }
+import ./shelf { Card, Gap, Id, News, Shelf }
 
-// Before there was a shelf, the page saved its one drawing under the first of these, and set aside
-// what it couldn't read under the second.
-const old_key = "drawing"
-const set_aside_key = "drawing.unread"
-
-// Two tabs that make their first visit together both give their wall this id, so there's only one.
-const first_id = 1
-
-// It's there once the first wall has been saved or thrown away.
-const visited_key = "visited"
+const wall_prefix = "wall/"
 
 // The id of the open wall. A tab has its own, and the browser has the last that any tab opened.
 const open_key = "open"
-
-live old_save = storage.slot(old_key, Drawing {})
 
 // Each card's text, as this tab last read it or saved it.
 var seen = stored_texts()
@@ -31,27 +17,17 @@ var seen = stored_texts()
 var pending = Map<Id, Text?>()
 var failures = 0
 
-fn key_of(id: Id) -> Text {
-  match id {
-    -2 => set_aside_key
-    -1 => old_key
-    else => "wall/{id}"
-  }
-}
+fn key_of(id: Id) -> Text { old_saves.key_of(id) else "{wall_prefix}{id}" }
 
+// A key such as "wall/007" is no card's, since that id is saved under another.
 fn id_of(key: Str) -> Id? {
-  [-2, -1, key.strip_prefix("wall/")?.to_int() else 0].first_where(id => key_of(id) == key)
+  id = try (try key.strip_prefix(wall_prefix)).to_int()
+  if key_of(id) == key { id } else { none }
 }
 
-fn has_old_drawing() -> Bool {
-  Storage.get(:local, old_key) is some(text) and json.try_decode<Drawing>(text) is not none
-}
-
-// An old save only has a card if it can't be read.
 fn stored_texts() -> Map<Id, Text> {
-  var texts = Map<Id, Text>()
+  var texts = old_saves.card_texts()
   for key in Storage.keys(:local) {
-    if key == old_key and has_old_drawing() { continue }
     id = id_of(key) else continue
     texts[id] = Storage.get(:local, key) else continue
   }
@@ -68,21 +44,9 @@ pub fn random_gap() -> Gap { 1 + Random.below(1_000_000_000) }
 // The shelf as the page finds it. It may have a new wall open, which isn't saved yet.
 pub fn load() -> Shelf {
   var cards = Map.of_pairs(@seen.map((id, text) => (id, card_from(text))))
-  if Storage.get(:local, visited_key) is none and not cards.has(first_id) {
-    cards[first_id] = :wall(first_wall())
-  }
-
+  old_saves.add_first_wall(edit cards)
   wanted = Storage.get(:session, open_key) else Storage.get(:local, open_key)
   Shelf(cards, wanted?.to_int(), random_gap())
-}
-
-fn first_wall() -> Wall {
-  if Storage.get(:local, old_key) is not none {
-    return Wall { name: "Wall 1", drawing: @old_save.value }
-  }
-
-  splash = lettering.write("Splash") catch _ { panic("these letters all exist") }
-  Wall { name: "Splash", drawing: splash }
 }
 
 // What other tabs have done since this one last looked. It takes the place of anything that this
@@ -134,14 +98,8 @@ fn save_pending() {
 
     @pending.swap_remove(id)
     if text is some(saved) { @seen[id] = saved } else { @seen.swap_remove(id) }
-    if id == first_id { end_first_visit() }
+    old_saves.note_written(id)
   }
-}
-
-fn end_first_visit() {
-  if Storage.get(:local, visited_key) is not none { return }
-  if has_old_drawing() { _ = Storage.set(:local, old_key, none) }
-  _ = Storage.set(:local, visited_key, "true")
 }
 
 // There's only ever one of these notices, however many saves fail.
