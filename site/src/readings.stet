@@ -15,7 +15,9 @@ pub fn at(fountain: Fountain, point: Point, reach: F64, unit: Unit) -> Text? {
     :hydrant => hydrant(fountain, unit)
     :jet(spot) => jet(try fountain.jets.first_where(jet => jet.spot == spot), unit)
     :valve(spot) => valve(fountain, spot, unit)
-    :pipe(spot) => crossing(fountain, spot, unit) else pipe(fountain, spot, unit)
+    :pipe(spot) => junction_by(fountain, spot, unit)
+      else bridge_by(fountain, spot)
+      else pipe(fountain, spot, unit)
   }
 }
 
@@ -47,20 +49,11 @@ fn valve(fountain: Fountain, spot: Spot, unit: Unit) -> Text {
   "Open valve: {unit.phrase_or_trickle(amount)}. Tap it to shut it."
 }
 
-fn crossing(fountain: Fountain, spot: Spot, unit: Unit) -> Text? {
+fn junction_by(fountain: Fountain, spot: Spot, unit: Unit) -> Text? {
   point = fountain.point_of(spot)
   nearby = fountain.joins.filter(join => fountain.point_of(join.onto).distance_to(point) < near)
-  if nearby.min_by(join => fountain.point_of(join.onto).distance_to(point)) is some(join) {
-    return sums(junction.balance(fountain, join), unit)
-  }
-
-  if fountain.bridges.any(
-    bridge => fountain.point_of(bridge.over).distance_to(point) < 1.5 * near
-  ) {
-    return "Bridge: these pipes cross without sharing any water."
-  }
-
-  none
+  nearest = try nearby.min_by(join => fountain.point_of(join.onto).distance_to(point))
+  sums(junction.balance(fountain, nearest), unit)
 }
 
 fn sums(balance: Balance, unit: Unit) -> Text {
@@ -70,6 +63,13 @@ fn sums(balance: Balance, unit: Unit) -> Text {
 
 fn terms(side: [Amount], unit: Unit) -> Text {
   side.map(amount => unit.figure(amount)).sorted().reversed().map(figure => "{figure}").join(" + ")
+}
+
+fn bridge_by(fountain: Fountain, spot: Spot) -> Text? {
+  point = fountain.point_of(spot)
+  is_near =
+    fountain.bridges.any(bridge => fountain.point_of(bridge.over).distance_to(point) < 1.5 * near)
+  if is_near { "Bridge: these pipes cross without sharing any water." } else { none }
 }
 
 fn pipe(fountain: Fountain, spot: Spot, unit: Unit) -> Text {

@@ -88,7 +88,7 @@ test "the sum that's read right on a junction is that of a junction at that poin
   for join in fountain.joins {
     point = fountain.point_of(join.onto)
     here = fountain.joins.filter(other => fountain.point_of(other.onto) == point)
-    found = crossing(fountain, join.onto, :ml) else panic("there's a junction here")
+    found = junction_by(fountain, join.onto, :ml) else panic("there's a junction here")
     expect here.any(other => sums(junction.balance(fountain, other), :ml) == found)
   }
 }
@@ -162,7 +162,7 @@ fn expect_figures_agree(fountain: Fountain, unit: Unit) {
   for join in fountain.joins {
     here =
       fountain.joins.filter(other => fountain.point_of(other.onto) == fountain.point_of(join.onto))
-    shown = crossing(fountain, join.onto, unit)
+    shown = junction_by(fountain, join.onto, unit)
     expect here.any(other => shown == sum_from(ways_at(fountain, all, other.end)))
   }
 }

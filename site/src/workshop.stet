@@ -188,12 +188,12 @@ fn make(change: Edit) {
   }
 
   before = copy @fountain
-  show(changed)
+  redraw_as_undo_step(changed)
   checklist.tick_off(change, before, @fountain)
 }
 
-// Puts a drawing on the wall, as one step that can be undone.
-fn show(next: Drawing) {
+// An edit that changed nothing isn't a step.
+fn redraw_as_undo_step(next: Drawing) {
   if next == @drawing { return }
   @histories.get_or_insert(@shelf.open, empty_history()).record(@drawing)
   redraw(next)
