@@ -2,9 +2,9 @@
 import ./pipes/drawing { Bore, Drawing, Spot }
 import ./pipes/edits { Edit }
 import ./pipes/fountain { Fountain }
+import ./pipes/hydrant
 import ./pipes/point { Point }
 import ./pipes/sketch
-import ./pipes/wall
 
 pub table Tool | label: Str {
   draw         | "Draw"
@@ -96,7 +96,7 @@ fn strokes_under(drawing: Drawing, trail: [Point]) -> List<Size> {
 pub fn target_at(fountain: Fountain, point: Point, reach: F64) -> Target? {
   if jet_or_valve_near(fountain, point, reach) is some(target) { return target }
   if fountain.arch_at(point) is some((_, spot)) { return :pipe(spot) }
-  if wall.is_on_hydrant(point) { return :hydrant }
+  if hydrant.covers(point) { return :hydrant }
   if uppermost(fountain, point) is some(spot) { return :pipe(spot) }
   pipe_near(fountain, point, reach)
 }

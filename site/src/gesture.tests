@@ -3,6 +3,7 @@ import ./pipes/drawing { Prick, Stroke, Valve }
 import ./pipes/point { at, heading }
 import ./pipes/polyline { Polyline }
 import ./pipes/shapes { drawing_of, line, points, stroke }
+import ./pipes/wall
 import ./taps { after_tap, tap_on }
 
 const jet = Spot { stroke: 0, along: 100 }

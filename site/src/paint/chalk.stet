@@ -3,10 +3,10 @@ import browser
 import ../gesture { Gesture, Target, Tool }
 import ../pipes/edits { Edit }
 import ../pipes/fountain { Fountain }
+import ../pipes/hydrant
 import ../pipes/point { Point, at }
 import ../pipes/polyline { Polyline }
 import ../pipes/sketch
-import ../pipes/wall
 import ./brush { Pen, disc, line, ring }
 
 const chalk = "rgb(255 250 235 / 0.9)"
@@ -42,7 +42,7 @@ fn paint_joins(pen: Pen, fountain: Fountain, pipe: Polyline) {
 pub fn paint_target(pen: Pen, fountain: Fountain, tool: Tool, target: Target) {
   color = if tool == :erase { doomed } else { "rgb(255 255 255 / 0.55)" }
   match target {
-    :hydrant => ring(pen, at(wall.outlet.x - 66.0, wall.ground - 160.0), 27.0, 3.0, chalk)
+    :hydrant => ring(pen, hydrant.wheel, hydrant.wheel_size + 10.0, 3.0, chalk)
     :jet(spot) | :valve(spot) => ring(pen, fountain.point_of(spot), 22.0, 4.0, color)
     :pipe(spot) if tool is :erase | :resize => outline(pen, fountain, spot.stroke, color)
     :pipe(spot) => ring(pen, fountain.point_of(spot), 17.0, 3.0, color)

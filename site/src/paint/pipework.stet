@@ -5,16 +5,7 @@ import ../pipes/fountain { Fountain }
 import ../pipes/hardware { Sleeve }
 import ../pipes/point { Point, at }
 import ./brush { Pen, disc, line }
-
-pub const water = "#35b8f0"
-pub const emptiness = "#1c1a1f"
-
-data Metal { edge: Str, body: Str, shine: Str }
-
-const copper = Metal { edge: "#3b1a0c", body: "#cd7540", shine: "#f6b583" }
-const tarnish = Metal { edge: "#24222a", body: "#7b7178", shine: "#a49ba0" }
-const brass = Metal { edge: "#4a3008", body: "#dfa838", shine: "#ffe28e" }
-const verdigris = Metal { edge: "#0c3029", body: "#3fae8f", shine: "#a4ecd3" }
+import ./colors { Metal, brass, copper, emptiness, shade, tarnish, verdigris, water }
 
 // Points along part of a stroke, this far apart, and one more at its end.
 pub const bead_gap = 3
@@ -47,12 +38,7 @@ pub fn paint_pipes(pen: Pen, fountain: Fountain) {
 }
 
 fn shadow(pen: Pen, points: [Point], radius: F64, depth: F64) {
-  line(
-    pen,
-    points.map(point => point + at(3.0, 6.0) * depth),
-    2.0 * radius + 4.0,
-    "rgb(4 8 18 / 0.4)",
-  )
+  line(pen, points.map(point => point + at(3.0, 6.0) * depth), 2.0 * radius + 4.0, shade)
 }
 
 fn tube(pen: Pen, points: [Point], radius: F64, metal: Metal) {

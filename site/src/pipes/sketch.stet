@@ -2,6 +2,7 @@
 import ./bridges { Bridge }
 import ./drawing { Drawing, Spot, Stroke }
 import ./fountain { Fountain }
+import ./hydrant
 import ./joins
 import ./point { Point }
 import ./polyline { Polyline, Segment }
@@ -108,7 +109,7 @@ fn unhidden(fountain: Fountain, end: Point) -> Point {
 // The nearest place to a point where an end would join something. A loose end is preferred to the
 // side of a pipe, since someone who comes near one means to carry on from it.
 fn snap(drawing: Drawing, point: Point, reach: F64) -> Point? {
-  if wall.is_on_hydrant(point) { return wall.outlet }
+  if hydrant.covers(point) { return wall.outlet }
   ends = joins.ends(drawing).map(end => drawing.point_of(end))
   sides = drawing.strokes.filter_map(
     stroke => stroke.line.point_at(try stroke.line.nearest(point, reach))
@@ -154,12 +155,12 @@ fn outside_hydrant(trail: [Point]) -> List<Point> {
 // Corners near the outlet are left out too, or the pipe would double back to meet the line. The
 // line's other end is kept, however near it is.
 fn from_outlet(trail: [Point]) -> List<Point> {
-  if not wall.is_on_hydrant(trail.first() else return []) { return trail }
+  if not hydrant.covers(trail.first() else return []) { return trail }
   last = trail.size - 1
   clear = trail.find_where(
-    point => not wall.is_on_hydrant(point) and point.distance_to(wall.outlet) > 50.0
+    point => not hydrant.covers(point) and point.distance_to(wall.outlet) > 50.0
   ) else last
-  if wall.is_on_hydrant(trail[clear]) { [] } else { [wall.outlet] + trail[clear..] }
+  if hydrant.covers(trail[clear]) { [] } else { [wall.outlet] + trail[clear..] }
 }
 
 // Ramer, Douglas and Peucker's method: keep the point that strays most, and do the same each side.

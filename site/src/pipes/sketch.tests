@@ -134,7 +134,7 @@ test "a line that ends on a pipe joins that pipe, whatever else is near" (seed: 
   var dice = random.new(seed)
   for pipe in drawing.strokes {
     end = pipe.line.point_at(dice.below(pipe.line.length() + 1))
-    if wall.is_on_hydrant(end) { continue }
+    if hydrant.covers(end) { continue }
 
     // The first two lines are nearly upright and nearly level, so they get squared up.
     slant = 28.0 * dice.float() - 14.0

@@ -18,7 +18,3 @@ pub fn keep_inside(point: Point) -> Point {
 }
 
 pub fn is_inside(point: Point) -> Bool { 0.0 <= point.x <= width and 0.0 <= point.y <= ground }
-
-pub fn is_on_hydrant(point: Point) -> Bool {
-  22.0 <= point.x <= 112.0 and ground - 182.0 <= point.y <= ground + 6.0
-}

@@ -1,7 +1,8 @@
 // A small picture of a wall's pipes. Working out the water can take seconds, so it shows none.
 import icons { Icon }
 import ../pipes/drawing { Bore, Drawing }
-import ../pipes/wall { ground, height, outlet, width }
+import ../pipes/hydrant { silhouette }
+import ../pipes/wall { ground, height, width }
 import ./shelf { Wall }
 
 fn outline(drawing: Drawing, bore: Bore) -> Text {
@@ -25,7 +26,14 @@ pub view Face(kept: Wall?) {
 view Miniature(drawing: Drawing) {
   <svg class="miniature" viewBox="0 0 {width} {height}" aria-hidden="true">
     <rect class="bed" y={ground} width={width} height={height - ground}/>
-    <rect class="hydrant" x="28" y="500" width={outlet.x - 32.0} height={ground - 500.0} rx="30"/>
+    <rect
+      class="hydrant"
+      x={silhouette.left}
+      y={silhouette.top}
+      width={silhouette.width}
+      height={silhouette.height}
+      rx={silhouette.rounding}
+    />
     for bore in Bore.all {
       <path d={outline(drawing, bore)} stroke-width={2.0 * bore.radius + 4.0}/>
     }

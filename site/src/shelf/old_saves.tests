@@ -4,7 +4,6 @@ import ../hands {
   turn_hydrant,
 }
 import ../pipes/samples { Sample }
-
 import ./saves { not_saved, wall_count }
 
 with test_tabs
