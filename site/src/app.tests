@@ -1,7 +1,7 @@
 import test_tabs { css, wait }
 import ./hands {
-  begin_drag, drag, is_arch, is_water, open_empty_wall, open_tee, open_wall, saved, store_drawing,
-  tap, turn_hydrant,
+  begin_drag, drag, is_arch, is_red, is_water, meter, open_empty_wall, open_tee, open_wall, saved,
+  store_drawing, tap, turn_hydrant,
 }
 import ./pipes/drawing { Drawing }
 import ./pipes/fountain { Fountain }
@@ -14,6 +14,21 @@ test "the first screen has running water, and a new wall has none" {
   expect is_water(tab, 180, 612)
   tab.click("New wall")
   expect not is_water(tab, 180, 612)
+}
+
+test "the README's first fountain runs as it says, even for an unsteady hand" {
+  set_time_limit(120s)
+  (end, middle) =
+    each(((1000, 612), (566, 612)), ((800, 590), (450, 605)), ((1150, 625), (700, 620)))
+  tab = open_wall()
+  tab.click("New wall")
+  drag(tab, [(132, 612), end])
+  tap(tab, middle.0, middle.1)
+  expect meter(tab) == "39 mL a second"
+  tab.click("Cups")
+  expect meter(tab) == "9 cups a minute"
+  tap(tab, 178, 612)
+  expect meter(tab) == "0 cups a minute" and is_red(tab, 178, 600)
 }
 
 test "a pipe is dry until a stroke joins it to the hydrant" {
